@@ -1,0 +1,13 @@
+// What the user wants to know.
+
+pub type Positive = Int where it >= 1, "has to be at least 1"
+pub type Exponent = Int where 1 <= it <= Size.max_items(), "has to be from 1 to 2^56"
+
+// Which sums of `left_terms` powers are also sums of `right_terms` powers, with bases from 1 to
+// `limit`?
+pub data Question {
+  exponent: Exponent,
+  left_terms: Positive,
+  right_terms: Positive,
+  limit: Positive,
+}
