@@ -51,3 +51,11 @@ pub fn Powers.root(self, bound: [u64], top: Int) -> Int {
 
   low
 }
+
+// Returns the same root by stepping up from `guess`, which is quicker if it's near. The result is
+// never below the guess.
+pub inline fn Powers.root_from(self, guess: Int, bound: [u64], top: Int) -> Int {
+  var base = guess
+  while base < top and wide.is_at_most(@of(base + 1), bound) { base += 1 }
+  base
+}
