@@ -11,3 +11,12 @@ pub data Question {
   right_terms: Positive,
   limit: Positive,
 }
+
+pub fn Question.fewest_terms(self) -> Positive { min(@left_terms, @right_terms) }
+pub fn Question.most_terms(self) -> Positive { max(@left_terms, @right_terms) }
+pub fn Question.is_balanced(self) -> Bool { @left_terms == @right_terms }
+
+// Returns the kinds of sum that have to be listed, by their numbers of terms.
+pub fn Question.term_counts(self) -> List<Positive> {
+  if @is_balanced() { [@left_terms] } else { [@left_terms, @right_terms] }
+}

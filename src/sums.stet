@@ -4,6 +4,7 @@
 // the smallest are chosen, those that complete the sum are next to each other in a table, and are
 // passed on together as a *run*. Nothing is kept between calls, so memory doesn't grow with the
 // number of sums.
+import big { Nat }
 import ./fingerprint { Fingerprint }
 import ./powers { Powers }
 import ./question { Exponent, Positive }
@@ -18,6 +19,16 @@ pub data Run {
   start: Fingerprint,   // of the sum of their powers
   smallest_bases: [Int],
   fingerprints: [Fingerprint],  // of the powers of `smallest_bases`
+}
+
+// Returns the bases of one of the run's sums, from the smallest up.
+pub fn Run.bases(self, at: Int) -> List<Positive> {
+  larger = @larger_bases
+  List.filled_by(larger.size + 1, i => if i == 0 {
+    @smallest_bases[at]
+  } else {
+    larger[larger.size - i]
+  })
 }
 
 pub type Tables {
@@ -74,6 +85,12 @@ pub fn Tables.new(
     group_starts,
     tallies,
   }
+}
+
+pub fn Tables.sum(self, bases: [Positive]) -> Nat {
+  var total = List.filled(@powers.width, u64(0))
+  for base in bases { wide.add(edit total, @powers.of(base)) }
+  Nat.from_limbs(total)
 }
 
 // What the terms that are still to be chosen have to add up to.

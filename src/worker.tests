@@ -1,0 +1,27 @@
+const cubes = Question { exponent: 3, left_terms: 2, right_terms: 2, limit: 30 }
+const roomy = Capacity { fingerprints: 1000, ways: 100, lookups: 10_000 }
+
+fn search(question: Question, classes: [Int], last: u64, capacity: Capacity) -> List<Text> {
+  var worker = Worker(classes, capacity)
+  tables = Tables(question.exponent, question.limit, 1, 9)
+  worker.search(question, tables, Window { after: [0], last: [last] })
+  worker.ways.map(way => "{way.sum} {way.bases}")
+}
+
+test "the repeated sums of its classes come out in order" {
+  expect search(cubes, [0, 1], 5000, roomy)
+    == ["1729 [1, 12]", "1729 [9, 10]", "4104 [2, 16]", "4104 [9, 15]"]
+  expect search(cubes, [0, 2], 5000, roomy) == ["4104 [2, 16]", "4104 [9, 15]"]
+}
+
+test "with unequal sides, the left side's ways come first" {
+  expect search(Question { ..cubes, left_terms: 3, right_terms: 1 }, [0], 216, roomy)
+    == ["27 [3]", "216 [3, 4, 5]", "216 [6]"]
+}
+
+test "each capacity is kept" {
+  expect search(cubes, [0, 1], 5000, Capacity { ..roomy, fingerprints: 10 }) fails Full {}
+  expect search(cubes, [0, 1], 5000, Capacity { ..roomy, lookups: 10 }) fails Full {}
+  expect search(cubes, [0, 1], 5000, Capacity { ..roomy, ways: 3 }) fails Full {}
+  expect search(cubes, [0, 1], 5000, Capacity { ..roomy, ways: 4 }).size == 4
+}
