@@ -1,4 +1,5 @@
 // What the user wants to know.
+import big { Nat }
 
 pub type Positive = Int where it >= 1, "has to be at least 1"
 pub type Exponent = Int where 1 <= it <= Size.max_items(), "has to be from 1 to 2^56"
@@ -19,4 +20,9 @@ pub fn Question.is_balanced(self) -> Bool { @left_terms == @right_terms }
 // Returns the kinds of sum that have to be listed, by their numbers of terms.
 pub fn Question.term_counts(self) -> List<Positive> {
   if @is_balanced() { [@left_terms] } else { [@left_terms, @right_terms] }
+}
+
+// No equality has a larger sum, since the shorter side can't reach one.
+pub fn Question.largest_sum(self) -> Nat {
+  Nat.from_u64(u64(@limit)).pow(@exponent).mul(Nat.from_u64(u64(@fewest_terms())))
 }

@@ -139,6 +139,13 @@ pub fn Tables.each_run<E>(
   }
 }
 
+// Passes on the bases of each way to write the window's last sum, which has to be its only one.
+pub fn Tables.each_way<E>(self, window: Window, terms: Positive, visit: fn([Positive]) fails E) {
+  @each_run(window, Int(wide.remainder(window.last, u64(@modulus))), terms, run => {
+    for at in 0..run.smallest_bases.size { visit(run.bases(at)) }
+  })
+}
+
 // Sets the goal's floor, and returns the largest base that its next term could have.
 fn Tables.open(self, edit goal: Goal, terms_left: Int, previous_base: Int) -> Int {
   top = @powers.root(goal.room, previous_base)

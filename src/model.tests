@@ -1,0 +1,57 @@
+// A slow and obvious version of the whole search, written from the spec. It calls nothing of the
+// program's: it tries every ordered list of bases, and compares every two sums.
+import big { Nat }
+
+type Side { sum: Nat, bases: List<Int> }
+
+// Returns the line of every equality, by increasing sum. Within a sum, larger bases come first.
+pub fn lines(exponent: Size, left_terms: Int, right_terms: Int, limit: Int) -> List<Text> {
+  var rights = Map<List<u64>, List<Side>>()
+  for right in sides(exponent, right_terms, limit) {
+    rights.get_or_insert(right.sum.limbs, []).push(right)
+  }
+
+  var found = List<Text>()
+  for left in sides(exponent, left_terms, limit) {
+    matches = rights.get(left.sum.limbs) else continue
+    for right in matches {
+      if left_terms != right_terms or left.bases.reversed() > right.bases.reversed() {
+        found.push(line(exponent, left, right))
+      }
+    }
+  }
+
+  found
+}
+
+fn sides(exponent: Size, terms: Int, limit: Int) -> List<Side> {
+  var lists: List<List<Int>> = [[]]
+  for _ in 0..terms {
+    var longer = Set<List<Int>>()
+    for list in lists {
+      for base in 1..=limit { longer.add((list + [base]).sorted()) }
+    }
+
+    lists = longer.keys()
+  }
+
+  var all = List<Side>()
+  for bases in lists.sorted_by(list => list.reversed()).reversed() {
+    var sum = Nat.zero()
+    for base in bases { sum = sum.add(Nat.from_u64(u64(base)).pow(exponent)) }
+    all.push(Side { sum, bases })
+  }
+
+  all.sort_with((a, b) => a.sum.compare(b.sum) < 0)
+  all
+}
+
+fn line(exponent: Int, left: Side, right: Side) -> Text {
+  written = [left, right].map(side => side.bases.map(base => "{base}^{exponent}").join(" + "))
+  var mark = ""
+  for factor in 2..=left.bases[0] {
+    if (left.bases + right.bases).all(base => base % factor == 0) { mark = " (scaled by {factor})" }
+  }
+
+  "{left.sum} = {written[0]} = {written[1]}{mark}"
+}

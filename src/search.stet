@@ -1,0 +1,121 @@
+// Goes through the sums one window at a time, and merges what the workers find into one increasing
+// stream of equalities.
+import big { Nat }
+import ./equality { Equality }
+import ./pace { Pace }
+import ./question { Positive, Question }
+import ./sieve { Full }
+import ./split { Split }
+import ./sums { Tables, Window }
+import ./worker { Capacity, Way, Worker }
+
+pub type Search {
+  // Every equality whose sum is in the range, and is no greater than this, has been passed on.
+  pub readonly searched_to: Nat,
+  last: Nat,
+  question: Question,
+  width: Positive,
+  tables: Tables,
+  workers: List<Worker>,
+  pace: Pace,
+}
+
+// Prepares to search the sums that are above `after`, up to `last`.
+pub fn Search.new(
+  question: Question,
+  take after: Nat,
+  take last: Nat,
+  split: Split,
+  capacity: Capacity,
+) -> Search {
+  width = question.largest_sum().limbs.size
+  Search {
+    searched_to: after,
+    last,
+    question,
+    width,
+    tables: Tables(question.exponent, question.limit, width, split.modulus),
+    workers: split.classes_by_worker
+      .filter(classes => not classes.is_empty())
+      .map(classes => Worker(classes, capacity)),
+    pace: Pace(),
+  }
+}
+
+pub fn Search.is_done(self) -> Bool { @searched_to.compare(@last) >= 0 }
+
+// Tries one more window, and passes on its equalities. If `emit` fails, `searched_to` is just below
+// the sum that it was given.
+pub fn Search.advance<E>(edit self, emit: fn(Equality) fails E) {
+  left = @last.checked_sub(@searched_to) else panic("the search isn't done")
+  width = if left.compare(@pace.width) < 0 { left } else { @pace.width }
+  end = @searched_to.add(width)
+  window = Window { after: @searched_to.low_limbs(@width), last: end.low_limbs(@width) }
+  if @fill_workers(window) {
+    @merge(emit)
+    @searched_to = end
+    @pace.after_fit(@workers.map(worker => worker.load).max() else panic("some class is possible"))
+  } else if width == Nat.from_u64(1) {
+    @emit_crowded(window, end, emit)
+    @searched_to = end
+  } else {
+    @pace.after_overflow(width)
+  }
+}
+
+// Returns false if the window holds too much.
+fn Search.fill_workers(edit self, window: Window) -> Bool {
+  @workers.parallel_each(
+    (_, edit worker) => worker.search(@question, @tables, window)
+  ) catch Full {} {
+    return false
+  }
+
+  true
+}
+
+// Takes the smallest sum that any worker has left, until there are none. A sum is in one class, so
+// one worker has all of its ways.
+fn Search.merge<E>(edit self, emit: fn(Equality) fails E) {
+  var queue = Heap<[Way]>()
+  for worker in @workers {
+    if not worker.ways.is_empty() { queue.push(worker.ways, starts_lower) }
+  }
+
+  while queue.pop(starts_lower) is some(ways) {
+    sum = ways[0].sum
+    count = ways.find_where(way => way.sum != sum) else ways.size
+    @searched_to = sum.checked_sub(Nat.from_u64(1)) else panic("sums are positive")
+    emit_pairs(@question, ways[..count], emit)
+    if count < ways.size { queue.push(ways[count..], starts_lower) }
+  }
+}
+
+fn starts_lower(a: [Way], b: [Way]) -> Bool { a[0].sum.compare(b[0].sum) < 0 }
+
+// Passes on the equalities among all the ways to write one sum.
+fn emit_pairs<E>(question: Question, ways: [Way], emit: fn(Equality) fails E) {
+  right_start = ways.partition_point(way => way.bases.size != question.right_terms)
+  for at, left in ways {
+    if left.bases.size != question.left_terms { break }
+    for right in ways[max(at + 1, right_start)..] {
+      emit(equality_of(question, left.sum, left.bases, right.bases))
+    }
+  }
+}
+
+// Passes on the equalities of a sum that has too many ways to store, in the usual order. It lists
+// the right sides again for each left side, which takes no memory.
+fn Search.emit_crowded<E>(self, window: Window, sum: Nat, emit: fn(Equality) fails E) {
+  @tables.each_way(window, @question.left_terms, left => {
+    var is_past_left = not @question.is_balanced()
+    @tables.each_way(window, @question.right_terms, right => {
+      if is_past_left { emit(equality_of(@question, sum, left, right)) }
+      if right == left { is_past_left = true }
+    })
+  })
+}
+
+fn equality_of(question: Question, sum: Nat, left: [Positive], right: [Positive]) -> Equality {
+  Equality.checked(sum, question.exponent, left, right) else panic("the search's sums are exact")
+}

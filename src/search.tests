@@ -1,0 +1,96 @@
+import ./model
+import ./remainders { Modulus }
+
+type Small = Int where 1 <= it <= 3
+type Limit = Int where 1 <= it <= 9
+type SmallModulus = Int where 1 <= it <= 16
+type Room = Int where 1 <= it <= 40
+data Stop {}
+
+const roomy = Capacity { fingerprints: 2000, ways: 2000, lookups: 100_000 }
+
+fn start(question: Question, modulus: Modulus, workers: Positive, capacity: Capacity) -> Search {
+  Search(question, Nat.zero(), question.largest_sum(), Split(question, modulus, workers), capacity)
+}
+
+fn finish(take search: Search) -> List<Text> {
+  var lines = List<Text>()
+  while not search.is_done() { search.advance(equality => lines.push(equality.line())) }
+  lines
+}
+
+fn expected(question: Question) -> List<Text> {
+  model.lines(question.exponent, question.left_terms, question.right_terms, question.limit)
+}
+
+test "matches the model, however the work is split and however little room there is" (
+  exponent: Small,
+  left_terms: Small,
+  right_terms: Small,
+  limit: Limit,
+  modulus: SmallModulus,
+  workers: Small,
+  fingerprints: Room,
+  ways: Room,
+  lookups: Room,
+) {
+  question = Question { exponent, left_terms, right_terms, limit }
+  capacity = Capacity { fingerprints, ways, lookups: 4 * lookups }
+  expect finish(start(question, modulus, workers, capacity)) == expected(question)
+}
+
+test "matches the model on larger questions" {
+  (exponent, left_terms, right_terms, limit) = each(
+    (2, 2, 2, 60),
+    (3, 2, 2, 100),
+    (4, 2, 2, 160),
+    (3, 1, 3, 30),
+    (4, 3, 2, 25),
+    (6, 3, 3, 24),
+    (5, 4, 4, 12),
+  )
+  question = Question { exponent, left_terms, right_terms, limit }
+  lines = expected(question)
+  expect not lines.is_empty()
+  expect finish(start(question, 11, 4, roomy)) == lines
+}
+
+test "sums of several words are searched, even though they come in clumps" {
+  question = Question { exponent: 70, left_terms: 3, right_terms: 3, limit: 8 }
+  expect finish(start(question, 3, 2, Capacity { ..roomy, fingerprints: 5 })) == expected(question)
+}
+
+test "an equality is found in sums of two words" {
+  // This is the smallest equality of three sixth powers, scaled until it needs two words.
+  question = Question { exponent: 6, left_terms: 3, right_terms: 3, limit: 2300 }
+  sum = Nat.from_u64(160_426_514).mul(Nat.from_u64(100).pow(6))
+  after = sum.checked_sub(Nat.from_u64(1)) else panic("it's positive")
+  expect sum.limbs.size == 2
+  expect finish(Search(question, after, sum, Split(question, 11, 2), roomy))
+    == ["{sum} = 1000^6 + 1500^6 + 2300^6 = 300^6 + 1900^6 + 2200^6 (scaled by 100)"]
+}
+
+test "wherever a search stops, it has missed nothing up to the sum that it reports" (
+  stop_after: u8,
+  ways: Room,
+) {
+  question = Question { exponent: 2, left_terms: 3, right_terms: 3, limit: 11 }
+  var search = start(question, 5, 2, Capacity { ..roomy, ways }), lines = List<Text>()
+  while not search.is_done() {
+    search.advance(equality => {
+      if lines.size == stop_after { fail Stop {} }
+      lines.push(equality.line())
+    }) catch Stop {} {
+      break
+    }
+  }
+
+  all = expected(question)
+  reported = search.searched_to.to_u64() else panic("it's small")
+  covered = all.count(line => (line.cut(' ').0.to_u64() else panic("it has a sum")) <= reported)
+  expect lines == all[..lines.size] and covered <= lines.size
+
+  // Starting again from there gives the rest.
+  rest = Search(question, search.searched_to, question.largest_sum(), Split(question, 1, 1), roomy)
+  expect finish(rest) == all[covered..]
+}
