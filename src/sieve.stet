@@ -36,6 +36,15 @@ pub fn Sieve.new(capacity: Positive) -> Sieve {
   }
 }
 
+// Returns how many fingerprints a sieve of this size can hold. Its bitmaps are sized for one
+// bucket, so they take up to half of a small sieve and little of a large one.
+pub fn Sieve.capacity_within(bytes: F64) -> Positive {
+  require bytes >= 1024.0
+
+  slot_bytes = max(0.49 * bytes - 64.0, 0.99 * bytes - F64(32 * preferred_bucket_size))
+  (slot_bytes / 8.0).to_int() else panic("a budget fits in an Int")
+}
+
 // Returns the size of a bitmap for this many fingerprints, which is a power of two.
 fn mark_words(count: Int) -> Int { 1 << u64(count * marks_per_fingerprint / 64).bit_width() }
 

@@ -45,3 +45,9 @@ test "a full sieve says so, and drops nothing quietly" {
   expect sieve.load() == 1.0
   expect sieve.add_run(0, [4]) fails Full {}
 }
+
+test "a sieve is no larger than it was allowed" {
+  bytes = each(1024, 65_536, 262_144, 270_000, 600_000, 3_000_000)
+  sieve = Sieve(Sieve.capacity_within(F64(bytes)))
+  expect bytes / 3 < 8 * (sieve.slots.size + sieve.marks.size + sieve.ends.size) <= bytes
+}

@@ -1,0 +1,35 @@
+const cubes = Question { exponent: 3, left_terms: 2, right_terms: 2, limit: 100_000 }
+
+test "any question is given room within the budget, or told how much it needs" (
+  question: Question,
+  mebibytes: u16,
+  cores: u8,
+) {
+  budget = Int(mebibytes) << 20
+  allowance = divide(question, budget, Int(cores) + 1) catch e {
+    expect e.needed_bytes > F64(budget)
+    if (e.needed_bytes * 1.000_001).to_int() is some(enough) { _ = divide(question, enough, 1) }
+    return
+  }
+
+  // These are the bare sizes of what's stored, with no overhead.
+  way = 56 + 8 * question.most_terms()
+  worker = 8 * allowance.capacity.fingerprints + way * allowance.capacity.ways
+  expect 33 * question.limit + allowance.worker_count * worker <= budget
+  expect allowance.worker_count <= Int(cores) + 1
+}
+
+test "a tight budget uses fewer cores" {
+  expect divide(cubes, 256 << 20, 64).worker_count == 64
+  expect divide(cubes, 16 << 20, 64).worker_count < 16
+}
+
+test "a table that can't fit is refused" {
+  expect divide(Question { ..cubes, limit: 100_000_000 }, 256 << 20, 4) fails TooSmall { .. }
+  expect divide(Question { ..cubes, exponent: 100_000 }, 256 << 20, 4) fails TooSmall { .. }
+}
+
+test "the size of a number is never underestimated" {
+  question = Question { ..cubes, exponent: each(1, 7, 8, 9, 63, 64), limit: each(1, 2, 255, 256) }
+  expect number_bytes(question) >= F64(8 * question.largest_sum().limbs.size)
+}
