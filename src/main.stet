@@ -19,6 +19,8 @@ data Options {
   terms: Positive,
   limit: Positive,
   against: Positive?,           // the number of terms on the right side, if it isn't TERMS
+  from: Sum?,                   // the smallest sum to search
+  to: Sum?,                     // the largest sum to search
   memory: MemorySize = "256M",  // the most memory to use
   verbose: Bool,                // say how the search is split by remainders
 }
@@ -28,12 +30,37 @@ Options is cli.Cli {
   terms as "TERMS",
   limit as "LIMIT",
   against as "--against N",
+  from as "--from SUM",
+  to as "--to SUM",
   memory as "--memory SIZE"
+}
+
+// Nat's own reader has a limit on digits, and any sum that's printed has to be accepted back.
+type Sum = Text where parse_sum(it) is not none, "has to be a whole number from 1 up"
+
+fn parse_sum(text: Str) -> Nat? {
+  sum = try Nat.parse_decimal(text, text.size)
+  if sum.is_zero() { none } else { sum }
 }
 
 type MemorySize = Text where parse_size(it) is not none, "has to be a size, such as 64M or 2G"
 
 fn parse_size(text: Str) -> Int? { settings.SizeBase.binary.parse_size(text) }
+
+data EmptyRange { last: Nat }
+
+// Returns the first and the last sum to search.
+fn range(options: Options, question: Question) -> (Nat, Nat) {
+  first = parse_sum(options.from else "1") else panic("the option's type has checked it")
+  var last = question.largest_sum()
+  if options.to is some(text) {
+    wanted = parse_sum(text) else panic("the option's type has checked it")
+    if wanted.compare(last) < 0 { last = wanted }
+  }
+
+  if first.compare(last) > 0 { fail EmptyRange { last } }
+  (first, last)
+}
 
 fn run(options: Options) {
   question = Question {
@@ -47,12 +74,13 @@ fn run(options: Options) {
   budget_bytes = parse_size(options.memory) else panic("the option's type has checked it")
   allowance = budget.divide(question, budget_bytes, cores.count())
 
+  (first, last) = range(options, question)
   split = Split.best(question, allowance.worker_count)
   if options.verbose {
     Log.line("searching {split.class_count()} of the {split.modulus} remainder classes")
   }
 
-  var search = Search(question, Nat.zero(), question.largest_sum(), split, allowance.capacity)
+  var search = Search(question, first, last, split, allowance.capacity)
   io.with_stdout(print => {
     var tally = report.Tally {}
     while not search.is_done() {
@@ -64,7 +92,7 @@ fn run(options: Options) {
       _ = Stdout.flush()
     }
 
-    print(report.summary(question, tally, Nat.from_u64(1), search.searched_to))
+    print(report.summary(question, tally, first, search.searched_to))
   })
 }
 
@@ -76,6 +104,7 @@ fn main() -> u8 {
         needed = (small.needed_bytes / budget.mebibyte).ceil().to_fixed(0)
         io.report(2, "equal-sums: this search needs --memory {needed}M or more")
       }
+      EmptyRange(empty) => io.report(2, "equal-sums: --from is above the last sum, {empty.last}")
       io.Error(reason) => io.report(3, "equal-sums: the output is incomplete: {reason}")
     }
   }

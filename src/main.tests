@@ -72,6 +72,18 @@ test "matches the model, and a higher limit adds nothing to the range that's cal
   })
 }
 
+test "--from and --to are inclusive" with scenarios {
+  with_tool(() => {
+    expect equalities("3 2 24 --from 1729 --to 4104").size == 2
+    expect equalities("3 2 24 --from 1730 --to 4103") == []
+    expect run_command("3 2 12 --from 3000 --to 99999999999999999999999").stdout == """
+      # Equalities: 0, of which scaled copies: 0
+      # Fully searched: sums from 3000 to 3456, with bases up to 12
+
+      """
+  })
+}
+
 test "--verbose shows that classes are discarded" with scenarios {
   with_tool(() => {
     // This budget allows one worker, so the split is the same on any machine.
@@ -87,6 +99,10 @@ test "a question that makes no sense is refused" with scenarios {
     expect_refusal("3 0 12", "at least 1")
     expect_refusal("3 2 -12", "at least 1")
     expect_refusal("3 2 12 --against 0", "at least 1")
+    expect_refusal("3 2 12 --from 0", "whole number from 1 up")
+    expect_refusal("3 2 12 --to 1e9", "whole number from 1 up")
+    expect_refusal("3 2 12 --from 10 --to 9", "--from is above the last sum, 9")
+    expect_refusal("3 2 12 --from 3457", "--from is above the last sum, 3456")
     expect_refusal("3 2 12 --memory lots", "has to be a size")
   })
 }

@@ -20,17 +20,17 @@ pub type Search {
   pace: Pace,
 }
 
-// Prepares to search the sums that are above `after`, up to `last`.
+// Prepares to search the sums from `first`, which is at least 1, to `last`.
 pub fn Search.new(
   question: Question,
-  take after: Nat,
+  first: Nat,
   take last: Nat,
   split: Split,
   capacity: Capacity,
 ) -> Search {
   width = question.largest_sum().limbs.size
   Search {
-    searched_to: after,
+    searched_to: previous(first),
     last,
     question,
     width,
@@ -85,10 +85,14 @@ fn Search.merge<E>(edit self, emit: fn(Equality) fails E) {
   while queue.pop(starts_lower) is some(ways) {
     sum = ways[0].sum
     count = ways.find_where(way => way.sum != sum) else ways.size
-    @searched_to = sum.checked_sub(Nat.from_u64(1)) else panic("sums are positive")
+    @searched_to = previous(sum)
     emit_pairs(@question, ways[..count], emit)
     if count < ways.size { queue.push(ways[count..], starts_lower) }
   }
+}
+
+fn previous(sum: Nat) -> Nat {
+  sum.checked_sub(Nat.from_u64(1)) else panic("sums are positive")
 }
 
 fn starts_lower(a: [Way], b: [Way]) -> Bool { a[0].sum.compare(b[0].sum) < 0 }

@@ -10,7 +10,13 @@ data Stop {}
 const roomy = Capacity { fingerprints: 2000, ways: 2000, lookups: 100_000 }
 
 fn start(question: Question, modulus: Modulus, workers: Positive, capacity: Capacity) -> Search {
-  Search(question, Nat.zero(), question.largest_sum(), Split(question, modulus, workers), capacity)
+  Search(
+    question,
+    Nat.from_u64(1),
+    question.largest_sum(),
+    Split(question, modulus, workers),
+    capacity,
+  )
 }
 
 fn finish(take search: Search) -> List<Text> {
@@ -64,9 +70,8 @@ test "an equality is found in sums of two words" {
   // This is the smallest equality of three sixth powers, scaled until it needs two words.
   question = Question { exponent: 6, left_terms: 3, right_terms: 3, limit: 2300 }
   sum = Nat.from_u64(160_426_514).mul(Nat.from_u64(100).pow(6))
-  after = sum.checked_sub(Nat.from_u64(1)) else panic("it's positive")
   expect sum.limbs.size == 2
-  expect finish(Search(question, after, sum, Split(question, 11, 2), roomy))
+  expect finish(Search(question, sum, sum, Split(question, 11, 2), roomy))
     == ["{sum} = 1000^6 + 1500^6 + 2300^6 = 300^6 + 1900^6 + 2200^6 (scaled by 100)"]
 }
 
@@ -91,6 +96,7 @@ test "wherever a search stops, it has missed nothing up to the sum that it repor
   expect lines == all[..lines.size] and covered <= lines.size
 
   // Starting again from there gives the rest.
-  rest = Search(question, search.searched_to, question.largest_sum(), Split(question, 1, 1), roomy)
+  next = Nat.from_u64(reported + 1)
+  rest = Search(question, next, question.largest_sum(), Split(question, 1, 1), roomy)
   expect finish(rest) == all[covered..]
 }
