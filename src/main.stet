@@ -7,11 +7,16 @@ import cli
 import cores
 import io
 import settings
+import sockets
+import tasks
 import ./budget
 import ./question { Exponent, Positive, Question }
 import ./report
 import ./search { Search }
 import ./split { Split }
+
+// How long the current window gets to finish after a signal. A second Ctrl-C doesn't wait.
+const stop_grace = 1m
 
 // Finds equal sums of TERMS powers, whose bases go from 1 to LIMIT. "3 2 12" finds 1729.
 data Options {
@@ -81,18 +86,34 @@ fn run(options: Options) {
   }
 
   var search = Search(question, first, last, split, allowance.capacity)
+  (_, received) = sockets.until_signal([:int, :term, :hup], stop_grace, () => {
+    print_search(edit search, question, first)
+  })
+
+  if received is some(signal) { Signals.exit_with_signal(signal) }
+}
+
+data Interrupted {}
+
+// Prints equalities until the search is done or canceled, and then what has been searched.
+fn print_search(edit search: Search, question: Question, first: Nat) {
   io.with_stdout(print => {
     var tally = report.Tally {}
-    while not search.is_done() {
+    while not search.is_done() and tasks.yield_now() {
       search.advance(equality => {
+        // One window can have a vast number of equalities.
+        if tally.found % 1024 == 1023 and not tasks.yield_now() { fail Interrupted {} }
         print("{equality.line()}\n")
         tally.add(equality)
-      })
+      }) catch Interrupted {} {
+        break
+      }
 
-      _ = Stdout.flush()
+      _ = Stdout.flush()  // If output is lost, the next print fails.
     }
 
     print(report.summary(question, tally, first, search.searched_to))
+    if not search.is_done() { print(report.resumption(search.searched_to)) }
   })
 }
 
@@ -105,7 +126,8 @@ fn main() -> u8 {
         io.report(2, "equal-sums: this search needs --memory {needed}M or more")
       }
       EmptyRange(empty) => io.report(2, "equal-sums: --from is above the last sum, {empty.last}")
-      io.Error(reason) => io.report(3, "equal-sums: the output is incomplete: {reason}")
+      io.Error(lost) if lost.reason is :closed => 141  // as usual after `| head`
+      io.Error(lost) => io.report(3, "equal-sums: the output is incomplete: {lost}")
     }
   }
 

@@ -13,6 +13,7 @@ pub fn Tally.add(edit self, equality: Equality) {
 // Describes a search that has covered the sums from `first` to `last`.
 pub fn summary(question: Question, tally: Tally, first: Nat, last: Nat) -> Text {
   var text = "# Equalities: {tally.found}, of which scaled copies: {tally.scaled}\n"
+  if last.compare(first) < 0 { return text + "# Fully searched: nothing\n" }
   text.add("# Fully searched: sums from {first} to {last}, with bases up to {question.limit}\n")
 
   unaffected = question.largest_sum_unaffected_by_limit()
@@ -22,4 +23,14 @@ pub fn summary(question: Question, tally: Tally, first: Nat, last: Nat) -> Text 
   }
 
   text
+}
+
+pub fn resumption(last: Nat) -> Text {
+  "# Stopped early. To go on, run it again with --from {last.add(Nat.from_u64(1))}\n"
+}
+
+test "a search that's stopped at once claims no range" {
+  question = Question { exponent: 3, left_terms: 2, right_terms: 2, limit: 12 }
+  expect summary(question, Tally {}, Nat.from_u64(5), Nat.from_u64(4))
+    == "# Equalities: 0, of which scaled copies: 0\n# Fully searched: nothing\n"
 }
