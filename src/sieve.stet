@@ -53,13 +53,14 @@ pub fn Sieve.clear(edit self) {
 }
 
 // Adds the fingerprint of `start` plus each of `terms`.
-pub inline fn Sieve.add_run(edit self, start: Fingerprint, terms: [Fingerprint]) {
+pub fn Sieve.add_run(edit self, start: Fingerprint, terms: [Fingerprint]) {
   for term in terms {
     total = fingerprint.add(start, term)
     bucket = Int(total >> @bucket_shift)
     end = @ends[bucket]
     if end == (bucket + 1) * @bucket_size { fail Full {} }
     @slots[end] = total
+    @slots.prefetch(end + 16)  // There are too many buckets for the processor to follow.
     @ends[bucket] = end + 1
   }
 }

@@ -9,6 +9,9 @@ import ./remainders { Modulus }
 // sums.
 const run_cost = 4.0
 
+// More classes make a window take longer, which delays both results and Ctrl-C.
+const least_class_cost = 0.002
+
 // A window is only as wide as its largest class allows, so uneven classes take more windows.
 const unevenness_cost = 0.25
 
@@ -40,7 +43,7 @@ fn largest_useful_modulus(question: Question) -> Int {
 pub fn Split.new(question: Question, modulus: Modulus, worker_count: Positive) -> Split {
   shares = class_shares(question, modulus)
   classes = remainders.possible_classes(question, modulus).sorted_by(class => -shares[class])
-  class_cost = run_cost * F64(question.most_terms()) / F64(question.limit)
+  class_cost = least_class_cost + run_cost * F64(question.most_terms()) / F64(question.limit)
 
   var classes_by_worker = List.filled(worker_count, List<Int>())
   var times = List.filled(worker_count, 0.0), longest_time = 0.0, largest_share = 0.0
