@@ -100,3 +100,12 @@ test "wherever a search stops, it has missed nothing up to the sum that it repor
   rest = Search(question, next, question.largest_sum(), Split(question, 1, 1), roomy)
   expect finish(rest) == all[covered..]
 }
+
+test "different sums that share a fingerprint make no equality" {
+  // 2^63 leaves 25 modulo the fingerprints' prime, so 26 twos match a four and 25 ones.
+  question = Question { exponent: 63, left_terms: 26, right_terms: 26, limit: 4 }
+  var search = start(question, 1, 1, Capacity { ..roomy, fingerprints: 5000, ways: 5000 })
+  search.pace.after_overflow(question.largest_sum().shl(1))  // One window now has every sum.
+  search.advance(equality => panic("{equality.line()} is false"))
+  expect search.is_done() and not search.workers[0].ways.is_empty()
+}
