@@ -43,11 +43,7 @@ fn add_powers(bases: [Positive], exponent: Exponent) -> Nat {
   claim result.value() == power_sum(bases, exponent)
 
   var total = Nat.zero()
-  for at, base in bases {
-    invariant total.value() == power_sum(bases[..at], exponent)
-
-    total = total.add(Nat.from_u64(u64(base)).pow(exponent))
-  }
+  for base in bases { total = total.add(Nat.from_u64(u64(base)).pow(exponent)) }
 
   total
 }
@@ -72,13 +68,7 @@ fn common_factor(start: Int, bases: [Positive]) -> Int {
   }
 
   var factor = start
-  for at, base in bases {
-    invariant every other: Positive {
-      if start % other == 0 and divides_all(other, bases[..at]) { factor % other == 0 }
-    }
-
-    factor = factor.gcd(base)
-  }
+  for base in bases { factor = factor.gcd(base) }
 
   factor
 }

@@ -37,6 +37,7 @@ fn of_sums(exponent: Exponent, terms: Positive, modulus: Modulus) -> List<Bool> 
   choices = of_powers(exponent, modulus)
   var possible = List.filled_by(modulus, class => class == 0)
   for done in 0..terms {
+    // `possible` covers every sum of `done` powers.
     invariant possible.size == modulus and covers_sums(possible, exponent, done)
 
     next = with_one_more(possible, choices)
@@ -80,9 +81,11 @@ proof fn covers_one_more(
   last = bases[bases.size - 1]
   others = power_sum(bases[..bases.size - 1], exponent)
   power_of_remainder(last, exponent, modulus)
-  prove possible[others % modulus]
-  prove power_sum(bases, exponent) == others + last.power(exponent)
-  prove choices[last % modulus] == last.power(exponent) % modulus
+  prove possible[others % modulus]  // The other terms are covered already.
+  prove power_sum(bases, exponent) == others + last.power(exponent)  // The last one is added.
+  prove choices[last % modulus] == last.power(exponent) % modulus  // Its remainder is a choice.
+
+  // So the sum of the two remainders has been marked.
   prove next[(others % modulus + choices[last % modulus]) % modulus]
 }
 
