@@ -11,3 +11,15 @@
 4. An equality is marked as scaled if it's a smaller one with every base multiplied by the same number, and only then.
 5. Equalities come in increasing order of their sums.
 6. The search stays within my memory budget, and the budget never changes the answer.
+
+## Other rules that a user would notice
+- Each line is one equality of two sides, so a number with three ways gets three lines, and each is marked or not by its own bases.
+- A side's bases are printed from the smallest up. With equal numbers of terms, the side with the larger top base is on the left, and a tie goes by the next base down. One sum's lines are ordered the same way.
+- Every line that isn't an equality begins with `#`.
+- A scaled copy is marked even if the smaller equality is below `--from`.
+- The budget covers the whole process, so the least is about 7M. If the tables don't fit, the search is refused before it starts, with the size that it needs. Once started, it never stops for lack of room.
+- In a size, K, M and G are powers of 1,024.
+- The exponent has to be below 2^48, where a single power would take terabytes.
+- `--to` above the largest possible sum is lowered to it, and `--from` above the last sum is refused.
+- A stopped search may have printed some equalities of the sum just after its finished range. Going on with `--from` prints those again.
+- SIGTERM and SIGHUP stop a search as Ctrl-C does. A second Ctrl-C, or a signal while the tables are being built, ends it at once with no range.
