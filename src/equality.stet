@@ -15,10 +15,10 @@ spec fn divides_all(factor: Int, bases: [Positive]) -> Bool {
 
 // Each side lists its bases from the smallest up.
 pub type Equality {
-  pub readonly sum: Nat,
+  pub readonly sum: read Nat,
   pub readonly exponent: Exponent,
-  pub readonly left: List<Positive>,
-  pub readonly right: List<Positive>,
+  pub readonly left: [Positive],
+  pub readonly right: [Positive],
 }
   claim power_sum(@left, @exponent) == @sum.value()
   claim power_sum(@right, @exponent) == @sum.value()
@@ -28,15 +28,31 @@ pub type Equality {
 
 // Returns none unless the sides are sorted, are different, and both add up to `sum`.
 pub fn Equality.checked(
-  take sum: Nat,
+  sum: Nat,
   exponent: Exponent,
-  take left: List<Positive>,
-  take right: List<Positive>,
+  left: [Positive],
+  right: [Positive],
 ) -> Equality? {
   if not left.is_sorted() or not right.is_sorted() or left == right { return none }
-  if add_powers(left, exponent).compare(sum) != 0 { return none }
-  if add_powers(right, exponent).compare(sum) != 0 { return none }
+  if not adds_up(left, exponent, sum) or not adds_up(right, exponent, sum) { return none }
   Equality { sum, exponent, left, right }
+}
+
+fn adds_up(bases: [Positive], exponent: Exponent, sum: Nat) -> Bool {
+  if add_powers_in_word(bases, exponent) is some(total) { return sum.to_u64() == total }
+  add_powers(bases, exponent).compare(sum) == 0
+}
+
+// Returns none if the sum needs more than a word. This doesn't allocate, as wider sums do.
+fn add_powers_in_word(bases: [Positive], exponent: Exponent) -> u64? {
+  tested claim if result is some(total) { total == power_sum(bases, exponent) }
+
+  var total: u64 = 0
+  for base in bases {
+    total = try total.checked_add(try u64(base).checked_pow(exponent))
+  }
+
+  total
 }
 
 fn add_powers(bases: [Positive], exponent: Exponent) -> Nat {
@@ -73,19 +89,20 @@ fn common_factor(start: Int, bases: [Positive]) -> Int {
   factor
 }
 
-// Returns a line such as "1729 = 1^3 + 12^3 = 9^3 + 10^3".
-pub fn Equality.line(self) -> Text {
-  var line = @sum.decimal()
-  add_side(edit line, @left, @exponent)
-  add_side(edit line, @right, @exponent)
+// Adds a line such as "1729 = 1^3 + 12^3 = 9^3 + 10^3", and returns whether it's marked as scaled.
+pub fn Equality.add_line(self, edit text: Text) -> Bool {
+  if @sum.to_u64() is some(word) { text.add_u64(word) } else { text.add(@sum.decimal()) }
+  add_side(edit text, @left, @exponent)
+  add_side(edit text, @right, @exponent)
   scale = @scale()
-  if scale > 1 { line.add(" (scaled by {scale})") }
-  line
+  if scale > 1 { text.add(" (scaled by {scale})") }
+  text.push('\n')
+  scale > 1
 }
 
-fn add_side(edit line: Text, bases: [Positive], exponent: Int) {
+fn add_side(edit text: Text, bases: [Positive], exponent: Int) {
   for at, base in bases {
-    line.add(if at == 0 { " = " } else { " + " })
-    line.add("{base}^{exponent}")
+    if at == 0 { text.add(" = ") } else { text.add(" + ") }
+    text.add("{base}^{exponent}")
   }
 }

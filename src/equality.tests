@@ -1,6 +1,11 @@
 fn line_for(sum: Str, exponent: Exponent, left: [Positive], right: [Positive]) -> Text? {
   number = Nat.parse_decimal(sum) else panic("the sum is in decimal")
-  Equality.checked(number, exponent, left, right)?.line()
+  equality = try Equality.checked(number, exponent, left, right)
+  var text = ""
+  is_marked = equality.add_line(edit text)
+  expect is_marked == text.contains("scaled")
+  expect text.pop() == '\n'
+  text
 }
 
 test "a true equality is shown with its sum" {
@@ -18,6 +23,10 @@ test "a false equality is refused" {
   expect line_for("1729", 3, [2, 12], [9, 10]) is none
   expect line_for("1730", 3, [1, 12], [9, 10]) is none
   expect line_for("18446744073709553345", 3, [1, 12], [9, 10]) is none  // 2^64 + 1729
+
+  // These would hold if a power, or a side's total, wrapped around at 2^64.
+  expect line_for("25", 2, [3, 4], [5, 1 << 32]) is none
+  expect line_for("1", 63, [1], [1, 2, 2]) is none
 }
 
 test "reordering a side makes no equality" {

@@ -1,13 +1,12 @@
 // The lines that end the output, and say what has been searched.
 import big { Nat }
-import ./equality { Equality }
 import ./question { Question }
 
 pub data Tally { found: Int = 0, scaled: Int = 0 }
 
-pub fn Tally.add(edit self, equality: Equality) {
+pub fn Tally.add(edit self, is_scaled: Bool) {
   @found += 1
-  @scaled += Int(equality.scale() > 1)
+  @scaled += Int(is_scaled)
 }
 
 // Describes a search that has covered the sums from `first` to `last`.

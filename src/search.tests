@@ -19,6 +19,12 @@ fn start(question: Question, modulus: Modulus, workers: Positive, capacity: Capa
   )
 }
 
+fn Equality.line(self) -> Text {
+  var text = ""
+  _ = @add_line(edit text)
+  text.trim_end()
+}
+
 fn finish(take search: Search) -> List<Text> {
   var lines = List<Text>()
   while not search.is_done() { search.advance(equality => lines.push(equality.line())) }
