@@ -11,12 +11,12 @@ pub const mebibyte = 1_048_576.0
 const program_bytes = 6.0 * mebibyte
 const thread_bytes = 0.5 * mebibyte
 const least_sieve_bytes = 65_536.0
-const sieve_share = 0.75
+const sieve_share = 0.75  // in thirds, for the sieve, a listing and the runs
 
 // More than these would make windows take longer, and the search no faster.
 const most_sieve_bytes = 512.0 * mebibyte
 const most_ways = 1 << 20
-const most_lookups = 1 << 27
+const most_runs = 1 << 20
 
 pub data Allowance { worker_count: Positive, capacity: Capacity }
 pub data TooSmall { needed_bytes: F64 }
@@ -34,13 +34,13 @@ pub fn divide(question: Question, budget_bytes: Int, cores: Positive) -> Allowan
   sieve_bytes = min(work_bytes * sieve_share, most_sieve_bytes)
 
   // A small question needs no more slots than it has sums.
-  sum_count = F64(question.limit).pow(F64(question.fewest_terms()))
+  sum_count = F64(question.limit).pow(F64(question.most_terms()))
   Allowance {
     worker_count,
     capacity: Capacity {
-      fingerprints: sum_count.to_int_clamped(1, Sieve.capacity_within(sieve_bytes)),
+      fingerprints: sum_count.to_int_clamped(1, Sieve.capacity_within(sieve_bytes / 3.0)),
       ways: ((work_bytes - sieve_bytes) / way_bytes(question)).to_int_clamped(1, most_ways),
-      lookups: most_lookups,
+      runs: (sieve_bytes / 3.0 / run_bytes(question)).to_int_clamped(1, most_runs),
     },
   }
 }
@@ -61,6 +61,11 @@ fn worker_overhead(question: Question) -> F64 { thread_bytes + walk_bytes(questi
 // The stack of goals that lists the sums.
 fn walk_bytes(question: Question) -> F64 {
   (F64(question.most_terms()) + 2.0) * (2.0 * list_bytes(number_bytes(question)) + 32.0)
+}
+
+// A run's row, with room for its list to grow, and then its head, on each side.
+fn run_bytes(question: Question) -> F64 {
+  question.term_counts().sum(terms => 16.0 * (F64(terms) + 1.0) + 40.0)
 }
 
 // The last part is for the list of ways to grow and be sorted.

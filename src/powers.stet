@@ -41,6 +41,12 @@ fn differences_at_zero(exponent: Exponent, top_order: Int, width: Positive) -> L
 
 pub inline fn Powers.of(self, base: Int) -> [u64] { @words[base * @width..][..@width] }
 
+// Sets `total` to the sum of the bases' powers.
+pub inline fn Powers.add_up(self, bases: [Positive], edit total: [u64]) {
+  total.fill(0)
+  for base in bases { wide.add(edit total, @of(base)) }
+}
+
 // Returns the largest base up to `top` whose power is at most `bound`, which may be 0.
 pub fn Powers.root(self, bound: [u64], top: Int) -> Int {
   var low = 0, high = top

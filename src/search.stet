@@ -1,12 +1,14 @@
 // Goes through the sums one window at a time, and merges what the workers find into one increasing
 // stream of equalities.
 import big { Nat }
+import ./classes { BaseGroups, Side }
 import ./equality { Equality }
 import ./pace { Pace }
+import ./powers { Powers }
 import ./question { Positive, Question }
 import ./sieve { Full }
 import ./split { Split }
-import ./sums { Tables, Window }
+import ./sums { Walk, Window }
 import ./worker { Capacity, Way, Worker }
 
 pub type Search {
@@ -15,8 +17,11 @@ pub type Search {
   last: Nat,
   question: Question,
   width: Positive,
-  tables: Tables,
+  powers: Powers,
+  bases: BaseGroups,
+  sides: List<Side>,
   workers: List<Worker>,
+  most_runs: Positive,
   pace: Pace,
 }
 
@@ -29,15 +34,19 @@ pub fn Search.new(
   capacity: Capacity,
 ) -> Search {
   width = question.largest_sum().limbs.size
+  powers = Powers(question.exponent, question.limit, width)
   Search {
     searched_to: previous(first),
     last,
     question,
     width,
-    tables: Tables(question.exponent, question.limit, width, split.modulus),
+    bases: BaseGroups(powers, split.modulus),
+    powers,
+    sides: question.term_counts().map(terms => Side(terms)),
     workers: split.classes_by_worker
       .filter(classes => not classes.is_empty())
       .map(classes => Worker(classes, capacity)),
+    most_runs: capacity.runs * split.classes_by_worker.size,
     pace: Pace(),
   }
 }
@@ -54,7 +63,9 @@ pub fn Search.advance<E>(edit self, emit: fn(Equality) fails E) {
   if @fill_workers(window) {
     @merge(emit)
     @searched_to = end
-    @pace.after_fit(@workers.map(worker => worker.load).max() else panic("some class is possible"))
+    loads = @workers.map(worker => worker.load)
+      + @sides.map(side => F64(side.runs.count()) / F64(@most_runs))
+    @pace.after_fit(loads.max() else panic("there's a side"))
   } else if width == Nat.from_u64(1) {
     @emit_crowded(window, end, emit)
     @searched_to = end
@@ -65,9 +76,12 @@ pub fn Search.advance<E>(edit self, emit: fn(Equality) fails E) {
 
 // Returns false if the window holds too much.
 fn Search.fill_workers(edit self, window: Window) -> Bool {
-  @workers.parallel_each(
-    (_, edit worker) => worker.search(@question, @tables, window)
-  ) catch Full {} {
+  for edit side in @sides {
+    side.runs.fill(@powers, window, @workers.size, @most_runs) catch Full {} { return false }
+    side.group(@bases)
+  }
+
+  @workers.parallel_each((_, edit worker) => worker.search(@powers, @bases, @sides)) catch Full {} {
     return false
   }
 
@@ -111,9 +125,9 @@ fn emit_pairs<E>(question: Question, ways: [Way], emit: fn(Equality) fails E) {
 // Passes on the equalities of a sum that has too many ways to store, in the usual order. It lists
 // the right sides again for each left side, which takes no memory.
 fn Search.emit_crowded<E>(self, window: Window, sum: Nat, emit: fn(Equality) fails E) {
-  @tables.each_way(window, @question.left_terms, left => {
+  Walk { terms: @question.left_terms, top: @question.limit }.each_way(@powers, window, left => {
     var is_past_left = not @question.is_balanced()
-    @tables.each_way(window, @question.right_terms, right => {
+    Walk { terms: @question.right_terms, top: @question.limit }.each_way(@powers, window, right => {
       if is_past_left { emit(equality_of(@question, sum, left, right)) }
       if right == left { is_past_left = true }
     })

@@ -1,10 +1,10 @@
 // One core's part of a window: it finds the sums in its classes that may be in an equality, and
 // sorts them.
 import big { Nat }
-import ./fingerprint
+import ./classes { BaseGroups, Listing, Side }
+import ./powers { Powers }
 import ./question { Positive, Question }
 import ./sieve { Full, Sieve }
-import ./sums { Run, Tables, Window }
 
 // One way to write a sum. Its bases go from the smallest up.
 pub data Way { sum: Nat, bases: List<Positive> }
@@ -13,8 +13,7 @@ pub data Way { sum: Nat, bases: List<Positive> }
 pub data Capacity {
   fingerprints: Positive,  // at a time, for one class
   ways: Positive,
-  // These need no memory. The limit keeps a window short, so results keep coming.
-  lookups: Positive,
+  runs: Positive,
 }
 
 pub type Worker {
@@ -27,51 +26,64 @@ pub type Worker {
   classes: List<Int>,
   capacity: Capacity,
   sieve: Sieve,
+  listing: Listing,
 }
 
 pub fn Worker.new(take classes: List<Int>, capacity: Capacity) -> Worker {
-  Worker { classes, capacity, sieve: Sieve(capacity.fingerprints) }
+  Worker { classes, capacity, sieve: Sieve(capacity.fingerprints), listing: Listing() }
 }
 
 // Fails if the window holds more than the worker has room for.
-pub fn Worker.search(edit self, question: Question, tables: Tables, window: Window) {
+pub fn Worker.search(edit self, powers: Powers, bases: BaseGroups, sides: [Side]) {
   @ways.clear()
   @load = 0.0
-  var lookups = 0
-  for class in @classes {
+  shorter = sides.min_by(side => side.runs.terms) else panic("there's a side")
+  for class in copy @classes {
+    @listing.fill(bases, shorter, class, @capacity.fingerprints)
     @sieve.clear()
-    tables.each_run(window, class, question.fewest_terms(), run => {
-      @sieve.add_run(run.start, run.fingerprints)
-    })
+    @sieve.add_run(0, @listing.fingerprints())
 
     // With different numbers of terms, a sum of the shorter side needn't repeat. It only has to
     // turn up on the longer side.
     @load = max(@load, @sieve.load())
-    if question.is_balanced() { @sieve.keep_repeats() } else { @sieve.keep_all() }
+    if sides.size == 1 { @sieve.keep_repeats() } else { @sieve.keep_all() }
     if @sieve.is_empty() { continue }
 
-    // The sieve doesn't know where its fingerprints came from. Listing the sums again is cheaper
-    // than storing their bases would be.
-    for terms in question.term_counts() {
-      tables.each_run(window, class, terms, run => {
-        lookups += run.fingerprints.size
-        if lookups > @capacity.lookups { fail Full {} }
-        collect(edit @ways, @capacity.ways, @sieve, tables, run)
-      })
+    for side in sides {
+      if sides.size > 1 { @listing.fill(bases, side, class, @capacity.fingerprints) }
+      @load = max(@load, F64(@listing.fingerprints().size) / F64(@capacity.fingerprints))
+      @collect(powers, bases, side)
     }
   }
 
   @load = max(@load, F64(@ways.size) / F64(@capacity.ways))
-  @load = max(@load, F64(lookups) / F64(@capacity.lookups))
-  @ways.sort_with((a, b) => a.sum.compare(b.sum) < 0)
+  @ways.sort_with((a, b) => comes_before(a, b, sides[0].runs.terms))
 }
 
-fn collect(edit ways: List<Way>, max_ways: Int, sieve: Sieve, tables: Tables, run: Run) {
-  for at, term in run.fingerprints {
-    if sieve.has(fingerprint.add(run.start, term)) {
-      if ways.size == max_ways { fail Full {} }
-      bases = run.bases(at)
-      ways.push(Way { sum: tables.sum(bases), bases })
+fn comes_before(a: Way, b: Way, left_terms: Positive) -> Bool {
+  if a.sum != b.sum { return a.sum.compare(b.sum) < 0 }
+  if a.bases.size != b.bases.size { return a.bases.size == left_terms }
+  for at in reverse 0..a.bases.size {
+    if a.bases[at] != b.bases[at] { return a.bases[at] > b.bases[at] }
+  }
+
+  false
+}
+
+fn Worker.collect(edit self, powers: Powers, groups: BaseGroups, side: Side) {
+  var positions = List<u32>()
+  for at, fingerprint in @listing.fingerprints() {
+    if @sieve.has(fingerprint) {
+      if @ways.size + positions.size == @capacity.ways { fail Full {} }
+      positions.push(u32(at))
     }
   }
+
+  var sum = List.filled(powers.width, u64(0))
+  @listing.each_origin(positions, groups, side, (run, smallest) => {
+    var bases = List<Positive>()
+    side.runs.get(run).put_bases(smallest, edit bases)
+    powers.add_up(bases, edit sum)
+    @ways.push(Way { sum: Nat.from_limbs(sum), bases })
+  })
 }

@@ -1,0 +1,268 @@
+// Lists the fingerprints of a window's sums that leave one remainder.
+//
+// The bases are grouped by the remainders of their powers, and the runs by those of their larger
+// terms. A class's sums then come from a few pairs of groups, and within a run, from bases that are
+// next to each other in their group. So they're listed a vector at a time.
+import hint
+import ./fingerprint { Fingerprint }
+import ./powers { Powers }
+import ./question { Positive }
+import ./runs { RunId, Runs }
+import ./sieve { Full }
+import ./sums { Run }
+import ./wide
+
+pub const max_modulus = 65_535
+pub type Modulus = Int where 1 <= it <= max_modulus
+
+const lanes = 16
+const top_level = 255
+
+// The remainders repeat, so base `n * period + offset` is in the same group for every n. Offsets go
+// from 1 to `period`.
+pub type BaseGroups {
+  pub readonly modulus: Modulus,
+  period: Positive,
+  level_size: Positive,
+  classes: List<u16>,  // each group's remainder
+  groups: List<Group>,
+  places: List<Place>,  // for each offset, less 1
+}
+
+type Group {
+  offsets: List<u16> = [0],              // in order, after a 0
+  fingerprints: List<Fingerprint> = [],  // of the powers in order, and then a vector of padding
+
+  // Item n is how many offsets are at most `n * level_size`. One for every offset would miss the
+  // cache, so a run's ends are rounded outward to these *levels*, and it may gain a few sums from
+  // the windows beside it.
+  ranks: [u16; top_level + 1] = [0; top_level + 1],
+}
+
+type Place { group: u16, rank: u16 }
+
+pub fn BaseGroups.new(powers: Powers, modulus: Modulus) -> BaseGroups {
+  period = min(modulus, powers.limit)
+  level_size = period.ceil_div(top_level)
+  var classes = List<u16>(), groups = List<Group>(), numbers = Map<u16, Int>()
+  places = List.filled_by(period, at => {
+    class = u16(wide.remainder(powers.of(at + 1), u64(modulus)))
+    number = copy numbers.get_or_insert(class, groups.size)
+    if number == groups.size {
+      classes.push(class)
+      groups.push(Group {})
+    }
+
+    edit group = groups[number]
+    group.offsets.push(u16(at + 1))
+    group.ranks[at / level_size + 1] += 1
+    Place { group: u16(number), rank: u16(group.offsets.size - 2) }
+  })
+
+  for edit group in groups { group.complete(powers, period) }
+  BaseGroups { modulus, period, level_size, classes, groups, places }
+}
+
+fn Group.complete(edit self, powers: Powers, period: Positive) {
+  for level in 1..=top_level { @ranks[level] += @ranks[level - 1] }
+
+  @fingerprints.reserve_exact((@offsets.size - 1) * powers.limit.ceil_div(period) + lanes)
+  for start in 0..powers.limit by period {
+    for offset in @offsets[1..] {
+      base = start + offset
+      if base <= powers.limit { @fingerprints.push(fingerprint.of(powers.of(base))) }
+    }
+  }
+
+  @fingerprints.grow_by(lanes, 0)
+}
+
+// A run, in the form that the inner loop wants. Each end is a number of periods and a level.
+type Head {
+  start: Fingerprint = 0,  // of the larger terms
+  low_period: u32 = 0,
+  high_period: u32 = 0,
+  low_level: u8 = 0,
+  high_level: u8 = 0,
+
+  // Rounding up mustn't pass this offset, which is the next larger base's. Sums from beyond it are
+  // listed by another run too, with their terms in order, and would all look like repeats.
+  top_offset: u16 = 0,
+}
+
+inline fn BaseGroups.class_of(self, run: Run) -> Int {
+  var class = 0
+  for base in run.larger_bases {
+    class += @classes[@places[(base - 1) % @period].group]
+    class -= @modulus * Int(class >= @modulus)
+  }
+
+  class
+}
+
+inline fn BaseGroups.head_of(self, run: Run) -> Head {
+  var start: Fingerprint = 0
+  for base in run.larger_bases {
+    place = @places[(base - 1) % @period]
+    group = @groups[place.group]
+    at = (base - 1) / @period * (group.offsets.size - 1) + place.rank
+    start = fingerprint.add(start, group.fingerprints[at])
+  }
+
+  top = run.larger_bases.last() else run.high
+  Head {
+    start,
+    low_period: u32(run.low / @period),
+    high_period: u32(run.high / @period),
+    low_level: u8(run.low % @period / @level_size),
+    high_level: u8((run.high % @period).ceil_div(@level_size)),
+    top_offset: u16(min(top - run.high / @period * @period, @period)),
+  }
+}
+
+// Returns where a run's smallest bases begin and end in the group.
+inline fn Group.span(self, head: Head) -> (Int, Int) {
+  per_period = Int(@ranks[top_level])
+  var high = Int(@ranks[head.high_level])
+  while @offsets[high] > head.top_offset {
+    hint.cold_path()
+    high -= 1
+  }
+
+  (head.low_period * per_period + @ranks[head.low_level], head.high_period * per_period + high)
+}
+
+// A window's sums with one number of terms. If both sides have the same number, one Side is both.
+pub type Side {
+  pub runs: Runs,
+
+  // The runs again, in order of their larger terms' remainder.
+  heads: List<Head> = [],
+  ids: List<RunId> = [],
+  starts: List<u32> = [],    // for each remainder, and then the end
+  occupied: List<u64> = [],  // a bit for each remainder that has runs
+}
+
+pub fn Side.new(terms: Positive) -> Side { Side { runs: Runs(terms) } }
+
+// Call this after the runs have changed. It's a counting sort.
+pub fn Side.group(edit self, bases: BaseGroups) {
+  reset(edit @starts, bases.modulus + 2, 0)
+  @runs.each((_, run) => { @starts[bases.class_of(run) + 2] += 1 })
+
+  reset(edit @occupied, bases.modulus.ceil_div(64), 0)
+  for class in 0..bases.modulus {
+    @occupied[class / 64] |= u64(@starts[class + 2] > 0) << (class % 64)
+    @starts[class + 2] += @starts[class + 1]
+  }
+
+  reset(edit @heads, @runs.count(), Head {})
+  reset(edit @ids, @runs.count(), 0)
+  @runs.each((id, run) => {
+    edit next = @starts[bases.class_of(run) + 1]
+    @heads[next] = bases.head_of(run)
+    @ids[next] = id
+    next += 1
+  })
+}
+
+fn reset<T: Copy>(edit items: List<T>, size: Int, item: T) {
+  from item
+
+  items.clear()
+  items.grow_to(size, item)
+}
+
+// The sums of one class.
+pub type Listing { buffer: List<Fingerprint> = [], size: Size = 0, blocks: List<Block> = [] }
+
+// The part of a listing that came from one group of bases, and the runs from `from` to `to`.
+type Block { group: Int, from: Int, to: Int, end: Int }
+
+pub fn Listing.new() -> Listing { Listing {} }
+
+pub fn Listing.fingerprints(self) -> [Fingerprint] { @buffer[..@size] }
+
+// Fails if the class has more than `most` sums.
+pub fn Listing.fill(edit self, bases: BaseGroups, side: Side, class: Int, most: Positive) {
+  @size = 0
+  @blocks.clear()
+  for group, smallest in bases.classes {
+    larger = class - smallest + bases.modulus * Int(class < smallest)
+    if (side.occupied[larger >> 6] >> (larger & 63)) & 1 == 0 { continue }
+
+    (from, to) = (Int(side.starts[larger]), Int(side.starts[larger + 1]))
+    @add_block(bases.groups[group], side.heads[from..to], most)
+    @blocks.push(Block { group, from, to, end: @size })
+  }
+}
+
+fn Listing.add_block(edit self, group: Group, heads: [Head], most: Positive) {
+  loop {
+    if put_sums(group, heads, edit @buffer, @size) is some(end) {
+      @size = end
+      return
+    }
+
+    if @buffer.size >= most + lanes { fail Full {} }
+    @buffer.grow_to(min(@buffer.size + @buffer.size / 4 + 256, most + lanes), 0)
+  }
+}
+
+// Writes the runs' fingerprints from `start` on, and returns where they end, or none if there's no
+// room. It writes whole vectors, and the next run overwrites what's left over.
+simd fn put_sums(group: Group, heads: [Head], edit out: [Fingerprint], start: Size) -> Size? {
+  terms = group.fingerprints[..]
+  var end = start
+  for head in heads {
+    (from, to) = group.span(head)
+    var done = 0
+    loop {
+      if end + done > out.size - lanes { return none }
+      source = terms[from + done..][..lanes]
+      edit target = out[end + done..][..lanes]
+      var row: [Fingerprint; lanes] = [0; lanes]
+      for k in 0..lanes { row[k] = fingerprint.add(head.start, source[k]) }
+      for k in 0..lanes { target[k] = row[k] }
+      done += lanes
+      if done >= to - from { break }
+    }
+
+    end += to - from
+  }
+
+  end
+}
+
+// Passes on the run and the smallest base of the sum at each of `positions`, which are in order. It
+// leaves out the sums that rounding took from other windows.
+pub fn Listing.each_origin<E>(
+  self,
+  positions: [u32],
+  bases: BaseGroups,
+  side: Side,
+  visit: fn(RunId, Positive) fails E,
+) {
+  var rest = positions, block_start = 0
+  for block in @blocks {
+    group = bases.groups[block.group]
+    var head = block.from, run_start = block_start
+    while rest.first() is some(position) and position < block.end {
+      (from, to) = group.span(side.heads[head])
+      at = from + position - run_start
+      if at >= to {
+        run_start += to - from
+        head += 1
+        continue
+      }
+
+      offsets = group.offsets[1..]
+      smallest = at / offsets.size * bases.period + offsets[at % offsets.size]
+      run = side.runs.get(side.ids[head])
+      if run.low < smallest <= run.high { visit(side.ids[head], smallest) }
+      rest = rest[1..]
+    }
+
+    block_start = block.end
+  }
+}
