@@ -16,6 +16,7 @@ const sieve_share = 0.75  // in thirds, for the sieve, a listing and the runs
 // More than these would make windows take longer, and the search no faster.
 const most_sieve_bytes = 512.0 * mebibyte
 const most_ways = 1 << 20
+const most_lookups = 1 << 27
 const most_runs = 1 << 20
 
 pub data Allowance { worker_count: Positive, capacity: Capacity }
@@ -40,6 +41,7 @@ pub fn divide(question: Question, budget_bytes: Int, cores: Positive) -> Allowan
     capacity: Capacity {
       fingerprints: sum_count.to_int_clamped(1, Sieve.capacity_within(sieve_bytes / 3.0)),
       ways: ((work_bytes - sieve_bytes) / way_bytes(question)).to_int_clamped(1, most_ways),
+      lookups: most_lookups,
       runs: (sieve_bytes / 3.0 / run_bytes(question)).to_int_clamped(1, most_runs),
     },
   }

@@ -7,9 +7,8 @@ import hint
 import ./fingerprint { Fingerprint }
 import ./powers { Powers }
 import ./question { Positive }
-import ./runs { RunId, Runs }
+import ./runs { RunId, Runs, StoredRun }
 import ./sieve { Full }
-import ./sums { Run }
 import ./wide
 
 pub const max_modulus = 65_535
@@ -17,6 +16,7 @@ pub type Modulus = Int where 1 <= it <= max_modulus
 
 const lanes = 16
 const top_level = 255
+const runs_per_job = 1024
 
 // The remainders repeat, so base `n * period + offset` is in the same group for every n. Offsets go
 // from 1 to `period`.
@@ -90,33 +90,35 @@ type Head {
   top_offset: u16 = 0,
 }
 
-inline fn BaseGroups.class_of(self, run: Run) -> Int {
+inline fn BaseGroups.class_of(self, run: StoredRun) -> Int {
   var class = 0
-  for base in run.larger_bases {
-    class += @classes[@places[(base - 1) % @period].group]
+  for term in 1..run.terms {
+    class += @classes[@places[(run.base(term) - 1) % @period].group]
     class -= @modulus * Int(class >= @modulus)
   }
 
   class
 }
 
-inline fn BaseGroups.head_of(self, run: Run) -> Head {
+inline fn BaseGroups.head_of(self, run: StoredRun) -> Head {
   var start: Fingerprint = 0
-  for base in run.larger_bases {
+  for term in 1..run.terms {
+    base = run.base(term)
     place = @places[(base - 1) % @period]
     group = @groups[place.group]
     at = (base - 1) / @period * (group.offsets.size - 1) + place.rank
     start = fingerprint.add(start, group.fingerprints[at])
   }
 
-  top = run.larger_bases.last() else run.high
+  (low, high) = (run.low(), run.high())
+  top = if run.terms == 1 { high } else { run.base(1) }
   Head {
     start,
-    low_period: u32(run.low / @period),
-    high_period: u32(run.high / @period),
-    low_level: u8(run.low % @period / @level_size),
-    high_level: u8((run.high % @period).ceil_div(@level_size)),
-    top_offset: u16(min(top - run.high / @period * @period, @period)),
+    low_period: u32(low / @period),
+    high_period: u32(high / @period),
+    low_level: u8(low % @period / @level_size),
+    high_level: u8((high % @period).ceil_div(@level_size)),
+    top_offset: u16(min(top - high / @period * @period, @period)),
   }
 }
 
@@ -135,6 +137,7 @@ inline fn Group.span(self, head: Head) -> (Int, Int) {
 // A window's sums with one number of terms. If both sides have the same number, one Side is both.
 pub type Side {
   pub runs: Runs,
+  classes: List<u16> = [],  // by id, with the modulus for an id that has no run
 
   // The runs again, in order of their larger terms' remainder.
   heads: List<Head> = [],
@@ -143,33 +146,46 @@ pub type Side {
   occupied: List<u64> = [],  // a bit for each remainder that has runs
 }
 
-pub fn Side.new(terms: Positive) -> Side { Side { runs: Runs(terms) } }
+pub fn Side.new(terms: Positive, limit: Positive) -> Side { Side { runs: Runs(terms, limit) } }
 
 // Call this after the runs have changed. It's a counting sort.
 pub fn Side.group(edit self, bases: BaseGroups) {
-  reset(edit @starts, bases.modulus + 2, 0)
-  @runs.each((_, run) => { @starts[bases.class_of(run) + 2] += 1 })
+  resize(edit @classes, @runs.id_limit(), 0)
+  @classes.parallel_chunks(runs_per_job, (first, edit classes) => {
+    for at, edit class in classes {
+      class = u16(@runs.get(u32(first + at)).map(run => bases.class_of(run)) else bases.modulus)
+    }
+  })
 
-  reset(edit @occupied, bases.modulus.ceil_div(64), 0)
+  @starts.clear()
+  @starts.grow_to(bases.modulus + 3, 0)
+  for class in @classes { @starts[Int(class) + 2] += 1 }
+
+  @occupied.clear()
+  @occupied.grow_to(bases.modulus.ceil_div(64), 0)
   for class in 0..bases.modulus {
     @occupied[class / 64] |= u64(@starts[class + 2] > 0) << (class % 64)
     @starts[class + 2] += @starts[class + 1]
   }
 
-  reset(edit @heads, @runs.count(), Head {})
-  reset(edit @ids, @runs.count(), 0)
-  @runs.each((id, run) => {
-    edit next = @starts[bases.class_of(run) + 1]
-    @heads[next] = bases.head_of(run)
-    @ids[next] = id
+  resize(edit @ids, @runs.count(), 0)
+  for id, class in @classes {
+    if class == bases.modulus { continue }
+    edit next = @starts[Int(class) + 1]
+    @ids[next] = u32(id)
     next += 1
+  }
+
+  resize(edit @heads, @ids.size, Head {})
+  @heads.parallel_chunks(runs_per_job, (first, edit heads) => {
+    for at, edit head in heads {
+      head = bases.head_of(@runs.get(@ids[first + at]) else panic("it has a class"))
+    }
   })
 }
 
-fn reset<T: Copy>(edit items: List<T>, size: Int, item: T) {
-  from item
-
-  items.clear()
+fn resize<T: Plain>(edit items: List<T>, size: Int, item: T) {
+  items.truncate(size)
   items.grow_to(size, item)
 }
 
@@ -234,16 +250,16 @@ simd fn put_sums(group: Group, heads: [Head], edit out: [Fingerprint], start: Si
   end
 }
 
-// Passes on the run and the smallest base of the sum at each of `positions`, which are in order. It
-// leaves out the sums that rounding took from other windows.
-pub fn Listing.each_origin<E>(
+// Passes on the bases of the sum at each of `positions`, which are in order. It leaves out the
+// sums that rounding took from other windows.
+pub fn Listing.each_way<E>(
   self,
   positions: [u32],
   bases: BaseGroups,
   side: Side,
-  visit: fn(RunId, Positive) fails E,
+  visit: fn([Positive]) fails E,
 ) {
-  var rest = positions, block_start = 0
+  var rest = positions, block_start = 0, way = List<Positive>()
   for block in @blocks {
     group = bases.groups[block.group]
     var head = block.from, run_start = block_start
@@ -258,8 +274,12 @@ pub fn Listing.each_origin<E>(
 
       offsets = group.offsets[1..]
       smallest = at / offsets.size * bases.period + offsets[at % offsets.size]
-      run = side.runs.get(side.ids[head])
-      if run.low < smallest <= run.high { visit(side.ids[head], smallest) }
+      run = side.runs.get(side.ids[head]) else panic("each head has a run")
+      if run.low() < smallest <= run.high() {
+        run.put_bases(smallest, edit way)
+        visit(way)
+      }
+
       rest = rest[1..]
     }
 

@@ -14,7 +14,7 @@ fn expect_listed(
   cores: Positive,
 ) -> List<Fingerprint> {
   groups = BaseGroups(powers, modulus)
-  var side = Side(terms)
+  var side = Side(terms, powers.limit)
   side.runs.fill(powers, window, cores, 100_000)
   side.group(groups)
 
@@ -23,9 +23,8 @@ fn expect_listed(
     listing.fill(groups, side, class, 100_000)
     all.extend(listing.fingerprints())
     for position, found in listing.fingerprints() {
-      listing.each_origin([u32(position)], groups, side, (run, smallest) => {
-        var bases = List<Positive>(), sum = [u64(0)]
-        side.runs.get(run).put_bases(smallest, edit bases)
+      listing.each_way([u32(position)], groups, side, bases => {
+        var sum = [u64(0)]
         powers.add_up(bases, edit sum)
         expect sum[0] % u64(modulus) == class and found == fingerprint.of(sum)
         listed.push(bases)
@@ -64,7 +63,7 @@ test "rounding a run's ends loses no sum, and lists none with its terms reordere
 test "a class that's too large says so" {
   powers = Powers(1, 100, 1)
   groups = BaseGroups(powers, 1)
-  var side = Side(1), listing = Listing()
+  var side = Side(1, 100), listing = Listing()
   side.runs.fill(powers, Window { after: [0], last: [100] }, 1, 1)
   side.group(groups)
   expect listing.fill(groups, side, 0, 50) fails Full {}

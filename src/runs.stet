@@ -1,46 +1,61 @@
 // Holds a window's runs, so that they're worked out once and not again for each remainder class.
+import ./packed { Packed }
 import ./powers { Powers }
 import ./question { Positive }
 import ./sieve { Full }
 import ./sums { Run, Walk, Window }
 
-// Says which run, until the next `fill`.
+// Says which run, until they're replaced. The parts are numbered in turn, so that runs of about
+// the same length come together.
 pub type RunId = u32
 
-pub type Runs { pub readonly terms: Positive, parts: List<Part> = [] }
+pub type Runs { pub readonly terms: Positive, limit: Positive, parts: List<Part> }
 
 // What one core listed. Each row has a run's `low`, its `high` and then its larger bases.
-type Part { rows: List<Int> = [], count: Int = 0, steps: Int = 0, sum_count: Int = 0 }
+type Part { rows: Packed, count: Int = 0, steps: Int = 0, sum_count: Int = 0 }
 
-pub fn Runs.new(terms: Positive) -> Runs { Runs { terms } }
+pub fn Runs.new(terms: Positive, limit: Positive) -> Runs {
+  Runs { terms, limit, parts: [Part { rows: Packed(limit) }] }
+}
 
 // Replaces the runs with the window's, leaving out the empty ones. It fails if a core finds more
 // than its share of `most`.
 pub fn Runs.fill(edit self, powers: Powers, window: Window, cores: Positive, most: Positive) {
+  (terms, limit, share) = (@terms, @limit, most / cores)
+  @clear()
   @parts.truncate(cores)
-  @parts.grow_to(cores, Part {})
-  terms = @terms
-  share = most / cores
+  @parts.grow_to(cores, Part { rows: Packed(limit) })
   @parts.parallel_each((number, edit part) => {
-    // The parts share cache lines, so this counts in a variable of its own.
-    var filled = Part { rows: part.rows.take() }
-    filled.rows.clear()
-    Walk { terms, top: powers.limit, parts: cores, part: number }.each_run(powers, window, run => {
-      filled.steps += 1
-      if run.low < run.high {
-        if filled.count == share { fail Full {} }
-        filled.push(run)
-      }
+    // The parts share cache lines, so this one is filled elsewhere.
+    var filled = replace(edit part, Part { rows: Packed(limit) })
+    Walk { terms, top: limit, parts: cores, part: number }.each_run(powers, window, run => {
+      if filled.count == share and run.low < run.high { fail Full {} }
+      filled.add(run)
     })
 
     part = filled
   })
 }
 
-inline fn Part.push(edit self, run: Run) {
+pub fn Runs.clear(edit self) {
+  for edit part in @parts {
+    part.rows.clear()
+    (part.count, part.steps, part.sum_count) = (0, 0, 0)
+  }
+}
+
+// Adds a run, unless it's empty, and returns how many have been added.
+pub inline fn Runs.add(edit self, run: Run) -> Int {
+  @parts[0].add(run)
+  @parts[0].count
+}
+
+inline fn Part.add(edit self, run: Run) {
+  @steps += 1
+  if run.low == run.high { return }
   @rows.push(run.low)
   @rows.push(run.high)
-  for base in run.larger_bases { @rows.push(base) }
+  for base in reverse run.larger_bases { @rows.push(base) }
   @count += 1
   @sum_count += run.high - run.low
 }
@@ -51,21 +66,30 @@ pub fn Runs.sum_count(self) -> Int { @parts.sum(part => part.sum_count) }
 // Returns how many runs were looked at, including the empty ones.
 pub fn Runs.steps(self) -> Int { @parts.sum(part => part.steps) }
 
-pub inline fn Runs.get(self, id: RunId) -> Run {
+// Every id is below this. If the parts are uneven, some numbers below it have no run.
+pub fn Runs.id_limit(self) -> Int {
+  @parts.size * (@parts.map(part => part.count).max() else panic("there's always a part"))
+}
+
+pub inline fn Runs.get(self, id: RunId) -> StoredRun? {
   parts = u32(@parts.size)
-  @row(id % parts, id / parts)
+  part = @parts[id % parts]
+  row = Int(id / parts)
+  if row >= part.count { return none }
+  StoredRun { rows: part.rows, start: row * (@terms + 1), terms: @terms }
 }
 
-// This takes a run from each part in turn, so that runs of about the same length come together.
-pub inline fn Runs.each(self, visit: fn(RunId, Run)) {
-  for row in 0..(@parts.map(part => part.count).max() else 0) {
-    for number, part in @parts {
-      if row < part.count { visit(u32(row * @parts.size + number), @row(number, row)) }
-    }
-  }
-}
+pub type StoredRun { rows: read Packed, start: Int, pub readonly terms: Positive }
 
-inline fn Runs.row(self, part: Int, row: Int) -> Run {
-  items = @parts[part].rows.chunk(row, @terms + 1)
-  Run { larger_bases: items[2..], low: items[0], high: items[1] }
+pub inline fn StoredRun.low(self) -> Int { @rows.get(@start) }
+pub inline fn StoredRun.high(self) -> Int { @rows.get(@start + 1) }
+
+// Terms count from the smallest, which is term 0, and varies.
+pub inline fn StoredRun.base(self, term: Positive) -> Int { @rows.get(@start + 1 + term) }
+
+// Sets `bases` to those of one of the run's sums, from the smallest up.
+pub fn StoredRun.put_bases(self, smallest: Positive, edit bases: List<Positive>) {
+  bases.clear()
+  bases.push(smallest)
+  for term in 1..@terms { bases.push(@base(term)) }
 }

@@ -9,7 +9,7 @@ import ./question { Positive, Question }
 import ./sieve { Full }
 import ./split { Split }
 import ./sums { Walk, Window }
-import ./worker { Capacity, Way, Worker }
+import ./worker { Capacity, Way, Worker, comes_before }
 
 pub type Search {
   // Every equality whose sum is in the range, and is no greater than this, has been passed on.
@@ -19,7 +19,7 @@ pub type Search {
   width: Positive,
   powers: Powers,
   bases: BaseGroups,
-  sides: List<Side>,
+  shorter: Side,
   workers: List<Worker>,
   most_runs: Positive,
   pace: Pace,
@@ -42,7 +42,7 @@ pub fn Search.new(
     width,
     bases: BaseGroups(powers, split.modulus),
     powers,
-    sides: question.term_counts().map(terms => Side(terms)),
+    shorter: Side(question.fewest_terms(), question.limit),
     workers: split.classes_by_worker
       .filter(classes => not classes.is_empty())
       .map(classes => Worker(classes, capacity)),
@@ -63,8 +63,7 @@ pub fn Search.advance<E>(edit self, emit: fn(Equality) fails E) {
   if @fill_workers(window) {
     @merge(emit)
     @searched_to = end
-    loads = @workers.map(worker => worker.load)
-      + @sides.map(side => F64(side.runs.count()) / F64(@most_runs))
+    loads = @workers.map(worker => worker.load) + [F64(@shorter.runs.count()) / F64(@most_runs)]
     @pace.after_fit(loads.max() else panic("there's a side"))
   } else if width == Nat.from_u64(1) {
     @emit_crowded(window, end, emit)
@@ -76,40 +75,37 @@ pub fn Search.advance<E>(edit self, emit: fn(Equality) fails E) {
 
 // Returns false if the window holds too much.
 fn Search.fill_workers(edit self, window: Window) -> Bool {
-  for edit side in @sides {
-    side.runs.fill(@powers, window, @workers.size, @most_runs) catch Full {} { return false }
-    side.group(@bases)
-  }
-
-  @workers.parallel_each((_, edit worker) => worker.search(@powers, @bases, @sides)) catch Full {} {
+  {
+    @shorter.runs.fill(@powers, window, @workers.size, @most_runs)
+    @shorter.group(@bases)
+    parts = @workers.size
+    @workers.parallel_each((part, edit worker) => if @question.is_balanced() {
+      worker.search(@powers, @bases, @shorter)
+    } else {
+      walk = Walk { terms: @question.most_terms(), top: @question.limit, parts, part }
+      worker.search_longer(@question, @powers, @bases, @shorter, walk, window)
+    })
+  } catch Full {} {
     return false
   }
 
   true
 }
 
-// Takes the smallest sum that any worker has left, until there are none. A sum is in one class, so
-// one worker has all of its ways.
+// Several workers and batches may have found the same way of the shorter side.
 fn Search.merge<E>(edit self, emit: fn(Equality) fails E) {
-  var queue = Heap<[Way]>()
-  for worker in @workers {
-    if not worker.ways.is_empty() { queue.push(worker.ways, starts_lower) }
-  }
-
-  while queue.pop(starts_lower) is some(ways) {
-    sum = ways[0].sum
-    count = ways.find_where(way => way.sum != sum) else ways.size
-    @searched_to = previous(sum)
-    emit_pairs(@question, ways[..count], emit)
-    if count < ways.size { queue.push(ways[count..], starts_lower) }
+  var all = @workers.flat_map(worker => worker.ways)
+  all.sort_with((a, b) => comes_before(a, b, @question.left_terms))
+  all.dedup()
+  for ways in all.chunks_by(way => way.sum.limbs[..]) {
+    @searched_to = previous(ways[0].sum)
+    emit_pairs(@question, ways, emit)
   }
 }
 
 fn previous(sum: Nat) -> Nat {
   sum.checked_sub(Nat.from_u64(1)) else panic("sums are positive")
 }
-
-fn starts_lower(a: [Way], b: [Way]) -> Bool { a[0].sum.compare(b[0].sum) < 0 }
 
 // Passes on the equalities among all the ways to write one sum.
 fn emit_pairs<E>(question: Question, ways: [Way], emit: fn(Equality) fails E) {

@@ -7,7 +7,7 @@ type SmallModulus = Int where 1 <= it <= 16
 type Room = Int where 1 <= it <= 40
 data Stop {}
 
-const roomy = Capacity { fingerprints: 2000, ways: 2000, runs: 100_000 }
+const roomy = Capacity { fingerprints: 2000, ways: 2000, runs: 100_000, lookups: 100_000 }
 
 fn start(question: Question, modulus: Modulus, workers: Positive, capacity: Capacity) -> Search {
   Search(
@@ -45,9 +45,10 @@ test "matches the model, however the work is split and however little room there
   fingerprints: Room,
   ways: Room,
   runs: Room,
+  lookups: Room,
 ) {
   question = Question { exponent, left_terms, right_terms, limit }
-  capacity = Capacity { fingerprints, ways, runs: 4 * runs }
+  capacity = Capacity { fingerprints, ways, runs, lookups: 4 * lookups }
   expect finish(start(question, modulus, workers, capacity)) == expected(question)
 }
 

@@ -17,13 +17,6 @@ pub data Run {
   high: Int,
 }
 
-// Sets `bases` to those of one of the run's sums, from the smallest up.
-pub fn Run.put_bases(self, smallest: Positive, edit bases: List<Positive>) {
-  bases.clear()
-  bases.push(smallest)
-  for base in reverse @larger_bases { bases.push(base) }
-}
-
 // Which of a window's sums to list.
 pub data Walk {
   terms: Positive,
@@ -79,7 +72,9 @@ pub fn Walk.each_way<E>(self, powers: Powers, window: Window, visit: fn([Positiv
   var bases = List<Positive>()
   @each_run(powers, window, run => {
     for smallest in run.low + 1..=run.high {
-      run.put_bases(smallest, edit bases)
+      bases.clear()
+      bases.push(smallest)
+      for base in reverse run.larger_bases { bases.push(base) }
       visit(bases)
     }
   })

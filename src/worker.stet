@@ -5,6 +5,9 @@ import ./classes { BaseGroups, Listing, Side }
 import ./powers { Powers }
 import ./question { Positive, Question }
 import ./sieve { Full, Sieve }
+import ./sums { Walk, Window }
+
+const batch_size = 16_384
 
 // One way to write a sum. Its bases go from the smallest up.
 pub data Way { sum: Nat, bases: List<Positive> }
@@ -14,6 +17,8 @@ pub data Capacity {
   fingerprints: Positive,  // at a time, for one class
   ways: Positive,
   runs: Positive,
+  // These need no memory. The limit keeps a window short, so results keep coming.
+  lookups: Positive,
 }
 
 pub type Worker {
@@ -33,34 +38,84 @@ pub fn Worker.new(take classes: List<Int>, capacity: Capacity) -> Worker {
   Worker { classes, capacity, sieve: Sieve(capacity.fingerprints), listing: Listing() }
 }
 
-// Fails if the window holds more than the worker has room for.
-pub fn Worker.search(edit self, powers: Powers, bases: BaseGroups, sides: [Side]) {
+// Searches its own classes, if the sides have the same number of terms. Like `search_longer`, it
+// fails if the window holds more than the worker has room for.
+pub fn Worker.search(edit self, powers: Powers, bases: BaseGroups, side: Side) {
   @ways.clear()
   @load = 0.0
-  shorter = sides.min_by(side => side.runs.terms) else panic("there's a side")
   for class in copy @classes {
-    @listing.fill(bases, shorter, class, @capacity.fingerprints)
-    @sieve.clear()
-    @sieve.add_run(0, @listing.fingerprints())
-
-    // With different numbers of terms, a sum of the shorter side needn't repeat. It only has to
-    // turn up on the longer side.
-    @load = max(@load, @sieve.load())
-    if sides.size == 1 { @sieve.keep_repeats() } else { @sieve.keep_all() }
-    if @sieve.is_empty() { continue }
-
-    for side in sides {
-      if sides.size > 1 { @listing.fill(bases, side, class, @capacity.fingerprints) }
-      @load = max(@load, F64(@listing.fingerprints().size) / F64(@capacity.fingerprints))
-      @collect(powers, bases, side)
-    }
+    @sift(bases, side, class)
+    @sieve.keep_repeats()
+    if not @sieve.is_empty() { @collect(powers, bases, side) }
   }
 
-  @load = max(@load, F64(@ways.size) / F64(@capacity.ways))
-  @ways.sort_with((a, b) => comes_before(a, b, sides[0].runs.terms))
+  @finish(side.runs.terms)
 }
 
-fn comes_before(a: Way, b: Way, left_terms: Positive) -> Bool {
+// Looks up a part of the longer side's sums among the shorter side's. They needn't be compared with
+// each other, so it takes their runs a batch at a time.
+pub fn Worker.search_longer(
+  edit self,
+  question: Question,
+  powers: Powers,
+  bases: BaseGroups,
+  shorter: Side,
+  walk: Walk,
+  window: Window,
+) {
+  @ways.clear()
+  @load = 0.0
+  var batch = Side(walk.terms, walk.top), lookups = 0
+  walk.each_run(powers, window, run => {
+    lookups += run.high - run.low
+    if lookups > @capacity.lookups { fail Full {} }
+    if batch.runs.add(run) == min(@capacity.runs, batch_size) {
+      @search_batch(powers, bases, shorter, edit batch)
+    }
+  })
+
+  @search_batch(powers, bases, shorter, edit batch)
+  @load = max(@load, F64(lookups) / F64(@capacity.lookups))
+  @finish(question.left_terms)
+}
+
+fn Worker.search_batch(
+  edit self,
+  powers: Powers,
+  bases: BaseGroups,
+  shorter: Side,
+  edit batch: Side,
+) {
+  batch.group(bases)
+  for class in 0..bases.modulus {
+    @sift(bases, shorter, class)
+    @sieve.keep_all()
+    if @sieve.is_empty() { continue }
+
+    before = @ways.size
+    @listing.fill(bases, batch, class, @capacity.fingerprints)
+    @collect(powers, bases, batch)
+    if @ways.size == before { continue }
+    @listing.fill(bases, shorter, class, @capacity.fingerprints)
+    @collect(powers, bases, shorter)
+  }
+
+  batch.runs.clear()
+}
+
+fn Worker.sift(edit self, bases: BaseGroups, side: Side, class: Int) {
+  @listing.fill(bases, side, class, @capacity.fingerprints)
+  @sieve.clear()
+  @sieve.add_run(0, @listing.fingerprints())
+  @load = max(@load, @sieve.load())
+}
+
+fn Worker.finish(edit self, left_terms: Positive) {
+  @load = max(@load, F64(@ways.size) / F64(@capacity.ways))
+  @ways.sort_with((a, b) => comes_before(a, b, left_terms))
+}
+
+pub fn comes_before(a: Way, b: Way, left_terms: Positive) -> Bool {
   if a.sum != b.sum { return a.sum.compare(b.sum) < 0 }
   if a.bases.size != b.bases.size { return a.bases.size == left_terms }
   for at in reverse 0..a.bases.size {
@@ -80,9 +135,7 @@ fn Worker.collect(edit self, powers: Powers, groups: BaseGroups, side: Side) {
   }
 
   var sum = List.filled(powers.width, u64(0))
-  @listing.each_origin(positions, groups, side, (run, smallest) => {
-    var bases = List<Positive>()
-    side.runs.get(run).put_bases(smallest, edit bases)
+  @listing.each_way(positions, groups, side, bases => {
     powers.add_up(bases, edit sum)
     @ways.push(Way { sum: Nat.from_limbs(sum), bases })
   })

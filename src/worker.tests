@@ -1,20 +1,21 @@
-import ./sums { Window }
-
 const cubes = Question { exponent: 3, left_terms: 2, right_terms: 2, limit: 30 }
-const roomy = Capacity { fingerprints: 1000, ways: 100, runs: 10_000 }
+const roomy = Capacity { fingerprints: 1000, ways: 100, runs: 10_000, lookups: 10_000 }
 
 fn search(question: Question, classes: [Int], last: u64, capacity: Capacity) -> List<Text> {
   var worker = Worker(classes, capacity)
   powers = Powers(question.exponent, question.limit, 1)
   bases = BaseGroups(powers, 9)
-  sides = question.term_counts().map(terms => {
-    var side = Side(terms)
-    side.runs.fill(powers, Window { after: [0], last: [last] }, 1, capacity.runs)
-    side.group(bases)
-    side
-  })
+  window = Window { after: [0], last: [last] }
+  var side = Side(question.fewest_terms(), question.limit)
+  side.runs.fill(powers, window, 1, capacity.runs)
+  side.group(bases)
+  if question.is_balanced() {
+    worker.search(powers, bases, side)
+  } else {
+    walk = Walk { terms: question.most_terms(), top: question.limit }
+    worker.search_longer(question, powers, bases, side, walk, window)
+  }
 
-  worker.search(powers, bases, sides)
   worker.ways.map(way => "{way.sum} {way.bases}")
 }
 
@@ -32,6 +33,8 @@ test "with unequal sides, the left side's ways come first" {
 test "each capacity is kept" {
   expect search(cubes, [0, 1], 5000, Capacity { ..roomy, fingerprints: 10 }) fails Full {}
   expect search(cubes, [0, 1], 5000, Capacity { ..roomy, runs: 10 }) fails Full {}
+  unequal = Question { ..cubes, right_terms: 3 }
+  expect search(unequal, [0, 1], 5000, Capacity { ..roomy, lookups: 10 }) fails Full {}
   expect search(cubes, [0, 1], 5000, Capacity { ..roomy, ways: 3 }) fails Full {}
   expect search(cubes, [0, 1], 5000, Capacity { ..roomy, ways: 4 }).size == 4
 }
