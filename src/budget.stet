@@ -40,7 +40,8 @@ pub fn divide(question: Question, budget_bytes: Int, cores: Positive) -> Allowan
     worker_count,
     capacity: Capacity {
       fingerprints: sum_count.to_int_clamped(1, Sieve.capacity_within(sieve_bytes / 3.0)),
-      ways: ((work_bytes - sieve_bytes) / way_bytes(question)).to_int_clamped(1, most_ways),
+      ways: ((work_bytes - sieve_bytes) / 2.0 / way_bytes(question)).to_int_clamped(1, most_ways),
+      text_bytes: ((work_bytes - sieve_bytes) / 4.0).to_int_clamped(1, 1 << 20),
       lookups: most_lookups,
       runs: (sieve_bytes / 3.0 / run_bytes(question)).to_int_clamped(1, most_runs),
     },

@@ -98,14 +98,13 @@ data Interrupted {}
 // Prints equalities until the search is done or canceled, and then what has been searched.
 fn print_search(edit search: Search, question: Question, first: Nat) {
   io.with_stdout(print => {
-    var tally = report.Tally {}, line = ""
+    var tally = report.Tally {}
     while not search.is_done() and tasks.yield_now() {
-      search.advance(equality => {
-        // One window can have a vast number of equalities.
-        if tally.found % 1024 == 1023 and not tasks.yield_now() { fail Interrupted {} }
-        line.clear()
-        tally.add(equality.add_line(edit line))
-        print(line)
+      search.advance(lines => {
+        // One sum can have a vast number of equalities.
+        if not tasks.yield_now() { fail Interrupted {} }
+        print(lines.text)
+        tally.add(lines.tally)
       }) catch Interrupted {} {
         break
       }

@@ -1,12 +1,28 @@
-// The lines that end the output, and say what has been searched.
+// The output: the lines of equalities, and then those that say what has been searched.
 import big { Nat }
-import ./question { Question }
+import ./equality { Equality }
+import ./question { Exponent, Positive, Question }
 
 pub data Tally { found: Int = 0, scaled: Int = 0 }
 
-pub fn Tally.add(edit self, is_scaled: Bool) {
-  @found += 1
-  @scaled += Int(is_scaled)
+pub fn Tally.add(edit self, more: Tally) {
+  @found += more.found
+  @scaled += more.scaled
+}
+
+// Equalities that are ready to print. `add` is the only way in, so each one has been checked.
+pub type Lines {
+  pub readonly text: Text = "",
+  pub readonly tally: Tally = Tally {},
+  pub readonly first_sum: Nat? = none,
+}
+
+pub fn Lines.new() -> Lines { Lines {} }
+
+pub fn Lines.add(edit self, sum: Nat, exponent: Exponent, left: [Positive], right: [Positive]) {
+  equality = Equality.checked(sum, exponent, left, right) else panic("the search's sums are exact")
+  if @first_sum is none { @first_sum = sum }
+  @tally.add(Tally { found: 1, scaled: Int(equality.add_line(edit @text)) })
 }
 
 // Describes a search that has covered the sums from `first` to `last`.

@@ -7,7 +7,13 @@ type SmallModulus = Int where 1 <= it <= 16
 type Room = Int where 1 <= it <= 40
 data Stop {}
 
-const roomy = Capacity { fingerprints: 2000, ways: 2000, runs: 100_000, lookups: 100_000 }
+const roomy = Capacity {
+  fingerprints: 2000,
+  ways: 2000,
+  runs: 100_000,
+  lookups: 100_000,
+  text_bytes: 100_000,
+}
 
 fn start(question: Question, modulus: Modulus, workers: Positive, capacity: Capacity) -> Search {
   Search(
@@ -19,15 +25,11 @@ fn start(question: Question, modulus: Modulus, workers: Positive, capacity: Capa
   )
 }
 
-fn Equality.line(self) -> Text {
-  var text = ""
-  _ = @add_line(edit text)
-  text.trim_end()
-}
+fn Lines.list(self) -> List<Text> { @text.lines().map(line => "{line}") }
 
 fn finish(take search: Search) -> List<Text> {
   var lines = List<Text>()
-  while not search.is_done() { search.advance(equality => lines.push(equality.line())) }
+  while not search.is_done() { search.advance(more => lines.extend(more.list())) }
   lines
 }
 
@@ -45,10 +47,11 @@ test "matches the model, however the work is split and however little room there
   fingerprints: Room,
   ways: Room,
   runs: Room,
+  lines: Room,
   lookups: Room,
 ) {
   question = Question { exponent, left_terms, right_terms, limit }
-  capacity = Capacity { fingerprints, ways, runs, lookups: 4 * lookups }
+  capacity = Capacity { fingerprints, ways, runs, lookups: 4 * lookups, text_bytes: 20 * lines }
   expect finish(start(question, modulus, workers, capacity)) == expected(question)
 }
 
@@ -89,10 +92,12 @@ test "wherever a search stops, it has missed nothing up to the sum that it repor
   question = Question { exponent: 2, left_terms: 3, right_terms: 3, limit: 11 }
   var search = start(question, 5, 2, Capacity { ..roomy, ways }), lines = List<Text>()
   while not search.is_done() {
-    search.advance(equality => {
-      if lines.size == stop_after { fail Stop {} }
-      lines.push(equality.line())
-    }) catch Stop {} {
+    search.advance(
+      more => for line in more.list() {
+        if lines.size == stop_after { fail Stop {} }
+        lines.push(line)
+      }
+    ) catch Stop {} {
       break
     }
   }
@@ -113,6 +118,6 @@ test "different sums that share a fingerprint make no equality" {
   question = Question { exponent: 63, left_terms: 26, right_terms: 26, limit: 4 }
   var search = start(question, 1, 1, Capacity { ..roomy, fingerprints: 5000, ways: 5000 })
   search.pace.after_overflow(question.largest_sum().shl(1))  // One window now has every sum.
-  search.advance(equality => panic("{equality.line()} is false"))
-  expect search.is_done() and not search.workers[0].ways.is_empty()
+  search.advance(lines => panic("{lines.text} is false"))
+  expect search.is_done() and not search.workers[0].ways.keys.is_empty()
 }

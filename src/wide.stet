@@ -56,3 +56,15 @@ pub fn remainder(number: [u64], modulus: u64) -> u64 {
   for word in reverse number { rest = rest.div_wide(word, modulus).1 }
   rest
 }
+
+pub fn bit_width(number: [u64]) -> Int {
+  top = number.find_last_where(word => word != 0) else return 0
+  64 * top + number[top].bit_width()
+}
+
+// Returns the 64 bits from bit `first` up.
+pub fn word_from(number: [u64], first: Size) -> u64 {
+  (at, shift) = (first / 64, first % 64)
+  if shift == 0 or at + 1 == number.size { return number[at] >> shift }
+  (number[at] >> shift) | (number[at + 1] <<% (64 - shift))
+}

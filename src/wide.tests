@@ -11,6 +11,8 @@ table Word | value: u64 {
 fn expect_agreement(a: [u64; 3], b: [u64; 3]) {
   (x, y) = (Nat.from_limbs(a), Nat.from_limbs(b))
   expect is_at_most(a, b) == (x.compare(y) <= 0)
+  expect bit_width(a) == x.bit_length()
+  expect word_from(a, Int(b[0] % 192)) == x.shr(Int(b[0] % 192)).low_limbs(1)[0]
 
   var total = x.low_limbs(4)
   add(edit total, y.low_limbs(4))

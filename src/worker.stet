@@ -1,30 +1,26 @@
 // One core's part of a window: it finds the sums in its classes that may be in an equality, and
 // sorts them.
-import big { Nat }
 import ./classes { BaseGroups, Listing, Side }
 import ./powers { Powers }
 import ./question { Positive, Question }
 import ./sieve { Full, Sieve }
 import ./sums { Walk, Window }
+import ./ways { Ways }
 
 const batch_size = 16_384
-
-// One way to write a sum. Its bases go from the smallest up.
-pub data Way { sum: Nat, bases: List<Positive> }
 
 // How much a worker may take on in one window.
 pub data Capacity {
   fingerprints: Positive,  // at a time, for one class
   ways: Positive,
   runs: Positive,
+  text_bytes: Positive,
   // These need no memory. The limit keeps a window short, so results keep coming.
   lookups: Positive,
 }
 
 pub type Worker {
-  // These are in order of their sums. For one sum, the left side's come first, and those with a
-  // larger base come before those without.
-  pub readonly ways: List<Way> = [],
+  pub ways: Ways,
 
   // How much of its capacity the last window took, from 0 to 1.
   pub readonly load: F64 = 0.0,
@@ -34,36 +30,39 @@ pub type Worker {
   listing: Listing,
 }
 
-pub fn Worker.new(take classes: List<Int>, capacity: Capacity) -> Worker {
-  Worker { classes, capacity, sieve: Sieve(capacity.fingerprints), listing: Listing() }
+pub fn Worker.new(question: Question, take classes: List<Int>, capacity: Capacity) -> Worker {
+  Worker {
+    ways: Ways(question),
+    classes,
+    capacity,
+    sieve: Sieve(capacity.fingerprints),
+    listing: Listing(),
+  }
 }
 
 // Searches its own classes, if the sides have the same number of terms. Like `search_longer`, it
 // fails if the window holds more than the worker has room for.
-pub fn Worker.search(edit self, powers: Powers, bases: BaseGroups, side: Side) {
-  @ways.clear()
+pub fn Worker.search(edit self, powers: Powers, bases: BaseGroups, side: Side, window: Window) {
+  @ways.reset(window, @capacity.ways)
   @load = 0.0
   for class in copy @classes {
     @sift(bases, side, class)
     @sieve.keep_repeats()
     if not @sieve.is_empty() { @collect(powers, bases, side) }
   }
-
-  @finish(side.runs.terms)
 }
 
 // Looks up a part of the longer side's sums among the shorter side's. They needn't be compared with
 // each other, so it takes their runs a batch at a time.
 pub fn Worker.search_longer(
   edit self,
-  question: Question,
   powers: Powers,
   bases: BaseGroups,
   shorter: Side,
   walk: Walk,
   window: Window,
 ) {
-  @ways.clear()
+  @ways.reset(window, @capacity.ways)
   @load = 0.0
   var batch = Side(walk.terms, walk.top), lookups = 0
   walk.each_run(powers, window, run => {
@@ -76,7 +75,6 @@ pub fn Worker.search_longer(
 
   @search_batch(powers, bases, shorter, edit batch)
   @load = max(@load, F64(lookups) / F64(@capacity.lookups))
-  @finish(question.left_terms)
 }
 
 fn Worker.search_batch(
@@ -92,10 +90,10 @@ fn Worker.search_batch(
     @sieve.keep_all()
     if @sieve.is_empty() { continue }
 
-    before = @ways.size
+    before = @ways.keys.size
     @listing.fill(bases, batch, class, @capacity.fingerprints)
     @collect(powers, bases, batch)
-    if @ways.size == before { continue }
+    if @ways.keys.size == before { continue }
     @listing.fill(bases, shorter, class, @capacity.fingerprints)
     @collect(powers, bases, shorter)
   }
@@ -110,33 +108,15 @@ fn Worker.sift(edit self, bases: BaseGroups, side: Side, class: Int) {
   @load = max(@load, @sieve.load())
 }
 
-fn Worker.finish(edit self, left_terms: Positive) {
-  @load = max(@load, F64(@ways.size) / F64(@capacity.ways))
-  @ways.sort_with((a, b) => comes_before(a, b, left_terms))
-}
-
-pub fn comes_before(a: Way, b: Way, left_terms: Positive) -> Bool {
-  if a.sum != b.sum { return a.sum.compare(b.sum) < 0 }
-  if a.bases.size != b.bases.size { return a.bases.size == left_terms }
-  for at in reverse 0..a.bases.size {
-    if a.bases[at] != b.bases[at] { return a.bases[at] > b.bases[at] }
-  }
-
-  false
-}
-
 fn Worker.collect(edit self, powers: Powers, groups: BaseGroups, side: Side) {
   var positions = List<u32>()
   for at, fingerprint in @listing.fingerprints() {
     if @sieve.has(fingerprint) {
-      if @ways.size + positions.size == @capacity.ways { fail Full {} }
+      if @ways.keys.size + positions.size == @capacity.ways { fail Full {} }
       positions.push(u32(at))
     }
   }
 
-  var sum = List.filled(powers.width, u64(0))
-  @listing.each_way(positions, groups, side, bases => {
-    powers.add_up(bases, edit sum)
-    @ways.push(Way { sum: Nat.from_limbs(sum), bases })
-  })
+  @listing.each_way(positions, groups, side, bases => @ways.add(powers, bases))
+  @load = max(@load, F64(@ways.keys.size) / F64(@capacity.ways))
 }

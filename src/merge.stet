@@ -1,0 +1,125 @@
+// Merges the ways that the workers found into lines, in increasing order of their sums. Each core
+// takes a stretch of the sums, and sorts, checks and writes it.
+import big { Nat }
+import parallel
+import ./powers { Powers }
+import ./question { Positive, Question }
+import ./report { Lines }
+import ./sieve { Full }
+import ./ways { Ways }
+import ./wide
+
+type Entry { key: Int, list: u32, row: u32 }
+
+// Returns the lines in `parts` pieces. It fails if one takes more than its share of `most_bytes`.
+pub fn lines(
+  question: Question,
+  powers: Powers,
+  found: [Ways],
+  parts: Positive,
+  most_bytes: Size,
+) -> List<Lines> {
+  lowest = found.filter_map(ways => ways.keys.min()).min() else return []
+  highest = found.filter_map(ways => ways.keys.max()).max() else return []
+  stretch = (highest - lowest) / parts + 1
+  parallel.filled_by(parts, part => {
+    var entries = entries_from(found, lowest + part * stretch, stretch)
+    entries.sort_by_int(entry => entry.key)
+
+    var merger = Merger(question, powers, found, most_bytes / parts), start = 0
+    while start < entries.size {
+      var end = start + 1
+      while end < entries.size and entries[end].key == entries[start].key { end += 1 }
+      if end > start + 1 { merger.add_key(edit entries[start..end]) }
+      start = end
+    }
+
+    merger.lines
+  })
+}
+
+fn entries_from(found: [Ways], first_key: Int, key_count: Int) -> List<Entry> {
+  var entries = List<Entry>(), count = 0
+  size = found.sum(ways => ways.keys.count(key => first_key <= key < first_key + key_count))
+  entries.grow_to(size + 1, Entry { key: 0, list: 0, row: 0 })
+  for list, ways in found {
+    for row, key in ways.keys {
+      // A branch here would be unpredictable.
+      entries[count] = Entry { key, list: u32(list), row: u32(row) }
+      count += Int((first_key <= key) & (key < first_key + key_count))
+    }
+  }
+
+  entries.truncate(count)
+  entries
+}
+
+type Merger {
+  question: Question,
+  powers: read Powers,
+  found: [Ways],
+  most_bytes: Int,
+  lines: Lines,
+
+  // Entries are unpacked into these, two at a time.
+  left: Way,
+  right: Way,
+}
+
+type Way { bases: List<Positive> = [], sum: List<u64> }
+
+fn Merger.new(question: Question, powers: Powers, found: [Ways], most_bytes: Int) -> Merger {
+  way = Way { sum: List.filled(powers.width, 0) }
+  Merger { question, powers, found, most_bytes, lines: Lines(), left: way, right: way }
+}
+
+fn Way.unpack(edit self, powers: Powers, found: [Ways], entry: Entry) {
+  found[entry.list].put_bases(entry.row, edit @bases)
+  powers.add_up(@bases, edit @sum)
+}
+
+// Adds the equalities among the entries of one key, which nearly always have one sum.
+fn Merger.add_key(edit self, edit entries: [Entry]) {
+  entries.sort_with((a, b) => @comes_before(a, b))
+
+  // Several workers and batches may have found the same way of the shorter side.
+  var count = entries.size
+  if not @question.is_balanced() {
+    count = 1
+    for at in 1..entries.size {
+      entries[count] = entries[at]
+      count += Int(@comes_before(entries[count - 1], entries[at]))
+    }
+  }
+
+  var right_start = 0
+  for at in 0..count - 1 {
+    @left.unpack(@powers, @found, entries[at])
+    if @left.bases.size != @question.left_terms { continue }
+    sum = Nat.from_limbs(@left.sum)
+    for other in max(at + 1, right_start)..count {
+      @right.unpack(@powers, @found, entries[other])
+      if @right.sum != @left.sum { break }
+      if @right.bases.size != @question.right_terms {
+        right_start = other + 1
+        continue
+      }
+
+      @lines.add(sum, @question.exponent, @left.bases, @right.bases)
+      if @lines.text.size > @most_bytes { fail Full {} }
+    }
+  }
+}
+
+// For one sum, the left side's ways come first, and those with a larger base before those without.
+fn Merger.comes_before(edit self, first: Entry, second: Entry) -> Bool {
+  @left.unpack(@powers, @found, first)
+  @right.unpack(@powers, @found, second)
+  if @left.sum != @right.sum { return wide.is_at_most(@left.sum, @right.sum) }
+  if @left.bases.size != @right.bases.size { return @left.bases.size == @question.left_terms }
+  for at in reverse 0..@left.bases.size {
+    if @left.bases[at] != @right.bases[at] { return @left.bases[at] > @right.bases[at] }
+  }
+
+  false
+}

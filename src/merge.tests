@@ -1,0 +1,40 @@
+import ./sums { Window }
+
+// Merges one list of ways for each worker, from a window that ends at `last`.
+fn merged(
+  question: Question,
+  last: [u64],
+  lists: [List<List<Positive>>],
+  most_bytes: Size,
+) -> Text {
+  powers = Powers(question.exponent, question.limit, last.size)
+  found = lists.map(list => {
+    var ways = Ways(question)
+    ways.reset(Window { after: List.filled(last.size, 0), last }, list.size)
+    for bases in list { ways.add(powers, bases) }
+    ways
+  })
+
+  lines(question, powers, found, 3, most_bytes).map(piece => piece.text).join("")
+}
+
+const cubes = Question { exponent: 3, left_terms: 2, right_terms: 2, limit: 30 }
+
+test "sums come out in order, even if the window is so high that they share a key" {
+  expect merged(
+    cubes,
+    [5000, each(0, 1 << 60)],
+    [[[9, 15], [9, 10], [5, 5]], [[1, 12], [2, 16]]],
+    999,
+  ) == "1729 = 1^3 + 12^3 = 9^3 + 10^3\n4104 = 2^3 + 16^3 = 9^3 + 15^3\n"
+}
+
+test "with unequal sides, the left side comes first, and a way that was found twice counts once" {
+  question = Question { exponent: 2, left_terms: 2, right_terms: 1, limit: 30 }
+  expect merged(question, [999], [[[25], [15, 20]], [[7, 24], [25]]], 999)
+    == "625 = 7^2 + 24^2 = 25^2\n625 = 15^2 + 20^2 = 25^2 (scaled by 5)\n"
+}
+
+test "lines that don't fit are refused" {
+  expect merged(cubes, [5000], [[[9, 10], [1, 12]]], 30) fails Full {}
+}
