@@ -2,7 +2,6 @@
 //
 // Sizes are generous estimates, and are floats so that no question is too large to be weighed.
 import ./question { Positive, Question }
-import ./sieve { Sieve }
 import ./worker { Capacity }
 
 pub const mebibyte = 1_048_576.0
@@ -39,7 +38,7 @@ pub fn divide(question: Question, budget_bytes: Int, cores: Positive) -> Allowan
   Allowance {
     worker_count,
     capacity: Capacity {
-      fingerprints: sum_count.to_int_clamped(1, Sieve.capacity_within(sieve_bytes / 3.0)),
+      fingerprints: min(sum_count, sieve_bytes / 24.0).to_int_clamped(1, 1 << 17),
       ways: ((work_bytes - sieve_bytes) / 2.0 / way_bytes(question)).to_int_clamped(1, most_ways),
       text_bytes: ((work_bytes - sieve_bytes) / 4.0).to_int_clamped(1, 1 << 20),
       lookups: most_lookups,

@@ -1,21 +1,25 @@
-// A one-word stand-in for a wide sum: the remainder of a fixed multiple of it, modulo a large
+// A 31-bit stand-in for a wide sum: the remainder of a fixed multiple of it, modulo a large
 // prime.
 //
 // Equal sums have equal fingerprints, and a sum's fingerprint comes from those of its terms in one
 // addition. Different sums can share one, so a match only makes a sum worth a closer look.
 import ./wide
 
-pub const bits = 63
-const prime: u64 = (1 << 63) - 25
+pub const bits = 31
+
+// Half of one less than this is prime too, so different bases seldom have the same power.
+const prime: u32 = 2_147_483_579
 
 // Multiplying by this spreads even small sums over all of the bits.
-const multiplier: u64 = 0x4f1b_bcdc_bfa5_3e0b
+const multiplier: u64 = 0x4f1b_bcdd
 
-pub type Fingerprint = u64 where it < prime
+pub type Fingerprint = u32 where it < prime
 
 pub fn of(number: [u64]) -> Fingerprint {
-  rest = wide.remainder(number, prime)
-  wide.remainder([rest *% multiplier, rest.mul_high(multiplier)], prime)
+  word_size = (u64.max_value() % prime + 1) % prime
+  var rest: u64 = 0
+  for word in reverse number { rest = (rest * word_size + word % prime) % prime }
+  u32(rest * multiplier % prime)
 }
 
 pub inline fn add(a: Fingerprint, b: Fingerprint) -> Fingerprint {

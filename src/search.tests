@@ -1,3 +1,4 @@
+import ./fingerprint
 import ./model
 import ./remainders { Modulus }
 
@@ -113,10 +114,14 @@ test "wherever a search stops, it has missed nothing up to the sum that it repor
   expect finish(rest) == all[covered..]
 }
 
+fn fingerprint_of(a: u64, b: u64) -> u32 {
+  fingerprint.of(Nat.from_u64(a).pow(25).add(Nat.from_u64(b).pow(25)).limbs)
+}
+
 test "different sums that share a fingerprint make no equality" {
-  // 2^63 leaves 25 modulo the fingerprints' prime, so 26 twos match a four and 25 ones.
-  question = Question { exponent: 63, left_terms: 26, right_terms: 26, limit: 4 }
-  var search = start(question, 1, 1, Capacity { ..roomy, fingerprints: 5000, ways: 5000 })
+  expect fingerprint_of(98, 165) == fingerprint_of(72, 114)
+  question = Question { exponent: 25, left_terms: 2, right_terms: 2, limit: 165 }
+  var search = start(question, 1, 1, Capacity { ..roomy, fingerprints: 15_000 })
   search.pace.after_overflow(question.largest_sum().shl(1))  // One window now has every sum.
   search.advance(lines => panic("{lines.text} is false"))
   expect search.is_done() and not search.workers[0].ways.keys.is_empty()

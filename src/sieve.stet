@@ -1,162 +1,133 @@
-// Finds the few fingerprints that repeat among millions.
+// Finds the few fingerprints that match among a class's thousands.
 //
-// One large hash table would miss the cache for every sum. So fingerprints are first dealt into
-// buckets by their top bits, and each bucket is then thinned with a bitmap that fits in the cache.
+// A filter that fits in the fastest cache turns nearly all of them away, and the *suspects* that it
+// lets through are compared in full.
+import masks
+import ./filter { Filter }
 import ./fingerprint { Fingerprint }
 import ./question { Positive }
 
 // There was no room for something. The search then tries a narrower range of sums.
 pub data Full {}
 
-const preferred_bucket_size = 8192
-const max_bucket_bits = 10  // Writing to more buckets at once would miss the cache.
-const marks_per_fingerprint = 16
+// A position has to fit in 31 bits.
+pub const max_items = 1 << 30
 
-// Use it in rounds: `clear`, `add_run` any number of times, `keep_repeats` or `keep_all`, and then
-// ask `has`.
+// Scanning for each suspect is quicker than a second filter, up to about this many.
+const most_scans = 32
+
 pub type Sieve {
-  slots: List<u64>,
-  bucket_size: Int,
-  bucket_shift: Int,
-  ends: List<Int>,  // each bucket's first free slot
-  marks: List<u64>,
-  mark_mask: u64 = 0,
-  kept_count: Int = 0,  // The kept fingerprints are sorted, at the start of the slots.
+  // These are the last call's positions, in order, for its first list and its second.
+  pub readonly matches: [List<u32>; 2] = [[], []],
+
+  filter: Filter,
+  suspects: List<u32> = [],
+  wanted: List<Fingerprint> = [],
+  candidates: List<Candidate> = [],
 }
 
-pub fn Sieve.new(capacity: Positive) -> Sieve {
-  bucket_bits = min(u64(capacity / (2 * preferred_bucket_size)).bit_width(), max_bucket_bits)
-  bucket_size = capacity >> bucket_bits
-  Sieve {
-    slots: List.filled(bucket_size << bucket_bits, 0),
-    bucket_size,
-    bucket_shift: fingerprint.bits - bucket_bits,
-    ends: List.filled_by(1 << bucket_bits, bucket => bucket * bucket_size),
-    marks: List.filled(2 * mark_words(bucket_size), 0),
+// From the top bit down, it has a fingerprint, a bit that says which list, and a position.
+type Candidate = u64
+
+pub fn Sieve.new() -> Sieve { Sieve { filter: Filter() } }
+
+// Finds the items that are equal to another. It fails if there are more than `most` suspects.
+pub fn Sieve.find_repeats(edit self, items: [Fingerprint], most: Positive) {
+  @clear()
+  @filter.reset(words_for(items.size))
+  @filter.add(items, at => {
+    if @suspects.size == most { fail Full {} }
+    @suspects.push(u32(at))
+  })
+
+  if @suspects.size <= most_scans {
+    for at in @suspects {
+      first = first_equal(items, items[at])
+      if first < at { @matches[0].extend([u32(first), at]) }
+    }
+  } else {
+    for at in @suspects { @wanted.push(items[at]) }
+    @add_candidates(items, 0, most)
+    @keep_candidates((first, last) => first != last)
   }
+
+  @matches[0].sort()
+  @matches[0].dedup()
 }
 
-// Returns how many fingerprints a sieve of this size can hold. Its bitmaps are sized for one
-// bucket, so they take up to half of a small sieve and little of a large one.
-pub fn Sieve.capacity_within(bytes: F64) -> Positive {
-  require bytes >= 1024.0
+// Finds the items of each list that are in the other, and fails likewise.
+pub fn Sieve.find_common(edit self, few: [Fingerprint], many: [Fingerprint], most: Positive) {
+  @clear()
+  @wanted.extend(few)
+  @add_candidates(many, 1, most)
+  if @candidates.is_empty() { return }
 
-  slot_bytes = max(0.49 * bytes - 64.0, 0.99 * bytes - F64(32 * preferred_bucket_size))
-  (slot_bytes / 8.0).to_int() else panic("a budget fits in an Int")
+  @wanted.clear()
+  for candidate in @candidates { @wanted.push(u32(candidate >> 32)) }
+  @add_candidates(few, 0, most)
+  @keep_candidates((first, last) => list_of(first) != list_of(last))
+  for edit positions in @matches { positions.sort() }
 }
 
-// Returns the size of a bitmap for this many fingerprints, which is a power of two.
-fn mark_words(count: Int) -> Int { 1 << u64(count * marks_per_fingerprint / 64).bit_width() }
-
-pub fn Sieve.clear(edit self) {
-  for bucket, edit end in @ends { end = bucket * @bucket_size }
+fn Sieve.clear(edit self) {
+  for edit positions in @matches { positions.clear() }
+  @suspects.clear()
+  @wanted.clear()
+  @candidates.clear()
 }
 
-// Adds the fingerprint of `start` plus each of `terms`.
-pub fn Sieve.add_run(edit self, start: Fingerprint, terms: [Fingerprint]) {
-  for term in terms {
-    total = fingerprint.add(start, term)
-    bucket = Int(total >> @bucket_shift)
-    end = @ends[bucket]
-    if end == (bucket + 1) * @bucket_size { fail Full {} }
-    @slots[end] = total
-    @slots.prefetch(end + 16)  // There are too many buckets for the processor to follow.
-    @ends[bucket] = end + 1
-  }
+// This is rounded up to a power of two, so it comes to about a word for each item.
+fn words_for(items: Int) -> Positive { items * 2 / 3 + 1 }
+
+fn list_of(candidate: Candidate) -> Int { Int((candidate >> 31) & 1) }
+
+// Adds the items that seem to be wanted.
+fn Sieve.add_candidates(edit self, items: [Fingerprint], list: u64, most: Positive) {
+  require items.size <= max_items
+
+  @filter.reset(words_for(max(@wanted.size, min(16 * @wanted.size, items.size))))
+  @filter.add(@wanted, _ => {})
+  @filter.look_up(items, at => {
+    if @candidates.size == most { fail Full {} }
+    @candidates.push((u64(items[at]) << 32) | (list << 31) | u64(at))
+  })
 }
 
-// Returns how full the fullest bucket is, from 0 to 1.
-pub fn Sieve.load(self) -> F64 {
-  var most = 0
-  for bucket, end in @ends { most = max(most, end - bucket * @bucket_size) }
-  F64(most) / F64(@bucket_size)
-}
-
-// Keeps the fingerprints that were added more than once.
-pub fn Sieve.keep_repeats(edit self) {
-  @kept_count = 0
-  for bucket in 0..@ends.size {
-    start = bucket * @bucket_size
-    var end = @ends[bucket]
-    for shift in [0, 26] {
-      end = start + thin(edit @slots[start..end], edit @marks, shift)
+// Keeps each fingerprint's candidates if `is_match` accepts the first and the last of them.
+fn Sieve.keep_candidates(edit self, is_match: fn(Candidate, Candidate) -> Bool) {
+  @candidates.sort()
+  var rest = @candidates[..]
+  while rest.first() is some(first) {
+    count = rest.find_where(other => other >> 32 != first >> 32) else rest.size
+    if is_match(first, rest[count - 1]) {
+      for candidate in rest[..count] {
+        @matches[list_of(candidate)].push(u32(candidate & 0x7fff_ffff))
+      }
     }
 
-    @slots[start..end].sort()
-    var previous: u64? = none
-    for at in start..end - 1 {
-      slot = @slots[at]
-      if slot == @slots[at + 1] and previous != slot { @keep(slot) }
-      previous = slot
+    rest = rest[count..]
+  }
+}
+
+// Returns the position of the first item that's `wanted`, which has to be there.
+simd fn first_equal(items: [Fingerprint], wanted: Fingerprint) -> Int {
+  var at: Size = 0
+  while at + 64 <= items.size {
+    part = items[at..at + 64]
+    var least = [u32(0); 16]
+    for k in 0..16 {
+      least[k] = min(
+        min(part[k] ^ wanted, part[k + 16] ^ wanted),
+        min(part[k + 32] ^ wanted, part[k + 48] ^ wanted),
+      )
     }
+
+    if masks.bitmask_x16(k => least[k] == 0) != 0 {
+      return at + masks.first_set_bit(masks.bitmask_x64(k => part[k] == wanted))
+    }
+
+    at += 64
   }
 
-  @mark_kept()
-}
-
-// Keeps every fingerprint that was added.
-pub fn Sieve.keep_all(edit self) {
-  @kept_count = 0
-  for bucket in 0..@ends.size {
-    start = bucket * @bucket_size
-    @slots[start..@ends[bucket]].sort()
-    for at in start..@ends[bucket] { @keep(@slots[at]) }
-  }
-
-  @mark_kept()
-}
-
-// This never overwrites a slot that's still to be read, since each one is kept at most once.
-fn Sieve.keep(edit self, slot: u64) {
-  @slots[@kept_count] = slot
-  @kept_count += 1
-}
-
-// Moves the slots that share a mark with another to the front, and returns how many they are. A
-// slot's mark is chosen by its bits from `shift` up, so those include every repeat.
-fn thin(edit slots: [u64], edit marks: [u64], shift: Int) -> Int {
-  words = mark_words(slots.size)
-  mask = u64(words - 1)
-
-  // Each word of marks that were seen once is followed by a word of those that were seen again.
-  marks[..2 * words].fill(0)
-  for slot in slots {
-    mark = slot >> shift
-    at = 2 * Int((mark >> 6) & mask)
-    bit = u64(1) << (mark & 63)
-    marks[at + 1] |= marks[at] & bit
-    marks[at] |= bit
-  }
-
-  var count = 0
-  for from in 0..slots.size {
-    slot = slots[from]
-    mark = slot >> shift
-    slots[count] = slot
-    count += Int((marks[2 * Int((mark >> 6) & mask) + 1] >> (mark & 63)) & 1)
-  }
-
-  count
-}
-
-// Marks the kept fingerprints, so that `has` can turn most others away without a search.
-fn Sieve.mark_kept(edit self) {
-  words = min(mark_words(16 * @kept_count), @marks.size)
-  @mark_mask = u64(words - 1)
-  @marks[..words].fill(0)
-  for slot in @slots[..@kept_count] {
-    @marks[Int((slot >> 6) & @mark_mask)] |= u64(1) << (slot & 63)
-  }
-}
-
-pub fn Sieve.is_empty(self) -> Bool { @kept_count == 0 }
-
-pub inline fn Sieve.has(self, wanted: Fingerprint) -> Bool {
-  is_marked = (@marks[Int((wanted >> 6) & @mark_mask)] >> (wanted & 63)) & 1 == 1
-  is_marked and @was_kept(wanted)
-}
-
-fn Sieve.was_kept(self, wanted: Fingerprint) -> Bool {
-  kept = @slots[..@kept_count]
-  kept.get(kept.partition_point(slot => slot < wanted)) == wanted
+  at + (items[at..].find(wanted) else panic("a suspect is one of the items"))
 }

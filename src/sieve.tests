@@ -1,53 +1,49 @@
 import random
 
-fn of(number: Int) -> Fingerprint { fingerprint.of([u64(number)]) }
+fn of(numbers: [Int]) -> List<Fingerprint> { numbers.map(number => fingerprint.of([u64(number)])) }
 
-// Checks the sieve against a Map of counts, for all numbers below `range`.
-fn expect_exact(edit sieve: Sieve, numbers: [Int], range: Int, keeps_all: Bool) {
-  sieve.clear()
-  sieve.add_run(of(0), numbers.map(number => of(number)))
-  if keeps_all { sieve.keep_all() } else { sieve.keep_repeats() }
+// Returns the positions of the items that are in `among` at least `times` times.
+fn plain_matches(items: [Fingerprint], among: [Fingerprint], times: Int) -> List<u32> {
+  var counts = Map<Fingerprint, Int>()
+  for item in among { counts.increment(item) }
+  List.filled_by(items.size, at => u32(at)).filter(at => (counts.get(items[at]) else 0) >= times)
+}
 
-  var counts = Map<Int, Int>()
-  for number in numbers { counts.increment(number) }
-  needed = if keeps_all { 1 } else { 2 }
-  expect sieve.is_empty() == counts.all((_, count) => count < needed)
-  for number in 0..range {
-    expect sieve.has(of(number)) == ((counts.get(number) else 0) >= needed)
+fn expect_exact(edit sieve: Sieve, few: [Fingerprint], many: [Fingerprint]) {
+  sieve.find_repeats(many, 100_000)
+  expect sieve.matches[0] == plain_matches(many, many, 2) and sieve.matches[1].is_empty()
+  sieve.find_common(few, many, 100_000)
+  expect sieve.matches[0] == plain_matches(few, many, 1)
+  expect sieve.matches[1] == plain_matches(many, few, 1)
+}
+
+test "each round keeps just its own fingerprints" (rounds: List<(List<u8>, List<u8>)>) {
+  var sieve = Sieve()
+  for (few, many) in rounds {
+    expect_exact(edit sieve, of(few.map(n => Int(n % 32))), of(many.map(n => Int(n % 32))))
   }
 }
 
-test "each round keeps just its own fingerprints" (rounds: List<(List<u8>, Bool)>) {
-  var sieve = Sieve(40)
-  for (numbers, keeps_all) in rounds {
-    expect_exact(edit sieve, numbers.first_items(40).map(n => Int(n % 32)), 32, keeps_all)
-  }
-}
-
-test "repeats are found in every bucket of a large sieve" {
-  var rng = random.new(1), sieve = Sieve(40_000)
-  expect sieve.ends.size == 4
-  range = each(20_000, 200_000)
-  expect_exact(edit sieve, List.filled_by(30_000, _ => rng.below(range)), range, each(false, true))
+test "matches are found in a large class, whether they're few or many" {
+  var rng = random.new(1), sieve = Sieve()
+  (count, range) = each((3000, 500_000), (30_000, 20_000), (30_000, 200_000))
+  many = of(List.filled_by(count, _ => rng.below(range)))
+  expect_exact(edit sieve, of(List.filled_by(count / 2, _ => rng.below(range))), many)
 }
 
 test "fingerprints that differ only in bits that no mark uses aren't repeats" {
-  var sieve = Sieve(8)
-  sieve.add_run(0, [5, 5 + (1 << 60), 7, 7])
-  sieve.keep_repeats()
-  expect sieve.has(7)
-  expect not sieve.has(5) and not sieve.has(7 + (1 << 60))
+  var sieve = Sieve()
+  expect_exact(edit sieve, [7 + (1 << 15), 5], [5, 5 + (1 << 15), 7, 7])
 }
 
 test "a full sieve says so, and drops nothing quietly" {
-  var sieve = Sieve(3)
-  sieve.add_run(0, [1, 2, 3])
-  expect sieve.load() == 1.0
-  expect sieve.add_run(0, [4]) fails Full {}
+  var sieve = Sieve()
+  sieve.find_repeats([1, 1, 1, 1], 3)
+  expect sieve.matches[0] == [0, 1, 2, 3]
+  expect sieve.find_repeats([1, 1, 1, 1, 1], 3) fails Full {}
+  expect sieve.find_common([1, 2], [2, 1], 3) fails Full {}
 }
 
-test "a sieve is no larger than it was allowed" {
-  bytes = each(1024, 65_536, 262_144, 270_000, 600_000, 3_000_000)
-  sieve = Sieve(Sieve.capacity_within(F64(bytes)))
-  expect bytes / 3 < 8 * (sieve.slots.size + sieve.marks.size + sieve.ends.size) <= bytes
+test "a sieve's filter is no larger than the budget allows for" (items: u32) {
+  expect 4 << u64(words_for(items) - 1).bit_width() <= 6 * Int(items) + 8
 }

@@ -27,7 +27,7 @@ pub type Worker {
   classes: List<Int>,
   capacity: Capacity,
   sieve: Sieve,
-  listing: Listing,
+  listings: [Listing; 2],
 }
 
 pub fn Worker.new(question: Question, take classes: List<Int>, capacity: Capacity) -> Worker {
@@ -35,8 +35,8 @@ pub fn Worker.new(question: Question, take classes: List<Int>, capacity: Capacit
     ways: Ways(question),
     classes,
     capacity,
-    sieve: Sieve(capacity.fingerprints),
-    listing: Listing(),
+    sieve: Sieve(),
+    listings: [Listing(), Listing()],
   }
 }
 
@@ -46,9 +46,9 @@ pub fn Worker.search(edit self, powers: Powers, bases: BaseGroups, side: Side, w
   @ways.reset(window, @capacity.ways)
   @load = 0.0
   for class in copy @classes {
-    @sift(bases, side, class)
-    @sieve.keep_repeats()
-    if not @sieve.is_empty() { @collect(powers, bases, side) }
+    @listings[0].fill(bases, side, class, @capacity.fingerprints)
+    @sieve.find_repeats(@listings[0].fingerprints(), @capacity.ways)
+    @collect(powers, bases, side, 0)
   }
 }
 
@@ -86,37 +86,20 @@ fn Worker.search_batch(
 ) {
   batch.group(bases)
   for class in 0..bases.modulus {
-    @sift(bases, shorter, class)
-    @sieve.keep_all()
-    if @sieve.is_empty() { continue }
-
-    before = @ways.keys.size
-    @listing.fill(bases, batch, class, @capacity.fingerprints)
-    @collect(powers, bases, batch)
-    if @ways.keys.size == before { continue }
-    @listing.fill(bases, shorter, class, @capacity.fingerprints)
-    @collect(powers, bases, shorter)
+    @listings[0].fill(bases, shorter, class, @capacity.fingerprints)
+    if @listings[0].fingerprints().is_empty() { continue }
+    @listings[1].fill(bases, batch, class, @capacity.fingerprints)
+    @sieve.find_common(@listings[0].fingerprints(), @listings[1].fingerprints(), @capacity.ways)
+    @collect(powers, bases, shorter, 0)
+    @collect(powers, bases, batch, 1)
   }
 
   batch.runs.clear()
 }
 
-fn Worker.sift(edit self, bases: BaseGroups, side: Side, class: Int) {
-  @listing.fill(bases, side, class, @capacity.fingerprints)
-  @sieve.clear()
-  @sieve.add_run(0, @listing.fingerprints())
-  @load = max(@load, @sieve.load())
-}
-
-fn Worker.collect(edit self, powers: Powers, groups: BaseGroups, side: Side) {
-  var positions = List<u32>()
-  for at, fingerprint in @listing.fingerprints() {
-    if @sieve.has(fingerprint) {
-      if @ways.keys.size + positions.size == @capacity.ways { fail Full {} }
-      positions.push(u32(at))
-    }
-  }
-
-  @listing.each_way(positions, groups, side, bases => @ways.add(powers, bases))
+// Keeps the ways that the sieve matched in one of the listings.
+fn Worker.collect(edit self, powers: Powers, groups: BaseGroups, side: Side, list: Int) {
+  @listings[list].each_way(@sieve.matches[list], groups, side, bases => @ways.add(powers, bases))
   @load = max(@load, F64(@ways.keys.size) / F64(@capacity.ways))
+  @load = max(@load, F64(@listings[list].fingerprints().size) / F64(@capacity.fingerprints))
 }

@@ -41,7 +41,7 @@ test "the repeated sums of its classes are found" {
 
 test "with unequal sides, the sums that are on both are found" {
   expect search(Question { ..cubes, left_terms: 3, right_terms: 1 }, [0], 216, roomy)
-    == ["27 [3]", "216 [3, 4, 5]", "216 [6]"]
+    == ["216 [3, 4, 5]", "216 [6]"]
 }
 
 test "each capacity is kept" {
