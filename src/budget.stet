@@ -1,79 +1,108 @@
 // Divides the user's memory among the tables and the workers.
 //
 // Sizes are generous estimates, and are floats so that no question is too large to be weighed.
+import ./packed
 import ./question { Positive, Question }
-import ./worker { Capacity }
 
 pub const mebibyte = 1_048_576.0
 
 // The program's code, its buffers and the tables that don't grow with the question.
 const program_bytes = 6.0 * mebibyte
 const thread_bytes = 0.5 * mebibyte
-const least_sieve_bytes = 65_536.0
-const sieve_share = 0.75  // in thirds, for the sieve, a listing and the runs
+const least_work_bytes = 81_920.0
+
+// A list that grows may take this many times the size of its items.
+const growth = 1.5
+
+// The runs get up to this share of the memory for work, and these three divide the rest.
+const run_share = 0.6
+const class_share = 0.45
+const way_share = 0.35
+const text_share = 0.2
 
 // More than these would make windows take longer, and the search no faster.
-const most_sieve_bytes = 512.0 * mebibyte
-const most_ways = 1 << 20
-const most_lookups = 1 << 27
-const most_runs = 1 << 20
+const most_items = 1 << 26
+const most_sums = 1 << 30
 
-pub data Allowance { worker_count: Positive, capacity: Capacity }
+// How much a search may take on in one window.
+pub data Capacity {
+  workers: Positive,
+  class_sums: Positive,  // in one class
+
+  // These are for all of the workers together.
+  runs: Positive,  // of each side
+  ways: Positive,
+  text_bytes: Positive,
+  sums: Positive,  // These need no memory. The limit keeps a window short, so results keep coming.
+}
+
 pub data TooSmall { needed_bytes: F64 }
 
-pub fn divide(question: Question, budget_bytes: Int, cores: Positive) -> Allowance {
+pub fn divide(question: Question, budget_bytes: Int, cores: Positive) -> Capacity {
   spare = F64(budget_bytes) - shared_bytes(question)
-  least_work = max(least_sieve_bytes / sieve_share, way_bytes(question) / (1.0 - sieve_share))
+  least_work = max(least_work_bytes, 8.0 * max(run_bytes(question), way_bytes(question)))
   least_worker = worker_overhead(question) + least_work
   if spare < least_worker {
     fail TooSmall { needed_bytes: shared_bytes(question) + least_worker }
   }
 
-  worker_count = (spare / least_worker).to_int_clamped(1, cores)
-  work_bytes = spare / F64(worker_count) - worker_overhead(question)
-  sieve_bytes = min(work_bytes * sieve_share, most_sieve_bytes)
+  workers = (spare / least_worker).to_int_clamped(1, cores)
+  work_bytes = spare - F64(workers) * worker_overhead(question)
 
-  // A small question needs no more slots than it has sums.
-  sum_count = F64(question.limit).pow(F64(question.most_terms()))
-  Allowance {
-    worker_count,
-    capacity: Capacity {
-      fingerprints: min(sum_count, sieve_bytes / 24.0).to_int_clamped(1, 1 << 17),
-      ways: ((work_bytes - sieve_bytes) / 2.0 / way_bytes(question)).to_int_clamped(1, most_ways),
-      text_bytes: ((work_bytes - sieve_bytes) / 4.0).to_int_clamped(1, 1 << 20),
-      lookups: most_lookups,
-      runs: (sieve_bytes / 3.0 / run_bytes(question)).to_int_clamped(1, most_runs),
-    },
+  // A question with few terms has few runs.
+  run_count = F64(question.limit).pow(F64(question.most_terms() - 1)) / 2.0
+  runs = min(run_count, work_bytes * run_share / run_bytes(question)).to_int_clamped(1, most_items)
+  rest = work_bytes - F64(runs) * run_bytes(question)
+  Capacity {
+    workers,
+    class_sums: count_within(rest * class_share / F64(workers), sum_bytes(question)),
+    runs,
+    ways: count_within(rest * way_share, way_bytes(question)),
+    text_bytes: count_within(rest * text_share, growth),
+    sums: most_sums,
   }
 }
 
+fn count_within(bytes: F64, item_bytes: F64) -> Positive {
+  (bytes / item_bytes).to_int_clamped(1, most_items)
+}
+
 fn shared_bytes(question: Question) -> F64 {
-  tables = (F64(question.limit) + 1.0) * (number_bytes(question) + 25.0)
+  tables = (F64(question.limit) + 1.0) * (number_bytes(question) + 4.0)
   differences =
     (F64(min(question.exponent, question.limit)) + 1.0) * list_bytes(number_bytes(question))
 
-  // This covers the line that's being printed, and the two walks over a sum that has many ways.
-  printing =
-    32.0 * number_bytes(question) + 256.0 * F64(question.most_terms()) + 2.0 * walk_bytes(question)
-  program_bytes + tables + differences + printing
+  // A sum that has too many ways to store takes two walks.
+  program_bytes + tables + differences + 2.0 * walk_bytes(question)
 }
 
-fn worker_overhead(question: Question) -> F64 { thread_bytes + walk_bytes(question) }
+// The last two parts are for the line that's being checked and written.
+fn worker_overhead(question: Question) -> F64 {
+  thread_bytes
+    + walk_bytes(question)
+    + 32.0 * number_bytes(question)
+    + 128.0 * F64(question.most_terms())
+}
 
 // The stack of goals that lists the sums.
 fn walk_bytes(question: Question) -> F64 {
   (F64(question.most_terms()) + 2.0) * (2.0 * list_bytes(number_bytes(question)) + 32.0)
 }
 
-// A run's row, with room for its list to grow, and then its head, on each side.
+// A run has a row, a class, an id and a head, on each side.
 fn run_bytes(question: Question) -> F64 {
-  question.term_counts().sum(terms => 16.0 * (F64(terms) + 1.0) + 40.0)
+  growth * question.term_counts().sum(terms => base_bytes(question) * (F64(terms) + 1.0) + 22.0)
 }
 
-// The last part is for the list of ways to grow and be sorted.
+// A sum is in a listing for each side, and in the sieve's filter.
+fn sum_bytes(question: Question) -> F64 { growth * (4.0 * F64(question.term_counts().size) + 6.0) }
+
+// A way has a row and a key, and is in the sieve's lists. Then it has an entry, which is sorted.
 fn way_bytes(question: Question) -> F64 {
-  list_bytes(number_bytes(question)) + list_bytes(8.0 * F64(question.most_terms())) + 128.0
+  growth * (base_bytes(question) * F64(question.most_terms()) + 8.0 + 28.0) + 32.0
 }
+
+fn base_bytes(question: Question) -> F64 { F64(packed.item_bytes(question.limit)) }
 
 // The allocator rounds sizes up.
 fn list_bytes(item_bytes: F64) -> F64 { 1.25 * item_bytes + 48.0 }

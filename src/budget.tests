@@ -6,22 +6,25 @@ test "any question is given room within the budget, or told how much it needs" (
   cores: u8,
 ) {
   budget = Int(mebibytes) << 20
-  allowance = divide(question, budget, Int(cores) + 1) catch e {
+  capacity = divide(question, budget, Int(cores) + 1) catch e {
     expect e.needed_bytes > F64(budget)
     if (e.needed_bytes * 1.000_001).to_int() is some(enough) { _ = divide(question, enough, 1) }
     return
   }
 
   // These are the bare sizes of what's stored, with no overhead.
-  way = 56 + 8 * question.most_terms()
-  worker = 8 * allowance.capacity.fingerprints + way * allowance.capacity.ways
-  expect 33 * question.limit + allowance.worker_count * worker <= budget
-  expect allowance.worker_count <= Int(cores) + 1
+  row = question.most_terms() * packed.item_bytes(question.limit)
+  work = 8 * capacity.class_sums * capacity.workers
+    + (22 + row) * capacity.runs
+    + (24 + row) * capacity.ways
+    + capacity.text_bytes
+  expect 12 * question.limit + work <= budget
+  expect capacity.workers <= Int(cores) + 1
 }
 
 test "a tight budget uses fewer cores" {
-  expect divide(cubes, 256 << 20, 64).worker_count == 64
-  expect divide(cubes, 16 << 20, 64).worker_count < 16
+  expect divide(cubes, 256 << 20, 64).workers == 64
+  expect divide(cubes, 16 << 20, 64).workers < 16
 }
 
 test "a table that can't fit is refused" {

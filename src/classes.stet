@@ -21,17 +21,20 @@ const runs_per_job = 1024
 // The remainders repeat, so base `n * period + offset` is in the same group for every n. Offsets go
 // from 1 to `period`.
 pub type BaseGroups {
-  pub readonly modulus: Modulus,
-  period: Positive,
-  level_size: Positive,
-  classes: List<u16>,  // each group's remainder
-  groups: List<Group>,
-  places: List<Place>,  // for each offset, less 1
+  modulus: Modulus = 1,
+  period: Positive = 1,
+  level_size: Positive = 1,
+  classes: List<u16> = [],  // each group's remainder
+  groups: List<Group> = [],
+  places: List<Place> = [],  // for each offset, less 1
+
+  // Each group's are together, in order of their bases. A vector of padding comes last.
+  fingerprints: List<Fingerprint> = [],
 }
 
 type Group {
-  offsets: List<u16> = [0],              // in order, after a 0
-  fingerprints: List<Fingerprint> = [],  // of the powers in order, and then a vector of padding
+  start: Int = 0,            // among the fingerprints
+  offsets: List<u16> = [0],  // in order, after a 0
 
   // Item n is how many offsets are at most `n * level_size`. One for every offset would miss the
   // cache, so a run's ends are rounded outward to these *levels*, and it may gain a few sums from
@@ -42,39 +45,47 @@ type Group {
 type Place { group: u16, rank: u16 }
 
 pub fn BaseGroups.new(powers: Powers, modulus: Modulus) -> BaseGroups {
-  period = min(modulus, powers.limit)
-  level_size = period.ceil_div(top_level)
-  var classes = List<u16>(), groups = List<Group>(), numbers = Map<u16, Int>()
-  places = List.filled_by(period, at => {
-    class = u16(wide.remainder(powers.of(at + 1), u64(modulus)))
-    number = copy numbers.get_or_insert(class, groups.size)
-    if number == groups.size {
-      classes.push(class)
-      groups.push(Group {})
-    }
-
-    edit group = groups[number]
-    group.offsets.push(u16(at + 1))
-    group.ranks[at / level_size + 1] += 1
-    Place { group: u16(number), rank: u16(group.offsets.size - 2) }
-  })
-
-  for edit group in groups { group.complete(powers, period) }
-  BaseGroups { modulus, period, level_size, classes, groups, places }
+  var bases = BaseGroups { fingerprints: List.filled(powers.limit + lanes, 0) }
+  bases.regroup(powers, modulus)
+  bases
 }
 
-fn Group.complete(edit self, powers: Powers, period: Positive) {
-  for level in 1..=top_level { @ranks[level] += @ranks[level - 1] }
+pub fn BaseGroups.regroup(edit self, powers: Powers, modulus: Modulus) {
+  @modulus = modulus
+  @period = min(modulus, powers.limit)
+  @level_size = @period.ceil_div(top_level)
+  @classes.clear()
+  @groups.clear()
+  @places.clear()
 
-  @fingerprints.reserve_exact((@offsets.size - 1) * powers.limit.ceil_div(period) + lanes)
-  for start in 0..powers.limit by period {
-    for offset in @offsets[1..] {
-      base = start + offset
-      if base <= powers.limit { @fingerprints.push(fingerprint.of(powers.of(base))) }
+  var numbers = Map<u16, Int>()
+  for offset in 1..=@period {
+    class = u16(wide.remainder(powers.of(offset), u64(modulus)))
+    number = copy numbers.get_or_insert(class, @groups.size)
+    if number == @groups.size {
+      @classes.push(class)
+      @groups.push(Group {})
     }
+
+    edit group = @groups[number]
+    @places.push(Place { group: u16(number), rank: u16(group.offsets.size - 1) })
+    group.offsets.push(u16(offset))
+    group.ranks[offset.ceil_div(@level_size)] += 1
   }
 
-  @fingerprints.grow_by(lanes, 0)
+  var next = 0
+  for edit group in @groups {
+    for level in 1..=top_level { group.ranks[level] += group.ranks[level - 1] }
+
+    group.start = next
+    for start in 0..powers.limit by @period {
+      for offset in group.offsets[1..] {
+        if start + offset > powers.limit { break }
+        @fingerprints[next] = fingerprint.of(powers.of(start + offset))
+        next += 1
+      }
+    }
+  }
 }
 
 // A run, in the form that the inner loop wants. Each end is a number of periods and a level.
@@ -107,7 +118,7 @@ inline fn BaseGroups.head_of(self, run: StoredRun) -> Head {
     place = @places[(base - 1) % @period]
     group = @groups[place.group]
     at = (base - 1) / @period * (group.offsets.size - 1) + place.rank
-    start = fingerprint.add(start, group.fingerprints[at])
+    start = fingerprint.add(start, @fingerprints[group.start + at])
   }
 
   (low, high) = (run.low(), run.high())
@@ -168,7 +179,7 @@ pub fn Side.group(edit self, bases: BaseGroups) {
     @starts[class + 2] += @starts[class + 1]
   }
 
-  resize(edit @ids, @runs.count(), 0)
+  resize(edit @ids, @runs.extent().runs, 0)
   for id, class in @classes {
     if class == bases.modulus { continue }
     edit next = @starts[Int(class) + 1]
@@ -208,14 +219,14 @@ pub fn Listing.fill(edit self, bases: BaseGroups, side: Side, class: Int, most: 
     if (side.occupied[larger >> 6] >> (larger & 63)) & 1 == 0 { continue }
 
     (from, to) = (Int(side.starts[larger]), Int(side.starts[larger + 1]))
-    @add_block(bases.groups[group], side.heads[from..to], most)
+    @add_block(bases, bases.groups[group], side.heads[from..to], most)
     @blocks.push(Block { group, from, to, end: @size })
   }
 }
 
-fn Listing.add_block(edit self, group: Group, heads: [Head], most: Positive) {
+fn Listing.add_block(edit self, bases: BaseGroups, group: Group, heads: [Head], most: Positive) {
   loop {
-    if put_sums(group, heads, edit @buffer, @size) is some(end) {
+    if put_sums(group, bases.fingerprints[group.start..], heads, edit @buffer, @size) is some(end) {
       @size = end
       return
     }
@@ -227,8 +238,13 @@ fn Listing.add_block(edit self, group: Group, heads: [Head], most: Positive) {
 
 // Writes the runs' fingerprints from `start` on, and returns where they end, or none if there's no
 // room. It writes whole vectors, and the next run overwrites what's left over.
-simd fn put_sums(group: Group, heads: [Head], edit out: [Fingerprint], start: Size) -> Size? {
-  terms = group.fingerprints[..]
+simd fn put_sums(
+  group: Group,
+  terms: [Fingerprint],
+  heads: [Head],
+  edit out: [Fingerprint],
+  start: Size,
+) -> Size? {
   var end = start
   for head in heads {
     (from, to) = group.span(head)

@@ -13,7 +13,7 @@ import ./budget
 import ./question { Exponent, Positive, Question }
 import ./report
 import ./search { Search }
-import ./split { Split }
+import ./split { Planner }
 
 // How long the current window gets to finish after a signal. A second Ctrl-C doesn't wait.
 const stop_grace = 1m
@@ -77,17 +77,13 @@ fn run(options: Options) {
 
   // This comes before any wide number is worked out, since just one might be too large to hold.
   budget_bytes = parse_size(options.memory) else panic("the option's type has checked it")
-  allowance = budget.divide(question, budget_bytes, cores.count())
+  capacity = budget.divide(question, budget_bytes, cores.count())
+  cores.at_most(capacity.workers)
 
   (first, last) = range(options, question)
-  split = Split.best(question, allowance.worker_count)
-  if options.verbose {
-    Log.line("searching {split.class_count()} of the {split.modulus} remainder classes")
-  }
-
-  var search = Search(question, first, last, split, allowance.capacity)
+  var search = Search(question, first, last, Planner(question), capacity)
   (_, received) = sockets.until_signal([:int, :term, :hup], stop_grace, () => {
-    print_search(edit search, question, first)
+    print_search(edit search, question, first, options.verbose)
   })
 
   if received is some(signal) { Signals.exit_with_signal(signal) }
@@ -96,9 +92,9 @@ fn run(options: Options) {
 data Interrupted {}
 
 // Prints equalities until the search is done or canceled, and then what has been searched.
-fn print_search(edit search: Search, question: Question, first: Nat) {
+fn print_search(edit search: Search, question: Question, first: Nat, verbose: Bool) {
   io.with_stdout(print => {
-    var tally = report.Tally {}
+    var tally = report.Tally {}, shown_modulus: Int? = none
     while not search.is_done() and tasks.yield_now() {
       search.advance(lines => {
         // One sum can have a vast number of equalities.
@@ -110,6 +106,14 @@ fn print_search(edit search: Search, question: Question, first: Nat) {
       }
 
       _ = Stdout.flush()  // If output is lost, the next print fails.
+
+      // Every search begins with a few windows that are too narrow to split.
+      modulus = search.crew.planner.split.modulus
+      is_starting = shown_modulus is none and modulus == 1 and not search.is_done()
+      if verbose and not is_starting and shown_modulus != modulus {
+        shown_modulus = modulus
+        Log.line("searching {search.crew.classes.size} of the {modulus} remainder classes")
+      }
     }
 
     print(report.summary(question, tally, first, search.searched_to))

@@ -1,10 +1,47 @@
-// Chooses how wide each window is. A window should nearly fill the workers, but the density of the
+// Chooses how wide each window is. A window should nearly meet its aim, but the density of the
 // sums isn't known in advance, and with a large exponent they come in clumps.
 import big { Nat }
+import ./budget { Capacity }
+import ./question { Positive }
 
 const target_load = 0.8
 const max_growth = 65_536.0
 const fraction_bits = 8
+
+// Walking the runs takes the same steps however wide a window is, and a wider one has longer runs,
+// which can be split into smaller classes. Past these sizes it only takes more memory, and delays
+// both results and Ctrl-C.
+const sums_per_step = 3000
+const least_sums_per_worker = 1 << 20
+const least_ways_per_worker = 4096
+const text_bytes_per_way = 32
+
+// A window is kept even if it holds this many times its aim, as long as it fits in the budget.
+const slack = 4
+
+// How much a window should hold, for all of the workers together.
+pub data Aim { sums: Amount, ways: Amount, text_bytes: Amount }
+
+pub data Amount { wanted: Positive, most: Positive }
+
+pub fn Aim.new(capacity: Capacity, steps: Int) -> Aim {
+  ways = max(steps, least_ways_per_worker * capacity.workers)
+  Aim {
+    sums: Amount(
+      max(steps * sums_per_step, least_sums_per_worker * capacity.workers),
+      capacity.sums,
+    ),
+    ways: Amount(ways, capacity.ways),
+    text_bytes: Amount(ways * text_bytes_per_way, capacity.text_bytes),
+  }
+}
+
+// The workers' parts are uneven, so this aims at no more than half of the capacity.
+fn Amount.new(wanted: Positive, capacity: Positive) -> Amount {
+  Amount { wanted: min(wanted, capacity.ceil_div(2)), most: min(slack * wanted, capacity) }
+}
+
+pub fn Amount.load(self, used: Int) -> F64 { F64(used) / F64(@wanted) }
 
 pub type Pace {
   pub readonly width: Nat,
@@ -16,7 +53,7 @@ pub type Pace {
 // It starts narrow, so that the first equalities come at once.
 pub fn Pace.new() -> Pace { Pace { width: Nat.from_u64(1) } }
 
-// Follows a window that took `load` of the workers' capacity.
+// Follows a window that took `load` of its aim.
 pub fn Pace.after_fit(edit self, load: F64) {
   growth = if load * @growth_limit < target_load { @growth_limit } else { target_load / load }
   factor = (growth * F64(1 << fraction_bits)).to_int() else panic("the growth is limited")

@@ -3,7 +3,7 @@ import ./packed { Packed }
 import ./powers { Powers }
 import ./question { Positive }
 import ./sieve { Full }
-import ./sums { Run, Walk, Window }
+import ./sums { Extent, Run, Walk, Window }
 
 // Says which run, until they're replaced. The parts are numbered in turn, so that runs of about
 // the same length come together.
@@ -12,7 +12,7 @@ pub type RunId = u32
 pub type Runs { pub readonly terms: Positive, limit: Positive, parts: List<Part> }
 
 // What one core listed. Each row has a run's `low`, its `high` and then its larger bases.
-type Part { rows: Packed, count: Int = 0, steps: Int = 0, sum_count: Int = 0 }
+type Part { rows: Packed, extent: Extent = Extent {} }
 
 pub fn Runs.new(terms: Positive, limit: Positive) -> Runs {
   Runs { terms, limit, parts: [Part { rows: Packed(limit) }] }
@@ -21,7 +21,7 @@ pub fn Runs.new(terms: Positive, limit: Positive) -> Runs {
 // Replaces the runs with the window's, leaving out the empty ones. It fails if a core finds more
 // than its share of `most`.
 pub fn Runs.fill(edit self, powers: Powers, window: Window, cores: Positive, most: Positive) {
-  (terms, limit, share) = (@terms, @limit, most / cores)
+  (terms, limit, share) = (@terms, @limit, most.ceil_div(cores))
   @clear()
   @parts.truncate(cores)
   @parts.grow_to(cores, Part { rows: Packed(limit) })
@@ -29,7 +29,7 @@ pub fn Runs.fill(edit self, powers: Powers, window: Window, cores: Positive, mos
     // The parts share cache lines, so this one is filled elsewhere.
     var filled = replace(edit part, Part { rows: Packed(limit) })
     Walk { terms, top: limit, parts: cores, part: number }.each_run(powers, window, run => {
-      if filled.count == share and run.low < run.high { fail Full {} }
+      if filled.extent.runs == share and run.low < run.high { fail Full {} }
       filled.add(run)
     })
 
@@ -40,42 +40,37 @@ pub fn Runs.fill(edit self, powers: Powers, window: Window, cores: Positive, mos
 pub fn Runs.clear(edit self) {
   for edit part in @parts {
     part.rows.clear()
-    (part.count, part.steps, part.sum_count) = (0, 0, 0)
+    part.extent = Extent {}
   }
 }
 
-// Adds a run, unless it's empty, and returns how many have been added.
-pub inline fn Runs.add(edit self, run: Run) -> Int {
-  @parts[0].add(run)
-  @parts[0].count
-}
+// Adds a run, unless it's empty.
+pub inline fn Runs.add(edit self, run: Run) { @parts[0].add(run) }
 
 inline fn Part.add(edit self, run: Run) {
-  @steps += 1
+  @extent.count(run)
   if run.low == run.high { return }
   @rows.push(run.low)
   @rows.push(run.high)
   for base in reverse run.larger_bases { @rows.push(base) }
-  @count += 1
-  @sum_count += run.high - run.low
 }
 
-pub fn Runs.count(self) -> Int { @parts.sum(part => part.count) }
-pub fn Runs.sum_count(self) -> Int { @parts.sum(part => part.sum_count) }
-
-// Returns how many runs were looked at, including the empty ones.
-pub fn Runs.steps(self) -> Int { @parts.sum(part => part.steps) }
+pub fn Runs.extent(self) -> Extent {
+  var total = Extent {}
+  for part in @parts { total = total.plus(part.extent) }
+  total
+}
 
 // Every id is below this. If the parts are uneven, some numbers below it have no run.
 pub fn Runs.id_limit(self) -> Int {
-  @parts.size * (@parts.map(part => part.count).max() else panic("there's always a part"))
+  @parts.size * (@parts.map(part => part.extent.runs).max() else panic("there's always a part"))
 }
 
 pub inline fn Runs.get(self, id: RunId) -> StoredRun? {
   parts = u32(@parts.size)
   part = @parts[id % parts]
   row = Int(id / parts)
-  if row >= part.count { return none }
+  if row >= part.extent.runs { return none }
   StoredRun { rows: part.rows, start: row * (@terms + 1), terms: @terms }
 }
 

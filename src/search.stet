@@ -1,31 +1,33 @@
 // Goes through the sums one window at a time, and merges what the workers find into one increasing
 // stream of equalities.
 import big { Nat }
-import ./classes { BaseGroups, Side }
+import ./budget { Capacity }
+import ./crew { Crew }
 import ./merge
 import ./pace { Pace }
 import ./powers { Powers }
-import ./question { Positive, Question }
+import ./question { Question }
 import ./report { Lines }
 import ./sieve { Full }
-import ./split { Split }
+import ./split { Planner }
 import ./sums { Walk, Window }
-import ./worker { Capacity, Worker }
+import ./ways { Ways }
 
+// Fewer ways than this aren't worth another core.
+const ways_per_core = 64
+
+// A sum that has too many lines to store passes them on in batches of this size.
 const crowded_bytes = 65_536
 
 pub type Search {
   // Every equality whose sum is in the range, and is no greater than this, has been passed on.
   pub readonly searched_to: Nat,
+  pub readonly crew: Crew,
   last: Nat,
   question: Question,
-  width: Positive,
+  capacity: Capacity,
   powers: Powers,
-  bases: BaseGroups,
-  shorter: Side,
-  workers: List<Worker>,
-  most_runs: Positive,
-  most_bytes: Positive,
+  found: List<Ways>,
   pace: Pace,
 }
 
@@ -34,24 +36,18 @@ pub fn Search.new(
   question: Question,
   first: Nat,
   take last: Nat,
-  split: Split,
+  take planner: Planner,
   capacity: Capacity,
 ) -> Search {
-  width = question.largest_sum().limbs.size
-  powers = Powers(question.exponent, question.limit, width)
+  powers = Powers(question.exponent, question.limit, question.largest_sum().limbs.size)
   Search {
     searched_to: previous(first),
+    crew: Crew(question, powers, planner, capacity),
     last,
     question,
-    width,
-    bases: BaseGroups(powers, split.modulus),
+    capacity,
     powers,
-    shorter: Side(question.fewest_terms(), question.limit),
-    workers: split.classes_by_worker
-      .filter(classes => not classes.is_empty())
-      .map(classes => Worker(question, classes, capacity)),
-    most_runs: capacity.runs * split.classes_by_worker.size,
-    most_bytes: capacity.text_bytes * split.classes_by_worker.size,
+    found: List.filled(capacity.workers, Ways(question)),
     pace: Pace(),
   }
 }
@@ -64,8 +60,12 @@ pub fn Search.advance<E>(edit self, emit: fn(Lines) fails E) {
   left = @last.checked_sub(@searched_to) else panic("the search isn't done")
   width = if left.compare(@pace.width) < 0 { left } else { @pace.width }
   end = @searched_to.add(width)
-  window = Window { after: @searched_to.low_limbs(@width), last: end.low_limbs(@width) }
-  pieces = @lines_in(window) catch Full {} {
+  window = Window {
+    after: @searched_to.low_limbs(@powers.width),
+    last: end.low_limbs(@powers.width),
+  }
+
+  (pieces, load) = @lines_in(window) catch Full {} {
     if width == Nat.from_u64(1) {
       @emit_crowded(window, end, emit)
       @searched_to = end
@@ -82,30 +82,22 @@ pub fn Search.advance<E>(edit self, emit: fn(Lines) fails E) {
   }
 
   @searched_to = end
-  loads = @workers.map(worker => worker.load)
-    + [F64(@shorter.runs.count()) / F64(@most_runs)]
-    + pieces.map(lines => F64(lines.text.size * pieces.size) / F64(@most_bytes))
-  @pace.after_fit(loads.max() else panic("there's a side"))
+  @pace.after_fit(load)
 }
 
 fn previous(sum: Nat) -> Nat {
   sum.checked_sub(Nat.from_u64(1)) else panic("sums are positive")
 }
 
-// Fails if the window holds too much.
-fn Search.lines_in(edit self, window: Window) -> List<Lines> {
-  @shorter.runs.fill(@powers, window, @workers.size, @most_runs)
-  @shorter.group(@bases)
-  parts = @workers.size
-  @workers.parallel_each((part, edit worker) => if @question.is_balanced() {
-    worker.search(@powers, @bases, @shorter, window)
-  } else {
-    walk = Walk { terms: @question.most_terms(), top: @question.limit, parts, part }
-    worker.search_longer(@powers, @bases, @shorter, walk, window)
-  })
-
-  found = @workers.map(worker => worker.ways)
-  merge.lines(@question, @powers, found, parts, @most_bytes)
+// Also returns how full the window was, where 1 is full. It fails if the window holds too much.
+fn Search.lines_in(edit self, window: Window) -> (List<Lines>, F64) {
+  load = @crew.search(@powers, window, edit @found)
+  aim = @crew.aim
+  way_count = @found.sum(ways => ways.keys.size)
+  parts = (way_count / ways_per_core).clamp(1, @capacity.workers)
+  pieces = merge.lines(@question, @powers, @found, parts, aim.text_bytes.most)
+  text_load = aim.text_bytes.load(pieces.sum(lines => lines.text.size))
+  (pieces, max(load, max(aim.ways.load(way_count), text_load)))
 }
 
 // Passes on the equalities of a sum that has too many to store, in the usual order. It lists the
@@ -118,7 +110,9 @@ fn Search.emit_crowded<E>(self, window: Window, sum: Nat, emit: fn(Lines) fails 
     Walk { terms: @question.right_terms, top }.each_way(@powers, window, right => {
       if is_past_left { lines.add(sum, @question.exponent, left, right) }
       if right == left { is_past_left = true }
-      if lines.text.size > min(@most_bytes, crowded_bytes) { emit(replace(edit lines, Lines())) }
+      if lines.text.size > min(@capacity.text_bytes, crowded_bytes) {
+        emit(replace(edit lines, Lines()))
+      }
     })
   })
 

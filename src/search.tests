@@ -1,6 +1,7 @@
 import ./fingerprint
 import ./model
 import ./remainders { Modulus }
+import ./split { Split }
 
 type Small = Int where 1 <= it <= 3
 type Limit = Int where 1 <= it <= 9
@@ -9,21 +10,21 @@ type Room = Int where 1 <= it <= 40
 data Stop {}
 
 const roomy = Capacity {
-  fingerprints: 2000,
-  ways: 2000,
+  workers: 2,
+  class_sums: 2000,
   runs: 100_000,
-  lookups: 100_000,
+  ways: 2000,
   text_bytes: 100_000,
+  sums: 100_000,
 }
 
-fn start(question: Question, modulus: Modulus, workers: Positive, capacity: Capacity) -> Search {
-  Search(
-    question,
-    Nat.from_u64(1),
-    question.largest_sum(),
-    Split(question, modulus, workers),
-    capacity,
-  )
+// Returns a planner that keeps to one modulus.
+fn fixed(question: Question, modulus: Modulus) -> Planner {
+  Planner.starting_at(question, Split(question, modulus), F64.infinity())
+}
+
+fn start(question: Question, take planner: Planner, capacity: Capacity) -> Search {
+  Search(question, Nat.from_u64(1), question.largest_sum(), planner, capacity)
 }
 
 fn Lines.list(self) -> List<Text> { @text.lines().map(line => "{line}") }
@@ -45,15 +46,15 @@ test "matches the model, however the work is split and however little room there
   limit: Limit,
   modulus: SmallModulus,
   workers: Small,
-  fingerprints: Room,
+  class_sums: Room,
   ways: Room,
   runs: Room,
   lines: Room,
-  lookups: Room,
+  sums: Room,
 ) {
   question = Question { exponent, left_terms, right_terms, limit }
-  capacity = Capacity { fingerprints, ways, runs, lookups: 4 * lookups, text_bytes: 20 * lines }
-  expect finish(start(question, modulus, workers, capacity)) == expected(question)
+  capacity = Capacity { workers, class_sums, runs, ways, text_bytes: 20 * lines, sums: 4 * sums }
+  expect finish(start(question, fixed(question, modulus), capacity)) == expected(question)
 }
 
 test "matches the model on larger questions" {
@@ -69,12 +70,14 @@ test "matches the model on larger questions" {
   question = Question { exponent, left_terms, right_terms, limit }
   lines = expected(question)
   expect not lines.is_empty()
-  expect finish(start(question, 11, 4, roomy)) == lines
+  expect finish(start(question, fixed(question, 11), Capacity { ..roomy, workers: 4 })) == lines
+  expect finish(start(question, Planner(question), roomy)) == lines
 }
 
 test "sums of several words are searched, even though they come in clumps" {
   question = Question { exponent: 70, left_terms: 3, right_terms: 3, limit: 8 }
-  expect finish(start(question, 3, 2, Capacity { ..roomy, fingerprints: 5 })) == expected(question)
+  expect finish(start(question, fixed(question, 3), Capacity { ..roomy, class_sums: 5 }))
+    == expected(question)
 }
 
 test "an equality is found in sums of two words" {
@@ -82,7 +85,7 @@ test "an equality is found in sums of two words" {
   question = Question { exponent: 6, left_terms: 3, right_terms: 3, limit: 2300 }
   sum = Nat.from_u64(160_426_514).mul(Nat.from_u64(100).pow(6))
   expect sum.limbs.size == 2
-  expect finish(Search(question, sum, sum, Split(question, 11, 2), roomy))
+  expect finish(Search(question, sum, sum, fixed(question, 11), roomy))
     == ["{sum} = 1000^6 + 1500^6 + 2300^6 = 300^6 + 1900^6 + 2200^6 (scaled by 100)"]
 }
 
@@ -91,7 +94,7 @@ test "wherever a search stops, it has missed nothing up to the sum that it repor
   ways: Room,
 ) {
   question = Question { exponent: 2, left_terms: 3, right_terms: 3, limit: 11 }
-  var search = start(question, 5, 2, Capacity { ..roomy, ways }), lines = List<Text>()
+  var search = start(question, fixed(question, 5), Capacity { ..roomy, ways }), lines = List<Text>()
   while not search.is_done() {
     search.advance(
       more => for line in more.list() {
@@ -110,7 +113,7 @@ test "wherever a search stops, it has missed nothing up to the sum that it repor
 
   // Starting again from there gives the rest.
   next = Nat.from_u64(reported + 1)
-  rest = Search(question, next, question.largest_sum(), Split(question, 1, 1), roomy)
+  rest = Search(question, next, question.largest_sum(), fixed(question, 1), roomy)
   expect finish(rest) == all[covered..]
 }
 
@@ -121,8 +124,8 @@ fn fingerprint_of(a: u64, b: u64) -> u32 {
 test "different sums that share a fingerprint make no equality" {
   expect fingerprint_of(98, 165) == fingerprint_of(72, 114)
   question = Question { exponent: 25, left_terms: 2, right_terms: 2, limit: 165 }
-  var search = start(question, 1, 1, Capacity { ..roomy, fingerprints: 15_000 })
+  var search = start(question, fixed(question, 1), Capacity { ..roomy, class_sums: 15_000 })
   search.pace.after_overflow(question.largest_sum().shl(1))  // One window now has every sum.
   search.advance(lines => panic("{lines.text} is false"))
-  expect search.is_done() and not search.workers[0].ways.keys.is_empty()
+  expect search.is_done() and search.found.any(ways => not ways.keys.is_empty())
 }

@@ -1,78 +1,216 @@
-// Splits a search among workers by remainders. Equal sums leave equal remainders, so each class can
-// be searched by itself.
+// Splits a search by remainders. Equal sums leave equal remainders, so each class can be searched
+// by itself.
+//
+// The best modulus is one where powers leave few remainders and their sums leave many. The classes
+// are then small enough for the cache, while each run is cut into few pieces. It depends on how
+// many sums a window has, so it changes as the search goes on.
 //
 // The estimates here only affect speed. Which classes are searched is up to `possible_classes`.
+import ./classes
 import ./question { Positive, Question }
-import ./remainders { Modulus }
+import ./remainders
 
-// Each class goes through all of the runs again. Finding a run costs about as much as this many
-// sums.
-const run_cost = 4.0
+// These times are in nanoseconds.
+const sum_time = 0.8
+const piece_time = 2.5   // for the part of a run that's in one class
+const block_time = 30.0  // for a group of runs with a group of bases
+const class_time = 200.0
+const group_time = 1.0  // to see whether a group of bases adds to a class
+const base_time = 5.0   // to put a base in its group
 
-// More classes make a window take longer, which delays both results and Ctrl-C.
-const least_class_cost = 0.002
+// A sum takes this much longer each time that its class doubles beyond the cache.
+const cached_sums = 8000.0
+const doubling_time = 0.25
 
-// A window is only as wide as its largest class allows, so uneven classes take more windows.
-const unevenness_cost = 0.25
-
+// The modulus is a product of factors that have no common divisor.
 pub type Split {
-  pub readonly modulus: Modulus,
-  pub readonly classes_by_worker: List<List<Int>>,
-  estimated_time: F64,  // relative to that of one worker with all of the sums
+  pub readonly modulus: classes.Modulus = 1,
+  factors: List<remainders.Modulus> = [],
+  shape: Shape = Shape {},
 }
 
-// Tries each modulus that could pay, and returns the split that should finish first.
-pub fn Split.best(question: Question, worker_count: Positive) -> Split {
-  var best = Split(question, 1, worker_count)
-  for modulus in 2..=largest_useful_modulus(question) {
-    split = Split(question, modulus, worker_count)
-    if split.estimated_time < best.estimated_time { best = split }
+// How a modulus divides the longer side's sums. A product's numbers are the products of these.
+type Shape {
+  classes: F64 = 1.0,  // that are possible, as are all of the classes below
+  base_groups: F64 = 1.0,
+  run_groups: F64 = 1.0,
+  pieces: F64 = 1.0,  // of an average run
+  total_share: F64 = 1.0,
+  typical_share: F64 = 1.0,  // of the class that an average sum is in
+  largest_share: F64 = 1.0,
+}
+
+fn Shape.times(self, other: Shape) -> Shape {
+  Shape {
+    classes: @classes * other.classes,
+    base_groups: @base_groups * other.base_groups,
+    run_groups: @run_groups * other.run_groups,
+    pieces: @pieces * other.pieces,
+    total_share: @total_share * other.total_share,
+    typical_share: @typical_share * other.typical_share,
+    largest_share: @largest_share * other.largest_share,
+  }
+}
+
+pub fn Split.new(question: Question, modulus: remainders.Modulus) -> Split {
+  var choices = Map<Int, F64>()
+  for class in remainders.of_powers(question.exponent, modulus) {
+    choices.get_or_insert(class, 0.0) += 1.0 / F64(modulus)
   }
 
-  best
-}
-
-// A modulus above the length of a run leaves most runs empty. And trying every modulus up to m
-// takes about m^3 steps, which should be well under the number of sums.
-fn largest_useful_modulus(question: Question) -> Int {
-  affordable = F64(question.limit).pow(F64(question.most_terms()) / 3.0) / 4.0
-  min(question.limit / question.most_terms(), affordable.to_int_clamped(1, remainders.max_modulus))
-}
-
-// Deals out the possible classes, largest first, each to the worker that has the least to do.
-pub fn Split.new(question: Question, modulus: Modulus, worker_count: Positive) -> Split {
-  shares = class_shares(question, modulus)
-  classes = remainders.possible_classes(question, modulus).sorted_by(class => -shares[class])
-  class_cost = least_class_cost + run_cost * F64(question.most_terms()) / F64(question.limit)
-
-  var classes_by_worker = List.filled(worker_count, List<Int>())
-  var times = List.filled(worker_count, 0.0), longest_time = 0.0, largest_share = 0.0
-  for class in classes {
-    worker = times.find_min_by(time => time) else panic("there's at least one worker")
-    classes_by_worker[worker].push(class)
-    times[worker] += shares[class] + class_cost
-    longest_time = max(longest_time, times[worker])
-    largest_share = max(largest_share, shares[class])
-  }
-
-  window_time = unevenness_cost * largest_share * F64(classes.size) / F64(worker_count)
-  Split { modulus, classes_by_worker, estimated_time: longest_time + window_time }
-}
-
-// Returns the fraction of the longer side's sums that falls in each class.
-fn class_shares(question: Question, modulus: Modulus) -> List<F64> {
-  choices = remainders.of_powers(question.exponent, modulus)
   var shares = List.filled_by(modulus, class => if class == 0 { 1.0 } else { 0.0 })
-  for _ in 0..question.most_terms() {
-    var next = List.filled(modulus, 0.0)
-    for class, share in shares {
-      for choice in choices { next[(class + choice) % modulus] += share / F64(modulus) }
+  var run_shares = copy shares, shorter = copy shares
+  for terms in 1..=question.most_terms() {
+    swap(edit shares, edit run_shares)
+    shares.fill(0.0)
+    for choice, chance in choices {
+      for class, share in run_shares { shares[wrap(class + choice, modulus)] += share * chance }
     }
 
-    shares = next
+    if terms == question.fewest_terms() { shorter.copy_from(shares) }
   }
 
-  shares
+  var pieces = 0.0
+  for class, share in run_shares {
+    pieces += share
+      * F64(choices.count((choice, _) => shorter[wrap(class + choice, modulus)] > 0.0))
+    if shorter[class] == 0.0 { shares[class] = 0.0 }
+  }
+
+  shape = Shape {
+    classes: F64(shares.count(share => share > 0.0)),
+    base_groups: F64(choices.size),
+    run_groups: F64(run_shares.count(share => share > 0.0)),
+    pieces,
+    total_share: shares.sum(),
+    typical_share: shares.sum(share => share * share) / max(shares.sum(), F64.epsilon()),
+    largest_share: shares.max_by(share => share) else panic("there's a class"),
+  }
+
+  Split { modulus, factors: [modulus], shape }
 }
 
-pub fn Split.class_count(self) -> Int { @classes_by_worker.sum(classes => classes.size) }
+fn wrap(total: Int, modulus: Int) -> Int { total - modulus * Int(total >= modulus) }
+
+pub fn Split.times(self, other: Split) -> Split {
+  Split {
+    modulus: @modulus * other.modulus,
+    factors: @factors + other.factors,
+    shape: @shape.times(other.shape),
+  }
+}
+
+// Returns the classes that are possible for every factor.
+pub fn Split.classes(self, question: Question) -> List<u16> {
+  var kept = List.filled_by(@modulus, class => u16(class))
+  for factor in @factors {
+    var is_possible = List.filled(factor, false)
+    for class in remainders.possible_classes(question, factor) { is_possible[class] = true }
+    kept.retain(class => is_possible[class % u16(factor)])
+  }
+
+  kept
+}
+
+pub fn Split.largest_share(self) -> F64 { @shape.largest_share }
+
+// The runs that are grouped at one time, and what there is to search them with.
+pub data Work { runs: F64, sums: F64, workers: F64, class_room: F64 }
+
+fn Shape.time(self, modulus: Int, work: Work) -> F64 {
+  doublings = max(work.sums * @typical_share / cached_sums, 1.0).log2()
+  per_sum = sum_time + doubling_time * doublings
+  total = work.sums * @total_share * per_sum
+    + @pieces * (work.runs * piece_time + min(work.runs, @run_groups) * block_time)
+    + @classes * (class_time + @base_groups * group_time)
+    + F64(modulus) * work.workers * group_time
+
+  // The other workers may have to wait for the largest class. And if that nearly fills its room, it
+  // keeps the windows from growing.
+  largest = work.sums * @largest_share
+  max(total, largest * per_sum * work.workers) * max(1.5 * largest / work.class_room, 1.0)
+}
+
+// Decides when to change the split, and to what.
+pub type Planner {
+  pub readonly split: Split,
+  question: Question,
+  regroup_time: F64,
+
+  // These are worked out as they're needed, so a small search pays for few.
+  factors: List<Split> = [],
+  next_factor: Int = 2,
+
+  best: Split,
+  planned_for: Work? = none,
+  lost_time: F64 = 0.0,  // by not having changed to the best
+}
+
+pub fn Planner.new(question: Question) -> Planner {
+  Planner.starting_at(question, Split {}, F64(question.limit) * base_time)
+}
+
+// It changes once it has lost as much time as regrouping the bases would take.
+pub fn Planner.starting_at(question: Question, split: Split, regroup_time: F64) -> Planner {
+  Planner { split, question, regroup_time, best: split }
+}
+
+// Prepares to do `work` that many times, and returns whether the split has changed.
+pub fn Planner.update(edit self, work: Work, times: F64) -> Bool {
+  if not (@planned_for is some(before)
+      and is_near(before.runs, work.runs)
+      and is_near(before.sums, work.sums)) {
+    @plan(work)
+  }
+
+  loss = @split.shape.time(@split.modulus, work) - @best.shape.time(@best.modulus, work)
+  @lost_time = max(@lost_time + loss * times, 0.0)
+  if @lost_time <= @regroup_time { return false }
+  (@split, @lost_time) = (@best, 0.0)
+  true
+}
+
+fn is_near(a: F64, b: F64) -> Bool { max(a, b) <= 1.4 * min(a, b) }
+
+fn Planner.plan(edit self, work: Work) {
+  top = (work.sums * sum_time / class_time).to_int_clamped(1, classes.max_modulus)
+  while @next_factor <= min(top, remainders.max_modulus) {
+    if is_useful(@question, @next_factor) { @factors.push(Split(@question, @next_factor)) }
+    @next_factor += 1
+  }
+
+  @best = best_multiple(1, Shape {}, @factors, top, work).1
+  @planned_for = work
+}
+
+// Small factors are enough to reach any size, so a large one has to merge many powers.
+fn is_useful(question: Question, factor: remainders.Modulus) -> Bool {
+  var prime = 2, power = 1
+  while factor % prime != 0 { prime += 1 }
+  while power < factor { power *= prime }
+
+  merged = question.exponent.gcd(factor - factor / prime)
+  power == factor and factor <= min(24 * merged, question.limit)
+}
+
+// Returns the least time that any multiple of `modulus` up to `top` would take, and what to
+// multiply it by.
+fn best_multiple(
+  modulus: Positive,
+  shape: Shape,
+  factors: [Split],
+  top: Int,
+  work: Work,
+) -> (F64, Split) {
+  var least = shape.time(modulus, work), best = Split {}
+  for at, factor in factors {
+    product = modulus * factor.modulus
+    if product > top { break }
+    if modulus.gcd(factor.modulus) > 1 { continue }
+
+    (time, rest) = best_multiple(product, shape.times(factor.shape), factors[at + 1..], top, work)
+    if time < least { (least, best) = (time, factor.times(rest)) }
+  }
+
+  (least, best)
+}

@@ -1,24 +1,41 @@
 type Small = Int where 1 <= it <= 6
-type SmallModulus = Int where 1 <= it <= 32
+type SmallModulus = Int where 1 <= it <= 16
 
-test "each possible class goes to exactly one worker" (
+const cubes = Question { exponent: 3, left_terms: 2, right_terms: 2, limit: 100_000 }
+const large = Work { runs: 10_000.0, sums: 3e7, workers: 4.0, class_room: 1e6 }
+
+test "a product's classes are just the possible ones" (
   exponent: Small,
   left_terms: Small,
   right_terms: Small,
-  modulus: SmallModulus,
-  worker_count: Small,
+  first: SmallModulus,
+  second: SmallModulus,
 ) {
   question = Question { exponent, left_terms, right_terms, limit: 100 }
-  expect Split(question, modulus, worker_count).classes_by_worker.flatten().sorted()
-    == remainders.possible_classes(question, modulus)
+  other = if first.gcd(second) == 1 { second } else { 1 }
+  split = Split(question, first).times(Split(question, other))
+  expect split.classes(question).map(class => Int(class))
+    == remainders.possible_classes(question, first * other)
 }
 
-test "a large search keeps every worker busy" {
-  split = Split.best(Question { exponent: 3, left_terms: 2, right_terms: 2, limit: 2000 }, 4)
-  expect split.classes_by_worker.all(classes => not classes.is_empty())
+test "a large window has classes for every worker, which fit in the cache" {
+  var planner = Planner(cubes)
+  expect planner.update(large, 1.0)
+  expect planner.split.largest_share() < 0.01
+  expect planner.split.shape.typical_share * large.sums < 4.0 * cached_sums
+  expect not planner.update(large, 1.0)
+}
+
+test "a narrow window goes back to one class" {
+  var planner = Planner(cubes)
+  expect planner.update(large, 1.0)
+  expect planner.update(Work { ..large, runs: 100.0, sums: 100.0 }, 1.0)
+  expect planner.split.modulus == 1
 }
 
 test "a modulus that discards most classes is preferred" {
-  split = Split.best(Question { exponent: 4, left_terms: 1, right_terms: 3, limit: 2000 }, 1)
-  expect split.class_count() * 4 < split.modulus
+  question = Question { exponent: 4, left_terms: 1, right_terms: 3, limit: 2000 }
+  var planner = Planner(question)
+  expect planner.update(large, 1.0)
+  expect planner.split.classes(question).size * 4 < planner.split.modulus
 }

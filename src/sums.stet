@@ -17,6 +17,23 @@ pub data Run {
   high: Int,
 }
 
+// How much a walk has listed.
+pub data Extent {
+  steps: Int = 0,  // all of the runs
+  runs: Int = 0,   // those that aren't empty
+  sums: Int = 0,
+}
+
+pub inline fn Extent.count(edit self, run: Run) {
+  @steps += 1
+  @runs += Int(run.low < run.high)
+  @sums += run.high - run.low
+}
+
+pub fn Extent.plus(self, other: Extent) -> Extent {
+  Extent { steps: @steps + other.steps, runs: @runs + other.runs, sums: @sums + other.sums }
+}
+
 // Which of a window's sums to list.
 pub data Walk {
   terms: Positive,

@@ -16,7 +16,7 @@ pub type Ways {
   // Each row goes from the smallest base up, and the shorter side's start with zeros.
   rows: Packed,
   row_size: Positive,
-  most: Size = 0,
+  pub readonly most: Positive = 1,
   sum: List<u64> = [],
 }
 
@@ -25,7 +25,7 @@ pub fn Ways.new(question: Question) -> Ways {
 }
 
 // Empties the list, to take up to `most` ways from this window.
-pub fn Ways.reset(edit self, window: Window, most: Size) {
+pub fn Ways.reset(edit self, window: Window, most: Positive) {
   @keys.clear()
   @rows.clear()
   @dropped_bits = max(wide.bit_width(window.last) - key_bits, 0)

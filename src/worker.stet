@@ -1,54 +1,57 @@
-// One core's part of a window: it finds the sums in its classes that may be in an equality, and
-// sorts them.
+// One core's part of a window: it finds the ways to write each sum that may be in an equality. Its
+// searches fail if the window holds more than it has room for.
 import ./classes { BaseGroups, Listing, Side }
 import ./powers { Powers }
 import ./question { Positive, Question }
 import ./sieve { Full, Sieve }
-import ./sums { Walk, Window }
+import ./sums { Extent, Walk, Window }
 import ./ways { Ways }
 
-const batch_size = 16_384
-
-// How much a worker may take on in one window.
-pub data Capacity {
-  fingerprints: Positive,  // at a time, for one class
-  ways: Positive,
-  runs: Positive,
-  text_bytes: Positive,
-  // These need no memory. The limit keeps a window short, so results keep coming.
-  lookups: Positive,
+// What the workers share while they search a window.
+pub data Job {
+  powers: read Powers,
+  bases: read BaseGroups,
+  shorter: read Side,  // or both sides, if they have the same number of terms
+  class_room: Positive,
 }
+
+// A longer side's runs are searched as soon as there are this many of them, or of their sums.
+pub data BatchSize { runs: Positive, sums: Positive }
 
 pub type Worker {
   pub ways: Ways,
 
-  // How much of its capacity the last window took, from 0 to 1.
-  pub readonly load: F64 = 0.0,
-  classes: List<Int>,
-  capacity: Capacity,
+  // These describe the window so far.
+  pub readonly largest_class: Int = 0,
+  pub readonly longer: Extent = Extent {},
+
+  listings: [Listing; 2],  // for the shorter side and the longer
   sieve: Sieve,
-  listings: [Listing; 2],
+  batch: Side,
 }
 
-pub fn Worker.new(question: Question, take classes: List<Int>, capacity: Capacity) -> Worker {
+pub fn Worker.new(question: Question) -> Worker {
   Worker {
     ways: Ways(question),
-    classes,
-    capacity,
-    sieve: Sieve(),
     listings: [Listing(), Listing()],
+    sieve: Sieve(),
+    batch: Side(question.most_terms(), question.limit),
   }
 }
 
-// Searches its own classes, if the sides have the same number of terms. Like `search_longer`, it
-// fails if the window holds more than the worker has room for.
-pub fn Worker.search(edit self, powers: Powers, bases: BaseGroups, side: Side, window: Window) {
-  @ways.reset(window, @capacity.ways)
-  @load = 0.0
-  for class in copy @classes {
-    @listings[0].fill(bases, side, class, @capacity.fingerprints)
-    @sieve.find_repeats(@listings[0].fingerprints(), @capacity.ways)
-    @collect(powers, bases, side, 0)
+pub fn Worker.begin(edit self, window: Window, most_ways: Positive) {
+  @ways.reset(window, most_ways)
+  (@largest_class, @longer) = (0, Extent {})
+}
+
+// Searches some classes, if the sides have the same number of terms.
+pub fn Worker.search(edit self, job: Job, classes: [u16]) {
+  for class in classes {
+    @list_shorter(job, class)
+    @sieve.find_repeats(@listings[0].fingerprints(), @ways.most)
+    @listings[0].each_way(@sieve.matches[0], job.bases, job.shorter, way => {
+      @ways.add(job.powers, way)
+    })
   }
 }
 
@@ -56,50 +59,47 @@ pub fn Worker.search(edit self, powers: Powers, bases: BaseGroups, side: Side, w
 // each other, so it takes their runs a batch at a time.
 pub fn Worker.search_longer(
   edit self,
-  powers: Powers,
-  bases: BaseGroups,
-  shorter: Side,
+  job: Job,
+  classes: [u16],
   walk: Walk,
   window: Window,
+  size: BatchSize,
+  most_sums: Int,
 ) {
-  @ways.reset(window, @capacity.ways)
-  @load = 0.0
-  var batch = Side(walk.terms, walk.top), lookups = 0
-  walk.each_run(powers, window, run => {
-    lookups += run.high - run.low
-    if lookups > @capacity.lookups { fail Full {} }
-    if batch.runs.add(run) == min(@capacity.runs, batch_size) {
-      @search_batch(powers, bases, shorter, edit batch)
+  var batched = Extent {}
+  @batch.runs.clear()
+  walk.each_run(job.powers, window, run => {
+    @longer.count(run)
+    if @longer.sums > most_sums { fail Full {} }
+    @batch.runs.add(run)
+    batched.count(run)
+    if batched.runs >= size.runs or batched.sums >= size.sums {
+      @search_batch(job, classes)
+      batched = Extent {}
     }
   })
 
-  @search_batch(powers, bases, shorter, edit batch)
-  @load = max(@load, F64(lookups) / F64(@capacity.lookups))
+  @search_batch(job, classes)
 }
 
-fn Worker.search_batch(
-  edit self,
-  powers: Powers,
-  bases: BaseGroups,
-  shorter: Side,
-  edit batch: Side,
-) {
-  batch.group(bases)
-  for class in 0..bases.modulus {
-    @listings[0].fill(bases, shorter, class, @capacity.fingerprints)
+fn Worker.search_batch(edit self, job: Job, classes: [u16]) {
+  @batch.group(job.bases)
+  for class in classes {
+    @list_shorter(job, class)
     if @listings[0].fingerprints().is_empty() { continue }
-    @listings[1].fill(bases, batch, class, @capacity.fingerprints)
-    @sieve.find_common(@listings[0].fingerprints(), @listings[1].fingerprints(), @capacity.ways)
-    @collect(powers, bases, shorter, 0)
-    @collect(powers, bases, batch, 1)
+    @listings[1].fill(job.bases, @batch, class, job.class_room)
+    @sieve.find_common(@listings[0].fingerprints(), @listings[1].fingerprints(), @ways.most)
+    @listings[0].each_way(@sieve.matches[0], job.bases, job.shorter, way => {
+      @ways.add(job.powers, way)
+    })
+
+    @listings[1].each_way(@sieve.matches[1], job.bases, @batch, way => @ways.add(job.powers, way))
   }
 
-  batch.runs.clear()
+  @batch.runs.clear()
 }
 
-// Keeps the ways that the sieve matched in one of the listings.
-fn Worker.collect(edit self, powers: Powers, groups: BaseGroups, side: Side, list: Int) {
-  @listings[list].each_way(@sieve.matches[list], groups, side, bases => @ways.add(powers, bases))
-  @load = max(@load, F64(@ways.keys.size) / F64(@capacity.ways))
-  @load = max(@load, F64(@listings[list].fingerprints().size) / F64(@capacity.fingerprints))
+fn Worker.list_shorter(edit self, job: Job, class: Int) {
+  @listings[0].fill(job.bases, job.shorter, class, job.class_room)
+  @largest_class = max(@largest_class, @listings[0].fingerprints().size)
 }

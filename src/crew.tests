@@ -1,0 +1,60 @@
+import ./split { Split }
+
+type Small = Int where 1 <= it <= 6
+
+const cubes = Question { exponent: 3, left_terms: 2, right_terms: 2, limit: 30 }
+
+const roomy = Capacity {
+  workers: 1,
+  class_sums: 1000,
+  runs: 1000,
+  ways: 100,
+  text_bytes: 1000,
+  sums: 10_000,
+}
+
+fn search(question: Question, last: u64, capacity: Capacity) -> List<Text> {
+  powers = Powers(question.exponent, question.limit, 1)
+  planner = Planner.starting_at(question, Split(question, 9), F64.infinity())
+  var crew = Crew(question, powers, planner, capacity), found = [Ways(question)]
+  _ = crew.search(powers, Window { after: [0], last: [last] }, edit found)
+  ways = List.filled_by(found[0].keys.size, row => {
+    var bases = List<Positive>()
+    found[0].put_bases(row, edit bases)
+    (found[0].keys[row], bases)
+  })
+
+  ways.sorted().map(((sum, bases)) => "{sum} {bases}")
+}
+
+test "just the repeated sums are found" {
+  expect search(cubes, 5000, roomy)
+    == ["1729 [1, 12]", "1729 [9, 10]", "4104 [2, 16]", "4104 [9, 15]"]
+}
+
+test "with unequal sides, just the sums that are on both are found" {
+  expect search(Question { ..cubes, left_terms: 3, right_terms: 1 }, 216, roomy)
+    == ["216 [3, 4, 5]", "216 [6]"]
+}
+
+test "each capacity is kept" {
+  expect search(cubes, 5000, Capacity { ..roomy, class_sums: 10 }) fails Full {}
+  expect search(cubes, 5000, Capacity { ..roomy, runs: 10 }) fails Full {}
+  expect search(cubes, 5000, Capacity { ..roomy, ways: 3 }) fails Full {}
+  expect search(cubes, 5000, Capacity { ..roomy, ways: 4 }).size == 4
+
+  question = Question { ..cubes, left_terms: each(1, 2) }
+  expect search(question, 5000, Capacity { ..roomy, sums: 100 }) fails Full {}
+}
+
+test "each class goes to exactly one turn" (class_count: u8, workers: Small) {
+  var agenda = Agenda { idle: [Worker(cubes)], class_count }, next = 0
+  while agenda.take_turn(workers) is some(turn) {
+    expect next == turn.from and turn.from < turn.to
+    expect agenda.take_turn(workers) is none  // The one worker is busy.
+    next = turn.to
+    agenda.idle.push(turn.worker)
+  }
+
+  expect next == class_count
+}
