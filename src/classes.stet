@@ -201,7 +201,12 @@ fn resize<T: Plain>(edit items: List<T>, size: Int, item: T) {
 }
 
 // The sums of one class.
-pub type Listing { buffer: List<Fingerprint> = [], size: Size = 0, blocks: List<Block> = [] }
+pub type Listing {
+  buffer: List<Fingerprint> = [],
+  size: Size = 0,
+  useful: List<u16> = [],
+  blocks: List<Block> = [],
+}
 
 // The part of a listing that came from one group of bases, and the runs from `from` to `to`.
 type Block { group: Int, from: Int, to: Int, end: Int }
@@ -214,14 +219,47 @@ pub fn Listing.fingerprints(self) -> [Fingerprint] { @buffer[..@size] }
 pub fn Listing.fill(edit self, bases: BaseGroups, side: Side, class: Int, most: Positive) {
   @size = 0
   @blocks.clear()
-  for group, smallest in bases.classes {
-    larger = class - smallest + bases.modulus * Int(class < smallest)
-    if (side.occupied[larger >> 6] >> (larger & 63)) & 1 == 0 { continue }
-
-    (from, to) = (Int(side.starts[larger]), Int(side.starts[larger + 1]))
-    @add_block(bases, bases.groups[group], side.heads[from..to], most)
-    @blocks.push(Block { group, from, to, end: @size })
+  @useful.grow_to(bases.classes.size, 0)
+  count = find_useful(bases.classes, side.occupied, u16(class), bases.modulus, edit @useful)
+  for group in @useful[..count] {
+    larger = other_class(class, bases.classes[group], bases.modulus)
+    @blocks.push(Block { group, from: side.starts[larger], to: side.starts[larger + 1], end: 0 })
   }
+
+  for at in 0..count {
+    if @blocks.get(at + 1) is some(next) {
+      side.heads.prefetch(next.from)
+      side.heads.prefetch(next.from + 4)
+      bases.groups.prefetch(next.group)
+    }
+
+    block = @blocks[at]
+    @add_block(bases, bases.groups[block.group], side.heads[block.from..block.to], most)
+    @blocks[at].end = @size
+  }
+}
+
+inline fn other_class(total: Int, part: u16, modulus: Modulus) -> Int {
+  total - part + (((total - part) >> 63) & modulus)
+}
+
+// Lists the groups of bases that have runs to complete in the class, and returns how many they are.
+fn find_useful(
+  groups: [u16],
+  occupied: [u64],
+  class: u16,
+  modulus: Modulus,
+  edit out: [u16],
+) -> Int {
+  hint.no_inline()
+  var count = 0
+  for group, smallest in groups {
+    larger = other_class(class, smallest, modulus)
+    out[count] = u16(group)
+    count += Int((occupied[larger >> 6] >> (larger & 63)) & 1)
+  }
+
+  count
 }
 
 fn Listing.add_block(edit self, bases: BaseGroups, group: Group, heads: [Head], most: Positive) {
@@ -248,22 +286,33 @@ simd fn put_sums(
   var end = start
   for head in heads {
     (from, to) = group.span(head)
-    var done = 0
-    loop {
-      if end + done > out.size - lanes { return none }
-      source = terms[from + done..][..lanes]
-      edit target = out[end + done..][..lanes]
-      var row: [Fingerprint; lanes] = [0; lanes]
-      for k in 0..lanes { row[k] = fingerprint.add(head.start, source[k]) }
-      for k in 0..lanes { target[k] = row[k] }
-      done += lanes
-      if done >= to - from { break }
+    count = to - from
+    if end > out.size - lanes { return none }
+    put_row(head.start, terms[from..from + lanes], edit out[end..end + lanes])
+    if not (0 <= count <= lanes) {
+      if end + count > out.size - lanes { return none }
+      put_rest(head.start, terms[from..to], edit out[end..end + count])
     }
 
-    end += to - from
+    end += count
   }
 
   end
+}
+
+inline fn put_row(start: Fingerprint, terms: [Fingerprint], edit out: [Fingerprint]) {
+  var row: [Fingerprint; lanes] = [0; lanes]
+  for k in 0..lanes { row[k] = fingerprint.add(start, terms[k]) }
+  for k in 0..lanes { out[k] = row[k] }
+}
+
+// Writes all but the first row, from the end down.
+inline fn put_rest(start: Fingerprint, terms: [Fingerprint], edit out: [Fingerprint]) {
+  var left = terms.size
+  while left > lanes {
+    put_row(start, terms[left - lanes..left], edit out[left - lanes..left])
+    left = (left - 1) & -lanes
+  }
 }
 
 // Passes on the bases of the sum at each of `positions`, which are in order. It leaves out the

@@ -6,7 +6,8 @@ import hint
 import ./fingerprint { Fingerprint }
 import ./question { Positive }
 
-const block = 32
+const block = 64
+const half = block / 2
 
 // There are no more fingerprints than this, so more words would go unused.
 const max_words = 1 << fingerprint.bits
@@ -76,19 +77,17 @@ inline fn test_some(
   is_hit: fn(Fingerprint, u32) -> Bool,
 ) -> Size {
   var at = start, count: Size = 0
-  while at + block <= items.size and count <= block {
-    part = items[at..at + block]
-    var marks = [u32(0); block]
-    for k in 0..block { marks[k] = marks_of(part[k]) }
-    for k in 0..block {
-      if is_hit(part[k], marks[k]) {
-        hint.cold_path()
-        hits.positions[count] = at + k
-        count += 1
-      }
+  if at + block <= items.size {
+    // Reading a mark just after its vector was stored is slow, so they're worked out a block ahead.
+    var first = marks_from(items, at), second = marks_from(items, at + half)
+    while at + block <= items.size and count <= block {
+      next = min(at + block, items.size - block)
+      test_half(items, at, first, edit hits.positions, edit count, is_hit)
+      first = marks_from(items, next)
+      test_half(items, at + half, second, edit hits.positions, edit count, is_hit)
+      second = marks_from(items, next + half)
+      at += block
     }
-
-    at += block
   }
 
   while at < items.size and count <= block {
@@ -99,6 +98,31 @@ inline fn test_some(
 
   hits.count = count
   at
+}
+
+inline fn marks_from(items: [Fingerprint], at: Size) -> [u32; half] {
+  part = items[at..at + half]
+  var marks = [u32(0); half]
+  for k in 0..half { marks[k] = marks_of(part[k]) }
+  marks
+}
+
+inline fn test_half(
+  items: [Fingerprint],
+  at: Size,
+  marks: [u32; half],
+  edit positions: [Int],
+  edit count: Size,
+  is_hit: fn(Fingerprint, u32) -> Bool,
+) {
+  part = items[at..at + half]
+  for k in 0..half {
+    if is_hit(part[k], marks[k]) {
+      hint.cold_path()
+      positions[count] = at + k
+      count += 1
+    }
+  }
 }
 
 test "it has all that was added, and little else" {

@@ -13,8 +13,10 @@ pub data Full {}
 // A position has to fit in 31 bits.
 pub const max_items = 1 << 30
 
-// Scanning for each suspect is quicker than a second filter, up to about this many.
-const most_scans = 32
+// One scan looks for this many suspects. A few scans are quicker than a second filter.
+const suspects_per_scan = 22
+const most_scans = 5
+const slots = 32
 
 pub type Sieve {
   // These are the last call's positions, in order, for its first list and its second.
@@ -40,10 +42,12 @@ pub fn Sieve.find_repeats(edit self, items: [Fingerprint], most: Positive) {
     @suspects.push(u32(at))
   })
 
-  if @suspects.size <= most_scans {
-    for at in @suspects {
-      first = first_equal(items, items[at])
-      if first < at { @matches[0].extend([u32(first), at]) }
+  var left = @suspects.size
+  if left <= most_scans * suspects_per_scan {
+    while left > 0 {
+      some_suspects = @suspects[..left].last_items(suspects_per_scan)
+      add_earlier_copies(items, some_suspects, edit @matches[0])
+      left -= some_suspects.size
     }
   } else {
     for at in @suspects { @wanted.push(items[at]) }
@@ -109,25 +113,76 @@ fn Sieve.keep_candidates(edit self, is_match: fn(Candidate, Candidate) -> Bool) 
   }
 }
 
-// Returns the position of the first item that's `wanted`, which has to be there.
-simd fn first_equal(items: [Fingerprint], wanted: Fingerprint) -> Int {
-  var at: Size = 0
+// Adds the position of each item that a later suspect repeats, and that suspect's.
+//
+// The suspects are dealt by their low bits into a table that fits in registers. Each slot has the
+// bits on which its suspects agree, so a vector of items can be tested against all of them at once.
+fn add_earlier_copies(items: [Fingerprint], suspects: [u32], edit matches: List<u32>) {
+  var table = SuspectTable {}
+  for number, at in suspects {
+    (item, slot) = (items[at], Int(items[at] % slots))
+    if table.members[slot] != 0 { table.agreed[slot] &= ~(table.bits[slot] ^ item) }
+    table.bits[slot] = item & table.agreed[slot]
+    table.members[slot] |= u32(1) << number
+  }
+
+  earlier = items[..suspects[suspects.size - 1]]
+  var done = 0
+  while done < earlier.size {
+    (start, found) = next_hits(earlier, done, table)
+    var hits = found
+    while hits != 0 {
+      at = start + masks.first_set_bit(hits)
+      hits = masks.clear_first_set_bit(hits)
+      var members = u64(table.members[items[at] % slots])
+      while members != 0 {
+        later = suspects[masks.first_set_bit(members)]
+        members = masks.clear_first_set_bit(members)
+        if later > at and items[later] == items[at] {
+          matches.extend([u32(at), later])
+          break
+        }
+      }
+    }
+
+    done = start + 64
+  }
+}
+
+// An empty slot has bits that no fingerprint does.
+type SuspectTable {
+  agreed: [u32; slots] = [u32.max_value(); slots],
+  bits: [u32; slots] = [u32.max_value(); slots],
+  members: [u32; slots] = [0; slots],  // a bit for each suspect
+}
+
+// Returns where the next 64 items start that have any that fit the table, and a bit for each one.
+simd fn next_hits(items: [Fingerprint], start: Size, table: SuspectTable) -> (Int, u64) {
+  var agreed = [u32(0); slots], bits = [u32(0); slots]
+  for k in 0..slots { agreed[k] = table.agreed[k] }
+  for k in 0..slots { bits[k] = table.bits[k] }
+
+  var at = start
   while at + 64 <= items.size {
     part = items[at..at + 64]
-    var least = [u32(0); 16]
+    var misfits = [u32(0); 64], least = [u32(0); 16]
+    for k in 0..64 { misfits[k] = misfit(agreed, bits, part[k]) }
     for k in 0..16 {
-      least[k] = min(
-        min(part[k] ^ wanted, part[k + 16] ^ wanted),
-        min(part[k + 32] ^ wanted, part[k + 48] ^ wanted),
-      )
+      least[k] = min(min(misfits[k], misfits[k + 16]), min(misfits[k + 32], misfits[k + 48]))
     }
 
     if masks.bitmask_x16(k => least[k] == 0) != 0 {
-      return at + masks.first_set_bit(masks.bitmask_x64(k => part[k] == wanted))
+      return (at, masks.bitmask_x64(k => misfits[k] == 0))
     }
 
     at += 64
   }
 
-  at + (items[at..].find(wanted) else panic("a suspect is one of the items"))
+  var hits: u64 = 0
+  for k, item in items[at..] { hits |= u64(misfit(agreed, bits, item) == 0) << k }
+  (at, hits)
+}
+
+inline fn misfit(agreed: [u32; slots], bits: [u32; slots], item: Fingerprint) -> u32 {
+  (item & agreed[Int(item & (slots - 1))]) ^ bits[Int(item & (slots - 1))]
 }
