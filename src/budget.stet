@@ -2,6 +2,7 @@
 //
 // Sizes are generous estimates, and are floats so that no question is too large to be weighed.
 import ./packed
+import ./pairs
 import ./question { Positive, Question }
 
 pub const mebibyte = 1_048_576.0
@@ -14,7 +15,8 @@ const least_work_bytes = 81_920.0
 // A list that grows may take this many times the size of its items.
 const growth = 1.5
 
-// The runs get up to this share of the memory for work, and these three divide the rest.
+// Pairs and then runs get up to these shares of the memory for work. The others divide the rest.
+const pair_share = 0.9
 const run_share = 0.6
 const class_share = 0.45
 const way_share = 0.35
@@ -27,6 +29,7 @@ const most_sums = 1 << 30
 // How much a search may take on in one window.
 pub data Capacity {
   workers: Positive,
+  stores_pairs: Bool = false,
   class_sums: Positive,  // in one class
 
   // These are for all of the workers together.
@@ -47,7 +50,10 @@ pub fn divide(question: Question, budget_bytes: Int, cores: Positive) -> Capacit
   }
 
   workers = (spare / least_worker).to_int_clamped(1, cores)
-  work_bytes = spare - F64(workers) * worker_overhead(question)
+  var work_bytes = spare - F64(workers) * worker_overhead(question)
+  pair_bytes = F64(question.limit).powi(2) / 2.0 * pairs.bytes_per_pair
+  stores_pairs = pairs.are_useful(question) and pair_bytes <= pair_share * (work_bytes - least_work)
+  if stores_pairs { work_bytes -= pair_bytes }
 
   // A question with few terms has few runs.
   run_count = F64(question.limit).pow(F64(question.most_terms() - 1)) / 2.0
@@ -55,6 +61,7 @@ pub fn divide(question: Question, budget_bytes: Int, cores: Positive) -> Capacit
   rest = work_bytes - F64(runs) * run_bytes(question)
   Capacity {
     workers,
+    stores_pairs,
     class_sums: count_within(rest * class_share / F64(workers), sum_bytes(question)),
     runs,
     ways: count_within(rest * way_share, way_bytes(question)),
@@ -79,7 +86,7 @@ fn shared_bytes(question: Question) -> F64 {
 // The last two parts are for the line that's being checked and written.
 fn worker_overhead(question: Question) -> F64 {
   thread_bytes
-    + walk_bytes(question)
+    + 2.0 * walk_bytes(question)
     + 32.0 * number_bytes(question)
     + 128.0 * F64(question.most_terms())
 }

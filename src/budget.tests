@@ -18,7 +18,8 @@ test "any question is given room within the budget, or told how much it needs" (
     + (22 + row) * capacity.runs
     + (24 + row) * capacity.ways
     + capacity.text_bytes
-  expect 12 * question.limit + work <= budget
+  pair_bytes = if capacity.stores_pairs { 4 * question.limit * question.limit } else { 0 }
+  expect 12 * question.limit + pair_bytes + work <= budget
   expect capacity.workers <= Int(cores) + 1
 }
 

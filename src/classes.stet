@@ -21,7 +21,7 @@ const runs_per_job = 1024
 // The remainders repeat, so base `n * period + offset` is in the same group for every n. Offsets go
 // from 1 to `period`.
 pub type BaseGroups {
-  modulus: Modulus = 1,
+  pub readonly modulus: Modulus = 1,
   period: Positive = 1,
   level_size: Positive = 1,
   classes: List<u16> = [],  // each group's remainder
@@ -111,8 +111,8 @@ inline fn BaseGroups.class_of(self, run: StoredRun) -> Int {
   class
 }
 
-inline fn BaseGroups.head_of(self, run: StoredRun) -> Head {
-  var start: Fingerprint = 0
+inline fn BaseGroups.head_of(self, run: StoredRun, offset: Fingerprint) -> Head {
+  var start = offset
   for term in 1..run.terms {
     base = run.base(term)
     place = @places[(base - 1) % @period]
@@ -159,8 +159,9 @@ pub type Side {
 
 pub fn Side.new(terms: Positive, limit: Positive) -> Side { Side { runs: Runs(terms, limit) } }
 
-// Call this after the runs have changed. It's a counting sort.
-pub fn Side.group(edit self, bases: BaseGroups) {
+// Call this after the runs have changed. It's a counting sort. The offset is added to every sum's
+// fingerprint.
+pub fn Side.group(edit self, bases: BaseGroups, offset: Fingerprint = 0) {
   resize(edit @classes, @runs.id_limit(), 0)
   @classes.parallel_chunks(runs_per_job, (first, edit classes) => {
     for at, edit class in classes {
@@ -190,7 +191,7 @@ pub fn Side.group(edit self, bases: BaseGroups) {
   resize(edit @heads, @ids.size, Head {})
   @heads.parallel_chunks(runs_per_job, (first, edit heads) => {
     for at, edit head in heads {
-      head = bases.head_of(@runs.get(@ids[first + at]) else panic("it has a class"))
+      head = bases.head_of(@runs.get(@ids[first + at]) else panic("it has a class"), offset)
     }
   })
 }

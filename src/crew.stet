@@ -1,15 +1,17 @@
 // Has the workers search one window, split by remainders.
 import parallel
+import ./batches { BatchLimits }
 import ./budget { Capacity }
 import ./classes { BaseGroups, Side }
 import ./pace { Aim }
+import ./pairs { Pairs }
 import ./powers { Powers }
 import ./question { Positive, Question }
 import ./sieve { Full }
 import ./split { Planner, Work }
 import ./sums { Extent, Walk, Window }
 import ./ways { Ways }
-import ./worker { BatchSize, Job, Worker }
+import ./worker { Job, Worker }
 
 // Fewer runs than this aren't worth another core.
 const steps_per_core = 500
@@ -21,7 +23,7 @@ const least_batch_class = 65_536
 
 pub type Crew {
   pub readonly planner: Planner,
-  pub readonly classes: List<u16>,
+  pub readonly classes: List<u16>,  // that a sum can be in, or else a pair, if it has pairs
 
   // These describe the last window.
   pub readonly aim: Aim,
@@ -30,25 +32,35 @@ pub type Crew {
   question: Question,
   capacity: Capacity,
   bases: BaseGroups,
+  pairs: Pairs?,
   shorter: Side,
   workers: List<Worker>,
 }
 
+// No window will go beyond `last`.
 pub fn Crew.new(
   question: Question,
   powers: Powers,
+  last: [u64],
   take planner: Planner,
   capacity: Capacity,
 ) -> Crew {
+  terms = question.most_terms()
+  has_pairs = capacity.stores_pairs
+  pair_question = Question { ..question, left_terms: 2, right_terms: 2 }
   Crew {
-    classes: planner.split.classes(question),
+    classes: planner.split.classes(if has_pairs { pair_question } else { question }),
     bases: BaseGroups(powers, planner.split.modulus),
     planner,
     aim: Aim(capacity, 0),
     question,
     capacity,
+    pairs: if has_pairs { Pairs(powers, terms, last) } else { none },
     shorter: Side(question.fewest_terms(), question.limit),
-    workers: List.filled_by(capacity.workers, _ => Worker(question)),
+    workers: List.filled(
+      capacity.workers,
+      Worker(question, if has_pairs { terms - 2 } else { terms }),
+    ),
   }
 }
 
@@ -67,16 +79,17 @@ pub fn Crew.search(edit self, powers: Powers, window: Window, edit found: [Ways]
   }
 
   if @question.is_balanced() {
-    @regroup(powers, shorter, @capacity.workers, 1.0)
-    @search_classes(powers)
+    @search_classes(powers, shorter)
   } else if shorter.sums > 0 {
-    @search_longer(powers, window, shorter)
+    if @pairs is none { @search_longer(powers, window, shorter) } else { @search_targets(powers) }
+    @longer = Extent {}
+    for worker in @workers { @longer = @longer.plus(worker.longer.total) }
   }
 
   for at, edit worker in @workers { swap(edit worker.ways, edit found[at]) }
 
   largest_class = @workers.map(worker => worker.largest_class).max() else panic("there's a worker")
-  sums = max(shorter.sums, @workers.sum(worker => worker.longer.sums))
+  sums = max(shorter.sums, @workers.sum(worker => worker.longer.total.sums))
   max(
     max(F64(largest_class) / F64(@capacity.class_sums), F64(shorter.runs) / F64(@capacity.runs)),
     @aim.sums.load(sums),
@@ -100,37 +113,10 @@ fn Crew.regroup(edit self, powers: Powers, extent: Extent, workers: Positive, ti
   @shorter.group(@bases)
 }
 
-// The classes and the cores both vary in speed, so a worker takes a few more classes whenever it's
-// free, and fewer toward the end.
-type Agenda { idle: List<Worker>, class_count: Int, next: Int = 0, is_full: Bool = false }
-type Turn { worker: Worker, from: Int, to: Int, is_full: Bool = false }
-
-fn Agenda.take_turn(edit self, workers: Int) -> Turn? {
-  if @is_full or @next == @class_count { return none }
-  worker = try @idle.pop()
-  from = @next
-  @next += (@class_count - @next).ceil_div(3 * workers)
-  Turn { worker, from, to: @next }
-}
-
-fn Crew.search_classes(edit self, powers: Powers) {
+fn Crew.search_classes(edit self, powers: Powers, extent: Extent) {
+  @regroup(powers, extent, @capacity.workers, 1.0)
   job = Job { powers, bases: @bases, shorter: @shorter, class_room: @capacity.class_sums }
-  finished = parallel.work_through(
-    Agenda { idle: @workers.take(), class_count: @classes.size },
-    at_once: min(@capacity.workers, @classes.size),
-    next: (edit agenda) => agenda.take_turn(@capacity.workers),
-    run: (take turn) => {
-      turn.worker.search(job, @classes[turn.from..turn.to]) catch Full {} { turn.is_full = true }
-      turn
-    },
-    finish: (edit agenda, take turn) => {
-      if turn.is_full { agenda.is_full = true }
-      agenda.idle.push(turn.worker)
-    },
-  )
-
-  @workers = finished.idle
-  if finished.is_full { fail Full {} }
+  share_out(edit @workers, @classes.size, (edit worker, at) => worker.search(job, @classes[at]))
 }
 
 fn Crew.search_longer(edit self, powers: Powers, window: Window, shorter: Extent) {
@@ -145,17 +131,82 @@ fn Crew.search_longer(edit self, powers: Powers, window: Window, shorter: Extent
   largest_share = @planner.split.largest_share()
   wanted_sums = max(F64(least_batch_class) / largest_share, 8.0 * F64(shorter.sums))
   fitting_sums = 0.5 * F64(@capacity.class_sums) / largest_share
-  size = BatchSize {
+  limits = BatchLimits {
     runs: most_runs,
     sums: min(wanted_sums, fitting_sums).to_int_clamped(1, @aim.sums.most),
+    total_sums: @aim.sums.most.ceil_div(parts),
   }
 
   job = Job { powers, bases: @bases, shorter: @shorter, class_room: @capacity.class_sums }
   @workers.parallel_each((part, edit worker) => {
     walk = Walk { terms: @question.most_terms(), top: @question.limit, parts, part }
-    worker.search_longer(job, @classes, walk, window, size, @aim.sums.most.ceil_div(parts))
+    worker.search_longer(job, @classes, walk, window, limits)
   })
+}
 
-  @longer = Extent {}
-  for worker in @workers { @longer = @longer.plus(worker.longer) }
+// The shorter side has one term, so its one run has the targets.
+fn Crew.search_targets(edit self, powers: Powers) {
+  pairs = @pairs else panic("the caller has checked")
+  targets = @shorter.runs.get(0) else panic("the shorter side has sums")
+  count = targets.high() - targets.low()
+  parts = @capacity.workers.ceil_div(count)
+  limits = BatchLimits {
+    runs: min(least_batch_runs, @capacity.runs.ceil_div(@capacity.workers)),
+    sums: min(least_batch_class, @capacity.class_sums.ceil_div(2)),
+    // A narrower window wouldn't make a lone target any quicker.
+    total_sums: if count == 1 {
+      Int.max_value()
+    } else {
+      @aim.sums.most.ceil_div(@capacity.workers)
+    },
+  }
+
+  job = Job { powers, bases: @bases, shorter: @shorter, class_room: @capacity.class_sums }
+  whole = Walk { terms: @question.most_terms() - 2, top: @question.limit, unlisted: 2 }
+  share_out(edit @workers, count * parts, (edit worker, at) => {
+    walk = Walk { ..whole, parts, part: at % parts }
+    worker.search_target(job, pairs, @classes, walk, targets.high() - at / parts, limits)
+  })
+}
+
+// Runs each task from 0 to `count`. The tasks and the cores both vary in speed, so a worker takes a
+// few more whenever it's free, and fewer toward the end.
+fn share_out(
+  edit workers: List<Worker>,
+  count: Positive,
+  task: pure fn(edit Worker, Int) fails Full,
+) {
+  worker_count = workers.size
+  finished = parallel.work_through(
+    Agenda { idle: workers.take(), count },
+    at_once: min(worker_count, count),
+    next: (edit agenda) => agenda.take_turn(worker_count),
+    run: (take turn) => {
+      {
+        for at in turn.from..turn.to { task(edit turn.worker, at) }
+      } catch Full {} {
+        turn.is_full = true
+      }
+
+      turn
+    },
+    finish: (edit agenda, take turn) => {
+      if turn.is_full { agenda.is_full = true }
+      agenda.idle.push(turn.worker)
+    },
+  )
+
+  workers = finished.idle
+  if finished.is_full { fail Full {} }
+}
+
+type Agenda { idle: List<Worker>, count: Int, next: Int = 0, is_full: Bool = false }
+type Turn { worker: Worker, from: Int, to: Int, is_full: Bool = false }
+
+fn Agenda.take_turn(edit self, workers: Int) -> Turn? {
+  if @is_full or @next == @count { return none }
+  worker = try @idle.pop()
+  from = @next
+  @next += (@count - @next).ceil_div(3 * workers)
+  Turn { worker, from, to: @next }
 }

@@ -47,6 +47,10 @@ pub fn Filter.look_up<E>(self, items: [Fingerprint], visit: fn(Int) fails E) {
   }
 }
 
+pub fn Filter.has(self, item: Fingerprint) -> Bool {
+  (marks_of(item) & ~@words[Int(item) & (@words.size - 1)]) == 0
+}
+
 // The inner loops call nothing, so that they keep their registers. They go from `start` until this
 // may not have room for another block, and return how far they got.
 type Hits { positions: [Int; 2 * block] = [0; 2 * block], count: Size = 0 }
@@ -134,5 +138,6 @@ test "it has all that was added, and little else" {
   filter.look_up(items, at => found.push(at))
   filter.add(items[..count], at => repeated.push(at))
   expect repeated == List.filled_by(count, at => at) and found.starts_with(repeated)
+  expect found.all(at => filter.has(items[at]))
   expect early < 10 and found.size < count + 10
 }

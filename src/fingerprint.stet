@@ -30,8 +30,11 @@ pub inline fn add(a: Fingerprint, b: Fingerprint) -> Fingerprint {
   min(a + b, (a + b) -% prime)
 }
 
+pub fn negate(a: Fingerprint) -> Fingerprint { (prime - a) % prime }
+
 test "a sum's fingerprint comes from those of its terms" (a: [u64; 2], b: [u64; 2]) {
   var total = [a[0], a[1], 0]
   wide.add(edit total, [b[0], b[1], 0])
   expect of(total) == add(of(a), of(b))
+  expect of(a) == add(of(total), negate(of(b)))
 }

@@ -13,7 +13,7 @@ import ./budget
 import ./question { Exponent, Positive, Question }
 import ./report
 import ./search { Search }
-import ./split { Planner }
+import ./split { Planner, Split }
 
 // How long the current window gets to finish after a signal. A second Ctrl-C doesn't wait.
 const stop_grace = 1m
@@ -81,7 +81,8 @@ fn run(options: Options) {
   cores.at_most(capacity.workers)
 
   (first, last) = range(options, question)
-  var search = Search(question, first, last, Planner(question), capacity)
+  split = if capacity.stores_pairs { Split.for_pairs(question) } else { Split(question, 1) }
+  var search = Search(question, first, last, Planner(question, split), capacity)
   (_, received) = sockets.until_signal([:int, :term, :hup], stop_grace, () => {
     print_search(edit search, question, first, options.verbose)
   })

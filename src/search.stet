@@ -42,7 +42,7 @@ pub fn Search.new(
   powers = Powers(question.exponent, question.limit, question.largest_sum().limbs.size)
   Search {
     searched_to: previous(first),
-    crew: Crew(question, powers, planner, capacity),
+    crew: Crew(question, powers, last.low_limbs(powers.width), planner, capacity),
     last,
     question,
     capacity,

@@ -57,6 +57,24 @@ test "matches the model, however the work is split and however little room there
   expect finish(start(question, fixed(question, modulus), capacity)) == expected(question)
 }
 
+test "matches the model when it looks up pairs" (
+  exponent: Small,
+  extra_terms: Small,
+  is_swapped: Bool,
+  limit: Limit,
+  modulus: SmallModulus,
+  workers: Small,
+  class_sums: Room,
+  ways: Room,
+  runs: Room,
+  sums: Room,
+) {
+  (left_terms, right_terms) = if is_swapped { (2 + extra_terms, 1) } else { (1, 2 + extra_terms) }
+  question = Question { exponent, left_terms, right_terms, limit }
+  capacity = Capacity { ..roomy, workers, stores_pairs: true, class_sums, runs, ways, sums }
+  expect finish(start(question, fixed(question, modulus), capacity)) == expected(question)
+}
+
 test "matches the model on larger questions" {
   (exponent, left_terms, right_terms, limit) = each(
     (2, 2, 2, 60),

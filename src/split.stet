@@ -7,7 +7,7 @@
 //
 // The estimates here only affect speed. Which classes are searched is up to `possible_classes`.
 import ./classes
-import ./question { Positive, Question }
+import ./question { Exponent, Positive, Question }
 import ./remainders
 
 // These times are in nanoseconds.
@@ -53,21 +53,13 @@ fn Shape.times(self, other: Shape) -> Shape {
 }
 
 pub fn Split.new(question: Question, modulus: remainders.Modulus) -> Split {
-  var choices = Map<Int, F64>()
-  for class in remainders.of_powers(question.exponent, modulus) {
-    choices.get_or_insert(class, 0.0) += 1.0 / F64(modulus)
-  }
-
-  var shares = List.filled_by(modulus, class => if class == 0 { 1.0 } else { 0.0 })
-  var run_shares = copy shares, shorter = copy shares
-  for terms in 1..=question.most_terms() {
-    swap(edit shares, edit run_shares)
-    shares.fill(0.0)
-    for choice, chance in choices {
-      for class, share in run_shares { shares[wrap(class + choice, modulus)] += share * chance }
-    }
-
-    if terms == question.fewest_terms() { shorter.copy_from(shares) }
+  choices = power_shares(question.exponent, modulus)
+  run_shares = sum_shares(choices, question.most_terms() - 1, modulus)
+  var shares = sum_shares(choices, question.most_terms(), modulus)
+  shorter = if question.is_balanced() {
+    copy shares
+  } else {
+    sum_shares(choices, question.fewest_terms(), modulus)
   }
 
   var pieces = 0.0
@@ -88,6 +80,55 @@ pub fn Split.new(question: Question, modulus: remainders.Modulus) -> Split {
   }
 
   Split { modulus, factors: [modulus], shape }
+}
+
+// Returns the fraction of the powers that falls in each class that has any.
+fn power_shares(exponent: Exponent, modulus: remainders.Modulus) -> Map<Int, F64> {
+  var shares = Map<Int, F64>()
+  for class in remainders.of_powers(exponent, modulus) {
+    shares.get_or_insert(class, 0.0) += 1.0 / F64(modulus)
+  }
+
+  shares
+}
+
+fn sum_shares(choices: Map<Int, F64>, terms: Int, modulus: remainders.Modulus) -> List<F64> {
+  var shares = List.filled_by(modulus, class => if class == 0 { 1.0 } else { 0.0 })
+  for _ in 0..terms {
+    var next = List.filled(modulus, 0.0)
+    for class, share in shares {
+      if share == 0.0 { continue }
+      for choice, chance in choices { next[wrap(class + choice, modulus)] += share * chance }
+    }
+
+    shares = next
+  }
+
+  shares
+}
+
+// Returns the split for a search that looks up pairs. Its only use there is to discard the sums
+// that leave a remainder which no pair has.
+pub fn Split.for_pairs(question: Question) -> Split {
+  run_length = question.limit / (3 * question.most_terms())
+  var best: remainders.Modulus = 1, least = piece_time + F64(run_length) * sum_time
+  for modulus in 2..=min(run_length, remainders.max_modulus) {
+    choices = power_shares(question.exponent, modulus)
+    var time = F64(choices.size) * piece_time
+    if time >= least { continue }
+
+    pair_shares = sum_shares(choices, 2, modulus)
+    for class, share in sum_shares(choices, question.most_terms() - 2, modulus) {
+      for target, chance in choices {
+        is_kept = pair_shares[wrap(target + modulus - class, modulus)] > 0.0
+        if is_kept { time += share * chance * F64(run_length) * sum_time }
+      }
+    }
+
+    if time < least { (best, least) = (modulus, time) }
+  }
+
+  Split(question, best)
 }
 
 fn wrap(total: Int, modulus: Int) -> Int { total - modulus * Int(total >= modulus) }
@@ -146,8 +187,8 @@ pub type Planner {
   lost_time: F64 = 0.0,  // by not having changed to the best
 }
 
-pub fn Planner.new(question: Question) -> Planner {
-  Planner.starting_at(question, Split {}, F64(question.limit) * base_time)
+pub fn Planner.new(question: Question, split: Split = Split {}) -> Planner {
+  Planner.starting_at(question, split, F64(question.limit) * base_time)
 }
 
 // It changes once it has lost as much time as regrouping the bases would take.

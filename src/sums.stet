@@ -10,6 +10,13 @@ import ./wide
 // The sums that are above `after` and no greater than `last`.
 pub data Window { after: List<u64>, last: List<u64> }
 
+// Returns the window that has just this sum.
+pub fn Window.only(powers: Powers, sum: [u64]) -> Window {
+  var after = copy sum
+  wide.subtract_or_zero(edit after, sum, powers.of(1))
+  Window { after, last: sum }
+}
+
 // The sums whose smallest base is above `low` and no greater than `high`. There may be none.
 pub data Run {
   larger_bases: [Int],  // from the largest down
@@ -39,6 +46,10 @@ pub data Walk {
   terms: Positive,
   top: Int,  // No base is above this.
 
+  // The sums have this many more terms, which are their smallest. Room is left for them, but they
+  // aren't chosen, so a run's smallest base is the one before them.
+  unlisted: Size = 0,
+
   // The largest bases are dealt out in turn to this many walks, which cores can take at once.
   parts: Positive = 1,
   part: Size = 0,
@@ -54,11 +65,12 @@ type Goal {
 
 // Passes on the window's runs, in descending order of their larger bases.
 pub fn Walk.each_run<E>(self, powers: Powers, window: Window, visit: fn(Run) fails E) {
+  all_terms = @terms + @unlisted
   var whole = Goal { after: window.after, room: window.last }
   var scratch = List.filled(powers.width, u64(0))
-  scratch[0] = u64(@terms - 1)
+  scratch[0] = u64(all_terms - 1)
   wide.subtract_or_zero(edit whole.room, window.last, scratch)
-  top = whole.open(powers, @terms, @top, edit scratch)
+  top = whole.open(powers, all_terms, @top, edit scratch)
   if @terms == 1 {
     if @part == 0 { visit(Run { larger_bases: [], low: whole.floor, high: top }) }
     return
@@ -74,11 +86,11 @@ pub fn Walk.each_run<E>(self, powers: Powers, window: Window, visit: fn(Run) fai
       depth -= 1
       if depth >= 0 { bases[depth] -= goals[depth].step }
     } else if depth == bases.size - 1 {
-      each_last_pair(powers, goals[depth], edit goals[depth + 1], edit bases, visit)
+      each_last_pair(powers, @unlisted, goals[depth], edit goals[depth + 1], edit bases, visit)
     } else {
       choose(powers, goals[depth], bases[depth], edit goals[depth + 1])
       depth += 1
-      bases[depth] = goals[depth].open(powers, @terms - depth, bases[depth - 1], edit scratch)
+      bases[depth] = goals[depth].open(powers, all_terms - depth, bases[depth - 1], edit scratch)
     }
   }
 }
@@ -122,21 +134,28 @@ inline fn choose(powers: Powers, goal: Goal, base: Int, edit rest: Goal) {
   wide.add(edit rest.room, powers.of(1))
 }
 
+// The next term is the last to be listed, so `after` becomes a bound on its power alone.
+inline fn choose_last(powers: Powers, unlisted: Size, goal: Goal, base: Int, edit rest: Goal) {
+  choose(powers, goal, base, edit rest)
+  if unlisted > 0 { wide.divide(edit rest.after, u64(unlisted + 1)) }
+}
+
 // Counts the last of `bases` down to the goal's floor, with a run for each. As it falls, the bounds
 // on the smallest base only rise, so they're moved along and not searched for.
 fn each_last_pair<E>(
   powers: Powers,
+  unlisted: Size,
   goal: Goal,
   edit rest: Goal,
   edit bases: [Int],
   visit: fn(Run) fails E,
 ) {
   last = bases.size - 1
-  choose(powers, goal, bases[last], edit rest)
+  choose_last(powers, unlisted, goal, bases[last], edit rest)
   var low = powers.root(rest.after, bases[last]), high = powers.root(rest.room, bases[last])
   while bases[last] > goal.floor {
     base = bases[last]
-    choose(powers, goal, base, edit rest)
+    choose_last(powers, unlisted, goal, base, edit rest)
     low = powers.root_from(min(low, base), rest.after, base)
     high = powers.root_from(max(low, min(high, base)), rest.room, base)
     visit(Run { larger_bases: bases, low, high })

@@ -1,11 +1,15 @@
 // One core's part of a window: it finds the ways to write each sum that may be in an equality. Its
 // searches fail if the window holds more than it has room for.
+import ./batches { BatchLimits, Batches }
 import ./classes { BaseGroups, Listing, Side }
+import ./fingerprint
+import ./pairs { Pairs }
 import ./powers { Powers }
 import ./question { Positive, Question }
 import ./sieve { Full, Sieve }
 import ./sums { Extent, Walk, Window }
 import ./ways { Ways }
+import ./wide
 
 // What the workers share while they search a window.
 pub data Job {
@@ -15,91 +19,103 @@ pub data Job {
   class_room: Positive,
 }
 
-// A longer side's runs are searched as soon as there are this many of them, or of their sums.
-pub data BatchSize { runs: Positive, sums: Positive }
-
 pub type Worker {
   pub ways: Ways,
 
   // These describe the window so far.
   pub readonly largest_class: Int = 0,
-  pub readonly longer: Extent = Extent {},
+  pub readonly longer: Batches,
 
   listings: [Listing; 2],  // for the shorter side and the longer
   sieve: Sieve,
-  batch: Side,
 }
 
-pub fn Worker.new(question: Question) -> Worker {
+// `listed_terms` is how many of the longer side's terms its walks choose.
+pub fn Worker.new(question: Question, listed_terms: Positive) -> Worker {
   Worker {
     ways: Ways(question),
     listings: [Listing(), Listing()],
     sieve: Sieve(),
-    batch: Side(question.most_terms(), question.limit),
+    longer: Batches(listed_terms, question.limit),
   }
 }
 
 pub fn Worker.begin(edit self, window: Window, most_ways: Positive) {
   @ways.reset(window, most_ways)
-  (@largest_class, @longer) = (0, Extent {})
+  @largest_class = 0
+  @longer.reset()
 }
 
-// Searches some classes, if the sides have the same number of terms.
-pub fn Worker.search(edit self, job: Job, classes: [u16]) {
-  for class in classes {
-    @list_shorter(job, class)
-    @sieve.find_repeats(@listings[0].fingerprints(), @ways.most)
-    @listings[0].each_way(@sieve.matches[0], job.bases, job.shorter, way => {
-      @ways.add(job.powers, way)
-    })
-  }
+// Searches one class, if the sides have the same number of terms.
+pub fn Worker.search(edit self, job: Job, class: Int) {
+  @listings[0].fill(job.bases, job.shorter, class, job.class_room)
+  @largest_class = max(@largest_class, @listings[0].fingerprints().size)
+  @sieve.find_repeats(@listings[0].fingerprints(), @ways.most)
+  @listings[0].each_way(@sieve.matches[0], job.bases, job.shorter, way => {
+    @ways.add(job.powers, way)
+  })
 }
 
-// Looks up a part of the longer side's sums among the shorter side's. They needn't be compared with
-// each other, so it takes their runs a batch at a time.
+// Looks up a part of the longer side's sums among the shorter side's.
 pub fn Worker.search_longer(
   edit self,
   job: Job,
   classes: [u16],
   walk: Walk,
   window: Window,
-  size: BatchSize,
-  most_sums: Int,
+  limits: BatchLimits,
 ) {
-  var batched = Extent {}
-  @batch.runs.clear()
-  walk.each_run(job.powers, window, run => {
-    @longer.count(run)
-    if @longer.sums > most_sums { fail Full {} }
-    @batch.runs.add(run)
-    batched.count(run)
-    if batched.runs >= size.runs or batched.sums >= size.sums {
-      @search_batch(job, classes)
-      batched = Extent {}
+  @longer.each(
+    job.powers,
+    job.bases,
+    walk,
+    window,
+    0,
+    limits,
+    batch => for class in classes {
+      @listings[0].fill(job.bases, job.shorter, class, job.class_room)
+      @largest_class = max(@largest_class, @listings[0].fingerprints().size)
+      if @listings[0].fingerprints().is_empty() { continue }
+
+      @listings[1].fill(job.bases, batch, class, job.class_room)
+      @sieve.find_common(@listings[0].fingerprints(), @listings[1].fingerprints(), @ways.most)
+      @listings[0].each_way(@sieve.matches[0], job.bases, job.shorter, way => {
+        @ways.add(job.powers, way)
+      })
+
+      @listings[1].each_way(@sieve.matches[1], job.bases, batch, way => @ways.add(job.powers, way))
+    },
+  )
+}
+
+// Finds a part of the ways to write the target's power. The walk leaves a pair unlisted, and only
+// the classes that leave one of `pair_classes` for it are searched.
+pub fn Worker.search_target(
+  edit self,
+  job: Job,
+  pairs: Pairs,
+  pair_classes: [u16],
+  walk: Walk,
+  target: Positive,
+  limits: BatchLimits,
+) {
+  sum = job.powers.of(target)
+  window = Window.only(job.powers, sum)
+  offset = fingerprint.negate(fingerprint.of(sum))
+  target_class = Int(wide.remainder(sum, u64(job.bases.modulus)))
+  found_before = @ways.keys.size
+  var hits = List<u32>()
+  @longer.each(job.powers, job.bases, walk, window, offset, limits, batch => {
+    for pair_class in pair_classes {
+      class = (target_class - pair_class).floor_mod(job.bases.modulus)
+      @listings[1].fill(job.bases, batch, class, job.class_room)
+      hits.clear()
+      pairs.look_up(@listings[1].fingerprints(), at => hits.push(u32(at)))
+      @listings[1].each_way(hits, job.bases, batch, larger => {
+        pairs.each_completion(job.powers, target, larger, way => @ways.add(job.powers, way))
+      })
     }
   })
 
-  @search_batch(job, classes)
-}
-
-fn Worker.search_batch(edit self, job: Job, classes: [u16]) {
-  @batch.group(job.bases)
-  for class in classes {
-    @list_shorter(job, class)
-    if @listings[0].fingerprints().is_empty() { continue }
-    @listings[1].fill(job.bases, @batch, class, job.class_room)
-    @sieve.find_common(@listings[0].fingerprints(), @listings[1].fingerprints(), @ways.most)
-    @listings[0].each_way(@sieve.matches[0], job.bases, job.shorter, way => {
-      @ways.add(job.powers, way)
-    })
-
-    @listings[1].each_way(@sieve.matches[1], job.bases, @batch, way => @ways.add(job.powers, way))
-  }
-
-  @batch.runs.clear()
-}
-
-fn Worker.list_shorter(edit self, job: Job, class: Int) {
-  @listings[0].fill(job.bases, job.shorter, class, job.class_room)
-  @largest_class = max(@largest_class, @listings[0].fingerprints().size)
+  if @ways.keys.size > found_before { @ways.add(job.powers, [target]) }
 }
