@@ -19,17 +19,20 @@ const growth = 1.5
 const pair_share = 0.9
 const run_share = 0.6
 const class_share = 0.45
-const way_share = 0.35
+const way_share = 0.33
+const original_share = 0.02
 const text_share = 0.2
 
 // More than these would make windows take longer, and the search no faster.
 const most_items = 1 << 26
+const most_originals = 1 << 16
 const most_sums = 1 << 30
 
 // How much a search may take on in one window.
 pub data Capacity {
   workers: Positive,
   stores_pairs: Bool = false,
+  originals: Size = 0,   // ways that are kept to make scaled copies from
   class_sums: Positive,  // in one class
 
   // These are for all of the workers together.
@@ -59,9 +62,14 @@ pub fn divide(question: Question, budget_bytes: Int, cores: Positive) -> Capacit
   run_count = F64(question.limit).pow(F64(question.most_terms() - 1)) / 2.0
   runs = min(run_count, work_bytes * run_share / run_bytes(question)).to_int_clamped(1, most_items)
   rest = work_bytes - F64(runs) * run_bytes(question)
+
+  // Odd powers can cancel each other, so none of their classes has only copies.
+  has_copy_classes = question.exponent % 2 == 0
+  originals = count_within(rest * original_share, stored_way_bytes(question))
   Capacity {
     workers,
     stores_pairs,
+    originals: if has_copy_classes { min(originals, most_originals) } else { 0 },
     class_sums: count_within(rest * class_share / F64(workers), sum_bytes(question)),
     runs,
     ways: count_within(rest * way_share, way_bytes(question)),
@@ -104,9 +112,11 @@ fn run_bytes(question: Question) -> F64 {
 // A sum is in a listing for each side, and in the sieve's filter.
 fn sum_bytes(question: Question) -> F64 { growth * (4.0 * F64(question.term_counts().size) + 6.0) }
 
-// A way has a row and a key, and is in the sieve's lists. Then it has an entry, which is sorted.
-fn way_bytes(question: Question) -> F64 {
-  growth * (base_bytes(question) * F64(question.most_terms()) + 8.0 + 28.0) + 32.0
+// A way is in the sieve's lists, is stored, and then has an entry, which is sorted.
+fn way_bytes(question: Question) -> F64 { growth * 28.0 + stored_way_bytes(question) + 32.0 }
+
+fn stored_way_bytes(question: Question) -> F64 {
+  growth * (base_bytes(question) * F64(question.most_terms()) + 8.0)
 }
 
 fn base_bytes(question: Question) -> F64 { F64(packed.item_bytes(question.limit)) }

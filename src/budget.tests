@@ -17,6 +17,7 @@ test "any question is given room within the budget, or told how much it needs" (
   work = 8 * capacity.class_sums * capacity.workers
     + (22 + row) * capacity.runs
     + (24 + row) * capacity.ways
+    + (8 + row) * capacity.originals
     + capacity.text_bytes
   pair_bytes = if capacity.stores_pairs { 4 * question.limit * question.limit } else { 0 }
   expect 12 * question.limit + pair_bytes + work <= budget

@@ -3,6 +3,7 @@ import parallel
 import ./batches { BatchLimits }
 import ./budget { Capacity }
 import ./classes { BaseGroups, Side }
+import ./copies { Originals }
 import ./pace { Aim }
 import ./pairs { Pairs }
 import ./powers { Powers }
@@ -33,6 +34,7 @@ pub type Crew {
   capacity: Capacity,
   bases: BaseGroups,
   pairs: Pairs?,
+  originals: Originals,
   shorter: Side,
   workers: List<Worker>,
 }
@@ -56,6 +58,7 @@ pub fn Crew.new(
     question,
     capacity,
     pairs: if has_pairs { Pairs(powers, terms, last) } else { none },
+    originals: Originals(question, last, capacity.originals),
     shorter: Side(question.fewest_terms(), question.limit),
     workers: List.filled(
       capacity.workers,
@@ -78,8 +81,8 @@ pub fn Crew.search(edit self, powers: Powers, window: Window, edit found: [Ways]
     worker.begin(window, @aim.ways.most.ceil_div(@capacity.workers))
   }
 
-  if @question.is_balanced() {
-    @search_classes(powers, shorter)
+  if shorter.sums > 0 and @question.is_balanced() {
+    @search_classes(powers, window, shorter)
   } else if shorter.sums > 0 {
     if @pairs is none { @search_longer(powers, window, shorter) } else { @search_targets(powers) }
     @longer = Extent {}
@@ -87,6 +90,9 @@ pub fn Crew.search(edit self, powers: Powers, window: Window, edit found: [Ways]
   }
 
   for at, edit worker in @workers { swap(edit worker.ways, edit found[at]) }
+  if shorter.sums > 0 {
+    @originals.add_copies(powers, window, @planner.split.scalings, edit found)
+  }
 
   largest_class = @workers.map(worker => worker.largest_class).max() else panic("there's a worker")
   sums = max(shorter.sums, @workers.sum(worker => worker.longer.total.sums))
@@ -96,8 +102,20 @@ pub fn Crew.search(edit self, powers: Powers, window: Window, edit found: [Ways]
   )
 }
 
+// Call this once a window's ways have been accepted, and it won't be tried again.
+pub fn Crew.remember(edit self, powers: Powers, window: Window, found: [Ways]) {
+  @originals.remember(powers, window, found)
+}
+
 // Chooses a split for `workers` to search this much, that many times, and groups the runs by it.
-fn Crew.regroup(edit self, powers: Powers, extent: Extent, workers: Positive, times: F64) {
+fn Crew.regroup(
+  edit self,
+  powers: Powers,
+  window: Window,
+  extent: Extent,
+  workers: Positive,
+  times: F64,
+) {
   work = Work {
     runs: F64(extent.runs),
     sums: F64(extent.sums),
@@ -105,16 +123,17 @@ fn Crew.regroup(edit self, powers: Powers, extent: Extent, workers: Positive, ti
     class_room: F64(@capacity.class_sums),
   }
 
-  if @planner.update(work, times) {
+  if @planner.update(work, times, @originals.cover(window)) {
     @classes = @planner.split.classes(@question)
-    @bases.regroup(powers, @planner.split.modulus)
+    modulus = @planner.split.modulus
+    if modulus != @bases.modulus { @bases.regroup(powers, modulus) }
   }
 
   @shorter.group(@bases)
 }
 
-fn Crew.search_classes(edit self, powers: Powers, extent: Extent) {
-  @regroup(powers, extent, @capacity.workers, 1.0)
+fn Crew.search_classes(edit self, powers: Powers, window: Window, extent: Extent) {
+  @regroup(powers, window, extent, @capacity.workers, 1.0)
   job = Job { powers, bases: @bases, shorter: @shorter, class_room: @capacity.class_sums }
   share_out(edit @workers, @classes.size, (edit worker, at) => worker.search(job, @classes[at]))
 }
@@ -126,7 +145,7 @@ fn Crew.search_longer(edit self, powers: Powers, window: Window, shorter: Extent
   most_runs = min(max(least_batch_runs, 4 * shorter.runs), @capacity.runs.ceil_div(parts))
   batches = max(@longer.runs.ceil_div(most_runs), parts)
   expected = Extent { runs: @longer.runs / batches, sums: @longer.sums / batches }
-  @regroup(powers, expected.plus(shorter), 1, F64(batches))
+  @regroup(powers, window, expected.plus(shorter), 1, F64(batches))
 
   largest_share = @planner.split.largest_share()
   wanted_sums = max(F64(least_batch_class) / largest_share, 8.0 * F64(shorter.sums))

@@ -31,7 +31,7 @@ pub fn possible_classes(question: Question, modulus: Modulus) -> List<Int> {
 }
 
 // Says, for each remainder, whether a sum of `terms` powers can leave it.
-fn of_sums(exponent: Exponent, terms: Positive, modulus: Modulus) -> List<Bool> {
+pub fn of_sums(exponent: Exponent, terms: Positive, modulus: Modulus) -> List<Bool> {
   claim result.size == modulus and covers_sums(result, exponent, terms)
 
   choices = of_powers(exponent, modulus)

@@ -96,6 +96,7 @@ fn Search.lines_in(edit self, window: Window) -> (List<Lines>, F64) {
   way_count = @found.sum(ways => ways.keys.size)
   parts = (way_count / ways_per_core).clamp(1, @capacity.workers)
   pieces = merge.lines(@question, @powers, @found, parts, aim.text_bytes.most)
+  @crew.remember(@powers, window, @found)
   text_load = aim.text_bytes.load(pieces.sum(lines => lines.text.size))
   (pieces, max(load, max(aim.ways.load(way_count), text_load)))
 }

@@ -11,6 +11,7 @@ data Stop {}
 
 const roomy = Capacity {
   workers: 2,
+  originals: 2000,
   class_sums: 2000,
   runs: 100_000,
   ways: 2000,
@@ -50,10 +51,20 @@ test "matches the model, however the work is split and however little room there
   ways: Room,
   runs: Room,
   lines: Room,
+  originals: Room,
   sums: Room,
 ) {
   question = Question { exponent, left_terms, right_terms, limit }
-  capacity = Capacity { workers, class_sums, runs, ways, text_bytes: 20 * lines, sums: 4 * sums }
+  capacity = Capacity {
+    workers,
+    originals,
+    class_sums,
+    runs,
+    ways,
+    text_bytes: 20 * lines,
+    sums: 4 * sums,
+  }
+
   expect finish(start(question, fixed(question, modulus), capacity)) == expected(question)
 }
 
@@ -90,6 +101,23 @@ test "matches the model on larger questions" {
   expect not lines.is_empty()
   expect finish(start(question, fixed(question, 11), Capacity { ..roomy, workers: 4 })) == lines
   expect finish(start(question, Planner(question), roomy)) == lines
+}
+
+test "classes of copies are filled in, and are searched again once the originals don't fit" {
+  // A sum can be in several of these classes, and not every doubled sum is a multiple of 8.
+  question = Question { exponent: 2, left_terms: each(1, 2), right_terms: 2, limit: 90 }
+  split = Split(question, each(4, 8)).times(Split(question, 3)).times(Split(question, 7))
+  originals = each(10, 2000)
+  planner = Planner.starting_at(question, split, F64.infinity())
+  var search = start(question, planner, Capacity { ..roomy, originals, sums: 400 })
+  var lines = List<Text>(), skipped = List<Int>()
+  while not search.is_done() {
+    search.advance(more => lines.extend(more.list()))
+    skipped.push(search.crew.planner.split.scalings.size)
+  }
+
+  expect lines == expected(question)
+  expect skipped.has(3) and skipped.last() == if originals == 10 { 0 } else { 3 }
 }
 
 test "sums of several words are searched, even though they come in clumps" {

@@ -34,7 +34,7 @@ type Candidate = u64
 pub fn Sieve.new() -> Sieve { Sieve { filter: Filter() } }
 
 // Finds the items that are equal to another. It fails if there are more than `most` suspects.
-pub fn Sieve.find_repeats(edit self, items: [Fingerprint], most: Positive) {
+pub fn Sieve.find_repeats(edit self, items: [Fingerprint], most: Size) {
   @clear()
   @filter.reset(words_for(items.size))
   @filter.add(items, at => {
@@ -60,7 +60,7 @@ pub fn Sieve.find_repeats(edit self, items: [Fingerprint], most: Positive) {
 }
 
 // Finds the items of each list that are in the other, and fails likewise.
-pub fn Sieve.find_common(edit self, few: [Fingerprint], many: [Fingerprint], most: Positive) {
+pub fn Sieve.find_common(edit self, few: [Fingerprint], many: [Fingerprint], most: Size) {
   @clear()
   @wanted.extend(few)
   @add_candidates(many, 1, most)
@@ -86,7 +86,7 @@ fn words_for(items: Int) -> Positive { items * 2 / 3 + 1 }
 fn list_of(candidate: Candidate) -> Int { Int((candidate >> 31) & 1) }
 
 // Adds the items that seem to be wanted.
-fn Sieve.add_candidates(edit self, items: [Fingerprint], list: u64, most: Positive) {
+fn Sieve.add_candidates(edit self, items: [Fingerprint], list: u64, most: Size) {
   require items.size <= max_items
 
   @filter.reset(words_for(max(@wanted.size, min(16 * @wanted.size, items.size))))

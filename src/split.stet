@@ -5,8 +5,10 @@
 // are then small enough for the cache, while each run is cut into few pieces. It depends on how
 // many sums a window has, so it changes as the search goes on.
 //
-// The estimates here only affect speed. Which classes are searched is up to `possible_classes`.
+// The estimates here only affect speed. Which classes are searched is up to `possible_classes` and
+// `copies.scaling`.
 import ./classes
+import ./copies { Scaling }
 import ./question { Exponent, Positive, Question }
 import ./remainders
 
@@ -26,6 +28,7 @@ const doubling_time = 0.25
 pub type Split {
   pub readonly modulus: classes.Modulus = 1,
   factors: List<remainders.Modulus> = [],
+  pub readonly scalings: List<Scaling> = [],  // for the factors whose class 0 is left out
   shape: Shape = Shape {},
 }
 
@@ -52,14 +55,24 @@ fn Shape.times(self, other: Shape) -> Shape {
   }
 }
 
-pub fn Split.new(question: Question, modulus: remainders.Modulus) -> Split {
+pub fn Split.new(
+  question: Question,
+  modulus: remainders.Modulus,
+  skips_copies: Bool = false,
+) -> Split {
   choices = power_shares(question.exponent, modulus)
   run_shares = sum_shares(choices, question.most_terms() - 1, modulus)
   var shares = sum_shares(choices, question.most_terms(), modulus)
-  shorter = if question.is_balanced() {
+  var shorter = if question.is_balanced() {
     copy shares
   } else {
     sum_shares(choices, question.fewest_terms(), modulus)
+  }
+
+  var scalings = List<Scaling>()
+  if skips_copies and copies.scaling(question, modulus) is some(scaling) {
+    scalings.push(scaling)
+    shorter[0] = 0.0
   }
 
   var pieces = 0.0
@@ -79,7 +92,7 @@ pub fn Split.new(question: Question, modulus: remainders.Modulus) -> Split {
     largest_share: shares.max_by(share => share) else panic("there's a class"),
   }
 
-  Split { modulus, factors: [modulus], shape }
+  Split { modulus, factors: [modulus], scalings, shape }
 }
 
 // Returns the fraction of the powers that falls in each class that has any.
@@ -136,17 +149,19 @@ fn wrap(total: Int, modulus: Int) -> Int { total - modulus * Int(total >= modulu
 pub fn Split.times(self, other: Split) -> Split {
   Split {
     modulus: @modulus * other.modulus,
-    factors: @factors + other.factors,
+    factors: copy @factors + other.factors,
+    scalings: copy @scalings + other.scalings,
     shape: @shape.times(other.shape),
   }
 }
 
-// Returns the classes that are possible for every factor.
+// Returns the classes that are possible for every factor, apart from those of the scalings.
 pub fn Split.classes(self, question: Question) -> List<u16> {
   var kept = List.filled_by(@modulus, class => u16(class))
   for factor in @factors {
     var is_possible = List.filled(factor, false)
     for class in remainders.possible_classes(question, factor) { is_possible[class] = true }
+    if @scalings.any(scaling => scaling.modulus == factor) { is_possible[0] = false }
     kept.retain(class => is_possible[class % u16(factor)])
   }
 
@@ -177,6 +192,7 @@ pub type Planner {
   pub readonly split: Split,
   question: Question,
   regroup_time: F64,
+  skips_copies: Bool = false,
 
   // These are worked out as they're needed, so a small search pays for few.
   factors: List<Split> = [],
@@ -197,7 +213,14 @@ pub fn Planner.starting_at(question: Question, split: Split, regroup_time: F64) 
 }
 
 // Prepares to do `work` that many times, and returns whether the split has changed.
-pub fn Planner.update(edit self, work: Work, times: F64) -> Bool {
+pub fn Planner.update(edit self, work: Work, times: F64, skips_copies: Bool) -> Bool {
+  is_new_rule = skips_copies != @skips_copies
+  if is_new_rule {
+    var split = Split {}
+    for factor in @split.factors { split = split.times(Split(@question, factor, skips_copies)) }
+    self = Planner { ..Planner.starting_at(@question, split, @regroup_time), skips_copies }
+  }
+
   if not (@planned_for is some(before)
       and is_near(before.runs, work.runs)
       and is_near(before.sums, work.sums)) {
@@ -206,7 +229,7 @@ pub fn Planner.update(edit self, work: Work, times: F64) -> Bool {
 
   loss = @split.shape.time(@split.modulus, work) - @best.shape.time(@best.modulus, work)
   @lost_time = max(@lost_time + loss * times, 0.0)
-  if @lost_time <= @regroup_time { return false }
+  if @lost_time <= @regroup_time { return is_new_rule }
   (@split, @lost_time) = (@best, 0.0)
   true
 }
@@ -216,7 +239,10 @@ fn is_near(a: F64, b: F64) -> Bool { max(a, b) <= 1.4 * min(a, b) }
 fn Planner.plan(edit self, work: Work) {
   top = (work.sums * sum_time / class_time).to_int_clamped(1, classes.max_modulus)
   while @next_factor <= min(top, remainders.max_modulus) {
-    if is_useful(@question, @next_factor) { @factors.push(Split(@question, @next_factor)) }
+    if is_useful(@question, @next_factor) {
+      @factors.push(Split(@question, @next_factor, @skips_copies))
+    }
+
     @next_factor += 1
   }
 

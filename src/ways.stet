@@ -16,7 +16,7 @@ pub type Ways {
   // Each row goes from the smallest base up, and the shorter side's start with zeros.
   rows: Packed,
   row_size: Positive,
-  pub readonly most: Positive = 1,
+  pub readonly most: Size = 0,
   sum: List<u64> = [],
 }
 
@@ -25,7 +25,7 @@ pub fn Ways.new(question: Question) -> Ways {
 }
 
 // Empties the list, to take up to `most` ways from this window.
-pub fn Ways.reset(edit self, window: Window, most: Positive) {
+pub fn Ways.reset(edit self, window: Window, most: Size) {
   @keys.clear()
   @rows.clear()
   @dropped_bits = max(wide.bit_width(window.last) - key_bits, 0)
@@ -33,10 +33,12 @@ pub fn Ways.reset(edit self, window: Window, most: Positive) {
   @sum.grow_to(window.last.size, 0)
 }
 
+pub fn Ways.key_of(self, sum: [u64]) -> Int { Int(wide.word_from(sum, @dropped_bits)) }
+
 pub fn Ways.add(edit self, powers: Powers, bases: [Positive]) {
   if @keys.size == @most { fail Full {} }
   powers.add_up(bases, edit @sum)
-  @keys.push(Int(wide.word_from(@sum, @dropped_bits)))
+  @keys.push(@key_of(@sum))
   for _ in bases.size..@row_size { @rows.push(0) }
   for base in bases { @rows.push(base) }
 }

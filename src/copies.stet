@@ -1,0 +1,100 @@
+// Fills in the remainder classes that hold nothing but scaled copies, so that they needn't be
+// searched.
+//
+// Two fourth powers add up to a multiple of 3 only if both bases are multiples of 3. So each
+// equality in that class is an earlier one with its bases tripled.
+import big { Nat }
+import ./powers { Powers }
+import ./question { Positive, Question }
+import ./remainders { Modulus }
+import ./sieve { Full }
+import ./sums { Window }
+import ./ways { Ways }
+import ./wide
+
+// If `modulus` divides either side's sum, `factor` divides all of its bases.
+pub data Scaling { modulus: Modulus, factor: Positive }
+
+// Tries the modulus's smallest prime as the factor.
+pub fn scaling(question: Question, modulus: Modulus) -> Scaling? {
+  if modulus == 1 { return none }
+  var factor: Positive = 2
+  while modulus % factor != 0 { factor += 1 }
+
+  // A power can leave 0, so whatever the shorter side's other terms can leave, these can too.
+  other_terms = try Positive.of(question.most_terms() - 1)
+  others = remainders.of_sums(question.exponent, other_terms, modulus)
+  for base, power in remainders.of_powers(question.exponent, modulus) {
+    if base % factor != 0 and others[(modulus - power) % modulus] { return none }
+  }
+
+  Scaling { modulus, factor }
+}
+
+// The ways that have been found, and are small enough to have copies.
+pub type Originals {
+  question: Question,
+  ways: Ways,
+
+  // It has every one up to this sum. That stops rising if they don't fit, or if a window is left
+  // out, as it is by `--from`. Soon after, all of the classes have to be searched again.
+  complete_to: List<u64>,
+}
+
+pub fn Originals.new(question: Question, last: [u64], most: Size) -> Originals {
+  everything = Window { after: List.filled(last.size, 0), last }
+  var ways = Ways(question)
+  ways.reset(everything, most)
+  Originals { question, ways, complete_to: everything.after }
+}
+
+pub fn Originals.remember(edit self, powers: Powers, window: Window, found: [Ways]) {
+  if window.after != @complete_to { return }
+  var bases = List<Positive>()
+  for ways in found {
+    for row in 0..ways.keys.size {
+      ways.put_bases(row, edit bases)
+      if bases.all(base => base <= @question.limit / 2) {
+        @ways.add(powers, bases) catch Full {} { return }
+      }
+    }
+  }
+
+  @complete_to = window.last
+}
+
+// Says whether it has the original of every copy in the window.
+pub fn Originals.cover(self, window: Window) -> Bool {
+  Nat.from_limbs(window.last).shr(@question.exponent).compare(Nat.from_limbs(@complete_to)) <= 0
+}
+
+// Deals out the window's ways whose sums are multiples of any of the scalings' moduli.
+pub fn Originals.add_copies(
+  self,
+  powers: Powers,
+  window: Window,
+  scalings: [Scaling],
+  edit found: [Ways],
+) {
+  require scalings.is_empty() or @cover(window)
+
+  var bases = List<Positive>(), sum = List.filled(powers.width, u64(0))
+  for number, rule in scalings {
+    // Every key is below the largest Int, so dividing by that gives 0, as a larger power would.
+    power = rule.factor.checked_pow(@question.exponent) else Int.max_value()
+    (low_key, high_key) = (@ways.key_of(window.after) / power, @ways.key_of(window.last) / power)
+    for row, key in @ways.keys {
+      if key < low_key or key > high_key { continue }
+      @ways.put_bases(row, edit bases)
+      if bases.any(base => base > @question.limit / rule.factor) { continue }
+      for edit base in bases { base *= rule.factor }
+      powers.add_up(bases, edit sum)
+      if wide.is_at_most(sum, window.after) or not wide.is_at_most(sum, window.last) { continue }
+
+      // If several rules apply, the first one adds it.
+      if scalings.find_where(other => wide.remainder(sum, u64(other.modulus)) == 0) == number {
+        found[row % found.size].add(powers, bases)
+      }
+    }
+  }
+}
