@@ -23,6 +23,7 @@ const runs_per_job = 1024
 pub type BaseGroups {
   pub readonly modulus: Modulus = 1,
   period: Positive = 1,
+  has_periods: Bool = false,  // more than one
   level_size: Positive = 1,
   classes: List<u16> = [],  // each group's remainder
   groups: List<Group> = [],
@@ -40,6 +41,7 @@ type Group {
   // cache, so a run's ends are rounded outward to these *levels*, and it may gain a few sums from
   // the windows beside it.
   ranks: [u16; top_level + 1] = [0; top_level + 1],
+  tops: [u16; top_level + 1] = [0; top_level + 1],  // the largest of those offsets
 }
 
 type Place { group: u16, rank: u16 }
@@ -53,6 +55,7 @@ pub fn BaseGroups.new(powers: Powers, modulus: Modulus) -> BaseGroups {
 pub fn BaseGroups.regroup(edit self, powers: Powers, modulus: Modulus) {
   @modulus = modulus
   @period = min(modulus, powers.limit)
+  @has_periods = @period < powers.limit
   @level_size = @period.ceil_div(top_level)
   @classes.clear()
   @groups.clear()
@@ -75,7 +78,10 @@ pub fn BaseGroups.regroup(edit self, powers: Powers, modulus: Modulus) {
 
   var next = 0
   for edit group in @groups {
-    for level in 1..=top_level { group.ranks[level] += group.ranks[level - 1] }
+    for level in 1..=top_level {
+      group.ranks[level] += group.ranks[level - 1]
+      group.tops[level] = group.offsets[group.ranks[level]]
+    }
 
     group.start = next
     for start in 0..powers.limit by @period {
@@ -101,10 +107,17 @@ type Head {
   top_offset: u16 = 0,
 }
 
+// Returns the whole periods in a number that's below the limit, and the rest.
+inline fn BaseGroups.divide(self, number: Int) -> (Int, Int) {
+  if not @has_periods { return (0, number) }
+  periods = number / @period
+  (periods, number - periods * @period)
+}
+
 inline fn BaseGroups.class_of(self, run: StoredRun) -> Int {
   var class = 0
   for term in 1..run.terms {
-    class += @classes[@places[(run.base(term) - 1) % @period].group]
+    class += @classes[@places[@divide(run.base(term) - 1).1].group]
     class -= @modulus * Int(class >= @modulus)
   }
 
@@ -114,35 +127,38 @@ inline fn BaseGroups.class_of(self, run: StoredRun) -> Int {
 inline fn BaseGroups.head_of(self, run: StoredRun, offset: Fingerprint) -> Head {
   var start = offset
   for term in 1..run.terms {
-    base = run.base(term)
-    place = @places[(base - 1) % @period]
+    (periods, rest) = @divide(run.base(term) - 1)
+    place = @places[rest]
     group = @groups[place.group]
-    at = (base - 1) / @period * (group.offsets.size - 1) + place.rank
+    at = periods * (group.offsets.size - 1) + place.rank
     start = fingerprint.add(start, @fingerprints[group.start + at])
   }
 
   (low, high) = (run.low(), run.high())
+  (low_period, low_rest) = @divide(low)
+  (high_period, high_rest) = @divide(high - 1)
   top = if run.terms == 1 { high } else { run.base(1) }
   Head {
     start,
-    low_period: u32(low / @period),
-    high_period: u32(high / @period),
-    low_level: u8(low % @period / @level_size),
-    high_level: u8((high % @period).ceil_div(@level_size)),
-    top_offset: u16(min(top - high / @period * @period, @period)),
+    low_period: u32(low_period),
+    high_period: u32(high_period),
+    low_level: u8(u32(low_rest) / u32(@level_size)),
+    high_level: u8(u32(high_rest) / u32(@level_size) + 1),
+    top_offset: u16(min(top - high_period * @period, @period)),
   }
 }
 
-// Returns where a run's smallest bases begin and end in the group.
-inline fn Group.span(self, head: Head) -> (Int, Int) {
-  per_period = Int(@ranks[top_level])
+// Returns where a run's smallest bases begin and end in the group. `per_period` is how many bases
+// the group has in each period. If there's only one period, a literal 0 saves the multiplications.
+inline fn Group.span(self, head: Head, per_period: u16) -> (Int, Int) {
   var high = Int(@ranks[head.high_level])
-  while @offsets[high] > head.top_offset {
+  if @tops[head.high_level] > head.top_offset {
     hint.cold_path()
-    high -= 1
+    while @offsets[high] > head.top_offset { high -= 1 }
   }
 
-  (head.low_period * per_period + @ranks[head.low_level], head.high_period * per_period + high)
+  low = Int(@ranks[head.low_level])
+  (Int(head.low_period) * per_period + low, Int(head.high_period) * per_period + high)
 }
 
 // A window's sums with one number of terms. If both sides have the same number, one Side is both.
@@ -265,7 +281,14 @@ fn find_useful(
 
 fn Listing.add_block(edit self, bases: BaseGroups, group: Group, heads: [Head], most: Positive) {
   loop {
-    if put_sums(group, bases.fingerprints[group.start..], heads, edit @buffer, @size) is some(end) {
+    if put_sums(
+      group,
+      bases.fingerprints[group.start..],
+      heads,
+      edit @buffer,
+      @size,
+      bases.has_periods,
+    ) is some(end) {
       @size = end
       return
     }
@@ -283,10 +306,26 @@ simd fn put_sums(
   heads: [Head],
   edit out: [Fingerprint],
   start: Size,
+  has_periods: Bool,
+) -> Size? {
+  if has_periods {
+    return put_runs(group, group.ranks[top_level], terms, heads, edit out, start)
+  }
+
+  put_runs(group, 0, terms, heads, edit out, start)
+}
+
+inline fn put_runs(
+  group: Group,
+  per_period: u16,
+  terms: [Fingerprint],
+  heads: [Head],
+  edit out: [Fingerprint],
+  start: Size,
 ) -> Size? {
   var end = start
   for head in heads {
-    (from, to) = group.span(head)
+    (from, to) = group.span(head, per_period)
     count = to - from
     if end > out.size - lanes { return none }
     put_row(head.start, terms[from..from + lanes], edit out[end..end + lanes])
@@ -328,19 +367,19 @@ pub fn Listing.each_way<E>(
   var rest = positions, block_start = 0, way = List<Positive>()
   for block in @blocks {
     group = bases.groups[block.group]
-    var head = block.from, run_start = block_start
+    (heads, per_period) = (side.heads[block.from..block.to], group.ranks[top_level])
+
+    // `end` is where the last run that was passed ends in the listing, and `to` in the group.
+    var passed = 0, end = block_start, to = 0
     while rest.first() is some(position) and position < block.end {
-      (from, to) = group.span(side.heads[head])
-      at = from + position - run_start
-      if at >= to {
-        run_start += to - from
-        head += 1
-        continue
+      while end <= position {
+        span = group.span(heads[passed], per_period)
+        (passed, end, to) = (passed + 1, end + span.1 - span.0, span.1)
       }
 
-      offsets = group.offsets[1..]
-      smallest = at / offsets.size * bases.period + offsets[at % offsets.size]
-      run = side.runs.get(side.ids[head]) else panic("each head has a run")
+      at = to - (end - position)
+      smallest = at / per_period * bases.period + group.offsets[at % per_period + 1]
+      run = side.runs.get(side.ids[block.from + passed - 1]) else panic("each head has a run")
       if run.low() < smallest <= run.high() {
         run.put_bases(smallest, edit way)
         visit(way)

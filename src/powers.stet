@@ -3,6 +3,8 @@ import big { Nat }
 import ./question { Exponent, Positive }
 import ./wide
 
+const near_steps = 24
+
 // It has a row of `width` words for each base from 0 to `limit`.
 pub type Powers { pub readonly width: Positive, pub readonly limit: Positive, words: List<u64> }
 
@@ -58,10 +60,19 @@ pub fn Powers.root(self, bound: [u64], top: Int) -> Int {
   low
 }
 
-// Returns the same root by stepping up from `guess`, which is quicker if it's near. The result is
-// never below the guess.
-pub inline fn Powers.root_from(self, guess: Int, bound: [u64], top: Int) -> Int {
-  var base = guess
-  while base < top and wide.is_at_most(@of(base + 1), bound) { base += 1 }
-  base
+// Returns the same root, and is quicker if it's near `guess`. `bound` has `width` words, and if
+// that's a literal, the loops over them are compiled away.
+pub inline fn Powers.root_near(self, width: Positive, guess: Int, bound: [u64], top: Int) -> Int {
+  var base = guess.clamp(0, top)
+  for _ in 0..near_steps {
+    if not wide.is_at_most(@words.chunk(base, width), bound) {
+      base -= 1
+    } else if base < top and wide.is_at_most(@words.chunk(base + 1, width), bound) {
+      base += 1
+    } else {
+      return base
+    }
+  }
+
+  @root(bound, top)
 }

@@ -17,8 +17,9 @@ test "a table may end just below or just above a word's limit" {
   expect_exact(5, each(7131, 7132))
 }
 
-test "a root is rounded down, and stops at the top" (bound: u16) {
+test "a root is rounded down, and stops at the top" (bound: u16, guess: u8) {
   powers = Powers(2, 200, 2)
   expect powers.root([u64(bound), 0], 150) == min(Int(bound).isqrt(), 150)
   expect powers.root([u64(bound), 1], 150) == 150
+  expect powers.root_near(2, Int(guess) - 9, [u64(bound), 0], 150) == min(Int(bound).isqrt(), 150)
 }

@@ -17,6 +17,7 @@ pub const max_items = 1 << 30
 const suspects_per_scan = 22
 const most_scans = 5
 const slots = 32
+const cached_words = 8192
 
 pub type Sieve {
   // These are the last call's positions, in order, for its first list and its second.
@@ -80,8 +81,9 @@ fn Sieve.clear(edit self) {
   @candidates.clear()
 }
 
-// This is rounded up to a power of two, so it comes to about a word for each item.
-fn words_for(items: Int) -> Positive { items * 2 / 3 + 1 }
+// This is rounded up to a power of two, so it comes to about a word for each item. Beyond the
+// cache, it's quicker to have a fuller filter and more suspects.
+fn words_for(items: Int) -> Positive { min(items * 2 / 3 + 1, max(items / 2, cached_words)) }
 
 fn list_of(candidate: Candidate) -> Int { Int((candidate >> 31) & 1) }
 

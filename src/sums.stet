@@ -86,9 +86,14 @@ pub fn Walk.each_run<E>(self, powers: Powers, window: Window, visit: fn(Run) fai
       depth -= 1
       if depth >= 0 { bases[depth] -= goals[depth].step }
     } else if depth == bases.size - 1 {
-      each_last_pair(powers, @unlisted, goals[depth], edit goals[depth + 1], edit bases, visit)
+      // The usual widths get their own copies of the loop.
+      match powers.width {
+        1 => @each_last_pair(powers, 1, goals[depth], edit goals[depth + 1], edit bases, visit)
+        2 => @each_last_pair(powers, 2, goals[depth], edit goals[depth + 1], edit bases, visit)
+        n => @each_last_pair(powers, n, goals[depth], edit goals[depth + 1], edit bases, visit)
+      }
     } else {
-      choose(powers, goals[depth], bases[depth], edit goals[depth + 1])
+      choose(goals[depth], powers.of(bases[depth]), powers.of(1), edit goals[depth + 1])
       depth += 1
       bases[depth] = goals[depth].open(powers, all_terms - depth, bases[depth - 1], edit scratch)
     }
@@ -126,38 +131,38 @@ fn Goal.open(
   top
 }
 
-// Works out what's left of a goal once `base` has been chosen.
-inline fn choose(powers: Powers, goal: Goal, base: Int, edit rest: Goal) {
-  power = powers.of(base)
-  wide.subtract_or_zero(edit rest.after, goal.after, power)
-  wide.subtract_or_zero(edit rest.room, goal.room, power)
-  wide.add(edit rest.room, powers.of(1))
-}
-
-// The next term is the last to be listed, so `after` becomes a bound on its power alone.
-inline fn choose_last(powers: Powers, unlisted: Size, goal: Goal, base: Int, edit rest: Goal) {
-  choose(powers, goal, base, edit rest)
-  if unlisted > 0 { wide.divide(edit rest.after, u64(unlisted + 1)) }
+// Works out what's left of a goal once a term with this power has been chosen.
+inline fn choose(goal: Goal, power: [u64], one: [u64], edit rest: Goal) {
+  width = power.size
+  wide.subtract_or_zero(edit rest.after[..width], goal.after[..width], power)
+  wide.subtract_or_zero(edit rest.room[..width], goal.room[..width], power)
+  wide.add(edit rest.room[..width], one[..width])
 }
 
 // Counts the last of `bases` down to the goal's floor, with a run for each. As it falls, the bounds
-// on the smallest base only rise, so they're moved along and not searched for.
-fn each_last_pair<E>(
+// on the smallest base move smoothly, so each is looked for where its last move would take it.
+inline fn Walk.each_last_pair<E>(
+  self,
   powers: Powers,
-  unlisted: Size,
+  width: Positive,
   goal: Goal,
   edit rest: Goal,
   edit bases: [Int],
   visit: fn(Run) fails E,
 ) {
   last = bases.size - 1
-  choose_last(powers, unlisted, goal, bases[last], edit rest)
-  var low = powers.root(rest.after, bases[last]), high = powers.root(rest.room, bases[last])
+  var low = 0, high = 0, low_move = 0, high_move = 0, count = 0
   while bases[last] > goal.floor {
     base = bases[last]
-    choose_last(powers, unlisted, goal, base, edit rest)
-    low = powers.root_from(min(low, base), rest.after, base)
-    high = powers.root_from(max(low, min(high, base)), rest.room, base)
+    choose(goal, powers.of(base)[..width], powers.of(1), edit rest)
+
+    // The next term is at least the average of itself and the unlisted ones.
+    if @unlisted > 0 { wide.divide(edit rest.after, u64(@unlisted + 1)) }
+
+    next_low = powers.root_near(width, low + low_move, rest.after[..width], base)
+    next_high = max(next_low, powers.root_near(width, high + high_move, rest.room[..width], base))
+    if count > 0 { (low_move, high_move) = (next_low - low, next_high - high) }
+    (low, high, count) = (next_low, next_high, count + 1)
     visit(Run { larger_bases: bases, low, high })
     bases[last] = base - goal.step
   }
