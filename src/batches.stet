@@ -4,7 +4,7 @@ import ./classes { BaseGroups, Side }
 import ./fingerprint { Fingerprint }
 import ./powers { Powers }
 import ./question { Positive }
-import ./sieve { Full }
+import ./room { Full }
 import ./sums { Extent, Walk, Window }
 
 pub data BatchLimits {
@@ -16,8 +16,8 @@ pub data BatchLimits {
 
 pub type Batches { pub readonly total: Extent = Extent {}, side: Side }
 
-pub fn Batches.new(terms: Positive, limit: Positive) -> Batches {
-  Batches { side: Side(terms, limit) }
+pub fn Batches.new(terms: Positive, limit: Positive, most_runs: Positive) -> Batches {
+  Batches { side: Side(terms, limit, most_runs) }
 }
 
 pub fn Batches.reset(edit self) { @total = Extent {} }

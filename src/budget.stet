@@ -12,16 +12,16 @@ const program_bytes = 6.0 * mebibyte
 const thread_bytes = 0.5 * mebibyte
 const least_work_bytes = 81_920.0
 
-// A list that grows may take this many times the size of its items.
+// A list that isn't reserved ahead may take this many times the size of its items.
 const growth = 1.5
 
 // Pairs and then runs get up to these shares of the memory for work. The others divide the rest.
 const pair_share = 0.9
 const run_share = 0.6
 const class_share = 0.45
-const way_share = 0.33
+const way_share = 0.38
 const original_share = 0.02
-const text_share = 0.2
+const text_share = 0.15
 
 // More than these would make windows take longer, and the search no faster.
 const most_items = 1 << 26
@@ -52,14 +52,15 @@ pub fn divide(question: Question, budget_bytes: Int, cores: Positive) -> Capacit
     fail TooSmall { needed_bytes: shared_bytes(question) + least_worker }
   }
 
-  workers = (spare / least_worker).to_int_clamped(1, cores)
+  // Another worker is no help if it leaves the others with little room.
+  workers = (spare / least_worker / 1.5).to_int_clamped(1, cores)
   var work_bytes = spare - F64(workers) * worker_overhead(question)
   pair_bytes = F64(question.limit).powi(2) / 2.0 * pairs.bytes_per_pair
   stores_pairs = pairs.are_useful(question) and pair_bytes <= pair_share * (work_bytes - least_work)
   if stores_pairs { work_bytes -= pair_bytes }
 
-  // A question with few terms has few runs.
-  run_count = F64(question.limit).pow(F64(question.most_terms() - 1)) / 2.0
+  // A question with few terms has few runs. Room for just those would make every window look full.
+  run_count = F64(question.limit).pow(F64(question.most_terms() - 1)) / 2.0 + 256.0
   runs = min(run_count, work_bytes * run_share / run_bytes(question)).to_int_clamped(1, most_items)
   rest = work_bytes - F64(runs) * run_bytes(question)
 
@@ -73,7 +74,7 @@ pub fn divide(question: Question, budget_bytes: Int, cores: Positive) -> Capacit
     class_sums: count_within(rest * class_share / F64(workers), sum_bytes(question)),
     runs,
     ways: count_within(rest * way_share, way_bytes(question)),
-    text_bytes: count_within(rest * text_share, growth),
+    text_bytes: count_within(rest * text_share, 1.0),
     sums: most_sums,
   }
 }
@@ -106,17 +107,19 @@ fn walk_bytes(question: Question) -> F64 {
 
 // A run has a row, a class, an id and a head, on each side.
 fn run_bytes(question: Question) -> F64 {
-  growth * question.term_counts().sum(terms => base_bytes(question) * (F64(terms) + 1.0) + 22.0)
+  question.term_counts().sum(terms => base_bytes(question) * (F64(terms) + 1.0) + 22.0)
 }
 
-// A sum is in a listing for each side, and in the sieve's filter.
-fn sum_bytes(question: Question) -> F64 { growth * (4.0 * F64(question.term_counts().size) + 6.0) }
+// A sum is in a listing and a filter. Unequal sides have a second listing, and a copy of the first.
+fn sum_bytes(question: Question) -> F64 {
+  if question.is_balanced() { 10.0 } else { 14.0 + growth * 4.0 }
+}
 
 // A way is in the sieve's lists, is stored, and then has an entry, which is sorted.
 fn way_bytes(question: Question) -> F64 { growth * 28.0 + stored_way_bytes(question) + 32.0 }
 
 fn stored_way_bytes(question: Question) -> F64 {
-  growth * (base_bytes(question) * F64(question.most_terms()) + 8.0)
+  base_bytes(question) * F64(question.most_terms()) + 8.0
 }
 
 fn base_bytes(question: Question) -> F64 { F64(packed.item_bytes(question.limit)) }

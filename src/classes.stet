@@ -7,8 +7,8 @@ import hint
 import ./fingerprint { Fingerprint }
 import ./powers { Powers }
 import ./question { Positive }
+import ./room { Full }
 import ./runs { RunId, Runs, StoredRun }
-import ./sieve { Full }
 import ./wide
 
 pub const max_modulus = 65_535
@@ -54,7 +54,9 @@ pub fn BaseGroups.new(powers: Powers, modulus: Modulus) -> BaseGroups {
 
 pub fn BaseGroups.regroup(edit self, powers: Powers, modulus: Modulus) {
   @modulus = modulus
-  @period = min(modulus, powers.limit)
+
+  // Any multiple of the modulus would do. This is the least whose count fits in a u32.
+  @period = min(((powers.limit >> 32) + 1).round_up(modulus), powers.limit)
   @has_periods = @period < powers.limit
   @level_size = @period.ceil_div(top_level)
   @classes.clear()
@@ -173,12 +175,14 @@ pub type Side {
   occupied: List<u64> = [],  // a bit for each remainder that has runs
 }
 
-pub fn Side.new(terms: Positive, limit: Positive) -> Side { Side { runs: Runs(terms, limit) } }
+pub fn Side.new(terms: Positive, limit: Positive, most_runs: Positive) -> Side {
+  Side { runs: Runs(terms, limit, most_runs) }
+}
 
 // Call this after the runs have changed. It's a counting sort. The offset is added to every sum's
 // fingerprint.
 pub fn Side.group(edit self, bases: BaseGroups, offset: Fingerprint = 0) {
-  resize(edit @classes, @runs.id_limit(), 0)
+  room.resize(edit @classes, @runs.id_limit(), @runs.most, 0)
   @classes.parallel_chunks(runs_per_job, (first, edit classes) => {
     for at, edit class in classes {
       class = u16(@runs.get(u32(first + at)).map(run => bases.class_of(run)) else bases.modulus)
@@ -196,7 +200,7 @@ pub fn Side.group(edit self, bases: BaseGroups, offset: Fingerprint = 0) {
     @starts[class + 2] += @starts[class + 1]
   }
 
-  resize(edit @ids, @runs.extent().runs, 0)
+  room.resize(edit @ids, @runs.extent().runs, @runs.most, 0)
   for id, class in @classes {
     if class == bases.modulus { continue }
     edit next = @starts[Int(class) + 1]
@@ -204,17 +208,12 @@ pub fn Side.group(edit self, bases: BaseGroups, offset: Fingerprint = 0) {
     next += 1
   }
 
-  resize(edit @heads, @ids.size, Head {})
+  room.resize(edit @heads, @ids.size, @runs.most, Head {})
   @heads.parallel_chunks(runs_per_job, (first, edit heads) => {
     for at, edit head in heads {
       head = bases.head_of(@runs.get(@ids[first + at]) else panic("it has a class"), offset)
     }
   })
-}
-
-fn resize<T: Plain>(edit items: List<T>, size: Int, item: T) {
-  items.truncate(size)
-  items.grow_to(size, item)
 }
 
 // The sums of one class.
@@ -231,6 +230,8 @@ type Block { group: Int, from: Int, to: Int, end: Int }
 pub fn Listing.new() -> Listing { Listing {} }
 
 pub fn Listing.fingerprints(self) -> [Fingerprint] { @buffer[..@size] }
+
+pub fn Listing.room_in_use(self) -> Int { @buffer.size }
 
 // Fails if the class has more than `most` sums.
 pub fn Listing.fill(edit self, bases: BaseGroups, side: Side, class: Int, most: Positive) {
@@ -294,7 +295,8 @@ fn Listing.add_block(edit self, bases: BaseGroups, group: Group, heads: [Head], 
     }
 
     if @buffer.size >= most + lanes { fail Full {} }
-    @buffer.grow_to(min(@buffer.size + @buffer.size / 4 + 256, most + lanes), 0)
+    size = min(@buffer.size + @buffer.size / 8 + 256, most + lanes)
+    room.grow(edit @buffer, size, most + lanes, 0)
   }
 }
 

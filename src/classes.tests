@@ -14,8 +14,8 @@ fn expect_listed(
   cores: Positive,
 ) -> List<Fingerprint> {
   groups = BaseGroups(powers, modulus)
-  var side = Side(terms, powers.limit)
-  side.runs.fill(powers, window, cores, 100_000)
+  var side = Side(terms, powers.limit, 100_000)
+  side.runs.fill(powers, window, cores)
   side.group(groups)
 
   var listing = Listing(), all = List<Fingerprint>(), listed = List<List<Positive>>()
@@ -63,8 +63,8 @@ test "rounding a run's ends loses no sum, and lists none with its terms reordere
 test "a class that's too large says so" {
   powers = Powers(1, 100, 1)
   groups = BaseGroups(powers, 1)
-  var side = Side(1, 100), listing = Listing()
-  side.runs.fill(powers, Window { after: [0], last: [100] }, 1, 1)
+  var side = Side(1, 100, 1), listing = Listing()
+  side.runs.fill(powers, Window { after: [0], last: [100] }, 1)
   side.group(groups)
   expect listing.fill(groups, side, 0, 50) fails Full {}
   listing.fill(groups, side, 0, 100)

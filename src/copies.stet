@@ -7,7 +7,7 @@ import big { Nat }
 import ./powers { Powers }
 import ./question { Positive, Question }
 import ./remainders { Modulus }
-import ./sieve { Full }
+import ./room { Full }
 import ./sums { Window }
 import ./ways { Ways }
 import ./wide
@@ -43,7 +43,7 @@ pub type Originals {
 
 pub fn Originals.new(question: Question, last: [u64], most: Size) -> Originals {
   everything = Window { after: List.filled(last.size, 0), last }
-  var ways = Ways(question)
+  var ways = Ways(question, most)
   ways.reset(everything, most)
   Originals { question, ways, complete_to: everything.after }
 }
@@ -80,16 +80,18 @@ pub fn Originals.add_copies(
 
   var bases = List<Positive>(), sum = List.filled(powers.width, u64(0))
   for number, rule in scalings {
-    // Every key is below the largest Int, so dividing by that gives 0, as a larger power would.
-    power = rule.factor.checked_pow(@question.exponent) else Int.max_value()
-    (low_key, high_key) = (@ways.key_of(window.after) / power, @ways.key_of(window.last) / power)
+    power = Nat.from_u64(u64(rule.factor)).pow(@question.exponent)
+    (after, last) = (divided(window.after, power), divided(window.last, power))
+    (low_key, high_key) = (@ways.key_of(after), @ways.key_of(last))
     for row, key in @ways.keys {
       if key < low_key or key > high_key { continue }
       @ways.put_bases(row, edit bases)
+      powers.add_up(bases, edit sum)
+      if wide.is_at_most(sum, after) or not wide.is_at_most(sum, last) { continue }
       if bases.any(base => base > @question.limit / rule.factor) { continue }
+
       for edit base in bases { base *= rule.factor }
       powers.add_up(bases, edit sum)
-      if wide.is_at_most(sum, window.after) or not wide.is_at_most(sum, window.last) { continue }
 
       // If several rules apply, the first one adds it.
       if scalings.find_where(other => wide.remainder(sum, u64(other.modulus)) == 0) == number {
@@ -97,4 +99,9 @@ pub fn Originals.add_copies(
       }
     }
   }
+}
+
+fn divided(number: [u64], power: Nat) -> List<u64> {
+  division = Nat.from_limbs(number).div_rem(power) else panic("a power is positive")
+  division.quotient.low_limbs(number.size)
 }

@@ -29,7 +29,7 @@ test "a window isn't covered if its originals were left out, or didn't fit" {
   question = Question { exponent: 2, left_terms: 2, right_terms: 2, limit: 100 }
   (first, most, covered) = each((0, 2, 200), (1, 2, 0), (0, 1, 0))
   (powers, window) = (Powers(2, 100, 1), Window { after: [u64(first)], last: [50] })
-  var ways = Ways(question), originals = Originals(question, [20_000], most)
+  var ways = Ways(question, 2), originals = Originals(question, [20_000], most)
   ways.reset(window, 2)
   ways.add(powers, [1, 7])
   ways.add(powers, [5, 5])

@@ -8,7 +8,7 @@ import ./pace { Aim }
 import ./pairs { Pairs }
 import ./powers { Powers }
 import ./question { Positive, Question }
-import ./sieve { Full }
+import ./room { Full }
 import ./split { Planner, Work }
 import ./sums { Extent, Walk, Window }
 import ./ways { Ways }
@@ -54,15 +54,15 @@ pub fn Crew.new(
     classes: planner.split.classes(if has_pairs { pair_question } else { question }),
     bases: BaseGroups(powers, planner.split.modulus),
     planner,
-    aim: Aim(capacity, 0),
+    aim: Aim(capacity, question.limit, 0),
     question,
     capacity,
     pairs: if has_pairs { Pairs(powers, terms, last) } else { none },
     originals: Originals(question, last, capacity.originals),
-    shorter: Side(question.fewest_terms(), question.limit),
+    shorter: Side(question.fewest_terms(), question.limit, capacity.runs),
     workers: List.filled(
       capacity.workers,
-      Worker(question, if has_pairs { terms - 2 } else { terms }),
+      Worker(question, if has_pairs { terms - 2 } else { terms }, capacity),
     ),
   }
 }
@@ -71,9 +71,9 @@ pub fn Crew.new(
 // fails if the window holds too much.
 pub fn Crew.search(edit self, powers: Powers, window: Window, edit found: [Ways]) -> F64 {
   cores = (@shorter.runs.extent().steps / steps_per_core).clamp(1, @capacity.workers)
-  @shorter.runs.fill(powers, window, cores, @capacity.runs)
+  @shorter.runs.fill(powers, window, cores)
   shorter = @shorter.runs.extent()
-  @aim = Aim(@capacity, shorter.steps + @longer.steps)
+  @aim = Aim(@capacity, @question.limit, shorter.steps + @longer.steps)
   if shorter.sums > @aim.sums.most { fail Full {} }
 
   for at, edit worker in @workers {
@@ -195,6 +195,9 @@ fn share_out(
   count: Positive,
   task: pure fn(edit Worker, Int) fails Full,
 ) {
+  // The first task tends to be much the largest, so it goes to the worker that has most room in
+  // use.
+  workers.sort_by(worker => worker.room_in_use())
   worker_count = workers.size
   finished = parallel.work_through(
     Agenda { idle: workers.take(), count },

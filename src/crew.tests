@@ -16,7 +16,8 @@ const roomy = Capacity {
 fn search(question: Question, last: u64, capacity: Capacity) -> List<Text> {
   powers = Powers(question.exponent, question.limit, 1)
   planner = Planner.starting_at(question, Split(question, 9), F64.infinity())
-  var crew = Crew(question, powers, [last], planner, capacity), found = [Ways(question)]
+  var crew = Crew(question, powers, [last], planner, capacity)
+  var found = [Ways(question, capacity.ways)]
   _ = crew.search(powers, Window { after: [0], last: [last] }, edit found)
   ways = List.filled_by(found[0].keys.size, row => {
     var bases = List<Positive>()
@@ -48,7 +49,7 @@ test "each capacity is kept" {
 }
 
 test "each class goes to exactly one turn" (class_count: u8, workers: Small) {
-  var agenda = Agenda { idle: [Worker(cubes, 2)], count: class_count }, next = 0
+  var agenda = Agenda { idle: [Worker(cubes, 2, roomy)], count: class_count }, next = 0
   while agenda.take_turn(workers) is some(turn) {
     expect next == turn.from and turn.from < turn.to
     expect agenda.take_turn(workers) is none  // The one worker is busy.

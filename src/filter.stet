@@ -5,6 +5,7 @@
 import hint
 import ./fingerprint { Fingerprint }
 import ./question { Positive }
+import ./room
 
 const block = 64
 const half = block / 2
@@ -12,16 +13,18 @@ const half = block / 2
 // There are no more fingerprints than this, so more words would go unused.
 const max_words = 1 << fingerprint.bits
 
-pub type Filter { words: List<u32> = [0] }
+pub type Filter { words: List<u32> = [0], most_words: Positive }
 
-pub fn Filter.new() -> Filter { Filter {} }
+pub fn Filter.new(most_words: Positive) -> Filter { Filter { most_words } }
 
 // Empties it, and gives it the least power of two words that's at least `words`. With a word for
 // each fingerprint, it lets through about one other in 400.
 pub fn Filter.reset(edit self, words: Positive) {
   @words.clear()
-  @words.grow_to(min(1 << u64(words - 1).bit_width(), max_words), 0)
+  room.grow(edit @words, rounded(words), rounded(@most_words), 0)
 }
+
+fn rounded(words: Positive) -> Int { min(1 << u64(words - 1).bit_width(), max_words) }
 
 inline fn marks_of(item: Fingerprint) -> u32 {
   u32(0x9).rotate_left(Int((item >> 26) & 31))
@@ -132,7 +135,7 @@ inline fn test_half(
 test "it has all that was added, and little else" {
   count = each(0, 1, 31, 32, 33, 1000)
   items = List.filled_by(count + 1000, n => fingerprint.of([u64(n * n * n)]))
-  var filter = Filter(), early = 0, found = List<Int>(), repeated = List<Int>()
+  var filter = Filter(1000), early = 0, found = List<Int>(), repeated = List<Int>()
   filter.reset(1000)
   filter.add(items[..count], _ => { early += 1 })
   filter.look_up(items, at => found.push(at))

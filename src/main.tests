@@ -88,7 +88,7 @@ test "--verbose shows that classes are discarded" with scenarios {
   with_tool(() => {
     // This budget allows one worker, so the split is the same on any machine.
     expect run_command("4 1 200 --against 2 --memory 7M --verbose").stderr
-      == "searching 1 of the 15 remainder classes\n"
+      == "searching 2 of the 2 remainder classes\nsearching 6 of the 26 remainder classes\n"
 
     // Two fifth powers leave only 0, 1, 2, 9 or 10.
     expect run_command("5 1 800 --against 4 --to 1000 --verbose").stderr

@@ -1,32 +1,32 @@
 // Merges the ways that the workers found into lines, in increasing order of their sums. Each core
 // takes a stretch of the sums, and sorts, checks and writes it.
 import big { Nat }
-import parallel
 import ./powers { Powers }
 import ./question { Positive, Question }
 import ./report { Lines }
-import ./sieve { Full }
+import ./room { Full }
 import ./ways { Ways }
 import ./wide
 
 type Entry { key: Int, list: u32, row: u32 }
 
-// Returns the lines in `parts` pieces. It fails if one takes more than its share of `most_bytes`.
-pub fn lines(
+// Replaces the pieces with the lines. It fails if one takes more than its share of `most_bytes`.
+pub fn write(
   question: Question,
   powers: Powers,
   found: [Ways],
-  parts: Positive,
+  edit pieces: [Lines],
   most_bytes: Size,
-) -> List<Lines> {
-  lowest = found.filter_map(ways => ways.keys.min()).min() else return []
-  highest = found.filter_map(ways => ways.keys.max()).max() else return []
-  stretch = (highest - lowest) / parts + 1
-  parallel.filled_by(parts, part => {
+) {
+  lowest = found.filter_map(ways => ways.keys.min()).min() else 0
+  highest = found.filter_map(ways => ways.keys.max()).max() else 0
+  (stretch, share) = ((highest - lowest) / pieces.size + 1, most_bytes / pieces.size)
+  pieces.parallel_each((part, edit lines) => {
     var entries = entries_from(found, lowest + part * stretch, stretch)
     entries.sort_by_int(entry => entry.key)
 
-    var merger = Merger(question, powers, found, most_bytes / parts), start = 0
+    lines.clear()
+    var merger = Merger(question, powers, found, share, replace(edit lines, Lines())), start = 0
     while start < entries.size {
       var end = start + 1
       while end < entries.size and entries[end].key == entries[start].key { end += 1 }
@@ -34,7 +34,7 @@ pub fn lines(
       start = end
     }
 
-    merger.lines
+    lines = merger.lines
   })
 }
 
@@ -68,9 +68,15 @@ type Merger {
 
 type Way { bases: List<Positive> = [], sum: List<u64> }
 
-fn Merger.new(question: Question, powers: Powers, found: [Ways], most_bytes: Int) -> Merger {
+fn Merger.new(
+  question: Question,
+  powers: Powers,
+  found: [Ways],
+  most_bytes: Int,
+  take lines: Lines,
+) -> Merger {
   way = Way { sum: List.filled(powers.width, 0) }
-  Merger { question, powers, found, most_bytes, lines: Lines(), left: way, right: way }
+  Merger { question, powers, found, most_bytes, lines, left: way, right: way }
 }
 
 fn Way.unpack(edit self, powers: Powers, found: [Ways], entry: Entry) {

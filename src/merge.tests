@@ -9,13 +9,15 @@ fn merged(
 ) -> Text {
   powers = Powers(question.exponent, question.limit, last.size)
   found = lists.map(list => {
-    var ways = Ways(question)
+    var ways = Ways(question, list.size)
     ways.reset(Window { after: List.filled(last.size, 0), last }, list.size)
     for bases in list { ways.add(powers, bases) }
     ways
   })
 
-  lines(question, powers, found, 3, most_bytes).map(piece => piece.text).join("")
+  var pieces = List.filled(3, Lines())
+  write(question, powers, found, edit pieces, most_bytes)
+  pieces.map(piece => piece.text).join("")
 }
 
 const cubes = Question { exponent: 3, left_terms: 2, right_terms: 2, limit: 30 }

@@ -11,7 +11,8 @@ const fraction_bits = 8
 // Walking the runs takes the same steps however wide a window is, and a wider one has longer runs,
 // which can be split into smaller classes. Past these sizes it only takes more memory, and delays
 // both results and Ctrl-C.
-const sums_per_step = 3000
+const most_sums_per_step = 3500
+const ample_sums = 1 << 27
 const least_sums_per_worker = 1 << 20
 const least_ways_per_worker = 4096
 const text_bytes_per_way = 32
@@ -24,13 +25,15 @@ pub data Aim { sums: Amount, ways: Amount, text_bytes: Amount }
 
 pub data Amount { wanted: Positive, most: Positive }
 
-pub fn Aim.new(capacity: Capacity, steps: Int) -> Aim {
+pub fn Aim.new(capacity: Capacity, limit: Positive, steps: Int) -> Aim {
+  // A low limit keeps runs short however wide the window is, and then a wider one has more of them.
+  sums = ample_sums.clamp(
+    steps * min(limit.ceil_div(8), most_sums_per_step),
+    steps * min(limit.ceil_div(3), most_sums_per_step),
+  )
   ways = max(steps, least_ways_per_worker * capacity.workers)
   Aim {
-    sums: Amount(
-      max(steps * sums_per_step, least_sums_per_worker * capacity.workers),
-      capacity.sums,
-    ),
+    sums: Amount(max(sums, least_sums_per_worker * capacity.workers), capacity.sums),
     ways: Amount(ways, capacity.ways),
     text_bytes: Amount(ways * text_bytes_per_way, capacity.text_bytes),
   }

@@ -28,14 +28,15 @@ pub fn Pairs.new(powers: Powers, terms: Positive, last: [u64]) -> Pairs {
   wide.divide(edit bound, u64(terms - 1))
   top = powers.root(bound, powers.limit)
 
-  var pairs = Pairs { first: Filter(), second: Filter() }
-  pairs.first.reset(top * top / 3 + 1)
-  pairs.second.reset(top * top / 6 + 1)
+  words = top * top / 6 + 1
+  var pairs = Pairs { first: Filter(2 * words), second: Filter(words) }
+  pairs.first.reset(2 * words)
+  pairs.second.reset(words)
   negated = List.filled_by(top, at => fingerprint.negate(fingerprint.of(powers.of(at + 1))))
-  words = List.filled_by(top, at => powers.of(at + 1)[0])
+  low_words = List.filled_by(top, at => powers.of(at + 1)[0])
   _ = parallel.both_complete(
     () => add_pairs(edit pairs.first, negated, (a, b) => fingerprint.add(a, b)),
-    () => add_pairs(edit pairs.second, words, (a, b) => second_hash(a +% b)),
+    () => add_pairs(edit pairs.second, low_words, (a, b) => second_hash(a +% b)),
   )
 
   pairs

@@ -19,6 +19,14 @@ pub type Lines {
 
 pub fn Lines.new() -> Lines { Lines {} }
 
+pub fn Lines.clear(edit self) {
+  @text.clear()
+  (@tally, @first_sum) = (Tally {}, none)
+}
+
+// Makes room for a text of this size, which takes no memory until it's used.
+pub fn Lines.reserve(edit self, bytes: Size) { @text.reserve(bytes - @text.size) }
+
 pub fn Lines.add(edit self, sum: Nat, exponent: Exponent, left: [Positive], right: [Positive]) {
   equality = Equality.checked(sum, exponent, left, right) else panic("the search's sums are exact")
   if @first_sum is none { @first_sum = sum }

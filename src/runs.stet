@@ -2,32 +2,39 @@
 import ./packed { Packed }
 import ./powers { Powers }
 import ./question { Positive }
-import ./sieve { Full }
+import ./room { Full }
 import ./sums { Extent, Run, Walk, Window }
 
 // Says which run, until they're replaced. The parts are numbered in turn, so that runs of about
 // the same length come together.
 pub type RunId = u32
 
-pub type Runs { pub readonly terms: Positive, limit: Positive, parts: List<Part> }
+pub type Runs {
+  pub readonly terms: Positive,
+  pub readonly most: Positive,
+  limit: Positive,
+  parts: List<Part>,
+}
 
 // What one core listed. Each row has a run's `low`, its `high` and then its larger bases.
 type Part { rows: Packed, extent: Extent = Extent {} }
 
-pub fn Runs.new(terms: Positive, limit: Positive) -> Runs {
-  Runs { terms, limit, parts: [Part { rows: Packed(limit) }] }
+pub fn Runs.new(terms: Positive, limit: Positive, most: Positive) -> Runs {
+  Runs { terms, most, limit, parts: [Part { rows: Packed(limit, most * (terms + 1)) }] }
 }
 
 // Replaces the runs with the window's, leaving out the empty ones. It fails if a core finds more
 // than its share of `most`.
-pub fn Runs.fill(edit self, powers: Powers, window: Window, cores: Positive, most: Positive) {
-  (terms, limit, share) = (@terms, @limit, most.ceil_div(cores))
+pub fn Runs.fill(edit self, powers: Powers, window: Window, cores: Positive) {
+  (terms, limit, share) = (@terms, @limit, @most.ceil_div(cores))
   @clear()
-  @parts.truncate(cores)
-  @parts.grow_to(cores, Part { rows: Packed(limit) })
+  if @parts.size != cores {
+    @parts = List.filled(cores, Part { rows: Packed(limit, share * (terms + 1)) })
+  }
+
   @parts.parallel_each((number, edit part) => {
     // The parts share cache lines, so this one is filled elsewhere.
-    var filled = replace(edit part, Part { rows: Packed(limit) })
+    var filled = replace(edit part, Part { rows: Packed(limit, 0) })
     Walk { terms, top: limit, parts: cores, part: number }.each_run(powers, window, run => {
       if filled.extent.runs == share and run.low < run.high { fail Full {} }
       filled.add(run)

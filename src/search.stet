@@ -8,7 +8,7 @@ import ./pace { Pace }
 import ./powers { Powers }
 import ./question { Question }
 import ./report { Lines }
-import ./sieve { Full }
+import ./room { Full }
 import ./split { Planner }
 import ./sums { Walk, Window }
 import ./ways { Ways }
@@ -28,6 +28,7 @@ pub type Search {
   capacity: Capacity,
   powers: Powers,
   found: List<Ways>,
+  pieces: List<Lines>,
   pace: Pace,
 }
 
@@ -47,7 +48,8 @@ pub fn Search.new(
     question,
     capacity,
     powers,
-    found: List.filled(capacity.workers, Ways(question)),
+    found: List.filled(capacity.workers, Ways(question, capacity.ways.ceil_div(capacity.workers))),
+    pieces: List.filled(capacity.workers, Lines()),
     pace: Pace(),
   }
 }
@@ -65,7 +67,7 @@ pub fn Search.advance<E>(edit self, emit: fn(Lines) fails E) {
     last: end.low_limbs(@powers.width),
   }
 
-  (pieces, load) = @lines_in(window) catch Full {} {
+  (piece_count, load) = @write_lines(window) catch Full {} {
     if width == Nat.from_u64(1) {
       @emit_crowded(window, end, emit)
       @searched_to = end
@@ -76,7 +78,7 @@ pub fn Search.advance<E>(edit self, emit: fn(Lines) fails E) {
     return
   }
 
-  for lines in pieces {
+  for lines in @pieces[..piece_count] {
     @searched_to = previous(lines.first_sum else continue)
     emit(lines)
   }
@@ -89,16 +91,22 @@ fn previous(sum: Nat) -> Nat {
   sum.checked_sub(Nat.from_u64(1)) else panic("sums are positive")
 }
 
-// Also returns how full the window was, where 1 is full. It fails if the window holds too much.
-fn Search.lines_in(edit self, window: Window) -> (List<Lines>, F64) {
+// Returns how many of the pieces it wrote, and how full the window was, where 1 is full.
+// It fails if the window holds too much.
+fn Search.write_lines(edit self, window: Window) -> (Int, F64) {
   load = @crew.search(@powers, window, edit @found)
   aim = @crew.aim
   way_count = @found.sum(ways => ways.keys.size)
   parts = (way_count / ways_per_core).clamp(1, @capacity.workers)
-  pieces = merge.lines(@question, @powers, @found, parts, aim.text_bytes.most)
+  edit pieces = @pieces[..parts]
+  if parts > 1 {
+    for edit lines in pieces { lines.reserve(@capacity.text_bytes) }
+  }
+
+  merge.write(@question, @powers, @found, edit pieces, aim.text_bytes.most)
   @crew.remember(@powers, window, @found)
   text_load = aim.text_bytes.load(pieces.sum(lines => lines.text.size))
-  (pieces, max(load, max(aim.ways.load(way_count), text_load)))
+  (parts, max(load, max(aim.ways.load(way_count), text_load)))
 }
 
 // Passes on the equalities of a sum that has too many to store, in the usual order. It lists the

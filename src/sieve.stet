@@ -6,9 +6,7 @@ import masks
 import ./filter { Filter }
 import ./fingerprint { Fingerprint }
 import ./question { Positive }
-
-// There was no room for something. The search then tries a narrower range of sums.
-pub data Full {}
+import ./room { Full }
 
 // A position has to fit in 31 bits.
 pub const max_items = 1 << 30
@@ -17,7 +15,6 @@ pub const max_items = 1 << 30
 const suspects_per_scan = 22
 const most_scans = 5
 const slots = 32
-const cached_words = 8192
 
 pub type Sieve {
   // These are the last call's positions, in order, for its first list and its second.
@@ -32,7 +29,7 @@ pub type Sieve {
 // From the top bit down, it has a fingerprint, a bit that says which list, and a position.
 type Candidate = u64
 
-pub fn Sieve.new() -> Sieve { Sieve { filter: Filter() } }
+pub fn Sieve.new(most_items: Positive) -> Sieve { Sieve { filter: Filter(words_for(most_items)) } }
 
 // Finds the items that are equal to another. It fails if there are more than `most` suspects.
 pub fn Sieve.find_repeats(edit self, items: [Fingerprint], most: Size) {
@@ -81,9 +78,8 @@ fn Sieve.clear(edit self) {
   @candidates.clear()
 }
 
-// This is rounded up to a power of two, so it comes to about a word for each item. Beyond the
-// cache, it's quicker to have a fuller filter and more suspects.
-fn words_for(items: Int) -> Positive { min(items * 2 / 3 + 1, max(items / 2, cached_words)) }
+// This is rounded up to a power of two, so it comes to about a word for each item.
+fn words_for(items: Int) -> Positive { items * 2 / 3 + 1 }
 
 fn list_of(candidate: Candidate) -> Int { Int((candidate >> 31) & 1) }
 

@@ -18,26 +18,26 @@ fn expect_exact(edit sieve: Sieve, few: [Fingerprint], many: [Fingerprint]) {
 }
 
 test "each round keeps just its own fingerprints" (rounds: List<(List<u8>, List<u8>)>) {
-  var sieve = Sieve()
+  var sieve = Sieve(30_000)
   for (few, many) in rounds {
     expect_exact(edit sieve, of(few.map(n => Int(n % 32))), of(many.map(n => Int(n % 32))))
   }
 }
 
 test "matches are found in a large class, whether they're few or many" {
-  var rng = random.new(1), sieve = Sieve()
+  var rng = random.new(1), sieve = Sieve(30_000)
   (count, range) = each((3000, 500_000), (30_000, 20_000), (30_000, 200_000))
   many = of(List.filled_by(count, _ => rng.below(range)))
   expect_exact(edit sieve, of(List.filled_by(count / 2, _ => rng.below(range))), many)
 }
 
 test "fingerprints that differ only in bits that no mark uses aren't repeats" {
-  var sieve = Sieve()
+  var sieve = Sieve(30_000)
   expect_exact(edit sieve, [7 + (1 << 15), 5], [5, 5 + (1 << 15), 7, 7])
 }
 
 test "a full sieve says so, and drops nothing quietly" {
-  var sieve = Sieve()
+  var sieve = Sieve(30_000)
   sieve.find_repeats([1, 1, 1, 1], 3)
   expect sieve.matches[0] == [0, 1, 2, 3]
   expect sieve.find_repeats([1, 1, 1, 1, 1], 3) fails Full {}

@@ -12,13 +12,19 @@ import ./copies { Scaling }
 import ./question { Exponent, Positive, Question }
 import ./remainders
 
+// Each takes a kilobyte, out of what the budget sets aside for the program.
+const max_base_groups = 1024.0
+
 // These times are in nanoseconds.
 const sum_time = 0.8
 const piece_time = 2.5   // for the part of a run that's in one class
 const block_time = 30.0  // for a group of runs with a group of bases
 const class_time = 200.0
-const group_time = 1.0  // to see whether a group of bases adds to a class
+const group_time = 1.5  // to see whether a group of bases adds to a class
 const base_time = 5.0   // to put a base in its group
+
+// To keep a sum out of the largest class, and so save its memory, is worth this much in a window.
+const memory_time = 10.0
 
 // A sum takes this much longer each time that its class doubles beyond the cache.
 const cached_sums = 8000.0
@@ -184,7 +190,8 @@ fn Shape.time(self, modulus: Int, work: Work) -> F64 {
   // The other workers may have to wait for the largest class. And if that nearly fills its room, it
   // keeps the windows from growing.
   largest = work.sums * @largest_share
-  max(total, largest * per_sum * work.workers) * max(1.5 * largest / work.class_room, 1.0)
+  crowding = max(1.5 * largest / work.class_room, 1.0)
+  (max(total, largest * per_sum * work.workers) + largest * memory_time) * crowding
 }
 
 // Decides when to change the split, and to what.
@@ -274,6 +281,7 @@ fn best_multiple(
     product = modulus * factor.modulus
     if product > top { break }
     if modulus.gcd(factor.modulus) > 1 { continue }
+    if shape.base_groups * factor.shape.base_groups > max_base_groups { continue }
 
     (time, rest) = best_multiple(product, shape.times(factor.shape), factors[at + 1..], top, work)
     if time < least { (least, best) = (time, factor.times(rest)) }

@@ -2,7 +2,7 @@
 import ./packed { Packed }
 import ./powers { Powers }
 import ./question { Positive, Question }
-import ./sieve { Full }
+import ./room { Full }
 import ./sums { Window }
 import ./wide
 
@@ -16,12 +16,17 @@ pub type Ways {
   // Each row goes from the smallest base up, and the shorter side's start with zeros.
   rows: Packed,
   row_size: Positive,
-  pub readonly most: Size = 0,
+  capacity: Size,               // in any window
+  pub readonly most: Size = 0,  // in this one
   sum: List<u64> = [],
 }
 
-pub fn Ways.new(question: Question) -> Ways {
-  Ways { rows: Packed(question.limit), row_size: question.most_terms() }
+pub fn Ways.new(question: Question, capacity: Size) -> Ways {
+  Ways {
+    capacity,
+    rows: Packed(question.limit, capacity * question.most_terms()),
+    row_size: question.most_terms(),
+  }
 }
 
 // Empties the list, to take up to `most` ways from this window.
@@ -38,7 +43,7 @@ pub fn Ways.key_of(self, sum: [u64]) -> Int { Int(wide.word_from(sum, @dropped_b
 pub fn Ways.add(edit self, powers: Powers, bases: [Positive]) {
   if @keys.size == @most { fail Full {} }
   powers.add_up(bases, edit @sum)
-  @keys.push(@key_of(@sum))
+  room.grow(edit @keys, @keys.size + 1, @capacity, @key_of(@sum))
   for _ in bases.size..@row_size { @rows.push(0) }
   for base in bases { @rows.push(base) }
 }

@@ -1,13 +1,14 @@
 // One core's part of a window: it finds the ways to write each sum that may be in an equality. Its
 // searches fail if the window holds more than it has room for.
 import ./batches { BatchLimits, Batches }
+import ./budget { Capacity }
 import ./classes { BaseGroups, Listing, Side }
 import ./fingerprint
 import ./pairs { Pairs }
 import ./powers { Powers }
 import ./question { Positive, Question }
-import ./sieve { Full, Sieve }
-import ./sums { Extent, Walk, Window }
+import ./sieve { Sieve }
+import ./sums { Walk, Window }
 import ./ways { Ways }
 import ./wide
 
@@ -31,12 +32,12 @@ pub type Worker {
 }
 
 // `listed_terms` is how many of the longer side's terms its walks choose.
-pub fn Worker.new(question: Question, listed_terms: Positive) -> Worker {
+pub fn Worker.new(question: Question, listed_terms: Positive, capacity: Capacity) -> Worker {
   Worker {
-    ways: Ways(question),
+    ways: Ways(question, 0),
     listings: [Listing(), Listing()],
-    sieve: Sieve(),
-    longer: Batches(listed_terms, question.limit),
+    sieve: Sieve(capacity.class_sums),
+    longer: Batches(listed_terms, question.limit, capacity.runs.ceil_div(capacity.workers)),
   }
 }
 
@@ -45,6 +46,8 @@ pub fn Worker.begin(edit self, window: Window, most_ways: Positive) {
   @largest_class = 0
   @longer.reset()
 }
+
+pub fn Worker.room_in_use(self) -> Int { @listings.sum(listing => listing.room_in_use()) }
 
 // Searches one class, if the sides have the same number of terms.
 pub fn Worker.search(edit self, job: Job, class: Int) {
