@@ -4,6 +4,8 @@
 import ./packed
 import ./pairs
 import ./question { Positive, Question }
+import ./tails
+import ./triples
 
 pub const mebibyte = 1_048_576.0
 
@@ -15,7 +17,8 @@ const least_work_bytes = 81_920.0
 // A list that isn't reserved ahead may take this many times the size of its items.
 const growth = 1.5
 
-// Pairs and then runs get up to these shares of the memory for work. The others divide the rest.
+// Pairs or tails, and then runs, get up to these shares of the memory for work.
+// The others divide the rest.
 const pair_share = 0.9
 const run_share = 0.6
 const class_share = 0.45
@@ -32,6 +35,7 @@ const most_sums = 1 << 30
 pub data Capacity {
   workers: Positive,
   stores_pairs: Bool = false,
+  stores_tails: Bool = false,
   originals: Size = 0,   // ways that are kept to make scaled copies from
   class_sums: Positive,  // in one class
 
@@ -55,9 +59,13 @@ pub fn divide(question: Question, budget_bytes: Int, cores: Positive) -> Capacit
   // Another worker is no help if it leaves the others with little room.
   workers = (spare / least_worker / 1.5).to_int_clamped(1, cores)
   var work_bytes = spare - F64(workers) * worker_overhead(question)
-  pair_bytes = F64(question.limit).powi(2) / 2.0 * pairs.bytes_per_pair
-  stores_pairs = pairs.are_useful(question) and pair_bytes <= pair_share * (work_bytes - least_work)
-  if stores_pairs { work_bytes -= pair_bytes }
+
+  pair_count = F64(question.limit) * (F64(question.limit) + 1.0) / 2.0
+  pair_room = pair_share * (work_bytes - least_work) / pair_count
+  stores_pairs = pairs.are_useful(question) and pairs.bytes_per_pair <= pair_room
+  if stores_pairs { work_bytes -= pair_count * pairs.bytes_per_pair }
+  stores_tails = triples.are_useful(question) and tails.bytes_per_tail <= pair_room
+  if stores_tails { work_bytes -= pair_count * tails.bytes_per_tail }
 
   // A question with few terms has few runs. Room for just those would make every window look full.
   run_count = F64(question.limit).pow(F64(question.most_terms() - 1)) / 2.0 + 256.0
@@ -70,11 +78,12 @@ pub fn divide(question: Question, budget_bytes: Int, cores: Positive) -> Capacit
   Capacity {
     workers,
     stores_pairs,
+    stores_tails,
     originals: if has_copy_classes { min(originals, most_originals) } else { 0 },
     class_sums: count_within(rest * class_share / F64(workers), sum_bytes(question)),
     runs,
     ways: count_within(rest * way_share, way_bytes(question)),
-    text_bytes: count_within(rest * text_share, 1.0),
+    text_bytes: count_within(rest * text_share, growth),
     sums: most_sums,
   }
 }

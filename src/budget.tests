@@ -19,7 +19,12 @@ test "any question is given room within the budget, or told how much it needs" (
     + (24 + row) * capacity.ways
     + (8 + row) * capacity.originals
     + capacity.text_bytes
-  pair_bytes = if capacity.stores_pairs { 4 * question.limit * question.limit } else { 0 }
+  pair_bytes = if capacity.stores_pairs or capacity.stores_tails {
+    4 * question.limit * question.limit
+  } else {
+    0
+  }
+
   expect 12 * question.limit + pair_bytes + work <= budget
   expect capacity.workers <= Int(cores) + 1
 }

@@ -14,7 +14,7 @@ import ./wide
 pub const max_modulus = 65_535
 pub type Modulus = Int where 1 <= it <= max_modulus
 
-const lanes = 16
+pub const lanes = 16
 const top_level = 255
 const runs_per_job = 1024
 
@@ -257,7 +257,7 @@ pub fn Listing.fill(edit self, bases: BaseGroups, side: Side, class: Int, most: 
   }
 }
 
-inline fn other_class(total: Int, part: u16, modulus: Modulus) -> Int {
+pub inline fn other_class(total: Int, part: u16, modulus: Modulus) -> Int {
   total - part + (((total - part) >> 63) & modulus)
 }
 
@@ -342,7 +342,7 @@ inline fn put_runs(
   end
 }
 
-inline fn put_row(start: Fingerprint, terms: [Fingerprint], edit out: [Fingerprint]) {
+pub inline fn put_row(start: Fingerprint, terms: [Fingerprint], edit out: [Fingerprint]) {
   var row: [Fingerprint; lanes] = [0; lanes]
   for k in 0..lanes { row[k] = fingerprint.add(start, terms[k]) }
   for k in 0..lanes { out[k] = row[k] }

@@ -81,13 +81,13 @@ pub fn Originals.add_copies(
   var bases = List<Positive>(), sum = List.filled(powers.width, u64(0))
   for number, rule in scalings {
     power = Nat.from_u64(u64(rule.factor)).pow(@question.exponent)
-    (after, last) = (divided(window.after, power), divided(window.last, power))
-    (low_key, high_key) = (@ways.key_of(after), @ways.key_of(last))
+    source = Window { after: divided(window.after, power), last: divided(window.last, power) }
+    (low_key, high_key) = (@ways.key_of(source.after), @ways.key_of(source.last))
     for row, key in @ways.keys {
       if key < low_key or key > high_key { continue }
       @ways.put_bases(row, edit bases)
       powers.add_up(bases, edit sum)
-      if wide.is_at_most(sum, after) or not wide.is_at_most(sum, last) { continue }
+      if not source.has(sum) { continue }
       if bases.any(base => base > @question.limit / rule.factor) { continue }
 
       for edit base in bases { base *= rule.factor }

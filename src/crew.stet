@@ -9,8 +9,9 @@ import ./pairs { Pairs }
 import ./powers { Powers }
 import ./question { Positive, Question }
 import ./room { Full }
-import ./split { Planner, Work }
+import ./split { Planner, Split, Work }
 import ./sums { Extent, Walk, Window }
+import ./triples { Triples }
 import ./ways { Ways }
 import ./worker { Job, Worker }
 
@@ -23,17 +24,19 @@ const least_batch_runs = 16_384
 const least_batch_class = 65_536
 
 pub type Crew {
-  pub readonly planner: Planner,
-  pub readonly classes: List<u16>,  // that a sum can be in, or else a pair, if it has pairs
+  planner: Planner,
+  classes: List<u16>,  // that a sum can be in, or else a pair, if it has pairs
 
   // These describe the last window.
   pub readonly aim: Aim,
   longer: Extent = Extent {},
+  uses_triples: Bool = false,
 
   question: Question,
   capacity: Capacity,
   bases: BaseGroups,
   pairs: Pairs?,
+  triples: Triples?,
   originals: Originals,
   shorter: Side,
   workers: List<Worker>,
@@ -58,6 +61,12 @@ pub fn Crew.new(
     question,
     capacity,
     pairs: if has_pairs { Pairs(powers, terms, last) } else { none },
+    triples: if capacity.stores_tails {
+      work = triples.typical_work(question, capacity.workers, capacity.class_sums)
+      Triples(question, powers, Split.best(question, work, capacity.originals > 0))
+    } else {
+      none
+    },
     originals: Originals(question, last, capacity.originals),
     shorter: Side(question.fewest_terms(), question.limit, capacity.runs),
     workers: List.filled(
@@ -70,41 +79,88 @@ pub fn Crew.new(
 // Puts each worker's ways in `found`, and returns how full the window was, where 1 is full. It
 // fails if the window holds too much.
 pub fn Crew.search(edit self, powers: Powers, window: Window, edit found: [Ways]) -> F64 {
-  cores = (@shorter.runs.extent().steps / steps_per_core).clamp(1, @capacity.workers)
-  @shorter.runs.fill(powers, window, cores)
-  shorter = @shorter.runs.extent()
-  @aim = Aim(@capacity, @question.limit, shorter.steps + @longer.steps)
-  if shorter.sums > @aim.sums.most { fail Full {} }
-
-  for at, edit worker in @workers {
-    swap(edit worker.ways, edit found[at])
-    worker.begin(window, @aim.ways.most.ceil_div(@capacity.workers))
+  @uses_triples = false
+  if edit @triples is some(source) {
+    @uses_triples = source.prepare(powers, window, @originals.cover(window))
   }
 
-  if shorter.sums > 0 and @question.is_balanced() {
-    @search_classes(powers, window, shorter)
-  } else if shorter.sums > 0 {
-    if @pairs is none { @search_longer(powers, window, shorter) } else { @search_targets(powers) }
-    @longer = Extent {}
-    for worker in @workers { @longer = @longer.plus(worker.longer.total) }
+  @swap_ways(edit found)
+  load = (if @uses_triples {
+    @search_triples(powers, window)
+  } else {
+    @search_runs(powers, window)
+  }) catch Full {} {
+    @swap_ways(edit found)
+    fail Full {}
   }
 
-  for at, edit worker in @workers { swap(edit worker.ways, edit found[at]) }
-  if shorter.sums > 0 {
-    @originals.add_copies(powers, window, @planner.split.scalings, edit found)
+  @swap_ways(edit found)
+
+  // An empty window isn't planned for, so its split may be out of date.
+  if load > 0.0 {
+    @originals.add_copies(powers, window, @split().scalings, edit found)
   }
 
   largest_class = @workers.map(worker => worker.largest_class).max() else panic("there's a worker")
-  sums = max(shorter.sums, @workers.sum(worker => worker.longer.total.sums))
-  max(
-    max(F64(largest_class) / F64(@capacity.class_sums), F64(shorter.runs) / F64(@capacity.runs)),
-    @aim.sums.load(sums),
-  )
+  max(load, F64(largest_class) / F64(@capacity.class_sums))
+}
+
+// The workers borrow the caller's lists for each window.
+fn Crew.swap_ways(edit self, edit found: [Ways]) {
+  for at, edit worker in @workers { swap(edit worker.ways, edit found[at]) }
+}
+
+// These two describe the last window.
+pub fn Crew.split(self) -> read Split {
+  if @uses_triples and @triples is some(source) { source.split } else { @planner.split }
+}
+
+pub fn Crew.class_count(self) -> Int {
+  if @uses_triples and @triples is some(source) { source.classes.size } else { @classes.size }
 }
 
 // Call this once a window's ways have been accepted, and it won't be tried again.
 pub fn Crew.remember(edit self, powers: Powers, window: Window, found: [Ways]) {
   @originals.remember(powers, window, found)
+}
+
+fn Crew.begin(edit self, aim: Aim, window: Window, sums: Int) {
+  @aim = aim
+  if sums > aim.sums.most { fail Full {} }
+  for edit worker in @workers {
+    worker.begin(window, aim.ways.most.ceil_div(@capacity.workers))
+  }
+}
+
+fn Crew.search_triples(edit self, powers: Powers, window: Window) -> F64 {
+  sums = @triples?.estimated_sums else panic("the caller has checked")
+  @begin(Aim.for_sums(@capacity, triples.wanted_sums(@question)), window, sums)
+
+  source = @triples else panic("the caller has checked")
+  job = Job { powers, bases: @bases, shorter: @shorter, class_room: @capacity.class_sums }
+  share_out(edit @workers, source.classes.size, (edit worker, at) => {
+    worker.search_triples(job, source, window, source.classes[at])
+  })
+
+  @aim.sums.load(sums)
+}
+
+fn Crew.search_runs(edit self, powers: Powers, window: Window) -> F64 {
+  cores = (@shorter.runs.extent().steps / steps_per_core).clamp(1, @capacity.workers)
+  @shorter.runs.fill(powers, window, cores)
+  shorter = @shorter.runs.extent()
+  @begin(Aim(@capacity, @question.limit, shorter.steps + @longer.steps), window, shorter.sums)
+  if shorter.sums == 0 { return 0.0 }
+
+  if @question.is_balanced() {
+    @search_classes(powers, window, shorter)
+  } else {
+    if @pairs is none { @search_longer(powers, window, shorter) } else { @search_targets(powers) }
+    @longer = Extent {}
+    for worker in @workers { @longer = @longer.plus(worker.longer.total) }
+  }
+
+  max(F64(shorter.runs) / F64(@capacity.runs), @aim.sums.load(max(shorter.sums, @longer.sums)))
 }
 
 // Chooses a split for `workers` to search this much, that many times, and groups the runs by it.

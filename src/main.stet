@@ -109,11 +109,11 @@ fn print_search(edit search: Search, question: Question, first: Nat, verbose: Bo
       _ = Stdout.flush()  // If output is lost, the next print fails.
 
       // Every search begins with a few windows that are too narrow to split.
-      modulus = search.crew.planner.split.modulus
+      modulus = search.crew.split().modulus
       is_starting = shown_modulus is none and modulus == 1 and not search.is_done()
       if verbose and not is_starting and shown_modulus != modulus {
         shown_modulus = modulus
-        Log.line("searching {search.crew.classes.size} of the {modulus} remainder classes")
+        Log.line("searching {search.crew.class_count()} of the {modulus} remainder classes")
       }
     }
 

@@ -10,7 +10,7 @@ import ./wide
 
 type Entry { key: Int, list: u32, row: u32 }
 
-// Replaces the pieces with the lines. It fails if one takes more than its share of `most_bytes`.
+// Replaces the pieces with the lines. It fails if one takes more than `most_bytes`.
 pub fn write(
   question: Question,
   powers: Powers,
@@ -20,13 +20,14 @@ pub fn write(
 ) {
   lowest = found.filter_map(ways => ways.keys.min()).min() else 0
   highest = found.filter_map(ways => ways.keys.max()).max() else 0
-  (stretch, share) = ((highest - lowest) / pieces.size + 1, most_bytes / pieces.size)
+  stretch = (highest - lowest) / pieces.size + 1
   pieces.parallel_each((part, edit lines) => {
     var entries = entries_from(found, lowest + part * stretch, stretch)
     entries.sort_by_int(entry => entry.key)
 
     lines.clear()
-    var merger = Merger(question, powers, found, share, replace(edit lines, Lines())), start = 0
+    var merger = Merger(question, powers, found, most_bytes, replace(edit lines, Lines()))
+    var start = 0
     while start < entries.size {
       var end = start + 1
       while end < entries.size and entries[end].key == entries[start].key { end += 1 }

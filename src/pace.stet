@@ -39,6 +39,11 @@ pub fn Aim.new(capacity: Capacity, limit: Positive, steps: Int) -> Aim {
   }
 }
 
+pub fn Aim.for_sums(capacity: Capacity, sums: Positive) -> Aim {
+  least = Aim(capacity, 1, 0)
+  Aim { ..least, sums: Amount(max(sums, least.sums.wanted), capacity.sums) }
+}
+
 // The workers' parts are uneven, so this aims at no more than half of the capacity.
 fn Amount.new(wanted: Positive, capacity: Positive) -> Amount {
   Amount { wanted: min(wanted, capacity.ceil_div(2)), most: min(slack * wanted, capacity) }

@@ -99,11 +99,9 @@ fn Search.write_lines(edit self, window: Window) -> (Int, F64) {
   way_count = @found.sum(ways => ways.keys.size)
   parts = (way_count / ways_per_core).clamp(1, @capacity.workers)
   edit pieces = @pieces[..parts]
-  if parts > 1 {
-    for edit lines in pieces { lines.reserve(@capacity.text_bytes) }
-  }
-
-  merge.write(@question, @powers, @found, edit pieces, aim.text_bytes.most)
+  piece_bytes = aim.text_bytes.most / @capacity.workers
+  for edit lines in pieces { lines.reserve(piece_bytes) }
+  merge.write(@question, @powers, @found, edit pieces, piece_bytes)
   @crew.remember(@powers, window, @found)
   text_load = aim.text_bytes.load(pieces.sum(lines => lines.text.size))
   (parts, max(load, max(aim.ways.load(way_count), text_load)))

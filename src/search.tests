@@ -103,6 +103,13 @@ test "matches the model on larger questions" {
   expect finish(start(question, Planner(question), roomy)) == lines
 }
 
+test "matches the model when it lists three terms from a table of tails" {
+  (exponent, limit) = each((2, 9), (3, 20), (4, 46), (6, 46), (30, 12))
+  question = Question { exponent, left_terms: 3, right_terms: 3, limit }
+  capacity = Capacity { ..roomy, stores_tails: true, class_sums: 20_000 }
+  expect finish(start(question, Planner(question), capacity)) == expected(question)
+}
+
 test "classes of copies are filled in, and are searched again once the originals don't fit" {
   // A sum can be in several of these classes, and not every doubled sum is a multiple of 8.
   question = Question { exponent: 2, left_terms: each(1, 2), right_terms: 2, limit: 90 }
@@ -113,7 +120,7 @@ test "classes of copies are filled in, and are searched again once the originals
   var lines = List<Text>(), skipped = List<Int>()
   while not search.is_done() {
     search.advance(more => lines.extend(more.list()))
-    skipped.push(search.crew.planner.split.scalings.size)
+    skipped.push(search.crew.split().scalings.size)
   }
 
   expect lines == expected(question)

@@ -15,6 +15,9 @@ import ./remainders
 // Each takes a kilobyte, out of what the budget sets aside for the program.
 const max_base_groups = 1024.0
 
+// Smaller lists would take more memory than the budget allows for each tail.
+const least_class_tails = 512.0
+
 // These times are in nanoseconds.
 const sum_time = 0.8
 const piece_time = 2.5   // for the part of a run that's in one class
@@ -161,6 +164,12 @@ pub fn Split.times(self, other: Split) -> Split {
   }
 }
 
+pub fn Split.with_rule(self, question: Question, skips_copies: Bool) -> Split {
+  var split = Split {}
+  for factor in @factors { split = split.times(Split(question, factor, skips_copies)) }
+  split
+}
+
 // Returns the classes that are possible for every factor, apart from those of the scalings.
 pub fn Split.classes(self, question: Question) -> List<u16> {
   var kept = List.filled_by(@modulus, class => u16(class))
@@ -176,14 +185,29 @@ pub fn Split.classes(self, question: Question) -> List<u16> {
 
 pub fn Split.largest_share(self) -> F64 { @shape.largest_share }
 
+// Returns how many classes the sums of one term fewer can be in.
+pub fn Split.run_groups(self) -> F64 { @shape.run_groups }
+
 // The runs that are grouped at one time, and what there is to search them with.
-pub data Work { runs: F64, sums: F64, workers: F64, class_room: F64 }
+pub data Work {
+  runs: F64,
+  sums: F64,
+  workers: F64,
+  class_room: F64,
+  tails: F64? = none,  // If there's a table of this many, a run has a piece in each of its classes.
+}
 
 fn Shape.time(self, modulus: Int, work: Work) -> F64 {
   doublings = max(work.sums * @typical_share / cached_sums, 1.0).log2()
   per_sum = sum_time + doubling_time * doublings
+  var listing = @pieces * (work.runs * piece_time + min(work.runs, @run_groups) * block_time)
+  if work.tails is some(tails) {
+    if @run_groups > 1.0 + tails / least_class_tails { return F64.infinity() }
+    listing = work.runs * @run_groups * block_time
+  }
+
   total = work.sums * @total_share * per_sum
-    + @pieces * (work.runs * piece_time + min(work.runs, @run_groups) * block_time)
+    + listing
     + @classes * (class_time + @base_groups * group_time)
     + F64(modulus) * work.workers * group_time
 
@@ -223,8 +247,7 @@ pub fn Planner.starting_at(question: Question, split: Split, regroup_time: F64) 
 pub fn Planner.update(edit self, work: Work, times: F64, skips_copies: Bool) -> Bool {
   is_new_rule = skips_copies != @skips_copies
   if is_new_rule {
-    var split = Split {}
-    for factor in @split.factors { split = split.times(Split(@question, factor, skips_copies)) }
+    split = @split.with_rule(@question, skips_copies)
     self = Planner { ..Planner.starting_at(@question, split, @regroup_time), skips_copies }
   }
 
@@ -239,6 +262,13 @@ pub fn Planner.update(edit self, work: Work, times: F64, skips_copies: Bool) -> 
   if @lost_time <= @regroup_time { return is_new_rule }
   (@split, @lost_time) = (@best, 0.0)
   true
+}
+
+// Returns the best split for work that's always about the same.
+pub fn Split.best(question: Question, work: Work, skips_copies: Bool) -> Split {
+  var planner = Planner { ..Planner(question), skips_copies }
+  planner.plan(work)
+  planner.best
 }
 
 fn is_near(a: F64, b: F64) -> Bool { max(a, b) <= 1.4 * min(a, b) }

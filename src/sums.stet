@@ -10,6 +10,10 @@ import ./wide
 // The sums that are above `after` and no greater than `last`.
 pub data Window { after: List<u64>, last: List<u64> }
 
+pub fn Window.has(self, sum: [u64]) -> Bool {
+  not wide.is_at_most(sum, @after) and wide.is_at_most(sum, @last)
+}
+
 // Returns the window that has just this sum.
 pub fn Window.only(powers: Powers, sum: [u64]) -> Window {
   var after = copy sum

@@ -9,6 +9,7 @@ import ./powers { Powers }
 import ./question { Positive, Question }
 import ./sieve { Sieve }
 import ./sums { Walk, Window }
+import ./triples { Triples }
 import ./ways { Ways }
 import ./wide
 
@@ -28,6 +29,7 @@ pub type Worker {
   pub readonly longer: Batches,
 
   listings: [Listing; 2],  // for the shorter side and the longer
+  triples: triples.Listing,
   sieve: Sieve,
 }
 
@@ -36,6 +38,7 @@ pub fn Worker.new(question: Question, listed_terms: Positive, capacity: Capacity
   Worker {
     ways: Ways(question, 0),
     listings: [Listing(), Listing()],
+    triples: triples.Listing(),
     sieve: Sieve(capacity.class_sums),
     longer: Batches(listed_terms, question.limit, capacity.runs.ceil_div(capacity.workers)),
   }
@@ -57,6 +60,16 @@ pub fn Worker.search(edit self, job: Job, class: Int) {
   @listings[0].each_way(@sieve.matches[0], job.bases, job.shorter, way => {
     @ways.add(job.powers, way)
   })
+}
+
+// Does the same from a table of tails.
+pub fn Worker.search_triples(edit self, job: Job, source: Triples, window: Window, class: Int) {
+  @triples.fill(source, class, job.class_room)
+  @largest_class = max(@largest_class, @triples.fingerprints().size)
+  @sieve.find_repeats(@triples.fingerprints(), @ways.most)
+  for way in @triples.ways(@sieve.matches[0], source, class, job.powers, window) {
+    @ways.add(job.powers, way)
+  }
 }
 
 // Looks up a part of the longer side's sums among the shorter side's.
