@@ -17,9 +17,12 @@ const least_work_bytes = 81_920.0
 // A list that isn't reserved ahead may take this many times the size of its items.
 const growth = 1.5
 
-// Pairs or tails, and then runs, get up to these shares of the memory for work.
-// The others divide the rest.
+// Pairs or tails get up to these shares of the memory for work. Tails only help a wide window, so
+// they have to leave room for one.
 const pair_share = 0.9
+const tail_share = 0.5
+
+// Runs get up to this share of what's left, and the others divide the rest.
 const run_share = 0.6
 const class_share = 0.45
 const way_share = 0.38
@@ -61,10 +64,10 @@ pub fn divide(question: Question, budget_bytes: Int, cores: Positive) -> Capacit
   var work_bytes = spare - F64(workers) * worker_overhead(question)
 
   pair_count = F64(question.limit) * (F64(question.limit) + 1.0) / 2.0
-  pair_room = pair_share * (work_bytes - least_work) / pair_count
-  stores_pairs = pairs.are_useful(question) and pairs.bytes_per_pair <= pair_room
+  pair_room = (work_bytes - least_work) / pair_count
+  stores_pairs = pairs.are_useful(question) and pairs.bytes_per_pair <= pair_share * pair_room
   if stores_pairs { work_bytes -= pair_count * pairs.bytes_per_pair }
-  stores_tails = triples.are_useful(question) and tails.bytes_per_tail <= pair_room
+  stores_tails = triples.are_useful(question) and tails.bytes_per_tail <= tail_share * pair_room
   if stores_tails { work_bytes -= pair_count * tails.bytes_per_tail }
 
   // A question with few terms has few runs. Room for just those would make every window look full.

@@ -34,6 +34,12 @@ test "a tight budget uses fewer cores" {
   expect divide(cubes, 16 << 20, 64).workers < 16
 }
 
+test "tails are only stored if they leave room for wide windows" {
+  sixth_powers = Question { exponent: 6, left_terms: 3, right_terms: 3, limit: 3000 }
+  expect divide(sixth_powers, 256 << 20, 4).stores_tails
+  expect not divide(sixth_powers, 52 << 20, 4).stores_tails  // They'd take 39M.
+}
+
 test "a table that can't fit is refused" {
   expect divide(Question { ..cubes, limit: 100_000_000 }, 256 << 20, 4) fails TooSmall { .. }
   expect divide(Question { ..cubes, exponent: 100_000 }, 256 << 20, 4) fails TooSmall { .. }
