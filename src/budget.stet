@@ -4,6 +4,7 @@
 import ./packed
 import ./pairs
 import ./question { Positive, Question }
+import ./room
 import ./tails
 import ./triples
 
@@ -69,6 +70,7 @@ pub fn divide(question: Question, budget_bytes: Int, cores: Positive) -> Capacit
   if stores_pairs { work_bytes -= pair_count * pairs.bytes_per_pair }
   stores_tails = triples.are_useful(question) and tails.bytes_per_tail <= tail_share * pair_room
   if stores_tails { work_bytes -= pair_count * tails.bytes_per_tail }
+  work_bytes = room.usable(work_bytes)
 
   // A question with few terms has few runs. Room for just those would make every window look full.
   run_count = F64(question.limit).pow(F64(question.most_terms() - 1)) / 2.0 + 256.0

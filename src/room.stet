@@ -5,10 +5,19 @@ pub data Full {}
 
 const small_size = 4096
 
-// Grows a list that will never need more than `most` items. Once it isn't small, it reserves them
-// all. Those take no memory until they're used, while each block that it outgrew would stay behind.
+// A far larger block may be given huge pages, which take 2 MB each however little is used.
+const medium_size = 1 << 20
+const far_larger = 8
+
+// Grows a list that will never need more than `most` items. Once it isn't small, it reserves far
+// ahead. That takes no memory until it's used, while each small block that it outgrew would stay
+// behind.
 pub fn grow<T: Plain>(edit items: List<T>, size: Int, most: Int, item: T) {
-  if size > small_size { items.reserve_exact(most - items.size) }
+  if size > max(items.size, small_size) {
+    is_medium = size <= medium_size and far_larger * medium_size <= most
+    items.reserve_exact((if is_medium { medium_size } else { most }) - items.size)
+  }
+
   items.grow_to(size, item)
 }
 
@@ -17,9 +26,23 @@ pub fn resize<T: Plain>(edit items: List<T>, size: Int, most: Int, item: T) {
   grow(edit items, size, most, item)
 }
 
+// Returns how much of `bytes` lists can fill, allowing for the medium blocks that they outgrow.
+pub fn usable(bytes: F64) -> F64 {
+  max(min(bytes, F64(far_larger * medium_size)), bytes * F64(far_larger) / F64(far_larger + 1))
+}
+
 test "resizing keeps the items that still fit" {
   var items: List<Int> = [1, 2]
   size = each(1, 3, small_size + 1)
   resize(edit items, size, 2 * small_size, 7)
   expect items == List.filled_by(size, at => if at < 2 { at + 1 } else { 7 })
+}
+
+test "a list that has outgrown its medium block can be asked for less" {
+  var items = List<u8>()
+  for size in [medium_size, medium_size + 1, medium_size] {
+    grow(edit items, size, far_larger * medium_size, 0)
+  }
+
+  expect items.size == medium_size + 1
 }
