@@ -102,8 +102,9 @@ fn shared_bytes(question: Question) -> F64 {
   differences =
     (F64(min(question.exponent, question.limit)) + 1.0) * list_bytes(number_bytes(question))
 
-  // A sum that has too many ways to store takes two walks.
-  program_bytes + tables + differences + 2.0 * walk_bytes(question)
+  // A sum that has too many ways to store takes two walks. The workers are idle then, so the second
+  // uses their room.
+  program_bytes + tables + differences + walk_bytes(question)
 }
 
 // The last two parts are for the line that's being checked and written.

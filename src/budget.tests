@@ -40,6 +40,12 @@ test "tails are only stored if they leave room for wide windows" {
   expect not divide(sixth_powers, 52 << 20, 4).stores_tails  // They'd take 39M.
 }
 
+test "many terms of a high power fit in a small budget" {
+  (exponent, terms, mebibytes) = each((100_000, 100, 22), (2000, 3000, 18))
+  question = Question { exponent, left_terms: terms, right_terms: terms, limit: 2 }
+  expect divide(question, mebibytes << 20, 4).workers == 1
+}
+
 test "a table that can't fit is refused" {
   expect divide(Question { ..cubes, limit: 100_000_000 }, 256 << 20, 4) fails TooSmall { .. }
   expect divide(Question { ..cubes, exponent: 100_000 }, 256 << 20, 4) fails TooSmall { .. }
