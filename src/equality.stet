@@ -45,15 +45,38 @@ fn adds_up(bases: [Positive], exponent: Exponent, sum: Nat) -> Bool {
 
 // Returns none if the sum needs more than a word. This doesn't allocate, as wider sums do.
 fn add_powers_in_word(bases: [Positive], exponent: Exponent) -> u64? {
-  tested claim if result is some(total) { total == power_sum(bases, exponent) }
+  claim if result is some(total) { total == power_sum(bases, exponent) }
 
   var total: u64 = 0
-  for base in bases {
-    total = try total.checked_add(try u64(base).checked_pow(exponent))
+  for at, base in bases {
+    invariant total == power_sum(bases[..at], exponent)
+
+    total = try total.checked_add(try power_in_word(base, exponent))
   }
 
   total
 }
+
+fn power_in_word(base: Positive, exponent: Exponent) -> u64? {
+  claim if result is some(power) { power == big.power(base, exponent) }
+
+  // Any other base overflows within 64 steps, however large the exponent is.
+  if base == 1 {
+    proof power_of_one(exponent)
+    return 1
+  }
+
+  var power: u64 = 1
+  for done in 0..exponent {
+    invariant power == big.power(base, done)
+
+    power = try power.checked_mul(u64(base))
+  }
+
+  power
+}
+
+proof fn power_of_one(exponent: Int) { claim big.power(1, exponent) == 1 }
 
 fn add_powers(bases: [Positive], exponent: Exponent) -> Nat {
   claim result.value() == power_sum(bases, exponent)
