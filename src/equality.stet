@@ -48,9 +48,7 @@ fn add_powers_in_word(bases: [Positive], exponent: Exponent) -> u64? {
   claim if result is some(total) { total == power_sum(bases, exponent) }
 
   var total: u64 = 0
-  for at, base in bases {
-    invariant total == power_sum(bases[..at], exponent)
-
+  for base in bases {
     total = try total.checked_add(try power_in_word(base, exponent))
   }
 
@@ -61,10 +59,7 @@ fn power_in_word(base: Positive, exponent: Exponent) -> u64? {
   claim if result is some(power) { power == big.power(base, exponent) }
 
   // Any other base overflows within 64 steps, however large the exponent is.
-  if base == 1 {
-    proof power_of_one(exponent)
-    return 1
-  }
+  if base == 1 { return 1 }
 
   var power: u64 = 1
   for done in 0..exponent {
@@ -75,8 +70,6 @@ fn power_in_word(base: Positive, exponent: Exponent) -> u64? {
 
   power
 }
-
-proof fn power_of_one(exponent: Int) { claim big.power(1, exponent) == 1 }
 
 fn add_powers(bases: [Positive], exponent: Exponent) -> Nat {
   claim result.value() == power_sum(bases, exponent)
