@@ -1,6 +1,7 @@
 #!/usr/bin/env python3
 """Checks large searches against Python's own integers."""
 import collections
+import hashlib
 import itertools
 import math
 import os
@@ -39,7 +40,14 @@ def brute_force(exponent, left_terms, right_terms, limit):
     return [line_for(exponent, *pair) for pair in itertools.chain.from_iterable(pairs)]
 
 
-for exponent, left, right, limit in [(3, 2, 2, 1200), (2, 2, 2, 400), (5, 4, 4, 55), (4, 2, 3, 150)]:
+for exponent, left, right, limit in [
+    (3, 2, 2, 1200),
+    (2, 2, 2, 400),
+    (5, 4, 4, 55),
+    (4, 2, 3, 150),
+    (6, 3, 3, 150),
+    (3, 1, 3, 150),
+]:
     expected = brute_force(exponent, left, right, limit)
     assert expected
     for memory in ["7M", "10M", "256M"]:
@@ -58,3 +66,15 @@ for line in lines:
 
 assert lines == sorted(multiples, key=lambda line: int(line.split()[0]))
 assert int(lines[-1].split()[0]) > 2**64
+
+# These are the answers of the program before it was tuned, when it listed every sum of every
+# possible class.
+for arguments, count, digest in [
+    ("3 2 100000", 898_947, "4b3cdc343fd4943b"),
+    ("6 3 3000", 732, "12e4bb17e3b1d144"),
+    ("5 1 800 --against 4", 5, "ad66338a5b69a83f"),
+    ("3 2 50000 --memory 16M", 362_724, "0ba3afbedc6b59b5"),
+]:
+    lines = search(arguments)
+    assert len(lines) == count, arguments
+    assert hashlib.sha256("\n".join(lines).encode()).hexdigest().startswith(digest), arguments
