@@ -54,7 +54,7 @@ pub data Walk {
   // aren't chosen, so a run's smallest base is the one before them.
   unlisted: Size = 0,
 
-  // The largest bases are dealt out in turn to this many walks, which cores can take at once.
+  // One term's bases are dealt out in turn to this many walks, which cores can take at once.
   parts: Positive = 1,
   part: Size = 0,
 }
@@ -83,8 +83,11 @@ pub fn Walk.each_run<E>(self, powers: Powers, window: Window, visit: fn(Run) fai
   // This is a depth-first search with a stack of its own, since the user chooses the depth. Each
   // base counts down to its goal's floor.
   var goals = List.filled(@terms, whole), bases = List.filled(@terms - 1, 0), depth = 0
-  goals[0].step = @parts
-  bases[0] = top - @part
+
+  // With many terms, a window may have too few largest bases to go around.
+  dealt = @terms / 2 - 1
+  goals[dealt].step = @parts
+  bases[0] = if dealt == 0 { top - @part } else { top }
   while depth >= 0 {
     if bases[depth] <= goals[depth].floor {
       depth -= 1
@@ -100,6 +103,9 @@ pub fn Walk.each_run<E>(self, powers: Powers, window: Window, visit: fn(Run) fai
       choose(goals[depth], powers.of(bases[depth]), powers.of(1), edit goals[depth + 1])
       depth += 1
       bases[depth] = goals[depth].open(powers, all_terms - depth, bases[depth - 1], edit scratch)
+
+      // The first base has the most sums, so the parts take turns to get it.
+      if depth == dealt { bases[depth] -= (@part + bases[..depth].sum()) % @parts }
     }
   }
 }

@@ -1,4 +1,5 @@
 type Small = Int where 1 <= it <= 4
+type Terms = Int where 1 <= it <= 6
 type Limit = Int where 1 <= it <= 9
 
 // Lists every set of bases, each from the largest down.
@@ -14,7 +15,7 @@ fn all_bases(terms: Int, limit: Int) -> List<List<Int>> {
 
 test "the parts of a walk have each sum of the window once" (
   exponent: Small,
-  terms: Small,
+  terms: Terms,
   limit: Limit,
   parts: Small,
   first: u16,
