@@ -17,9 +17,9 @@
 - A side's bases are printed from the smallest up. With equal numbers of terms, the side with the larger top base is on the left, and a tie goes by the next base down. One sum's lines are ordered the same way.
 - Every line that isn't an equality begins with `#`.
 - A scaled copy is marked even if the smaller equality is below `--from`.
-- The budget covers the whole process, so the least is about 7M. If the tables don't fit, the search is refused before it starts, with the size that it needs. Once started, it never stops for lack of room.
+- The budget covers the whole process, so the least is about 7M. If the tables that it can't do without don't fit, the search is refused before it starts, with the size that it needs. Once started, it never stops for lack of room.
 - In a size, K, M and G are powers of 1,024.
 - The exponent has to be below 2^48, where a single power would take terabytes.
 - `--to` above the largest possible sum is lowered to it, and `--from` above the last sum is refused.
 - A stopped search may have printed some equalities of the sum just after its finished range. Going on with `--from` prints those again.
-- SIGTERM and SIGHUP stop a search as Ctrl-C does. A second Ctrl-C, or a signal while the tables are being built, ends it at once with no range.
+- SIGTERM and SIGHUP stop a search as Ctrl-C does. A second Ctrl-C, or a signal while the tables are being built before the search starts, ends it at once with no range.
