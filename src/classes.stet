@@ -3,7 +3,6 @@
 // The bases are grouped by the remainders of their powers, and the runs by those of their larger
 // terms. A class's sums then come from a few pairs of groups, and within a run, from bases that are
 // next to each other in their group. So they're listed a vector at a time.
-import hint
 import ./fingerprint { Fingerprint }
 import ./powers { Powers }
 import ./question { Positive }
@@ -155,7 +154,6 @@ inline fn BaseGroups.head_of(self, run: StoredRun, offset: Fingerprint) -> Head 
 inline fn Group.span(self, head: Head, per_period: u16) -> (Int, Int) {
   var high = Int(@ranks[head.high_level])
   if @tops[head.high_level] > head.top_offset {
-    hint.cold_path()
     while @offsets[high] > head.top_offset { high -= 1 }
   }
 
@@ -269,7 +267,6 @@ fn find_useful(
   modulus: Modulus,
   edit out: [u16],
 ) -> Int {
-  hint.no_inline()
   var count = 0
   for group, smallest in groups {
     larger = other_class(class, smallest, modulus)

@@ -2,7 +2,6 @@
 //
 // A fingerprint's low bits choose a word, and its high bits a few *marks* in that word. Marks are
 // worked out a vector at a time, which leaves one load and one store for each fingerprint.
-import hint
 import ./fingerprint { Fingerprint }
 import ./question { Positive }
 import ./room
@@ -125,7 +124,6 @@ inline fn test_half(
   part = items[at..at + half]
   for k in 0..half {
     if is_hit(part[k], marks[k]) {
-      hint.cold_path()
       positions[count] = at + k
       count += 1
     }
