@@ -1,0 +1,60 @@
+#!/usr/bin/env python3
+"""Measures the whole process's peak memory, and checks it against --memory."""
+import os
+import re
+import subprocess
+import sys
+
+PROGRAM = os.environ["PROGRAM"]
+
+# A child of Python's would inherit Python's own peak, which is above the smallest budgets.
+TIME = "/usr/bin/time"
+
+if sys.platform != "linux" or not os.path.exists(TIME):
+    with open(os.environ["SKIP_FILE"], "w") as reason:
+        reason.write("it needs GNU time, on Linux")
+    sys.exit(0)
+
+
+def run(arguments, mebibytes, exit_code):
+    """Returns the standard error of a run that kept within its budget."""
+    command = [PROGRAM, *arguments.split(), "--memory", f"{mebibytes}M"]
+    outcome = subprocess.run(
+        [TIME, "-q", "-o", "peak", "-f", "%M", *command],
+        stdout=subprocess.DEVNULL,
+        stderr=subprocess.PIPE,
+        text=True,
+    )
+    assert outcome.returncode == exit_code, (command, outcome.returncode, outcome.stderr)
+    with open("peak") as peak:
+        kibibytes = int(peak.read())
+    assert 0 < kibibytes <= mebibytes * 1024, (command, kibibytes)
+    return outcome.stderr
+
+
+# Each of these is refused before it takes much memory, and then fits in just what it asked for.
+for arguments in [
+    "6 8 2400000 --to 1000000",  # a long table of powers
+    "30 2 1000000 --against 3 --to 1000000",
+    "100 1 140000",
+    "20000 1 115 --against 2",  # very wide numbers
+    "2000 1500 2",  # very many terms
+]:
+    needed = re.fullmatch(r".* needs --memory (\d+)M or more\n", run(arguments, 7, exit_code=2))
+    run(arguments, int(needed[1]), exit_code=0)
+
+# Each of these leans on another of the things that the budget is divided among.
+for arguments, mebibytes in [
+    ("12 8 30", 16),  # runs
+    ("9 5 110", 12),
+    ("6 2 400 --against 4", 10),  # batches of a longer side's runs
+    ("1 3 116 --against 2", 12),  # lines
+    ("1 6 1000 --to 34", 7),  # the lines of one sum
+    ("2 2 2000", 9),  # ways, and the originals of copies
+    ("3 2 20000", 8),
+    ("6 3 1000", 17),  # tails, with room for them
+    ("6 3 1800", 14),  # and without
+    ("4 1 2400 --against 3", 34),  # pairs, likewise
+    ("4 1 2400 --against 3", 12),
+]:
+    run(arguments, mebibytes, exit_code=0)
