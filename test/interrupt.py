@@ -1,19 +1,33 @@
 #!/usr/bin/env python3
-"""Stops searches with signals, and checks what they then say that they searched."""
+"""Stops searches with signals, checks what they then say that they searched, and goes on."""
 import os
 import signal
 import subprocess
 
 PROGRAM = os.environ["PROGRAM"]
+SIGNALS = [signal.SIGINT, signal.SIGTERM, signal.SIGHUP]
+
+# A background job or nohup ignores some of these, and a search would inherit that.
+for number in SIGNALS:
+    signal.signal(number, signal.SIG_DFL)
 
 
 def equalities(lines):
     return [line for line in lines if not line.startswith("#")]
 
 
-def check(arguments, stop_signal, lines_before_signal):
+def sum_of(line):
+    return int(line.split()[0])
+
+
+def run(arguments):
     command = [PROGRAM, *arguments.split()]
-    search = subprocess.Popen(command, stdout=subprocess.PIPE, text=True)
+    return subprocess.run(command, capture_output=True, text=True, check=True).stdout.splitlines()
+
+
+def stop(arguments, first, stop_signal, lines_before_signal):
+    """Returns the equalities that a stopped search printed, and the last sum that it finished."""
+    search = subprocess.Popen([PROGRAM, *arguments.split()], stdout=subprocess.PIPE, text=True)
     lines = [search.stdout.readline().rstrip("\n") for _ in range(lines_before_signal)]
     search.send_signal(stop_signal)
     lines += search.stdout.read().splitlines()
@@ -21,17 +35,51 @@ def check(arguments, stop_signal, lines_before_signal):
 
     assert lines[-1].startswith("# Stopped early"), lines[-1]
     last = int(lines[-1].split()[-1]) - 1
-    assert any(line.startswith(f"# Fully searched: sums from 1 to {last},") for line in lines)
+    printed = equalities(lines)
+    scaled = sum("scaled" in line for line in printed)
+    assert lines[len(printed)] == f"# Equalities: {len(printed)}, of which scaled copies: {scaled}"
+
+    # A search may be stopped among the lines of its very first sum.
+    searched = "nothing" if last == first - 1 else f"sums from {first} to {last},"
+    assert lines[len(printed) + 1].startswith(f"# Fully searched: {searched}"), lines[-4:]
+    return printed, last
+
+
+def check(arguments, stop_signal, lines_before_signal):
+    printed, last = stop(arguments, 1, stop_signal, lines_before_signal)
 
     # A search of just that range, which nothing stops, has to give the same equalities.
-    whole = subprocess.run([*command, "--to", str(last)], capture_output=True, text=True, check=True)
-    covered = [line for line in equalities(lines) if int(line.split()[0]) <= last]
-    assert covered and covered == equalities(whole.stdout.splitlines())
+    covered = [line for line in printed if sum_of(line) <= last]
+    assert covered and covered == equalities(run(f"{arguments} --to {last}"))
+
+
+def check_parts(arguments, lines_before_signal):
+    """Stops a search three times, and goes on each time with the --from that it printed.
+
+    Each part has far more to print than a pipe holds, so it can't end before its signal.
+    """
+    rest, first = equalities(run(arguments)), 1
+    for stop_signal in SIGNALS:
+        printed, last = stop(f"{arguments} --from {first}", first, stop_signal, lines_before_signal)
+        assert printed == rest[: len(printed)], (arguments, first)
+
+        # Only the next sum's lines can have been printed beyond the range, and they come again.
+        assert sum_of(printed[-1]) <= last + 1 and sum_of(rest[len(printed)]) > last
+        rest, first = [line for line in rest if sum_of(line) > last], last + 1
+
+    assert equalities(run(f"{arguments} --from {first}")) == rest, (arguments, first)
 
 
 # This one spends its time searching, and the next spends it printing.
 check("4 2 1000000", signal.SIGINT, 20)
 check("1 6 1000", signal.SIGTERM, 20_000)
+
+# Only a first part can fill in classes of copies, and each part chooses its own windows and moduli.
+check_parts("2 2 1000", 20_000)
+check_parts("2 1 30000 --against 2", 2000)
+check_parts("4 3 500", 2000)  # with tails
+check_parts("2 1 1200 --against 3", 2000)  # with pairs
+check_parts("1 6 1000 --to 30 --memory 7M", 5000)  # with sums whose lines don't fit
 
 # A reader that leaves partway ends the search, with no message.
 search = subprocess.Popen([PROGRAM, "3", "2", "1000000"], stdout=subprocess.PIPE, stderr=subprocess.PIPE)
