@@ -15,10 +15,26 @@ const multiplier: u64 = 0x4f1b_bcdd
 
 pub type Fingerprint = u32 where it < prime
 
+pub spec fn of_value(value: Int) -> Int {
+  opaque
+
+  claim 0 <= result < prime
+
+  max(value, 0) * multiplier % prime
+}
+
 pub fn of(number: [u64]) -> Fingerprint {
+  claim result == of_value(wide.value(number))
+
   word_size = (u64.max_value() % prime + 1) % prime
   var rest: u64 = 0
-  for word in reverse number { rest = (rest * word_size + word % prime) % prime }
+  for at, word in reverse number {
+    invariant rest == wide.value(number[at..]) % prime
+
+    proof wide.remainder_of_one_more(number, at, prime)
+    rest = (rest * word_size + word % prime) % prime
+  }
+
   u32(rest * multiplier % prime)
 }
 
@@ -31,6 +47,14 @@ pub inline fn add(a: Fingerprint, b: Fingerprint) -> Fingerprint {
 }
 
 pub fn negate(a: Fingerprint) -> Fingerprint { (prime - a) % prime }
+
+// The search never takes a sum's fingerprint from its value, but adds up or subtracts its terms'.
+pub proof fn follows_sums(a: Int, b: Int, of_a: Fingerprint, of_b: Fingerprint) {
+  require a >= 0, b >= 0, of_a == of_value(a), of_b == of_value(b)
+  claim add(of_a, of_b) == of_value(a + b)
+  claim add(add(of_a, of_b), negate(of_b)) == of_a
+  claim add(negate(of_a), negate(of_b)) == negate(add(of_a, of_b))
+}
 
 test "a sum's fingerprint comes from those of its terms" (a: [u64; 2], b: [u64; 2]) {
   var total = [a[0], a[1], 0]
