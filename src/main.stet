@@ -56,6 +56,15 @@ data EmptyRange { last: Nat }
 
 // Returns the first and the last sum to search.
 fn range(options: Options, question: Question) -> (Nat, Nat) {
+  spec largest = question.largest_sum().value()
+  spec from = if options.from is some(text) { value_of_digits(text, 10) } else { 1 }
+  spec to = if options.to is some(text) { min(value_of_digits(text, 10), largest) } else { largest }
+  claim if from <= to {
+    succeeds and result.0.value() == from and result.1.value() == to
+  } else {
+    fails
+  }
+
   first = parse_sum(options.from else "1") else panic("the option's type has checked it")
   var last = question.largest_sum()
   if options.to is some(text) {

@@ -1,5 +1,6 @@
 // What the user wants to know.
 import big { Nat }
+import ./wide
 
 pub type Positive = Int where it >= 1, "has to be at least 1"
 
@@ -19,20 +20,101 @@ pub fn Question.fewest_terms(self) -> Positive { min(@left_terms, @right_terms) 
 pub fn Question.most_terms(self) -> Positive { max(@left_terms, @right_terms) }
 pub fn Question.is_balanced(self) -> Bool { @left_terms == @right_terms }
 
+pub spec fn power_sum(bases: [Positive], exponent: Int) -> Int {
+  claim result >= 0
+
+  bases.sum(base => base.power(exponent))
+}
+
+// Whether these are two sides with the right numbers of terms and one sum, whatever the limit is.
+pub spec fn Question.is_equality(self, left: [Positive], right: [Positive]) -> Bool {
+  left.size == @left_terms
+    and right.size == @right_terms
+    and power_sum(left, @exponent) == power_sum(right, @exponent)
+}
+
+pub spec fn Question.allows(self, bases: [Positive]) -> Bool {
+  every base in bases { base <= @limit }
+}
+
 // Returns the kinds of sum that have to be listed, by their numbers of terms.
 pub fn Question.term_counts(self) -> List<Positive> {
   if @is_balanced() { [@left_terms] } else { [@left_terms, @right_terms] }
 }
 
-// No equality has a larger sum, since the shorter side can't reach one.
 pub fn Question.largest_sum(self) -> Nat {
+  claim result.value() == @fewest_terms() * @limit.power(@exponent)
+
+  // No equality within the limit has a larger sum, since the shorter side can't reach one.
+  claim every left: List<Positive> {
+    every right: List<Positive> {
+      if @is_equality(left, right) and @allows(left) and @allows(right) {
+        power_sum(left, @exponent) <= result.value()
+      }
+    }
+  }
+
+  proof wide.same_power(@limit, @exponent)
+  prove every bases: List<Positive> {
+    if @allows(bases) {
+      power_sum(bases, @exponent) <= bases.size * @limit.power(@exponent)
+    }
+  } by {
+    sum_is_at_most(bases, @exponent, @limit)
+  }
+
   Nat.from_u64(u64(@limit)).pow(@exponent).mul(Nat.from_u64(u64(@fewest_terms())))
 }
 
-// A side with a base above the limit is at least that base's power, plus 1 for each other term. So
-// a higher limit would add no equality up to this sum.
+// Whether a higher limit would add no equality whose sum is up to `last`.
+pub spec fn Question.is_unaffected_by_limit(self, last: Int) -> Bool {
+  every left: List<Positive> {
+    every right: List<Positive> {
+      if @is_equality(left, right) and power_sum(left, @exponent) <= last {
+        @allows(left) and @allows(right)
+      }
+    }
+  }
+}
+
+// A side with a base above the limit is at least that base's power, plus 1 for each other term.
 pub fn Question.largest_sum_unaffected_by_limit(self) -> Nat {
+  claim result.value() + 1 == (@limit + 1).power(@exponent) + @fewest_terms() - 1
+  claim @is_unaffected_by_limit(result.value())
+
+  proof wide.same_power(@limit + 1, @exponent)
+  prove every bases: List<Positive> {
+    if not @allows(bases) {
+      power_sum(bases, @exponent) >= (@limit + 1).power(@exponent) + bases.size - 1
+    }
+  } by {
+    sum_is_at_least(bases, @exponent, @limit + 1)
+  }
+
   next_power = Nat.from_u64(u64(@limit) + 1).pow(@exponent)
   smallest = next_power.add(Nat.from_u64(u64(@fewest_terms() - 1)))
   smallest.checked_sub(Nat.from_u64(1)) else panic("a power is positive")
+}
+
+pub proof fn sum_is_at_most(bases: [Positive], exponent: Int, top: Int) {
+  require every base in bases { base <= top }
+  claim power_sum(bases, exponent) <= bases.size * top.power(exponent)
+
+  if bases.last() is some(last) {
+    sum_is_at_most(bases[..bases.size - 1], exponent, top)
+    power_grows_with_base(last, top, exponent)
+  }
+}
+
+pub proof fn sum_is_at_least(bases: [Positive], exponent: Int, large: Int) {
+  require large >= 0
+  claim power_sum(bases, exponent) >= bases.size
+  claim if any base in bases { base >= large } {
+    power_sum(bases, exponent) >= large.power(exponent) + bases.size - 1
+  }
+
+  if bases.last() is some(last) {
+    sum_is_at_least(bases[..bases.size - 1], exponent, large)
+    if last >= large { power_grows_with_base(large, last, exponent) }
+  }
 }

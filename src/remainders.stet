@@ -1,14 +1,8 @@
 // Which remainders a sum of powers can leave, and so which classes can be discarded.
-import ./question { Exponent, Positive, Question }
+import ./question { Exponent, Positive, Question, power_sum }
 
 pub const max_modulus = 256
 pub type Modulus = Int where 1 <= it <= max_modulus
-
-spec fn power_sum(bases: [Positive], exponent: Int) -> Int {
-  claim result >= 0
-
-  bases.sum(base => base.power(exponent))
-}
 
 // Returns, in order, the remainders that both sides of an equality can leave.
 pub fn possible_classes(question: Question, modulus: Modulus) -> List<Int> {

@@ -35,20 +35,54 @@ pub fn Lines.add(edit self, sum: Nat, exponent: Exponent, left: [Positive], righ
 
 // Describes a search that has covered the sums from `first` to `last`.
 pub fn summary(question: Question, tally: Tally, first: Nat, last: Nat) -> Text {
+  claim result
+    == "# Equalities: {tally.found}, of which scaled copies: {tally.scaled}\n"
+      + if last.value() < first.value() {
+        "# Fully searched: nothing\n"
+      } else {
+        "# Fully searched: "
+          + range_text(first, last)
+          + ", with bases up to {question.limit}\n"
+          + if end_of_complete_range(question, first, last) is some(end) {
+            "# Complete for bases of any size: " + range_text(first, end) + "\n"
+          } else {
+            ""
+          }
+      }
+
   var text = "# Equalities: {tally.found}, of which scaled copies: {tally.scaled}\n"
   if last.compare(first) < 0 { return text + "# Fully searched: nothing\n" }
   text.add("# Fully searched: sums from {first} to {last}, with bases up to {question.limit}\n")
-
-  unaffected = question.largest_sum_unaffected_by_limit()
-  proven_last = if last.compare(unaffected) < 0 { last } else { unaffected }
-  if first.compare(proven_last) <= 0 {
-    text.add("# Complete for bases of any size: sums from {first} to {proven_last}\n")
+  if end_of_complete_range(question, first, last) is some(end) {
+    text.add("# Complete for bases of any size: sums from {first} to {end}\n")
   }
 
   text
 }
 
+spec fn range_text(first: Nat, last: Nat) -> [u8] {
+  "sums from " + decimal(first.value()) + " to " + decimal(last.value())
+}
+
+// Returns where the part of a searched range ends that a higher limit would add nothing to.
+fn end_of_complete_range(question: Question, first: Nat, last: Nat) -> Nat? {
+  claim if result is some(end) {
+    first.value() <= end.value() <= last.value() and question.is_unaffected_by_limit(end.value())
+  }
+
+  // It's cut short only where a larger base could first be used.
+  spec reach = min(last.value(), question.largest_sum_unaffected_by_limit().value())
+  claim if result is some(end) { end.value() == reach } else { reach < first.value() }
+
+  unaffected = question.largest_sum_unaffected_by_limit()
+  end = if last.compare(unaffected) < 0 { last } else { unaffected }
+  if first.compare(end) <= 0 { end } else { none }
+}
+
 pub fn resumption(last: Nat) -> Text {
+  claim result
+    == "# Stopped early. To go on, run it again with --from " + decimal(last.value() + 1) + "\n"
+
   "# Stopped early. To go on, run it again with --from {last.add(Nat.from_u64(1))}\n"
 }
 
