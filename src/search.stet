@@ -40,7 +40,9 @@ pub fn Search.new(
   take planner: Planner,
   capacity: Capacity,
 ) -> Search {
-  powers = Powers(question.exponent, question.limit, question.largest_sum().limbs.size)
+  largest = question.largest_sum()
+  proof big.value_upper_bound(largest.limbs)
+  powers = Powers(question.exponent, question.limit, largest.limbs.size)
   Search {
     searched_to: previous(first),
     crew: Crew(question, powers, last.low_limbs(powers.width), planner, capacity),
