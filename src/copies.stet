@@ -5,30 +5,72 @@
 // equality in that class is an earlier one with its bases tripled.
 import big { Nat }
 import ./powers { Powers }
-import ./question { Positive, Question }
+import ./question { Exponent, Positive, Question, power_sum }
 import ./remainders { Modulus }
 import ./room { Full }
 import ./sums { Window }
 import ./ways { Ways }
 import ./wide
 
-// If `modulus` divides either side's sum, `factor` divides all of its bases.
-pub data Scaling { modulus: Modulus, factor: Positive }
+part proofs/copies
+
+pub type Scaling {
+  pub readonly modulus: Modulus,
+  pub readonly factor: Positive,
+  exponent: Exponent,
+  most_terms: Positive,
+}
+  claim @factor >= 2
+
+  // If `modulus` divides either side's sum, `factor` divides all of its bases.
+  claim every bases: List<Positive> {
+    if bases.size <= @most_terms and power_sum(bases, @exponent) % @modulus == 0 {
+      are_multiples(bases, @factor)
+    }
+  }
+
+spec fn are_multiples(bases: [Positive], factor: Positive) -> Bool {
+  every base in bases { base % factor == 0 }
+}
 
 // Tries the modulus's smallest prime as the factor.
 pub fn scaling(question: Question, modulus: Modulus) -> Scaling? {
+  claim if result is some(found) { found.modulus == modulus and found.is_for(question) }
+
   if modulus == 1 { return none }
   var factor: Positive = 2
   while modulus % factor != 0 { factor += 1 }
 
-  // A power can leave 0, so whatever the shorter side's other terms can leave, these can too.
+  // These cover the shorter side's other terms too.
   other_terms = try Positive.of(question.most_terms() - 1)
   others = remainders.of_sums(question.exponent, other_terms, modulus)
-  for base, power in remainders.of_powers(question.exponent, modulus) {
+  choices = remainders.of_powers(question.exponent, modulus)
+  for base, power in choices {
+    invariant every done in 0..base {
+      done % factor == 0 or not others[(modulus - choices[done]) % modulus]
+    }
+
     if base % factor != 0 and others[(modulus - power) % modulus] { return none }
   }
 
-  Scaling { modulus, factor }
+  prove every bases: List<Positive> {
+    if bases.size <= other_terms + 1 and power_sum(bases, question.exponent) % modulus == 0 {
+      are_multiples(bases, factor)
+    }
+  } by {
+    prove every at in 0..bases.size { bases[at] % factor == 0 } by {
+      others_make_up_the_rest(others, question.exponent, bases, at)
+      power_of_remainder(bases[at], question.exponent, modulus)
+      remainders.of_remainder(bases[at], modulus, factor)
+      prove choices[bases[at] % modulus] == bases[at].power(question.exponent) % modulus
+    }
+  }
+
+  Scaling { modulus, factor, exponent: question.exponent, most_terms: question.most_terms() }
+}
+
+fn Scaling.is_for(self, question: Question) -> Bool {
+  @exponent == question.exponent and @most_terms == question.most_terms()
 }
 
 // The ways that have been found, and are small enough to have copies.

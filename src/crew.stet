@@ -41,6 +41,17 @@ pub type Crew {
   shorter: Side,
   workers: List<Worker>,
 }
+  // The split keeps changing, and the classes and the groups of bases are never out of date.
+  claim @planner.split.loses_nothing(
+    if @pairs is none { @question } else { of_pairs(@question) },
+    @classes,
+  )
+  claim @bases.modulus == @planner.split.modulus
+  claim @pairs is none or (not @question.is_balanced() and @planner.split.scalings.is_empty())
+
+fn of_pairs(question: Question) -> Question {
+  Question { ..question, left_terms: 2, right_terms: 2 }
+}
 
 // No window will go beyond `last`.
 pub fn Crew.new(
@@ -50,11 +61,13 @@ pub fn Crew.new(
   take planner: Planner,
   capacity: Capacity,
 ) -> Crew {
+  require not capacity.stores_pairs
+    or (pairs.are_useful(question) and planner.split.scalings.is_empty())
+
   terms = question.most_terms()
   has_pairs = capacity.stores_pairs
-  pair_question = Question { ..question, left_terms: 2, right_terms: 2 }
   Crew {
-    classes: planner.split.classes(if has_pairs { pair_question } else { question }),
+    classes: planner.split.classes(if has_pairs { of_pairs(question) } else { question }),
     bases: BaseGroups(powers, planner.split.modulus),
     planner,
     aim: Aim(capacity, question.limit, 0),
@@ -172,6 +185,8 @@ fn Crew.regroup(
   workers: Positive,
   times: F64,
 ) {
+  proved require @pairs is none
+
   work = Work {
     runs: F64(extent.runs),
     sums: F64(extent.sums),
@@ -189,12 +204,16 @@ fn Crew.regroup(
 }
 
 fn Crew.search_classes(edit self, powers: Powers, window: Window, extent: Extent) {
+  proved require @pairs is none
+
   @regroup(powers, window, extent, @capacity.workers, 1.0)
   job = Job { powers, bases: @bases, shorter: @shorter, class_room: @capacity.class_sums }
   share_out(edit @workers, @classes.size, (edit worker, at) => worker.search(job, @classes[at]))
 }
 
 fn Crew.search_longer(edit self, powers: Powers, window: Window, shorter: Extent) {
+  proved require @pairs is none
+
   // Each batch lists the shorter side's sums again, so it should have many more of its own. The
   // last window is the only guide to how many that will be.
   parts = @capacity.workers

@@ -24,14 +24,14 @@ pub fn possible_classes(question: Question, modulus: Modulus) -> List<Int> {
   classes.filter(class => on_left[class] and on_right[class])
 }
 
-// Says, for each remainder, whether a sum of `terms` powers can leave it.
+// Says, for each remainder, whether a sum of up to `terms` powers can leave it.
 pub fn of_sums(exponent: Exponent, terms: Positive, modulus: Modulus) -> List<Bool> {
   claim result.size == modulus and covers_sums(result, exponent, terms)
 
   choices = of_powers(exponent, modulus)
   var possible = List.filled_by(modulus, class => class == 0)
   for done in 0..terms {
-    // `possible` covers every sum of `done` powers.
+    // `possible` covers every sum of up to `done` powers.
     invariant possible.size == modulus and covers_sums(possible, exponent, done)
 
     next = with_one_more(possible, choices)
@@ -41,15 +41,21 @@ pub fn of_sums(exponent: Exponent, terms: Positive, modulus: Modulus) -> List<Bo
       covers_one_more(possible, next, choices, exponent, bases)
     }
 
+    // A power can leave 0, so what was possible with fewer terms still is.
+    prove choices[0] == 0
+    prove every class in 0..modulus {
+      if possible[class] { next[(class + choices[0]) % modulus] }
+    }
+
     possible = next
   }
 
   possible
 }
 
-spec fn covers_sums(possible: [Bool], exponent: Int, terms: Int) -> Bool {
+pub spec fn covers_sums(possible: [Bool], exponent: Int, terms: Int) -> Bool {
   possible.size > 0 and every bases: List<Positive> {
-    if bases.size == terms { possible[power_sum(bases, exponent) % possible.size] }
+    if bases.size <= terms { possible[power_sum(bases, exponent) % possible.size] }
   }
 }
 
@@ -117,4 +123,17 @@ fn of_power(base: Int, exponent: Exponent, modulus: Modulus) -> Int {
   }
 
   remainder
+}
+
+pub proof fn of_remainder(number: Int, modulus: Int, factor: Int) {
+  require number >= 0, modulus > 0, factor > 0, modulus % factor == 0
+  claim number % modulus % factor == number % factor
+
+  rest = number % modulus
+  division_is_unique(
+    number,
+    factor,
+    number / modulus * (modulus / factor) + rest / factor,
+    rest % factor,
+  )
 }

@@ -9,7 +9,7 @@
 // `copies.scaling`.
 import ./classes
 import ./copies { Scaling }
-import ./question { Exponent, Positive, Question }
+import ./question { Exponent, Positive, Question, power_sum }
 import ./remainders
 
 // Each takes a kilobyte, out of what the budget sets aside for the program.
@@ -40,6 +40,7 @@ pub type Split {
   pub readonly scalings: List<Scaling> = [],  // for the factors whose class 0 is left out
   shape: Shape = Shape {},
 }
+  claim every factor in @factors { @modulus % factor == 0 }
 
 // How a modulus divides the longer side's sums. A product's numbers are the products of these.
 type Shape {
@@ -156,6 +157,14 @@ pub fn Split.for_pairs(question: Question) -> Split {
 fn wrap(total: Int, modulus: Int) -> Int { total - modulus * Int(total >= modulus) }
 
 pub fn Split.times(self, other: Split) -> Split {
+  prove every factor in @factors { @modulus * other.modulus % factor == 0 } by {
+    remainders.of_remainder(@modulus * other.modulus, @modulus, factor)
+  }
+
+  prove every factor in other.factors { @modulus * other.modulus % factor == 0 } by {
+    remainders.of_remainder(@modulus * other.modulus, other.modulus, factor)
+  }
+
   Split {
     modulus: @modulus * other.modulus,
     factors: copy @factors + other.factors,
@@ -170,14 +179,61 @@ pub fn Split.with_rule(self, question: Question, skips_copies: Bool) -> Split {
   split
 }
 
+// Whether every equality's sum is in one of the classes, or else in that of a scaling, which is
+// filled in from copies.
+pub spec fn Split.loses_nothing(self, question: Question, kept: [u16]) -> Bool {
+  opaque
+
+  every left: List<Positive> {
+    every right: List<Positive> {
+      if question.is_equality(left, right) {
+        @accounts_for(power_sum(left, question.exponent), kept)
+      }
+    }
+  }
+}
+
+spec fn Split.accounts_for(self, sum: Int, kept: [u16]) -> Bool {
+  (any class in kept { class == sum % @modulus })
+    or any scaling in @scalings { sum % scaling.modulus == 0 }
+}
+
 // Returns the classes that are possible for every factor, apart from those of the scalings.
 pub fn Split.classes(self, question: Question) -> List<u16> {
+  claim @loses_nothing(question, result)
+
   var kept = List.filled_by(@modulus, class => u16(class))
+  prove every left: List<Positive> { @accounts_for(power_sum(left, question.exponent), kept) } by {
+    prove kept[power_sum(left, question.exponent) % @modulus]
+      == power_sum(left, question.exponent) % @modulus
+  }
+
   for factor in @factors {
+    invariant @loses_nothing(question, kept)
+
+    possible = remainders.possible_classes(question, factor)
     var is_possible = List.filled(factor, false)
-    for class in remainders.possible_classes(question, factor) { is_possible[class] = true }
+    for at, class in possible {
+      invariant is_possible.size == factor
+      invariant every done in possible[..at] { 0 <= done < factor and is_possible[done] }
+
+      is_possible[class] = true
+    }
+
     if @scalings.any(scaling => scaling.modulus == factor) { is_possible[0] = false }
+    spec before = kept
     kept.retain(class => is_possible[class % u16(factor)])
+    prove every left: List<Positive> {
+      every right: List<Positive> {
+        if question.is_equality(left, right) {
+          @accounts_for(power_sum(left, question.exponent), kept)
+        }
+      }
+    } by {
+      spec sum = power_sum(left, question.exponent)
+      remainders.of_remainder(sum, @modulus, factor)
+      prove @accounts_for(sum, before) and possible.has(sum % factor)
+    }
   }
 
   kept
@@ -245,6 +301,8 @@ pub fn Planner.starting_at(question: Question, split: Split, regroup_time: F64) 
 
 // Prepares to do `work` that many times, and returns whether the split has changed.
 pub fn Planner.update(edit self, work: Work, times: F64, skips_copies: Bool) -> Bool {
+  claim result or identical(@split, old @split)
+
   is_new_rule = skips_copies != @skips_copies
   if is_new_rule {
     split = @split.with_rule(@question, skips_copies)

@@ -37,6 +37,8 @@ pub type Triples {
   heads: List<Head> = [],
   skips_copies: Bool? = none,
 }
+  // The classes are chosen for the first window that needs them, and are never out of date.
+  claim @skips_copies is none or @split.loses_nothing(@question, @classes)
 
 // A largest base. Its tails are on the levels from `low` up to `high`, and from `mixed` on they're
 // among others that have a larger base of their own.
@@ -65,6 +67,8 @@ pub fn typical_work(question: Question, workers: Positive, class_room: Positive)
 
 // Prepares to list the window's classes, unless it's too narrow, and returns whether it did.
 pub fn Triples.prepare(edit self, powers: Powers, window: Window, skips_copies: Bool) -> Bool {
+  claim if result { @skips_copies == skips_copies }
+
   @heads.clear()
   var rest = copy window.last
   Walk { terms: 1, top: powers.limit, unlisted: 2 }.each_run(powers, window, run => {
