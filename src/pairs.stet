@@ -46,7 +46,7 @@ simd fn add_pairs<T: Plain>(edit filter: Filter, terms: [T], hash: fn(T, T) -> F
   var row: List<Fingerprint> = List.filled(terms.size, 0)
   for last, larger in terms {
     for at in 0..last + 1 { row[at] = hash(larger, terms[at]) }
-    filter.add(row[..last + 1], _ => {})
+    filter.add(row[..last + 1])
   }
 }
 
@@ -54,10 +54,10 @@ inline fn second_hash(low_word: u64) -> Fingerprint {
   u32((low_word *% 0x9e37_79b9_7f4a_7c15) >> 34)
 }
 
-// Each item is the fingerprint of some larger terms less the target. This passes on the position of
-// each that a pair may complete.
-pub fn Pairs.look_up<E>(self, items: [Fingerprint], visit: fn(Int) fails E) {
-  @first.look_up(items, visit)
+// Each item is the fingerprint of some larger terms less the target. This sets `hits` to the
+// position of each that a pair may complete.
+pub fn Pairs.look_up(self, items: [Fingerprint], edit hits: List<u32>) {
+  @first.look_up(items, edit hits, items.size)
 }
 
 // Passes on each way to write the target's power as two terms and then the `larger` ones.
@@ -84,14 +84,16 @@ test "each way to write a target is completed from its larger terms" {
   pairs = Pairs(powers, terms, powers.of(20))
   for target in 1..=20 {
     Walk { terms, top: 20 }.each_way(powers, Window.only(powers, powers.of(target)), way => {
-      var item = fingerprint.negate(fingerprint.of(powers.of(target))), hits = 0, copies = 0
+      var item = fingerprint.negate(fingerprint.of(powers.of(target)))
+      var hits = List<u32>()
+      var copies = 0
       for base in way[2..] {
         item = fingerprint.add(item, fingerprint.of(powers.of(base)))
       }
 
-      pairs.look_up([item], _ => { hits += 1 })
+      pairs.look_up([item], edit hits)
       pairs.each_completion(powers, target, way[2..], found => { copies += Int(found == way) })
-      expect hits == 1 and copies == 1
+      expect hits == [0] and copies == 1
     })
   }
 }

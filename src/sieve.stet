@@ -35,10 +35,7 @@ pub fn Sieve.new(most_items: Positive) -> Sieve { Sieve { filter: Filter(words_f
 pub fn Sieve.find_repeats(edit self, items: [Fingerprint], most: Size) {
   @clear()
   @filter.reset(words_for(items.size))
-  @filter.add(items, at => {
-    if @suspects.size == most { fail Full {} }
-    @suspects.push(u32(at))
-  })
+  @filter.add_and_compare(items, edit @suspects, most)
 
   var left = @suspects.size
   if left <= most_scans * suspects_per_scan {
@@ -88,11 +85,11 @@ fn Sieve.add_candidates(edit self, items: [Fingerprint], list: u64, most: Size) 
   require items.size <= max_items
 
   @filter.reset(words_for(max(@wanted.size, min(16 * @wanted.size, items.size))))
-  @filter.add(@wanted, _ => {})
-  @filter.look_up(items, at => {
-    if @candidates.size == most { fail Full {} }
+  @filter.add(@wanted)
+  @filter.look_up(items, edit @suspects, most - @candidates.size)
+  for at in @suspects {
     @candidates.push((u64(items[at]) << 32) | (list << 31) | u64(at))
-  })
+  }
 }
 
 // Keeps each fingerprint's candidates if `is_match` accepts the first and the last of them.

@@ -125,8 +125,7 @@ pub fn Worker.search_target(
     for pair_class in pair_classes {
       class = (target_class - pair_class).floor_mod(job.bases.modulus)
       @listings[1].fill(job.bases, batch, class, job.class_room)
-      hits.clear()
-      pairs.look_up(@listings[1].fingerprints(), at => hits.push(u32(at)))
+      pairs.look_up(@listings[1].fingerprints(), edit hits)
       @listings[1].each_way(hits, job.bases, batch, larger => {
         pairs.each_completion(job.powers, target, larger, way => @ways.add(job.powers, way))
       })
