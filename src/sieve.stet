@@ -3,10 +3,11 @@
 // A filter that fits in the fastest cache turns nearly all of them away, and the *suspects* that it
 // lets through are compared in full.
 import masks
-import ./filter { Filter }
+import ./filter { Filter, are_in_order, is_repeat, lists }
 import ./fingerprint { Fingerprint }
 import ./question { Positive }
-import ./room { Full }
+
+part proofs/sieve
 
 // A position has to fit in 31 bits.
 pub const max_items = 1 << 30
@@ -31,8 +32,20 @@ type Candidate = u64
 
 pub fn Sieve.new(most_items: Positive) -> Sieve { Sieve { filter: Filter(words_for(most_items)) } }
 
+// Whether the positions include those of every two equal items.
+pub spec fn has_repeats(positions: [u32], items: [Fingerprint]) -> Bool {
+  every later in 0..items.size {
+    every at in 0..later {
+      if items[at] == items[later] { lists(positions, at) and lists(positions, later) }
+    }
+  }
+}
+
 // Finds the items that are equal to another. It fails if there are more than `most` suspects.
 pub fn Sieve.find_repeats(edit self, items: [Fingerprint], most: Size) {
+  claim if succeeds { has_repeats(@matches[0], items) }
+  claim if succeeds { @matches[0].is_sorted() }
+
   @clear()
   @filter.reset(words_for(items.size))
   @filter.add_and_compare(items, edit @suspects, most)
@@ -40,36 +53,116 @@ pub fn Sieve.find_repeats(edit self, items: [Fingerprint], most: Size) {
   var left = @suspects.size
   if left <= most_scans * suspects_per_scan {
     while left > 0 {
+      invariant 0 <= left <= @suspects.size
+      invariant every number in left..@suspects.size {
+        is_paired(@matches[0], items, @suspects[number])
+      }
+
       some_suspects = @suspects[..left].last_items(suspects_per_scan)
+      spec before = @matches[0]
       add_earlier_copies(items, some_suspects, edit @matches[0])
       left -= some_suspects.size
+      prove every number in left..@suspects.size {
+        is_paired(@matches[0], items, @suspects[number])
+      } by {
+        if number < left + some_suspects.size {
+          prove some_suspects[number - left] == @suspects[number]
+        } else {
+          prove is_paired(before, items, @suspects[number])
+        }
+      }
     }
+
+    proof pairs_cover_repeats(@matches[0], items, @suspects)
   } else {
-    for at in @suspects { @wanted.push(items[at]) }
+    for number, at in @suspects {
+      invariant every done in @suspects[..number] { done < items.size and @wanted.has(items[done]) }
+
+      @wanted.push(items[at])
+    }
+
+    prove every at in 0..items.size {
+      if is_repeat(items, at) { @wanted.has(items[at]) }
+    }
+
     @add_candidates(items, 0, most)
-    @keep_candidates((first, last) => first != last)
+    spec candidates = @candidates
+    @keep_candidates(false)
+    prove every later in 0..items.size {
+      every at in 0..later {
+        if items[at] == items[later] { lists(@matches[0], at) and lists(@matches[0], later) }
+      }
+    } by {
+      prove is_repeat(items, later)
+      spec (a, b) = (candidate_for(items[at], 0, at), candidate_for(items[later], 0, later))
+      prove candidates.has(a) and candidates.has(b)
+      prove is_kept(@matches, a) and is_kept(@matches, b)
+    }
   }
 
+  spec unsorted = @matches[0]
   @matches[0].sort()
   @matches[0].dedup()
+  prove every at in unsorted { @matches[0].has(at) }
 }
 
 // Finds the items of each list that are in the other, and fails likewise.
 pub fn Sieve.find_common(edit self, few: [Fingerprint], many: [Fingerprint], most: Size) {
+  claim if succeeds {
+    every at in 0..few.size {
+      every other in 0..many.size {
+        if few[at] == many[other] { lists(@matches[0], at) and lists(@matches[1], other) }
+      }
+    }
+  }
+
+  claim if succeeds { @matches[0].is_sorted() and @matches[1].is_sorted() }
+
   @clear()
   @wanted.extend(few)
   @add_candidates(many, 1, most)
+  spec from_many = @candidates
+  prove every at in 0..few.size {
+    every other in 0..many.size {
+      if few[at] == many[other] { from_many.has(candidate_for(many[other], 1, other)) }
+    }
+  }
+
   if @candidates.is_empty() { return }
 
   @wanted.clear()
-  for candidate in @candidates { @wanted.push(u32(candidate >> 32)) }
+  for number, candidate in @candidates {
+    invariant every done in @candidates[..number] {
+      every item: Fingerprint {
+        if item_of(done) == item { @wanted.has(item) }
+      }
+    }
+
+    @wanted.push(u32(item_of(candidate)))
+  }
+
+  spec wanted = @wanted
   @add_candidates(few, 0, most)
-  @keep_candidates((first, last) => list_of(first) != list_of(last))
-  for edit positions in @matches { positions.sort() }
+  spec candidates = @candidates
+  @keep_candidates(true)
+  spec unsorted = @matches
+  @matches[0].sort()
+  @matches[1].sort()
+  prove every at in 0..few.size {
+    every other in 0..many.size {
+      if few[at] == many[other] { lists(@matches[0], at) and lists(@matches[1], other) }
+    }
+  } by {
+    spec (a, b) = (candidate_for(few[at], 0, at), candidate_for(many[other], 1, other))
+    prove from_many.has(b) and wanted.has(few[at])
+    prove candidates.has(a) and candidates.has(b)
+    prove is_kept(unsorted, a) and is_kept(unsorted, b)
+  }
 }
 
 fn Sieve.clear(edit self) {
-  for edit positions in @matches { positions.clear() }
+  @matches[0].clear()
+  @matches[1].clear()
   @suspects.clear()
   @wanted.clear()
   @candidates.clear()
@@ -78,33 +171,110 @@ fn Sieve.clear(edit self) {
 // This is rounded up to a power of two, so it comes to about a word for each item.
 fn words_for(items: Int) -> Positive { items * 2 / 3 + 1 }
 
+inline fn candidate_for(item: Fingerprint, list: u64, at: Int) -> Candidate {
+  require list <= 1, 0 <= at < max_items
+  claim item_of(result) == item and list_of(result) == list and position_of(result) == at
+
+  (u64(item) << 32) | (list << 31) | u64(at)
+}
+
+fn item_of(candidate: Candidate) -> u64 { candidate >> 32 }
 fn list_of(candidate: Candidate) -> Int { Int((candidate >> 31) & 1) }
+fn position_of(candidate: Candidate) -> u32 { u32(candidate & 0x7fff_ffff) }
 
 // Adds the items that seem to be wanted.
 fn Sieve.add_candidates(edit self, items: [Fingerprint], list: u64, most: Size) {
-  require items.size <= max_items
+  require items.size <= max_items, list <= 1
+  claim if succeeds {
+    every candidate in old @candidates { @candidates.has(candidate) }
+  }
+
+  claim if succeeds {
+    every at, item in items {
+      if (old @wanted).has(item) { @candidates.has(candidate_for(item, list, at)) }
+    }
+  }
 
   @filter.reset(words_for(max(@wanted.size, min(16 * @wanted.size, items.size))))
   @filter.add(@wanted)
   @filter.look_up(items, edit @suspects, most - @candidates.size)
-  for at in @suspects {
-    @candidates.push((u64(items[at]) << 32) | (list << 31) | u64(at))
+  for number, at in @suspects {
+    invariant every candidate in old @candidates { @candidates.has(candidate) }
+    invariant every done in @suspects[..number] {
+      done < items.size and @candidates.has(candidate_for(items[done], list, done))
+    }
+
+    @candidates.push(candidate_for(items[at], list, at))
   }
 }
 
-// Keeps each fingerprint's candidates if `is_match` accepts the first and the last of them.
-fn Sieve.keep_candidates(edit self, is_match: fn(Candidate, Candidate) -> Bool) {
+spec fn is_kept(matches: [List<u32>; 2], candidate: Candidate) -> Bool {
+  matches[list_of(candidate)].has(position_of(candidate))
+}
+
+fn is_match(a: Candidate, b: Candidate, across_lists: Bool) -> Bool {
+  item_of(a) == item_of(b) and if across_lists { list_of(a) != list_of(b) } else { a != b }
+}
+
+// Keeps each fingerprint's candidates if the first and the last of them match.
+fn Sieve.keep_candidates(edit self, across_lists: Bool) {
+  claim every a in old @candidates {
+    every b in old @candidates {
+      if is_match(a, b, across_lists) { is_kept(@matches, a) }
+    }
+  }
+
   @candidates.sort()
-  var rest = @candidates[..]
-  while rest.first() is some(first) {
-    count = rest.find_where(other => other >> 32 != first >> 32) else rest.size
-    if is_match(first, rest[count - 1]) {
-      for candidate in rest[..count] {
-        @matches[list_of(candidate)].push(u32(candidate & 0x7fff_ffff))
+  var start = 0
+  while start < @candidates.size {
+    invariant 0 <= start <= @candidates.size
+    invariant start == 0
+      or start == @candidates.size
+      or item_of(@candidates[start - 1]) != item_of(@candidates[start])
+    invariant every i in 0..start {
+      every b in @candidates {
+        if is_match(@candidates[i], b, across_lists) { is_kept(@matches, @candidates[i]) }
       }
     }
 
-    rest = rest[count..]
+    first = @candidates[start]
+    var end = start + 1
+    while end < @candidates.size and item_of(@candidates[end]) == item_of(first) {
+      invariant start < end <= @candidates.size and item_of(@candidates[end - 1]) == item_of(first)
+
+      end += 1
+    }
+
+    if is_match(first, @candidates[end - 1], across_lists) {
+      keep_all(@candidates[start..end], edit @matches)
+      prove every i in start..end { is_kept(@matches, @candidates[start..end][i - start]) }
+    } else {
+      prove every i in start..end {
+        every j in 0..@candidates.size {
+          not is_match(@candidates[i], @candidates[j], across_lists)
+        }
+      } by {
+        ends_decide(@candidates, start, end, i, j, across_lists)
+      }
+    }
+
+    start = end
+  }
+}
+
+inline fn keep_all(candidates: [Candidate], edit matches: [List<u32>; 2]) {
+  claim every candidate in candidates { is_kept(matches, candidate) }
+  claim every other: Candidate {
+    if is_kept(old matches, other) { is_kept(matches, other) }
+  }
+
+  for number, candidate in candidates {
+    invariant every done in candidates[..number] { is_kept(matches, done) }
+    invariant every other: Candidate {
+      if is_kept(old matches, other) { is_kept(matches, other) }
+    }
+
+    matches[list_of(candidate)].push(position_of(candidate))
   }
 }
 
@@ -113,34 +283,79 @@ fn Sieve.keep_candidates(edit self, is_match: fn(Candidate, Candidate) -> Bool) 
 // The suspects are dealt by their low bits into a table that fits in registers. Each slot has the
 // bits on which its suspects agree, so a vector of items can be tested against all of them at once.
 fn add_earlier_copies(items: [Fingerprint], suspects: [u32], edit matches: List<u32>) {
-  var table = SuspectTable {}
-  for number, at in suspects {
-    (item, slot) = (items[at], Int(items[at] % slots))
-    if table.members[slot] != 0 { table.agreed[slot] &= ~(table.bits[slot] ^ item) }
-    table.bits[slot] = item & table.agreed[slot]
-    table.members[slot] |= u32(1) << number
-  }
+  proved require are_in_order(suspects, 0, items.size) and 1 <= suspects.size <= slots
+  claim keeps(old matches, matches)
+  claim every later in suspects { is_paired(matches, items, later) }
 
+  table = SuspectTable(items, suspects)
   earlier = items[..suspects[suspects.size - 1]]
   var done = 0
   while done < earlier.size {
+    invariant done >= 0 and keeps(old matches, matches)
+    invariant every at in 0..min(done, earlier.size) { is_settled(matches, items, suspects, at) }
+
     (start, found) = next_hits(earlier, done, table)
+    prove every at in done..min(start + 64, earlier.size) {
+      has_bit(found, at - start) or is_settled(matches, items, suspects, at)
+    }
+
     var hits = found
     while hits != 0 {
+      invariant keeps(old matches, matches)
+      invariant every at in 0..min(start + 64, earlier.size) {
+        has_bit(hits, at - start) or is_settled(matches, items, suspects, at)
+      }
+
       at = start + masks.first_set_bit(hits)
       hits = masks.clear_first_set_bit(hits)
-      var members = u64(table.members[items[at] % slots])
-      while members != 0 {
-        later = suspects[masks.first_set_bit(members)]
-        members = masks.clear_first_set_bit(members)
-        if later > at and items[later] == items[at] {
-          matches.extend([u32(at), later])
-          break
+      spec before = matches
+      add_next_copy(items, suspects, table, at, edit matches)
+      prove every other in 0..items.size {
+        if is_settled(before, items, suspects, other) {
+          is_settled(matches, items, suspects, other)
         }
       }
     }
 
     done = start + 64
+  }
+
+  prove every later in suspects { is_paired(matches, items, later) } by {
+    prove later <= earlier.size
+    prove every at in 0..Int(later) { is_settled(matches, items, suspects, at) }
+  }
+}
+
+// Adds `at` and the first suspect that repeats its item, if there is one.
+inline fn add_next_copy(
+  items: [Fingerprint],
+  suspects: [u32],
+  table: SuspectTable,
+  at: Int,
+  edit matches: List<u32>,
+) {
+  proved require are_in_order(suspects, 0, items.size) and table.has_all(items, suspects)
+  claim keeps(old matches, matches) and is_settled(matches, items, suspects, at)
+
+  var members = u64(table.members[slot_of(items[at])])
+  while members != 0 {
+    invariant matches == old matches
+    invariant every number, later in suspects {
+      if later > at and items[later] == items[at] { has_bit(members, number) }
+    }
+
+    later = suspects[masks.first_set_bit(members)]
+    if later > at and items[later] == items[at] {
+      matches.extend([u32(at), later])
+      prove lists(matches, at) and lists(matches, later)
+      prove every other in suspects {
+        if other > at and items[other] == items[at] { later <= other }
+      }
+
+      return
+    }
+
+    members = masks.clear_first_set_bit(members)
   }
 }
 
@@ -151,14 +366,49 @@ type SuspectTable {
   members: [u32; slots] = [0; slots],  // a bit for each suspect
 }
 
+fn SuspectTable.new(items: [Fingerprint], suspects: [u32]) -> SuspectTable {
+  claim result.has_all(items, suspects)
+
+  var table = SuspectTable {}
+  for number, at in suspects {
+    invariant table.has_all(items, suspects[..number])
+
+    (item, slot) = (items[at], slot_of(items[at]))
+    spec before = table
+    if table.members[slot] != 0 { table.agreed[slot] &= ~(table.bits[slot] ^ item) }
+    table.bits[slot] = item & table.agreed[slot]
+    table.members[slot] |= u32(1) << number
+    prove every done in 0..number { table.has(items[suspects[done]], done) } by {
+      prove before.has(items[suspects[..number][done]], done)
+      still_fits(before.agreed[slot], before.bits[slot], item, items[suspects[done]])
+      gains_bit(before.members[slot], number, done)
+    }
+
+    proof gains_bit(before.members[slot], number, number)
+    prove table.has(item, number)
+  }
+
+  table
+}
+
 // Returns where the next 64 items start that have any that fit the table, and a bit for each one.
 simd fn next_hits(items: [Fingerprint], start: Size, table: SuspectTable) -> (Int, u64) {
+  claim start <= result.0
+  claim every at in start..min(result.0 + 64, items.size) {
+    if table.fits(items[at]) { has_bit(result.1, at - result.0) }
+  }
+
   var agreed = [u32(0); slots], bits = [u32(0); slots]
   for k in 0..slots { agreed[k] = table.agreed[k] }
   for k in 0..slots { bits[k] = table.bits[k] }
 
+  prove agreed == table.agreed and bits == table.bits
+
   var at = start
   while at + 64 <= items.size {
+    invariant start <= at
+      and every done in start..min(at, items.size) { not table.fits(items[done]) }
+
     part = items[at..at + 64]
     var misfits = [u32(0); 64], least = [u32(0); 16]
     for k in 0..64 { misfits[k] = misfit(agreed, bits, part[k]) }
@@ -166,18 +416,31 @@ simd fn next_hits(items: [Fingerprint], start: Size, table: SuspectTable) -> (In
       least[k] = min(min(misfits[k], misfits[k + 16]), min(misfits[k + 32], misfits[k + 48]))
     }
 
+    prove every place in at..at + 64 { table.fits(items[place]) == (misfits[place - at] == 0) }
     if masks.bitmask_x16(k => least[k] == 0) != 0 {
       return (at, masks.bitmask_x64(k => misfits[k] == 0))
     }
 
+    prove every k in 0..16 { least[k] != 0 }
+    prove every k in 0..64 { misfits[k] != 0 } by { prove least[k % 16] != 0 }
     at += 64
   }
 
   var hits: u64 = 0
-  for k, item in items[at..] { hits |= u64(misfit(agreed, bits, item) == 0) << k }
+  for k, item in items[at..] {
+    invariant every done in at..at + k {
+      if table.fits(items[done]) { has_bit(hits, done - at) }
+    }
+
+    proof set_bit_if(hits, k, table.fits(item))
+    hits |= u64(misfit(agreed, bits, item) == 0) << k
+  }
+
   (at, hits)
 }
 
 inline fn misfit(agreed: [u32; slots], bits: [u32; slots], item: Fingerprint) -> u32 {
-  (item & agreed[Int(item & (slots - 1))]) ^ bits[Int(item & (slots - 1))]
+  (item & agreed[slot_of(item)]) ^ bits[slot_of(item)]
 }
+
+inline fn slot_of(item: Fingerprint) -> Int { Int(item & (slots - 1)) }

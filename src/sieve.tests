@@ -1,4 +1,5 @@
 import random
+import ./room { Full }
 
 fn of(numbers: [Int]) -> List<Fingerprint> { numbers.map(number => fingerprint.of([u64(number)])) }
 
