@@ -5,7 +5,7 @@
 import big { Nat }
 import ./question { Exponent, Positive }
 
-spec fn power_sum(bases: [Positive], exponent: Int) -> Int {
+pub spec fn power_sum(bases: [Positive], exponent: Int) -> Int {
   bases.sum(base => big.power(base, exponent))
 }
 
@@ -105,19 +105,52 @@ fn common_factor(start: Int, bases: [Positive]) -> Int {
   factor
 }
 
-// Adds a line such as "1729 = 1^3 + 12^3 = 9^3 + 10^3", and returns whether it's marked as scaled.
-pub fn Equality.add_line(self, edit text: Text) -> Bool {
+// A line such as "13832 = 2^3 + 24^3 = 18^3 + 20^3 (scaled by 2)".
+pub spec fn line(sum: Int, exponent: Int, left: [Positive], right: [Positive], scale: Int) -> [u8] {
+  opaque
+
+  mark: [u8] = if scale > 1 { " (scaled by " + decimal(scale) + ")" } else { [] }
+  signed_decimal(sum) + side_text(left, exponent) + side_text(right, exponent) + mark + "\n"
+}
+
+spec fn side_text(bases: [Positive], exponent: Int) -> [u8] {
+  last = bases.last() else return []
+  sign: [u8] = if bases.size == 1 { " = " } else { " + " }
+  side_text(bases[..bases.size - 1], exponent)
+    + sign
+    + decimal(last)
+    + "^"
+    + signed_decimal(exponent)
+}
+
+// Whether the bases are those of a smaller equality, each multiplied by the same number.
+pub spec fn is_scaled_copy(left: [Positive], right: [Positive]) -> Bool {
+  any factor: Positive {
+    factor > 1 and divides_all(factor, left) and divides_all(factor, right)
+  }
+}
+
+// Adds its line, and returns the scale that the line shows, which is 1 if it has no mark.
+pub fn Equality.add_line(self, edit text: Text) -> Int {
+  claim text == old text + line(@sum.value(), @exponent, @left, @right, result)
+  claim result == @scale()
+  claim (result > 1) == is_scaled_copy(@left, @right)
+
   if @sum.to_u64() is some(word) { text.add_u64(word) } else { text.add(@sum.decimal()) }
   add_side(edit text, @left, @exponent)
   add_side(edit text, @right, @exponent)
   scale = @scale()
   if scale > 1 { text.add(" (scaled by {scale})") }
   text.push('\n')
-  scale > 1
+  scale
 }
 
-fn add_side(edit text: Text, bases: [Positive], exponent: Int) {
+fn add_side(edit text: Text, bases: [Positive], exponent: Exponent) {
+  claim text == old text + side_text(bases, exponent)
+
   for at, base in bases {
+    invariant text == old text + side_text(bases[..at], exponent)
+
     if at == 0 { text.add(" = ") } else { text.add(" + ") }
     text.add("{base}^{exponent}")
   }

@@ -2,7 +2,7 @@ fn line_for(sum: Str, exponent: Exponent, left: [Positive], right: [Positive]) -
   number = Nat.parse_decimal(sum) else panic("the sum is in decimal")
   equality = try Equality.checked(number, exponent, left, right)
   var text = ""
-  is_marked = equality.add_line(edit text)
+  is_marked = equality.add_line(edit text) > 1
   expect is_marked == text.contains("scaled")
   expect text.pop() == '\n'
   text

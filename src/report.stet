@@ -30,7 +30,7 @@ pub fn Lines.reserve(edit self, bytes: Size) { @text.reserve(bytes - @text.size)
 pub fn Lines.add(edit self, sum: Nat, exponent: Exponent, left: [Positive], right: [Positive]) {
   equality = Equality.checked(sum, exponent, left, right) else panic("the search's sums are exact")
   if @first_sum is none { @first_sum = sum }
-  @tally.add(Tally { found: 1, scaled: Int(equality.add_line(edit @text)) })
+  @tally.add(Tally { found: 1, scaled: Int(equality.add_line(edit @text) > 1) })
 }
 
 // Describes a search that has covered the sums from `first` to `last`.
