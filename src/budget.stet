@@ -107,12 +107,13 @@ fn shared_bytes(question: Question) -> F64 {
   program_bytes + tables + differences + walk_bytes(question)
 }
 
-// The last two parts are for the line that's being checked and written.
+// The last two parts are for the line that's being checked and written, and those that it's
+// compared with.
 fn worker_overhead(question: Question) -> F64 {
   thread_bytes
     + 2.0 * walk_bytes(question)
     + 32.0 * number_bytes(question)
-    + 128.0 * F64(question.most_terms())
+    + 192.0 * F64(question.most_terms())
 }
 
 // The stack of goals that lists the sums.

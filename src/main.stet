@@ -10,6 +10,7 @@ import settings
 import sockets
 import tasks
 import ./budget
+import ./lines { Transcript }
 import ./question { Exponent, Positive, Question }
 import ./report
 import ./search { Search }
@@ -104,13 +105,13 @@ data Interrupted {}
 // Prints equalities until the search is done or canceled, and then what has been searched.
 fn print_search(edit search: Search, question: Question, first: Nat, verbose: Bool) {
   io.with_stdout(print => {
-    var tally = report.Tally {}, shown_modulus: Int? = none
+    var transcript = Transcript(question), shown_modulus: Int? = none
     while not search.is_done() and tasks.yield_now() {
-      search.advance(lines => {
+      search.advance(more => {
         // One sum can have a vast number of equalities.
         if not tasks.yield_now() { fail Interrupted {} }
-        print(lines.text)
-        tally.add(lines.tally)
+        transcript.add(more)
+        print(more.text)
       }) catch Interrupted {} {
         break
       }
@@ -126,7 +127,7 @@ fn print_search(edit search: Search, question: Question, first: Nat, verbose: Bo
       }
     }
 
-    print(report.summary(question, tally, first, search.searched_to))
+    print(report.summary(question, transcript.tally, first, search.searched_to))
     if not search.is_done() { print(report.resumption(search.searched_to)) }
   })
 }

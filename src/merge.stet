@@ -1,9 +1,9 @@
 // Merges the ways that the workers found into lines, in increasing order of their sums. Each core
 // takes a stretch of the sums, and sorts, checks and writes it.
 import big { Nat }
+import ./lines { Lines }
 import ./powers { Powers }
 import ./question { Positive, Question }
-import ./report { Lines }
 import ./room { Full }
 import ./ways { Ways }
 import ./wide
@@ -26,7 +26,7 @@ pub fn write(
     entries.sort_by_int(entry => entry.key)
 
     lines.clear()
-    var merger = Merger(question, powers, found, most_bytes, replace(edit lines, Lines()))
+    var merger = Merger(question, powers, found, most_bytes, replace(edit lines, Lines(question)))
     var start = 0
     while start < entries.size {
       var end = start + 1
@@ -112,7 +112,7 @@ fn Merger.add_key(edit self, edit entries: [Entry]) {
         continue
       }
 
-      @lines.add(sum, @question.exponent, @left.bases, @right.bases)
+      @lines.add(sum, @left.bases, @right.bases)
       if @lines.text.size > @most_bytes { fail Full {} }
     }
   }

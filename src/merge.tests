@@ -15,7 +15,7 @@ fn merged(
     ways
   })
 
-  var pieces = List.filled(3, Lines())
+  var pieces = List.filled(3, Lines(question))
   write(question, powers, found, edit pieces, most_bytes)
   pieces.map(piece => piece.text).join("")
 }

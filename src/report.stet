@@ -1,37 +1,7 @@
-// The output: the lines of equalities, and then those that say what has been searched.
+// The lines after the equalities, which say what has been searched.
 import big { Nat }
-import ./equality { Equality }
-import ./question { Exponent, Positive, Question }
-
-pub data Tally { found: Int = 0, scaled: Int = 0 }
-
-pub fn Tally.add(edit self, more: Tally) {
-  @found += more.found
-  @scaled += more.scaled
-}
-
-// Equalities that are ready to print. `add` is the only way in, so each one has been checked.
-pub type Lines {
-  pub readonly text: Text = "",
-  pub readonly tally: Tally = Tally {},
-  pub readonly first_sum: Nat? = none,
-}
-
-pub fn Lines.new() -> Lines { Lines {} }
-
-pub fn Lines.clear(edit self) {
-  @text.clear()
-  (@tally, @first_sum) = (Tally {}, none)
-}
-
-// Makes room for a text of this size, which takes no memory until it's used.
-pub fn Lines.reserve(edit self, bytes: Size) { @text.reserve(bytes - @text.size) }
-
-pub fn Lines.add(edit self, sum: Nat, exponent: Exponent, left: [Positive], right: [Positive]) {
-  equality = Equality.checked(sum, exponent, left, right) else panic("the search's sums are exact")
-  if @first_sum is none { @first_sum = sum }
-  @tally.add(Tally { found: 1, scaled: Int(equality.add_line(edit @text) > 1) })
-}
+import ./lines { Tally }
+import ./question { Question }
 
 // Describes a search that has covered the sums from `first` to `last`.
 pub fn summary(question: Question, tally: Tally, first: Nat, last: Nat) -> Text {

@@ -3,11 +3,11 @@
 import big { Nat }
 import ./budget { Capacity }
 import ./crew { Crew }
+import ./lines { Lines }
 import ./merge
 import ./pace { Pace }
 import ./powers { Powers }
 import ./question { Question }
-import ./report { Lines }
 import ./room { Full }
 import ./split { Planner }
 import ./sums { Walk, Window }
@@ -51,7 +51,7 @@ pub fn Search.new(
     capacity,
     powers,
     found: List.filled(capacity.workers, Ways(question, capacity.ways.ceil_div(capacity.workers))),
-    pieces: List.filled(capacity.workers, Lines()),
+    pieces: List.filled(capacity.workers, Lines(question)),
     pace: Pace(),
   }
 }
@@ -81,7 +81,7 @@ pub fn Search.advance<E>(edit self, emit: fn(Lines) fails E) {
   }
 
   for lines in @pieces[..piece_count] {
-    @searched_to = previous(lines.first_sum else continue)
+    @searched_to = previous(lines.first?.sum else continue)
     emit(lines)
   }
 
@@ -112,15 +112,15 @@ fn Search.write_lines(edit self, window: Window) -> (Int, F64) {
 // Passes on the equalities of a sum that has too many to store, in the usual order. It lists the
 // right sides again for each left side, which takes no memory.
 fn Search.emit_crowded<E>(self, window: Window, sum: Nat, emit: fn(Lines) fails E) {
-  var lines = Lines()
+  var lines = Lines(@question)
   top = @question.limit
   Walk { terms: @question.left_terms, top }.each_way(@powers, window, left => {
     var is_past_left = not @question.is_balanced()
     Walk { terms: @question.right_terms, top }.each_way(@powers, window, right => {
-      if is_past_left { lines.add(sum, @question.exponent, left, right) }
+      if is_past_left { lines.add(sum, left, right) }
       if right == left { is_past_left = true }
       if lines.text.size > min(@capacity.text_bytes, crowded_bytes) {
-        emit(replace(edit lines, Lines()))
+        emit(replace(edit lines, Lines(@question)))
       }
     })
   })

@@ -1,0 +1,183 @@
+// The lines of equalities, on their way out. The search only proposes them. Each is checked here,
+// by itself and against the one before it, and the program stops if one is wrong.
+import big { Nat }
+import ./equality { Equality }
+import ./order { Place, are_in_order, is_above }
+import ./question { Positive, Question }
+
+pub data Tally { found: Int = 0, scaled: Int = 0 }
+
+// What a line says.
+pub data Statement { place: Place, scale: Int }
+
+pub spec fn Statement.is_right(self, question: Question) -> Bool {
+  opaque
+
+  (left, right) = (@place.left, @place.right)
+  equality.power_sum(left, question.exponent) == @place.sum.value()
+    and equality.power_sum(right, question.exponent) == @place.sum.value()
+    and left.is_sorted()
+    and right.is_sorted()
+    and has_shape(question, left, right)
+    and (@scale > 1) == equality.is_scaled_copy(left, right)
+}
+
+spec fn has_shape(question: Question, left: [Positive], right: [Positive]) -> Bool {
+  left.size == question.left_terms
+    and right.size == question.right_terms
+    and question.allows(left)
+    and question.allows(right)
+    and (left.size != right.size or is_above(left, right))
+}
+
+spec fn Statement.line(self, exponent: Int) -> [u8] {
+  equality.line(@place.sum.value(), exponent, @place.left, @place.right, @scale)
+}
+
+spec fn is_listing(statements: [Statement], question: Question, tally: Tally) -> Bool {
+  (every statement in statements { statement.is_right(question) })
+    and are_in_order(statements.map(statement => statement.place))
+    and tally.found == statements.size
+    and tally.scaled == statements.count(statement => statement.scale > 1)
+}
+
+spec fn is_place_of(place: Place?, statement: Statement?) -> Bool {
+  if statement is some(s) { place is some(p) and p == s.place } else { place is none }
+}
+
+// Equalities that are ready to print.
+pub type Lines {
+  question: Question,
+  pub readonly text: Text = "",
+  tally: Tally = Tally {},
+  pub readonly first: Place? = none,
+  last: Place? = none,
+  pub readonly statements: ProofOnly<List<Statement>> = proof_only([]),
+}
+  claim @text == @statements.flat_map(statement => statement.line(@question.exponent))
+  claim is_listing(@statements, @question, @tally)
+  claim is_place_of(@first, @statements.first()) and is_place_of(@last, @statements.last())
+
+pub fn Lines.new(question: Question) -> Lines { Lines { question } }
+
+pub fn Lines.clear(edit self) {
+  @text.clear()
+  (@tally, @first, @last) = (Tally {}, none, none)
+  @statements = proof_only([])
+}
+
+// Makes room for a text of this size, which takes no memory until it's used.
+pub fn Lines.reserve(edit self, bytes: Size) { @text.reserve(bytes - @text.size) }
+
+pub fn Lines.add(edit self, sum: Nat, left: [Positive], right: [Positive]) {
+  claim @statements.size == (old @statements).size + 1
+    and (old @statements).is_prefix_of(@statements)
+  claim @statements[@statements.size - 1].place == Place { sum, left, right }
+
+  checked =
+    Equality.checked(sum, @question.exponent, left, right) else panic("the search's sums are exact")
+  if not fits(@question, left, right) { panic("the search keeps to the question") }
+
+  if edit @last is some(place) {
+    if not place.comes_before(sum, left, right) {
+      panic("the search finds each equality once, in order")
+    }
+
+    place.move_to(sum, left, right)
+  } else {
+    @last = Place { sum, left, right }
+    @first = @last
+  }
+
+  scale = checked.add_line(edit @text)
+  @tally.found += 1
+  @tally.scaled += Int(scale > 1)
+
+  spec statement = Statement { place: Place { sum, left, right }, scale }
+  prove statement.is_right(@question)
+  proof join_listings(@statements, [statement])
+  @statements = proof_only(@statements + [statement])
+}
+
+fn fits(question: Question, left: [Positive], right: [Positive]) -> Bool {
+  claim if result { has_shape(question, left, right) }
+
+  left.size == question.left_terms
+    and right.size == question.right_terms
+    and left.all(base => base <= question.limit)
+    and right.all(base => base <= question.limit)
+    and (left.size != right.size or order.has_larger_bases(left, right))
+}
+
+// All of the lines that a search has printed.
+pub type Transcript {
+  question: Question,
+  pub readonly tally: Tally = Tally {},
+  last: Place? = none,
+  pub readonly statements: ProofOnly<List<Statement>> = proof_only([]),
+}
+  claim is_listing(@statements, @question, @tally)
+  claim is_place_of(@last, @statements.last())
+
+pub fn Transcript.new(question: Question) -> Transcript { Transcript { question } }
+
+// Call this before printing them.
+pub fn Transcript.add(edit self, lines: Lines) {
+  require lines.question == @question
+  claim identical(@statements, old @statements + lines.statements)
+
+  first = lines.first else return
+  if @last is some(place) and not place.comes_before(first.sum, first.left, first.right) {
+    panic("the search finds each equality once, in order")
+  }
+
+  @last = lines.last
+  @tally.found += lines.tally.found
+  @tally.scaled += lines.tally.scaled
+  proof join_listings(@statements, lines.statements)
+  @statements = proof_only(@statements + lines.statements)
+}
+
+// The sums never fall, and no equality comes again, even with its terms reordered or its sides
+// swapped.
+pub proof fn nothing_is_repeated(transcript: Transcript, earlier: Int, later: Int) {
+  require 0 <= earlier < later < transcript.statements.size
+
+  spec (a, b) = (transcript.statements[earlier].place, transcript.statements[later].place)
+  claim a.sum.value() <= b.sum.value()
+  claim not (is_permutation(a.left, b.left) and is_permutation(a.right, b.right))
+  claim not (is_permutation(a.left, b.right) and is_permutation(a.right, b.left))
+
+  places = transcript.statements.map(statement => statement.place)
+  prove order.precedes(places[earlier], places[later])
+  prove transcript.statements[earlier].is_right(transcript.question)
+  prove transcript.statements[later].is_right(transcript.question)
+  order.is_above_is_an_order(a.left, a.right, a.left)
+  order.is_above_is_an_order(a.left, a.left, a.left)
+  order.is_above_is_an_order(a.right, b.right, b.right)
+  sorted_once(a.left, b.left)
+  sorted_once(a.right, b.right)
+  sorted_once(a.left, b.right)
+  sorted_once(a.right, b.left)
+}
+
+proof fn sorted_once(a: [Positive], b: [Positive]) {
+  require a.is_sorted(), b.is_sorted()
+  claim if is_permutation(a, b) { a == b }
+
+  if is_permutation(a, b) { permutation_sorted(a, b, (x, y) => x < y) }
+}
+
+proof fn join_listings(earlier: [Statement], later: [Statement]) {
+  require are_in_order(earlier.map(statement => statement.place))
+  require are_in_order(later.map(statement => statement.place))
+  require earlier.size == 0
+    or later.size == 0
+    or order.precedes(earlier[earlier.size - 1].place, later[0].place)
+  claim are_in_order((earlier + later).map(statement => statement.place))
+
+  order.join_in_order(
+    earlier.map(statement => statement.place),
+    later.map(statement => statement.place),
+  )
+}
