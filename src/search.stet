@@ -12,6 +12,7 @@ import ./room { Full }
 import ./split { Planner }
 import ./sums { Walk, Window }
 import ./ways { Ways }
+import ./wide
 
 // Fewer ways than this aren't worth another core.
 const ways_per_core = 64
@@ -31,6 +32,9 @@ pub type Search {
   pieces: List<Lines>,
   pace: Pace,
 }
+  // So no window's ends are cut short to fit the table's width.
+  claim @last.value() < wide.weight(@powers.width)
+  claim @powers.exponent == @question.exponent and @powers.limit == @question.limit
 
 // Prepares to search the sums from `first`, which is at least 1, to `last`.
 pub fn Search.new(
@@ -40,6 +44,9 @@ pub fn Search.new(
   take planner: Planner,
   capacity: Capacity,
 ) -> Search {
+  proved require last.value() <= question.largest_sum().value()
+  claim result.searched_to.value() == first.value() - 1 and result.last == last
+
   largest = question.largest_sum()
   proof big.value_upper_bound(largest.limbs)
   powers = Powers(question.exponent, question.limit, largest.limbs.size)
@@ -56,14 +63,32 @@ pub fn Search.new(
   }
 }
 
-pub fn Search.is_done(self) -> Bool { @searched_to.compare(@last) >= 0 }
+pub fn Search.is_done(self) -> Bool {
+  claim result == (@searched_to.value() >= @last.value())
+
+  @searched_to.compare(@last) >= 0
+}
 
 // Tries one more window, and passes on its equalities. If `emit` fails, `searched_to` is just below
 // the first sum that it was given.
 pub fn Search.advance<E>(edit self, emit: fn(Lines) fails E) {
+  // The finished range only grows by a window that has been searched, and that begins just where
+  // the range ended. So no sum falls between two windows.
+  spec before = (old @searched_to).value()
+  claim if succeeds and @searched_to.value() != before {
+    (any Search.write_lines(_, window) returned _ { spans(window, before, @searched_to.value()) })
+      or any Search.emit_crowded(_, window, _, _) returned _ {
+        spans(window, before, @searched_to.value())
+      }
+  }
+
+  claim if succeeds { before <= @searched_to.value() <= @last.value() }
+
   left = @last.checked_sub(@searched_to) else panic("the search isn't done")
   width = if left.compare(@pace.width) < 0 { left } else { @pace.width }
   end = @searched_to.add(width)
+  proof wide.keeps_value(before, @powers.width)
+  proof wide.keeps_value(end.value(), @powers.width)
   window = Window {
     after: @searched_to.low_limbs(@powers.width),
     last: end.low_limbs(@powers.width),
@@ -87,6 +112,10 @@ pub fn Search.advance<E>(edit self, emit: fn(Lines) fails E) {
 
   @searched_to = end
   @pace.after_fit(load)
+}
+
+spec fn spans(window: Window, after: Int, last: Int) -> Bool {
+  wide.value(window.after) == after and wide.value(window.last) == last
 }
 
 fn previous(sum: Nat) -> Nat {

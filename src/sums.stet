@@ -5,17 +5,24 @@
 // as a *run*. Nothing is kept between calls, so memory doesn't grow with the number of sums.
 import ./powers { Powers }
 import ./question { Positive }
-import ./wide
+import ./wide { value }
 
 // The sums that are above `after` and no greater than `last`.
 pub data Window { after: List<u64>, last: List<u64> }
 
+pub spec fn Window.holds(self, sum: Int) -> Bool { value(@after) < sum <= value(@last) }
+
 pub fn Window.has(self, sum: [u64]) -> Bool {
+  claim result == @holds(value(sum))
+
   not wide.is_at_most(sum, @after) and wide.is_at_most(sum, @last)
 }
 
 // Returns the window that has just this sum.
 pub fn Window.only(powers: Powers, sum: [u64]) -> Window {
+  claim value(result.last) == value(sum) and value(result.after) == max(value(sum) - 1, 0)
+
+  proof wide.power_of_one(powers.exponent)
   var after = copy sum
   wide.subtract_or_zero(edit after, sum, powers.of(1))
   Window { after, last: sum }

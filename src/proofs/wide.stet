@@ -105,3 +105,12 @@ proof fn divided_twice(number: Int, first: Int, second: Int) {
   rest = number / first % second * first + number % first
   division_is_unique(number, first * second, number / first / second, rest)
 }
+
+pub proof fn power_of_one(exponent: Int) { claim Int(1).power(exponent) == 1 }
+
+pub proof fn keeps_value(number: Int, width: Int) {
+  require width >= 0, 0 <= number < weight(width)
+  claim number % pow256(8 * width) == number
+
+  weight_is_shift(width)
+}
