@@ -12,12 +12,44 @@ pub type Packed {
   mask: u64,
   most: Size,
   bytes: List<u8> = [],
+  pub readonly items: ProofOnly<List<Int>> = proof_only([]),
+}
+  claim 1 <= @item_bytes <= 8 and @mask == (1 << (8 * @item_bytes)) - 1 and @items.size == @size
+  claim every at, item in @items { is_stored(@bytes, at * @item_bytes, @mask, item) }
+
+spec fn is_stored(bytes: [u8], start: Int, mask: u64, item: Int) -> Bool {
+  opaque
+
+  0 <= start <= bytes.size - padding and (bytes.load_le64(start) & mask) == item
+}
+
+// Writing the next number changes only the bytes that the mask leaves out.
+proof fn stays_stored(
+  before: [u8],
+  after: [u8],
+  item_bytes: Int,
+  mask: u64,
+  at: Int,
+  size: Int,
+  item: Int,
+) {
+  require 1 <= item_bytes <= 8, mask == (1 << (8 * item_bytes)) - 1, 0 <= at < size
+  require is_stored(before, at * item_bytes, mask, item), before.size <= after.size
+  require every k in 0..min(size * item_bytes, before.size) { after[k] == before[k] }
+  claim is_stored(after, at * item_bytes, mask, item)
+
+  start = at * item_bytes
+  prove start + item_bytes <= size * item_bytes
+  prove every k in start..start + item_bytes { after[k] == before[k] }
+  prove (after.load_le64(start) & mask) == (before.load_le64(start) & mask) by { cases item_bytes }
 }
 
 pub fn item_bytes(limit: Positive) -> Int { u64(limit).bit_width().ceil_div(8) }
 
 // Makes a list for up to `most` numbers from 0 to `limit`.
 pub fn Packed.new(limit: Positive, most: Size) -> Packed {
+  claim result.items.size == 0
+
   Packed {
     most,
     item_bytes: item_bytes(limit),
@@ -25,10 +57,15 @@ pub fn Packed.new(limit: Positive, most: Size) -> Packed {
   }
 }
 
-pub fn Packed.clear(edit self) { @size = 0 }
+pub fn Packed.clear(edit self) {
+  claim @items.size == 0
+
+  (@size, @items) = (0, proof_only([]))
+}
 
 pub inline fn Packed.push(edit self, number: Int) {
   require u64(number) <= @mask
+  claim @items == old @items + [number]
 
   at = @size * @item_bytes
   if at + padding > @bytes.size {
@@ -36,11 +73,18 @@ pub inline fn Packed.push(edit self, number: Int) {
   }
 
   @bytes.store_le64(at, u64(number))
+  prove every done in 0..@size { is_stored(@bytes, done * @item_bytes, @mask, @items[done]) } by {
+    stays_stored(old @bytes, @bytes, @item_bytes, @mask, done, @size, @items[done])
+  }
+
+  prove is_stored(@bytes, at, @mask, number)
   @size += 1
+  @items = proof_only(@items + [number])
 }
 
 pub inline fn Packed.get(self, at: Int) -> Int {
   require 0 <= at < @size
+  claim result == @items[at]
 
   Int(@bytes.load_le64(at * @item_bytes) & @mask)
 }

@@ -13,6 +13,10 @@ const far_larger = 8
 // ahead. That takes no memory until it's used, while each small block that it outgrew would stay
 // behind.
 pub fn grow<T: Plain>(edit items: List<T>, size: Int, most: Int, item: T) {
+  claim items.size == max(size, (old items).size)
+    and identical(items[..(old items).size], old items)
+  claim every at in (old items).size..items.size { identical(items[at], item) }
+
   if size > max(items.size, small_size) {
     is_medium = size <= medium_size and far_larger * medium_size <= most
     items.reserve_exact((if is_medium { medium_size } else { most }) - items.size)

@@ -114,3 +114,8 @@ pub proof fn keeps_value(number: Int, width: Int) {
 
   weight_is_shift(width)
 }
+
+pub proof fn shift_grows(low: Int, high: Int) {
+  require 0 <= low <= high
+  claim 1 << low <= 1 << high
+}
