@@ -10,7 +10,7 @@ import ./remainders { Modulus }
 import ./room { Full }
 import ./sums { Window }
 import ./ways { Ways }
-import ./wide
+import ./wide { value }
 
 part proofs/copies
 
@@ -77,24 +77,53 @@ fn Scaling.is_for(self, question: Question) -> Bool {
 pub type Originals {
   question: Question,
   ways: Ways,
+  last: List<u64>,  // No window goes beyond this.
 
   // It has every one up to this sum. That stops rising if they don't fit, or if a window is left
   // out, as it is by `--from`. Soon after, all of the classes have to be searched again.
   complete_to: List<u64>,
 }
+  claim @ways.exponent == @question.exponent and @ways.has_keys_up_to(value(@last))
 
 pub fn Originals.new(question: Question, last: [u64], most: Size) -> Originals {
+  claim value(result.complete_to) == 0
+
   everything = Window { after: List.filled(last.size, 0), last }
   var ways = Ways(question, most)
   ways.reset(everything, most)
-  Originals { question, ways, complete_to: everything.after }
+  proof big.value_of_zeros(everything.after)
+  Originals { question, ways, last, complete_to: everything.after }
+}
+
+spec fn is_found(found: [Ways], bases: [Positive]) -> Bool {
+  any ways in found { ways.listed.has(bases) }
+}
+
+spec fn Originals.is_small(self, bases: [Positive]) -> Bool {
+  every base in bases { 2 * base <= @question.limit }
 }
 
 pub fn Originals.remember(edit self, powers: Powers, window: Window, found: [Ways]) {
+  // It only becomes complete to a higher sum by storing all that it needs of the very next window.
+  claim (old self).ways.listed.is_prefix_of(@ways.listed)
+  claim if @complete_to != old @complete_to {
+    window.after == old @complete_to
+      and @complete_to == window.last
+      and every ways in found { @has_small(ways.listed) }
+  }
+
   if window.after != @complete_to { return }
   var bases = List<Positive>()
-  for ways in found {
+  for number, ways in found {
+    invariant (old self).ways.listed.is_prefix_of(@ways.listed) and @complete_to == old @complete_to
+    invariant every done in found[..number] { @has_small(done.listed) }
+
     for row in 0..ways.keys.size {
+      invariant (old self).ways.listed.is_prefix_of(@ways.listed)
+        and @complete_to == old @complete_to
+      invariant every done in found[..number] { @has_small(done.listed) }
+      invariant @has_small(ways.listed[..row])
+
       ways.put_bases(row, edit bases)
       if bases.all(base => base <= @question.limit / 2) {
         @ways.add(powers, bases) catch Full {} { return }
@@ -105,9 +134,37 @@ pub fn Originals.remember(edit self, powers: Powers, window: Window, found: [Way
   @complete_to = window.last
 }
 
+spec fn Originals.has_small(self, listed: [List<Positive>]) -> Bool {
+  every bases in listed {
+    if @is_small(bases) { @ways.listed.has(bases) }
+  }
+}
+
 // Says whether it has the original of every copy in the window.
 pub fn Originals.cover(self, window: Window) -> Bool {
+  claim result == (value(window.last) / Int(2).power(@question.exponent) <= value(@complete_to))
+
+  proof wide.same_power(2, @question.exponent)
   Nat.from_limbs(window.last).shr(@question.exponent).compare(Nat.from_limbs(@complete_to)) <= 0
+}
+
+// Whether `bases` are those of `original`, each times the factor.
+spec fn is_copy(bases: [Positive], original: [Positive], factor: Int) -> Bool {
+  bases.size == original.size and every at in 0..bases.size { bases[at] == original[at] * factor }
+}
+
+// Whether it has each way that this one is a copy of, if that's in the range where it's complete.
+spec fn Originals.has_originals_of(self, bases: [Positive]) -> Bool {
+  every original: List<Positive> {
+    every factor: Positive {
+      if factor > 1
+          and is_copy(bases, original, factor)
+          and @is_small(original)
+          and power_sum(original, @question.exponent) <= value(@complete_to) {
+        @ways.listed.has(original)
+      }
+    }
+  }
 }
 
 // Deals out the window's ways whose sums are multiples of any of the scalings' moduli.
@@ -119,31 +176,125 @@ pub fn Originals.add_copies(
   edit found: [Ways],
 ) {
   require scalings.is_empty() or @cover(window)
+  require scalings.all(rule => rule.is_for(@question))
+  require powers.exponent == @question.exponent
+  require window.last.size == @last.size, wide.is_at_most(window.last, @last)
 
-  var bases = List<Positive>(), sum = List.filled(powers.width, u64(0))
-  for number, rule in scalings {
-    power = Nat.from_u64(u64(rule.factor)).pow(@question.exponent)
-    source = Window { after: divided(window.after, power), last: divided(window.last, power) }
-    (low_key, high_key) = (@ways.key_of(source.after), @ways.key_of(source.last))
-    for row, key in @ways.keys {
-      if key < low_key or key > high_key { continue }
-      @ways.put_bases(row, edit bases)
-      powers.add_up(bases, edit sum)
-      if not source.has(sum) { continue }
-      if bases.any(base => base > @question.limit / rule.factor) { continue }
-
-      for edit base in bases { base *= rule.factor }
-      powers.add_up(bases, edit sum)
-
-      // If several rules apply, the first one adds it.
-      if scalings.find_where(other => wide.remainder(sum, u64(other.modulus)) == 0) == number {
-        found[row % found.size].add(powers, bases)
-      }
+  // Every way in a class that was left out is filled in, provided that its original was found.
+  claim every bases: List<Positive> {
+    if succeeds
+        and bases.size <= @question.most_terms()
+        and @question.allows(bases)
+        and window.holds(power_sum(bases, @question.exponent))
+        and (any rule in scalings { power_sum(bases, @question.exponent) % rule.modulus == 0 })
+        and @has_originals_of(bases) {
+      is_found(found, bases)
     }
+  }
+
+  claim keeps_ways(old found, found)
+
+  for number in 0..scalings.size {
+    invariant keeps_ways(old found, found)
+    invariant every done in 0..number {
+      @has_dealt(window, scalings, done, @ways.listed.size, found)
+    }
+
+    @add_multiples(powers, window, scalings, number, edit found)
+  }
+
+  prove every bases: List<Positive> {
+    if bases.size <= @question.most_terms()
+        and @question.allows(bases)
+        and window.holds(power_sum(bases, @question.exponent))
+        and (any rule in scalings { power_sum(bases, @question.exponent) % rule.modulus == 0 })
+        and @has_originals_of(bases) {
+      is_found(found, bases)
+    }
+  } by {
+    @copy_is_dealt(window, scalings, bases, found)
+  }
+}
+
+// Deals out the copies for one of the scalings.
+fn Originals.add_multiples(
+  self,
+  powers: Powers,
+  window: Window,
+  scalings: [Scaling],
+  number: Int,
+  edit found: [Ways],
+) {
+  proved require 0 <= number < scalings.size and powers.exponent == @question.exponent
+  proved require value(window.last) <= value(@last)
+  claim keeps_ways(old found, found)
+  claim if succeeds {
+    @has_dealt(window, scalings, number, @ways.listed.size, found)
+  }
+
+  factor = scalings[number].factor
+  power = Nat.from_u64(u64(factor)).pow(@question.exponent)
+  proof wide.same_power(factor, @question.exponent)
+  source = Window { after: divided(window.after, power), last: divided(window.last, power) }
+  (low_key, high_key) = (@ways.key_of(source.after), @ways.key_of(source.last))
+  var bases = List<Positive>(), sum = List.filled(powers.width, u64(0))
+  for row, key in @ways.keys {
+    invariant keeps_ways(old found, found) and @has_dealt(window, scalings, number, row, found)
+
+    spec original = @ways.listed[row]
+    prove every wanted: List<Positive> {
+      if @is_due(window, scalings, number, row, wanted) {
+        low_key <= key <= high_key
+          and source.holds(power_sum(original, @question.exponent))
+          and every base in original { base <= @question.limit / factor }
+      }
+    } by {
+      @original_is_in_source(window, source, factor, original, wanted)
+    }
+
+    if key < low_key or key > high_key { continue }
+    @ways.put_bases(row, edit bases)
+    powers.add_up(bases, edit sum)
+    if not source.has(sum) { continue }
+    if bases.any(base => base > @question.limit / factor) { continue }
+
+    for edit base in bases { base *= factor }
+    powers.add_up(bases, edit sum)
+    prove is_copy(bases, original, factor)
+    prove every wanted: List<Positive> {
+      if is_copy(wanted, original, factor) { wanted == bases }
+    }
+
+    // If several rules apply, the first one adds it.
+    if first_rule(scalings, sum) == number { deal(powers, bases, row % found.size, edit found) }
+  }
+}
+
+fn first_rule(scalings: [Scaling], sum: [u64]) -> Int? {
+  claim result == rule_for(scalings, value(sum))
+
+  scalings.find_where(rule => wide.remainder(sum, u64(rule.modulus)) == 0)
+}
+
+fn deal(powers: Powers, bases: [Positive], to: Int, edit found: [Ways]) {
+  claim keeps_ways(old found, found)
+  claim if succeeds { is_found(found, bases) }
+
+  found[to].add(powers, bases)
+  prove found[to].listed.has(bases)
+}
+
+spec fn keeps_ways(before: [Ways], after: [Ways]) -> Bool {
+  every bases: List<Positive> {
+    if is_found(before, bases) { is_found(after, bases) }
   }
 }
 
 fn divided(number: [u64], power: Nat) -> List<u64> {
+  claim power.value() > 0 and value(result) == value(number) / power.value()
+
   division = Nat.from_limbs(number).div_rem(power) else panic("a power is positive")
+  proof big.value_upper_bound(number)
+  proof wide.keeps_value(division.quotient.value(), number.size)
   division.quotient.low_limbs(number.size)
 }
