@@ -4,12 +4,12 @@
 // left of the target without them is looked up here, which takes a factor of the limit off the
 // time.
 import parallel
-import ./filter { Filter }
-import ./fingerprint { Fingerprint }
+import ./filter { Filter, lists }
+import ./fingerprint { Fingerprint, of_value }
 import ./powers { Powers }
-import ./question { Positive, Question }
+import ./question { Exponent, Positive, Question, power_sum }
 import ./sums { Walk, Window }
-import ./wide
+import ./wide { value }
 
 // The two filters take up to this much, once their sizes are rounded up.
 pub const bytes_per_pair = 8.0
@@ -20,44 +20,126 @@ pub fn are_useful(question: Question) -> Bool {
 
 // The first filter has each pair's fingerprint, negated. The second has another hash, and only sees
 // what gets through the first.
-pub type Pairs { first: Filter, second: Filter }
+pub type Pairs { first: Filter, second: Filter, exponent: Exponent, top: Int }
+  claim every b in 1..@top + 1 {
+    every a in 1..b + 1 { is_in(@first, @second, pair_sum(a, b, @exponent)) }
+  }
 
-// It has each pair that can be the smallest two of `terms` powers, which add up to at most `last`.
-pub fn Pairs.new(powers: Powers, terms: Positive, last: [u64]) -> Pairs {
-  var bound = copy last
-  wide.divide(edit bound, u64(terms - 1))
-  top = powers.root(bound, powers.limit)
+spec fn pair_sum(a: Int, b: Int, exponent: Int) -> Int { a.power(exponent) + b.power(exponent) }
 
-  words = top * top / 6 + 1
-  var pairs = Pairs { first: Filter(2 * words), second: Filter(words) }
-  pairs.first.reset(2 * words)
-  pairs.second.reset(words)
-  negated = List.filled_by(top, at => fingerprint.negate(fingerprint.of(powers.of(at + 1))))
-  low_words = List.filled_by(top, at => powers.of(at + 1)[0])
-  _ = parallel.both_complete(
-    () => add_pairs(edit pairs.first, negated, (a, b) => fingerprint.add(a, b)),
-    () => add_pairs(edit pairs.second, low_words, (a, b) => second_hash(a +% b)),
-  )
-
-  pairs
+spec fn is_in(first: Filter, second: Filter, sum: Int) -> Bool {
+  sum >= 0
+    and first.holds(fingerprint.negate(u32(of_value(sum))))
+    and second.holds(second_hash(u64(sum % (1 << 64))))
 }
 
-simd fn add_pairs<T: Plain>(edit filter: Filter, terms: [T], hash: fn(T, T) -> Fingerprint) {
-  var row: List<Fingerprint> = List.filled(terms.size, 0)
-  for last, larger in terms {
-    for at in 0..last + 1 { row[at] = hash(larger, terms[at]) }
-    filter.add(row[..last + 1])
+// Whether this is the sum of one of its pairs.
+spec fn Pairs.has(self, sum: Int) -> Bool {
+  any b in 1..@top + 1 {
+    any a in 1..b + 1 { sum == pair_sum(a, b, @exponent) }
   }
 }
 
-inline fn second_hash(low_word: u64) -> Fingerprint {
-  u32((low_word *% 0x9e37_79b9_7f4a_7c15) >> 34)
+pub fn Pairs.new(powers: Powers, terms: Positive, last: [u64]) -> Pairs {
+  // It has the smallest two of any `terms` powers that add up to at most `last`.
+  claim every bases: List<Positive> {
+    if bases.size == terms
+        and terms >= 2
+        and bases.is_sorted()
+        and bases[1] <= powers.limit
+        and power_sum(bases, powers.exponent) <= value(last) {
+      result.has(pair_sum(bases[0], bases[1], powers.exponent))
+    }
+  }
+
+  var bound = copy last
+  wide.divide(edit bound, u64(terms - 1))
+  top = powers.root(bound, powers.limit)
+  prove every bases: List<Positive> {
+    if bases.size == terms
+        and bases.is_sorted()
+        and bases[1] <= powers.limit
+        and power_sum(bases, powers.exponent) <= value(last) {
+      bases[0] <= bases[1] <= top
+    }
+  } by {
+    question.each_is_at_least(bases[1..], powers.exponent, bases[1])
+    prove power_sum(bases[1..], powers.exponent) <= power_sum(bases, powers.exponent)
+    quotient_bound(value(last), terms - 1, bases[1].power(powers.exponent))
+    if bases[1] > top { power_grows_with_base(top + 1, bases[1], powers.exponent) }
+  }
+
+  words = top * top / 6 + 1
+  var first = Filter(2 * words), second = Filter(words)
+  first.reset(2 * words)
+  second.reset(words)
+  negated = List.filled_by(top, at => fingerprint.negate(fingerprint.of(powers.of(at + 1))))
+  low_words = List.filled_by(top, at => low_word(powers.of(at + 1)))
+  _ = parallel.both_complete(
+    () => add_pairs(edit first, negated, (a, b) => fingerprint.add(a, b)),
+    () => add_pairs(edit second, low_words, (a, b) => second_hash(a +% b)),
+  )
+
+  prove every b in 1..top + 1 {
+    every a in 1..b + 1 { is_in(first, second, pair_sum(a, b, powers.exponent)) }
+  } by {
+    spec (of_a, of_b) = (a.power(powers.exponent), b.power(powers.exponent))
+    fingerprint.follows_sums(of_b, of_a, u32(of_value(of_b)), u32(of_value(of_a)))
+    prove first.holds(fingerprint.add(negated[b - 1], negated[a - 1]))
+    prove second.holds(second_hash(low_words[b - 1] +% low_words[a - 1]))
+    prove low_words[b - 1] +% low_words[a - 1] == (of_a + of_b) % (1 << 64)
+  }
+
+  Pairs { first, second, exponent: powers.exponent, top }
 }
+
+simd fn add_pairs<T: Plain>(edit filter: Filter, terms: [T], hash: fn(T, T) -> Fingerprint) {
+  claim every last in 0..terms.size {
+    every at in 0..last + 1 { filter.holds(hash(terms[last], terms[at])) }
+  }
+
+  var row: List<Fingerprint> = List.filled(terms.size, 0)
+  for last, larger in terms {
+    invariant row.size == terms.size
+    invariant every done in 0..last {
+      every at in 0..done + 1 { filter.holds(hash(terms[done], terms[at])) }
+    }
+
+    for at in 0..last + 1 { row[at] = hash(larger, terms[at]) }
+    filter.add(row[..last + 1])
+    prove every at in 0..last + 1 { filter.holds(row[..last + 1][at]) }
+  }
+}
+
+inline fn low_word(number: [u64]) -> u64 {
+  claim result == value(number) % (1 << 64)
+
+  proof if number.size > 0 { wide.lowest_word(number) }
+  number[0]
+}
+
+inline fn second_hash(word: u64) -> Fingerprint { u32((word *% 0x9e37_79b9_7f4a_7c15) >> 34) }
 
 // Each item is the fingerprint of some larger terms less the target. This sets `hits` to the
 // position of each that a pair may complete.
 pub fn Pairs.look_up(self, items: [Fingerprint], edit hits: List<u32>) {
+  claim every at, item in items {
+    every b in 1..@top + 1 {
+      every a in 1..b + 1 {
+        if succeeds and item == fingerprint.negate(u32(of_value(pair_sum(a, b, @exponent)))) {
+          lists(hits, at)
+        }
+      }
+    }
+  }
+
   @first.look_up(items, edit hits, items.size)
+}
+
+fn Pairs.may_have(self, sum: [u64]) -> Bool {
+  claim if @has(value(sum)) { result }
+
+  @second.has(second_hash(low_word(sum)))
 }
 
 // Passes on each way to write the target's power as two terms and then the `larger` ones.
@@ -71,7 +153,7 @@ pub fn Pairs.each_completion<E>(
   var sum = List.filled(powers.width, u64(0)), rest = copy sum
   powers.add_up(larger, edit sum)
   wide.subtract_or_zero(edit rest, powers.of(target), sum)
-  if not @second.has(second_hash(rest[0])) { return }
+  if not @may_have(rest) { return }
 
   Walk { terms: 2, top: larger[0] }.each_way(powers, Window.only(powers, rest), pair => {
     visit(pair.list() + larger.list())

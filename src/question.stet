@@ -118,3 +118,13 @@ pub proof fn sum_is_at_least(bases: [Positive], exponent: Int, large: Int) {
     if last >= large { power_grows_with_base(large, last, exponent) }
   }
 }
+
+pub proof fn each_is_at_least(bases: [Positive], exponent: Int, least: Int) {
+  require least >= 0, every base in bases { base >= least }
+  claim power_sum(bases, exponent) >= bases.size * least.power(exponent)
+
+  if bases.last() is some(last) {
+    each_is_at_least(bases[..bases.size - 1], exponent, least)
+    power_grows_with_base(least, last, exponent)
+  }
+}

@@ -119,3 +119,10 @@ pub proof fn shift_grows(low: Int, high: Int) {
   require 0 <= low <= high
   claim 1 << low <= 1 << high
 }
+
+pub proof fn lowest_word(number: [u64]) {
+  require number.size > 0
+  claim number[0] == value(number) % (1 << 64)
+
+  split_at(number, 0)
+}
