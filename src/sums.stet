@@ -3,8 +3,9 @@
 // A sum's bases are chosen from the largest down, so each set of bases comes up once. Once all but
 // the smallest are chosen, those that complete the sum are consecutive, and are passed on together
 // as a *run*. Nothing is kept between calls, so memory doesn't grow with the number of sums.
-import ./powers { Powers }
-import ./question { Positive }
+import big
+import ./powers { Powers, is_root }
+import ./question { Positive, power_sum }
 import ./wide { value }
 
 // The sums that are above `after` and no greater than `last`.
@@ -74,13 +75,52 @@ type Goal {
   step: Int = 1,     // The next base counts down by this.
 }
 
+// Whether these bases, from the smallest up, would meet the goal.
+spec fn Goal.admits(self, bases: [Positive], exponent: Int) -> Bool {
+  bases.size > 0
+    and bases.is_sorted()
+    and value(@after) < power_sum(bases, exponent) <= value(@room) + bases.size - 1
+}
+
+spec fn Goal.has_width(self, width: Int) -> Bool { @after.size == width and @room.size == width }
+
+fn Goal.whole(powers: Powers, window: Window, terms: Positive) -> Goal {
+  claim every bases: List<Positive> {
+    if bases.size == terms
+        and bases.is_sorted()
+        and window.holds(power_sum(bases, powers.exponent)) {
+      result.admits(bases, powers.exponent)
+    }
+  }
+
+  var whole = Goal { after: window.after, room: window.last }
+  var others = List.filled(powers.width, u64(0))
+  others[0] = u64(terms - 1)
+  proof big.value_of_zeros(others[1..])
+  wide.subtract_or_zero(edit whole.room, window.last, others)
+  whole
+}
+
+// Returns the bounds on the largest base of a sum of this many terms.
+pub fn Window.largest_bases(self, powers: Powers, terms: Positive) -> (Int, Int) {
+  claim every bases: List<Positive> {
+    if bases.size == terms
+        and bases.is_sorted()
+        and bases[terms - 1] <= powers.limit
+        and @holds(power_sum(bases, powers.exponent)) {
+      result.0 < bases[terms - 1] <= result.1
+    }
+  }
+
+  var whole = Goal.whole(powers, self, terms), scratch = copy @last
+  top = whole.open(powers, terms, powers.limit, edit scratch)
+  (whole.floor, top)
+}
+
 // Passes on the window's runs, in descending order of their larger bases.
 pub fn Walk.each_run<E>(self, powers: Powers, window: Window, visit: fn(Run) fails E) {
   all_terms = @terms + @unlisted
-  var whole = Goal { after: window.after, room: window.last }
-  var scratch = List.filled(powers.width, u64(0))
-  scratch[0] = u64(all_terms - 1)
-  wide.subtract_or_zero(edit whole.room, window.last, scratch)
+  var whole = Goal.whole(powers, window, all_terms), scratch = List.filled(powers.width, u64(0))
   top = whole.open(powers, all_terms, @top, edit scratch)
   if @terms == 1 {
     if @part == 0 { visit(Run { larger_bases: [], low: whole.floor, high: top }) }
@@ -139,21 +179,122 @@ fn Goal.open(
   previous_base: Int,
   edit average: [u64],
 ) -> Int {
+  // No base that could meet the goal is left out.
+  claim every bases: List<Positive> {
+    if bases.size == terms_left
+        and @admits(bases, powers.exponent)
+        and bases[terms_left - 1] <= previous_base {
+      @floor < bases[terms_left - 1] <= result
+    }
+  }
+
+  claim @after == old @after and @room == old @room
+
   top = powers.root(@room, previous_base)
 
   // The next term is the largest that's left, so it has to be at least their average.
   average.copy_from(@after)
   wide.divide(edit average, u64(terms_left))
   @floor = powers.root(average, top)
+  prove every bases: List<Positive> {
+    if bases.size == terms_left
+        and @admits(bases, powers.exponent)
+        and bases[terms_left - 1] <= previous_base {
+      @floor < bases[terms_left - 1] <= top
+    }
+  } by {
+    @bounds_largest_base(bases, powers.exponent, @floor, top, previous_base, top)
+  }
+
   top
+}
+
+proof fn Goal.bounds_largest_base(
+  self,
+  bases: [Positive],
+  exponent: Int,
+  low: Int,
+  high: Int,
+  top: Int,
+  low_top: Int,
+) {
+  require @admits(bases, exponent), bases[bases.size - 1] <= top
+  require is_root(high, value(@room), exponent, top)
+  require is_root(low, value(@after) / bases.size, exponent, low_top)
+  claim low < bases[bases.size - 1] <= high
+
+  largest = bases[bases.size - 1]
+  question.sum_is_at_least(bases, exponent, largest)
+  if largest > high { power_grows_with_base(high + 1, largest, exponent) }
+  question.sum_is_at_most(bases, exponent, largest)
+  quotient_bound(value(@after), bases.size, largest.power(exponent))
+  if largest <= low { power_grows_with_base(largest, low, exponent) }
 }
 
 // Works out what's left of a goal once a term with this power has been chosen.
 inline fn choose(goal: Goal, power: [u64], one: [u64], edit rest: Goal) {
+  spec has_one_width =
+    goal.has_width(power.size) and (old rest).has_width(power.size) and one.size == power.size
+  claim if has_one_width {
+    rest.has_width(power.size)
+      and value(rest.after) == max(value(goal.after) - value(power), 0)
+      and value(rest.room) == max(value(goal.room) - value(power), 0) + value(one)
+  }
+
   width = power.size
   wide.subtract_or_zero(edit rest.after[..width], goal.after[..width], power)
   wide.subtract_or_zero(edit rest.room[..width], goal.room[..width], power)
   wide.add(edit rest.room[..width], one[..width])
+}
+
+// Returns the bounds on a run's smallest base, once `base` has been chosen before it. It's quicker
+// if they're near the guesses.
+inline fn Walk.bounds_after(
+  self,
+  powers: Powers,
+  width: Positive,
+  goal: Goal,
+  edit rest: Goal,
+  base: Int,
+  guesses: (Int, Int),
+) -> (Int, Int) {
+  // No base that could meet the goal is left out.
+  spec has_one_width =
+    width == powers.width and goal.has_width(width) and (old rest).has_width(width)
+  claim every bases: List<Positive> {
+    if has_one_width
+        and bases.size == @unlisted + 2
+        and goal.admits(bases, powers.exponent)
+        and bases[@unlisted + 1] == base {
+      result.0 < bases[@unlisted] <= result.1
+    }
+  }
+
+  proof wide.power_of_one(powers.exponent)
+  choose(goal, powers.of(base)[..width], powers.of(1), edit rest)
+  spec remaining = rest
+
+  // The next term is at least the average of itself and the unlisted ones.
+  if @unlisted > 0 { wide.divide(edit rest.after, u64(@unlisted + 1)) }
+
+  low = powers.root_near(width, guesses.0, rest.after[..width], base)
+  high = powers.root_near(width, guesses.1, rest.room[..width], base)
+  prove every bases: List<Positive> {
+    if has_one_width
+        and bases.size == @unlisted + 2
+        and goal.admits(bases, powers.exponent)
+        and bases[@unlisted + 1] == base {
+      low < bases[@unlisted] <= high
+    }
+  } by {
+    spec smaller = bases[..@unlisted + 1]
+    question.sum_is_at_least(smaller, powers.exponent, 0)
+    prove power_sum(bases, powers.exponent)
+      == power_sum(smaller, powers.exponent) + base.power(powers.exponent)
+    remaining.bounds_largest_base(smaller, powers.exponent, low, high, base, base)
+  }
+
+  (low, max(low, high))
 }
 
 // Counts the last of `bases` down to the goal's floor, with a run for each. As it falls, the bounds
@@ -171,13 +312,8 @@ inline fn Walk.each_last_pair<E>(
   var low = 0, high = 0, low_move = 0, high_move = 0, count = 0
   while bases[last] > goal.floor {
     base = bases[last]
-    choose(goal, powers.of(base)[..width], powers.of(1), edit rest)
-
-    // The next term is at least the average of itself and the unlisted ones.
-    if @unlisted > 0 { wide.divide(edit rest.after, u64(@unlisted + 1)) }
-
-    next_low = powers.root_near(width, low + low_move, rest.after[..width], base)
-    next_high = max(next_low, powers.root_near(width, high + high_move, rest.room[..width], base))
+    guesses = (low + low_move, high + high_move)
+    (next_low, next_high) = @bounds_after(powers, width, goal, edit rest, base, guesses)
     if count > 0 { (low_move, high_move) = (next_low - low, next_high - high) }
     (low, high, count) = (next_low, next_high, count + 1)
     visit(Run { larger_bases: bases, low, high })

@@ -10,7 +10,7 @@ import ./powers { Powers }
 import ./question { Positive, Question }
 import ./room { Full }
 import ./split { Split, Work }
-import ./sums { Walk, Window }
+import ./sums { Window }
 import ./tails { Levels, Table, Tails, padding }
 import ./wide
 
@@ -71,16 +71,15 @@ pub fn Triples.prepare(edit self, powers: Powers, window: Window, skips_copies: 
 
   @heads.clear()
   var rest = copy window.last
-  Walk { terms: 1, top: powers.limit, unlisted: 2 }.each_run(powers, window, run => {
-    for base in run.low + 1..=run.high {
-      key = @levels.key(powers.of(base))
-      wide.subtract_or_zero(edit rest, window.after, powers.of(base))
-      low = @levels.of(max(@levels.key(rest) - 1, 0))
-      wide.subtract_or_zero(edit rest, window.last, powers.of(base))
-      high = @levels.of(min(@levels.key(rest), 2 * key)) + 1
-      @heads.push(Head { base: u16(base), low, mixed: @levels.of(key).clamp(low, high), high })
-    }
-  })
+  (floor, top) = window.largest_bases(powers, 3)
+  for base in floor + 1..top + 1 {
+    key = @levels.key(powers.of(base))
+    wide.subtract_or_zero(edit rest, window.after, powers.of(base))
+    low = @levels.of(max(@levels.key(rest) - 1, 0))
+    wide.subtract_or_zero(edit rest, window.last, powers.of(base))
+    high = @levels.of(min(@levels.key(rest), 2 * key)) + 1
+    @heads.push(Head { base: u16(base), low, mixed: @levels.of(key).clamp(low, high), high })
+  }
 
   level_count = @heads.sum(head => Int(head.high - head.low))
   if level_count <= least_levels * @heads.size { return false }

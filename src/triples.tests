@@ -1,3 +1,5 @@
+import ./sums { Walk }
+
 type Small = Int where 1 <= it <= 7
 type Limit = Int where 12 <= it <= 20
 
