@@ -7,12 +7,12 @@ import masks
 import ./classes { lanes, other_class, put_row }
 import ./fingerprint { Fingerprint }
 import ./powers { Powers }
-import ./question { Positive, Question }
+import ./question { Positive, Question, power_sum }
 import ./room { Full }
 import ./split { Split, Work }
 import ./sums { Window }
 import ./tails { Levels, Table, Tails, padding }
-import ./wide
+import ./wide { value }
 
 // A window should use each tail about this many times.
 const sums_per_tail = 16
@@ -39,12 +39,15 @@ pub type Triples {
 }
   // The classes are chosen for the first window that needs them, and are never out of date.
   claim @skips_copies is none or @split.loses_nothing(@question, @classes)
+  claim @levels.has_keys_up_to(3 * @question.limit.power(@question.exponent))
 
 // A largest base. Its tails are on the levels from `low` up to `high`, and from `mixed` on they're
 // among others that have a larger base of their own.
 type Head { base: u16, low: u16, mixed: u16, high: u16 }
 
 pub fn Triples.new(question: Question, powers: Powers, take split: Split) -> Triples {
+  require powers.exponent == question.exponent, powers.limit == question.limit
+
   per_class = F64(tail_count(question)) / split.run_groups()
   level_count = (per_class / F64(tails_per_level)).to_int_clamped(1, u16.max_value())
   Triples { split, question, levels: Levels(powers, question.exponent, level_count) }
@@ -67,18 +70,38 @@ pub fn typical_work(question: Question, workers: Positive, class_room: Positive)
 
 // Prepares to list the window's classes, unless it's too narrow, and returns whether it did.
 pub fn Triples.prepare(edit self, powers: Powers, window: Window, skips_copies: Bool) -> Bool {
+  require powers.exponent == @question.exponent, powers.limit == @question.limit
   claim if result { @skips_copies == skips_copies }
 
-  @heads.clear()
+  // Each of the window's sums has a head, whose levels take in that of its tail.
+  claim if value(window.last) <= 3 * @question.limit.power(@question.exponent) {
+    every way: [Positive; 3] {
+      if is_in(window, powers, way) {
+        any head in @heads { head.leads_to(way, @levels, powers.exponent) }
+      }
+    }
+  }
+
   var rest = copy window.last
   (floor, top) = window.largest_bases(powers, 3)
+  @heads.clear()
   for base in floor + 1..top + 1 {
-    key = @levels.key(powers.of(base))
-    wide.subtract_or_zero(edit rest, window.after, powers.of(base))
-    low = @levels.of(max(@levels.key(rest) - 1, 0))
-    wide.subtract_or_zero(edit rest, window.last, powers.of(base))
-    high = @levels.of(min(@levels.key(rest), 2 * key)) + 1
-    @heads.push(Head { base: u16(base), low, mixed: @levels.of(key).clamp(low, high), high })
+    invariant if @levels.has_keys_up_to(value(window.last)) {
+      every way: [Positive; 3] {
+        if is_in(window, powers, way) and floor < way[2] < base {
+          any head in @heads { head.leads_to(way, @levels, powers.exponent) }
+        }
+      }
+    }
+
+    @heads.push(Head(powers, @levels, window, base, edit rest))
+  }
+
+  prove every way: [Positive; 3] {
+    if is_in(window, powers, way) { floor < way[2] <= top }
+  } by {
+    spec bases: List<Positive> = [way[0], way[1], way[2]]
+    prove bases.is_sorted() and power_sum(bases, powers.exponent) == sum_of(way, powers.exponent)
   }
 
   level_count = @heads.sum(head => Int(head.high - head.low))
@@ -92,6 +115,52 @@ pub fn Triples.prepare(edit self, powers: Powers, window: Window, skips_copies: 
   }
 
   true
+}
+
+spec fn sum_of(way: [Positive; 3], exponent: Int) -> Int {
+  way[0].power(exponent) + way[1].power(exponent) + way[2].power(exponent)
+}
+
+spec fn is_in(window: Window, powers: Powers, way: [Positive; 3]) -> Bool {
+  way[0] <= way[1] <= way[2] <= powers.limit and window.holds(sum_of(way, powers.exponent))
+}
+
+spec fn Head.leads_to(self, way: [Positive; 3], levels: Levels, exponent: Int) -> Bool {
+  @base == way[2] and @low <= levels.level_for(levels.tail_key(exponent, way[0], way[1])) < @high
+}
+
+fn Head.new(powers: Powers, levels: Levels, window: Window, base: Int, edit rest: [u64]) -> Head {
+  claim every way: [Positive; 3] {
+    if levels.has_keys_up_to(value(window.last)) and is_in(window, powers, way) and way[2] == base {
+      result.leads_to(way, levels, powers.exponent)
+    }
+  }
+
+  key = levels.key(powers.of(base))
+  wide.subtract_or_zero(edit rest, window.after, powers.of(base))
+  spec above = value(rest)
+  low_key = max(levels.key(rest) - 1, 0)
+  wide.subtract_or_zero(edit rest, window.last, powers.of(base))
+  high_key = min(levels.key(rest), 2 * key)
+  (low, high) = (levels.of(low_key), levels.of(high_key) + 1)
+  prove every way: [Positive; 3] {
+    if levels.has_keys_up_to(value(window.last)) and is_in(window, powers, way) and way[2] == base {
+      low <= levels.level_for(levels.tail_key(powers.exponent, way[0], way[1])) < high
+    }
+  } by {
+    spec (a, b) = (way[0].power(powers.exponent), way[1].power(powers.exponent))
+    power_grows_with_base(way[0], base, powers.exponent)
+    power_grows_with_base(way[1], base, powers.exponent)
+    levels.keys_add_up(a, b)
+    levels.keys_grow(above, a + b)
+    levels.keys_grow(a + b, value(rest))
+    levels.keys_grow(a, base.power(powers.exponent))
+    levels.keys_grow(b, base.power(powers.exponent))
+    levels.follow_keys(low_key, levels.key_for(a) + levels.key_for(b))
+    levels.follow_keys(levels.key_for(a) + levels.key_for(b), high_key)
+  }
+
+  Head { base: u16(base), low, mixed: levels.of(key).clamp(low, high), high }
 }
 
 // The sums of one class.

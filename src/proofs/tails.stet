@@ -106,3 +106,18 @@ proof fn places_differ(entries: [Entry], earlier: Int, later: Int) {
     prove below(entries, min(a, b) + 1) <= below(entries, max(a, b))
   }
 }
+
+pub proof fn Levels.keys_grow(self, low: Int, high: Int) {
+  require 0 <= low <= high
+  claim 0 <= @key_for(low) <= @key_for(high)
+
+  quotient_bound(low, 1 << @dropped_bits, @key_for(high) + 1)
+}
+
+pub proof fn Levels.keys_add_up(self, a: Int, b: Int) {
+  require a >= 0, b >= 0
+  claim @key_for(a + b) - 1 <= @key_for(a) + @key_for(b) <= @key_for(a + b)
+
+  quotient_bound(a + b, 1 << @dropped_bits, @key_for(a) + @key_for(b))
+  quotient_bound(a + b, 1 << @dropped_bits, @key_for(a) + @key_for(b) + 2)
+}
