@@ -100,7 +100,7 @@ pub fn Lines.add(edit self, sum: Nat, left: [Positive], right: [Positive]) {
 }
 
 fn fits(question: Question, left: [Positive], right: [Positive]) -> Bool {
-  claim if result { has_shape(question, left, right) }
+  claim result == has_shape(question, left, right)
 
   left.size == question.left_terms
     and right.size == question.right_terms

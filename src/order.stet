@@ -28,7 +28,7 @@ pub spec fn are_in_order(places: [Place]) -> Bool {
 }
 
 pub fn has_larger_bases(a: [Positive], b: [Positive]) -> Bool {
-  claim if result { is_above(a, b) }
+  claim result == is_above(a, b)
 
   if a.size != b.size { return false }
   for at in reverse 0..a.size {
@@ -41,7 +41,7 @@ pub fn has_larger_bases(a: [Positive], b: [Positive]) -> Bool {
 }
 
 pub fn Place.comes_before(self, sum: Nat, left: [Positive], right: [Positive]) -> Bool {
-  claim if result { precedes(self, Place { sum, left, right }) }
+  claim result == precedes(self, Place { sum, left, right })
 
   by_sum = @sum.compare(sum)
   if by_sum != 0 { return by_sum < 0 }
