@@ -46,10 +46,6 @@ pub fn scaling(question: Question, modulus: Modulus) -> Scaling? {
   others = remainders.of_sums(question.exponent, other_terms, modulus)
   choices = remainders.of_powers(question.exponent, modulus)
   for base, power in choices {
-    invariant every done in 0..base {
-      done % factor == 0 or not others[(modulus - choices[done]) % modulus]
-    }
-
     if base % factor != 0 and others[(modulus - power) % modulus] { return none }
   }
 
@@ -62,7 +58,6 @@ pub fn scaling(question: Question, modulus: Modulus) -> Scaling? {
       others_make_up_the_rest(others, question.exponent, bases, at)
       power_of_remainder(bases[at], question.exponent, modulus)
       remainders.of_remainder(bases[at], modulus, factor)
-      prove choices[bases[at] % modulus] == bases[at].power(question.exponent) % modulus
     }
   }
 
@@ -114,14 +109,8 @@ pub fn Originals.remember(edit self, powers: Powers, window: Window, found: [Way
 
   if window.after != @complete_to { return }
   var bases = List<Positive>()
-  for number, ways in found {
-    invariant (old self).ways.listed.is_prefix_of(@ways.listed) and @complete_to == old @complete_to
-    invariant every done in found[..number] { @has_small(done.listed) }
-
+  for ways in found {
     for row in 0..ways.keys.size {
-      invariant (old self).ways.listed.is_prefix_of(@ways.listed)
-        and @complete_to == old @complete_to
-      invariant every done in found[..number] { @has_small(done.listed) }
       invariant @has_small(ways.listed[..row])
 
       ways.put_bases(row, edit bases)
@@ -194,14 +183,7 @@ pub fn Originals.add_copies(
 
   claim keeps_ways(old found, found)
 
-  for number in 0..scalings.size {
-    invariant keeps_ways(old found, found)
-    invariant every done in 0..number {
-      @has_dealt(window, scalings, done, @ways.listed.size, found)
-    }
-
-    @add_multiples(powers, window, scalings, number, edit found)
-  }
+  for number in 0..scalings.size { @add_multiples(powers, window, scalings, number, edit found) }
 
   prove every bases: List<Positive> {
     if bases.size <= @question.most_terms()
@@ -281,7 +263,6 @@ fn deal(powers: Powers, bases: [Positive], to: Int, edit found: [Ways]) {
   claim if succeeds { is_found(found, bases) }
 
   found[to].add(powers, bases)
-  prove found[to].listed.has(bases)
 }
 
 spec fn keeps_ways(before: [Ways], after: [Ways]) -> Bool {

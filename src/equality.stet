@@ -149,8 +149,6 @@ fn add_side(edit text: Text, bases: [Positive], exponent: Exponent) {
   claim text == old text + side_text(bases, exponent)
 
   for at, base in bases {
-    invariant text == old text + side_text(bases[..at], exponent)
-
     if at == 0 { text.add(" = ") } else { text.add(" + ") }
     text.add("{base}^{exponent}")
   }

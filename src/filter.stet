@@ -68,12 +68,7 @@ pub fn Filter.add(edit self, items: [Fingerprint]) {
   }
 
   var hits = Hits {}, done = 0
-  while done < items.size {
-    invariant 0 <= done <= items.size and keeps_marks(old @words, @words)
-    invariant every at in 0..done { is_marked(@words, items[at]) }
-
-    done = add_some(edit @words, items, done, edit hits)
-  }
+  while done < items.size { done = add_some(edit @words, items, done, edit hits) }
 }
 
 // Adds the items, and sets `suspects` to the positions of those that seemed to be there already. It
@@ -95,10 +90,6 @@ pub fn Filter.add_and_compare(
   suspects.clear()
   while done < items.size {
     invariant 0 <= done <= items.size and are_in_order(suspects, 0, done)
-    invariant every at in 0..done { is_marked(@words, items[at]) }
-    invariant every at in 0..done {
-      if is_repeat(items, at) { lists(suspects, at) }
-    }
 
     done = add_some(edit @words, items, done, edit hits)
     hits.add_to(edit suspects, most)
@@ -116,11 +107,6 @@ pub fn Filter.look_up(self, items: [Fingerprint], edit found: List<u32>, most: S
   var hits = Hits {}, done = 0
   found.clear()
   while done < items.size {
-    invariant 0 <= done <= items.size
-    invariant every at in 0..done {
-      if is_marked(@words, items[at]) { lists(found, at) }
-    }
-
     done = look_up_some(@words, items, done, edit hits)
     hits.add_to(edit found, most)
   }
@@ -205,8 +191,6 @@ inline fn mark(edit words: [u32], last: u32, item: Fingerprint, marks: u32) -> B
   after = before | marks
   prove every other: u32 {
     if (other & ~before) == 0 { (other & ~after) == 0 }
-  } by {
-    marks_stay(before, marks, other)
   }
 
   words[Int(item & last)] = after
@@ -295,10 +279,6 @@ inline fn visit_half(
   var count: Size = 0
   for k in 0..half { count = visit(at + k, part[k], marks[k]) }
   count
-}
-
-proof fn marks_stay(word: u32, added: u32, other: u32) {
-  claim if (other & ~word) == 0 { (other & ~(word | added)) == 0 }
 }
 
 test "it has all that was added, and little else" {

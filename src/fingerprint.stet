@@ -31,7 +31,6 @@ pub fn of(number: [u64]) -> Fingerprint {
   for at, word in reverse number {
     invariant rest == wide.value(number[at..]) % prime
 
-    proof wide.remainder_of_one_more(number, at, prime)
     rest = (rest * word_size + word % prime) % prime
   }
 

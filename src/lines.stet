@@ -94,7 +94,6 @@ pub fn Lines.add(edit self, sum: Nat, left: [Positive], right: [Positive]) {
   @tally.scaled += Int(scale > 1)
 
   spec statement = Statement { place: Place { sum, left, right }, scale }
-  prove statement.is_right(@question)
   proof join_listings(@statements, [statement])
   @statements = proof_only(@statements + [statement])
 }

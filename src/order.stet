@@ -32,8 +32,6 @@ pub fn has_larger_bases(a: [Positive], b: [Positive]) -> Bool {
 
   if a.size != b.size { return false }
   for at in reverse 0..a.size {
-    invariant agree_after(a, b, at - 1)
-
     if a[at] != b[at] { return a[at] > b[at] }
   }
 
@@ -64,14 +62,6 @@ pub proof fn is_above_is_an_order(a: [Positive], b: [Positive], c: [Positive]) {
   claim if is_above(a, b) and is_above(b, c) { is_above(a, c) }
 }
 
-proof fn precedes_is_transitive(a: Place, b: Place, c: Place) {
-  claim if precedes(a, b) and precedes(b, c) { precedes(a, c) }
-
-  is_above_is_an_order(a.left, b.left, c.left)
-  is_above_is_an_order(a.left, c.left, c.left)
-  is_above_is_an_order(a.right, b.right, c.right)
-}
-
 // So it's enough to compare each equality with the one before it.
 pub proof fn join_in_order(earlier: [Place], later: [Place]) {
   require are_in_order(earlier), are_in_order(later)
@@ -80,9 +70,6 @@ pub proof fn join_in_order(earlier: [Place], later: [Place]) {
 
   prove every i in 0..earlier.size {
     every j in 0..later.size { precedes(earlier[i], later[j]) }
-  } by {
-    precedes_is_transitive(earlier[i], earlier[earlier.size - 1], later[0])
-    precedes_is_transitive(earlier[i], later[0], later[j])
   }
 }
 

@@ -39,9 +39,8 @@ proof fn stays_stored(
   claim is_stored(after, at * item_bytes, mask, item)
 
   start = at * item_bytes
-  prove start + item_bytes <= size * item_bytes
   prove every k in start..start + item_bytes { after[k] == before[k] }
-  prove (after.load_le64(start) & mask) == (before.load_le64(start) & mask) by { cases item_bytes }
+  prove (after.load_le64(start) & mask) == (before.load_le64(start) & mask)
 }
 
 pub fn item_bytes(limit: Positive) -> Int { u64(limit).bit_width().ceil_div(8) }
@@ -77,7 +76,6 @@ pub inline fn Packed.push(edit self, number: Int) {
     stays_stored(old @bytes, @bytes, @item_bytes, @mask, done, @size, @items[done])
   }
 
-  prove is_stored(@bytes, at, @mask, number)
   @size += 1
   @items = proof_only(@items + [number])
 }

@@ -65,7 +65,6 @@ pub fn Pairs.new(powers: Powers, terms: Positive, last: [u64]) -> Pairs {
   } by {
     question.each_is_at_least(bases[1..], powers.exponent, bases[1])
     prove power_sum(bases[1..], powers.exponent) <= power_sum(bases, powers.exponent)
-    quotient_bound(value(last), terms - 1, bases[1].power(powers.exponent))
     if bases[1] > top { power_grows_with_base(top + 1, bases[1], powers.exponent) }
   }
 
@@ -100,21 +99,14 @@ simd fn add_pairs<T: Plain>(edit filter: Filter, terms: [T], hash: fn(T, T) -> F
 
   var row: List<Fingerprint> = List.filled(terms.size, 0)
   for last, larger in terms {
-    invariant row.size == terms.size
-    invariant every done in 0..last {
-      every at in 0..done + 1 { filter.holds(hash(terms[done], terms[at])) }
-    }
-
     for at in 0..last + 1 { row[at] = hash(larger, terms[at]) }
     filter.add(row[..last + 1])
-    prove every at in 0..last + 1 { filter.holds(row[..last + 1][at]) }
   }
 }
 
 inline fn low_word(number: [u64]) -> u64 {
   claim result == value(number) % (1 << 64)
 
-  proof if number.size > 0 { wide.lowest_word(number) }
   number[0]
 }
 

@@ -40,9 +40,6 @@ pub fn Powers.new(exponent: Exponent, limit: Positive, width: Positive) -> Power
   proof gains_row(words, differences[0], exponent, 0)
   words.extend(differences[0])
   for base in 1..limit + 1 {
-    invariant is_table(words, width, exponent, base)
-    invariant differences.size == min(exponent, limit) + 1
-    invariant every row in differences { row.size == width }
     invariant every order in 0..min(exponent, limit - base + 1) + 1 {
       value(differences[order]) == difference(exponent, order, base - 1)
     }
@@ -50,14 +47,8 @@ pub fn Powers.new(exponent: Exponent, limit: Positive, width: Positive) -> Power
     // A difference of order j takes j steps to reach the powers. Those that would arrive after the
     // last base are left alone, since they might not fit.
     for order in 0..min(exponent, limit - base + 1) {
-      invariant differences.size == min(exponent, limit) + 1
-      invariant every row in differences { row.size == width }
       invariant every done in 0..order {
         value(differences[done]) == difference(exponent, done, base)
-      }
-
-      invariant every later in order..min(exponent, limit - base + 1) + 1 {
-        value(differences[later]) == difference(exponent, later, base - 1)
       }
 
       wide.add(edit differences[order], differences[order + 1])
@@ -87,13 +78,7 @@ fn differences_at_zero(exponent: Exponent, top_order: Int, width: Positive) -> L
   var rows = List.filled_by(top_order + 1, x => power_of(x, exponent, width))
   var gap = List.filled(width, u64(0))
   for order in 1..top_order + 1 {
-    invariant rows.size == top_order + 1 and gap.size == width
-    invariant every x, row in rows {
-      row.size == width and value(row) == entry(exponent, order - 1, x)
-    }
-
     for x in reverse order..top_order + 1 {
-      invariant rows.size == top_order + 1 and gap.size == width
       invariant every at, row in rows {
         row.size == width
           and value(row) == entry(exponent, if at < x { order - 1 } else { order }, at)
@@ -121,7 +106,6 @@ pub inline fn Powers.of(self, base: Int) -> [u64] {
   claim 0 <= base <= @limit and result.size == @width
   claim value(result) == base.power(@exponent)
 
-  proof reads_row(@words, @width, @exponent, @limit + 1, base)
   @words[base * @width..][..@width]
 }
 
@@ -131,11 +115,7 @@ pub inline fn Powers.add_up(self, bases: [Positive], edit total: [u64]) {
 
   total.fill(0)
   proof big.value_of_zeros(total)
-  for at, base in bases {
-    invariant value(total) == power_sum(bases[..at], @exponent)
-
-    wide.add(edit total, @of(base))
-  }
+  for base in bases { wide.add(edit total, @of(base)) }
 }
 
 // Whether `root` is the largest base up to `top` whose power is at most `bound`. It may be 0.
@@ -167,10 +147,7 @@ pub inline fn Powers.root_near(self, width: Positive, guess: Int, bound: [u64], 
 
   var base = guess.clamp(0, top)
   for _ in 0..near_steps {
-    invariant base <= top
-
     proof reads_row(@words, @width, @exponent, @limit + 1, base)
-    proof reads_row(@words, @width, @exponent, @limit + 1, base + 1)
     if not wide.is_at_most(@words.chunk(base, width), bound) {
       base -= 1
     } else if base < top and wide.is_at_most(@words.chunk(base + 1, width), bound) {

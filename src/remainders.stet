@@ -43,9 +43,6 @@ pub fn of_sums(exponent: Exponent, terms: Positive, modulus: Modulus) -> List<Bo
 
     // A power can leave 0, so what was possible with fewer terms still is.
     prove choices[0] == 0
-    prove every class in 0..modulus {
-      if possible[class] { next[(class + choices[0]) % modulus] }
-    }
 
     possible = next
   }
@@ -128,12 +125,4 @@ fn of_power(base: Int, exponent: Exponent, modulus: Modulus) -> Int {
 pub proof fn of_remainder(number: Int, modulus: Int, factor: Int) {
   require number >= 0, modulus > 0, factor > 0, modulus % factor == 0
   claim number % modulus % factor == number % factor
-
-  rest = number % modulus
-  division_is_unique(
-    number,
-    factor,
-    number / modulus * (modulus / factor) + rest / factor,
-    rest % factor,
-  )
 }

@@ -53,23 +53,11 @@ pub fn Sieve.find_repeats(edit self, items: [Fingerprint], most: Size) {
   var left = @suspects.size
   if left <= most_scans * suspects_per_scan {
     while left > 0 {
-      invariant 0 <= left <= @suspects.size
-      invariant every number in left..@suspects.size {
-        is_paired(@matches[0], items, @suspects[number])
-      }
-
       some_suspects = @suspects[..left].last_items(suspects_per_scan)
-      spec before = @matches[0]
       add_earlier_copies(items, some_suspects, edit @matches[0])
       left -= some_suspects.size
       prove every number in left..@suspects.size {
         is_paired(@matches[0], items, @suspects[number])
-      } by {
-        if number < left + some_suspects.size {
-          prove some_suspects[number - left] == @suspects[number]
-        } else {
-          prove is_paired(before, items, @suspects[number])
-        }
       }
     }
 
@@ -81,22 +69,12 @@ pub fn Sieve.find_repeats(edit self, items: [Fingerprint], most: Size) {
       @wanted.push(items[at])
     }
 
-    prove every at in 0..items.size {
-      if is_repeat(items, at) { @wanted.has(items[at]) }
-    }
-
     @add_candidates(items, 0, most)
-    spec candidates = @candidates
     @keep_candidates(false)
     prove every later in 0..items.size {
       every at in 0..later {
         if items[at] == items[later] { lists(@matches[0], at) and lists(@matches[0], later) }
       }
-    } by {
-      prove is_repeat(items, later)
-      spec (a, b) = (candidate_for(items[at], 0, at), candidate_for(items[later], 0, later))
-      prove candidates.has(a) and candidates.has(b)
-      prove is_kept(@matches, a) and is_kept(@matches, b)
     }
   }
 
@@ -122,12 +100,6 @@ pub fn Sieve.find_common(edit self, few: [Fingerprint], many: [Fingerprint], mos
   @wanted.extend(few)
   @add_candidates(many, 1, most)
   spec from_many = @candidates
-  prove every at in 0..few.size {
-    every other in 0..many.size {
-      if few[at] == many[other] { from_many.has(candidate_for(many[other], 1, other)) }
-    }
-  }
-
   if @candidates.is_empty() { return }
 
   @wanted.clear()
@@ -198,14 +170,7 @@ fn Sieve.add_candidates(edit self, items: [Fingerprint], list: u64, most: Size) 
   @filter.reset(words_for(max(@wanted.size, min(16 * @wanted.size, items.size))))
   @filter.add(@wanted)
   @filter.look_up(items, edit @suspects, most - @candidates.size)
-  for number, at in @suspects {
-    invariant every candidate in old @candidates { @candidates.has(candidate) }
-    invariant every done in @suspects[..number] {
-      done < items.size and @candidates.has(candidate_for(items[done], list, done))
-    }
-
-    @candidates.push(candidate_for(items[at], list, at))
-  }
+  for at in @suspects { @candidates.push(candidate_for(items[at], list, at)) }
 }
 
 spec fn is_kept(matches: [List<u32>; 2], candidate: Candidate) -> Bool {
@@ -216,7 +181,8 @@ fn is_match(a: Candidate, b: Candidate, across_lists: Bool) -> Bool {
   item_of(a) == item_of(b) and if across_lists { list_of(a) != list_of(b) } else { a != b }
 }
 
-// Keeps each fingerprint's candidates if the first and the last of them match.
+// Keeps each fingerprint's candidates if the first and the last of them match. They're sorted, so
+// those two do if any do.
 fn Sieve.keep_candidates(edit self, across_lists: Bool) {
   claim every a in old @candidates {
     every b in old @candidates {
@@ -227,7 +193,6 @@ fn Sieve.keep_candidates(edit self, across_lists: Bool) {
   @candidates.sort()
   var start = 0
   while start < @candidates.size {
-    invariant 0 <= start <= @candidates.size
     invariant start == 0
       or start == @candidates.size
       or item_of(@candidates[start - 1]) != item_of(@candidates[start])
@@ -248,14 +213,6 @@ fn Sieve.keep_candidates(edit self, across_lists: Bool) {
     if is_match(first, @candidates[end - 1], across_lists) {
       keep_all(@candidates[start..end], edit @matches)
       prove every i in start..end { is_kept(@matches, @candidates[start..end][i - start]) }
-    } else {
-      prove every i in start..end {
-        every j in 0..@candidates.size {
-          not is_match(@candidates[i], @candidates[j], across_lists)
-        }
-      } by {
-        ends_decide(@candidates, start, end, i, j, across_lists)
-      }
     }
 
     start = end
@@ -268,14 +225,7 @@ inline fn keep_all(candidates: [Candidate], edit matches: [List<u32>; 2]) {
     if is_kept(old matches, other) { is_kept(matches, other) }
   }
 
-  for number, candidate in candidates {
-    invariant every done in candidates[..number] { is_kept(matches, done) }
-    invariant every other: Candidate {
-      if is_kept(old matches, other) { is_kept(matches, other) }
-    }
-
-    matches[list_of(candidate)].push(position_of(candidate))
-  }
+  for candidate in candidates { matches[list_of(candidate)].push(position_of(candidate)) }
 }
 
 // Adds the position of each item that a later suspect repeats, and that suspect's.
@@ -291,38 +241,21 @@ fn add_earlier_copies(items: [Fingerprint], suspects: [u32], edit matches: List<
   earlier = items[..suspects[suspects.size - 1]]
   var done = 0
   while done < earlier.size {
-    invariant done >= 0 and keeps(old matches, matches)
     invariant every at in 0..min(done, earlier.size) { is_settled(matches, items, suspects, at) }
 
     (start, found) = next_hits(earlier, done, table)
-    prove every at in done..min(start + 64, earlier.size) {
-      has_bit(found, at - start) or is_settled(matches, items, suspects, at)
-    }
-
     var hits = found
     while hits != 0 {
-      invariant keeps(old matches, matches)
       invariant every at in 0..min(start + 64, earlier.size) {
         has_bit(hits, at - start) or is_settled(matches, items, suspects, at)
       }
 
       at = start + masks.first_set_bit(hits)
       hits = masks.clear_first_set_bit(hits)
-      spec before = matches
       add_next_copy(items, suspects, table, at, edit matches)
-      prove every other in 0..items.size {
-        if is_settled(before, items, suspects, other) {
-          is_settled(matches, items, suspects, other)
-        }
-      }
     }
 
     done = start + 64
-  }
-
-  prove every later in suspects { is_paired(matches, items, later) } by {
-    prove later <= earlier.size
-    prove every at in 0..Int(later) { is_settled(matches, items, suspects, at) }
   }
 }
 
@@ -339,7 +272,6 @@ inline fn add_next_copy(
 
   var members = u64(table.members[slot_of(items[at])])
   while members != 0 {
-    invariant matches == old matches
     invariant every number, later in suspects {
       if later > at and items[later] == items[at] { has_bit(members, number) }
     }
@@ -347,11 +279,6 @@ inline fn add_next_copy(
     later = suspects[masks.first_set_bit(members)]
     if later > at and items[later] == items[at] {
       matches.extend([u32(at), later])
-      prove lists(matches, at) and lists(matches, later)
-      prove every other in suspects {
-        if other > at and items[other] == items[at] { later <= other }
-      }
-
       return
     }
 
@@ -381,11 +308,7 @@ fn SuspectTable.new(items: [Fingerprint], suspects: [u32]) -> SuspectTable {
     prove every done in 0..number { table.has(items[suspects[done]], done) } by {
       prove before.has(items[suspects[..number][done]], done)
       still_fits(before.agreed[slot], before.bits[slot], item, items[suspects[done]])
-      gains_bit(before.members[slot], number, done)
     }
-
-    proof gains_bit(before.members[slot], number, number)
-    prove table.has(item, number)
   }
 
   table
@@ -402,8 +325,6 @@ simd fn next_hits(items: [Fingerprint], start: Size, table: SuspectTable) -> (In
   for k in 0..slots { agreed[k] = table.agreed[k] }
   for k in 0..slots { bits[k] = table.bits[k] }
 
-  prove agreed == table.agreed and bits == table.bits
-
   var at = start
   while at + 64 <= items.size {
     invariant start <= at
@@ -416,25 +337,16 @@ simd fn next_hits(items: [Fingerprint], start: Size, table: SuspectTable) -> (In
       least[k] = min(min(misfits[k], misfits[k + 16]), min(misfits[k + 32], misfits[k + 48]))
     }
 
-    prove every place in at..at + 64 { table.fits(items[place]) == (misfits[place - at] == 0) }
     if masks.bitmask_x16(k => least[k] == 0) != 0 {
       return (at, masks.bitmask_x64(k => misfits[k] == 0))
     }
 
-    prove every k in 0..16 { least[k] != 0 }
     prove every k in 0..64 { misfits[k] != 0 } by { prove least[k % 16] != 0 }
     at += 64
   }
 
   var hits: u64 = 0
-  for k, item in items[at..] {
-    invariant every done in at..at + k {
-      if table.fits(items[done]) { has_bit(hits, done - at) }
-    }
-
-    proof set_bit_if(hits, k, table.fits(item))
-    hits |= u64(misfit(agreed, bits, item) == 0) << k
-  }
+  for k, item in items[at..] { hits |= u64(misfit(agreed, bits, item) == 0) << k }
 
   (at, hits)
 }

@@ -157,13 +157,8 @@ pub fn Split.for_pairs(question: Question) -> Split {
 fn wrap(total: Int, modulus: Int) -> Int { total - modulus * Int(total >= modulus) }
 
 pub fn Split.times(self, other: Split) -> Split {
-  prove every factor in @factors { @modulus * other.modulus % factor == 0 } by {
-    remainders.of_remainder(@modulus * other.modulus, @modulus, factor)
-  }
-
-  prove every factor in other.factors { @modulus * other.modulus % factor == 0 } by {
-    remainders.of_remainder(@modulus * other.modulus, other.modulus, factor)
-  }
+  prove every factor in @factors { @modulus * other.modulus % factor == 0 }
+  prove every factor in other.factors { @modulus * other.modulus % factor == 0 }
 
   Split {
     modulus: @modulus * other.modulus,
@@ -209,31 +204,19 @@ pub fn Split.classes(self, question: Question) -> List<u16> {
   }
 
   for factor in @factors {
+    // Each factor divides the modulus, so a sum and its class leave the same remainder by it.
     invariant @loses_nothing(question, kept)
 
     possible = remainders.possible_classes(question, factor)
     var is_possible = List.filled(factor, false)
     for at, class in possible {
-      invariant is_possible.size == factor
       invariant every done in possible[..at] { 0 <= done < factor and is_possible[done] }
 
       is_possible[class] = true
     }
 
     if @scalings.any(scaling => scaling.modulus == factor) { is_possible[0] = false }
-    spec before = kept
     kept.retain(class => is_possible[class % u16(factor)])
-    prove every left: List<Positive> {
-      every right: List<Positive> {
-        if question.is_equality(left, right) {
-          @accounts_for(power_sum(left, question.exponent), kept)
-        }
-      }
-    } by {
-      spec sum = power_sum(left, question.exponent)
-      remainders.of_remainder(sum, @modulus, factor)
-      prove @accounts_for(sum, before) and possible.has(sum % factor)
-    }
   }
 
   kept

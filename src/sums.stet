@@ -224,10 +224,8 @@ proof fn Goal.bounds_largest_base(
   claim low < bases[bases.size - 1] <= high
 
   largest = bases[bases.size - 1]
-  question.sum_is_at_least(bases, exponent, largest)
   if largest > high { power_grows_with_base(high + 1, largest, exponent) }
   question.sum_is_at_most(bases, exponent, largest)
-  quotient_bound(value(@after), bases.size, largest.power(exponent))
   if largest <= low { power_grows_with_base(largest, low, exponent) }
 }
 
@@ -270,7 +268,6 @@ inline fn Walk.bounds_after(
     }
   }
 
-  proof wide.power_of_one(powers.exponent)
   choose(goal, powers.of(base)[..width], powers.of(1), edit rest)
   spec remaining = rest
 
@@ -288,9 +285,6 @@ inline fn Walk.bounds_after(
     }
   } by {
     spec smaller = bases[..@unlisted + 1]
-    question.sum_is_at_least(smaller, powers.exponent, 0)
-    prove power_sum(bases, powers.exponent)
-      == power_sum(smaller, powers.exponent) + base.power(powers.exponent)
     remaining.bounds_largest_base(smaller, powers.exponent, low, high, base, base)
   }
 

@@ -30,7 +30,6 @@ pub fn Levels.new(powers: Powers, exponent: Exponent, count: Positive) -> Levels
 
   largest = powers.of(powers.limit)
   dropped_bits = max(wide.bit_width(largest) - key_bits, 0)
-  proof wide.shift_grows(wide.bit_width(largest), dropped_bits + key_bits)
   proof shift_of_sum(dropped_bits, key_bits)
 
   // The number of tails up to a size grows as the square of its root.
@@ -155,7 +154,6 @@ pub fn Table.new(powers: Powers, modulus: Modulus, levels: Levels) -> Table {
   classes = sources.keys()
   var list_numbers = List.filled(modulus, u16(classes.size))
   for number, class in classes {
-    invariant list_numbers.size == modulus
     invariant every done in classes[..number] {
       0 <= done < modulus and list_numbers[done] < number and classes[list_numbers[done]] == done
     }
@@ -235,13 +233,7 @@ fn class_tails(groups: [Group], sources: [(u16, u16)], levels: Levels) -> Tails 
   claim every source in sources { has_tails_of(result, groups, levels, source.0, source.1) }
 
   var entries = List<Entry>()
-  for number, (first, second) in sources {
-    invariant every done in sources[..number] {
-      done.0 < groups.size
-        and done.1 < groups.size
-        and has_entries(entries, groups[done.0].value, groups[done.1].value, levels)
-    }
-
+  for (first, second) in sources {
     add_entries(groups[first].value, groups[second].value, levels, edit entries)
   }
 
@@ -253,15 +245,8 @@ fn add_entries(larger: [Term], smaller: [Term], levels: Levels, edit entries: Li
   claim has_entries(entries, larger, smaller, levels)
   claim every entry in old entries { entries.has(entry) }
 
-  for number, top in larger {
-    invariant has_entries(entries, larger[..number], smaller, levels)
-    invariant every entry in old entries { entries.has(entry) }
-
-    spec before = entries
-    for at, other in smaller {
-      invariant every entry in before { entries.has(entry) }
-      invariant every done in smaller[..at] { has_entry(entries, top, done, levels) }
-
+  for top in larger {
+    for other in smaller {
       if other.base > top.base { break }
       entries.push(Entry {
         fingerprint: fingerprint.add(top.fingerprint, other.fingerprint),
@@ -269,8 +254,6 @@ fn add_entries(larger: [Term], smaller: [Term], levels: Levels, edit entries: Li
         level: levels.of(top.key + other.key),
       })
     }
-
-    prove every other in smaller { has_entry(entries, top, other, levels) }
   }
 }
 
@@ -297,20 +280,16 @@ fn sorted_by_level(entries: [Entry], level_count: Positive) -> Tails {
     }
 
     next = starts[Int(entry.level) + 1]
-    prove next == place(entries, number)
     fingerprints[next] = entry.fingerprint
     tops[next] = entry.top
     starts[Int(entry.level) + 1] = next + 1
   }
 
-  prove every level in 0..level_count + 1 { starts[level] == below(entries, level) } by {
-    one_more_level(entries, level - 1)
-  }
+  prove every level in 0..level_count + 1 { starts[level] == below(entries, level) }
 
   tails = Tails { starts, fingerprints, tops }
   prove every at, entry in entries { tails.has(entry.level, entry.fingerprint, entry.top) } by {
     place_is_on_level(entries, at)
-    prove tails.fingerprints[place(entries, at)] == entry.fingerprint
   }
 
   tails
@@ -325,18 +304,15 @@ fn starts_ahead(entries: [Entry], level_count: Positive) -> List<u32> {
   var starts: List<u32> = List.filled(level_count + 2, 0)
   for number, entry in entries {
     invariant starts.size == level_count + 2 and starts[0] == 0 and starts[1] == 0
-    invariant every level in 0..level_count { starts[level + 2] == on(entries[..number], level) }
     invariant every done in entries[..number] { done.level < level_count }
 
     starts[Int(entry.level) + 2] += 1
   }
 
   for level in 0..level_count {
-    invariant starts.size == level_count + 2 and starts[0] == 0
     invariant every done in 0..level + 1 { starts[done + 1] == below(entries, done) }
     invariant every later in level..level_count { starts[later + 2] == on(entries, later) }
 
-    proof one_more_level(entries, level)
     starts[level + 2] += starts[level + 1]
   }
 

@@ -53,9 +53,7 @@ pub proof fn Ways.keys_follow_sums(self, low: Int, high: Int) {
   require 0 <= low <= high, @has_keys_up_to(high)
   claim @key_for(low) <= @key_for(high)
 
-  shift_of_sum(@dropped_bits, key_bits)
   quotient_bound(high, 1 << @dropped_bits, 1 << key_bits)
-  quotient_bound(low, 1 << @dropped_bits, high / (1 << @dropped_bits) + 1)
 }
 
 pub fn Ways.new(question: Question, capacity: Size) -> Ways {
@@ -75,7 +73,6 @@ pub fn Ways.reset(edit self, window: Window, most: Size) {
   @listed = proof_only([])
   @rows.clear()
   @dropped_bits = max(wide.bit_width(window.last) - key_bits, 0)
-  proof wide.shift_grows(wide.bit_width(window.last), @dropped_bits + key_bits)
   @most = most
   @sum.grow_to(window.last.size, 0)
 }
@@ -93,13 +90,8 @@ pub fn Ways.add(edit self, powers: Powers, bases: [Positive]) {
   if @keys.size == @most { fail Full {} }
   powers.add_up(bases, edit @sum)
   room.grow(edit @keys, @keys.size + 1, @capacity, @key_of(@sum))
-  spec before = @rows.items
   add_row(edit @rows, @row_size, bases)
-  prove every row, earlier in @listed { is_row(@rows.items, @row_size, row, earlier) } by {
-    prove is_row(before, @row_size, row, earlier)
-  }
 
-  prove is_row(@rows.items, @row_size, @listed.size, bases)
   @listed = proof_only(@listed + [bases])
 }
 
@@ -114,7 +106,6 @@ inline fn add_row(edit rows: Packed, row_size: Positive, bases: [Positive]) {
   }
 
   for done in 0..row_size - bases.size {
-    invariant rows.items.size == start + done and (old rows).items.is_prefix_of(rows.items)
     invariant every at in start..start + done { rows.items[at] == 0 }
 
     rows.push(0)
@@ -122,7 +113,6 @@ inline fn add_row(edit rows: Packed, row_size: Positive, bases: [Positive]) {
 
   for done, base in bases {
     invariant rows.items.size == start + zeros + done and (old rows).items.is_prefix_of(rows.items)
-    invariant every at in start..start + zeros { rows.items[at] == 0 }
     invariant every at in start + zeros..rows.items.size {
       rows.items[at] == bases[at - (start + zeros)]
     }
@@ -138,7 +128,6 @@ pub inline fn Ways.put_bases(self, row: Int, edit bases: List<Positive>) {
   bases.clear()
   spec is_listed = 0 <= row < @listed.size
   spec way = @listed.get(row) else []
-  prove if is_listed { is_row(@rows.items, @row_size, row, way) }
   for at in row * @row_size..(row + 1) * @row_size {
     invariant if is_listed {
       bases == way[..max(at - ((row + 1) * @row_size - way.size), 0)]

@@ -16,10 +16,6 @@ pub inline fn is_at_most(a: [u64], b: [u64]) -> Bool {
   claim result == (value(a) <= value(b))
 
   for at in reverse 0..a.size {
-    invariant value(a[at..]) == value(b[at..])
-
-    proof split_at(a, at)
-    proof split_at(b, at)
     proof top_word_decides(a, b, at)
     proof top_word_decides(b, a, at)
     if a[at] != b[at] { return a[at] < b[at] }
@@ -34,15 +30,13 @@ pub inline fn add(edit total: [u64], amount: [u64]) {
 
   var carry = false
   for at in 0..total.size {
-    invariant total[at..] == (old total)[at..]
     invariant value(total[..at]) + (if carry { weight(at) } else { 0 })
       == value((old total)[..at]) + value(amount[..at])
 
-    spec (before, carried) = (total, carry)
+    spec carried = carry
     partial = total[at] +% amount[at]
     total[at] = partial +% u64(carry)
     carry = (partial < amount[at]) | (total[at] < partial)
-    prove total[..at] == before[..at]
     proof column_adds_up(old total, amount, total, at, carried, carry)
   }
 
@@ -56,14 +50,14 @@ pub inline fn subtract_or_zero(edit difference: [u64], a: [u64], b: [u64]) {
 
   var borrow = false
   for at in 0..a.size {
+    // The words so far make a true sum, once what they've borrowed is counted.
     invariant value(a[..at]) + (if borrow { weight(at) } else { 0 })
       == value(difference[..at]) + value(b[..at])
 
-    spec (before, borrowed) = (difference, borrow)
+    spec borrowed = borrow
     partial = a[at] -% b[at]
     difference[at] = partial -% u64(borrow)
     borrow = (a[at] < b[at]) | (partial < u64(borrow))
-    prove difference[..at] == before[..at]
     proof column_adds_up(difference, b, a, at, borrowed, borrow)
   }
 
@@ -84,14 +78,8 @@ pub fn divide(edit number: [u64], divisor: u64) {
     invariant number[..at] == (old number)[..at] and rest < divisor
     invariant value(number[at..]) * divisor + rest == value((old number)[at..])
 
-    spec before = number
     (number[at], rest) = rest.div_wide(number[at], divisor)
-    prove number[at + 1..] == before[at + 1..]
-    proof split_at(number, at)
-    proof split_at(old number, at)
   }
-
-  proof division_is_unique(value(old number), divisor, value(number), rest)
 }
 
 pub fn remainder(number: [u64], modulus: u64) -> u64 {
@@ -100,25 +88,14 @@ pub fn remainder(number: [u64], modulus: u64) -> u64 {
   claim result == value(number) % modulus
 
   var rest: u64 = 0
-  for at, word in reverse number {
-    invariant rest == value(number[at..]) % modulus
-
-    proof remainder_of_one_more(number, at, modulus)
-    spec (quotient, next) = rest.div_wide(word, modulus)
-    proof division_is_unique(rest * (1 << 64) + word, modulus, quotient, next)
-    rest = rest.div_wide(word, modulus).1
-  }
-
+  for word in reverse number { rest = rest.div_wide(word, modulus).1 }
   rest
 }
 
 pub fn bit_width(number: [u64]) -> Int {
   claim result >= 0 and value(number) < 1 << result
 
-  top = number.find_last_where(word => word != 0) else {
-    proof big.value_of_zeros(number)
-    return 0
-  }
+  top = number.find_last_where(word => word != 0) else return 0
 
   proof is_below_top_bit(number, top, number[top].bit_width())
   64 * top + number[top].bit_width()

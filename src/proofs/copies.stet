@@ -87,15 +87,8 @@ proof fn Originals.original_is_in_source(
   claim every base in original { base <= @question.limit / factor }
 
   sum_of_copy(bases, original, factor, @question.exponent)
-  quotient_bound(value(window.after), power, sum)
-  quotient_bound(value(window.last), power, sum)
-  prove value(source.last) <= value(window.last)
   @ways.keys_follow_sums(value(source.after), sum)
   @ways.keys_follow_sums(sum, value(source.last))
-  prove every at in 0..original.size { original[at] <= @question.limit / factor } by {
-    prove bases[at] <= @question.limit
-    quotient_bound(@question.limit, factor, original[at])
-  }
 }
 
 // A way in a scaling's class is a copy, and its original is low enough and small enough to be kept.
@@ -131,9 +124,6 @@ proof fn Originals.copy_is_dealt(
   power_grows_with_base(2, factor, exponent)
   prove power_sum(original, exponent) * Int(2).power(exponent) <= value(window.last)
   quotient_bound(value(window.last), Int(2).power(exponent), power_sum(original, exponent))
-  prove @ways.listed.has(original)
-  row = @ways.listed.find(original) else 0
-  prove @is_due(window, scalings, number, row, bases)
 }
 
 spec fn divided_base(base: Positive, factor: Positive) -> Positive { max(base / factor, 1) }

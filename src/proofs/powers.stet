@@ -47,11 +47,8 @@ proof fn differences_are_not_negative(exponent: Int, order: Int, x: Int) {
   decreases exponent
   claim difference(exponent, order, x) >= 0
 
-  if order == 0 {
-    power_grows_with_base(x, x, exponent)
-  } else if exponent == 0 {
-    differences_run_out(0, order, x)
-  } else {
+  if order > 0 and exponent == 0 { differences_run_out(0, order, x) }
+  if order > 0 and exponent > 0 {
     product_rule(exponent, order, x)
     differences_are_not_negative(exponent - 1, order, x)
     differences_are_not_negative(exponent - 1, order - 1, x)
@@ -62,17 +59,6 @@ proof fn gains_row(words: [u64], row: [u64], exponent: Int, rows: Int) {
   require rows >= 0, row.size > 0, value(row) == rows.power(exponent)
   require (rows == 0 and words.size == 0) or is_table(words, row.size, exponent, rows)
   claim is_table(words + row, row.size, exponent, rows + 1)
-
-  width = row.size
-  prove words.size == rows * width
-  prove every base in 0..rows { row_value(words + row, width, base) == base.power(exponent) } by {
-    reads_row(words, width, exponent, rows, base)
-    prove 0 <= base * width and base * width + width <= words.size
-    prove (words + row)[base * width..base * width + width]
-      == words[base * width..base * width + width]
-  }
-
-  prove (words + row)[rows * width..rows * width + width] == row
 }
 
 proof fn reads_row(words: [u64], width: Int, exponent: Int, rows: Int, base: Int) {

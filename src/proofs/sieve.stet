@@ -28,45 +28,6 @@ proof fn pairs_cover_repeats(positions: [u32], items: [Fingerprint], suspects: [
   }
 
   claim has_repeats(positions, items)
-
-  prove every later in 0..items.size {
-    every at in 0..later {
-      if items[at] == items[later] { lists(positions, at) and lists(positions, later) }
-    }
-  } by {
-    prove is_repeat(items, later) and is_paired(positions, items, later)
-    prove has_pair(positions, items, at, later)
-    nearest = items[..later].find_last_where(item => item == items[later]) else at
-    prove has_pair(positions, items, nearest, later)
-  }
-}
-
-// In sorted candidates, if two with one fingerprint match, then so do the first and the last.
-proof fn ends_decide(
-  candidates: [Candidate],
-  start: Int,
-  end: Int,
-  i: Int,
-  j: Int,
-  across_lists: Bool,
-) {
-  require candidates.is_sorted(), 0 <= start <= i < end <= candidates.size, 0 <= j < candidates.size
-  require item_of(candidates[start]) == item_of(candidates[end - 1])
-  require start == 0 or item_of(candidates[start - 1]) != item_of(candidates[start])
-  require end == candidates.size or item_of(candidates[end]) != item_of(candidates[start])
-  claim if is_match(candidates[i], candidates[j], across_lists) {
-    is_match(candidates[start], candidates[end - 1], across_lists)
-  }
-
-  prove candidates[start] <= candidates[i] <= candidates[end - 1]
-
-  if j < start {
-    prove candidates[j] <= candidates[start - 1] <= candidates[start]
-  } else if j >= end {
-    prove candidates[end - 1] <= candidates[end] <= candidates[j]
-  } else {
-    prove candidates[start] <= candidates[j] <= candidates[end - 1]
-  }
 }
 
 spec fn SuspectTable.fits(self, item: Fingerprint) -> Bool { misfit(@agreed, @bits, item) == 0 }
@@ -83,11 +44,4 @@ proof fn still_fits(agreed: u32, bits: u32, added: u32, item: u32) {
   claim if ((item & agreed) ^ bits) == 0 {
     ((item & (agreed & ~(bits ^ added))) ^ (added & (agreed & ~(bits ^ added)))) == 0
   }
-}
-
-proof fn gains_bit(members: u32, added: Int, number: Int) {
-  require 0 <= added < 32, 0 <= number < 32
-  claim has_bit(members | (u32(1) <<% added), number)
-    == (has_bit(members, number) or number == added)
-  claim if has_bit(members, number) { members != 0 }
 }

@@ -77,18 +77,11 @@ spec fn place(entries: [Entry], at: Int) -> Int {
   below(entries, entry.level) + on(entries[..at], entry.level)
 }
 
-proof fn one_more_level(entries: [Entry], level: Int) {
-  claim below(entries, level + 1) == below(entries, level) + on(entries, level)
-  claim if level <= 0 { below(entries, level) == 0 }
-}
-
 proof fn place_is_on_level(entries: [Entry], at: Int) {
   require 0 <= at < entries.size
   claim below(entries, entries[at].level)
     <= place(entries, at)
     < below(entries, entries[at].level + 1)
-
-  one_more_level(entries, entries[at].level)
 }
 
 proof fn places_differ(entries: [Entry], earlier: Int, later: Int) {
@@ -96,28 +89,14 @@ proof fn places_differ(entries: [Entry], earlier: Int, later: Int) {
   claim place(entries, earlier) != place(entries, later)
 
   place_is_on_level(entries, earlier)
-  place_is_on_level(entries, later)
-  (a, b) = (Int(entries[earlier].level), Int(entries[later].level))
-  if a == b {
-    place_is_on_level(entries[..later], earlier)
-    one_more_level(entries[..later], a)
-    prove entries[..later][..earlier] == entries[..earlier]
-  } else {
-    prove below(entries, min(a, b) + 1) <= below(entries, max(a, b))
-  }
 }
 
 pub proof fn Levels.keys_grow(self, low: Int, high: Int) {
   require 0 <= low <= high
   claim 0 <= @key_for(low) <= @key_for(high)
-
-  quotient_bound(low, 1 << @dropped_bits, @key_for(high) + 1)
 }
 
 pub proof fn Levels.keys_add_up(self, a: Int, b: Int) {
   require a >= 0, b >= 0
   claim @key_for(a + b) - 1 <= @key_for(a) + @key_for(b) <= @key_for(a + b)
-
-  quotient_bound(a + b, 1 << @dropped_bits, @key_for(a) + @key_for(b))
-  quotient_bound(a + b, 1 << @dropped_bits, @key_for(a) + @key_for(b) + 2)
 }

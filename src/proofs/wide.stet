@@ -1,12 +1,5 @@
 part of wide
 
-proof fn split_at(number: [u64], at: Int) {
-  require 0 <= at < number.size
-  claim value(number[at..]) == number[at] + (1 << 64) * value(number[at + 1..])
-
-  big.value_split_at_limb(number, at)
-}
-
 proof fn top_word_decides(a: [u64], b: [u64], at: Int) {
   require a.size == b.size, 0 <= at < a.size
   claim if value(a[at..]) < value(b[at..]) { value(a) < value(b) }
@@ -25,7 +18,6 @@ proof fn column_adds_up(a: [u64], b: [u64], total: [u64], at: Int, carried: Bool
     == value(a[..at + 1]) + value(b[..at + 1])
 
   big.prefix_value_step(a, at)
-  big.prefix_value_step(b, at)
   big.prefix_value_step(total, at)
   big.limb_place_value(at)
 }
@@ -35,8 +27,6 @@ pub proof fn remainder_of_one_more(number: [u64], at: Int, modulus: Int) {
   require 0 <= at < number.size, modulus > 0
   claim value(number[at..]) % modulus
     == (value(number[at + 1..]) % modulus * (1 << 64) + number[at]) % modulus
-
-  split_at(number, at)
 }
 
 pub proof fn weight_is_shift(at: Int) {
@@ -67,9 +57,7 @@ proof fn is_below_top_bit(number: [u64], top: Int, bits: Int) {
 proof fn joined_words(low: u64, high: u64, shift: Int) {
   require 0 <= shift < 64
   claim (if shift == 0 { low } else { (low >> shift) | (high <<% (64 - shift)) })
-      == (low + (1 << 64) * high) / (1 << shift) % (1 << 64) by {
-    cases shift
-  }
+    == (low + (1 << 64) * high) / (1 << shift) % (1 << 64)
 }
 
 proof fn bits_from(number: [u64], at: Int, shift: Int, next: u64) {
@@ -84,8 +72,6 @@ proof fn bits_from(number: [u64], at: Int, shift: Int, next: u64) {
   division_is_unique(value(number), weight(at), upper, value(number[..at]))
   divided_twice(value(number), weight(at), 1 << shift)
   rest = if at + 1 < number.size { value(number[at + 2..]) } else { 0 }
-  if at + 1 < number.size { split_at(number, at + 1) }
-  prove upper == number[at] + (1 << 64) * next + (1 << 128) * rest
   far_bits_are_dropped(number[at] + (1 << 64) * next, rest, shift)
 }
 
@@ -93,7 +79,6 @@ proof fn far_bits_are_dropped(near: Int, far: Int, shift: Int) {
   require near >= 0, far >= 0, 0 <= shift < 64
   claim (near + (1 << 128) * far) / (1 << shift) % (1 << 64) == near / (1 << shift) % (1 << 64)
 
-  shift_of_sum(shift, 64 - shift)
   quotient = near / (1 << shift) + (1 << 64) * ((1 << (64 - shift)) * far)
   division_is_unique(near + (1 << 128) * far, 1 << shift, quotient, near % (1 << shift))
 }
@@ -101,9 +86,6 @@ proof fn far_bits_are_dropped(near: Int, far: Int, shift: Int) {
 proof fn divided_twice(number: Int, first: Int, second: Int) {
   require number >= 0, first > 0, second > 0
   claim number / (first * second) == number / first / second
-
-  rest = number / first % second * first + number % first
-  division_is_unique(number, first * second, number / first / second, rest)
 }
 
 pub proof fn power_of_one(exponent: Int) { claim Int(1).power(exponent) == 1 }
@@ -123,6 +105,4 @@ pub proof fn shift_grows(low: Int, high: Int) {
 pub proof fn lowest_word(number: [u64]) {
   require number.size > 0
   claim number[0] == value(number) % (1 << 64)
-
-  split_at(number, 0)
 }
