@@ -287,10 +287,7 @@ fn share_out(
 
       turn
     },
-    finish: (edit agenda, take turn) => {
-      if turn.is_full { agenda.is_full = true }
-      agenda.idle.push(turn.worker)
-    },
+    finish: (edit agenda, take turn) => agenda.end_turn(turn),
   )
 
   workers = finished.idle
@@ -301,9 +298,24 @@ type Agenda { idle: List<Worker>, count: Int, next: Int = 0, is_full: Bool = fal
 type Turn { worker: Worker, from: Int, to: Int, is_full: Bool = false }
 
 fn Agenda.take_turn(edit self, workers: Int) -> Turn? {
+  // Each turn begins where the one before it ended, so no task is skipped or run twice.
+  claim if result is some(turn) {
+    turn.from == old @next and turn.to == @next
+  } else {
+    @next == old @next
+  }
+
   if @is_full or @next == @count { return none }
   worker = try @idle.pop()
   from = @next
   @next += (@count - @next).ceil_div(3 * workers)
   Turn { worker, from, to: @next }
+}
+
+fn Agenda.end_turn(edit self, take turn: Turn) {
+  // A turn that ran out of room has dropped sums, so one that ends after it mustn't hide that.
+  claim @is_full == (old @is_full or old turn.is_full)
+
+  if turn.is_full { @is_full = true }
+  @idle.push(turn.worker)
 }

@@ -19,10 +19,14 @@ fn search(question: Question, last: u64, capacity: Capacity) -> List<Text> {
   var crew = Crew(question, powers, [last], planner, capacity)
   var found = [Ways(question, capacity.ways)]
   _ = crew.search(powers, Window { after: [0], last: [last] }, edit found)
-  ways = List.filled_by(found[0].keys.size, row => {
+  described(found[0])
+}
+
+fn described(found: Ways) -> List<Text> {
+  ways = List.filled_by(found.keys.size, row => {
     var bases = List<Positive>()
-    found[0].put_bases(row, edit bases)
-    (found[0].keys[row], bases)
+    found.put_bases(row, edit bases)
+    (found.keys[row], bases)
   })
 
   ways.sorted().map(((sum, bases)) => "{sum} {bases}")
@@ -36,6 +40,20 @@ test "just the repeated sums are found" {
 test "with unequal sides, just the sums that are on both are found" {
   expect search(Question { ..cubes, left_terms: 3, right_terms: 1 }, 216, roomy)
     == ["216 [3, 4, 5]", "216 [6]"]
+}
+
+test "copies are filled in, even if the window is nearly empty and no class finds anything" {
+  question = Question { ..cubes, exponent: 2 }
+  capacity = Capacity { ..roomy, originals: 100, runs: 1 << 20, sums: 1 << 30 }
+  (powers, first) = (Powers(2, 30, 1), Window { after: [0], last: [120] })
+  planner = Planner.starting_at(question, Split(question, 3), F64.infinity())
+  var crew = Crew(question, powers, [1800], planner, capacity), found = [Ways(question, 100)]
+  _ = crew.search(powers, first, edit found)
+  crew.remember(powers, first, found)
+
+  _ = crew.search(powers, Window { after: [449], last: [450] }, edit found)
+  expect not crew.classes.has(0)
+  expect described(found[0]) == ["450 [3, 21]", "450 [15, 15]"]
 }
 
 test "each capacity is kept" {
@@ -58,4 +76,12 @@ test "each class goes to exactly one turn" (class_count: u8, workers: Small) {
   }
 
   expect next == class_count
+}
+
+test "a turn that ran out of room is remembered, whichever of two ends last" {
+  var agenda = Agenda { idle: List.filled(2, Worker(cubes, 2, roomy)), count: 100 }
+  var turns = [try agenda.take_turn(2), try agenda.take_turn(2)]
+  turns[each(0, 1)].is_full = true
+  for turn in turns { agenda.end_turn(turn) }
+  expect agenda.is_full and agenda.take_turn(2) is none
 }

@@ -31,6 +31,14 @@ test "sums come out in order, even if the window is so high that they share a ke
   ) == "1729 = 1^3 + 12^3 = 9^3 + 10^3\n4104 = 2^3 + 16^3 = 9^3 + 15^3\n"
 }
 
+test "the highest sum is in the last piece, however far it is from the lowest" (scale: u16) {
+  k = Int(scale) % 2000 + 2
+  question = Question { ..cubes, limit: 12 * k }
+  lists: List<List<List<Positive>>> = [[[k, 12 * k], [9, 10]], [[1, 12], [9 * k, 10 * k]]]
+  sums = merged(question, [1 << 50], lists, 999).lines().map(line => "{line.cut(' ').0}")
+  expect sums == ["1729", "{1729 * k.pow(3)}"]
+}
+
 test "with unequal sides, the left side comes first, and a way that was found twice counts once" {
   question = Question { exponent: 2, left_terms: 2, right_terms: 1, limit: 30 }
   expect merged(question, [999], [[[25], [15, 20]], [[7, 24], [25]]], 999)

@@ -32,3 +32,16 @@ test "each tail is in its class once, on about the level of its value" (
   expect levels.by_magnitude.is_sorted()
   expect listed.size == limit * (limit + 1) / 2 and Set.of(listed).size == listed.size
 }
+
+test "if bases share a fingerprint, a tail leads to each of them" {
+  table = Table {
+    base_classes: [],
+    base_fingerprints: [0, 7, 9, 7, 5, 7],
+    lists: [],
+    list_numbers: [],
+  }
+
+  var bases = List<Int>()
+  table.each_smaller_base(7 + 5, 4, base => bases.push(base))
+  expect bases == [1, 3]
+}
