@@ -1,44 +1,9 @@
 #!/usr/bin/env python3
 """Checks large searches against Python's own integers."""
-import collections
 import hashlib
 import itertools
-import math
-import os
-import subprocess
 
-
-def search(arguments):
-    command = [os.environ["PROGRAM"], *arguments.split()]
-    output = subprocess.run(command, capture_output=True, text=True, check=True).stdout
-    return [line for line in output.splitlines() if not line.startswith("#")]
-
-
-def line_for(exponent, left, right):
-    total = sum(base**exponent for base in left)
-    assert total == sum(base**exponent for base in right)
-    sides = " = ".join(" + ".join(f"{base}^{exponent}" for base in side) for side in (left, right))
-    scale = math.gcd(*left, *right)
-    return f"{total} = {sides}" + (f" (scaled by {scale})" if scale > 1 else "")
-
-
-def ways_by_sum(exponent, terms, limit):
-    ways = collections.defaultdict(list)
-    powers = [base**exponent for base in range(limit + 1)]
-    for bases in itertools.combinations_with_replacement(range(limit, 0, -1), terms):
-        ways[sum(powers[base] for base in bases)].append(bases[::-1])
-    return ways
-
-
-def brute_force(exponent, left_terms, right_terms, limit):
-    lefts = ways_by_sum(exponent, left_terms, limit)
-    if left_terms == right_terms:
-        pairs = (itertools.combinations(lefts[total], 2) for total in sorted(lefts))
-    else:
-        rights = ways_by_sum(exponent, right_terms, limit)
-        pairs = (itertools.product(lefts[total], rights.get(total, [])) for total in sorted(lefts))
-    return [line_for(exponent, *pair) for pair in itertools.chain.from_iterable(pairs)]
-
+from reference import brute_force, line_for, search, ways_by_sum
 
 for exponent, left, right, limit in [
     (3, 2, 2, 1200),
@@ -52,6 +17,23 @@ for exponent, left, right, limit in [
     assert expected
     for memory in ["7M", "10M", "256M"]:
         assert search(f"{exponent} {left} {limit} --against {right} --memory {memory}") == expected
+
+# Four terms have enough runs to fill whole batches. They're too many for brute force, so each sum
+# of two is looked up as two pairs.
+pairs = ways_by_sum(4, 2, 120)
+expected = []
+for total in sorted(pairs):
+    rights = [
+        low + high
+        for part in pairs
+        if total - part in pairs
+        for low, high in itertools.product(pairs[part], pairs[total - part])
+        if low[1] <= high[0]
+    ]
+    rights.sort(key=lambda bases: bases[::-1], reverse=True)
+    expected += [line_for(4, left, right) for left in pairs[total] for right in rights]
+
+assert expected and search("4 2 120 --against 4") == expected
 
 # Five billion sums of up to 68 bits are too many for brute force. But the equalities have to be
 # just the unscaled ones and all of their multiples, which are found in other windows and classes.
