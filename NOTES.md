@@ -23,3 +23,4 @@
 - `--to` above the largest possible sum is lowered to it, and `--from` above the last sum is refused.
 - A stopped search may have printed some equalities of the sum just after its finished range. Going on with `--from` prints those again.
 - SIGTERM and SIGHUP stop a search as Ctrl-C does. A second Ctrl-C, or a signal while the tables are being built before the search starts, ends it at once with no range.
+- A signal waits for the current window. If that takes more than a minute, as it can with very many terms, the search ends with no range.

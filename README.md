@@ -32,7 +32,7 @@ Ctrl-C stops a search, and prints the range that it finished and the `--from` th
 2. The range is taken in increasing windows, each as wide as is quickest within the budget (src/pace.stet).
 3. A window's sums are split by their remainders, with a modulus that makes most classes fit in the cache (src/split.stet). Classes that either side can't reach are discarded (src/remainders.stet), and the rest are dealt out to the cores (src/crew.stet).
 4. For each class, a core lists 31-bit fingerprints of its sums (src/classes.stet), and drops those that match no other (src/sieve.stet).
-5. What remains is merged in increasing order of exact value (src/merge.stet), and each equality is checked before it's printed (src/equality.stet).
+5. What remains is merged in increasing order of exact value (src/merge.stet), and each equality is checked before it's printed (src/lines.stet).
 
 There are three shortcuts, which are taken if the budget has room for them:
 - A class that holds only scaled copies is filled in from earlier equalities (src/copies.stet).
@@ -50,15 +50,37 @@ The time grows with the number of sums, which is about LIMIT^TERMS / TERMS!. The
 | `3 2 50000 --memory 16M` | 1.3 billion | 362,724 | 1.0 s | 7M |
 
 ## What's proved, checked and tested
-**Checked on every equality, by a check that's proved:** both sides add up exactly to the sum, and one isn't the other reordered. The check multiplies the powers out without the search's tables, and the program stops with an error rather than print one that fails it.
+### Checked on every line, by checks that are proved
+The program stops with an error rather than print an equality that fails one of these. That the search never gives it cause to is only tested.
+- Both sides add up exactly to the sum. The check multiplies the powers out, without the search's tables.
+- The sides have the numbers of terms that were asked for, no base is above the limit, and one side isn't the other reordered.
+- Its sum is no lower than any before it, and it hasn't come before, even with its terms reordered or its sides swapped.
 
-**Proved:**
-- An equality's scale is the greatest common divisor of all of its bases.
-- For a modulus up to 256, the list of possible remainder classes has the class of every equality. Combining those lists for a larger modulus, filling in the classes of copies, and searching the rest are only tested.
+### Proved
+- A line's text shows the equality that was checked. It's marked as scaled just when its bases have a common factor, and the mark gives the greatest.
+- The counts at the end are those of the lines that were checked.
+- The range to search is the one that was asked for, up to the largest sum. No equality within the limit has a larger one.
+- In the range that's called "complete for bases of any size", no equality has a base above the limit. That the search found them all is the next section's subject.
+- The closing lines show the range that they're given, and the `--from` to go on with is the next sum.
+- Adding, subtracting, comparing and dividing wide numbers give exact answers, and so do their remainders and fingerprints. The table holds the true powers, and roots are exact.
 
-**Only tested,** against a plain model, brute force in Python, known results and the answers from before the program was tuned:
-- Nothing is missed in the range that's reported, even after Ctrl-C.
-- Each equality comes once and in order, whatever the budget and the number of cores.
-- The table of powers, and the wording of each line, including its mark.
+The few lines of src/main.stet that pass all this on to be printed are only tested. The proofs assume the claims of Stet's libraries, and that work on several cores has a plain loop's result.
 
-The memory budget is kept by estimates of what each part takes. Those are tested, and the whole program's peak was measured by hand, with budgets from 7M up.
+### That no equality is missed
+This isn't proved from end to end. These steps that drop sums are each proved to keep what's needed, and what joins them up is only tested.
+
+| Step | Proved | Only tested |
+|-|-|-|
+| Windows | After each window, the finished range has grown by just that window, which began where the range ended | The range after a stop partway through a window's lines |
+| Walking a window's sums | The bounds on each base cut off no sum | That the walk goes through every base within them, and stores its runs |
+| Remainder classes | For any combined modulus, every equality's class is on the list to search, or is a class of copies. The list is never out of date | That each class on the list is searched |
+| Classes of copies | They hold only scaled copies. Each is filled in if its original was stored, and the store only counts a window as done once it has all of that window's small ways | That each original was found in the first place, and that the filling in is always called for |
+| Filter and sieve | Every fingerprint that has a match is kept, unless they report that they're out of room | Listing a class's fingerprints, going from a match back to its bases, and trying again when out of room |
+| Pairs | The table has the two smallest terms of every sum in the range, and neither of its filters turns one away | Working out what to look up, and finding the pair's bases |
+| Tails | The table has every tail, in its class and on its level. The levels that are chosen for a largest base take in every tail that the window needs | Listing those levels, and going from a match back to its bases |
+| Merging | A stored way reads back unchanged, and a larger sum in the window never has a smaller key | That every two ways of a sum make a line |
+
+### Only tested
+- The whole answer, whatever the range, the budget and the number of cores. It's compared with a plain model, brute force in Python, known results and the answers from before the program was tuned.
+- A search that's stopped by a signal has missed nothing in its range, and going on with its `--from` makes up the whole search (test/interrupt.py).
+- The whole process's peak memory is within `--memory`, on 16 searches with budgets from 7M to about 90M (test/memory.py, which needs GNU time on Linux). The budget is kept by estimates of what each part takes, and nothing measures it as the program runs.
