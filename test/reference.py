@@ -6,10 +6,10 @@ import os
 import subprocess
 
 
-def search(arguments):
+def search(arguments, timeout=None):
     command = [os.environ["PROGRAM"], *arguments.split()]
-    output = subprocess.run(command, capture_output=True, text=True, check=True).stdout
-    return [line for line in output.splitlines() if not line.startswith("#")]
+    outcome = subprocess.run(command, capture_output=True, text=True, check=True, timeout=timeout)
+    return [line for line in outcome.stdout.splitlines() if not line.startswith("#")]
 
 
 def line_for(exponent, left, right):
