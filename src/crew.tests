@@ -66,6 +66,27 @@ test "each capacity is kept" {
   expect search(question, 5000, Capacity { ..roomy, sums: 100 }) fails Full {}
 }
 
+test "a sum's ways are stored if the budget has room, however few a window aims at" {
+  // 500 is a sum of three numbers in 20,833 ways.
+  (left_terms, stores_pairs) = each((1, false), (1, true), (2, false), (3, false))
+  question = Question { exponent: 1, left_terms, right_terms: 3, limit: 500 }
+  room = 1 << 17
+  capacity = Capacity {
+    ..roomy,
+    stores_pairs,
+    class_sums: room,
+    runs: room,
+    ways: room,
+    sums: room,
+  }
+
+  powers = Powers(1, 500, 1)
+  var crew = Crew(question, powers, [500], Planner(question), capacity)
+  var found = [Ways(question, room)]
+  _ = crew.search(powers, Window { after: [499], last: [500] }, edit found)
+  expect found[0].keys.size >= 20_833
+}
+
 test "each class goes to exactly one turn" (class_count: u8, workers: Small) {
   var agenda = Agenda { idle: [Worker(cubes, 2, roomy)], count: class_count }, next = 0
   while agenda.take_turn(workers) is some(turn) {

@@ -82,6 +82,13 @@ pub fn Search.advance<E>(edit self, emit: fn(Lines) fails E) {
       }
   }
 
+  // Once a window's ways have been stored it's finished, however many lines they make. It's never
+  // searched again.
+  claim if succeeds and Crew.search returned _ {
+    Search.emit_crowded never called
+      and any Crew.search(_, _, window, _) returned _ { spans(window, before, @searched_to.value()) }
+  }
+
   claim if succeeds { before <= @searched_to.value() <= @last.value() }
 
   left = @last.checked_sub(@searched_to) else panic("the search isn't done")
