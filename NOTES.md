@@ -18,6 +18,7 @@
 - Every line that isn't an equality begins with `#`.
 - A scaled copy is marked even if the smaller equality is below `--from`.
 - The budget covers the whole process, so the least is about 7M. If the tables that it can't do without don't fit, the search is refused before it starts, with the size that it needs. Once started, it never stops for lack of room.
+- A sum with more ways than the budget can store is listed on one core with no shortcuts, which can take hundreds of times as long. The number of its lines doesn't matter.
 - In a size, K, M and G are powers of 1,024.
 - The exponent has to be below 2^48, where a single power would take terabytes.
 - `--to` above the largest possible sum is lowered to it, and `--from` above the last sum is refused.

@@ -115,7 +115,8 @@ pub fn Crew.search(edit self, powers: Powers, window: Window, edit found: [Ways]
   }
 
   largest_class = @workers.map(worker => worker.largest_class).max() else panic("there's a worker")
-  max(load, F64(largest_class) / F64(@capacity.class_sums))
+  way_load = @aim.ways.load(found.sum(ways => ways.keys.size))
+  max(max(load, way_load), F64(largest_class) / F64(@capacity.class_sums))
 }
 
 // The workers borrow the caller's lists for each window.

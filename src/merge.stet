@@ -10,8 +10,30 @@ import ./wide
 
 type Entry { key: Int, list: u32, row: u32 }
 
+// Passes on the lines in batches of up to about `most_bytes`, which it writes in the pieces.
+pub fn each_batch<E>(
+  question: Question,
+  powers: Powers,
+  found: [Ways],
+  edit pieces: [Lines],
+  most_bytes: Size,
+  emit: fn(Lines) fails E,
+) {
+  for edit lines in pieces { lines.reserve(most_bytes) }
+  write(question, powers, found, edit pieces, most_bytes) catch Full {} {
+    // One core writes them all, and so can pass them on as it goes.
+    var merger =
+      Merger(question, powers, found, most_bytes, replace(edit pieces[0], Lines(question)))
+    merger.add_stretch(0, Int.max_value(), emit)
+    pieces[0] = merger.lines
+    return emit(pieces[0])
+  }
+
+  for lines in pieces { emit(lines) }
+}
+
 // Replaces the pieces with the lines. It fails if one takes more than `most_bytes`.
-pub fn write(
+fn write(
   question: Question,
   powers: Powers,
   found: [Ways],
@@ -22,17 +44,10 @@ pub fn write(
   highest = found.filter_map(ways => ways.keys.max()).max() else 0
   stretch = (highest - lowest) / pieces.size + 1
   pieces.parallel_each((part, edit lines) => {
-    var entries = entries_from(found, lowest + part * stretch, stretch)
-    entries.sort_by_int(entry => entry.key)
-
-    lines.clear()
     var merger = Merger(question, powers, found, most_bytes, replace(edit lines, Lines(question)))
-    var start = 0
-    while start < entries.size {
-      var end = start + 1
-      while end < entries.size and entries[end].key == entries[start].key { end += 1 }
-      if end > start + 1 { merger.add_key(edit entries[start..end]) }
-      start = end
+    merger.add_stretch(lowest + part * stretch, stretch, _ => fail Full {}) catch Full {} {
+      lines = merger.lines  // Its room is kept for the next window.
+      fail Full {}
     }
 
     lines = merger.lines
@@ -76,6 +91,7 @@ fn Merger.new(
   most_bytes: Int,
   take lines: Lines,
 ) -> Merger {
+  lines.clear()
   way = Way { sum: List.filled(powers.width, 0) }
   Merger { question, powers, found, most_bytes, lines, left: way, right: way }
 }
@@ -85,8 +101,23 @@ fn Way.unpack(edit self, powers: Powers, found: [Ways], entry: Entry) {
   powers.add_up(@bases, edit @sum)
 }
 
+// Adds the equalities of a stretch of keys. Whenever the lines take more than `most_bytes`, it
+// gives them to `spill`, and clears them.
+fn Merger.add_stretch<E>(edit self, first_key: Int, key_count: Int, spill: fn(Lines) fails E) {
+  var entries = entries_from(@found, first_key, key_count)
+  entries.sort_by_int(entry => entry.key)
+
+  var start = 0
+  while start < entries.size {
+    var end = start + 1
+    while end < entries.size and entries[end].key == entries[start].key { end += 1 }
+    if end > start + 1 { @add_key(edit entries[start..end], spill) }
+    start = end
+  }
+}
+
 // Adds the equalities among the entries of one key, which nearly always have one sum.
-fn Merger.add_key(edit self, edit entries: [Entry]) {
+fn Merger.add_key<E>(edit self, edit entries: [Entry], spill: fn(Lines) fails E) {
   entries.sort_with((a, b) => @comes_before(a, b))
 
   // Several workers and batches may have found the same way of the shorter side.
@@ -113,7 +144,10 @@ fn Merger.add_key(edit self, edit entries: [Entry]) {
       }
 
       @lines.add(sum, @left.bases, @right.bases)
-      if @lines.text.size > @most_bytes { fail Full {} }
+      if @lines.text.size > @most_bytes {
+        spill(@lines)
+        @lines.clear()
+      }
     }
   }
 }

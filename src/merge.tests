@@ -15,9 +15,15 @@ fn merged(
     ways
   })
 
-  var pieces = List.filled(3, Lines(question))
-  write(question, powers, found, edit pieces, most_bytes)
-  pieces.map(piece => piece.text).join("")
+  var pieces = List.filled(3, Lines(question)), batches = List<Text>()
+  each_batch(question, powers, found, edit pieces, most_bytes, lines => batches.push(lines.text))
+
+  // Only a batch's last line can go beyond its room.
+  for batch in batches {
+    expect batch.size - (batch.lines().last()?.size else 0) - 1 <= most_bytes
+  }
+
+  batches.join("")
 }
 
 const cubes = Question { exponent: 3, left_terms: 2, right_terms: 2, limit: 30 }
@@ -45,6 +51,15 @@ test "with unequal sides, the left side comes first, and a way that was found tw
     == "625 = 7^2 + 24^2 = 25^2\n625 = 15^2 + 20^2 = 25^2 (scaled by 5)\n"
 }
 
-test "lines that don't fit are refused" {
-  expect merged(cubes, [5000], [[[9, 10], [1, 12]]], 30) fails Full {}
+test "lines that don't fit come in more batches, even within one sum" (most_bytes: u8) {
+  question = Question { ..cubes, exponent: 1 }
+  lists: List<List<List<Positive>>> = [[[2, 4], [2, 2], [4, 4], [3, 3]], [[1, 5], [3, 5], [1, 3]]]
+  expect merged(question, [60], lists, most_bytes) == """
+    4 = 1^1 + 3^1 = 2^1 + 2^1
+    6 = 1^1 + 5^1 = 2^1 + 4^1
+    6 = 1^1 + 5^1 = 3^1 + 3^1
+    6 = 2^1 + 4^1 = 3^1 + 3^1
+    8 = 3^1 + 5^1 = 4^1 + 4^1
+
+    """
 }

@@ -17,7 +17,7 @@ const least_sums_per_worker = 1 << 20
 const least_ways_per_worker = 4096
 const text_bytes_per_way = 32
 
-// A window is kept even if it holds this many times its aim, as long as it fits in the budget.
+// A window may hold this many times its aim of sums or of text, as long as that fits in the budget.
 const slack = 4
 
 // How much a window should hold, for all of the workers together.
@@ -34,7 +34,8 @@ pub fn Aim.new(capacity: Capacity, limit: Positive, steps: Int) -> Aim {
   ways = max(steps, least_ways_per_worker * capacity.workers)
   Aim {
     sums: Amount(max(sums, least_sums_per_worker * capacity.workers), capacity.sums),
-    ways: Amount(ways, capacity.ways),
+    // A narrower window is no help if one sum has most of the ways, so only the budget limits them.
+    ways: Amount { ..Amount(ways, capacity.ways), most: capacity.ways },
     text_bytes: Amount(ways * text_bytes_per_way, capacity.text_bytes),
   }
 }
@@ -66,7 +67,7 @@ pub fn Pace.after_fit(edit self, load: F64) {
   growth = if load * @growth_limit < target_load { @growth_limit } else { target_load / load }
   factor = (growth * F64(1 << fraction_bits)).to_int() else panic("the growth is limited")
   @width = at_least_one(@width.mul(Nat.from_u64(u64(factor))).shr(fraction_bits))
-  @growth_limit = min(2.0 * growth, max_growth)
+  @growth_limit = (2.0 * growth).clamp(1.0, max_growth)
 }
 
 // Follows a window of this width that didn't fit.
@@ -96,4 +97,12 @@ test "a window is halved when it overflows, but is never empty" {
   pace.after_overflow(Nat.from_u64(1))
   pace.after_fit(1.0)
   expect pace.width == Nat.from_u64(1)
+}
+
+test "a window that's far too full is narrowed just once" {
+  var pace = Pace { width: Nat.from_u64(1 << 20) }
+  pace.after_fit(100.0)
+  narrowed = copy pace.width
+  pace.after_fit(0.0)
+  expect narrowed == Nat.from_u64(1 << 13) and pace.width == narrowed
 }

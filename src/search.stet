@@ -17,7 +17,7 @@ import ./wide
 // Fewer ways than this aren't worth another core.
 const ways_per_core = 64
 
-// A sum that has too many lines to store passes them on in batches of this size.
+// A sum that has too many ways to store passes on its lines in batches of this size.
 const crowded_bytes = 65_536
 
 pub type Search {
@@ -76,7 +76,10 @@ pub fn Search.advance<E>(edit self, emit: fn(Lines) fails E) {
   // the range ended. So no sum falls between two windows.
   spec before = (old @searched_to).value()
   claim if succeeds and @searched_to.value() != before {
-    (any Search.write_lines(_, window) returned _ { spans(window, before, @searched_to.value()) })
+    (Search.emit_found returned _
+        and any Crew.search(_, _, window, _) returned _ {
+          spans(window, before, @searched_to.value())
+        })
       or any Search.emit_crowded(_, window, _, _) returned _ {
         spans(window, before, @searched_to.value())
       }
@@ -86,7 +89,9 @@ pub fn Search.advance<E>(edit self, emit: fn(Lines) fails E) {
   // searched again.
   claim if succeeds and Crew.search returned _ {
     Search.emit_crowded never called
-      and any Crew.search(_, _, window, _) returned _ { spans(window, before, @searched_to.value()) }
+      and any Crew.search(_, _, window, _) returned _ {
+        spans(window, before, @searched_to.value())
+      }
   }
 
   claim if succeeds { before <= @searched_to.value() <= @last.value() }
@@ -101,7 +106,7 @@ pub fn Search.advance<E>(edit self, emit: fn(Lines) fails E) {
     last: end.low_limbs(@powers.width),
   }
 
-  (piece_count, load) = @write_lines(window) catch Full {} {
+  load = @crew.search(@powers, window, edit @found) catch Full {} {
     if width == Nat.from_u64(1) {
       @emit_crowded(window, end, emit)
       @searched_to = end
@@ -112,13 +117,10 @@ pub fn Search.advance<E>(edit self, emit: fn(Lines) fails E) {
     return
   }
 
-  for lines in @pieces[..piece_count] {
-    @searched_to = previous(lines.first?.sum else continue)
-    emit(lines)
-  }
-
+  @crew.remember(@powers, window, @found)
+  text_bytes = @emit_found(emit)
   @searched_to = end
-  @pace.after_fit(load)
+  @pace.after_fit(max(load, @crew.aim.text_bytes.load(text_bytes)))
 }
 
 spec fn spans(window: Window, after: Int, last: Int) -> Bool {
@@ -129,24 +131,22 @@ fn previous(sum: Nat) -> Nat {
   sum.checked_sub(Nat.from_u64(1)) else panic("sums are positive")
 }
 
-// Returns how many of the pieces it wrote, and how full the window was, where 1 is full.
-// It fails if the window holds too much.
-fn Search.write_lines(edit self, window: Window) -> (Int, F64) {
-  load = @crew.search(@powers, window, edit @found)
-  aim = @crew.aim
-  way_count = @found.sum(ways => ways.keys.size)
-  parts = (way_count / ways_per_core).clamp(1, @capacity.workers)
-  edit pieces = @pieces[..parts]
-  piece_bytes = aim.text_bytes.most / @capacity.workers
-  for edit lines in pieces { lines.reserve(piece_bytes) }
-  merge.write(@question, @powers, @found, edit pieces, piece_bytes)
-  @crew.remember(@powers, window, @found)
-  text_load = aim.text_bytes.load(pieces.sum(lines => lines.text.size))
-  (parts, max(load, max(aim.ways.load(way_count), text_load)))
+// Passes on the equalities among the ways that were found, and returns how many bytes they took.
+fn Search.emit_found<E>(edit self, emit: fn(Lines) fails E) -> Int {
+  var bytes = 0
+  parts = (@found.sum(ways => ways.keys.size) / ways_per_core).clamp(1, @capacity.workers)
+  piece_bytes = @crew.aim.text_bytes.most / @capacity.workers
+  merge.each_batch(@question, @powers, @found, edit @pieces[..parts], piece_bytes, lines => {
+    @searched_to = previous(lines.first?.sum else return)
+    emit(lines)
+    bytes += lines.text.size
+  })
+
+  bytes
 }
 
-// Passes on the equalities of a sum that has too many to store, in the usual order. It lists the
-// right sides again for each left side, which takes no memory.
+// Passes on the equalities of a sum that has too many ways to store, in the usual order. It lists
+// the right sides again for each left side, which takes no memory.
 fn Search.emit_crowded<E>(self, window: Window, sum: Nat, emit: fn(Lines) fails E) {
   var lines = Lines(@question)
   top = @question.limit
