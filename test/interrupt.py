@@ -3,6 +3,7 @@
 import os
 import signal
 import subprocess
+import time
 
 PROGRAM = os.environ["PROGRAM"]
 SIGNALS = [signal.SIGINT, signal.SIGTERM, signal.SIGHUP]
@@ -69,6 +70,27 @@ def check_parts(arguments, lines_before_signal):
 
     assert equalities(run(f"{arguments} --from {first}")) == rest, (arguments, first)
 
+
+def check_prompt(arguments, stop_signal):
+    """Stops a search that would take hours, which has to say at once how far it got."""
+    with open("out", "w") as out:
+        search = subprocess.Popen([PROGRAM, *arguments.split()], stdout=out)
+    try:
+        time.sleep(1)
+        search.send_signal(stop_signal)
+        assert search.wait(timeout=10) == -stop_signal, arguments
+    finally:
+        search.kill()
+
+    with open("out") as out:
+        lines = out.read().splitlines()
+    count = len(equalities(lines))
+    assert lines[count].startswith(f"# Equalities: {count},"), arguments
+    assert lines[-1].startswith("# Stopped early"), arguments
+
+
+# Just one of this search's sums takes hours.
+check_prompt(f"8 1 1409 --against 8 --from {1409**8}", signal.SIGINT)
 
 # This one spends its time searching, and the next spends it printing.
 check("4 2 1000000", signal.SIGINT, 20)
