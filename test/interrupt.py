@@ -1,6 +1,7 @@
 #!/usr/bin/env python3
 """Stops searches with signals, checks what they then say that they searched, and goes on."""
 import os
+import random
 import signal
 import subprocess
 import time
@@ -91,6 +92,18 @@ def check_prompt(arguments, stop_signal):
 
 # Just one of this search's sums takes hours.
 check_prompt(f"8 1 1409 --against 8 --from {1409**8}", signal.SIGINT)
+
+# It mustn't matter what a search is busy with: the walk of either side, looking up pairs, or a sum
+# whose ways don't fit.
+rng = random.Random(1409)
+for left, right in [(1, 7), (9, 1), (2, 6), (7, 3), (6, 6), (200, 3), (40, 40)]:
+    exponent, limit = rng.randint(5, 9), rng.randint(2000, 5000)
+    first = sum(rng.randint(limit // 2, limit) ** exponent for _ in range(min(left, right)))
+    arguments = f"{exponent} {left} {limit} --against {right} --from {first}"
+    check_prompt(f"{arguments} --memory {rng.choice([8, 256])}M", rng.choice(SIGNALS))
+
+# This one is still building its table.
+check_prompt("5000 2 5000", signal.SIGTERM)
 
 # This one spends its time searching, and the next spends it printing.
 check("4 2 1000000", signal.SIGINT, 20)
