@@ -23,5 +23,5 @@
 - The exponent has to be below 2^48, where a single power would take terabytes.
 - `--to` above the largest possible sum is lowered to it, and `--from` above the last sum is refused.
 - A stopped search may have printed some equalities of the sum just after its finished range. Going on with `--from` prints those again.
-- SIGTERM and SIGHUP stop a search as Ctrl-C does. A second Ctrl-C, or a signal while the tables are being built before the search starts, ends it at once with no range.
-- A signal waits for the current window. If that takes more than a minute, as it can with very many terms, the search ends with no range.
+- SIGTERM and SIGHUP stop a search as Ctrl-C does. It stops at once, and the unfinished window's work is dropped.
+- After a signal, a slow reader gets a minute to take the last lines. If it doesn't, or at a second Ctrl-C, the search ends with no range.

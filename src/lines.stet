@@ -50,8 +50,8 @@ pub type Lines {
   question: Question,
   pub readonly text: Text = "",
   tally: Tally = Tally {},
-  pub readonly first: Place? = none,
-  last: Place? = none,
+  first: Place? = none,
+  pub readonly last: Place? = none,
   pub readonly statements: ProofOnly<List<Statement>> = proof_only([]),
 }
   claim @text == @statements.flat_map(statement => statement.line(@question.exponent))

@@ -9,14 +9,16 @@ import io
 import settings
 import sockets
 import tasks
-import ./budget
-import ./lines { Transcript }
+import unix
+import ./budget { Capacity }
+import ./output { Output, Printer }
 import ./question { Exponent, Positive, Question }
-import ./report
 import ./search { Search }
 import ./split { Planner, Split }
 
-// How long the current window gets to finish after a signal. A second Ctrl-C doesn't wait.
+const stop_signals: List<unix.SignalKind> = [:int, :term, :hup]
+
+// How long a slow reader gets to take the last lines after a signal. A second Ctrl-C doesn't wait.
 const stop_grace = 1m
 
 // Finds equal sums of TERMS powers, whose bases go from 1 to LIMIT. "3 2 12" finds 1729.
@@ -91,45 +93,80 @@ fn run(options: Options) {
   cores.at_most(capacity.workers)
 
   (first, last) = range(options, question)
-  split = if capacity.stores_pairs { Split.for_pairs(question) } else { Split(question, 1) }
-  var search = Search(question, first, last, Planner(question, split), capacity)
-  (_, received) = sockets.until_signal([:int, :term, :hup], stop_grace, () => {
-    print_search(edit search, question, first, options.verbose)
+  job = Job { question, first, last, capacity, verbose: options.verbose }
+  (_, received) = sockets.until_signal(stop_signals, stop_grace, () => {
+    sockets.receive_signals(stop_signals, signals => {
+      with Output = Printer(question, first, last), Searcher = cores.Crew<Job>.new(1) {
+        cores.with_threads(
+          Searcher,
+          () => watch(job, signals),
+          (take started) => run_search(started),
+        )
+      }
+    })
   })
 
   if received is some(signal) { Signals.exit_with_signal(signal) }
 }
 
-data Interrupted {}
+type Job { question: Question, first: Nat, last: Nat, capacity: Capacity, verbose: Bool }
+  claim @last.value() <= @question.largest_sum().value()
 
-// Prints equalities until the search is done or canceled, and then what has been searched.
-fn print_search(edit search: Search, question: Question, first: Nat, verbose: Bool) {
-  io.with_stdout(print => {
-    var transcript = Transcript(question), shown_modulus: Int? = none
-    while not search.is_done() and tasks.yield_now() {
-      search.advance(more => {
-        // One sum can have a vast number of equalities.
-        if not tasks.yield_now() { fail Interrupted {} }
-        transcript.add(more)
-        print(more.text)
-      }) catch Interrupted {} {
-        break
-      }
+// The search has a thread of its own, so that this one is always free to notice a signal.
+locked port Searcher = cores.Crew<Job>
 
-      _ = Stdout.flush()  // If output is lost, the next print fails.
+const search_ended = tasks.Notify.new()
 
-      // Every search begins with a few windows that are too narrow to split.
-      modulus = search.crew.split().modulus
-      is_starting = shown_modulus is none and modulus == 1 and not search.is_done()
-      if verbose and not is_starting and shown_modulus != modulus {
-        shown_modulus = modulus
-        Log.line("searching {search.crew.class_count()} of the {modulus} remainder classes")
-      }
-    }
+// Starts the search, and closes the output once that has ended or a signal has come.
+fn watch(job: Job, signals: sockets.SignalQueue) {
+  // If the system refuses a thread, the search still runs, and only a signal's range is lost.
+  if not Searcher.start(job) { run_search(job) }
+  if not search_ended.wait_until(() => Output.is_over()) and latest(signals) is some(signal) {
+    // Returning or failing would wait for the search's window.
+    Output.close() catch lost { _ = report_loss(lost) }
+    Signals.exit_with_signal(signal)
+    tasks.quit(signal.exit_code())
+  }
 
-    print(report.summary(question, transcript.tally, first, search.searched_to))
-    if not search.is_done() { print(report.resumption(search.searched_to)) }
+  Output.close()
+}
+
+// The queue may begin with signals that a background job was told to ignore.
+fn latest(signals: sockets.SignalQueue) -> unix.SignalKind? {
+  as_cleanup(() => {
+    var last: unix.SignalKind? = none
+    while signals.next(wait: 0s) is some(signal) { last = signal }
+    last
   })
+}
+
+fn run_search(job: Job) {
+  print_equalities(job) catch output.Closed {} {}
+  search_ended.wake_all()
+}
+
+fn print_equalities(job: Job) {
+  question = job.question
+  split = if job.capacity.stores_pairs { Split.for_pairs(question) } else { Split(question, 1) }
+  var search = Search(question, job.first, job.last, Planner(question, split), job.capacity)
+  var shown_modulus: Int? = none
+  while not search.is_done() {
+    search.advance(lines => Output.add(lines))
+    Output.reach(search.searched_to)
+
+    // Every search begins with a few windows that are too narrow to split.
+    modulus = search.crew.split().modulus
+    is_starting = shown_modulus is none and modulus == 1 and not search.is_done()
+    if job.verbose and not is_starting and shown_modulus != modulus {
+      shown_modulus = modulus
+      Log.line("searching {search.crew.class_count()} of the {modulus} remainder classes")
+    }
+  }
+}
+
+fn report_loss(lost: io.Error) -> u8 {
+  if lost.reason is :closed { return 141 }  // as usual after `| head`
+  io.report(3, "equal-sums: the output is incomplete: {lost}")
 }
 
 fn main() -> u8 {
@@ -141,8 +178,7 @@ fn main() -> u8 {
         io.report(2, "equal-sums: this search needs --memory {needed}M or more")
       }
       EmptyRange(empty) => io.report(2, "equal-sums: --from is above the last sum, {empty.last}")
-      io.Error(lost) if lost.reason is :closed => 141  // as usual after `| head`
-      io.Error(lost) => io.report(3, "equal-sums: the output is incomplete: {lost}")
+      io.Error(lost) => report_loss(lost)
     }
   }
 

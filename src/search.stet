@@ -69,8 +69,7 @@ pub fn Search.is_done(self) -> Bool {
   @searched_to.compare(@last) >= 0
 }
 
-// Tries one more window, and passes on its equalities. If `emit` fails, `searched_to` is just below
-// the first sum that it was given.
+// Tries one more window, and passes on its equalities.
 pub fn Search.advance<E>(edit self, emit: fn(Lines) fails E) {
   // The finished range only grows by a window that has been searched, and that begins just where
   // the range ended. So no sum falls between two windows.
@@ -127,7 +126,7 @@ spec fn spans(window: Window, after: Int, last: Int) -> Bool {
   wide.value(window.after) == after and wide.value(window.last) == last
 }
 
-fn previous(sum: Nat) -> Nat {
+pub fn previous(sum: Nat) -> Nat {
   sum.checked_sub(Nat.from_u64(1)) else panic("sums are positive")
 }
 
@@ -137,8 +136,7 @@ fn Search.emit_found<E>(edit self, emit: fn(Lines) fails E) -> Int {
   parts = (@found.sum(ways => ways.keys.size) / ways_per_core).clamp(1, @capacity.workers)
   piece_bytes = @crew.aim.text_bytes.most / @capacity.workers
   merge.each_batch(@question, @powers, @found, edit @pieces[..parts], piece_bytes, lines => {
-    @searched_to = previous(lines.first?.sum else return)
-    emit(lines)
+    if not lines.text.is_empty() { emit(lines) }
     bytes += lines.text.size
   })
 

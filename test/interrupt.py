@@ -91,7 +91,8 @@ def check_prompt(arguments, stop_signal):
 
 
 # Just one of this search's sums takes hours.
-check_prompt(f"8 1 1409 --against 8 --from {1409**8}", signal.SIGINT)
+ONE_SLOW_SUM = f"8 1 1409 --against 8 --from {1409**8}"
+check_prompt(ONE_SLOW_SUM, signal.SIGINT)
 
 # It mustn't matter what a search is busy with: the walk of either side, looking up pairs, or a sum
 # whose ways don't fit.
@@ -121,3 +122,13 @@ search = subprocess.Popen([PROGRAM, "3", "2", "1000000"], stdout=subprocess.PIPE
 search.stdout.readline()
 search.stdout.close()
 assert search.stderr.read() == b"" and search.wait() in (141, -signal.SIGPIPE)
+
+# Ctrl-C ends a pipeline's reader too, and the search still stops at once.
+search = subprocess.Popen([PROGRAM, *ONE_SLOW_SUM.split()], stdout=subprocess.PIPE)
+try:
+    time.sleep(1)
+    search.stdout.close()
+    search.send_signal(signal.SIGINT)
+    assert search.wait(timeout=10) == -signal.SIGINT
+finally:
+    search.kill()

@@ -1,0 +1,73 @@
+import system { FakeStdout }
+import tasks
+import ./budget { Capacity }
+import ./model
+import ./search { Search }
+import ./split { Planner }
+
+type Room = Int where 1 <= it <= 40
+
+with Stdout, Console = FakeStdout.new()
+
+const squares = Question { exponent: 2, left_terms: 3, right_terms: 3, limit: 8 }
+
+fn new_printer() -> Printer { Printer(squares, Nat.from_u64(1), squares.largest_sum()) }
+
+// Other tasks can run before each call of the output. With little room, a sum takes several.
+fn search_squares(ways: Room, text_bytes: Int) {
+  capacity = Capacity { workers: 2, class_sums: 200, runs: 200, ways, text_bytes, sums: 200 }
+  var search = Search(squares, Nat.from_u64(1), squares.largest_sum(), Planner(squares), capacity)
+  while not search.is_done() {
+    search.advance(lines => {
+      _ = tasks.yield_now()
+      Output.add(lines)
+    })
+
+    _ = tasks.yield_now()
+    Output.reach(search.searched_to)
+  }
+}
+
+fn first_number(text: Str) -> Int { text.cut(' ').0.to_int() else panic("it starts with one") }
+
+test "whenever it's closed, nothing follows, and only the next sum's lines are beyond its range" (
+  turns: u8,
+  ways: Room,
+  text_bytes: Room,
+) {
+  with Output = new_printer() {
+    _ = tasks.all(
+      () => {
+        search_squares(ways, 4 * text_bytes) catch Closed {} {}
+      },
+      () => {
+        for _ in 0..turns { _ = tasks.yield_now() }
+        Output.close()
+      },
+    )
+  }
+
+  all = model.lines(2, 3, 3, 8)
+  text = Stdout.out.utf8() else panic("it's ASCII")
+  (before, some(closing)) = text.cut_text("# Equalities: ") else panic("it was closed")
+  printed = before.lines().map(line => "{line}")
+  expect all.starts_with(printed) and closing.starts_with("{printed.size},")
+  expect closing.lines()[1..].all(line => line.starts_with("#"))
+
+  end = 3 * 8 * 8 + 1
+  next = closing.cut_text("--from ").1.map(rest => first_number(rest.trim())) else end
+  expect printed.all(line => first_number(line) <= next)
+  expect all[printed.size..].all(line => first_number(line) >= next)
+}
+
+test "once a line is lost, the search stops, and no range is printed" {
+  with Output = new_printer() {
+    Stdout.lost = true
+    expect search_squares(40, 40) fails Closed {}
+    expect Output.is_over()
+    Stdout.lost = false
+    expect Output.close() fails io.Error { .. }
+  }
+
+  expect not Stdout.out.contains("#")
+}
