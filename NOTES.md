@@ -3,6 +3,8 @@
 ## Open questions about the spec
 - Is "the number of terms on each side" one number, or one for each side? Both work: the sides have the same number unless `--against` gives the right side its own.
 - Is an equality with a term on both sides wanted, as in 1³ + 5³ + 12³ = 5³ + 9³ + 10³? The spec says that none is missed, so it's printed, with no mark.
+- Should a search warn that its budget is making it slow? It says nothing, though `189 3 1400` takes a minute with 7M and 0.4 s with 256M. And `3 1 4000 --against 5 --from 64000000000` takes 3 s with 1G, but many minutes with 256M.
+- Should `--to` lower the memory that a high limit needs? The table of powers always goes up to the limit, so `3 2 1000000000 --to 2000` is refused unless it gets 19G.
 
 ## Rules that must always hold
 1. Every equality that I'm shown is exactly true, however large its numbers are.
@@ -23,5 +25,5 @@
 - The exponent has to be below 2^48, where a single power would take terabytes.
 - `--to` above the largest possible sum is lowered to it, and `--from` above the last sum is refused.
 - A stopped search may have printed some equalities of the sum just after its finished range. Going on with `--from` prints those again.
-- SIGTERM and SIGHUP stop a search as Ctrl-C does. It stops at once, and the unfinished window's work is dropped.
+- SIGTERM and SIGHUP stop a search as Ctrl-C does. The work on an unfinished window is lost, and going on does it again.
 - After a signal, a slow reader gets a minute to take the last lines. If it doesn't, or at a second Ctrl-C, the search ends with no range.

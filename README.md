@@ -17,7 +17,7 @@ Equalities are printed as they're found, by increasing sum. Bases start at 1 and
 |-|-|
 | `--against N` | Gives the right side N terms |
 | `--from SUM`, `--to SUM` | Searches only the sums in this range, ends included |
-| `--memory SIZE` | Sets the memory budget, which is 256M by default. Less can be slower, and gives the same output |
+| `--memory SIZE` | Sets the memory budget, which is 256M by default. Less gives the same output, but can be far slower |
 | `--verbose` | Says on standard error how many remainder classes are searched, each time that the modulus changes |
 
 This is Lander and Parkin's counterexample to Euler's conjecture:
@@ -25,7 +25,7 @@ This is Lander and Parkin's counterexample to Euler's conjecture:
     $ tmp/equal-sums 5 1 150 --against 4 | head -n 1
     61917364224 = 144^5 = 27^5 + 84^5 + 110^5 + 133^5
 
-Ctrl-C stops a search, and prints the range that it finished and the `--from` that goes on from there. The exit code is 2 for a wrong argument or a budget that's too small, and 3 if the output couldn't be written.
+Ctrl-C stops a search at once, and prints the range that it finished and the `--from` that goes on from there. The exit code is 2 for a wrong argument or a budget that's too small, and 3 if the output couldn't be written.
 
 ## How it works
 1. A table of multiword powers is built by finite differences (src/powers.stet).
@@ -64,14 +64,14 @@ The program stops with an error rather than print an equality that fails one of 
 - The closing lines show the range that they're given, and the `--from` to go on with is the next sum.
 - Adding, subtracting, comparing and dividing wide numbers give exact answers, and so do their remainders and fingerprints. The table holds the true powers, and roots are exact.
 
-The few lines of src/main.stet that pass all this on to be printed are only tested. The proofs assume the claims of Stet's libraries, and that work on several cores has a plain loop's result.
+Passing all this on to be printed is only tested (src/main.stet and src/output.stet). The proofs assume the claims of Stet's libraries, and that work on several cores has a plain loop's result.
 
 ### That no equality is missed
 This isn't proved from end to end. These steps that drop sums are each proved to keep what's needed, and what joins them up is only tested.
 
 | Step | Proved | Only tested |
 |-|-|-|
-| Windows | After each window, the finished range has grown by just that window, which began where the range ended | The range after a stop partway through a window's lines |
+| Windows | After each window, the finished range has grown by just that window, which began where the range ended | That this is the range that's printed, and the range after a stop partway through a window's lines |
 | Walking a window's sums | The bounds on each base cut off no sum | That the walk goes through every base within them, and stores its runs |
 | Remainder classes | For any combined modulus, every equality's class is on the list to search, or is a class of copies. The list is never out of date | That each class on the list is searched |
 | Classes of copies | They hold only scaled copies. Each is filled in if its original was stored, and the store only counts a window as done once it has all of that window's small ways | That each original was found in the first place, and that the filling in is always called for |
@@ -82,5 +82,6 @@ This isn't proved from end to end. These steps that drop sums are each proved to
 
 ### Only tested
 - The whole answer, whatever the range, the budget and the number of cores. It's compared with a plain model, brute force in Python, known results and the answers from before the program was tuned.
-- A search that's stopped by a signal has missed nothing in its range, and going on with its `--from` makes up the whole search (test/interrupt.py).
+- A signal stops a search at once, whatever it's busy with. The search has missed nothing in its range, and going on with its `--from` makes up the whole search (test/interrupt.py).
+- A sum with tens of thousands of equalities takes seconds, if its ways fit in the budget (test/many_ways.py).
 - The whole process's peak memory is within `--memory`, on 16 searches with budgets from 7M to about 90M (test/memory.py, which needs GNU time on Linux). The budget is kept by estimates of what each part takes, and nothing measures it as the program runs.
