@@ -1,26 +1,27 @@
 # Notes
 
 ## Open questions about the spec
-- Is "the number of terms on each side" one number, or one for each side? Both work: the sides have the same number unless `--against` gives the right side its own.
-- Is an equality with a term on both sides wanted, as in 1³ + 5³ + 12³ = 5³ + 9³ + 10³? The spec says that none is missed, so it's printed, with no mark.
-- Should a search warn that its budget is making it slow? It says nothing, though `189 3 1400` takes a minute with 7M and 0.4 s with 256M. And `3 1 4000 --against 5 --from 64000000000` takes 3 s with 1G, but many minutes with 256M.
-- Should `--to` lower the memory that a high limit needs? The table of powers always goes up to the limit, so `3 2 1000000000 --to 2000` is refused unless it gets 19G.
+None.
 
 ## Rules that must always hold
 1. Every equality that I'm shown is exactly true, however large its numbers are.
-2. No equality is missed in the range that I'm told was searched, even if I stop the search early.
+2. No equality is missed in the range that I'm told was searched, even if I stop the search early, or `--to` lowers what it needs.
 3. I see each equality once, and never again with its terms reordered or its sides swapped.
 4. An equality is marked as scaled if it's a smaller one with every base multiplied by the same number, and only then.
 5. Equalities come in increasing order of their sums.
-6. The search stays within my memory budget, and the budget never changes the answer.
+6. The whole process stays within my memory budget, even on a sum whose ways only just fit or only just don't. The budget never changes the answer.
 
 ## Other rules that a user would notice
+- The sides have the same number of terms, unless `--against` gives the right side its own.
+- An equality with a term on both sides, such as 1³ + 5³ + 12³ = 5³ + 9³ + 10³, is printed, with no mark.
 - Each line is one equality of two sides, so a number with three ways gets three lines, and each is marked or not by its own bases.
 - A side's bases are printed from the smallest up. With equal numbers of terms, the side with the larger top base is on the left, and a tie goes by the next base down. One sum's lines are ordered the same way.
 - Every line that isn't an equality begins with `#`.
 - A scaled copy is marked even if the smaller equality is below `--from`.
 - The budget covers the whole process, so the least is about 7M. If the tables that it can't do without don't fit, the search is refused before it starts, with the size that it needs. Once started, it never stops for lack of room.
 - A sum with more ways than the budget can store is listed on one core with no shortcuts, which can take hundreds of times as long. The number of its lines doesn't matter.
+- Before a run starts on the first such sum, it writes `equal-sums: the sum S has more ways than --memory can hold, so it will be slow` to standard error. It does so at most once, with or without `--verbose`, and for no other slowness. Standard output and the exit code aren't affected.
+- With `--to`, a search takes about the time and memory that it would if its limit were the largest base whose power is at most `--to`, where that's lower. A refusal asks for that much. The closing lines, and the refusal of a `--from`, still go by the limit that was typed.
 - In a size, K, M and G are powers of 1,024.
 - The exponent has to be below 2^48, where a single power would take terabytes.
 - `--to` above the largest possible sum is lowered to it, and `--from` above the last sum is refused.
