@@ -25,6 +25,12 @@ This is Lander and Parkin's counterexample to Euler's conjecture:
     $ tmp/equal-sums 5 1 150 --against 4 | head -n 1
     61917364224 = 144^5 = 27^5 + 84^5 + 110^5 + 133^5
 
+If one sum has more ways than the budget can hold, it's listed slowly, and more memory could turn an hour into seconds. Before the first such sum, a run says so on standard error:
+
+    equal-sums: the sum 160 has more ways than --memory can hold, so it will be slow
+
+No other slowness gets a warning, though a small budget can slow any search.
+
 Ctrl-C stops a search at once, and prints the range that it finished and the `--from` that goes on from there. The exit code is 2 for a wrong argument or a budget that's too small, and 3 if the output couldn't be written.
 
 ## How it works

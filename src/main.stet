@@ -149,9 +149,9 @@ fn print_equalities(job: Job) {
   question = job.question
   split = if job.capacity.stores_pairs { Split.for_pairs(question) } else { Split(question, 1) }
   var search = Search(question, job.first, job.last, Planner(question, split), job.capacity)
-  var shown_modulus: Int? = none
+  var shown_modulus: Int? = none, has_warned = false
   while not search.is_done() {
-    search.advance(lines => Output.add(lines))
+    search.advance(sum => warn_once(sum, edit has_warned), lines => Output.add(lines))
     Output.reach(search.searched_to)
 
     // Every search begins with a few windows that are too narrow to split.
@@ -162,6 +162,16 @@ fn print_equalities(job: Job) {
       Log.line("searching {search.crew.class_count()} of the {modulus} remainder classes")
     }
   }
+}
+
+// A log line would cut a long sum short.
+fn warn_once(sum: Nat, edit has_warned: Bool) {
+  claim has_warned and io.print_error.calls.size == Int(not old has_warned)
+
+  if replace(edit has_warned, true) { return }
+  io.print_error(
+    "equal-sums: the sum {sum} has more ways than --memory can hold, so it will be slow"
+  )
 }
 
 fn report_loss(lost: io.Error) -> u8 {

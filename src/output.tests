@@ -18,10 +18,13 @@ fn search_squares(ways: Room, text_bytes: Int) {
   capacity = Capacity { workers: 2, class_sums: 200, runs: 200, ways, text_bytes, sums: 200 }
   var search = Search(squares, Nat.from_u64(1), squares.largest_sum(), Planner(squares), capacity)
   while not search.is_done() {
-    search.advance(lines => {
-      _ = tasks.yield_now()
-      Output.add(lines)
-    })
+    search.advance(
+      _ => {},
+      lines => {
+        _ = tasks.yield_now()
+        Output.add(lines)
+      },
+    )
 
     _ = tasks.yield_now()
     Output.reach(search.searched_to)

@@ -69,8 +69,9 @@ pub fn Search.is_done(self) -> Bool {
   @searched_to.compare(@last) >= 0
 }
 
-// Tries one more window, and passes on its equalities.
-pub fn Search.advance<E>(edit self, emit: fn(Lines) fails E) {
+// Tries one more window, and passes on its equalities. If it's a sum that has too many ways to
+// store, `warn` is told first.
+pub fn Search.advance<E>(edit self, warn: fn(Nat), emit: fn(Lines) fails E) {
   // The finished range only grows by a window that has been searched, and that begins just where
   // the range ended. So no sum falls between two windows.
   spec before = (old @searched_to).value()
@@ -107,6 +108,7 @@ pub fn Search.advance<E>(edit self, emit: fn(Lines) fails E) {
 
   load = @crew.search(@powers, window, edit @found) catch Full {} {
     if width == Nat.from_u64(1) {
+      warn(end)
       @emit_crowded(window, end, emit)
       @searched_to = end
     } else {

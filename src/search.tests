@@ -32,7 +32,10 @@ fn Lines.list(self) -> List<Text> { @text.lines().map(line => "{line}") }
 
 fn finish(take search: Search) -> List<Text> {
   var lines = List<Text>()
-  while not search.is_done() { search.advance(more => lines.extend(more.list())) }
+  while not search.is_done() {
+    search.advance(_ => {}, more => lines.extend(more.list()))
+  }
+
   lines
 }
 
@@ -119,7 +122,7 @@ test "classes of copies are filled in, and are searched again once the originals
   var search = start(question, planner, Capacity { ..roomy, originals, sums: 400 })
   var lines = List<Text>(), skipped = List<Int>()
   while not search.is_done() {
-    search.advance(more => lines.extend(more.list()))
+    search.advance(_ => {}, more => lines.extend(more.list()))
     skipped.push(search.crew.split().scalings.size)
   }
 
@@ -150,10 +153,11 @@ test "wherever a search stops, it has missed nothing up to the sum that it repor
   var search = start(question, fixed(question, 5), Capacity { ..roomy, ways }), lines = List<Text>()
   while not search.is_done() {
     search.advance(
+      _ => {},
       more => for line in more.list() {
         if lines.size == stop_after { fail Stop {} }
         lines.push(line)
-      }
+      },
     ) catch Stop {} {
       break
     }
@@ -170,6 +174,18 @@ test "wherever a search stops, it has missed nothing up to the sum that it repor
   expect finish(rest) == all[covered..]
 }
 
+test "there's a warning for each sum whose ways don't fit, and for no other" {
+  // 10 is a sum of three numbers in 8 ways, and 11 is in 10. The left side has one more.
+  question = Question { exponent: 1, left_terms: 1, right_terms: 3, limit: 12 }
+  var search = start(question, fixed(question, 1), Capacity { ..roomy, workers: 1, ways: 9 })
+  var warnings = List<Text>(), lines = List<Text>()
+  while not search.is_done() {
+    search.advance(sum => warnings.push("{sum}"), more => lines.extend(more.list()))
+  }
+
+  expect warnings == ["11", "12"] and lines == expected(question)
+}
+
 fn fingerprint_of(a: u64, b: u64) -> u32 {
   fingerprint.of(Nat.from_u64(a).pow(25).add(Nat.from_u64(b).pow(25)).limbs)
 }
@@ -179,6 +195,6 @@ test "different sums that share a fingerprint make no equality" {
   question = Question { exponent: 25, left_terms: 2, right_terms: 2, limit: 165 }
   var search = start(question, fixed(question, 1), Capacity { ..roomy, class_sums: 15_000 })
   search.pace.after_overflow(question.largest_sum().shl(1))  // One window now has every sum.
-  search.advance(lines => panic("{lines.text} is false"))
+  search.advance(_ => {}, lines => panic("{lines.text} is false"))
   expect search.is_done() and search.found.any(ways => not ways.keys.is_empty())
 }

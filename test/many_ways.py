@@ -1,8 +1,19 @@
 #!/usr/bin/env python3
-"""Checks that a sum with many equalities is quick, as long as its ways fit in the budget."""
+"""Checks that a sum with many equalities is quick if its ways fit in the budget, or else warns."""
 import hashlib
+import os
+import subprocess
 
 from reference import search
+
+
+def start(arguments, **streams):
+    return subprocess.Popen([os.environ["PROGRAM"], *arguments.split()], text=True, **streams)
+
+
+def warning(total):
+    return f"equal-sums: the sum {total} has more ways than --memory can hold, so it will be slow\n"
+
 
 # Each takes about a second. The answers came from listing the ways again for each left side, as is
 # done when they don't fit, and that takes minutes.
@@ -13,3 +24,26 @@ for arguments, count, digest in [
     lines = search(arguments, timeout=30)
     assert len(lines) == count, arguments
     assert hashlib.sha256("\n".join(lines).encode()).hexdigest().startswith(digest), arguments
+
+# Each of these three sums has over 200,000 ways. The warning comes once, and changes nothing else,
+# even if it can't be written.
+THREE_SUMS = "1 1 162 --against 5 --from 160"
+PIPES = {"stdout": subprocess.PIPE, "stderr": subprocess.PIPE}
+output, errors = start(THREE_SUMS, **PIPES).communicate()
+assert errors == ""
+for option in ["", "--verbose"]:
+    run = start(f"{THREE_SUMS} --memory 7M {option}", **PIPES)
+    lines, errors = run.communicate()
+    others = [line for line in errors.splitlines(True) if not (option and "searching" in line)]
+    assert run.returncode == 0 and lines == output and others == [warning(160)], errors
+
+run = start(f"{THREE_SUMS} --memory 7M", **PIPES)
+run.stderr.close()
+assert run.stdout.read() == output and run.wait() == 0
+
+# It comes before the sum's first line.
+run = start("1 1 1000 --against 9 --from 1000 --memory 7M", stdout=subprocess.PIPE, stderr=subprocess.STDOUT)
+try:
+    assert run.stdout.readline() == warning(1000)
+finally:
+    run.kill()
