@@ -16,7 +16,7 @@ Equalities are printed as they're found, by increasing sum. Bases start at 1 and
 | Option | What it does |
 |-|-|
 | `--against N` | Gives the right side N terms |
-| `--from SUM`, `--to SUM` | Searches only the sums in this range, ends included |
+| `--from SUM`, `--to SUM` | Searches only the sums in this range, ends included. Bases whose powers are above `--to` take no time or memory, so any high limit will do |
 | `--memory SIZE` | Sets the memory budget, which is 256M by default. Less gives the same output, but can be far slower |
 | `--verbose` | Says on standard error how many remainder classes are searched, each time that the modulus changes |
 

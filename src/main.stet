@@ -46,6 +46,10 @@ Options is cli.Cli {
 // Nat's own reader has a limit on digits, and any sum that's printed has to be accepted back.
 type Sum = Text where parse_sum(it) is not none, "has to be a whole number from 1 up"
 
+fn value_of(sum: Sum) -> Nat {
+  parse_sum(sum) else panic("the option's type has checked it")
+}
+
 fn parse_sum(text: Str) -> Nat? {
   sum = try Nat.parse_decimal(text, text.size)
   if sum.is_zero() { none } else { sum }
@@ -68,11 +72,11 @@ fn range(options: Options, question: Question) -> (Nat, Nat) {
     fails
   }
 
-  first = parse_sum(options.from else "1") else panic("the option's type has checked it")
-  var last = question.largest_sum()
-  if options.to is some(text) {
-    wanted = parse_sum(text) else panic("the option's type has checked it")
-    if wanted.compare(last) < 0 { last = wanted }
+  first = value_of(options.from else "1")
+  last = if options.to is some(text) {
+    question.last_sum_up_to(value_of(text))
+  } else {
+    question.largest_sum()
   }
 
   if first.compare(last) > 0 { fail EmptyRange { last } }
@@ -80,23 +84,25 @@ fn range(options: Options, question: Question) -> (Nat, Nat) {
 }
 
 fn run(options: Options) {
-  question = Question {
+  asked = Question {
     exponent: options.exponent,
     left_terms: options.terms,
     right_terms: options.against else options.terms,
     limit: options.limit,
   }
 
-  // This comes before any wide number is worked out, since just one might be too large to hold.
+  question = if options.to is some(text) { asked.lowered_for(value_of(text)) } else { asked }
+
+  // This comes before the largest sum is worked out, since even that might be too large to hold.
   budget_bytes = parse_size(options.memory) else panic("the option's type has checked it")
   capacity = budget.divide(question, budget_bytes, cores.count())
   cores.at_most(capacity.workers)
 
-  (first, last) = range(options, question)
-  job = Job { question, first, last, capacity, verbose: options.verbose }
+  (first, last) = range(options, asked)
+  job = Job { asked, question, first, last, capacity, verbose: options.verbose }
   (_, received) = sockets.until_signal(stop_signals, stop_grace, () => {
     sockets.receive_signals(stop_signals, signals => {
-      with Output = Printer(question, first, last), Searcher = cores.Crew<Job>.new(1) {
+      with Output = Printer(asked, question, first, last), Searcher = cores.Crew<Job>.new(1) {
         cores.with_threads(
           Searcher,
           () => watch(job, signals),
@@ -109,8 +115,16 @@ fn run(options: Options) {
   if received is some(signal) { Signals.exit_with_signal(signal) }
 }
 
-type Job { question: Question, first: Nat, last: Nat, capacity: Capacity, verbose: Bool }
-  claim @last.value() <= @question.largest_sum().value()
+type Job {
+  asked: Question,
+  question: Question,  // the one that's searched, whose limit may be lower
+  first: Nat,
+  last: Nat,
+  capacity: Capacity,
+  verbose: Bool,
+}
+  // Lowering the limit loses no equality in the range.
+  claim @asked.is_answered_by(@question, @last.value())
 
 // The search has a thread of its own, so that this one is always free to notice a signal.
 locked port Searcher = cores.Crew<Job>
@@ -148,7 +162,8 @@ fn run_search(job: Job) {
 fn print_equalities(job: Job) {
   question = job.question
   split = if job.capacity.stores_pairs { Split.for_pairs(question) } else { Split(question, 1) }
-  var search = Search(question, job.first, job.last, Planner(question, split), job.capacity)
+  last = question.last_sum_up_to(job.last)
+  var search = Search(question, job.first, last, Planner(question, split), job.capacity)
   var shown_modulus: Int? = none, has_warned = false
   while not search.is_done() {
     search.advance(sum => warn_once(sum, edit has_warned), lines => Output.add(lines))
@@ -162,6 +177,9 @@ fn print_equalities(job: Job) {
       Log.line("searching {search.crew.class_count()} of the {modulus} remainder classes")
     }
   }
+
+  // The range may go on beyond a lowered limit's largest sum, and has no equalities there.
+  Output.reach(job.last)
 }
 
 // A log line would cut a long sum short.

@@ -84,6 +84,87 @@ test "--from and --to are inclusive" with scenarios {
   })
 }
 
+// The closing lines of a search whose whole range is complete.
+fn closing(count: Int, scaled: Int, first: Int, last: Int, limit: Int) -> Text {
+  """
+    # Equalities: {count}, of which scaled copies: {scaled}
+    # Fully searched: sums from {first} to {last}, with bases up to {limit}
+    # Complete for bases of any size: sums from {first} to {last}
+
+    """
+}
+
+fn expect_output(arguments: Str, stdout: Text) {
+  expect run_command(arguments) == CommandResult { stdout }
+}
+
+test "with --to, a high limit needs no memory, and is still the one that's printed" with scenarios {
+  with_tool(() => {
+    (billion, trillion) = (1_000_000_000, 1_000_000_000_000)
+    expect_output(
+      "3 2 {billion} --to 2000",
+      "1729 = 1^3 + 12^3 = 9^3 + 10^3\n" + closing(1, 0, 1, 2000, billion),
+    )
+    expect_output(
+      "3 1 {trillion} --against 3 --to 216",
+      "216 = 6^3 = 3^3 + 4^3 + 5^3\n" + closing(1, 0, 1, 216, trillion),
+    )
+    expect_output("3 1 {trillion} --against 3 --to 215", closing(0, 0, 1, 215, trillion))
+    expect_output(
+      "3 2 {billion * billion} --from 4104 --to 14000 --memory 7M",
+      "4104 = 2^3 + 16^3 = 9^3 + 15^3\n13832 = 2^3 + 24^3 = 18^3 + 20^3 (scaled by 2)\n"
+        + closing(2, 1, 4104, 14000, billion * billion),
+    )
+
+    // Only the base 1 is of use in these. The second limit's power would take 8 megabytes.
+    expect_output("10 2 {billion} --from 500 --to 1000", closing(0, 0, 500, 1000, billion))
+    expect_output(
+      "1000000 2 {Int.max_value()} --to 1000 --memory 16M",
+      closing(0, 0, 1, 1000, Int.max_value()),
+    )
+  })
+}
+
+test "--to never raises the limit" with scenarios {
+  with_tool(() => {
+    expect_output(
+      "3 2 20 --to 14000",
+      """
+        1729 = 1^3 + 12^3 = 9^3 + 10^3
+        4104 = 2^3 + 16^3 = 9^3 + 15^3
+        # Equalities: 2, of which scaled copies: 0
+        # Fully searched: sums from 1 to 14000, with bases up to 20
+        # Complete for bases of any size: sums from 1 to 9261
+
+        """,
+    )
+  })
+}
+
+test "--to loses none of the model's equalities, even if it's at or beside a power" (
+  exponent: Small,
+  left: Small,
+  right: Small,
+  limit: Limit,
+  base: Limit,
+  beyond: Small,
+) with scenarios {
+  with_tool(() => {
+    last = max(base.pow(exponent) + beyond - 2, 1)
+    expect equalities("{exponent} {left} {limit} --against {right} --to {last}")
+      == up_to(model.lines(exponent, left, right, limit), last)
+  })
+}
+
+test "with --to, a refusal asks for what the largest useful base needs" with scenarios {
+  with_tool(() => {
+    (exponent, root, last) = each((2, 100_000_000, 10_000_000_000_000_001), (1 << 40, 1, 99))
+    refusal = run_command("{exponent} 2 {root}")
+    expect refusal.exit_code == 2 and refusal.stderr.contains("needs --memory")
+    expect run_command("{exponent} 2 {Int.max_value()} --to {last}") == refusal
+  })
+}
+
 test "--verbose shows that classes are discarded" with scenarios {
   with_tool(() => {
     // This budget allows one worker, so the split is the same on any machine.
@@ -91,7 +172,7 @@ test "--verbose shows that classes are discarded" with scenarios {
       == "searching 2 of the 2 remainder classes\nsearching 6 of the 26 remainder classes\n"
 
     // Two fifth powers leave only 0, 1, 2, 9 or 10.
-    expect run_command("5 1 800 --against 4 --to 1000 --verbose").stderr
+    expect run_command("5 1 800 --against 4 --from {Int(800).pow(5)} --verbose").stderr
       == "searching 5 of the 11 remainder classes\n"
   })
 }
@@ -107,6 +188,7 @@ test "a question that makes no sense is refused" with scenarios {
     expect_refusal("3 2 12 --to 1e9", "whole number from 1 up")
     expect_refusal("3 2 12 --from 10 --to 9", "--from is above the last sum, 9")
     expect_refusal("3 2 12 --from 3457", "--from is above the last sum, 3456")
+    expect_refusal("3 2 1000000000 --from 2001 --to 2000", "--from is above the last sum, 2000")
     expect_refusal("3 2 12 --memory lots", "has to be a size")
   })
 }

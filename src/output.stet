@@ -10,7 +10,7 @@ import ./search { previous }
 pub locked port Output = Printer { add, reach, is_over, close }
 
 pub locked type Printer {
-  question: Question,
+  asked: Question,
   first: Nat,
   last: Nat,
   transcript: Transcript,
@@ -24,9 +24,10 @@ pub locked type Printer {
 // Nothing more can be printed.
 pub data Closed {}
 
-// Prepares for a search of the sums from `first`, which is at least 1, to `last`.
-pub fn Printer.new(question: Question, first: Nat, last: Nat) -> Printer {
-  Printer { question, first, last, transcript: Transcript(question), searched_to: previous(first) }
+// Prepares for a search of the sums from `first`, which is at least 1, to `last`. Its lines are for
+// the `searched` question, whose limit may be lower than the one that was asked for.
+pub fn Printer.new(asked: Question, searched: Question, first: Nat, last: Nat) -> Printer {
+  Printer { asked, first, last, transcript: Transcript(searched), searched_to: previous(first) }
 }
 
 // Prints the search's next lines.
@@ -62,7 +63,7 @@ pub fn Printer.close(edit self) fails io.Error {
   @is_closed = true
   if @loss is some(loss) { fail loss }
   io.with_stdout(print => {
-    print(report.summary(@question, @transcript.tally, @first, @searched_to))
+    print(report.summary(@asked, @transcript.tally, @first, @searched_to))
     if not @is_over() { print(report.resumption(@searched_to)) }
   })
 }

@@ -11,7 +11,9 @@ with Stdout, Console = FakeStdout.new()
 
 const squares = Question { exponent: 2, left_terms: 3, right_terms: 3, limit: 8 }
 
-fn new_printer() -> Printer { Printer(squares, Nat.from_u64(1), squares.largest_sum()) }
+fn new_printer() -> Printer {
+  Printer(squares, squares, Nat.from_u64(1), squares.largest_sum())
+}
 
 // Other tasks can run before each call of the output. With little room, a sum takes several.
 fn search_squares(ways: Room, text_bytes: Int) {

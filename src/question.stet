@@ -66,6 +66,51 @@ pub fn Question.largest_sum(self) -> Nat {
   Nat.from_u64(u64(@limit)).pow(@exponent).mul(Nat.from_u64(u64(@fewest_terms())))
 }
 
+// Whether the lower question has every one of this one's equalities whose sum is up to `last`.
+pub spec fn Question.is_answered_by(self, lower: Question, last: Int) -> Bool {
+  lower == Question { ..self, limit: lower.limit }
+    and lower.limit <= @limit
+    and every bases: List<Positive> {
+      if @allows(bases) and power_sum(bases, @exponent) <= last { lower.allows(bases) }
+    }
+}
+
+// Leaves out the bases whose powers are above `last`, though 1 always stays. It works out no number
+// that's much wider than `last`, since the limit's own power may be too large to hold.
+pub fn Question.lowered_for(self, last: Nat) -> Question {
+  claim @is_answered_by(result, last.value())
+  claim result.limit == 1 or result.limit.power(@exponent) <= last.value()
+  claim result.limit == @limit or last.value() < (result.limit + 1).power(@exponent)
+
+  if is_power_at_most(@limit, @exponent, last) { return self }
+  var low: Positive = 1, high = @limit
+  while high - low > 1 {
+    invariant low <= high <= @limit and last.value() < high.power(@exponent)
+    invariant low == 1 or (low < high and low.power(@exponent) <= last.value())
+
+    middle = low + (high - low) / 2
+    if is_power_at_most(middle, @exponent, last) { low = middle } else { high = middle }
+  }
+
+  Question { ..self, limit: low }
+}
+
+fn is_power_at_most(base: Positive, exponent: Exponent, bound: Nat) -> Bool {
+  claim result == (base.power(exponent) <= bound.value())
+
+  least_bits = (u64(base).bit_width() - 1) * exponent + 1
+  least_bits <= bound.bit_length() and Nat.from_u64(u64(base)).pow(exponent).compare(bound) <= 0
+}
+
+// Returns `last`, or the largest sum if that's lower. It's only worked out if it may be.
+pub fn Question.last_sum_up_to(self, last: Nat) -> Nat {
+  claim result.value() == min(last.value(), @fewest_terms() * @limit.power(@exponent))
+
+  if not is_power_at_most(@limit, @exponent, last) { return last }
+  largest = @largest_sum()
+  if last.compare(largest) < 0 { last } else { largest }
+}
+
 // Whether a higher limit would add no equality whose sum is up to `last`.
 pub spec fn Question.is_unaffected_by_limit(self, last: Int) -> Bool {
   every left: List<Positive> {

@@ -44,7 +44,8 @@ fn end_of_complete_range(question: Question, first: Nat, last: Nat) -> Nat? {
   spec reach = min(last.value(), question.largest_sum_unaffected_by_limit().value())
   claim if result is some(end) { end.value() == reach } else { reach < first.value() }
 
-  unaffected = question.largest_sum_unaffected_by_limit()
+  // A limit that's far above the range may have a power that's too large to work out.
+  unaffected = question.lowered_for(last).largest_sum_unaffected_by_limit()
   end = if last.compare(unaffected) < 0 { last } else { unaffected }
   if first.compare(end) <= 0 { end } else { none }
 }

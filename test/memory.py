@@ -34,14 +34,23 @@ def run(arguments, mebibytes, exit_code):
 
 # Each of these is refused before it takes much memory, and then fits in just what it asked for.
 for arguments in [
-    "6 8 2400000 --to 1000000",  # a long table of powers
-    "30 2 1000000 --against 3 --to 1000000",
+    f"6 8 2400000 --from {8 * 2400000**6}",  # a long table of powers
+    f"30 2 1000000 --against 3 --from {10**180} --to {10**180}",
     "100 1 140000",
     "20000 1 115 --against 2",  # very wide numbers
     "2000 1500 2",  # very many terms
 ]:
     needed = re.fullmatch(r".* needs --memory (\d+)M or more\n", run(arguments, 7, exit_code=2))
     run(arguments, int(needed[1]), exit_code=0)
+
+# --to leaves these with a short table, or with narrow numbers.
+for arguments in [
+    "6 8 2400000 --to 1000000",
+    "30 2 1000000 --against 3 --to 1000000",
+    "3 2 20000000 --to 1000000000000",
+    "50000 2 1000000000000000000 --to 1000000",
+]:
+    run(arguments, 7, exit_code=0)
 
 # Each of these leans on another of the things that the budget is divided among.
 for arguments, mebibytes in [

@@ -27,3 +27,8 @@ for _ in range(150):
         arguments += f" --memory {rng.choice([7, 8, 12, 256])}M"
         expected = [line for line, total in zip(whole, sums) if first <= total <= last]
         assert search(arguments) == expected, arguments
+
+        # If the limit cuts nothing off, a far higher one has the same answer.
+        if last < (limit + 1) ** exponent:
+            higher = arguments.replace(f" {limit} --against", f" {10**18} --against")
+            assert search(higher) == expected, higher
