@@ -1,3 +1,4 @@
+import ./budget
 import ./fingerprint
 import ./model
 import ./remainders { Modulus }
@@ -7,6 +8,9 @@ type Small = Int where 1 <= it <= 3
 type Limit = Int where 1 <= it <= 9
 type SmallModulus = Int where 1 <= it <= 16
 type Room = Int where 1 <= it <= 40
+type Terms = Int where 1 <= it <= 6
+type Base = Int where 1 <= it <= 90
+type Extra = Int where 0 <= it <= 64
 data Stop {}
 
 const roomy = Capacity {
@@ -184,6 +188,47 @@ test "there's a warning for each sum whose ways don't fit, and for no other" {
   }
 
   expect warnings == ["11", "12"] and lines == expected(question)
+}
+
+// Counts the ways to write `sum`, without listing them.
+fn count_ways(exponent: Int, terms: Int, limit: Int, sum: Int) -> Int {
+  var counts = List.filled(terms + 1, List.filled(sum + 1, 0))
+  counts[0][0] = 1
+  for base in 1..=limit {
+    power = base.pow(exponent)
+    for used in 1..=terms {
+      for total in power..sum + 1 { counts[used][total] += counts[used - 1][total - power] }
+    }
+  }
+
+  counts[terms][sum]
+}
+
+fn least_budget(question: Question) -> Int {
+  _ = budget.divide(question, 0, 1) catch e { return e.needed_bytes.to_int_clamped(0, 1 << 40) + 1 }
+  panic("no search fits in nothing")
+}
+
+test "a sum is never slow if its ways would fit four times over, whatever the sides and the cores" (
+  is_square: Bool,
+  left_terms: Terms,
+  right_terms: Terms,
+  limit: Base,
+  cores: Terms,
+  extra: Extra,
+) {
+  set_time_limit(120s)
+  exponent = 1 + Int(is_square)
+  question = Question { exponent, left_terms, right_terms, limit }
+  sum = limit.pow(exponent)
+
+  // Each base takes a byte.
+  way_bytes = question.term_counts().sum(terms => terms * count_ways(exponent, terms, limit, sum))
+  budget_bytes = least_budget(question) + 4 * way_bytes + extra * 65_536
+  capacity = budget.divide(question, budget_bytes, cores)
+  only = Nat.from_u64(u64(sum))
+  var search = Search(question, only, only, Planner(question), capacity)
+  search.advance(_ => panic("its ways take {way_bytes} bytes"), _ => fail Stop {}) catch Stop {} {}
 }
 
 fn fingerprint_of(a: u64, b: u64) -> u32 {
