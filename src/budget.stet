@@ -30,6 +30,10 @@ const way_share = 0.38
 const original_share = 0.02
 const text_share = 0.15
 
+// A crowd gets this share, since the originals stay, and its lines need room.
+const crowd_share = 0.9
+const huge_page_bytes = 2.0 * mebibyte
+
 // More than these would make windows take longer, and the search no faster.
 const most_items = 1 << 26
 const most_originals = 1 << 16
@@ -42,6 +46,9 @@ pub data Capacity {
   stores_tails: Bool = false,
   originals: Size = 0,   // ways that are kept to make scaled copies from
   class_sums: Positive,  // in one class
+
+  // These take the place of a window's lists, for a sum whose ways overflow them.
+  crowd_bases: Size = 0,
 
   // These are for all of the workers together.
   runs: Positive,  // of each side
@@ -86,11 +93,21 @@ pub fn divide(question: Question, budget_bytes: Int, cores: Positive) -> Capacit
     stores_tails,
     originals: if has_copy_classes { min(originals, most_originals) } else { 0 },
     class_sums: count_within(rest * class_share / F64(workers), sum_bytes(question)),
+    crowd_bases: (crowd_bytes(work_bytes, workers) / base_bytes(question)).to_int_clamped(
+      0,
+      1 << 48,
+    ),
     runs,
     ways: count_within(rest * way_share, way_bytes(question)),
     text_bytes: count_within(rest * text_share, growth),
     sums: most_sums,
   }
+}
+
+// Once a worker's part of a crowd is as large as a huge page, it may take most of another.
+fn crowd_bytes(work_bytes: F64, workers: Positive) -> F64 {
+  bytes = work_bytes * crowd_share
+  max(min(bytes, max(bytes / 2.0, huge_page_bytes)), bytes - F64(workers) * huge_page_bytes)
 }
 
 fn count_within(bytes: F64, item_bytes: F64) -> Positive {

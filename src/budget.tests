@@ -26,6 +26,8 @@ test "any question is given room within the budget, or told how much it needs" (
   }
 
   expect 12 * question.limit + pair_bytes + work <= budget
+  crowd = packed.item_bytes(question.limit) * capacity.crowd_bases + (8 + row) * capacity.originals
+  expect 12 * question.limit + pair_bytes + crowd <= budget
   expect capacity.workers <= Int(cores) + 1
 }
 

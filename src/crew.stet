@@ -35,7 +35,7 @@ pub type Crew {
   question: Question,
   capacity: Capacity,
   bases: BaseGroups,
-  pairs: Pairs?,
+  pub readonly pairs: Pairs?,
   triples: Triples?,
   originals: Originals,
   shorter: Side,
@@ -64,7 +64,6 @@ pub fn Crew.new(
   require not capacity.stores_pairs
     or (pairs.are_useful(question) and planner.split.scalings.is_empty())
 
-  terms = question.most_terms()
   has_pairs = capacity.stores_pairs
   Crew {
     classes: planner.split.classes(if has_pairs { of_pairs(question) } else { question }),
@@ -73,7 +72,7 @@ pub fn Crew.new(
     aim: Aim(capacity, question.limit, 0),
     question,
     capacity,
-    pairs: if has_pairs { Pairs(powers, terms, last) } else { none },
+    pairs: if has_pairs { Pairs(powers, question.most_terms(), last) } else { none },
     triples: if capacity.stores_tails {
       work = triples.typical_work(question, capacity.workers, capacity.class_sums)
       Triples(question, powers, Split.best(question, work, capacity.originals > 0))
@@ -82,11 +81,19 @@ pub fn Crew.new(
     },
     originals: Originals(question, last, capacity.originals),
     shorter: Side(question.fewest_terms(), question.limit, capacity.runs),
-    workers: List.filled(
-      capacity.workers,
-      Worker(question, if has_pairs { terms - 2 } else { terms }, capacity),
-    ),
+    workers: new_workers(question, capacity),
   }
+}
+
+fn new_workers(question: Question, capacity: Capacity) -> List<Worker> {
+  listed_terms = question.most_terms() - if capacity.stores_pairs { 2 } else { 0 }
+  List.filled(capacity.workers, Worker(question, listed_terms, capacity))
+}
+
+// Frees the lists that windows fill. The tables stay.
+pub fn Crew.free_lists(edit self) {
+  @shorter = Side(@question.fewest_terms(), @question.limit, @capacity.runs)
+  @workers = new_workers(@question, @capacity)
 }
 
 // Puts each worker's ways in `found`, and returns how full the window was, where 1 is full. It

@@ -56,6 +56,13 @@ pub fn Packed.new(limit: Positive, most: Size) -> Packed {
   }
 }
 
+// Makes the same, for a list that takes the place of others, and gives its memory back to them.
+pub fn Packed.transient(limit: Positive, most: Size) -> Packed {
+  var packed = Packed(limit, most)
+  packed.bytes.reserve_exact(max(most * packed.item_bytes + growth, room.unkept_bytes))
+  packed
+}
+
 pub fn Packed.clear(edit self) {
   claim @items.size == 0
 

@@ -134,17 +134,42 @@ fn Pairs.may_have(self, sum: [u64]) -> Bool {
   @second.has(second_hash(low_word(sum)))
 }
 
-// Passes on each way to write the target's power as two terms and then the `larger` ones.
+// Passes on just what `walk.each_way` does for a window of one sum, and in the same order.
+pub fn Pairs.each_way<E>(
+  self,
+  powers: Powers,
+  walk: Walk,
+  window: Window,
+  visit: fn([Positive]) fails E,
+) {
+  of_bases = List.filled_by(powers.limit + 1, base => fingerprint.of(powers.of(base)))
+  offset = fingerprint.negate(fingerprint.of(window.last))
+  var items: List<Fingerprint> = List.filled(powers.limit, 0), hits = List<u32>()
+  Walk { ..walk, terms: walk.terms - 2, unlisted: 2 }.each_run(powers, window, run => {
+    var start = offset
+    for base in run.larger_bases { start = fingerprint.add(start, of_bases[base]) }
+    smallest = of_bases[run.low + 1..run.high + 1]
+    for at, term in smallest { items[at] = fingerprint.add(start, term) }
+    @look_up(items[..smallest.size], edit hits)
+    for at in reverse hits {
+      var larger: List<Positive> = [run.low + 1 + at]
+      for base in reverse run.larger_bases { larger.push(base) }
+      @each_completion(powers, window.last, larger, visit)
+    }
+  })
+}
+
+// Passes on each way to write the target as two terms and then the `larger` ones.
 pub fn Pairs.each_completion<E>(
   self,
   powers: Powers,
-  target: Positive,
+  target: [u64],
   larger: [Positive],
   visit: fn([Positive]) fails E,
 ) {
   var sum = List.filled(powers.width, u64(0)), rest = copy sum
   powers.add_up(larger, edit sum)
-  wide.subtract_or_zero(edit rest, powers.of(target), sum)
+  wide.subtract_or_zero(edit rest, target, sum)
   if not @may_have(rest) { return }
 
   Walk { terms: 2, top: larger[0] }.each_way(powers, Window.only(powers, rest), pair => {
@@ -166,7 +191,10 @@ test "each way to write a target is completed from its larger terms" {
       }
 
       pairs.look_up([item], edit hits)
-      pairs.each_completion(powers, target, way[2..], found => { copies += Int(found == way) })
+      pairs.each_completion(powers, powers.of(target), way[2..], found => {
+        copies += Int(found == way)
+      })
+
       expect hits == [0] and copies == 1
     })
   }

@@ -3,6 +3,7 @@
 import big { Nat }
 import ./budget { Capacity }
 import ./crew { Crew }
+import ./crowd
 import ./lines { Lines }
 import ./merge
 import ./pace { Pace }
@@ -10,14 +11,14 @@ import ./powers { Powers }
 import ./question { Question }
 import ./room { Full }
 import ./split { Planner }
-import ./sums { Walk, Window }
+import ./sums { Window }
 import ./ways { Ways }
 import ./wide
 
 // Fewer ways than this aren't worth another core.
 const ways_per_core = 64
 
-// A sum that has too many ways to store passes on its lines in batches of this size.
+// A sum whose ways overflow a window's lists passes on its lines in batches of this size.
 const crowded_bytes = 65_536
 
 pub type Search {
@@ -50,6 +51,7 @@ pub fn Search.new(
   largest = question.largest_sum()
   proof big.value_upper_bound(largest.limbs)
   powers = Powers(question.exponent, question.limit, largest.limbs.size)
+  (found, pieces) = empty_lists(question, capacity)
   Search {
     searched_to: previous(first),
     crew: Crew(question, powers, last.low_limbs(powers.width), planner, capacity),
@@ -57,10 +59,15 @@ pub fn Search.new(
     question,
     capacity,
     powers,
-    found: List.filled(capacity.workers, Ways(question, capacity.ways.ceil_div(capacity.workers))),
-    pieces: List.filled(capacity.workers, Lines(question)),
+    found,
+    pieces,
     pace: Pace(),
   }
+}
+
+fn empty_lists(question: Question, capacity: Capacity) -> (List<Ways>, List<Lines>) {
+  ways = Ways(question, capacity.ways.ceil_div(capacity.workers))
+  (List.filled(capacity.workers, ways), List.filled(capacity.workers, Lines(question)))
 }
 
 pub fn Search.is_done(self) -> Bool {
@@ -80,7 +87,7 @@ pub fn Search.advance<E>(edit self, warn: fn(Nat), emit: fn(Lines) fails E) {
         and any Crew.search(_, _, window, _) returned _ {
           spans(window, before, @searched_to.value())
         })
-      or any Search.emit_crowded(_, window, _, _) returned _ {
+      or any Search.emit_crowded(_, window, _, _, _) returned _ {
         spans(window, before, @searched_to.value())
       }
   }
@@ -108,8 +115,7 @@ pub fn Search.advance<E>(edit self, warn: fn(Nat), emit: fn(Lines) fails E) {
 
   load = @crew.search(@powers, window, edit @found) catch Full {} {
     if width == Nat.from_u64(1) {
-      warn(end)
-      @emit_crowded(window, end, emit)
+      @emit_crowded(window, end, warn, emit)
       @searched_to = end
     } else {
       @pace.after_overflow(width)
@@ -145,14 +151,28 @@ fn Search.emit_found<E>(edit self, emit: fn(Lines) fails E) -> Int {
   bytes
 }
 
-// Passes on the equalities of a sum that has too many ways to store, in the usual order. It lists
-// the right sides again for each left side, which takes no memory.
-fn Search.emit_crowded<E>(self, window: Window, sum: Nat, emit: fn(Lines) fails E) {
+// Passes on the equalities of a sum whose ways overflow a window's lists, in the usual order.
+fn Search.emit_crowded<E>(
+  edit self,
+  window: Window,
+  sum: Nat,
+  warn: fn(Nat),
+  emit: fn(Lines) fails E,
+) {
+  // The slow way is only for ways that the budget can't hold.
+  claim before crowd.unstored(_) { crowd.stored failed Full {} }
+
+  @crew.free_lists()
+  (@found, @pieces) = empty_lists(@question, @capacity)
+  crowds = crowd.stored(@question, @powers, @crew.pairs, window, @capacity) catch Full {} {
+    warn(sum)
+    crowd.unstored(@question)
+  }
+
   var lines = Lines(@question)
-  top = @question.limit
-  Walk { terms: @question.left_terms, top }.each_way(@powers, window, left => {
+  crowds[0].each_way(@powers, window, left => {
     var is_past_left = not @question.is_balanced()
-    Walk { terms: @question.right_terms, top }.each_way(@powers, window, right => {
+    crowds[crowds.size - 1].each_way(@powers, window, right => {
       if is_past_left { lines.add(sum, left, right) }
       if right == left { is_past_left = true }
       if lines.text.size > min(@capacity.text_bytes, crowded_bytes) {

@@ -60,12 +60,14 @@ test "matches the model, however the work is split and however little room there
   lines: Room,
   originals: Room,
   sums: Room,
+  crowd_bases: Room,
 ) {
   question = Question { exponent, left_terms, right_terms, limit }
   capacity = Capacity {
     workers,
     originals,
     class_sums,
+    crowd_bases,
     runs,
     ways,
     text_bytes: 20 * lines,
@@ -86,10 +88,21 @@ test "matches the model when it looks up pairs" (
   ways: Room,
   runs: Room,
   sums: Room,
+  crowd_bases: Room,
 ) {
   (left_terms, right_terms) = if is_swapped { (2 + extra_terms, 1) } else { (1, 2 + extra_terms) }
   question = Question { exponent, left_terms, right_terms, limit }
-  capacity = Capacity { ..roomy, workers, stores_pairs: true, class_sums, runs, ways, sums }
+  capacity = Capacity {
+    ..roomy,
+    workers,
+    stores_pairs: true,
+    class_sums,
+    crowd_bases,
+    runs,
+    ways,
+    sums,
+  }
+
   expect finish(start(question, fixed(question, modulus), capacity)) == expected(question)
 }
 
@@ -181,7 +194,8 @@ test "wherever a search stops, it has missed nothing up to the sum that it repor
 test "there's a warning for each sum whose ways don't fit, and for no other" {
   // 10 is a sum of three numbers in 8 ways, and 11 is in 10. The left side has one more.
   question = Question { exponent: 1, left_terms: 1, right_terms: 3, limit: 12 }
-  var search = start(question, fixed(question, 1), Capacity { ..roomy, workers: 1, ways: 9 })
+  capacity = Capacity { ..roomy, workers: each(1, 3), ways: each(1, 9), crowd_bases: each(25, 30) }
+  var search = start(question, fixed(question, 1), capacity)
   var warnings = List<Text>(), lines = List<Text>()
   while not search.is_done() {
     search.advance(sum => warnings.push("{sum}"), more => lines.extend(more.list()))

@@ -127,7 +127,7 @@ pub fn Worker.search_target(
       @listings[1].fill(job.bases, batch, class, job.class_room)
       pairs.look_up(@listings[1].fingerprints(), edit hits)
       @listings[1].each_way(hits, job.bases, batch, larger => {
-        pairs.each_completion(job.powers, target, larger, way => @ways.add(job.powers, way))
+        pairs.each_completion(job.powers, sum, larger, way => @ways.add(job.powers, way))
       })
     }
   })

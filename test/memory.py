@@ -67,3 +67,17 @@ for arguments, mebibytes in [
     ("4 1 2400 --against 3", 12),
 ]:
     run(arguments, mebibytes, exit_code=0)
+
+# The budget closes in on the least that holds these sums' ways, so they only just fit and only just
+# don't. Windows and stored ways take turns with the same memory. More cores would need more.
+os.sched_setaffinity(0, sorted(os.sched_getaffinity(0))[:4])
+for arguments, low, high in [
+    ("1 5 200 --against 1 --from 199", 7, 23),
+    ("1 1 300 --against 5 --from 299", 40, 56),
+    ("1 2 30 --against 12 --from 58", 7, 15),
+]:
+    assert "will be slow" in run(arguments, low, exit_code=0), arguments
+    assert run(arguments, high, exit_code=0) == "", arguments
+    while high - low > 1:
+        middle = (low + high) // 2
+        low, high = (middle, high) if run(arguments, middle, exit_code=0) else (low, middle)
