@@ -71,12 +71,13 @@ pub fn divide(question: Question, budget_bytes: Int, cores: Positive) -> Capacit
   workers = (spare / least_worker / 1.5).to_int_clamped(1, cores)
   var work_bytes = spare - F64(workers) * worker_overhead(question)
 
-  pair_count = F64(question.limit) * (F64(question.limit) + 1.0) / 2.0
-  pair_room = (work_bytes - least_work) / pair_count
-  stores_pairs = pairs.are_useful(question) and pairs.bytes_per_pair <= pair_share * pair_room
-  if stores_pairs { work_bytes -= pair_count * pairs.bytes_per_pair }
-  stores_tails = triples.are_useful(question) and tails.bytes_per_tail <= tail_share * pair_room
-  if stores_tails { work_bytes -= pair_count * tails.bytes_per_tail }
+  table_room = work_bytes - least_work
+  stores_pairs =
+    pairs.are_useful(question) and pairs.most_bytes(question) <= pair_share * table_room
+  if stores_pairs { work_bytes -= pairs.most_bytes(question) }
+  tail_bytes = F64(question.limit) * (F64(question.limit) + 1.0) / 2.0 * tails.bytes_per_tail
+  stores_tails = triples.are_useful(question) and tail_bytes <= tail_share * table_room
+  if stores_tails { work_bytes -= tail_bytes }
   work_bytes = room.usable(work_bytes)
 
   // A question with few terms has few runs. Room for just those would make every window look full.

@@ -19,8 +19,10 @@ test "any question is given room within the budget, or told how much it needs" (
     + (24 + row) * capacity.ways
     + (8 + row) * capacity.originals
     + capacity.text_bytes
-  pair_bytes = if capacity.stores_pairs or capacity.stores_tails {
+  pair_bytes = if capacity.stores_tails {
     4 * question.limit * question.limit
+  } else if capacity.stores_pairs {
+    pairs.most_bytes(question).to_int() else panic("they fit")
   } else {
     0
   }
@@ -40,6 +42,12 @@ test "tails are only stored if they leave room for wide windows" {
   sixth_powers = Question { exponent: 6, left_terms: 3, right_terms: 3, limit: 3000 }
   expect divide(sixth_powers, 256 << 20, 4).stores_tails
   expect not divide(sixth_powers, 52 << 20, 4).stores_tails  // They'd take 39M.
+}
+
+test "pairs are stored if there's room for those that the sums can have" {
+  five_cubes = Question { exponent: 3, left_terms: 1, right_terms: 5, limit: 4000 }
+  expect divide(five_cubes, 45 << 20, 4).stores_pairs
+  expect not divide(five_cubes, 30 << 20, 4).stores_pairs  // They take 24M.
 }
 
 test "many terms of a high power fit in a small budget" {

@@ -23,6 +23,8 @@ pub fn Filter.reset(edit self, words: Positive) {
   room.grow(edit @words, rounded(words), rounded(@most_words), 0)
 }
 
+pub fn Filter.byte_count(self) -> Int { 4 * @words.size }
+
 fn rounded(words: Positive) -> Int { min(1 << u64(words - 1).bit_width(), max_words) }
 
 inline fn marks_of(item: Fingerprint) -> u32 {

@@ -11,11 +11,15 @@ import ./question { Exponent, Positive, Question, power_sum }
 import ./sums { Walk, Window }
 import ./wide { value }
 
-// The two filters take up to this much, once their sizes are rounded up.
-pub const bytes_per_pair = 8.0
-
 pub fn are_useful(question: Question) -> Bool {
   question.fewest_terms() == 1 and question.most_terms() >= 3
+}
+
+// Returns the most that the two filters take, once their sizes are rounded up.
+pub fn most_bytes(question: Question) -> F64 {
+  // A way's other terms are no smaller than its pair's, so those are well below the limit.
+  top = F64(question.limit) / F64(question.most_terms() - 1).pow(1.0 / F64(question.exponent))
+  4.0 * (top + 1.0) * (top + 1.0) + 24.0
 }
 
 // The first filter has each pair's fingerprint, negated. The second has another hash, and only sees
@@ -198,4 +202,12 @@ test "each way to write a target is completed from its larger terms" {
       expect hits == [0] and copies == 1
     })
   }
+}
+
+test "the size of the table is never underestimated" {
+  (exponent, terms, limit) = (each(1, 2, 3, 7), each(3, 5, 40), each(1, 2, 9, 64, 100, 157))
+  question = Question { exponent, left_terms: 1, right_terms: terms, limit }
+  powers = Powers(exponent, limit, 1)
+  pairs = Pairs(powers, terms, powers.of(limit))
+  expect F64(pairs.first.byte_count() + pairs.second.byte_count()) <= most_bytes(question)
 }

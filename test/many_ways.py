@@ -21,6 +21,7 @@ for arguments, count, digest in [
     ("3 1 2000 --against 5 --from 8000000000", 77_320, "45491d84149a8597"),
     ("3 1 2000 --against 5 --from 8000000000 --memory 64M", 77_320, "45491d84149a8597"),
     ("3 1 4000 --against 5 --from 64000000000", 312_062, "0b2f447429faf258"),
+    ("3 1 2000 --against 5 --from 8000000000 --memory 20M", 77_320, "45491d84149a8597"),
     ("3 5 400 --from 30000000 --to 30000000", 49_770, "172c72d4b0cc550f"),
 ]:
     lines = search(arguments, timeout=30)

@@ -64,6 +64,8 @@ for arguments, mebibytes in [
     ("6 3 1000", 17),  # tails, with room for them
     ("6 3 1800", 14),  # and without
     ("4 1 2400 --against 3", 34),  # pairs, likewise
+    ("4 1 2400 --against 3", 26),  # with barely room for them
+    ("3 1 2000 --against 5 --from 8000000000", 16),
     ("4 1 2400 --against 3", 12),
 ]:
     run(arguments, mebibytes, exit_code=0)
