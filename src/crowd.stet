@@ -46,7 +46,7 @@ pub fn stored(
   crowds
 }
 
-// Returns crowds that take no memory, and are listed on one core with no shortcuts.
+// Returns crowds that take no memory, and are listed on one core.
 pub fn unstored(question: Question) -> List<Crowd> {
   question.term_counts().map(terms => Crowd { terms, parts: none })
 }
@@ -65,17 +65,27 @@ fn list_parts(
     // The parts share cache lines, so this one is filled elsewhere.
     var filled = replace(edit part, Part { rows: Packed(powers.limit, 0), room: 0 })
     walk = Walk { terms, top: powers.limit, parts: rooms.size, part: number }
-    if terms > 2 and pairs is some(table) {
-      table.each_way(powers, walk, window, way => filled.add(way, most))
-    } else {
-      walk.each_way(powers, window, way => filled.add(way, most))
-    }
-
+    list_ways(powers, pairs, walk, window, way => filled.add(way, most))
     part = filled
   })
 
   if parts.sum(part => part.count) > most { fail Full {} }
   parts
+}
+
+fn list_ways<E>(
+  powers: Powers,
+  pairs: Pairs?,
+  walk: Walk,
+  window: Window,
+  visit: fn([Positive]) fails E,
+) {
+  // With an exponent of 1, every look-up would be a hit, and so save nothing.
+  if powers.exponent > 1 and walk.terms > 2 and pairs is some(table) {
+    table.each_way(powers, walk, window, visit)
+  } else {
+    walk.each_way(powers, window, visit)
+  }
 }
 
 fn Part.add(edit self, way: [Positive], most: Size) {
@@ -93,9 +103,15 @@ fn Part.put_way(self, row: Int, terms: Positive, edit way: List<Positive>) {
 }
 
 // Passes on each way, in descending order of their larger bases.
-pub fn Crowd.each_way<E>(self, powers: Powers, window: Window, visit: fn([Positive]) fails E) {
-  some(parts) =
-    @parts else return Walk { terms: @terms, top: powers.limit }.each_way(powers, window, visit)
+pub fn Crowd.each_way<E>(
+  self,
+  powers: Powers,
+  pairs: Pairs?,
+  window: Window,
+  visit: fn([Positive]) fails E,
+) {
+  some(parts) = @parts
+    else return list_ways(powers, pairs, Walk { terms: @terms, top: powers.limit }, window, visit)
 
   var rows = List.filled(parts.size, 0), heads = List.filled(parts.size, List<Positive>())
   for at, part in parts { part.put_way(0, @terms, edit heads[at]) }

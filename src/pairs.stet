@@ -154,7 +154,7 @@ pub fn Pairs.each_way<E>(
     for base in run.larger_bases { start = fingerprint.add(start, of_bases[base]) }
     smallest = of_bases[run.low + 1..run.high + 1]
     for at, term in smallest { items[at] = fingerprint.add(start, term) }
-    @look_up(items[..smallest.size], edit hits)
+    @look_up(items[..smallest.size], edit hits) catch _ { panic("every item has room to be a hit") }
     for at in reverse hits {
       var larger: List<Positive> = [run.low + 1 + at]
       for base in reverse run.larger_bases { larger.push(base) }

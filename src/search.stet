@@ -170,9 +170,9 @@ fn Search.emit_crowded<E>(
   }
 
   var lines = Lines(@question)
-  crowds[0].each_way(@powers, window, left => {
+  crowds[0].each_way(@powers, @crew.pairs, window, left => {
     var is_past_left = not @question.is_balanced()
-    crowds[crowds.size - 1].each_way(@powers, window, right => {
+    crowds[crowds.size - 1].each_way(@powers, @crew.pairs, window, right => {
       if is_past_left { lines.add(sum, left, right) }
       if right == left { is_past_left = true }
       if lines.text.size > min(@capacity.text_bytes, crowded_bytes) {
