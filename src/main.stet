@@ -47,6 +47,8 @@ Options is cli.Cli {
 type Sum = Text where parse_sum(it) is not none, "has to be a whole number from 1 up"
 
 fn value_of(sum: Sum) -> Nat {
+  claim result.value() == value_of_digits(sum, 10)
+
   parse_sum(sum) else panic("the option's type has checked it")
 }
 
@@ -63,7 +65,7 @@ data EmptyRange { last: Nat }
 
 // Returns the first and the last sum to search.
 fn range(options: Options, question: Question) -> (Nat, Nat) {
-  spec largest = question.largest_sum().value()
+  spec largest = question.fewest_terms() * question.limit.power(question.exponent)
   spec from = if options.from is some(text) { value_of_digits(text, 10) } else { 1 }
   spec to = if options.to is some(text) { min(value_of_digits(text, 10), largest) } else { largest }
   claim if from <= to {

@@ -92,19 +92,52 @@ pub fn Question.lowered_for(self, last: Nat) -> Question {
     if is_power_at_most(middle, @exponent, last) { low = middle } else { high = middle }
   }
 
-  Question { ..self, limit: low }
+  lower = Question { ..self, limit: low }
+  prove every bases: List<Positive> {
+    if @allows(bases) and power_sum(bases, @exponent) <= last.value() { lower.allows(bases) }
+  } by {
+    sum_is_at_least(bases, @exponent, high)
+  }
+
+  lower
 }
 
 fn is_power_at_most(base: Positive, exponent: Exponent, bound: Nat) -> Bool {
   claim result == (base.power(exponent) <= bound.value())
 
-  least_bits = (u64(base).bit_width() - 1) * exponent + 1
-  least_bits <= bound.bit_length() and Nat.from_u64(u64(base)).pow(exponent).compare(bound) <= 0
+  doublings = base.bit_width() - 1
+  if doublings * exponent >= bound.bit_length() {
+    proof power_has_bits(base, exponent, doublings, bound.bit_length())
+    return false
+  }
+
+  proof wide.same_power(base, exponent)
+  Nat.from_u64(u64(base)).pow(exponent).compare(bound) <= 0
+}
+
+proof fn power_has_bits(base: Int, exponent: Int, doublings: Int, bits: Int) {
+  require doublings >= 0, exponent >= 0, 1 << doublings <= base, 0 <= bits <= doublings * exponent
+  claim big.power(2, bits) <= base.power(exponent)
+
+  wide.same_power(2, bits)
+  shift_is_power(doublings)
+  power_grows_with_exponent(2, bits, doublings * exponent)
+  power_of_power(2, doublings, exponent)
+  power_grows_with_base(Int(2).power(doublings), base, exponent)
 }
 
 // Returns `last`, or the largest sum if that's lower. It's only worked out if it may be.
 pub fn Question.last_sum_up_to(self, last: Nat) -> Nat {
   claim result.value() == min(last.value(), @fewest_terms() * @limit.power(@exponent))
+
+  // No equality is cut off.
+  claim every left: List<Positive> {
+    every right: List<Positive> {
+      if @is_equality(left, right) and @allows(left) and @allows(right) {
+        power_sum(left, @exponent) <= result.value() or power_sum(left, @exponent) > last.value()
+      }
+    }
+  }
 
   if not is_power_at_most(@limit, @exponent, last) { return last }
   largest = @largest_sum()

@@ -41,11 +41,14 @@ fn end_of_complete_range(question: Question, first: Nat, last: Nat) -> Nat? {
   }
 
   // It's cut short only where a larger base could first be used.
-  spec reach = min(last.value(), question.largest_sum_unaffected_by_limit().value())
+  spec first_affected = (question.limit + 1).power(question.exponent) + question.fewest_terms() - 1
+  spec reach = min(last.value(), first_affected - 1)
   claim if result is some(end) { end.value() == reach } else { reach < first.value() }
 
   // A limit that's far above the range may have a power that's too large to work out.
-  unaffected = question.lowered_for(last).largest_sum_unaffected_by_limit()
+  lower = question.lowered_for(last)
+  proof power_grows_with_base(lower.limit + 1, question.limit + 1, question.exponent)
+  unaffected = lower.largest_sum_unaffected_by_limit()
   end = if last.compare(unaffected) < 0 { last } else { unaffected }
   if first.compare(end) <= 0 { end } else { none }
 }

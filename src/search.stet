@@ -45,7 +45,7 @@ pub fn Search.new(
   take planner: Planner,
   capacity: Capacity,
 ) -> Search {
-  proved require last.value() <= question.largest_sum().value()
+  proved require last.value() <= question.fewest_terms() * question.limit.power(question.exponent)
   claim result.searched_to.value() == first.value() - 1 and result.last == last
 
   largest = question.largest_sum()
