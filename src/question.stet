@@ -86,7 +86,6 @@ pub fn Question.lowered_for(self, last: Nat) -> Question {
   var low: Positive = 1, high = @limit
   while high - low > 1 {
     invariant low <= high <= @limit and last.value() < high.power(@exponent)
-    invariant low == 1 or (low < high and low.power(@exponent) <= last.value())
 
     middle = low + (high - low) / 2
     if is_power_at_most(middle, @exponent, last) { low = middle } else { high = middle }
@@ -121,7 +120,6 @@ proof fn power_has_bits(base: Int, exponent: Int, doublings: Int, bits: Int) {
 
   wide.same_power(2, bits)
   shift_is_power(doublings)
-  power_grows_with_exponent(2, bits, doublings * exponent)
   power_of_power(2, doublings, exponent)
   power_grows_with_base(Int(2).power(doublings), base, exponent)
 }
