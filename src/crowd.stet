@@ -60,7 +60,7 @@ fn list_parts(
   rooms: [Size],
   most: Size,
 ) -> List<Part> {
-  var parts = rooms.map(room => Part { rows: Packed.transient(powers.limit, room * terms), room })
+  var parts = rooms.map(room => Part { rows: Packed.transient(powers.limit), room })
   parts.parallel_each((number, edit part) => {
     // The parts share cache lines, so this one is filled elsewhere.
     var filled = replace(edit part, Part { rows: Packed(powers.limit, 0), room: 0 })

@@ -56,10 +56,11 @@ pub fn Packed.new(limit: Positive, most: Size) -> Packed {
   }
 }
 
-// Makes the same, for a list that takes the place of others, and gives its memory back to them.
-pub fn Packed.transient(limit: Positive, most: Size) -> Packed {
-  var packed = Packed(limit, most)
-  packed.bytes.reserve_exact(max(most * packed.item_bytes + growth, room.unkept_bytes))
+// Makes a list that takes the place of others, and gives its memory back to them. It reserves no
+// further ahead than that needs, since a budget may be more than the machine has.
+pub fn Packed.transient(limit: Positive) -> Packed {
+  var packed = Packed(limit, 0)
+  packed.bytes.reserve_exact(room.unkept_bytes)
   packed
 }
 

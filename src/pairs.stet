@@ -146,13 +146,18 @@ pub fn Pairs.each_way<E>(
   window: Window,
   visit: fn([Positive]) fails E,
 ) {
-  of_bases = List.filled_by(powers.limit + 1, base => fingerprint.of(powers.of(base)))
   offset = fingerprint.negate(fingerprint.of(window.last))
-  var items: List<Fingerprint> = List.filled(powers.limit, 0), hits = List<u32>()
+  var of_bases = List<Fingerprint>(), items = List<Fingerprint>(), hits = List<u32>()
   Walk { ..walk, terms: walk.terms - 2, unlisted: 2 }.each_run(powers, window, run => {
     var start = offset
-    for base in run.larger_bases { start = fingerprint.add(start, of_bases[base]) }
+    for base in run.larger_bases {
+      start = fingerprint.add(start, fingerprint.of(powers.of(base)))
+    }
+
+    // With many terms, a run's smallest bases are far below the limit.
+    for base in of_bases.size..run.high + 1 { of_bases.push(fingerprint.of(powers.of(base))) }
     smallest = of_bases[run.low + 1..run.high + 1]
+    items.grow_to(smallest.size, 0)
     for at, term in smallest { items[at] = fingerprint.add(start, term) }
     @look_up(items[..smallest.size], edit hits) catch _ { panic("every item has room to be a hit") }
     for at in reverse hits {

@@ -9,8 +9,8 @@ const small_size = 4096
 const medium_size = 1 << 20
 const far_larger = 8
 
-// The allocator keeps freed blocks for the thread that freed them, but never one this large. And
-// reserving one makes it give back those that it has kept.
+// The allocator keeps freed blocks for the thread that freed them, but never one this large.
+// Reserving one makes it give back those that it has kept, and one grows without being copied.
 pub const unkept_bytes = 64 << 20
 
 // Grows a list that will never need more than `most` items. Once it isn't small, it reserves far

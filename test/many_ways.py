@@ -50,3 +50,11 @@ try:
     assert run.stdout.readline() == warning(1000)
 finally:
     run.kill()
+
+# This sum's ways overflow a window whatever the budget is, and this one is more than the machine has.
+HUGE_BUDGET = "1 2 1500 --against 4 --from 1500 --to 1500 --memory 100000G"
+run = start(HUGE_BUDGET, stdout=subprocess.PIPE, stderr=subprocess.STDOUT)
+try:
+    assert run.stdout.readline() == "1500 = 1^1 + 1499^1 = 1^1 + 1^1 + 1^1 + 1497^1\n"
+finally:
+    run.kill()
