@@ -72,8 +72,11 @@ pub fn divide(question: Question, budget_bytes: Int, cores: Positive) -> Capacit
   var work_bytes = spare - F64(workers) * worker_overhead(question)
 
   table_room = work_bytes - least_work
-  stores_pairs =
-    pairs.are_useful(question) and pairs.most_bytes(question) <= pair_share * table_room
+
+  // With an exponent of 1, every look-up would be a hit, and the ways have more need of the room.
+  stores_pairs = question.exponent > 1
+    and pairs.are_useful(question)
+    and pairs.most_bytes(question) <= pair_share * table_room
   if stores_pairs { work_bytes -= pairs.most_bytes(question) }
   tail_bytes = F64(question.limit) * (F64(question.limit) + 1.0) / 2.0 * tails.bytes_per_tail
   stores_tails = triples.are_useful(question) and tail_bytes <= tail_share * table_room
@@ -88,16 +91,14 @@ pub fn divide(question: Question, budget_bytes: Int, cores: Positive) -> Capacit
   // Odd powers can cancel each other, so none of their classes has only copies.
   has_copy_classes = question.exponent % 2 == 0
   originals = count_within(rest * original_share, stored_way_bytes(question))
+  crowd_bases = crowd_bytes(work_bytes, workers) / base_bytes(question)
   Capacity {
     workers,
     stores_pairs,
     stores_tails,
     originals: if has_copy_classes { min(originals, most_originals) } else { 0 },
     class_sums: count_within(rest * class_share / F64(workers), sum_bytes(question)),
-    crowd_bases: (crowd_bytes(work_bytes, workers) / base_bytes(question)).to_int_clamped(
-      0,
-      1 << 48,
-    ),
+    crowd_bases: crowd_bases.to_int_clamped(0, 1 << 56),
     runs,
     ways: count_within(rest * way_share, way_bytes(question)),
     text_bytes: count_within(rest * text_share, growth),

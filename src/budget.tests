@@ -48,6 +48,7 @@ test "pairs are stored if there's room for those that the sums can have" {
   five_cubes = Question { exponent: 3, left_terms: 1, right_terms: 5, limit: 4000 }
   expect divide(five_cubes, 45 << 20, 4).stores_pairs
   expect not divide(five_cubes, 30 << 20, 4).stores_pairs  // They take 24M.
+  expect not divide(Question { ..five_cubes, exponent: 1 }, 256 << 20, 4).stores_pairs
 }
 
 test "many terms of a high power fit in a small budget" {

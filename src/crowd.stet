@@ -80,8 +80,7 @@ fn list_ways<E>(
   window: Window,
   visit: fn([Positive]) fails E,
 ) {
-  // With an exponent of 1, every look-up would be a hit, and so save nothing.
-  if powers.exponent > 1 and walk.terms > 2 and pairs is some(table) {
+  if walk.terms > 2 and pairs is some(table) {
     table.each_way(powers, walk, window, visit)
   } else {
     walk.each_way(powers, window, visit)

@@ -76,6 +76,7 @@ os.sched_setaffinity(0, sorted(os.sched_getaffinity(0))[:4])
 for arguments, low, high in [
     ("1 5 200 --against 1 --from 199", 7, 23),
     ("1 1 300 --against 5 --from 299", 40, 56),
+    ("2 1 200 --against 6 --from 39601", 7, 23),  # with pairs
     ("1 2 30 --against 12 --from 58", 7, 15),
 ]:
     assert "will be slow" in run(arguments, low, exit_code=0), arguments
