@@ -30,8 +30,10 @@ const way_share = 0.38
 const original_share = 0.02
 const text_share = 0.15
 
-// A crowd gets this share, since the originals stay, and its lines need room.
-const crowd_share = 0.9
+// Once a sum has overflowed a window, crowds get this share, and a window's lists are that many
+// times smaller. The rest is for the originals and a crowd's lines.
+const crowd_share = 0.7
+const window_shrinkage = 4
 const huge_page_bytes = 2.0 * mebibyte
 
 // More than these would make windows take longer, and the search no faster.
@@ -47,7 +49,7 @@ pub data Capacity {
   originals: Size = 0,   // ways that are kept to make scaled copies from
   class_sums: Positive,  // in one class
 
-  // These take the place of a window's lists, for a sum whose ways overflow them.
+  // These are for a sum whose ways overflow a window, and only fit with `beside_crowds`.
   crowd_bases: Size = 0,
 
   // These are for all of the workers together.
@@ -55,6 +57,16 @@ pub data Capacity {
   ways: Positive,
   text_bytes: Positive,
   sums: Positive,  // These need no memory. The limit keeps a window short, so results keep coming.
+}
+
+pub fn Capacity.beside_crowds(self) -> Capacity {
+  Capacity {
+    ..self,
+    class_sums: @class_sums.ceil_div(window_shrinkage),
+    runs: @runs.ceil_div(window_shrinkage),
+    ways: @ways.ceil_div(window_shrinkage),
+    text_bytes: @text_bytes.ceil_div(window_shrinkage),
+  }
 }
 
 pub data TooSmall { needed_bytes: F64 }

@@ -1,5 +1,15 @@
 const cubes = Question { exponent: 3, left_terms: 2, right_terms: 2, limit: 100_000 }
 
+// The bare sizes of what's stored, with no overhead.
+fn bare_work(question: Question, capacity: Capacity) -> Int {
+  row = question.most_terms() * packed.item_bytes(question.limit)
+  8 * capacity.class_sums * capacity.workers
+    + (22 + row) * capacity.runs
+    + (24 + row) * capacity.ways
+    + (8 + row) * capacity.originals
+    + capacity.text_bytes
+}
+
 test "any question is given room within the budget, or told how much it needs" (
   question: Question,
   mebibytes: u16,
@@ -12,13 +22,6 @@ test "any question is given room within the budget, or told how much it needs" (
     return
   }
 
-  // These are the bare sizes of what's stored, with no overhead.
-  row = question.most_terms() * packed.item_bytes(question.limit)
-  work = 8 * capacity.class_sums * capacity.workers
-    + (22 + row) * capacity.runs
-    + (24 + row) * capacity.ways
-    + (8 + row) * capacity.originals
-    + capacity.text_bytes
   pair_bytes = if capacity.stores_tails {
     4 * question.limit * question.limit
   } else if capacity.stores_pairs {
@@ -27,9 +30,10 @@ test "any question is given room within the budget, or told how much it needs" (
     0
   }
 
-  expect 12 * question.limit + pair_bytes + work <= budget
-  crowd = packed.item_bytes(question.limit) * capacity.crowd_bases + (8 + row) * capacity.originals
-  expect 12 * question.limit + pair_bytes + crowd <= budget
+  tables = 12 * question.limit + pair_bytes
+  crowd = packed.item_bytes(question.limit) * capacity.crowd_bases
+  expect tables + bare_work(question, capacity) <= budget
+  expect tables + bare_work(question, capacity.beside_crowds()) + crowd <= budget
   expect capacity.workers <= Int(cores) + 1
 }
 

@@ -90,8 +90,9 @@ fn new_workers(question: Question, capacity: Capacity) -> List<Worker> {
   List.filled(capacity.workers, Worker(question, listed_terms, capacity))
 }
 
-// Frees the lists that windows fill. The tables stay.
-pub fn Crew.free_lists(edit self) {
+// Frees the lists that windows fill, and has them leave room for crowds. The tables stay.
+pub fn Crew.shrink(edit self) {
+  @capacity = @capacity.beside_crowds()
   @shorter = Side(@question.fewest_terms(), @question.limit, @capacity.runs)
   @workers = new_workers(@question, @capacity)
 }

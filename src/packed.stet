@@ -56,7 +56,7 @@ pub fn Packed.new(limit: Positive, most: Size) -> Packed {
   }
 }
 
-// Makes a list that takes the place of others, and gives its memory back to them. It reserves no
+// Makes a list that takes the place of freed ones, and leaves no memory behind. It reserves no
 // further ahead than that needs, since a budget may be more than the machine has.
 pub fn Packed.transient(limit: Positive) -> Packed {
   var packed = Packed(limit, 0)

@@ -38,7 +38,10 @@ pub fn Runs.fill(edit self, powers: Powers, window: Window, cores: Positive) {
     Walk { terms, top: limit, parts: cores, part: number }.each_run(powers, window, run => {
       if filled.extent.runs == share and run.low < run.high { fail Full {} }
       filled.add(run)
-    })
+    }) catch Full {} {
+      part = filled  // If it were freed here, its memory would stay with this core.
+      fail Full {}
+    }
 
     part = filled
   })

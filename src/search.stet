@@ -32,6 +32,7 @@ pub type Search {
   found: List<Ways>,
   pieces: List<Lines>,
   pace: Pace,
+  has_room_for_crowds: Bool = false,
 }
   // So no window's ends are cut short to fit the table's width.
   claim @last.value() < wide.weight(@powers.width)
@@ -162,8 +163,14 @@ fn Search.emit_crowded<E>(
   // The slow way is only for ways that the budget can't hold.
   claim before crowd.unstored(_) { crowd.stored failed Full {} }
 
-  @crew.free_lists()
-  (@found, @pieces) = empty_lists(@question, @capacity)
+  // The lists only give way once. Each time that they were freed and filled again, the allocator
+  // would keep more of what the other cores had used.
+  if not replace(edit @has_room_for_crowds, true) {
+    @crew.shrink()
+    @capacity = @capacity.beside_crowds()
+    (@found, @pieces) = empty_lists(@question, @capacity)
+  }
+
   crowds = crowd.stored(@question, @powers, @crew.pairs, window, @capacity) catch Full {} {
     warn(sum)
     crowd.unstored(@question)

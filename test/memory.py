@@ -71,12 +71,12 @@ for arguments, mebibytes in [
     run(arguments, mebibytes, exit_code=0)
 
 # The budget closes in on the least that holds these sums' ways, so they only just fit and only just
-# don't. Windows and stored ways take turns with the same memory. More cores would need more.
+# don't. They take the place of lists that windows have filled. More cores would need more room.
 os.sched_setaffinity(0, sorted(os.sched_getaffinity(0))[:4])
 for arguments, low, high in [
     ("1 5 200 --against 1 --from 199", 7, 23),
-    ("1 1 300 --against 5 --from 299", 40, 56),
-    ("2 1 200 --against 6 --from 39601", 7, 23),  # with pairs
+    ("1 1 300 --against 5 --from 299", 60, 76),
+    ("2 1 200 --against 6 --from 39601", 15, 31),  # with pairs
     ("1 2 30 --against 12 --from 58", 7, 15),
 ]:
     assert "will be slow" in run(arguments, low, exit_code=0), arguments
@@ -84,3 +84,6 @@ for arguments, low, high in [
     while high - low > 1:
         middle = (low + high) // 2
         low, high = (middle, high) if run(arguments, middle, exit_code=0) else (low, middle)
+
+# This has hundreds of sums that overflow a window, which mustn't leave more and more memory behind.
+run("1 1 800 --against 3", 8, exit_code=0)
