@@ -40,9 +40,11 @@ Ctrl-C stops a search at once, and prints the range that it finished and the `--
 4. For each class, a core lists 31-bit fingerprints of its sums (src/classes.stet), and drops those that match no other (src/sieve.stet).
 5. What remains is merged in increasing order of exact value (src/merge.stet), and each equality is checked before it's printed (src/lines.stet).
 
+If one sum has more ways than a window's lists hold, they give up most of their memory, and its ways are stored as bare bases (src/crowd.stet).
+
 There are three shortcuts, which are taken if the budget has room for them:
 - A class that holds only scaled copies is filled in from earlier equalities (src/copies.stet).
-- Against a single power, the two smallest terms are looked up and not listed (src/pairs.stet).
+- Against a single power, and with an exponent above 1, the two smallest terms are looked up and not listed (src/pairs.stet).
 - With three terms a side, sums are listed from a table of their two smallest terms (src/triples.stet).
 
 The time grows with the number of sums, which is about LIMIT^TERMS / TERMS!. These times are for four cores with AVX-512, and the output sent to a file. With only AVX2 they're about half as long again.
@@ -66,6 +68,8 @@ The program stops with an error rather than print an equality that fails one of 
 - A line's text shows the equality that was checked. It's marked as scaled just when its bases have a common factor, and the mark gives the greatest.
 - The counts at the end are those of the lines that were checked.
 - The range to search is the one that was asked for, up to the largest sum. No equality within the limit has a larger one.
+- The limit that `--to` lowers the search to is the largest base whose power is within it, unless the typed one is lower. No equality in the range has a base above that, or a sum above the last that's searched.
+- A sum is only listed the slow way after storing its ways has failed. That this fails just when they don't fit is only tested.
 - In the range that's called "complete for bases of any size", no equality has a base above the limit. That the search found them all is the next section's subject.
 - The closing lines show the range that they're given, and the `--from` to go on with is the next sum.
 - Adding, subtracting, comparing and dividing wide numbers give exact answers, and so do their remainders and fingerprints. The table holds the true powers, and roots are exact.
@@ -89,5 +93,7 @@ This isn't proved from end to end. These steps that drop sums are each proved to
 ### Only tested
 - The whole answer, whatever the range, the budget and the number of cores. It's compared with a plain model, brute force in Python, known results and the answers from before the program was tuned.
 - A signal stops a search at once, whatever it's busy with. The search has missed nothing in its range, and going on with its `--from` makes up the whole search (test/interrupt.py).
-- A sum with tens of thousands of equalities takes seconds, if its ways fit in the budget (test/many_ways.py).
-- The whole process's peak memory is within `--memory`, on 16 searches with budgets from 7M to about 90M (test/memory.py, which needs GNU time on Linux). The budget is kept by estimates of what each part takes, and nothing measures it as the program runs.
+- A sum whose ways overflow a window loses none of them, whether they're stored or not (src/crowd.tests).
+- A sum is never taken the slow way if its ways would fit four times over, in small drawn searches on up to six cores. One with 300,000 equalities takes seconds, if the budget holds its ways and the table of pairs (test/many_ways.py).
+- The warning comes once, before the first slow sum's lines, and changes nothing else (test/many_ways.py).
+- The whole process's peak memory is within `--memory`, on 27 searches with budgets from 7M to about 90M. Some have ways that only just fit, and only just don't (test/memory.py, which needs GNU time on Linux). The budget is kept by estimates of what each part takes, and of what the allocator keeps. Nothing measures it as the program runs.
