@@ -165,6 +165,34 @@ test "with --to, a refusal asks for what the largest useful base needs" with sce
   })
 }
 
+test "a sum with a few ways gets no warning, even with the least budget" with scenarios {
+  with_tool(() => {
+    lines = """
+      27000 = 30^3 = 4^3 + 6^3 + 10^3 + 11^3 + 29^3
+      27000 = 30^3 = 4^3 + 8^3 + 12^3 + 14^3 + 28^3 (scaled by 2)
+      27000 = 30^3 = 3^3 + 9^3 + 9^3 + 18^3 + 27^3 (scaled by 3)
+      27000 = 30^3 = 8^3 + 8^3 + 13^3 + 16^3 + 27^3
+      27000 = 30^3 = 1^3 + 6^3 + 15^3 + 18^3 + 26^3
+      27000 = 30^3 = 4^3 + 11^3 + 13^3 + 18^3 + 26^3
+      27000 = 30^3 = 7^3 + 14^3 + 15^3 + 17^3 + 25^3
+      27000 = 30^3 = 1^3 + 2^3 + 10^3 + 23^3 + 24^3
+      27000 = 30^3 = 4^3 + 6^3 + 9^3 + 23^3 + 24^3
+      27000 = 30^3 = 8^3 + 10^3 + 18^3 + 18^3 + 24^3 (scaled by 2)
+      27000 = 30^3 = 9^3 + 12^3 + 12^3 + 22^3 + 23^3
+      27000 = 30^3 = 1^3 + 10^3 + 18^3 + 20^3 + 23^3
+      27000 = 30^3 = 12^3 + 16^3 + 16^3 + 17^3 + 23^3
+      27000 = 30^3 = 6^3 + 14^3 + 14^3 + 22^3 + 22^3 (scaled by 2)
+      27000 = 30^3 = 4^3 + 15^3 + 17^3 + 20^3 + 22^3
+      27000 = 30^3 = 12^3 + 15^3 + 15^3 + 21^3 + 21^3 (scaled by 3)
+
+      """
+    expect_output(
+      "3 1 30 --against 5 --from 27000 --memory 7M",
+      lines + closing(16, 5, 27000, 27000, 30),
+    )
+  })
+}
+
 test "--verbose shows that classes are discarded" with scenarios {
   with_tool(() => {
     // This budget allows one worker, so the split is the same on any machine.
