@@ -20,9 +20,9 @@ None.
 - A scaled copy is marked even if the smaller equality is below `--from`.
 - The budget covers the whole process, so the least is about 7M. If the tables that it can't do without don't fit, the search is refused before it starts, with the size that it needs. Once started, it never stops for lack of room.
 - A sum with more ways than the budget can store is listed on one core, with its right sides listed again for each left side. That can take hundreds of times as long. The number of its lines doesn't matter.
-- One sum's ways can have about half of what the program and its tables leave of the budget, and up to 60% of a large one. A base takes as many bytes as the limit does.
+- One sum's ways can have from about a third to two thirds of what the program and its tables leave of the budget. A base takes as many bytes as the limit does.
 - Once a sum has needed that room, the rest of the run has a quarter of its memory for other work, which may slow it.
-- Before a run starts on the first such sum, it writes `equal-sums: the sum S has more ways than --memory can hold, so it will be slow` to standard error. It does so at most once, with or without `--verbose`, and for no other slowness. Standard output and the exit code aren't affected.
+- Before a run starts on the first sum whose ways it can't store, it writes `equal-sums: the sum S has more ways than --memory can hold, so it will be slow` to standard error. It does so at most once, with or without `--verbose`, and for no other slowness. Standard output and the exit code aren't affected.
 - With `--to`, a search takes about the time and memory that it would if its limit were the largest base whose power is at most `--to`, where that's lower. A refusal asks for that much. The closing lines, and the refusal of a `--from`, still go by the limit that was typed.
 - In a size, K, M and G are powers of 1,024.
 - The exponent has to be below 2^48, where a single power would take terabytes.
