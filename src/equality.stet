@@ -9,7 +9,7 @@ pub spec fn power_sum(bases: [Positive], exponent: Int) -> Int {
   bases.sum(base => big.power(base, exponent))
 }
 
-spec fn divides_all(factor: Int, bases: [Positive]) -> Bool {
+pub spec fn divides_all(factor: Int, bases: [Positive]) -> Bool {
   factor != 0 and every base in bases { base % factor == 0 }
 }
 
@@ -38,7 +38,7 @@ pub fn Equality.checked(
   Equality { sum, exponent, left, right }
 }
 
-fn adds_up(bases: [Positive], exponent: Exponent, sum: Nat) -> Bool {
+pub fn adds_up(bases: [Positive], exponent: Exponent, sum: Nat) -> Bool {
   if add_powers_in_word(bases, exponent) is some(total) { return sum.to_u64() == total }
   add_powers(bases, exponent).compare(sum) == 0
 }
@@ -91,7 +91,7 @@ pub fn Equality.scale(self) -> Int {
   common_factor(common_factor(0, @left), @right)
 }
 
-fn common_factor(start: Int, bases: [Positive]) -> Int {
+pub fn common_factor(start: Int, bases: [Positive]) -> Int {
   require start >= 0
   claim result >= 0 and (result == 0) == (start == 0 and bases.is_empty())
   claim if result > 0 { start % result == 0 and divides_all(result, bases) }
@@ -113,7 +113,7 @@ pub spec fn line(sum: Int, exponent: Int, left: [Positive], right: [Positive], s
   signed_decimal(sum) + side_text(left, exponent) + side_text(right, exponent) + mark + "\n"
 }
 
-spec fn side_text(bases: [Positive], exponent: Int) -> [u8] {
+pub spec fn side_text(bases: [Positive], exponent: Int) -> [u8] {
   last = bases.last() else return []
   sign: [u8] = if bases.size == 1 { " = " } else { " + " }
   side_text(bases[..bases.size - 1], exponent)
@@ -145,7 +145,7 @@ pub fn Equality.add_line(self, edit text: Text) -> Int {
   scale
 }
 
-fn add_side(edit text: Text, bases: [Positive], exponent: Exponent) {
+pub fn add_side(edit text: Text, bases: [Positive], exponent: Exponent) {
   claim text == old text + side_text(bases, exponent)
 
   for at, base in bases {
