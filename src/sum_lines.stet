@@ -1,0 +1,193 @@
+// The lines of --ways, on their way out. They go in pieces, which may end after any whole way.
+// Each line is checked against the one before it, and each piece against the last.
+import big { Nat }
+import ./draft { Draft }
+import ./question { Positive, Question }
+
+// A piece takes about this much of one line, so that a signal needn't wait for all of a long one.
+const most_line_bytes = 65_536
+
+// This only counts finished lines.
+pub data Tally { found: Int = 0, scaled: Int = 0, most: Record? = none }
+
+// The most ways on any line, and the least sum with that many.
+pub data Record { ways: Positive, sum: Nat }
+
+// A point in the output, after this many ways of this sum's line.
+data Position { sum: Nat, ways: Size }
+
+spec fn is_listing(lines: [Draft], question: Question, least_ways: Nat) -> Bool {
+  (every line in lines { line.question == question and line.qualifies(least_ways) })
+    and every later in 0..lines.size {
+      every at in 0..later { lines[at].sum.value() < lines[later].sum.value() }
+    }
+}
+
+spec fn Tally.counts(self, lines: [Draft]) -> Bool {
+  @found == lines.size
+    and @scaled == lines.count(line => line.scale > 1)
+    and if @most is some(most) { most.is_best_of(lines) } else { lines.size == 0 }
+}
+
+spec fn Record.is_best_of(self, lines: [Draft]) -> Bool {
+  (any line in lines { line.count == @ways and line.sum == @sum }) and every line in lines {
+    line.count < @ways or (line.count == @ways and line.sum.value() >= @sum.value())
+  }
+}
+
+// Adds the counts of lines with larger sums.
+fn Tally.add(edit self, later: Tally) {
+  @found += later.found
+  @scaled += later.scaled
+  if later.most is some(record) and record.ways > (@most?.ways else 0) { @most = record }
+}
+
+// A piece that's ready to print.
+pub type SumLines {
+  question: Question,
+  pub readonly least_ways: Nat,
+  pub readonly text: Text = "",
+  tally: Tally = Tally {},
+  start: Position? = none,
+  last_sum: Nat? = none,  // of the lines that this piece finishes
+  pub readonly unfinished: Draft? = none,
+  finished_bytes: Size = 0,
+  pub readonly finished: ProofOnly<List<Draft>> = proof_only([]),
+
+  // What earlier pieces had of the first line.
+  pub readonly earlier_text: ProofOnly<List<u8>> = proof_only([]),
+}
+  claim @earlier_text + @text
+    == @finished.flat_map(line => line.text() + line.ending()) + text_so_far(@unfinished)
+  claim is_listing(@finished, @question, @least_ways) and @tally.counts(@finished)
+  claim every line in @finished {
+    @start is some(start)
+      and @last_sum is some(last)
+      and start.sum.value() <= line.sum.value() <= last.value()
+  }
+
+  claim if @last_sum is some(last) { @start is some(start) and start.sum.value() <= last.value() }
+  claim if @unfinished is some(line) {
+    line.question == @question
+      and (@start is some(start) and start.sum.value() <= line.sum.value())
+      and if @last_sum is some(last) { last.value() < line.sum.value() }
+  }
+
+pub spec fn text_so_far(unfinished: Draft?) -> [u8] {
+  if unfinished is some(line) { line.text() } else { [] }
+}
+
+pub fn SumLines.new(question: Question, least_ways: Nat) -> SumLines {
+  SumLines { question, least_ways }
+}
+
+// Makes room for a text of this size, which takes no memory until it's used.
+pub fn SumLines.reserve(edit self, bytes: Size) { @text.reserve(bytes - @text.size) }
+
+pub fn SumLines.is_full(self, most_bytes: Int) -> Bool {
+  @text.size > most_bytes or @text.size - @finished_bytes > most_line_bytes
+}
+
+// Drops everything, even an unfinished line.
+pub fn SumLines.clear(edit self) {
+  @text.clear()
+  (@tally, @start, @last_sum, @unfinished, @finished_bytes) = (Tally {}, none, none, none, 0)
+  (@finished, @earlier_text) = (proof_only([]), proof_only([]))
+}
+
+// Becomes the next piece, which goes on with any unfinished line.
+pub fn SumLines.begin_next(edit self) {
+  claim @text.is_empty() and @finished.size == 0 and identical(@unfinished, old @unfinished)
+
+  @text.clear()
+  (@tally, @last_sum, @finished_bytes) = (Tally {}, none, 0)
+  @start = @unfinished.map(line => Position { sum: line.sum, ways: line.count })
+  (@finished, @earlier_text) = (proof_only([]), proof_only(text_so_far(@unfinished)))
+}
+
+// Adds a way to the unfinished line, or else begins one for this sum.
+pub fn SumLines.add_way(edit self, sum: Nat, way: [Positive]) {
+  claim identical(@finished, old @finished)
+  claim @unfinished is some(line)
+    and line.ways == if old @unfinished is some(before) { before.ways + [way] } else { [way] }
+
+  if edit @unfinished is some(line) { return line.add(way, edit @text) }
+  if @last_sum is some(last) and last.compare(sum) >= 0 {
+    panic("the search finds each sum once, in order")
+  }
+
+  if @start is none { @start = Position { sum, ways: 0 } }
+  @unfinished = draft.begin(@question, sum, way, edit @text)
+}
+
+pub fn SumLines.finish_line(edit self) {
+  claim old @unfinished is some(line) and identical(@finished, old @finished + [line])
+  claim @unfinished is none
+
+  line = @unfinished.take() else panic("a line has been begun")
+  line.finish(@least_ways, edit @text)
+  @finished = proof_only(@finished + [line])
+  record = Record { ways: line.count, sum: line.sum }
+  @tally.add(Tally { found: 1, scaled: Int(line.scale > 1), most: record })
+  @last_sum = line.sum
+  @finished_bytes = @text.size
+}
+
+// All that a search has printed, and how far that goes.
+pub type Transcript {
+  question: Question,
+  pub readonly least_ways: Nat,
+  pub readonly tally: Tally = Tally {},
+  pub readonly searched_to: Nat,
+  unfinished: Position? = none,
+  pub readonly finished: ProofOnly<List<Draft>> = proof_only([]),
+}
+  claim is_listing(@finished, @question, @least_ways) and @tally.counts(@finished)
+
+  // So going on from the next sum repeats no finished line, and doesn't skip an unfinished one.
+  claim every line in @finished { line.sum.value() <= @searched_to.value() }
+  claim if @unfinished is some(position) { position.sum.value() == @searched_to.value() + 1 }
+
+pub fn Transcript.new(question: Question, least_ways: Nat, searched_to: Nat) -> Transcript {
+  Transcript { question, least_ways, searched_to }
+}
+
+pub fn Transcript.is_within_line(self) -> Bool { @unfinished is not none }
+
+// Call this before printing the piece.
+pub fn Transcript.add(edit self, lines: SumLines) {
+  require lines.question == @question, lines.least_ways == @least_ways
+  claim identical(@finished, old @finished + lines.finished)
+
+  // No line is for a sum that had been searched, or that's below the range.
+  claim every line in lines.finished { line.sum.value() > (old @searched_to).value() }
+
+  start = lines.start else return
+  follows = if @unfinished is some(position) {
+    start == position
+  } else {
+    start.ways == 0 and start.sum.compare(@searched_to) > 0
+  }
+
+  if not follows { panic("each piece begins where the last one ended") }
+
+  if lines.last_sum is some(last) { @searched_to = last }
+  @unfinished = lines.unfinished.map(line => Position { sum: line.sum, ways: line.count })
+  if @unfinished is some(position) {
+    @searched_to = position.sum.checked_sub(Nat.from_u64(1)) else panic("sums are positive")
+  }
+
+  @tally.add(lines.tally)
+  @finished = proof_only(@finished + lines.finished)
+}
+
+// Records that no other sum up to this one gets a line.
+pub fn Transcript.reach(edit self, sum: Nat) {
+  claim @searched_to == sum and identical(@finished, old @finished)
+
+  if @is_within_line() or sum.compare(@searched_to) < 0 {
+    panic("a window ends after all of its lines")
+  }
+
+  @searched_to = sum
+}

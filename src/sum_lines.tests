@@ -1,0 +1,84 @@
+import sim
+import tasks
+
+const firsts = Question { exponent: 1, left_terms: 2, right_terms: 2, limit: 100_000 }
+
+fn nat(number: Int) -> Nat { Nat.from_u64(u64(number)) }
+fn new_lines() -> SumLines { SumLines(firsts, nat(2)) }
+fn new_transcript() -> Transcript { Transcript(firsts, nat(2), nat(0)) }
+
+// Adds the ways of `sum` that have these smaller bases.
+fn SumLines.add_ways(edit self, sum: Int, smaller: [Positive]) {
+  for base in smaller { @add_way(nat(sum), [base, sum - base]) }
+}
+
+fn SumLines.add_line(edit self, sum: Int, smaller: [Positive]) {
+  @add_ways(sum, smaller)
+  @finish_line()
+}
+
+test "a line goes on in the next piece, and only then is counted and in the range" {
+  var lines = new_lines(), transcript = new_transcript()
+  lines.add_line(4, [1, 2])
+  lines.add_ways(12, [2, 4])
+  transcript.add(lines)
+  expect lines.text == "4 = 1^1 + 3^1 = 2^1 + 2^1 (2 ways)\n12 = 2^1 + 10^1 = 4^1 + 8^1"
+  expect transcript.is_within_line() and transcript.searched_to == nat(11)
+  expect transcript.tally == Tally { found: 1, most: Record { ways: 2, sum: nat(4) } }
+
+  lines.begin_next()
+  lines.add_line(12, [6])
+  transcript.add(lines)
+  expect lines.text == " = 6^1 + 6^1 (3 ways, scaled by 2)\n"
+  expect not transcript.is_within_line() and transcript.searched_to == nat(12)
+  expect transcript.tally == Tally { found: 2, scaled: 1, most: Record { ways: 3, sum: nat(12) } }
+}
+
+test "a tie for the most ways goes to the least sum, within a piece or between two" {
+  var lines = new_lines(), transcript = new_transcript()
+  for sums in each([[6, 7], [8, 9]], [[6, 8], [9, 11]]) {
+    for sum in sums { lines.add_line(sum, [1, 2, 3]) }
+    transcript.add(lines)
+    lines.begin_next()
+  }
+
+  expect transcript.tally == Tally { found: 4, most: Record { ways: 3, sum: nat(6) } }
+}
+
+test "a long line fills a piece whatever its room, and many short ones don't" {
+  var lines = new_lines()
+  for sum in 4..3000 { lines.add_line(sum, [1, 2]) }
+  expect lines.text.size > most_line_bytes and not lines.is_full(1 << 30)
+  lines.add_ways(10_000, List.filled_by(5000, at => at + 1))
+  expect lines.is_full(1 << 30)
+}
+
+type Slip = repeated_sum | repeated_piece | lost_piece | lost_start | early_reach | falling_reach
+
+fn make(slip: Slip) {
+  var lines = new_lines(), transcript = new_transcript()
+  lines.add_line(4, [1, 2])
+  if slip is :repeated_sum { lines.add_line(4, [1, 2]) }
+  transcript.add(lines)
+  if slip is :repeated_piece { transcript.add(lines) }
+  if slip is :falling_reach { transcript.reach(nat(3)) }
+
+  lines.begin_next()
+  lines.add_ways(6, [1])
+  if slip is not :lost_start { transcript.add(lines) }
+  if slip is :early_reach { transcript.reach(nat(6)) }
+
+  lines.begin_next()
+  lines.add_ways(6, [2])
+  if slip is not :lost_piece { transcript.add(lines) }
+
+  lines.begin_next()
+  lines.add_line(6, [3])
+  transcript.add(lines)
+}
+
+test "a slip in passing on the pieces stops the program" {
+  slip = each(Slip.all)
+  sim.allow_panics(1)
+  expect tasks.isolated(() => make(slip)) fails tasks.StopReport { .. }
+}
