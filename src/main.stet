@@ -168,7 +168,10 @@ fn print_equalities(job: Job) {
   var search = Search(question, job.first, last, Planner(question, split), job.capacity)
   var shown_modulus: Int? = none, has_warned = false
   while not search.is_done() {
-    search.advance(sum => warn_once(sum, edit has_warned), lines => Output.add(lines))
+    search.advance(
+      sum => warn_once(sum, edit has_warned),
+      piece => Output.add(piece.as_equalities()),
+    )
     Output.reach(search.searched_to)
 
     // Every search begins with a few windows that are too narrow to split.

@@ -1,7 +1,8 @@
 // Merges the ways that the workers found into lines, in increasing order of their sums. Each core
 // takes a stretch of the sums, and sorts, checks and writes it.
 import big { Nat }
-import ./lines { Lines }
+import ./draft
+import ./piece { Piece }
 import ./powers { Powers }
 import ./question { Positive, Question }
 import ./room { Full }
@@ -15,42 +16,42 @@ pub fn each_batch<E>(
   question: Question,
   powers: Powers,
   found: [Ways],
-  edit pieces: [Lines],
+  edit pieces: [Piece],
   most_bytes: Size,
-  emit: fn(Lines) fails E,
+  emit: fn(Piece) fails E,
 ) {
-  for edit lines in pieces { lines.reserve(most_bytes) }
+  for edit piece in pieces { piece.reserve(most_bytes) }
   write(question, powers, found, edit pieces, most_bytes) catch Full {} {
     // One core writes them all, and so can pass them on as it goes.
     var merger =
-      Merger(question, powers, found, most_bytes, replace(edit pieces[0], Lines(question)))
+      Merger(question, powers, found, most_bytes, replace(edit pieces[0], Piece(question)))
     merger.add_stretch(0, Int.max_value(), emit)
-    pieces[0] = merger.lines
+    pieces[0] = merger.piece
     return emit(pieces[0])
   }
 
-  for lines in pieces { emit(lines) }
+  for piece in pieces { emit(piece) }
 }
 
-// Replaces the pieces with the lines. It fails if one takes more than `most_bytes`.
+// Replaces the pieces with the lines. It fails if one is full.
 fn write(
   question: Question,
   powers: Powers,
   found: [Ways],
-  edit pieces: [Lines],
+  edit pieces: [Piece],
   most_bytes: Size,
 ) {
   lowest = found.filter_map(ways => ways.keys.min()).min() else 0
   highest = found.filter_map(ways => ways.keys.max()).max() else 0
   stretch = (highest - lowest) / pieces.size + 1
-  pieces.parallel_each((part, edit lines) => {
-    var merger = Merger(question, powers, found, most_bytes, replace(edit lines, Lines(question)))
+  pieces.parallel_each((part, edit piece) => {
+    var merger = Merger(question, powers, found, most_bytes, replace(edit piece, Piece(question)))
     merger.add_stretch(lowest + part * stretch, stretch, _ => fail Full {}) catch Full {} {
-      lines = merger.lines  // Its room is kept for the next window.
+      piece = merger.piece  // Its room is kept for the next window.
       fail Full {}
     }
 
-    lines = merger.lines
+    piece = merger.piece
   })
 }
 
@@ -75,7 +76,7 @@ type Merger {
   powers: read Powers,
   found: [Ways],
   most_bytes: Int,
-  lines: Lines,
+  piece: Piece,
 
   // Entries are unpacked into these, two at a time.
   left: Way,
@@ -89,11 +90,11 @@ fn Merger.new(
   powers: Powers,
   found: [Ways],
   most_bytes: Int,
-  take lines: Lines,
+  take piece: Piece,
 ) -> Merger {
-  lines.clear()
+  piece.clear()
   way = Way { sum: List.filled(powers.width, 0) }
-  Merger { question, powers, found, most_bytes, lines, left: way, right: way }
+  Merger { question, powers, found, most_bytes, piece, left: way, right: way }
 }
 
 fn Way.unpack(edit self, powers: Powers, found: [Ways], entry: Entry) {
@@ -101,9 +102,8 @@ fn Way.unpack(edit self, powers: Powers, found: [Ways], entry: Entry) {
   powers.add_up(@bases, edit @sum)
 }
 
-// Adds the equalities of a stretch of keys. Whenever the lines take more than `most_bytes`, it
-// gives them to `spill`, and clears them.
-fn Merger.add_stretch<E>(edit self, first_key: Int, key_count: Int, spill: fn(Lines) fails E) {
+// Adds the lines of a stretch of keys, and gives the piece to `spill` whenever it's full.
+fn Merger.add_stretch<E>(edit self, first_key: Int, key_count: Int, spill: fn(Piece) fails E) {
   var entries = entries_from(@found, first_key, key_count)
   entries.sort_by_int(entry => entry.key)
 
@@ -116,8 +116,9 @@ fn Merger.add_stretch<E>(edit self, first_key: Int, key_count: Int, spill: fn(Li
   }
 }
 
-// Adds the equalities among the entries of one key, which nearly always have one sum.
-fn Merger.add_key<E>(edit self, edit entries: [Entry], spill: fn(Lines) fails E) {
+// Adds the lines for the entries of one key, which nearly always have one sum.
+fn Merger.add_key<E>(edit self, edit entries: [Entry], spill: fn(Piece) fails E) {
+  if @piece is :sums(lines) and not draft.is_enough(entries.size, lines.least_ways) { return }
   entries.sort_with((a, b) => @comes_before(a, b))
 
   // Several workers and batches may have found the same way of the shorter side.
@@ -130,12 +131,19 @@ fn Merger.add_key<E>(edit self, edit entries: [Entry], spill: fn(Lines) fails E)
     }
   }
 
+  match @piece {
+    :equalities(_) => @add_equalities(entries[..count], spill)
+    :sums(_) => @add_sums(entries[..count], spill)
+  }
+}
+
+fn Merger.add_equalities<E>(edit self, entries: [Entry], spill: fn(Piece) fails E) {
   var right_start = 0
-  for at in 0..count - 1 {
+  for at in 0..entries.size - 1 {
     @left.unpack(@powers, @found, entries[at])
     if @left.bases.size != @question.left_terms { continue }
     sum = Nat.from_limbs(@left.sum)
-    for other in max(at + 1, right_start)..count {
+    for other in max(at + 1, right_start)..entries.size {
       @right.unpack(@powers, @found, entries[other])
       if @right.sum != @left.sum { break }
       if @right.bases.size != @question.right_terms {
@@ -143,12 +151,38 @@ fn Merger.add_key<E>(edit self, edit entries: [Entry], spill: fn(Lines) fails E)
         continue
       }
 
-      @lines.add(sum, @left.bases, @right.bases)
-      if @lines.text.size > @most_bytes {
-        spill(@lines)
-        @lines.clear()
-      }
+      @piece.as_equalities().add(sum, @left.bases, @right.bases)
+      @piece.spill_if_full(@most_bytes, spill)
     }
+  }
+}
+
+// Adds a line for each sum that has enough ways, with at least one for each side.
+fn Merger.add_sums<E>(edit self, entries: [Entry], spill: fn(Piece) fails E) {
+  var start = 0
+  while start < entries.size {
+    @left.unpack(@powers, @found, entries[start])
+    var end = start + 1, last_terms = @left.bases.size
+    while end < entries.size {
+      @right.unpack(@powers, @found, entries[end])
+      if @right.sum != @left.sum { break }
+      (end, last_terms) = (end + 1, @right.bases.size)
+    }
+
+    has_both_sides =
+      @left.bases.size == @question.left_terms and last_terms == @question.right_terms
+    if has_both_sides and draft.is_enough(end - start, @piece.as_sums().least_ways) {
+      sum = Nat.from_limbs(@left.sum)
+      for entry in entries[start..end] {
+        @piece.spill_if_full(@most_bytes, spill)
+        @found[entry.list].put_bases(entry.row, edit @right.bases)
+        @piece.as_sums().add_way(sum, @right.bases)
+      }
+
+      @piece.as_sums().finish_line()
+    }
+
+    start = end
   }
 }
 

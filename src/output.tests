@@ -22,9 +22,9 @@ fn search_squares(ways: Room, text_bytes: Int) {
   while not search.is_done() {
     search.advance(
       _ => {},
-      lines => {
+      piece => {
         _ = tasks.yield_now()
-        Output.add(lines)
+        Output.add(piece.as_equalities())
       },
     )
 

@@ -4,9 +4,9 @@ import big { Nat }
 import ./budget { Capacity }
 import ./crew { Crew }
 import ./crowd
-import ./lines { Lines }
 import ./merge
 import ./pace { Pace }
+import ./piece { Piece }
 import ./powers { Powers }
 import ./question { Question }
 import ./room { Full }
@@ -30,7 +30,7 @@ pub type Search {
   capacity: Capacity,
   powers: Powers,
   found: List<Ways>,
-  pieces: List<Lines>,
+  pieces: List<Piece>,
   pace: Pace,
   has_room_for_crowds: Bool = false,
 }
@@ -66,9 +66,9 @@ pub fn Search.new(
   }
 }
 
-fn empty_lists(question: Question, capacity: Capacity) -> (List<Ways>, List<Lines>) {
+fn empty_lists(question: Question, capacity: Capacity) -> (List<Ways>, List<Piece>) {
   ways = Ways(question, capacity.ways.ceil_div(capacity.workers))
-  (List.filled(capacity.workers, ways), List.filled(capacity.workers, Lines(question)))
+  (List.filled(capacity.workers, ways), List.filled(capacity.workers, Piece(question)))
 }
 
 pub fn Search.is_done(self) -> Bool {
@@ -79,7 +79,7 @@ pub fn Search.is_done(self) -> Bool {
 
 // Tries one more window, and passes on its equalities. If it's a sum that has too many ways to
 // store, `warn` is told first.
-pub fn Search.advance<E>(edit self, warn: fn(Nat), emit: fn(Lines) fails E) {
+pub fn Search.advance<E>(edit self, warn: fn(Nat), emit: fn(Piece) fails E) {
   // The finished range only grows by a window that has been searched, and that begins just where
   // the range ended. So no sum falls between two windows.
   spec before = (old @searched_to).value()
@@ -140,13 +140,13 @@ pub fn previous(sum: Nat) -> Nat {
 }
 
 // Passes on the equalities among the ways that were found, and returns how many bytes they took.
-fn Search.emit_found<E>(edit self, emit: fn(Lines) fails E) -> Int {
+fn Search.emit_found<E>(edit self, emit: fn(Piece) fails E) -> Int {
   var bytes = 0
   parts = (@found.sum(ways => ways.keys.size) / ways_per_core).clamp(1, @capacity.workers)
   piece_bytes = @crew.aim.text_bytes.most / @capacity.workers
-  merge.each_batch(@question, @powers, @found, edit @pieces[..parts], piece_bytes, lines => {
-    if not lines.text.is_empty() { emit(lines) }
-    bytes += lines.text.size
+  merge.each_batch(@question, @powers, @found, edit @pieces[..parts], piece_bytes, piece => {
+    if not piece.text().is_empty() { emit(piece) }
+    bytes += piece.text().size
   })
 
   bytes
@@ -158,7 +158,7 @@ fn Search.emit_crowded<E>(
   window: Window,
   sum: Nat,
   warn: fn(Nat),
-  emit: fn(Lines) fails E,
+  emit: fn(Piece) fails E,
 ) {
   // The slow way is only for ways that the budget can't hold.
   claim before crowd.unstored(_) { crowd.stored failed Full {} }
@@ -176,17 +176,15 @@ fn Search.emit_crowded<E>(
     crowd.unstored(@question)
   }
 
-  var lines = Lines(@question)
+  var piece = Piece(@question)
   crowds[0].each_way(@powers, @crew.pairs, window, left => {
     var is_past_left = not @question.is_balanced()
     crowds[crowds.size - 1].each_way(@powers, @crew.pairs, window, right => {
-      if is_past_left { lines.add(sum, left, right) }
+      if is_past_left { piece.as_equalities().add(sum, left, right) }
       if right == left { is_past_left = true }
-      if lines.text.size > min(@capacity.text_bytes, crowded_bytes) {
-        emit(replace(edit lines, Lines(@question)))
-      }
+      piece.spill_if_full(min(@capacity.text_bytes, crowded_bytes), emit)
     })
   })
 
-  emit(lines)
+  emit(piece)
 }

@@ -32,7 +32,7 @@ fn start(question: Question, take planner: Planner, capacity: Capacity) -> Searc
   Search(question, Nat.from_u64(1), question.largest_sum(), planner, capacity)
 }
 
-fn Lines.list(self) -> List<Text> { @text.lines().map(line => "{line}") }
+fn Piece.list(self) -> List<Text> { @text().lines().map(line => "{line}") }
 
 fn finish(take search: Search) -> List<Text> {
   var lines = List<Text>()
@@ -254,6 +254,6 @@ test "different sums that share a fingerprint make no equality" {
   question = Question { exponent: 25, left_terms: 2, right_terms: 2, limit: 165 }
   var search = start(question, fixed(question, 1), Capacity { ..roomy, class_sums: 15_000 })
   search.pace.after_overflow(question.largest_sum().shl(1))  // One window now has every sum.
-  search.advance(_ => {}, lines => panic("{lines.text} is false"))
+  search.advance(_ => {}, piece => panic("{piece.text()} is false"))
   expect search.is_done() and search.found.any(ways => not ways.keys.is_empty())
 }
