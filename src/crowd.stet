@@ -2,7 +2,9 @@
 //
 // A window spends most of its memory on telling many sums apart, and gives each worker a share. One
 // sum needs none of that. Its ways come out of the walk in order, so only their bases are stored.
+import big { Nat }
 import ./budget { Capacity }
+import ./draft
 import ./order
 import ./packed { Packed }
 import ./pairs { Pairs }
@@ -124,4 +126,29 @@ pub fn Crowd.each_way<E>(
     rows[first] += 1
     parts[first].put_way(rows[first], @terms, edit heads[first])
   }
+}
+
+data Enough {}
+
+// Whether each crowd has a way, and they have `least_ways` in all. It stops counting as soon as it
+// can, since there may be far too many to wait for.
+pub fn have_enough_ways(
+  crowds: [Crowd],
+  powers: Powers,
+  pairs: Pairs?,
+  window: Window,
+  least_ways: Nat,
+) -> Bool {
+  var count: Size = 0
+  for crowd in crowds {
+    count_before = count
+    crowd.each_way(powers, pairs, window, _ => {
+      count += 1
+      if draft.is_enough(count, least_ways) { fail Enough {} }
+    }) catch Enough {} {}
+
+    if count == count_before { return false }
+  }
+
+  draft.is_enough(count, least_ways)
 }

@@ -24,6 +24,42 @@ pub fn lines(exponent: Size, left_terms: Int, right_terms: Int, limit: Int) -> L
   found
 }
 
+// Returns the lines of --ways, by increasing sum.
+pub fn sum_lines(
+  exponent: Size,
+  left_terms: Int,
+  right_terms: Int,
+  limit: Int,
+  least_ways: Int,
+) -> List<Text> {
+  var ways_by_sum = Map<List<u64>, List<Side>>()
+  for terms in Set.of([left_terms, right_terms]) {
+    for side in sides(exponent, terms, limit) {
+      ways_by_sum.get_or_insert(side.sum.limbs, []).push(side)
+    }
+  }
+
+  var found = List<Text>()
+  for _, ways in ways_by_sum {
+    sizes = ways.map(way => way.bases.size)
+    if ways.size < least_ways or not sizes.has(left_terms) or not sizes.has(right_terms) {
+      continue
+    }
+
+    var mark = ""
+    for factor in 2..=limit {
+      if ways.all(way => way.bases.all(base => base % factor == 0)) {
+        mark = ", scaled by {factor}"
+      }
+    }
+
+    written = ways.map(way => way.bases.map(base => "{base}^{exponent}").join(" + ")).join(" = ")
+    found.push("{ways[0].sum} = {written} ({ways.size} ways{mark})")
+  }
+
+  found
+}
+
 fn sides(exponent: Size, terms: Int, limit: Int) -> List<Side> {
   var lists: List<List<Int>> = [[]]
   for _ in 0..terms {

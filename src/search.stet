@@ -27,6 +27,7 @@ pub type Search {
   pub readonly crew: Crew,
   last: Nat,
   question: Question,
+  least_ways: Nat?,
   capacity: Capacity,
   powers: Powers,
   found: List<Ways>,
@@ -38,13 +39,15 @@ pub type Search {
   claim @last.value() < wide.weight(@powers.width)
   claim @powers.exponent == @question.exponent and @powers.limit == @question.limit
 
-// Prepares to search the sums from `first`, which is at least 1, to `last`.
+// Prepares to search the sums from `first`, which is at least 1, to `last`. With `least_ways`, a
+// line is for a sum with that many ways or more, and not for one equality.
 pub fn Search.new(
   question: Question,
   first: Nat,
   take last: Nat,
   take planner: Planner,
   capacity: Capacity,
+  least_ways: Nat? = none,
 ) -> Search {
   proved require last.value() <= question.fewest_terms() * question.limit.power(question.exponent)
   claim result.searched_to.value() == first.value() - 1 and result.last == last
@@ -52,12 +55,13 @@ pub fn Search.new(
   largest = question.largest_sum()
   proof big.value_upper_bound(largest.limbs)
   powers = Powers(question.exponent, question.limit, largest.limbs.size)
-  (found, pieces) = empty_lists(question, capacity)
+  (found, pieces) = empty_lists(question, least_ways, capacity)
   Search {
     searched_to: previous(first),
     crew: Crew(question, powers, last.low_limbs(powers.width), planner, capacity),
     last,
     question,
+    least_ways,
     capacity,
     powers,
     found,
@@ -66,9 +70,13 @@ pub fn Search.new(
   }
 }
 
-fn empty_lists(question: Question, capacity: Capacity) -> (List<Ways>, List<Piece>) {
+fn empty_lists(
+  question: Question,
+  least_ways: Nat?,
+  capacity: Capacity,
+) -> (List<Ways>, List<Piece>) {
   ways = Ways(question, capacity.ways.ceil_div(capacity.workers))
-  (List.filled(capacity.workers, ways), List.filled(capacity.workers, Piece(question)))
+  (List.filled(capacity.workers, ways), List.filled(capacity.workers, Piece(question, least_ways)))
 }
 
 pub fn Search.is_done(self) -> Bool {
@@ -139,7 +147,7 @@ pub fn previous(sum: Nat) -> Nat {
   sum.checked_sub(Nat.from_u64(1)) else panic("sums are positive")
 }
 
-// Passes on the equalities among the ways that were found, and returns how many bytes they took.
+// Passes on the lines for the ways that were found, and returns how many bytes they took.
 fn Search.emit_found<E>(edit self, emit: fn(Piece) fails E) -> Int {
   var bytes = 0
   parts = (@found.sum(ways => ways.keys.size) / ways_per_core).clamp(1, @capacity.workers)
@@ -152,7 +160,7 @@ fn Search.emit_found<E>(edit self, emit: fn(Piece) fails E) -> Int {
   bytes
 }
 
-// Passes on the equalities of a sum whose ways overflow a window's lists, in the usual order.
+// Passes on the lines of a sum whose ways overflow a window's lists, in the usual order.
 fn Search.emit_crowded<E>(
   edit self,
   window: Window,
@@ -168,7 +176,7 @@ fn Search.emit_crowded<E>(
   if not replace(edit @has_room_for_crowds, true) {
     @crew.shrink()
     @capacity = @capacity.beside_crowds()
-    (@found, @pieces) = empty_lists(@question, @capacity)
+    (@found, @pieces) = empty_lists(@question, @least_ways, @capacity)
   }
 
   crowds = crowd.stored(@question, @powers, @crew.pairs, window, @capacity) catch Full {} {
@@ -176,15 +184,28 @@ fn Search.emit_crowded<E>(
     crowd.unstored(@question)
   }
 
-  var piece = Piece(@question)
-  crowds[0].each_way(@powers, @crew.pairs, window, left => {
-    var is_past_left = not @question.is_balanced()
-    crowds[crowds.size - 1].each_way(@powers, @crew.pairs, window, right => {
-      if is_past_left { piece.as_equalities().add(sum, left, right) }
-      if right == left { is_past_left = true }
-      piece.spill_if_full(min(@capacity.text_bytes, crowded_bytes), emit)
+  var piece = Piece(@question, @least_ways)
+  most_bytes = min(@capacity.text_bytes, crowded_bytes)
+  match @least_ways {
+    none => crowds[0].each_way(@powers, @crew.pairs, window, left => {
+      var is_past_left = not @question.is_balanced()
+      crowds[crowds.size - 1].each_way(@powers, @crew.pairs, window, right => {
+        if is_past_left { piece.as_equalities().add(sum, left, right) }
+        if right == left { is_past_left = true }
+        piece.spill_if_full(most_bytes, emit)
+      })
     })
-  })
+    some(least) => if crowd.have_enough_ways(crowds, @powers, @crew.pairs, window, least) {
+      for side in crowds {
+        side.each_way(@powers, @crew.pairs, window, way => {
+          piece.spill_if_full(most_bytes, emit)
+          piece.as_sums().add_way(sum, way)
+        })
+      }
+
+      piece.as_sums().finish_line()
+    }
+  }
 
   emit(piece)
 }

@@ -1,6 +1,7 @@
 import ./budget
 import ./fingerprint
 import ./model
+import ./pairs
 import ./remainders { Modulus }
 import ./split { Split }
 
@@ -75,6 +76,66 @@ test "matches the model, however the work is split and however little room there
   }
 
   expect finish(start(question, fixed(question, modulus), capacity)) == expected(question)
+}
+
+fn expect_sum_lines(question: Question, take planner: Planner, capacity: Capacity, least: Int) {
+  (first, last) = (Nat.from_u64(1), question.largest_sum())
+  var search = Search(question, first, last, planner, capacity, Nat.from_u64(u64(least))), text = ""
+  while not search.is_done() {
+    search.advance(_ => {}, piece => text.add(piece.text()))
+  }
+
+  Question { exponent, left_terms, right_terms, limit } = question
+  lines = model.sum_lines(exponent, left_terms, right_terms, limit, least)
+  expect text == lines.map(line => "{line}\n").join("")
+}
+
+test "a line for each sum matches the model, whether its ways fit in a window, a crowd or neither" (
+  exponent: Small,
+  left_terms: Small,
+  right_terms: Small,
+  limit: Limit,
+  extra_ways: Terms,
+  wants_pairs: Bool,
+  modulus: SmallModulus,
+  workers: Small,
+  ways: Room,
+  lines: Room,
+  originals: Room,
+  crowd_bases: Room,
+) {
+  question = Question { exponent, left_terms, right_terms, limit }
+  capacity = Capacity {
+    ..roomy,
+    workers,
+    stores_pairs: wants_pairs and pairs.are_useful(question),
+    originals,
+    crowd_bases,
+    ways,
+    text_bytes: 5 * lines,
+  }
+
+  expect_sum_lines(question, fixed(question, modulus), capacity, 1 + extra_ways)
+}
+
+test "a sum's line has all of its ways, with each of the shortcuts" {
+  (exponent, left_terms, right_terms, limit) = each((2, 2, 2, 60), (2, 3, 3, 14), (2, 4, 1, 14))
+  question = Question { exponent, left_terms, right_terms, limit }
+  capacity = Capacity {
+    ..roomy,
+    stores_tails: left_terms == 3,
+    stores_pairs: left_terms == 4,
+    class_sums: 20_000,
+  }
+
+  // Sums of two squares that are multiples of 3 or 4 are filled in as copies.
+  split = if left_terms == 2 {
+    Split(question, 4).times(Split(question, 3))
+  } else {
+    Split(question, 1)
+  }
+
+  expect_sum_lines(question, Planner.starting_at(question, split, F64.infinity()), capacity, 3)
 }
 
 test "matches the model when it looks up pairs" (
@@ -202,6 +263,17 @@ test "there's a warning for each sum whose ways don't fit, and for no other" {
   }
 
   expect warnings == ["11", "12"] and lines == expected(question)
+
+  // It's the same with a line for each sum, even if these sums get none.
+  least_ways = Nat.from_u64(each(2, 99))
+  search =
+    Search(question, Nat.from_u64(1), Nat.from_u64(12), fixed(question, 1), capacity, least_ways)
+  warnings.clear()
+  while not search.is_done() {
+    search.advance(sum => warnings.push("{sum}"), _ => {})
+  }
+
+  expect warnings == ["11", "12"]
 }
 
 // Counts the ways to write `sum`, without listing them.
