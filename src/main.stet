@@ -27,6 +27,7 @@ data Options {
   terms: Positive,
   limit: Positive,
   against: Positive?,           // the number of terms on the right side, if it isn't TERMS
+  ways: WayCount?,              // give each sum with N ways or more one line, with all its ways
   from: Sum?,                   // the smallest sum to search
   to: Sum?,                     // the largest sum to search
   memory: MemorySize = "256M",  // the most memory to use
@@ -38,6 +39,7 @@ Options is cli.Cli {
   terms as "TERMS",
   limit as "LIMIT",
   against as "--against N",
+  ways as "--ways N",
   from as "--from SUM",
   to as "--to SUM",
   memory as "--memory SIZE"
@@ -55,6 +57,13 @@ fn value_of(sum: Sum) -> Nat {
 fn parse_sum(text: Str) -> Nat? {
   sum = try Nat.parse_decimal(text, text.size)
   if sum.is_zero() { none } else { sum }
+}
+
+type WayCount = Text where parse_way_count(it) is not none, "has to be a whole number from 2 up"
+
+fn parse_way_count(text: Str) -> Nat? {
+  count = try Nat.parse_decimal(text, text.size)
+  if count.compare(Nat.from_u64(2)) < 0 { none } else { count }
 }
 
 type MemorySize = Text where parse_size(it) is not none, "has to be a size, such as 64M or 2G"
@@ -101,10 +110,13 @@ fn run(options: Options) {
   cores.at_most(capacity.workers)
 
   (first, last) = range(options, asked)
-  job = Job { asked, question, first, last, capacity, verbose: options.verbose }
+  least_ways =
+    options.ways.map(text => parse_way_count(text) else panic("the option's type has checked it"))
+  job = Job { asked, question, least_ways, first, last, capacity, verbose: options.verbose }
   (_, received) = sockets.until_signal(stop_signals, stop_grace, () => {
     sockets.receive_signals(stop_signals, signals => {
-      with Output = Printer(asked, question, first, last), Searcher = cores.Crew<Job>.new(1) {
+      with Output = Printer(asked, question, first, last, least_ways),
+          Searcher = cores.Crew<Job>.new(1) {
         cores.with_threads(
           Searcher,
           () => watch(job, signals),
@@ -120,6 +132,7 @@ fn run(options: Options) {
 type Job {
   asked: Question,
   question: Question,  // the one that's searched, whose limit may be lower
+  least_ways: Nat?,
   first: Nat,
   last: Nat,
   capacity: Capacity,
@@ -165,13 +178,11 @@ fn print_equalities(job: Job) {
   question = job.question
   split = if job.capacity.stores_pairs { Split.for_pairs(question) } else { Split(question, 1) }
   last = question.last_sum_up_to(job.last)
-  var search = Search(question, job.first, last, Planner(question, split), job.capacity)
+  var search =
+    Search(question, job.first, last, Planner(question, split), job.capacity, job.least_ways)
   var shown_modulus: Int? = none, has_warned = false
   while not search.is_done() {
-    search.advance(
-      sum => warn_once(sum, edit has_warned),
-      piece => Output.add(piece.as_equalities()),
-    )
+    search.advance(sum => warn_once(sum, edit has_warned), piece => Output.add(piece))
     Output.reach(search.searched_to)
 
     // Every search begins with a few windows that are too narrow to split.

@@ -193,6 +193,151 @@ test "a sum with a few ways gets no warning, even with the least budget" with sc
   })
 }
 
+test "--ways gives each sum one line, and counts those" with scenarios {
+  with_tool(() => {
+    expect_output(
+      "3 2 24 --ways 2",
+      """
+        1729 = 1^3 + 12^3 = 9^3 + 10^3 (2 ways)
+        4104 = 2^3 + 16^3 = 9^3 + 15^3 (2 ways)
+        13832 = 2^3 + 24^3 = 18^3 + 20^3 (2 ways, scaled by 2)
+        # Sums with 2 ways or more: 3, of which scaled copies: 1
+        # Most ways: 2, first at 1729
+        # Fully searched: sums from 1 to 27648, with bases up to 24
+        # Complete for bases of any size: sums from 1 to 15625
+
+        """,
+    )
+  })
+}
+
+test "--ways leaves out the sums with fewer ways" with scenarios {
+  with_tool(() => {
+    expect_output(
+      "3 2 900 --ways 3",
+      """
+        87539319 = 167^3 + 436^3 = 228^3 + 423^3 = 255^3 + 414^3 (3 ways)
+        119824488 = 11^3 + 493^3 = 90^3 + 492^3 = 346^3 + 428^3 (3 ways)
+        143604279 = 111^3 + 522^3 = 359^3 + 460^3 = 408^3 + 423^3 (3 ways)
+        175959000 = 70^3 + 560^3 = 198^3 + 552^3 = 315^3 + 525^3 (3 ways)
+        327763000 = 300^3 + 670^3 = 339^3 + 661^3 = 510^3 + 580^3 (3 ways)
+        700314552 = 334^3 + 872^3 = 456^3 + 846^3 = 510^3 + 828^3 (3 ways, scaled by 2)
+        # Sums with 3 ways or more: 6, of which scaled copies: 1
+        # Most ways: 3, first at 87539319
+        # Fully searched: sums from 1 to 1458000000, with bases up to 900
+        # Complete for bases of any size: sums from 1 to 731432701
+
+        """,
+    )
+  })
+}
+
+test "with no line, there's no most ways" with scenarios {
+  with_tool(() => {
+    expect_output(
+      "2 2 17 --ways 3",
+      """
+        # Sums with 3 ways or more: 0, of which scaled copies: 0
+        # Fully searched: sums from 1 to 578, with bases up to 17
+        # Complete for bases of any size: sums from 1 to 324
+
+        """,
+    )
+  })
+}
+
+test "a sum's ways with TERMS terms come first" with scenarios {
+  with_tool(() => {
+    expect_output(
+      "3 1 25 --against 3 --ways 3",
+      """
+        5832 = 18^3 = 2^3 + 12^3 + 16^3 = 9^3 + 12^3 + 15^3 (3 ways)
+        # Sums with 3 ways or more: 1, of which scaled copies: 0
+        # Most ways: 3, first at 5832
+        # Fully searched: sums from 1 to 15625, with bases up to 25
+        # Complete for bases of any size: sums from 1 to 15625
+
+        """,
+    )
+  })
+}
+
+test "both kinds of way count toward --ways" with scenarios {
+  with_tool(() => {
+    expect_output(
+      "2 3 7 --against 2 --ways 3",
+      """
+        41 = 1^2 + 2^2 + 6^2 = 3^2 + 4^2 + 4^2 = 4^2 + 5^2 (3 ways)
+        50 = 3^2 + 4^2 + 5^2 = 1^2 + 7^2 = 5^2 + 5^2 (3 ways)
+        # Sums with 3 ways or more: 2, of which scaled copies: 0
+        # Most ways: 3, first at 41
+        # Fully searched: sums from 1 to 98, with bases up to 7
+        # Complete for bases of any size: sums from 1 to 64
+
+        """,
+    )
+  })
+}
+
+test "--ways keeps to the range, and marks a line by all of its ways" with scenarios {
+  with_tool(() => {
+    expect_output(
+      "2 2 1000000000 --from 1100 --to 1700 --memory 7M --ways 3",
+      """
+        1105 = 4^2 + 33^2 = 9^2 + 32^2 = 12^2 + 31^2 = 23^2 + 24^2 (4 ways)
+        1250 = 5^2 + 35^2 = 17^2 + 31^2 = 25^2 + 25^2 (3 ways)
+        1300 = 2^2 + 36^2 = 12^2 + 34^2 = 20^2 + 30^2 (3 ways, scaled by 2)
+        1325 = 10^2 + 35^2 = 13^2 + 34^2 = 22^2 + 29^2 (3 ways)
+        1445 = 1^2 + 38^2 = 17^2 + 34^2 = 22^2 + 31^2 (3 ways)
+        1450 = 9^2 + 37^2 = 15^2 + 35^2 = 19^2 + 33^2 (3 ways)
+        1525 = 2^2 + 39^2 = 9^2 + 38^2 = 25^2 + 30^2 (3 ways)
+        1625 = 5^2 + 40^2 = 16^2 + 37^2 = 20^2 + 35^2 = 28^2 + 29^2 (4 ways)
+        1690 = 3^2 + 41^2 = 13^2 + 39^2 = 27^2 + 31^2 (3 ways)
+        1700 = 10^2 + 40^2 = 16^2 + 38^2 = 26^2 + 32^2 (3 ways, scaled by 2)
+        # Sums with 3 ways or more: 10, of which scaled copies: 2
+        # Most ways: 4, first at 1105
+        # Fully searched: sums from 1100 to 1700, with bases up to 1000000000
+        # Complete for bases of any size: sums from 1100 to 1700
+
+        """,
+    )
+  })
+}
+
+test "--ways matches the model, and at 2 picks just the sums that have equalities" (
+  exponent: Small,
+  left: Small,
+  right: Small,
+  limit: Limit,
+  extra_ways: Small,
+) with scenarios {
+  with_tool(() => {
+    arguments = "{exponent} {left} {limit} --against {right}"
+    expect equalities("{arguments} --ways {1 + extra_ways}")
+      == model.sum_lines(exponent, left, right, limit, 1 + extra_ways)
+    expect sums_of(equalities("{arguments} --ways 2")) == sums_of(equalities(arguments))
+  })
+}
+
+fn sums_of(lines: [Text]) -> List<Text> { Set.of(lines.map(line => "{line.cut(' ').0}")).keys() }
+
+test "--ways takes any whole number from 2 up, and nothing else" with scenarios {
+  with_tool(() => {
+    for wrong in ["1", "0", "-3", "2.5", "many"] {
+      expect_refusal("3 2 24 --ways {wrong}", "--ways: has to be a whole number from 2 up")
+    }
+
+    // The second is 2^64 + 2.
+    for large in ["{Int.max_value()}", "18446744073709551618"] {
+      outcome = run_command("3 2 24 --memory 7M --ways {large}")
+      expect outcome.exit_code == 0
+      expect outcome.stdout.starts_with("# Sums with {large} ways or more: 0, of which")
+    }
+
+    expect run_command("--help").stdout.contains("--ways N")
+  })
+}
+
 test "--verbose shows that classes are discarded" with scenarios {
   with_tool(() => {
     // This budget allows one worker, so the split is the same on any machine.

@@ -2,10 +2,12 @@
 // with one window for hours, so that the output can be closed at any moment.
 import big { Nat }
 import io
-import ./lines { Lines, Transcript }
+import ./lines
+import ./piece { Piece }
 import ./question { Question }
 import ./report
 import ./search { previous }
+import ./sum_lines
 
 pub locked port Output = Printer { add, reach, is_over, close }
 
@@ -15,44 +17,71 @@ pub locked type Printer {
   last: Nat,
   transcript: Transcript,
 
-  // Every equality whose sum is in the range, and is no greater than this, has been printed.
+  // Every line whose sum is in the range, and is no greater than this, has been printed.
   searched_to: Nat,
   is_closed: Bool = false,
   loss: io.Error? = none,
 }
+  claim if @transcript is :sums(transcript) { @searched_to == transcript.searched_to }
+
+type Transcript = equalities(lines.Transcript) | sums(sum_lines.Transcript)
 
 // Nothing more can be printed.
 pub data Closed {}
 
 // Prepares for a search of the sums from `first`, which is at least 1, to `last`. Its lines are for
 // the `searched` question, whose limit may be lower than the one that was asked for.
-pub fn Printer.new(asked: Question, searched: Question, first: Nat, last: Nat) -> Printer {
-  Printer { asked, first, last, transcript: Transcript(searched), searched_to: previous(first) }
+pub fn Printer.new(
+  asked: Question,
+  searched: Question,
+  first: Nat,
+  last: Nat,
+  least_ways: Nat? = none,
+) -> Printer {
+  searched_to = previous(first)
+  transcript: Transcript = match least_ways {
+    some(least) => :sums(sum_lines.Transcript(searched, least, searched_to))
+    none => :equalities(lines.Transcript(searched))
+  }
+
+  Printer { asked, first, last, transcript, searched_to }
 }
 
 // Prints the search's next lines.
-pub fn Printer.add(edit self, lines: Lines) fails Closed {
+pub fn Printer.add(edit self, piece: Piece) fails Closed {
   // No line is printed unchecked, or after the closing lines.
-  claim before io.with_stdout(_) { Transcript.add returned _ }
+  claim before io.with_stdout(_) {
+    lines.Transcript.add returned _ or sum_lines.Transcript.add returned _
+  }
+
   claim if old @is_closed { io.with_stdout never called }
 
   if @is_closed { fail Closed {} }
-  last = lines.last else return
-  @transcript.add(lines)
-  io.with_stdout(print => print(lines.text)) catch e {
+  match edit @transcript {
+    :equalities(transcript) => {
+      last = piece.as_equalities().last else return
+      transcript.add(piece.as_equalities())
+      @searched_to = previous(last.sum)  // That sum may have more lines to come.
+    }
+    :sums(transcript) => {
+      transcript.add(piece.as_sums())
+      @searched_to = transcript.searched_to
+    }
+  }
+
+  // After a loss, no range is printed.
+  io.with_stdout(print => print(piece.text())) catch e {
     @loss = e
     fail Closed {}
   }
-
-  // The last sum may have more lines to come.
-  @searched_to = previous(last.sum)
 }
 
-// Records that every equality up to this sum has been added.
+// Records that every line up to this sum has been added.
 pub fn Printer.reach(edit self, sum: Nat) fails Closed {
   claim if succeeds { @searched_to == sum }
 
   if @is_closed { fail Closed {} }
+  if edit @transcript is :sums(transcript) { transcript.reach(sum) }
   @searched_to = sum
 }
 
@@ -63,7 +92,15 @@ pub fn Printer.close(edit self) fails io.Error {
   @is_closed = true
   if @loss is some(loss) { fail loss }
   io.with_stdout(print => {
-    print(report.summary(@asked, @transcript.tally, @first, @searched_to))
+    match @transcript {
+      :equalities(transcript) => print(report.equality_counts(transcript.tally))
+      :sums(transcript) => {
+        if transcript.is_within_line() { print(" ...\n") }
+        print(report.sum_counts(transcript.least_ways, transcript.tally))
+      }
+    }
+
+    print(report.coverage(@asked, @first, @searched_to))
     if not @is_over() { print(report.resumption(@searched_to)) }
   })
 }

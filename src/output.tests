@@ -24,7 +24,7 @@ fn search_squares(ways: Room, text_bytes: Int) {
       _ => {},
       piece => {
         _ = tasks.yield_now()
-        Output.add(piece.as_equalities())
+        Output.add(piece)
       },
     )
 

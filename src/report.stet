@@ -1,28 +1,51 @@
 // The lines after the equalities, which say what has been searched.
 import big { Nat }
-import ./lines { Tally }
+import ./lines
 import ./question { Question }
+import ./sum_lines
 
-// Describes a search that has covered the sums from `first` to `last`.
-pub fn summary(question: Question, tally: Tally, first: Nat, last: Nat) -> Text {
+pub fn equality_counts(tally: lines.Tally) -> Text {
+  claim result == "# Equalities: {tally.found}, of which scaled copies: {tally.scaled}\n"
+
+  "# Equalities: {tally.found}, of which scaled copies: {tally.scaled}\n"
+}
+
+// These take its place with --ways.
+pub fn sum_counts(least_ways: Nat, tally: sum_lines.Tally) -> Text {
   claim result
-    == "# Equalities: {tally.found}, of which scaled copies: {tally.scaled}\n"
-      + if last.value() < first.value() {
-        "# Fully searched: nothing\n"
+    == "# Sums with "
+      + decimal(least_ways.value())
+      + " ways or more: {tally.found}, of which scaled copies: {tally.scaled}\n"
+      + if tally.most is some(most) {
+        "# Most ways: {most.ways}, first at " + decimal(most.sum.value()) + "\n"
       } else {
-        "# Fully searched: "
-          + range_text(first, last)
-          + ", with bases up to {question.limit}\n"
-          + if end_of_complete_range(question, first, last) is some(end) {
-            "# Complete for bases of any size: " + range_text(first, end) + "\n"
-          } else {
-            ""
-          }
+        ""
       }
 
-  var text = "# Equalities: {tally.found}, of which scaled copies: {tally.scaled}\n"
-  if last.compare(first) < 0 { return text + "# Fully searched: nothing\n" }
-  text.add("# Fully searched: sums from {first} to {last}, with bases up to {question.limit}\n")
+  var text =
+    "# Sums with {least_ways} ways or more: {tally.found}, of which scaled copies: {tally.scaled}\n"
+  if tally.most is some(most) { text.add("# Most ways: {most.ways}, first at {most.sum}\n") }
+  text
+}
+
+// Describes a search that has covered the sums from `first` to `last`.
+pub fn coverage(question: Question, first: Nat, last: Nat) -> Text {
+  claim result
+    == if last.value() < first.value() {
+      "# Fully searched: nothing\n"
+    } else {
+      "# Fully searched: "
+        + range_text(first, last)
+        + ", with bases up to {question.limit}\n"
+        + if end_of_complete_range(question, first, last) is some(end) {
+          "# Complete for bases of any size: " + range_text(first, end) + "\n"
+        } else {
+          ""
+        }
+    }
+
+  if last.compare(first) < 0 { return "# Fully searched: nothing\n" }
+  var text = "# Fully searched: sums from {first} to {last}, with bases up to {question.limit}\n"
   if end_of_complete_range(question, first, last) is some(end) {
     text.add("# Complete for bases of any size: sums from {first} to {end}\n")
   }
@@ -62,6 +85,6 @@ pub fn resumption(last: Nat) -> Text {
 
 test "a search that's stopped at once claims no range" {
   question = Question { exponent: 3, left_terms: 2, right_terms: 2, limit: 12 }
-  expect summary(question, Tally {}, Nat.from_u64(5), Nat.from_u64(4))
+  expect equality_counts(lines.Tally {}) + coverage(question, Nat.from_u64(5), Nat.from_u64(4))
     == "# Equalities: 0, of which scaled copies: 0\n# Fully searched: nothing\n"
 }
