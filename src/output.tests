@@ -11,14 +11,15 @@ with Stdout, Console = FakeStdout.new()
 
 const squares = Question { exponent: 2, left_terms: 3, right_terms: 3, limit: 8 }
 
-fn new_printer() -> Printer {
-  Printer(squares, squares, Nat.from_u64(1), squares.largest_sum())
+fn new_printer(least_ways: Nat? = none) -> Printer {
+  Printer(squares, squares, Nat.from_u64(1), squares.largest_sum(), least_ways)
 }
 
 // Other tasks can run before each call of the output. With little room, a sum takes several.
-fn search_squares(ways: Room, text_bytes: Int) {
+fn search_squares(ways: Room, text_bytes: Int, least_ways: Nat? = none) {
   capacity = Capacity { workers: 2, class_sums: 200, runs: 200, ways, text_bytes, sums: 200 }
-  var search = Search(squares, Nat.from_u64(1), squares.largest_sum(), Planner(squares), capacity)
+  var search =
+    Search(squares, Nat.from_u64(1), squares.largest_sum(), Planner(squares), capacity, least_ways)
   while not search.is_done() {
     search.advance(
       _ => {},
@@ -33,17 +34,11 @@ fn search_squares(ways: Room, text_bytes: Int) {
   }
 }
 
-fn first_number(text: Str) -> Int { text.cut(' ').0.to_int() else panic("it starts with one") }
-
-test "whenever it's closed, nothing follows, and only the next sum's lines are beyond its range" (
-  turns: u8,
-  ways: Room,
-  text_bytes: Room,
-) {
-  with Output = new_printer() {
+fn close_after(turns: Int, ways: Room, text_bytes: Int, least_ways: Nat?) {
+  with Output = new_printer(least_ways) {
     _ = tasks.all(
       () => {
-        search_squares(ways, 4 * text_bytes) catch Closed {} {}
+        search_squares(ways, text_bytes, least_ways) catch Closed {} {}
       },
       () => {
         for _ in 0..turns { _ = tasks.yield_now() }
@@ -51,7 +46,16 @@ test "whenever it's closed, nothing follows, and only the next sum's lines are b
       },
     )
   }
+}
 
+fn first_number(text: Str) -> Int { text.cut(' ').0.to_int() else panic("it starts with one") }
+
+test "whenever it's closed, nothing follows, and only the next sum's lines are beyond its range" (
+  turns: u8,
+  ways: Room,
+  text_bytes: Room,
+) {
+  close_after(turns, ways, 4 * text_bytes, none)
   all = model.lines(2, 3, 3, 8)
   text = Stdout.out.utf8() else panic("it's ASCII")
   (before, some(closing)) = text.cut_text("# Equalities: ") else panic("it was closed")
@@ -63,6 +67,37 @@ test "whenever it's closed, nothing follows, and only the next sum's lines are b
   next = closing.cut_text("--from ").1.map(rest => first_number(rest.trim())) else end
   expect printed.all(line => first_number(line) <= next)
   expect all[printed.size..].all(line => first_number(line) >= next)
+}
+
+fn way_count(line: Str) -> Int { line.count(" = ") }
+
+test "with --ways, whenever it's closed, its range has just the finished lines" {
+  // The pieces have one way each, or a few. The sums overflow a window, or don't.
+  close_after(each(0..120), each(1, 40), each(1, 50), Nat.from_u64(2))
+
+  all = model.sum_lines(2, 3, 3, 8, 2)
+  text = Stdout.out.utf8() else panic("it's ASCII")
+  (before, some(closing)) =
+    text.cut_text("# Sums with 2 ways or more: ") else panic("it was closed")
+  end = 3 * 8 * 8 + 1
+  next = closing.cut_text("--from ").1.map(rest => first_number(rest.trim())) else end
+  finished = all.filter(line => first_number(line) < next)
+  rest = try before.strip_prefix(finished.map(line => "{line}\n").join(""))
+  if not rest.is_empty() {
+    part = try rest.strip_suffix(" ...\n")
+    expect first_number(part) == next and way_count(part) > 0
+    expect all[finished.size].starts_with("{part} = ")
+  }
+
+  lines = closing.lines()
+  scaled = finished.count(line => line.contains("scaled"))
+  expect lines[0] == "{finished.size}, of which scaled copies: {scaled}"
+  expect lines[1..].all(line => line.starts_with("#"))
+  if finished.min_by(line => -way_count(line)) is some(best) {
+    expect lines[1] == "# Most ways: {way_count(best)}, first at {first_number(best)}"
+  } else {
+    expect lines[1].starts_with("# Fully searched")
+  }
 }
 
 test "once a line is lost, the search stops, and no range is printed" {
