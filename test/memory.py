@@ -67,6 +67,10 @@ for arguments, mebibytes in [
     ("4 1 2400 --against 3", 26),  # with barely room for them
     ("3 1 2000 --against 5 --from 8000000000", 16),
     ("4 1 2400 --against 3", 12),
+    ("2 4 100 --to 10000 --ways 2", 8),  # the lines of --ways
+    ("1 5 70 --ways 1000000000000", 12),  # windows that no text keeps narrow
+    ("1 5 300 --from 300 --to 300 --ways 2", 7),  # a line of 98M, whose ways aren't stored
+    ("1 5 300 --from 300 --to 300 --ways 2", 48),  # and are
 ]:
     run(arguments, mebibytes, exit_code=0)
 
@@ -78,6 +82,7 @@ for arguments, low, high in [
     ("1 1 300 --against 5 --from 299", 60, 76),
     ("2 1 200 --against 6 --from 39601", 15, 31),  # with pairs
     ("1 2 30 --against 12 --from 58", 7, 15),
+    ("1 5 200 --from 199 --to 200 --ways 2", 7, 23),
 ]:
     assert "will be slow" in run(arguments, low, exit_code=0), arguments
     assert run(arguments, high, exit_code=0) == "", arguments

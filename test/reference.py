@@ -36,3 +36,27 @@ def brute_force(exponent, left_terms, right_terms, limit):
         rights = ways_by_sum(exponent, right_terms, limit)
         pairs = (itertools.product(lefts[total], rights.get(total, [])) for total in sorted(lefts))
     return [line_for(exponent, *pair) for pair in itertools.chain.from_iterable(pairs)]
+
+
+def sum_lines(exponent, left_terms, right_terms, limit, least_ways):
+    """Returns the lines of --ways."""
+    sides = [ways_by_sum(exponent, terms, limit) for terms in dict.fromkeys([left_terms, right_terms])]
+    lines = []
+    for total in sorted(sides[0]):
+        ways = [way for side in sides for way in side.get(total, [])]
+        if len(ways) >= least_ways and all(total in side for side in sides):
+            text = " = ".join(" + ".join(f"{base}^{exponent}" for base in way) for way in ways)
+            scale = math.gcd(*itertools.chain.from_iterable(ways))
+            mark = f", scaled by {scale}" if scale > 1 else ""
+            lines.append(f"{total} = {text} ({len(ways)} ways{mark})")
+    return lines
+
+
+def sum_counts(lines, least_ways):
+    """Returns the closing lines that count these finished lines of --ways."""
+    scaled = sum("scaled" in line for line in lines)
+    closing = [f"# Sums with {least_ways} ways or more: {len(lines)}, of which scaled copies: {scaled}"]
+    if lines:
+        best = max(lines, key=lambda line: line.count("="))
+        closing.append(f"# Most ways: {best.count('=')}, first at {best.split()[0]}")
+    return closing
