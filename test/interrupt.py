@@ -6,6 +6,8 @@ import signal
 import subprocess
 import time
 
+from reference import sum_counts
+
 PROGRAM = os.environ["PROGRAM"]
 SIGNALS = [signal.SIGINT, signal.SIGTERM, signal.SIGHUP]
 
@@ -72,7 +74,7 @@ def check_parts(arguments, lines_before_signal):
     assert equalities(run(f"{arguments} --from {first}")) == rest, (arguments, first)
 
 
-def check_prompt(arguments, stop_signal):
+def check_prompt(arguments, stop_signal, counts="Equalities"):
     """Stops a search that would take hours, which has to say at once how far it got."""
     with open("out", "w") as out:
         search = subprocess.Popen([PROGRAM, *arguments.split()], stdout=out)
@@ -86,8 +88,47 @@ def check_prompt(arguments, stop_signal):
     with open("out") as out:
         lines = out.read().splitlines()
     count = len(equalities(lines))
-    assert lines[count].startswith(f"# Equalities: {count},"), arguments
+    assert lines[count].startswith(f"# {counts}: {count},"), arguments
     assert lines[-1].startswith("# Stopped early"), arguments
+
+
+def stop_ways(arguments, first, stop_signal, bytes_before_signal):
+    """Returns the finished lines of a stopped --ways 2, any unfinished one, and the next --from."""
+    command = [PROGRAM, *arguments.split(), "--ways", "2", "--from", str(first)]
+    search = subprocess.Popen(command, stdout=subprocess.PIPE, stderr=subprocess.DEVNULL, text=True)
+    text = search.stdout.read(bytes_before_signal)
+    search.send_signal(stop_signal)
+
+    # A slow reader holds the search back until the signal is noticed, even on a busy machine.
+    while more := search.stdout.read(65_536):
+        text += more
+        time.sleep(0.05)
+
+    lines = text.splitlines()
+    assert search.wait() == -stop_signal and lines[-1].startswith("# Stopped early"), arguments
+
+    resume_at = int(lines[-1].split()[-1])
+    finished, closing = equalities(lines), lines[len(equalities(lines)) :]
+    unfinished = finished.pop()[: -len(" ...")] if finished[-1].endswith(" ...") else None
+    counts = sum_counts(finished, 2)
+    searched = "nothing" if resume_at == first else f"sums from {first} to {resume_at - 1},"
+    assert closing[: len(counts)] == counts, closing
+    assert closing[len(counts)].startswith(f"# Fully searched: {searched}"), closing
+    return finished, unfinished, resume_at
+
+
+def check_ways_parts(arguments, first, bytes_before_signal):
+    """Stops --ways three times and goes on. Returns how many lines were left unfinished."""
+    whole, joined, cuts = equalities(run(f"{arguments} --ways 2 --from {first}")), [], 0
+    for stop_signal in SIGNALS:
+        finished, unfinished, first = stop_ways(arguments, first, stop_signal, bytes_before_signal)
+        joined += finished
+        if unfinished is not None:
+            assert sum_of(unfinished) == first and whole[len(joined)].startswith(f"{unfinished} = ")
+            cuts += 1
+
+    assert joined + equalities(run(f"{arguments} --ways 2 --from {first}")) == whole, arguments
+    return cuts
 
 
 # Just one of this search's sums takes hours.
@@ -103,6 +144,11 @@ for left, right in [(1, 7), (9, 1), (2, 6), (7, 3), (6, 6), (200, 3), (40, 40)]:
     arguments = f"{exponent} {left} {limit} --against {right} --from {first}"
     check_prompt(f"{arguments} --memory {rng.choice([8, 256])}M", rng.choice(SIGNALS))
 
+# This one is counting a sum's ways, and will never have enough.
+check_prompt(
+    f"1 9 1000 --from 1000 --memory 7M --ways {10**30}", signal.SIGHUP, f"Sums with {10**30} ways or more"
+)
+
 # This one is still building its table.
 check_prompt("5000 2 5000", signal.SIGTERM)
 
@@ -116,6 +162,19 @@ check_parts("2 1 30000 --against 2", 2000)
 check_parts("4 3 500", 2000)  # with tails
 check_parts("2 1 1200 --against 3", 2000)  # with pairs
 check_parts("1 6 1000 --to 30 --memory 7M", 5000)  # with sums whose lines don't fit
+
+# With --ways, no line comes twice. These lines are short, and some may be cut where a piece ends.
+check_ways_parts("2 2 1500", 1, 300_000)
+check_ways_parts("2 4 100 --to 8000 --memory 7M", 1, 300_000)
+check_ways_parts("2 1 1200 --against 3", 1, 100_000)
+
+# Each of these lines takes over 2M, so it's cut, whether its ways are in a window, a crowd or neither.
+for memory in ["256M", "9M", "7M"]:
+    assert check_ways_parts(f"2 5 300 --to 90002 --memory {memory}", 90000, 1000) == 3
+
+# This line would never end.
+finished, unfinished, resume_at = stop_ways("1 9 1000 --memory 7M", 1000, signal.SIGINT, 100_000)
+assert not finished and unfinished.startswith("1000 = ") and resume_at == 1000
 
 # A reader that leaves partway ends the search, with no message.
 search = subprocess.Popen([PROGRAM, "3", "2", "1000000"], stdout=subprocess.PIPE, stderr=subprocess.PIPE)
