@@ -4,6 +4,7 @@
 // last way is kept. The program stops if one is wrong.
 import big { Nat }
 import ./equality { divides_all }
+import ./lines
 import ./order { is_above }
 import ./question { Positive, Question }
 
@@ -31,6 +32,7 @@ pub type Draft {
 
 spec fn is_way(question: Question, sum: Int, bases: [Positive]) -> Bool {
   (bases.size == question.left_terms or bases.size == question.right_terms)
+    and bases.size <= Size.max_items()
     and bases.is_sorted()
     and question.allows(bases)
     and equality.power_sum(bases, question.exponent) == sum
@@ -130,5 +132,7 @@ pub proof fn no_way_is_repeated(draft: Draft, earlier: Int, later: Int) {
   spec (a, b) = (draft.ways[earlier], draft.ways[later])
   claim not is_permutation(a, b)
 
-  if is_permutation(a, b) { permutation_sorted(a, b, (x, y) => x < y) }
+  prove is_way(draft.question, draft.sum.value(), a)
+    and is_way(draft.question, draft.sum.value(), b)
+  lines.sorted_once(a, b)
 }

@@ -160,7 +160,7 @@ pub proof fn nothing_is_repeated(transcript: Transcript, earlier: Int, later: In
   sorted_once(a.right, b.left)
 }
 
-proof fn sorted_once(a: [Positive], b: [Positive]) {
+pub proof fn sorted_once(a: [Positive], b: [Positive]) {
   require a.is_sorted(), b.is_sorted()
   claim if is_permutation(a, b) { a == b }
 

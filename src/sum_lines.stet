@@ -66,7 +66,8 @@ pub type SumLines {
       and start.sum.value() <= line.sum.value() <= last.value()
   }
 
-  claim if @last_sum is some(last) { @start is some(start) and start.sum.value() <= last.value() }
+  claim (@start is none) == (@last_sum is none and @unfinished is none)
+  claim if @last_sum is some(last) { @finished.last() is some(line) and line.sum == last }
   claim if @unfinished is some(line) {
     line.question == @question
       and (@start is some(start) and start.sum.value() <= line.sum.value())
@@ -161,6 +162,15 @@ pub fn Transcript.add(edit self, lines: SumLines) {
 
   // No line is for a sum that had been searched, or that's below the range.
   claim every line in lines.finished { line.sum.value() > (old @searched_to).value() }
+
+  // The range ends just before an unfinished line, or else with the last finished one.
+  claim if lines.unfinished is some(line) {
+    @is_within_line() and @searched_to.value() == line.sum.value() - 1
+  } else if lines.finished.last() is some(line) {
+    not @is_within_line() and @searched_to == line.sum
+  } else {
+    @searched_to == old @searched_to
+  }
 
   start = lines.start else return
   follows = if @unfinished is some(position) {
