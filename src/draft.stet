@@ -132,7 +132,5 @@ pub proof fn no_way_is_repeated(draft: Draft, earlier: Int, later: Int) {
   spec (a, b) = (draft.ways[earlier], draft.ways[later])
   claim not is_permutation(a, b)
 
-  prove is_way(draft.question, draft.sum.value(), a)
-    and is_way(draft.question, draft.sum.value(), b)
   lines.sorted_once(a, b)
 }
