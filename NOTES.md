@@ -32,6 +32,6 @@ None.
 - The exponent has to be below 2^48, where a single power would take terabytes.
 - `--to` above the largest possible sum is lowered to it, and `--from` above the last sum is refused.
 - Without `--ways`, a stopped search may have printed some equalities of the sum just after its finished range. Going on with `--from` prints those again.
-- With `--ways`, a stopped search ends a partly printed line after a whole way, with ` ...`. That line's sum is the one just after the finished range, and it counts toward neither the number of sums nor the most ways.
+- With `--ways`, a line that ends in ` ...` has the sum just after the finished range. Output that was already on its way at a signal is still printed, so a line with less than about 64K to go is usually finished and counted.
 - SIGTERM and SIGHUP stop a search as Ctrl-C does. The work on an unfinished window is lost, and going on does it again.
 - After a signal, a slow reader gets a minute to take the last lines. If it doesn't, or at a second Ctrl-C, the search ends with no range.
