@@ -1,17 +1,18 @@
 # Notes
 
 ## Open questions about the spec
-None.
+- Is it right that a stopped `--records` names a new `--ways` as well as a `--from`? The ticket doesn't mention stopping. But sums below `--from` set no record, so `--from` alone would print lines that an unbroken run doesn't, against rule 8.
 
 ## Rules that must always hold
 1. Every equality that I'm shown is exactly true, however large its numbers are.
-2. No equality is missed in the range that I'm told was searched, even if I stop the search early, or `--to` lowers what it needs. With `--ways`, rule 7 says which I'm shown.
+2. No equality is missed in the range that I'm told was searched, even if I stop the search early, or `--to` lowers what it needs. With `--ways` or `--records`, rules 7 and 9 say which I'm shown.
 3. I see each equality once, and never again with its terms reordered or its sides swapped.
 4. An equality is marked as scaled if it's a smaller one with every base multiplied by the same number, and only then. With `--ways`, that goes by all the bases of all of a line's ways.
 5. Equalities come in increasing order of their sums.
 6. The whole process stays within my memory budget, even on a sum whose ways only just fit or only just don't, and however long a line is. The budget never changes the answer.
-7. With `--ways`, a sum in the searched range has a line just when it has the ways that I asked for. That line has every one of its ways, once each and exactly true, and their right number.
-8. With `--ways`, stopping and going on as I'm told gives just the finished lines of an unbroken run, with none lost, added or repeated.
+7. With `--ways` and no `--records`, a sum in the searched range has a line just when it has the ways that I asked for. That line has every one of its ways, once each and exactly true, and their right number.
+8. With `--ways` or `--records`, stopping and going on as I'm told gives just the finished lines of an unbroken run, with none lost, added or repeated.
+9. With `--records`, a sum in the searched range has a line just when `--ways N` would give it one, and it has more ways than every lower such sum in that range. The line is just as `--ways` prints it.
 
 ## Other rules that a user would notice
 - The sides have the same number of terms, unless `--against` gives the right side its own.
@@ -20,6 +21,8 @@ None.
 - A side's bases are printed from the smallest up. With equal numbers of terms, the side with the larger top base is on the left, and a tie goes by the next base down. One sum's lines are ordered the same way, and so are the ways on a line of `--ways`.
 - `--ways N` takes any whole number from 2 up, however large, in plain digits. A large N needs no more memory than a small one.
 - With `--ways`, a sum's time grows with its ways, and not with their pairs.
+- `--records` implies `--ways 2` if there's no `--ways`, so the lines here about `--ways` hold for it too.
+- A stopped `--records` says to go on with `--from S --ways K`, where K is one more than the ways on its last finished line. If it finished none, it only names `--from`.
 - Every line that isn't an equality begins with `#`.
 - A scaled copy is marked even if the smaller equality is below `--from`.
 - The budget covers the whole process, so the least is about 7M. If the tables that it can't do without don't fit, the search is refused before it starts, with the size that it needs. Once started, it never stops for lack of room.
