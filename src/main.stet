@@ -15,6 +15,7 @@ import ./output { Output, Printer }
 import ./question { Exponent, Positive, Question }
 import ./search { Search }
 import ./split { Planner, Split }
+import ./sum_lines { Selection }
 
 const stop_signals: List<unix.SignalKind> = [:int, :term, :hup]
 
@@ -94,6 +95,12 @@ fn range(options: Options, question: Question) -> (Nat, Nat) {
   (first, last)
 }
 
+// Returns none if the lines are for equalities, and not for sums.
+fn selection_for(options: Options) -> Selection? {
+  least_ways = parse_way_count(try options.ways) else panic("the option's type has checked it")
+  Selection { least_ways }
+}
+
 fn run(options: Options) {
   asked = Question {
     exponent: options.exponent,
@@ -110,12 +117,11 @@ fn run(options: Options) {
   cores.at_most(capacity.workers)
 
   (first, last) = range(options, asked)
-  least_ways =
-    options.ways.map(text => parse_way_count(text) else panic("the option's type has checked it"))
-  job = Job { asked, question, least_ways, first, last, capacity, verbose: options.verbose }
+  selection = selection_for(options)
+  job = Job { asked, question, selection, first, last, capacity, verbose: options.verbose }
   (_, received) = sockets.until_signal(stop_signals, stop_grace, () => {
     sockets.receive_signals(stop_signals, signals => {
-      with Output = Printer(asked, question, first, last, least_ways),
+      with Output = Printer(asked, question, first, last, selection),
           Searcher = cores.Crew<Job>.new(1) {
         cores.with_threads(
           Searcher,
@@ -132,7 +138,7 @@ fn run(options: Options) {
 type Job {
   asked: Question,
   question: Question,  // the one that's searched, whose limit may be lower
-  least_ways: Nat?,
+  selection: Selection?,
   first: Nat,
   last: Nat,
   capacity: Capacity,
@@ -179,7 +185,7 @@ fn print_equalities(job: Job) {
   split = if job.capacity.stores_pairs { Split.for_pairs(question) } else { Split(question, 1) }
   last = question.last_sum_up_to(job.last)
   var search =
-    Search(question, job.first, last, Planner(question, split), job.capacity, job.least_ways)
+    Search(question, job.first, last, Planner(question, split), job.capacity, job.selection)
   var shown_modulus: Int? = none, has_warned = false
   while not search.is_done() {
     search.advance(sum => warn_once(sum, edit has_warned), piece => Output.add(piece))

@@ -1,7 +1,6 @@
 // Merges the ways that the workers found into lines, in increasing order of their sums. Each core
 // takes a stretch of the sums, and sorts, checks and writes it.
 import big { Nat }
-import ./draft
 import ./piece { Piece }
 import ./powers { Powers }
 import ./question { Positive, Question }
@@ -118,7 +117,7 @@ fn Merger.add_stretch<E>(edit self, first_key: Int, key_count: Int, spill: fn(Pi
 
 // Adds the lines for the entries of one key, which nearly always have one sum.
 fn Merger.add_key<E>(edit self, edit entries: [Entry], spill: fn(Piece) fails E) {
-  if @piece is :sums(lines) and not draft.is_enough(entries.size, lines.least_ways) { return }
+  if @piece is :sums(lines) and not lines.is_enough(entries.size) { return }
   entries.sort_with((a, b) => @comes_before(a, b))
 
   // Several workers and batches may have found the same way of the shorter side.
@@ -171,7 +170,7 @@ fn Merger.add_sums<E>(edit self, entries: [Entry], spill: fn(Piece) fails E) {
 
     has_both_sides =
       @left.bases.size == @question.left_terms and last_terms == @question.right_terms
-    if has_both_sides and draft.is_enough(end - start, @piece.as_sums().least_ways) {
+    if has_both_sides and @piece.as_sums().is_enough(end - start) {
       sum = Nat.from_limbs(@left.sum)
       for entry in entries[start..end] {
         @piece.spill_if_full(@most_bytes, spill)

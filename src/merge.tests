@@ -1,3 +1,4 @@
+import ./sum_lines { Selection }
 import ./sums { Window }
 
 // Merges one list of ways for each worker, from a window that ends at `last`.
@@ -6,7 +7,7 @@ fn merged(
   last: [u64],
   lists: [List<List<Positive>>],
   most_bytes: Size,
-  least_ways: Nat? = none,
+  selection: Selection? = none,
 ) -> Text {
   powers = Powers(question.exponent, question.limit, last.size)
   found = lists.map(list => {
@@ -16,7 +17,7 @@ fn merged(
     ways
   })
 
-  var pieces = List.filled(3, Piece(question, least_ways)), batches = List<Text>()
+  var pieces = List.filled(3, Piece(question, selection)), batches = List<Text>()
   each_batch(question, powers, found, edit pieces, most_bytes, piece => batches.push(piece.text()))
 
   // Only a batch's last line can go beyond its room.
@@ -65,31 +66,31 @@ test "lines that don't fit come in more batches, even within one sum" (most_byte
     """
 }
 
-const two = Nat.from_u64(2)
+fn at_least(ways: u64) -> Selection { Selection { least_ways: Nat.from_u64(ways) } }
 
 test "sums that share a key don't share their ways" {
   lists: List<List<List<Positive>>> = [[[9, 15], [9, 10], [5, 5]], [[1, 12], [2, 16]]]
-  expect merged(cubes, [5000, 1 << 60], lists, 999, Nat.from_u64(3)) == ""
-  expect merged(cubes, [5000, 1 << 60], lists, 999, two)
+  expect merged(cubes, [5000, 1 << 60], lists, 999, at_least(3)) == ""
+  expect merged(cubes, [5000, 1 << 60], lists, 999, at_least(2))
     == "1729 = 1^3 + 12^3 = 9^3 + 10^3 (2 ways)\n4104 = 2^3 + 16^3 = 9^3 + 15^3 (2 ways)\n"
 }
 
 test "a sum needs a way for each side, and one that was found twice doesn't count twice" {
   question = Question { exponent: 2, left_terms: 2, right_terms: 1, limit: 30 }
   lists: List<List<List<Positive>>> = [[[25], [15, 20], [1, 7], [5, 5]], [[7, 24], [25]]]
-  expect merged(question, [999], lists, 999, two)
+  expect merged(question, [999], lists, 999, at_least(2))
     == "625 = 7^2 + 24^2 = 15^2 + 20^2 = 25^2 (3 ways)\n"
-  expect merged(question, [999], lists, 999, Nat.from_u64(4)) == ""
+  expect merged(question, [999], lists, 999, at_least(4)) == ""
 
   swapped = Question { ..question, left_terms: 1, right_terms: 2 }
-  expect merged(swapped, [999], lists, 999, two)
+  expect merged(swapped, [999], lists, 999, at_least(2))
     == "625 = 25^2 = 7^2 + 24^2 = 15^2 + 20^2 (3 ways)\n"
 }
 
 test "a sum's line that doesn't fit goes on in the next batch" (most_bytes: u8) {
   question = Question { ..cubes, exponent: 1 }
   lists: List<List<List<Positive>>> = [[[2, 4], [2, 2], [4, 4], [3, 3]], [[1, 5], [3, 5], [1, 3]]]
-  expect merged(question, [60], lists, most_bytes, two) == """
+  expect merged(question, [60], lists, most_bytes, at_least(2)) == """
     4 = 1^1 + 3^1 = 2^1 + 2^1 (2 ways)
     6 = 1^1 + 5^1 = 2^1 + 4^1 = 3^1 + 3^1 (3 ways)
     8 = 3^1 + 5^1 = 4^1 + 4^1 (2 ways)

@@ -7,7 +7,7 @@ import ./piece { Piece }
 import ./question { Question }
 import ./report
 import ./search { previous }
-import ./sum_lines
+import ./sum_lines { Selection }
 
 pub locked port Output = Printer { add, reach, is_over, close }
 
@@ -36,11 +36,11 @@ pub fn Printer.new(
   searched: Question,
   first: Nat,
   last: Nat,
-  least_ways: Nat? = none,
+  selection: Selection? = none,
 ) -> Printer {
   searched_to = previous(first)
-  transcript: Transcript = match least_ways {
-    some(least) => :sums(sum_lines.Transcript(searched, least, searched_to))
+  transcript: Transcript = match selection {
+    some(sums) => :sums(sum_lines.Transcript(searched, sums, searched_to))
     none => :equalities(lines.Transcript(searched))
   }
 
@@ -96,7 +96,7 @@ pub fn Printer.close(edit self) fails io.Error {
       :equalities(transcript) => print(report.equality_counts(transcript.tally))
       :sums(transcript) => {
         if transcript.is_within_line() { print(" ...\n") }
-        print(report.sum_counts(transcript.least_ways, transcript.tally))
+        print(report.sum_counts(transcript.selection, transcript.tally))
       }
     }
 

@@ -11,15 +11,15 @@ with Stdout, Console = FakeStdout.new()
 
 const squares = Question { exponent: 2, left_terms: 3, right_terms: 3, limit: 8 }
 
-fn new_printer(least_ways: Nat? = none) -> Printer {
-  Printer(squares, squares, Nat.from_u64(1), squares.largest_sum(), least_ways)
+fn new_printer(selection: Selection? = none) -> Printer {
+  Printer(squares, squares, Nat.from_u64(1), squares.largest_sum(), selection)
 }
 
 // Other tasks can run before each call of the output. With little room, a sum takes several.
-fn search_squares(ways: Room, text_bytes: Int, least_ways: Nat? = none) {
+fn search_squares(ways: Room, text_bytes: Int, selection: Selection? = none) {
   capacity = Capacity { workers: 2, class_sums: 200, runs: 200, ways, text_bytes, sums: 200 }
   var search =
-    Search(squares, Nat.from_u64(1), squares.largest_sum(), Planner(squares), capacity, least_ways)
+    Search(squares, Nat.from_u64(1), squares.largest_sum(), Planner(squares), capacity, selection)
   while not search.is_done() {
     search.advance(
       _ => {},
@@ -34,11 +34,11 @@ fn search_squares(ways: Room, text_bytes: Int, least_ways: Nat? = none) {
   }
 }
 
-fn close_after(turns: Int, ways: Room, text_bytes: Int, least_ways: Nat?) {
-  with Output = new_printer(least_ways) {
+fn close_after(turns: Int, ways: Room, text_bytes: Int, selection: Selection?) {
+  with Output = new_printer(selection) {
     _ = tasks.all(
       () => {
-        search_squares(ways, text_bytes, least_ways) catch Closed {} {}
+        search_squares(ways, text_bytes, selection) catch Closed {} {}
       },
       () => {
         for _ in 0..turns { _ = tasks.yield_now() }
@@ -73,7 +73,7 @@ fn way_count(line: Str) -> Int { line.count(" = ") }
 
 test "with --ways, whenever it's closed, its range has just the finished lines" {
   // The pieces have one way each, or a few. The sums overflow a window, or don't.
-  close_after(each(0..120), each(1, 40), each(1, 50), Nat.from_u64(2))
+  close_after(each(0..120), each(1, 40), each(1, 50), Selection { least_ways: Nat.from_u64(2) })
 
   all = model.sum_lines(2, 3, 3, 8, 2)
   text = Stdout.out.utf8() else panic("it's ASCII")

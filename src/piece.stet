@@ -1,14 +1,13 @@
 // A piece of the output. A search has a line for each equality, or with --ways, for each sum.
-import big { Nat }
 import ./lines { Lines }
 import ./question { Question }
-import ./sum_lines { SumLines }
+import ./sum_lines { Selection, SumLines }
 
 pub type Piece = equalities(Lines) | sums(SumLines)
 
-pub fn Piece.new(question: Question, least_ways: Nat? = none) -> Piece {
-  match least_ways {
-    some(least) => :sums(SumLines(question, least))
+pub fn Piece.new(question: Question, selection: Selection? = none) -> Piece {
+  match selection {
+    some(sums) => :sums(SumLines(question, sums))
     none => :equalities(Lines(question))
   }
 }

@@ -2,7 +2,7 @@
 import big { Nat }
 import ./lines
 import ./question { Question }
-import ./sum_lines
+import ./sum_lines { Selection }
 
 pub fn equality_counts(tally: lines.Tally) -> Text {
   claim result == "# Equalities: {tally.found}, of which scaled copies: {tally.scaled}\n"
@@ -11,10 +11,10 @@ pub fn equality_counts(tally: lines.Tally) -> Text {
 }
 
 // These take its place with --ways.
-pub fn sum_counts(least_ways: Nat, tally: sum_lines.Tally) -> Text {
+pub fn sum_counts(selection: Selection, tally: sum_lines.Tally) -> Text {
   claim result
     == "# Sums with "
-      + decimal(least_ways.value())
+      + decimal(selection.least_ways.value())
       + " ways or more: {tally.found}, of which scaled copies: {tally.scaled}\n"
       + if tally.most is some(most) {
         "# Most ways: {most.ways}, first at " + decimal(most.sum.value()) + "\n"
@@ -22,6 +22,7 @@ pub fn sum_counts(least_ways: Nat, tally: sum_lines.Tally) -> Text {
         ""
       }
 
+  least_ways = selection.least_ways
   var text =
     "# Sums with {least_ways} ways or more: {tally.found}, of which scaled copies: {tally.scaled}\n"
   if tally.most is some(most) { text.add("# Most ways: {most.ways}, first at {most.sum}\n") }

@@ -11,6 +11,7 @@ import ./powers { Powers }
 import ./question { Question }
 import ./room { Full }
 import ./split { Planner }
+import ./sum_lines { Selection }
 import ./sums { Window }
 import ./ways { Ways }
 import ./wide
@@ -27,7 +28,7 @@ pub type Search {
   pub readonly crew: Crew,
   last: Nat,
   question: Question,
-  least_ways: Nat?,
+  selection: Selection?,
   capacity: Capacity,
   powers: Powers,
   found: List<Ways>,
@@ -39,15 +40,15 @@ pub type Search {
   claim @last.value() < wide.weight(@powers.width)
   claim @powers.exponent == @question.exponent and @powers.limit == @question.limit
 
-// Prepares to search the sums from `first`, which is at least 1, to `last`. With `least_ways`, a
-// line is for a sum with that many ways or more, and not for one equality.
+// Prepares to search the sums from `first`, which is at least 1, to `last`. With a `selection`, a
+// line is for a sum that it picks, and not for one equality.
 pub fn Search.new(
   question: Question,
   first: Nat,
   take last: Nat,
   take planner: Planner,
   capacity: Capacity,
-  least_ways: Nat? = none,
+  selection: Selection? = none,
 ) -> Search {
   proved require last.value() <= question.fewest_terms() * question.limit.power(question.exponent)
   claim result.searched_to.value() == first.value() - 1 and result.last == last
@@ -55,13 +56,13 @@ pub fn Search.new(
   largest = question.largest_sum()
   proof big.value_upper_bound(largest.limbs)
   powers = Powers(question.exponent, question.limit, largest.limbs.size)
-  (found, pieces) = empty_lists(question, least_ways, capacity)
+  (found, pieces) = empty_lists(question, selection, capacity)
   Search {
     searched_to: previous(first),
     crew: Crew(question, powers, last.low_limbs(powers.width), planner, capacity),
     last,
     question,
-    least_ways,
+    selection,
     capacity,
     powers,
     found,
@@ -72,11 +73,11 @@ pub fn Search.new(
 
 fn empty_lists(
   question: Question,
-  least_ways: Nat?,
+  selection: Selection?,
   capacity: Capacity,
 ) -> (List<Ways>, List<Piece>) {
   ways = Ways(question, capacity.ways.ceil_div(capacity.workers))
-  (List.filled(capacity.workers, ways), List.filled(capacity.workers, Piece(question, least_ways)))
+  (List.filled(capacity.workers, ways), List.filled(capacity.workers, Piece(question, selection)))
 }
 
 pub fn Search.is_done(self) -> Bool {
@@ -176,7 +177,7 @@ fn Search.emit_crowded<E>(
   if not replace(edit @has_room_for_crowds, true) {
     @crew.shrink()
     @capacity = @capacity.beside_crowds()
-    (@found, @pieces) = empty_lists(@question, @least_ways, @capacity)
+    (@found, @pieces) = empty_lists(@question, @selection, @capacity)
   }
 
   crowds = crowd.stored(@question, @powers, @crew.pairs, window, @capacity) catch Full {} {
@@ -184,9 +185,9 @@ fn Search.emit_crowded<E>(
     crowd.unstored(@question)
   }
 
-  var piece = Piece(@question, @least_ways)
+  var piece = Piece(@question, @selection)
   most_bytes = min(@capacity.text_bytes, crowded_bytes)
-  match @least_ways {
+  match @selection {
     none => crowds[0].each_way(@powers, @crew.pairs, window, left => {
       var is_past_left = not @question.is_balanced()
       crowds[crowds.size - 1].each_way(@powers, @crew.pairs, window, right => {
@@ -195,7 +196,7 @@ fn Search.emit_crowded<E>(
         piece.spill_if_full(most_bytes, emit)
       })
     })
-    some(least) => if crowd.have_enough_ways(crowds, @powers, @crew.pairs, window, least) {
+    some(sums) => if crowd.have_enough_ways(crowds, @powers, @crew.pairs, window, sums.least_ways) {
       for side in crowds {
         side.each_way(@powers, @crew.pairs, window, way => {
           piece.spill_if_full(most_bytes, emit)

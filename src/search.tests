@@ -80,7 +80,8 @@ test "matches the model, however the work is split and however little room there
 
 fn expect_sum_lines(question: Question, take planner: Planner, capacity: Capacity, least: Int) {
   (first, last) = (Nat.from_u64(1), question.largest_sum())
-  var search = Search(question, first, last, planner, capacity, Nat.from_u64(u64(least))), text = ""
+  selection = Selection { least_ways: Nat.from_u64(u64(least)) }
+  var search = Search(question, first, last, planner, capacity, selection), text = ""
   while not search.is_done() {
     search.advance(_ => {}, piece => text.add(piece.text()))
   }
@@ -265,9 +266,9 @@ test "there's a warning for each sum whose ways don't fit, and for no other" {
   expect warnings == ["11", "12"] and lines == expected(question)
 
   // It's the same with a line for each sum, even if these sums get none.
-  least_ways = Nat.from_u64(each(2, 99))
+  selection = Selection { least_ways: Nat.from_u64(each(2, 99)) }
   search =
-    Search(question, Nat.from_u64(1), Nat.from_u64(12), fixed(question, 1), capacity, least_ways)
+    Search(question, Nat.from_u64(1), Nat.from_u64(12), fixed(question, 1), capacity, selection)
   warnings.clear()
   while not search.is_done() {
     search.advance(sum => warnings.push("{sum}"), _ => {})

@@ -7,6 +7,9 @@ import ./question { Positive, Question }
 // A piece takes about this much of one line, so that a signal needn't wait for all of a long one.
 const most_line_bytes = 65_536
 
+// Which sums get a line.
+pub data Selection { least_ways: Nat }
+
 // This only counts finished lines.
 pub data Tally { found: Int = 0, scaled: Int = 0, most: Record? = none }
 
@@ -16,8 +19,10 @@ pub data Record { ways: Positive, sum: Nat }
 // A point in the output, after this many ways of this sum's line.
 data Position { sum: Nat, ways: Size }
 
-spec fn is_listing(lines: [Draft], question: Question, least_ways: Nat) -> Bool {
-  (every line in lines { line.question == question and line.qualifies(least_ways) })
+spec fn is_listing(lines: [Draft], question: Question, selection: Selection) -> Bool {
+  (every line in lines {
+    line.question == question and line.qualifies(selection.least_ways)
+  })
     and every later in 0..lines.size {
       every at in 0..later { lines[at].sum.value() < lines[later].sum.value() }
     }
@@ -45,7 +50,7 @@ fn Tally.add(edit self, later: Tally) {
 // A piece that's ready to print.
 pub type SumLines {
   question: Question,
-  pub readonly least_ways: Nat,
+  pub readonly selection: Selection,
   pub readonly text: Text = "",
   tally: Tally = Tally {},
   start: Position? = none,
@@ -59,7 +64,7 @@ pub type SumLines {
 }
   claim @earlier_text + @text
     == @finished.flat_map(line => line.text() + line.ending()) + text_so_far(@unfinished)
-  claim is_listing(@finished, @question, @least_ways) and @tally.counts(@finished)
+  claim is_listing(@finished, @question, @selection) and @tally.counts(@finished)
   claim every line in @finished {
     @start is some(start)
       and @last_sum is some(last)
@@ -78,8 +83,8 @@ pub spec fn text_so_far(unfinished: Draft?) -> [u8] {
   if unfinished is some(line) { line.text() } else { [] }
 }
 
-pub fn SumLines.new(question: Question, least_ways: Nat) -> SumLines {
-  SumLines { question, least_ways }
+pub fn SumLines.new(question: Question, selection: Selection) -> SumLines {
+  SumLines { question, selection }
 }
 
 // Makes room for a text of this size, which takes no memory until it's used.
@@ -87,6 +92,11 @@ pub fn SumLines.reserve(edit self, bytes: Size) { @text.reserve(bytes - @text.si
 
 pub fn SumLines.is_full(self, most_bytes: Int) -> Bool {
   @text.size > most_bytes or @text.size - @finished_bytes > most_line_bytes
+}
+
+// Whether the next line may have this many ways.
+pub fn SumLines.is_enough(self, count: Size) -> Bool {
+  draft.is_enough(count, @selection.least_ways)
 }
 
 // Drops everything, even an unfinished line.
@@ -126,7 +136,7 @@ pub fn SumLines.finish_line(edit self) {
   claim @unfinished is none
 
   line = @unfinished.take() else panic("a line has been begun")
-  line.finish(@least_ways, edit @text)
+  line.finish(@selection.least_ways, edit @text)
   @finished = proof_only(@finished + [line])
   record = Record { ways: line.count, sum: line.sum }
   @tally.add(Tally { found: 1, scaled: Int(line.scale > 1), most: record })
@@ -137,27 +147,27 @@ pub fn SumLines.finish_line(edit self) {
 // All that a search has printed, and how far that goes.
 pub type Transcript {
   question: Question,
-  pub readonly least_ways: Nat,
+  pub readonly selection: Selection,
   pub readonly tally: Tally = Tally {},
   pub readonly searched_to: Nat,
   unfinished: Position? = none,
   pub readonly finished: ProofOnly<List<Draft>> = proof_only([]),
 }
-  claim is_listing(@finished, @question, @least_ways) and @tally.counts(@finished)
+  claim is_listing(@finished, @question, @selection) and @tally.counts(@finished)
 
   // So going on from the next sum repeats no finished line, and doesn't skip an unfinished one.
   claim every line in @finished { line.sum.value() <= @searched_to.value() }
   claim if @unfinished is some(position) { position.sum.value() == @searched_to.value() + 1 }
 
-pub fn Transcript.new(question: Question, least_ways: Nat, searched_to: Nat) -> Transcript {
-  Transcript { question, least_ways, searched_to }
+pub fn Transcript.new(question: Question, selection: Selection, searched_to: Nat) -> Transcript {
+  Transcript { question, selection, searched_to }
 }
 
 pub fn Transcript.is_within_line(self) -> Bool { @unfinished is not none }
 
 // Call this before printing the piece.
 pub fn Transcript.add(edit self, lines: SumLines) {
-  require lines.question == @question, lines.least_ways == @least_ways
+  require lines.question == @question, lines.selection == @selection
   claim identical(@finished, old @finished + lines.finished)
 
   // No line is for a sum that had been searched, or that's below the range.

@@ -3,9 +3,11 @@ import tasks
 
 const firsts = Question { exponent: 1, left_terms: 2, right_terms: 2, limit: 100_000 }
 
+const two_ways = Selection { least_ways: nat(2) }
+
 fn nat(number: Int) -> Nat { Nat.from_u64(u64(number)) }
-fn new_lines() -> SumLines { SumLines(firsts, nat(2)) }
-fn new_transcript() -> Transcript { Transcript(firsts, nat(2), nat(0)) }
+fn new_lines() -> SumLines { SumLines(firsts, two_ways) }
+fn new_transcript() -> Transcript { Transcript(firsts, two_ways, nat(0)) }
 
 // Adds the ways of `sum` that have these smaller bases.
 fn SumLines.add_ways(edit self, sum: Int, smaller: [Positive]) {
