@@ -1,5 +1,5 @@
-// The lines of --ways, on their way out. They go in pieces, which may end after any whole way.
-// Each line is checked against the one before it, and each piece against the last.
+// The lines of --ways and --records, on their way out. They go in pieces, which may end after any
+// whole way. Each line is checked against the one before it, and each piece against the last.
 import big { Nat }
 import ./draft { Draft }
 import ./question { Positive, Question }
@@ -8,7 +8,31 @@ import ./question { Positive, Question }
 const most_line_bytes = 65_536
 
 // Which sums get a line.
-pub data Selection { least_ways: Nat }
+pub data Selection { least_ways: Nat, only_records: Bool = false }
+
+// Whether this many ways are enough for a line, after these earlier ones.
+spec fn Selection.picks(self, ways: Int, earlier: [Draft]) -> Bool {
+  ways >= @least_ways.value()
+    and if @only_records {
+      every line in earlier { ways > line.count }
+    }
+}
+
+// Whether `rest` picks just the lines that this one would after the earlier ones, with no need to
+// know of those.
+spec fn Selection.goes_on_as(self, rest: Selection, earlier: [Draft]) -> Bool {
+  rest.only_records == @only_records
+    and every ways: Int { (ways >= rest.least_ways.value()) == @picks(ways, earlier) }
+}
+
+// Returns the selection for the sums after the lines that the tally counts.
+fn Selection.after(self, tally: Tally) -> Selection {
+  if @only_records and tally.most is some(most) {
+    Selection { ..self, least_ways: Nat.from_u64(u64(most.ways) + 1) }
+  } else {
+    self
+  }
+}
 
 // This only counts finished lines.
 pub data Tally { found: Int = 0, scaled: Int = 0, most: Record? = none }
@@ -24,7 +48,10 @@ spec fn is_listing(lines: [Draft], question: Question, selection: Selection) -> 
     line.question == question and line.qualifies(selection.least_ways)
   })
     and every later in 0..lines.size {
-      every at in 0..later { lines[at].sum.value() < lines[later].sum.value() }
+      every at in 0..later {
+        lines[at].sum.value() < lines[later].sum.value()
+          and if selection.only_records { lines[at].count < lines[later].count }
+      }
     }
 }
 
@@ -40,17 +67,19 @@ spec fn Record.is_best_of(self, lines: [Draft]) -> Bool {
   }
 }
 
+fn Tally.is_beaten_by(self, ways: Int) -> Bool { ways > (@most?.ways else 0) }
+
 // Adds the counts of lines with larger sums.
 fn Tally.add(edit self, later: Tally) {
   @found += later.found
   @scaled += later.scaled
-  if later.most is some(record) and record.ways > (@most?.ways else 0) { @most = record }
+  if later.most is some(record) and @is_beaten_by(record.ways) { @most = record }
 }
 
 // A piece that's ready to print.
 pub type SumLines {
   question: Question,
-  pub readonly selection: Selection,
+  pub readonly selection: Selection,  // which allows for any record in an earlier piece
   pub readonly text: Text = "",
   tally: Tally = Tally {},
   start: Position? = none,
@@ -96,7 +125,17 @@ pub fn SumLines.is_full(self, most_bytes: Int) -> Bool {
 
 // Whether the next line may have this many ways.
 pub fn SumLines.is_enough(self, count: Size) -> Bool {
+  claim result == @selection.picks(count, @finished)
+
   draft.is_enough(count, @selection.least_ways)
+    and (not @selection.only_records or @tally.is_beaten_by(count))
+}
+
+// Returns the selection for the piece after this one.
+pub fn SumLines.next_selection(self) -> Selection {
+  claim @selection.goes_on_as(result, @finished)
+
+  @selection.after(@tally)
 }
 
 // Drops everything, even an unfinished line.
@@ -109,7 +148,9 @@ pub fn SumLines.clear(edit self) {
 // Becomes the next piece, which goes on with any unfinished line.
 pub fn SumLines.begin_next(edit self) {
   claim @text.is_empty() and @finished.size == 0 and identical(@unfinished, old @unfinished)
+  claim (old @selection).goes_on_as(@selection, old @finished)
 
+  @selection = @next_selection()
   @text.clear()
   (@tally, @last_sum, @finished_bytes) = (Tally {}, none, 0)
   @start = @unfinished.map(line => Position { sum: line.sum, ways: line.count })
@@ -136,6 +177,10 @@ pub fn SumLines.finish_line(edit self) {
   claim @unfinished is none
 
   line = @unfinished.take() else panic("a line has been begun")
+  if @selection.only_records and not @tally.is_beaten_by(line.count) {
+    panic("the search only begins a line for a record")
+  }
+
   line.finish(@selection.least_ways, edit @text)
   @finished = proof_only(@finished + [line])
   record = Record { ways: line.count, sum: line.sum }
@@ -165,9 +210,16 @@ pub fn Transcript.new(question: Question, selection: Selection, searched_to: Nat
 
 pub fn Transcript.is_within_line(self) -> Bool { @unfinished is not none }
 
+// Returns the selection for the next piece, or for a new search that goes on from this one.
+pub fn Transcript.next_selection(self) -> Selection {
+  claim @selection.goes_on_as(result, @finished)
+
+  @selection.after(@tally)
+}
+
 // Call this before printing the piece.
 pub fn Transcript.add(edit self, lines: SumLines) {
-  require lines.question == @question, lines.selection == @selection
+  require lines.question == @question, lines.selection == @next_selection()
   claim identical(@finished, old @finished + lines.finished)
 
   // No line is for a sum that had been searched, or that's below the range.

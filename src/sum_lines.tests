@@ -84,3 +84,45 @@ test "a slip in passing on the pieces stops the program" {
   sim.allow_panics(1)
   expect tasks.isolated(() => make(slip)) fails tasks.StopReport { .. }
 }
+
+const records = Selection { ..two_ways, only_records: true }
+
+test "a record raises the ways that a line needs, in its own piece and in the next" {
+  var lines = SumLines(firsts, records), transcript = Transcript(firsts, records, nat(0))
+  expect not lines.is_enough(1) and lines.is_enough(2)
+  lines.add_line(4, [1, 2])
+  expect not lines.is_enough(2) and lines.is_enough(3)
+  lines.add_line(8, [1, 2, 3, 4])
+  transcript.add(lines)
+
+  // An unfinished line is no record yet.
+  lines.begin_next()
+  lines.add_ways(12, [1, 2, 3, 4, 5])
+  transcript.add(lines)
+  expect not lines.is_enough(4) and lines.is_enough(5)
+  expect transcript.next_selection() == Selection { ..records, least_ways: nat(5) }
+
+  lines.begin_next()
+  lines.add_line(12, [6])
+  transcript.add(lines)
+  expect transcript.next_selection() == Selection { ..records, least_ways: nat(7) }
+  expect transcript.tally == Tally { found: 3, most: Record { ways: 6, sum: nat(12) } }
+}
+
+type Tie = in_one_piece | in_next_piece | in_piece_that_missed_the_record
+
+fn add_tie(tie: Tie) {
+  var lines = SumLines(firsts, records), transcript = Transcript(firsts, records, nat(0))
+  lines.add_line(4, [1, 2])
+  if tie is not :in_one_piece { transcript.add(lines) }
+  if tie is :in_next_piece { lines.begin_next() }
+  if tie is :in_piece_that_missed_the_record { lines = SumLines(firsts, records) }
+  lines.add_line(5, [1, 2])
+  transcript.add(lines)
+}
+
+test "a line that only ties the record stops the program" {
+  tie = each(Tie.all)
+  sim.allow_panics(1)
+  expect tasks.isolated(() => add_tie(tie)) fails tasks.StopReport { .. }
+}
