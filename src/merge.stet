@@ -32,7 +32,8 @@ pub fn each_batch<E>(
   for piece in pieces { emit(piece) }
 }
 
-// Replaces the pieces with the lines. It fails if one is full.
+// Replaces the pieces with the lines. It fails if one is full, or if they have to be written in
+// order.
 fn write(
   question: Question,
   powers: Powers,
@@ -52,6 +53,9 @@ fn write(
 
     piece = merger.piece
   })
+
+  // A core doesn't know of the records that the others find, but few windows have any.
+  if pieces.count(piece => piece.has_record()) > 1 { fail Full {} }
 }
 
 fn entries_from(found: [Ways], first_key: Int, key_count: Int) -> List<Entry> {

@@ -97,3 +97,25 @@ test "a sum's line that doesn't fit goes on in the next batch" (most_bytes: u8) 
 
     """
 }
+
+fn records_from(ways: u64) -> Selection { Selection { ..at_least(ways), only_records: true } }
+
+test "a tie is no record, nor is a sum that a jump passed, on whichever core" (most_bytes: u8) {
+  question = Question { ..cubes, exponent: 1 }
+  var ways = List<List<Positive>>()
+  for (sum, count) in [(4, 2), (5, 2), (8, 4), (14, 3), (15, 4), (28, 2), (29, 5), (30, 5)] {
+    for base in 1..=count { ways.push([base, sum - base]) }
+  }
+
+  for (least, sums) in [(2, "4 8 29"), (3, "8 29"), (5, "29")] {
+    text = merged(question, [60], [ways], most_bytes, records_from(u64(least)))
+    expect text.lines().map(line => "{line.cut(' ').0}").join(" ") == sums
+  }
+}
+
+test "a sum whose ways are all of one kind sets no record" {
+  question = Question { exponent: 2, left_terms: 1, right_terms: 2, limit: 30 }
+  lists: List<List<List<Positive>>> = [[[1, 18], [6, 17], [10, 15]], [[12, 16], [20]]]
+  expect merged(question, [999], lists, 999, records_from(2))
+    == "400 = 20^2 = 12^2 + 16^2 (2 ways, scaled by 4)\n"
+}

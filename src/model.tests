@@ -60,6 +60,17 @@ pub fn sum_lines(
   found
 }
 
+// Returns the lines of --records, given those of --ways.
+pub fn records(lines: [Text]) -> List<Text> {
+  counts = lines.map(line => line.count(" = "))
+  var kept = List<Text>()
+  for at, line in lines {
+    if counts[..at].all(earlier => counts[at] > earlier) { kept.push(line) }
+  }
+
+  kept
+}
+
 fn sides(exponent: Size, terms: Int, limit: Int) -> List<Side> {
   var lists: List<List<Int>> = [[]]
   for _ in 0..terms {

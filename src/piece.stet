@@ -27,6 +27,15 @@ pub fn Piece.text(self) -> Str {
   }
 }
 
+// Returns the selection for the piece after this one, if its lines are for sums.
+pub fn Piece.next_selection(self) -> Selection? {
+  if self is :sums(lines) { lines.next_selection() } else { none }
+}
+
+pub fn Piece.has_record(self) -> Bool {
+  self is :sums(lines) and lines.selection.only_records and not lines.text.is_empty()
+}
+
 fn Piece.is_full(self, most_bytes: Int) -> Bool {
   match self {
     :equalities(lines) => lines.text.size > most_bytes

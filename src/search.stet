@@ -28,7 +28,7 @@ pub type Search {
   pub readonly crew: Crew,
   last: Nat,
   question: Question,
-  selection: Selection?,
+  selection: Selection?,  // for the next line
   capacity: Capacity,
   powers: Powers,
   found: List<Ways>,
@@ -153,8 +153,14 @@ fn Search.emit_found<E>(edit self, emit: fn(Piece) fails E) -> Int {
   var bytes = 0
   parts = (@found.sum(ways => ways.keys.size) / ways_per_core).clamp(1, @capacity.workers)
   piece_bytes = @crew.aim.text_bytes.most / @capacity.workers
+  if @selection is some(selection) {
+    for edit piece in @pieces { piece.as_sums().restart(selection) }
+  }
+
   merge.each_batch(@question, @powers, @found, edit @pieces[..parts], piece_bytes, piece => {
-    if not piece.text().is_empty() { emit(piece) }
+    if piece.text().is_empty() { return }
+    emit(piece)
+    @selection = piece.next_selection()
     bytes += piece.text().size
   })
 
@@ -209,4 +215,5 @@ fn Search.emit_crowded<E>(
   }
 
   emit(piece)
+  @selection = piece.next_selection()
 }

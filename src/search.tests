@@ -78,17 +78,21 @@ test "matches the model, however the work is split and however little room there
   expect finish(start(question, fixed(question, modulus), capacity)) == expected(question)
 }
 
-fn expect_sum_lines(question: Question, take planner: Planner, capacity: Capacity, least: Int) {
-  (first, last) = (Nat.from_u64(1), question.largest_sum())
-  selection = Selection { least_ways: Nat.from_u64(u64(least)) }
-  var search = Search(question, first, last, planner, capacity, selection), text = ""
-  while not search.is_done() {
-    search.advance(_ => {}, piece => text.add(piece.text()))
-  }
-
+// Checks a search for all of the sums with enough ways, and one for just the records.
+fn expect_sum_lines(question: Question, planner: Planner, capacity: Capacity, least: Int) {
   Question { exponent, left_terms, right_terms, limit } = question
-  lines = model.sum_lines(exponent, left_terms, right_terms, limit, least)
-  expect text == lines.map(line => "{line}\n").join("")
+  all = model.sum_lines(exponent, left_terms, right_terms, limit, least)
+  (first, last) = (Nat.from_u64(1), question.largest_sum())
+  for only_records in [false, true] {
+    selection = Selection { least_ways: Nat.from_u64(u64(least)), only_records }
+    var search = Search(question, first, last, planner, capacity, selection), text = ""
+    while not search.is_done() {
+      search.advance(_ => {}, piece => text.add(piece.text()))
+    }
+
+    lines = if only_records { model.records(all) } else { all }
+    expect text == lines.map(line => "{line}\n").join("")
+  }
 }
 
 test "a line for each sum matches the model, whether its ways fit in a window, a crowd or neither" (

@@ -145,6 +145,12 @@ pub fn SumLines.clear(edit self) {
   (@finished, @earlier_text) = (proof_only([]), proof_only([]))
 }
 
+// Does the same, and takes another selection.
+pub fn SumLines.restart(edit self, selection: Selection) {
+  @clear()
+  @selection = selection
+}
+
 // Becomes the next piece, which goes on with any unfinished line.
 pub fn SumLines.begin_next(edit self) {
   claim @text.is_empty() and @finished.size == 0 and identical(@unfinished, old @unfinished)
