@@ -101,6 +101,8 @@ pub fn Printer.close(edit self) fails io.Error {
     }
 
     print(report.coverage(@asked, @first, @searched_to))
-    if not @is_over() { print(report.resumption(@searched_to)) }
+    if @is_over() { return }
+    new_ways = if @transcript is :sums(transcript) { transcript.ways_to_go_on() } else { none }
+    print(report.resumption(@searched_to, new_ways))
   })
 }

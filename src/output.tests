@@ -71,20 +71,17 @@ test "whenever it's closed, nothing follows, and only the next sum's lines are b
 
 fn way_count(line: Str) -> Int { line.count(" = ") }
 
-test "with --ways, whenever it's closed, its range has just the finished lines" {
-  // The pieces have one way each, or a few. The sums overflow a window, or don't.
-  close_after(each(0..120), each(1, 40), each(1, 50), Selection { least_ways: Nat.from_u64(2) })
-
-  all = model.sum_lines(2, 3, 3, 8, 2)
+// Checks a closed search's output against an unbroken run's lines. Returns those that it finished.
+fn expect_start_of(all: [Text], noun: Str) -> List<Text> {
   text = Stdout.out.utf8() else panic("it's ASCII")
   (before, some(closing)) =
-    text.cut_text("# Sums with 2 ways or more: ") else panic("it was closed")
+    text.cut_text("# {noun} with 2 ways or more: ") else panic("it was closed")
   end = 3 * 8 * 8 + 1
   next = closing.cut_text("--from ").1.map(rest => first_number(rest.trim())) else end
   finished = all.filter(line => first_number(line) < next)
-  rest = try before.strip_prefix(finished.map(line => "{line}\n").join(""))
+  rest = before.strip_prefix(finished.map(line => "{line}\n").join("")) else panic("it has them")
   if not rest.is_empty() {
-    part = try rest.strip_suffix(" ...\n")
+    part = rest.strip_suffix(" ...\n") else panic("it's unfinished")
     expect first_number(part) == next and way_count(part) > 0
     expect all[finished.size].starts_with("{part} = ")
   }
@@ -98,6 +95,30 @@ test "with --ways, whenever it's closed, its range has just the finished lines" 
   } else {
     expect lines[1].starts_with("# Fully searched")
   }
+
+  finished
+}
+
+test "with --ways, whenever it's closed, its range has just the finished lines" {
+  // The pieces have one way each, or a few. The sums overflow a window, or don't.
+  close_after(each(0..120), each(1, 40), each(1, 50), Selection { least_ways: Nat.from_u64(2) })
+  _ = expect_start_of(model.sum_lines(2, 3, 3, 8, 2), "Sums")
+  expect not Stdout.out.contains("--ways")
+}
+
+test "with --records, whenever it's closed, going on as it says gives the rest of the records" {
+  records = Selection { least_ways: Nat.from_u64(2), only_records: true }
+  close_after(each(0..120), each(1, 40), each(1, 50), records)
+  all = model.records(model.sum_lines(2, 3, 3, 8, 2))
+  finished = expect_start_of(all, "Records")
+
+  text = Stdout.out.utf8() else panic("it's ASCII")
+  some(advice) = text.cut_text("run it again with --from ").1 else return
+  new_ways = advice.cut_text(" --ways ").1.map(rest => first_number(rest.trim()))
+  expect new_ways == finished.last().map(line => way_count(line) + 1)
+  later = model.sum_lines(2, 3, 3, 8, new_ways else 2)
+    .filter(line => first_number(line) >= first_number(advice.trim()))
+  expect finished + model.records(later) == all
 }
 
 test "once a line is lost, the search stops, and no range is printed" {

@@ -10,10 +10,10 @@ pub fn equality_counts(tally: lines.Tally) -> Text {
   "# Equalities: {tally.found}, of which scaled copies: {tally.scaled}\n"
 }
 
-// These take its place with --ways.
+// These take its place with --ways or --records.
 pub fn sum_counts(selection: Selection, tally: sum_lines.Tally) -> Text {
   claim result
-    == "# Sums with "
+    == (if selection.only_records { "# Records with " } else { "# Sums with " })
       + decimal(selection.least_ways.value())
       + " ways or more: {tally.found}, of which scaled copies: {tally.scaled}\n"
       + if tally.most is some(most) {
@@ -22,9 +22,9 @@ pub fn sum_counts(selection: Selection, tally: sum_lines.Tally) -> Text {
         ""
       }
 
-  least_ways = selection.least_ways
-  var text =
-    "# Sums with {least_ways} ways or more: {tally.found}, of which scaled copies: {tally.scaled}\n"
+  noun = if selection.only_records { "Records" } else { "Sums" }
+  var text = "# {noun} with {selection.least_ways} ways or more: "
+  text.add("{tally.found}, of which scaled copies: {tally.scaled}\n")
   if tally.most is some(most) { text.add("# Most ways: {most.ways}, first at {most.sum}\n") }
   text
 }
@@ -77,11 +77,14 @@ fn end_of_complete_range(question: Question, first: Nat, last: Nat) -> Nat? {
   if first.compare(end) <= 0 { end } else { none }
 }
 
-pub fn resumption(last: Nat) -> Text {
+pub fn resumption(last: Nat, new_ways: Nat?) -> Text {
   claim result
-    == "# Stopped early. To go on, run it again with --from " + decimal(last.value() + 1) + "\n"
+    == "# Stopped early. To go on, run it again with --from "
+      + decimal(last.value() + 1)
+      + if new_ways is some(ways) { " --ways " + decimal(ways.value()) + "\n" } else { "\n" }
 
-  "# Stopped early. To go on, run it again with --from {last.add(Nat.from_u64(1))}\n"
+  text = "# Stopped early. To go on, run it again with --from {last.add(Nat.from_u64(1))}"
+  if new_ways is some(ways) { "{text} --ways {ways}\n" } else { "{text}\n" }
 }
 
 test "a search that's stopped at once claims no range" {

@@ -216,11 +216,22 @@ pub fn Transcript.new(question: Question, selection: Selection, searched_to: Nat
 
 pub fn Transcript.is_within_line(self) -> Bool { @unfinished is not none }
 
-// Returns the selection for the next piece, or for a new search that goes on from this one.
+// Returns the selection for the next piece.
 pub fn Transcript.next_selection(self) -> Selection {
   claim @selection.goes_on_as(result, @finished)
 
   @selection.after(@tally)
+}
+
+// Returns the --ways for a search that goes on from this one, if that has to change. A new search
+// wouldn't otherwise know of the records so far.
+pub fn Transcript.ways_to_go_on(self) -> Nat? {
+  claim (result is not none) == (@selection.only_records and @finished.size > 0)
+  spec rest = Selection { ..@selection, least_ways: result else @selection.least_ways }
+  claim @selection.goes_on_as(rest, @finished)
+
+  next = @next_selection()
+  if next == @selection { none } else { next.least_ways }
 }
 
 // Call this before printing the piece.
