@@ -29,6 +29,7 @@ data Options {
   limit: Positive,
   against: Positive?,           // the number of terms on the right side, if it isn't TERMS
   ways: WayCount?,              // give each sum with N ways or more one line, with all its ways
+  records: Bool,                // keep only the lines of --ways (2 by default) that set a record
   from: Sum?,                   // the smallest sum to search
   to: Sum?,                     // the largest sum to search
   memory: MemorySize = "256M",  // the most memory to use
@@ -97,8 +98,9 @@ fn range(options: Options, question: Question) -> (Nat, Nat) {
 
 // Returns none if the lines are for equalities, and not for sums.
 fn selection_for(options: Options) -> Selection? {
-  least_ways = parse_way_count(try options.ways) else panic("the option's type has checked it")
-  Selection { least_ways }
+  if options.ways is none and not options.records { return none }
+  least_ways = parse_way_count(options.ways else "2") else panic("the option's type has checked it")
+  Selection { least_ways, only_records: options.records }
 }
 
 fn run(options: Options) {

@@ -338,6 +338,115 @@ test "--ways takes any whole number from 2 up, and nothing else" with scenarios 
   })
 }
 
+test "--records keeps the sums with more ways than any before, and may jump" with scenarios {
+  with_tool(() => {
+    expect_output(
+      "2 2 100 --records",
+      """
+        50 = 1^2 + 7^2 = 5^2 + 5^2 (2 ways)
+        325 = 1^2 + 18^2 = 6^2 + 17^2 = 10^2 + 15^2 (3 ways)
+        1105 = 4^2 + 33^2 = 9^2 + 32^2 = 12^2 + 31^2 = 23^2 + 24^2 (4 ways)
+        5525 = 7^2 + 74^2 = 14^2 + 73^2 = 22^2 + 71^2 = 25^2 + 70^2 = 41^2 + 62^2 = 50^2 + 55^2 (6 ways)
+        # Records with 2 ways or more: 4, of which scaled copies: 0
+        # Most ways: 6, first at 5525
+        # Fully searched: sums from 1 to 20000, with bases up to 100
+        # Complete for bases of any size: sums from 1 to 10201
+
+        """,
+    )
+  })
+}
+
+test "--records starts from --ways, and may find none" with scenarios {
+  with_tool(() => {
+    expect_output(
+      "2 2 100 --records --ways 4",
+      """
+        1105 = 4^2 + 33^2 = 9^2 + 32^2 = 12^2 + 31^2 = 23^2 + 24^2 (4 ways)
+        5525 = 7^2 + 74^2 = 14^2 + 73^2 = 22^2 + 71^2 = 25^2 + 70^2 = 41^2 + 62^2 = 50^2 + 55^2 (6 ways)
+        # Records with 4 ways or more: 2, of which scaled copies: 0
+        # Most ways: 6, first at 5525
+        # Fully searched: sums from 1 to 20000, with bases up to 100
+        # Complete for bases of any size: sums from 1 to 10201
+
+        """,
+    )
+    expect_output(
+      "3 2 100 --ways 3 --records",
+      """
+        # Records with 3 ways or more: 0, of which scaled copies: 0
+        # Fully searched: sums from 1 to 2000000, with bases up to 100
+        # Complete for bases of any size: sums from 1 to 1030301
+
+        """,
+    )
+  })
+}
+
+test "with --against, a sum whose ways are all of one kind sets no record" with scenarios {
+  with_tool(() => {
+    expect_output(
+      "2 1 70 --against 2 --records",
+      """
+        25 = 5^2 = 3^2 + 4^2 (2 ways)
+        625 = 25^2 = 7^2 + 24^2 = 15^2 + 20^2 (3 ways)
+        4225 = 65^2 = 16^2 + 63^2 = 25^2 + 60^2 = 33^2 + 56^2 = 39^2 + 52^2 (5 ways)
+        # Records with 2 ways or more: 3, of which scaled copies: 0
+        # Most ways: 5, first at 4225
+        # Fully searched: sums from 1 to 4900, with bases up to 70
+        # Complete for bases of any size: sums from 1 to 4900
+
+        """,
+    )
+  })
+}
+
+test "--records keeps to --to and the least budget" with scenarios {
+  with_tool(() => {
+    expect_output(
+      "3 3 1000000000 --to 200000 --memory 7M --records",
+      """
+        251 = 2^3 + 3^3 + 6^3 = 1^3 + 5^3 + 5^3 (2 ways)
+        5104 = 2^3 + 10^3 + 16^3 = 1^3 + 12^3 + 15^3 = 9^3 + 10^3 + 15^3 (3 ways)
+        13896 = 2^3 + 4^3 + 24^3 = 1^3 + 12^3 + 23^3 = 9^3 + 10^3 + 23^3 = 4^3 + 18^3 + 20^3 (4 ways)
+        161568 = 2^3 + 16^3 + 54^3 = 9^3 + 15^3 + 54^3 = 18^3 + 19^3 + 53^3 = 17^3 + 39^3 + 46^3 = 26^3 + 36^3 + 46^3 (5 ways)
+        # Records with 2 ways or more: 4, of which scaled copies: 0
+        # Most ways: 5, first at 161568
+        # Fully searched: sums from 1 to 200000, with bases up to 1000000000
+        # Complete for bases of any size: sums from 1 to 200000
+
+        """,
+    )
+  })
+}
+
+test "--records matches the model, and sums below --from set no record" (
+  exponent: Small,
+  left: Small,
+  right: Small,
+  limit: Limit,
+  extra_ways: Small,
+  base: Limit,
+) with scenarios {
+  with_tool(() => {
+    arguments = "{exponent} {left} {limit} --against {right} --ways {1 + extra_ways} --records"
+    all = model.sum_lines(exponent, left, right, limit, 1 + extra_ways)
+    expect equalities(arguments) == model.records(all)
+
+    first = min(base, limit).pow(exponent)
+    expect equalities("{arguments} --from {first}")
+      == model.records(all[up_to(all, first - 1).size..])
+  })
+}
+
+test "--records takes no value, and --ways keeps its bounds" with scenarios {
+  with_tool(() => {
+    expect_refusal("3 2 24 --records --ways 1", "--ways")
+    expect_refusal("3 2 24 --records=3", "--records")
+    expect run_command("--help").stdout.contains("--records")
+  })
+}
+
 test "--verbose shows that classes are discarded" with scenarios {
   with_tool(() => {
     // This budget allows one worker, so the split is the same on any machine.
