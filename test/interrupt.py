@@ -92,9 +92,9 @@ def check_prompt(arguments, stop_signal, counts="Equalities"):
     assert lines[-1].startswith("# Stopped early"), arguments
 
 
-def stop_ways(arguments, first, stop_signal, bytes_before_signal):
-    """Returns the finished lines of a stopped --ways 2, any unfinished one, and the next --from."""
-    command = [PROGRAM, *arguments.split(), "--ways", "2", "--from", str(first)]
+def stop_ways(arguments, first, least_ways, stop_signal, bytes_before_signal):
+    """Returns a stopped search's finished lines, any unfinished one, and the next --from and --ways."""
+    command = [PROGRAM, *arguments.split(), "--ways", str(least_ways), "--from", str(first)]
     search = subprocess.Popen(command, stdout=subprocess.PIPE, stderr=subprocess.DEVNULL, text=True)
     text = search.stdout.read(bytes_before_signal)
     search.send_signal(stop_signal)
@@ -107,27 +107,36 @@ def stop_ways(arguments, first, stop_signal, bytes_before_signal):
     lines = text.splitlines()
     assert search.wait() == -stop_signal and lines[-1].startswith("# Stopped early"), arguments
 
-    resume_at = int(lines[-1].split()[-1])
+    resume_at = int(lines[-1].split("--from ")[1].split()[0])
     finished, closing = equalities(lines), lines[len(equalities(lines)) :]
     unfinished = finished.pop()[: -len(" ...")] if finished[-1].endswith(" ...") else None
-    counts = sum_counts(finished, 2)
+    counts = sum_counts(finished, least_ways, "Records" if "--records" in arguments else "Sums")
     searched = "nothing" if resume_at == first else f"sums from {first} to {resume_at - 1},"
     assert closing[: len(counts)] == counts, closing
     assert closing[len(counts)].startswith(f"# Fully searched: {searched}"), closing
-    return finished, unfinished, resume_at
+
+    advice = f"--from {resume_at}"
+    if "--records" in arguments and finished:
+        least_ways = finished[-1].count("=") + 1
+        advice += f" --ways {least_ways}"
+    assert lines[-1] == f"# Stopped early. To go on, run it again with {advice}", lines[-1]
+    return finished, unfinished, resume_at, least_ways
 
 
 def check_ways_parts(arguments, first, bytes_before_signal):
-    """Stops --ways three times and goes on. Returns how many lines were left unfinished."""
+    """Stops --ways or --records three times and goes on. Returns how many lines were left unfinished."""
     whole, joined, cuts = equalities(run(f"{arguments} --ways 2 --from {first}")), [], 0
+    least_ways = 2
     for stop_signal in SIGNALS:
-        finished, unfinished, first = stop_ways(arguments, first, stop_signal, bytes_before_signal)
+        finished, unfinished, first, least_ways = stop_ways(
+            arguments, first, least_ways, stop_signal, bytes_before_signal
+        )
         joined += finished
         if unfinished is not None:
             assert sum_of(unfinished) == first and whole[len(joined)].startswith(f"{unfinished} = ")
             cuts += 1
 
-    assert joined + equalities(run(f"{arguments} --ways 2 --from {first}")) == whole, arguments
+    assert joined + equalities(run(f"{arguments} --ways {least_ways} --from {first}")) == whole, arguments
     return cuts
 
 
@@ -172,8 +181,15 @@ check_ways_parts("2 1 1200 --against 3", 1, 100_000)
 for memory in ["256M", "9M", "7M"]:
     assert check_ways_parts(f"2 5 300 --to 90002 --memory {memory}", 90000, 1000) == 3
 
+# Going on with --records adds no line that only beats those since the stop.
+check_ways_parts("2 5 60 --records", 1, 100_000)
+check_ways_parts("2 5 60 --records --memory 7M", 1, 100_000)
+
+# A line that's cut sets no record.
+assert check_ways_parts("2 5 300 --to 90002 --records", 90000, 1000) == 3
+
 # This line would never end.
-finished, unfinished, resume_at = stop_ways("1 9 1000 --memory 7M", 1000, signal.SIGINT, 100_000)
+finished, unfinished, resume_at, _ = stop_ways("1 9 1000 --memory 7M", 1000, 2, signal.SIGINT, 100_000)
 assert not finished and unfinished.startswith("1000 = ") and resume_at == 1000
 
 # A reader that leaves partway ends the search, with no message.

@@ -69,6 +69,7 @@ for arguments, mebibytes in [
     ("4 1 2400 --against 3", 12),
     ("2 4 100 --to 10000 --ways 2", 8),  # the lines of --ways
     ("1 5 70 --ways 1000000000000", 12),  # windows that no text keeps narrow
+    ("1 5 70 --records", 12),  # and that are merged twice
     ("1 5 300 --from 300 --to 300 --ways 2", 7),  # a line of 98M, whose ways aren't stored
     ("1 5 300 --from 300 --to 300 --ways 2", 48),  # and are
 ]:

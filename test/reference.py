@@ -52,10 +52,19 @@ def sum_lines(exponent, left_terms, right_terms, limit, least_ways):
     return lines
 
 
-def sum_counts(lines, least_ways):
-    """Returns the closing lines that count these finished lines of --ways."""
+def records(lines):
+    """Returns the lines of --records, given those of --ways."""
+    kept = []
+    for line in lines:
+        if not kept or line.count("=") > kept[-1].count("="):
+            kept.append(line)
+    return kept
+
+
+def sum_counts(lines, least_ways, noun="Sums"):
+    """Returns the closing lines that count these finished lines of --ways or --records."""
     scaled = sum("scaled" in line for line in lines)
-    closing = [f"# Sums with {least_ways} ways or more: {len(lines)}, of which scaled copies: {scaled}"]
+    closing = [f"# {noun} with {least_ways} ways or more: {len(lines)}, of which scaled copies: {scaled}"]
     if lines:
         best = max(lines, key=lambda line: line.count("="))
         closing.append(f"# Most ways: {best.count('=')}, first at {best.split()[0]}")

@@ -1,11 +1,11 @@
 #!/usr/bin/env python3
-"""Checks --ways against brute force, against the plain search, and on very long lines."""
+"""Checks --ways and --records against brute force, against the plain search, and on very long lines."""
 import collections
 import os
 import random
 import subprocess
 
-from reference import search, sum_counts, sum_lines
+from reference import records, search, sum_counts, sum_lines
 
 
 def run(arguments):
@@ -13,11 +13,12 @@ def run(arguments):
     return subprocess.run(command, capture_output=True, text=True, check=True, timeout=60)
 
 
-def check(arguments, least_ways, expected):
-    lines = run(f"{arguments} --ways {least_ways}").stdout.splitlines()
-    expected = expected + sum_counts(expected, least_ways)
-    assert lines[: len(expected)] == expected, (arguments, least_ways)
-    assert lines[len(expected)].startswith("# Fully searched: "), arguments
+def check(arguments, least_ways, every_line):
+    for option, noun, kept in [("", "Sums", every_line), ("--records", "Records", records(every_line))]:
+        lines = run(f"{arguments} --ways {least_ways} {option}").stdout.splitlines()
+        expected = kept + sum_counts(kept, least_ways, noun)
+        assert lines[: len(expected)] == expected, (arguments, least_ways, option)
+        assert lines[len(expected)].startswith("# Fully searched: "), (arguments, option)
 
 
 assert run("3 2 20000 --ways 4").stdout == (
@@ -27,6 +28,20 @@ assert run("3 2 20000 --ways 4").stdout == (
     "# Fully searched: sums from 1 to 16000000000000, with bases up to 20000\n"
     "# Complete for bases of any size: sums from 1 to 8001200060001\n"
 )
+
+assert run("3 2 20000 --records").stdout == (
+    "1729 = 1^3 + 12^3 = 9^3 + 10^3 (2 ways)\n"
+    "87539319 = 167^3 + 436^3 = 228^3 + 423^3 = 255^3 + 414^3 (3 ways)\n"
+    "6963472309248 = 2421^3 + 19083^3 = 5436^3 + 18948^3 = 10200^3 + 18072^3 = 13322^3 + 16630^3 (4 ways)\n"
+    "# Records with 2 ways or more: 3, of which scaled copies: 0\n"
+    "# Most ways: 4, first at 6963472309248\n"
+    "# Fully searched: sums from 1 to 16000000000000, with bases up to 20000\n"
+    "# Complete for bases of any size: sums from 1 to 8001200060001\n"
+)
+
+lines = search("2 2 3000 --ways 2")
+assert len(lines) == 1_192_102 and len(records(lines)) == 12
+assert search("2 2 3000 --records") == records(lines)
 
 rng = random.Random(87539319)
 LIMITS = {2: 300, 3: 60, 4: 26, 5: 16, 6: 12}  # by the number of terms on the longer side
@@ -73,3 +88,10 @@ for least_ways in [2, 73_952]:
 lines = search("2 4 100 --to 10000 --ways 2", timeout=60)
 assert len(lines) == 9900
 check("2 4 100 --to 10000 --memory 7M", 2, lines)
+
+# A record counts whether its ways were in a window, a crowd or neither.
+CROWDED = "2 5 300 --from 89990 --to 90000"
+lines = records(search(f"{CROWDED} --ways 2", timeout=60))
+assert 1 < len(lines) < 11
+for memory in ["7M", "9M", "256M"]:
+    assert search(f"{CROWDED} --records --memory {memory}", timeout=60) == lines, memory
