@@ -124,7 +124,7 @@ pub fn SumLines.is_full(self, most_bytes: Int) -> Bool {
 }
 
 // Whether the next line may have this many ways.
-pub fn SumLines.is_enough(self, count: Size) -> Bool {
+pub fn SumLines.is_enough(self, count: Positive) -> Bool {
   claim result == @selection.picks(count, @finished)
 
   draft.is_enough(count, @selection.least_ways)
