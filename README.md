@@ -17,6 +17,7 @@ Equalities are printed as they're found, by increasing sum. Bases start at 1 and
 |-|-|
 | `--against N` | Gives the right side N terms |
 | `--ways N` | Gives each sum with N ways or more one line, with all its ways. N is 2 or more |
+| `--records` | Keeps only the lines of `--ways N` that have more ways than any before. Without `--ways`, N is 2 |
 | `--from SUM`, `--to SUM` | Searches only the sums in this range, ends included. Bases whose powers are above `--to` take no time or memory, so any high limit will do |
 | `--memory SIZE` | Sets the memory budget, which is 256M by default. Less gives the same output, but can be far slower |
 | `--verbose` | Says on standard error how many remainder classes are searched, each time that the modulus changes |
@@ -48,12 +49,28 @@ A line ends as in `(3 ways, scaled by 2)` if all the bases of all its ways have 
 
 A line may be longer than the budget. If Ctrl-C comes partway through one, it ends after a whole way with ` ...`. That line isn't counted, its sum isn't in the searched range, and going on prints it in full. Going on never repeats a finished line.
 
+## Records
+    $ tmp/equal-sums 3 2 20000 --records
+    1729 = 1^3 + 12^3 = 9^3 + 10^3 (2 ways)
+    87539319 = 167^3 + 436^3 = 228^3 + 423^3 = 255^3 + 414^3 (3 ways)
+    6963472309248 = 2421^3 + 19083^3 = 5436^3 + 18948^3 = 10200^3 + 18072^3 = 13322^3 + 16630^3 (4 ways)
+    # Records with 2 ways or more: 3, of which scaled copies: 0
+    # Most ways: 4, first at 6963472309248
+    # Fully searched: sums from 1 to 16000000000000, with bases up to 20000
+    # Complete for bases of any size: sums from 1 to 8001200060001
+
+Of the lines that `--ways N` would print, this keeps the first, and then each one with more ways than every line before it. A tie isn't a record. A record may jump, as from 4 ways to 6, and then a later sum with 5 gets no line. A sum that `--ways N` wouldn't print sets no record, and nor does one below `--from`. Outside the "Complete" range, a higher limit may change the records.
+
+So a search that's stopped after a record names a `--ways` too, which is one more than that record. Use both, and keep `--records`, to get just the rest of an unbroken run's lines:
+
+    # Stopped early. To go on, run it again with --from 1000000001 --ways 4
+
 ## How it works
 1. A table of multiword powers is built by finite differences (src/powers.stet).
 2. The range is taken in increasing windows, each as wide as is quickest within the budget (src/pace.stet).
 3. A window's sums are split by their remainders, with a modulus that makes most classes fit in the cache (src/split.stet). Classes that either side can't reach are discarded (src/remainders.stet), and the rest are dealt out to the cores (src/crew.stet).
 4. For each class, a core lists 31-bit fingerprints of its sums (src/classes.stet), and drops those that match no other (src/sieve.stet).
-5. What remains is merged in increasing order of exact value (src/merge.stet), and each equality is checked before it's printed (src/lines.stet). With `--ways`, a line is checked and written a way at a time (src/draft.stet), and goes out in pieces (src/sum_lines.stet).
+5. What remains is merged in increasing order of exact value (src/merge.stet), and each equality is checked before it's printed (src/lines.stet). With `--ways`, a line is checked and written a way at a time (src/draft.stet), and goes out in pieces (src/sum_lines.stet). With `--records`, each record raises the ways that the next line needs.
 
 If one sum has more ways than a window's lists hold, they give up most of their memory, and its ways are stored as bare bases (src/crowd.stet).
 
@@ -80,20 +97,21 @@ The program stops with an error rather than print an equality that fails one of 
 - The sides have the numbers of terms that were asked for, no base is above the limit, and one side isn't the other reordered.
 - Its sum is no lower than any before it, and it hasn't come before, even with its terms reordered or its sides swapped.
 
-With `--ways`, these are checked in their place:
+With `--ways` or `--records`, these are checked in their place:
 - Every way adds up exactly to the sum, has one side's number of terms and has no base above the limit. None comes twice on a line, even with its terms reordered.
-- A finished line has N ways or more, and at least one for each side.
+- A finished line has N ways or more, and at least one for each side. With `--records`, it has more ways than every earlier line.
 - Its sum is above the range that had been searched, and so above every earlier line's. The range then takes in each finished line's sum, and ends just before an unfinished one's.
 
 ### Proved
 - A line's text shows the equality that was checked. It's marked as scaled just when its bases have a common factor, and the mark gives the greatest.
-- With `--ways`, a line's text shows the ways that were checked, their number, and the greatest common factor of all their bases if that's above 1. That a long line's pieces join up is checked as they're printed. That a line has all of its sum's ways is the next section's subject.
-- The counts at the end are those of the lines that were checked. With `--ways`, they and "Most ways" go by just the finished lines.
+- With `--ways` or `--records`, a line's text shows the ways that were checked, their number, and the greatest common factor of all their bases if that's above 1. That a long line's pieces join up is checked as they're printed. That a line has all of its sum's ways is the next section's subject.
+- The counts at the end are those of the lines that were checked. With `--ways` or `--records`, they and "Most ways" go by just the finished lines.
 - The range to search is the one that was asked for, up to the largest sum. No equality within the limit has a larger one.
 - The limit that `--to` lowers the search to is the largest base whose power is within it, unless the typed one is lower. No equality in the range has a base above that, or a sum above the last that's searched.
 - A sum is only listed the slow way after storing its ways has failed. That this fails just when they don't fit is only tested.
 - In the range that's called "complete for bases of any size", no equality has a base above the limit. That the search found them all is the next section's subject.
 - The closing lines show the range that they're given, and the `--from` to go on with is the next sum.
+- With `--records`, the `--ways` to go on with lets through just the numbers of ways that are at least N and beat every finished line.
 - Adding, subtracting, comparing and dividing wide numbers give exact answers, and so do their remainders and fingerprints. The table holds the true powers, and roots are exact.
 
 Passing all this on to be printed is only tested (src/main.stet and src/output.stet). The proofs assume the claims of Stet's libraries, and that work on several cores has a plain loop's result.
@@ -110,13 +128,13 @@ This isn't proved from end to end. These steps that drop sums are each proved to
 | Filter and sieve | Every fingerprint that has a match is kept, unless they report that they're out of room | Listing a class's fingerprints, going from a match back to its bases, and trying again when out of room |
 | Pairs | The table has the two smallest terms of every sum in the range, and neither of its filters turns one away | Working out what to look up, and finding the pair's bases |
 | Tails | The table has every tail, in its class and on its level. The levels that are chosen for a largest base take in every tail that the window needs | Listing those levels, and going from a match back to its bases |
-| Merging | A stored way reads back unchanged, and a larger sum in the window never has a smaller key | That every two ways of a sum make a line. With `--ways`, that a sum with enough ways gets a line, and that it has them all |
+| Merging | A stored way reads back unchanged, and a larger sum in the window never has a smaller key | That every two ways of a sum make a line. With `--ways`, that a sum with enough ways gets a line, and that it has them all. With `--records`, that no record is passed over |
 
 ### Only tested
 - The whole answer, whatever the range, the budget and the number of cores. It's compared with a plain model, brute force in Python, known results and the answers from before the program was tuned.
 - A signal stops a search at once, whatever it's busy with. The search has missed nothing in its range, and going on with its `--from` makes up the whole search (test/interrupt.py).
-- With `--ways`, a stopped search ends a partly printed line after a whole way, and going on gives just the finished lines of an unbroken run (src/output.tests and test/interrupt.py).
+- With `--ways` or `--records`, a stopped search ends a partly printed line after a whole way, and going on gives just the finished lines of an unbroken run (src/output.tests and test/interrupt.py).
 - A sum whose ways overflow a window loses none of them, whether they're stored or not (src/crowd.tests).
 - A sum is never taken the slow way if its ways would fit four times over, in small drawn searches on up to six cores. One with 300,000 equalities takes seconds, if the budget holds its ways and the table of pairs (test/many_ways.py).
 - The warning comes once, before the first slow sum's lines, and changes nothing else (test/many_ways.py).
-- The whole process's peak memory is within `--memory`, on 32 searches with budgets from 7M to about 90M. Some have ways that only just fit, and only just don't, and one has a line of 98M in a budget of 7M (test/memory.py, which needs GNU time on Linux). The budget is kept by estimates of what each part takes, and of what the allocator keeps. Nothing measures it as the program runs.
+- The whole process's peak memory is within `--memory`, on 33 searches with budgets from 7M to about 90M. Some have ways that only just fit, and only just don't, and one has a line of 98M in a budget of 7M (test/memory.py, which needs GNU time on Linux). The budget is kept by estimates of what each part takes, and of what the allocator keeps. Nothing measures it as the program runs.
