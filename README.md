@@ -91,8 +91,12 @@ The time grows with the number of sums, which is about LIMIT^TERMS / TERMS!. The
 | `3 2 50000 --memory 16M` | 1.3 billion | 362,724 | 1.0 s | 7M |
 
 ## What's proved, checked and tested
+Each equality is checked before it's printed. That none is missed is proved only in parts, and tested as a whole.
+
+Reading the arguments, and handing the checked lines, the counts and the finished range to the output, are only tested (src/main.stet and src/output.stet). The proofs assume the claims of Stet's libraries, and that work on several cores has a plain loop's result.
+
 ### Checked on every line, by checks that are proved
-The program stops with an error rather than print an equality that fails one of these. That the search never gives it cause to is only tested.
+The program stops with an error rather than print an equality that fails one of these. That it never has to stop is only tested.
 - Both sides add up exactly to the sum. The check multiplies the powers out, without the search's tables.
 - The sides have the numbers of terms that were asked for, no base is above the limit, and one side isn't the other reordered.
 - Its sum is no lower than any before it, and it hasn't come before, even with its terms reordered or its sides swapped.
@@ -100,41 +104,42 @@ The program stops with an error rather than print an equality that fails one of 
 With `--ways` or `--records`, these are checked in their place:
 - Every way adds up exactly to the sum, has one side's number of terms and has no base above the limit. None comes twice on a line, even with its terms reordered.
 - A finished line has N ways or more, and at least one for each side. With `--records`, it has more ways than every earlier line.
-- Its sum is above the range that had been searched, and so above every earlier line's. The range then takes in each finished line's sum, and ends just before an unfinished one's.
+- A line's sum is above every earlier line's. Once the line is finished, its sum counts as searched. Until then, the searched range ends just before it.
+- A long line is printed in pieces, and each begins where the last one ended.
 
 ### Proved
 - A line's text shows the equality that was checked. It's marked as scaled just when its bases have a common factor, and the mark gives the greatest.
-- With `--ways` or `--records`, a line's text shows the ways that were checked, their number, and the greatest common factor of all their bases if that's above 1. That a long line's pieces join up is checked as they're printed. That a line has all of its sum's ways is the next section's subject.
+- With `--ways` or `--records`, a line's text shows the ways that were checked, their number, and the greatest common factor of all their bases if that's above 1.
 - The counts at the end are those of the lines that were checked. With `--ways` or `--records`, they and "Most ways" go by just the finished lines.
 - The range to search is the one that was asked for, up to the largest sum. No equality within the limit has a larger one.
-- The limit that `--to` lowers the search to is the largest base whose power is within it, unless the typed one is lower. No equality in the range has a base above that, or a sum above the last that's searched.
+- With `--to`, just the bases whose powers are above it are left out, and that loses no equality in the range.
 - A sum is only listed the slow way after storing its ways has failed. That this fails just when they don't fit is only tested.
-- In the range that's called "complete for bases of any size", no equality has a base above the limit. That the search found them all is the next section's subject.
+- In the range that's called "complete for bases of any size", no equality has a base above the limit.
 - The closing lines show the range that they're given, and the `--from` to go on with is the next sum.
-- With `--records`, the `--ways` to go on with lets through just the numbers of ways that are at least N and beat every finished line.
-- Adding, subtracting, comparing and dividing wide numbers give exact answers, and so do their remainders and fingerprints. The table holds the true powers, and roots are exact.
-
-Passing all this on to be printed is only tested (src/main.stet and src/output.stet). The proofs assume the claims of Stet's libraries, and that work on several cores has a plain loop's result.
+- After a stopped `--records`, the `--ways` to go on with is the fewest ways that the next record could have.
+- Adding, subtracting, comparing and dividing wide numbers give exact answers, and so do their remainders and fingerprints. The table of powers is exact, and so are roots.
 
 ### That no equality is missed
-This isn't proved from end to end. These steps that drop sums are each proved to keep what's needed, and what joins them up is only tested.
+This isn't proved from end to end. Nor is it proved that `--ways` shows every sum with enough ways, and all of its ways, or that `--records` passes over no record.
+
+The steps under "How it works" are proved in part, as below. What joins them up is only tested, and so is trying again with a narrower window when a step runs out of room.
 
 | Step | Proved | Only tested |
 |-|-|-|
-| Windows | After each window, the finished range has grown by just that window, which began where the range ended | That this is the range that's printed, and the range after a stop partway through a window's lines |
-| Walking a window's sums | The bounds on each base cut off no sum | That the walk goes through every base within them, and stores its runs |
-| Remainder classes | For any combined modulus, every equality's class is on the list to search, or is a class of copies. The list is never out of date | That each class on the list is searched |
-| Classes of copies | They hold only scaled copies. Each is filled in if its original was stored, and the store only counts a window as done once it has all of that window's small ways | That each original was found in the first place, and that the filling in is always called for |
-| Filter and sieve | Every fingerprint that has a match is kept, unless they report that they're out of room | Listing a class's fingerprints, going from a match back to its bases, and trying again when out of room |
-| Pairs | The table has the two smallest terms of every sum in the range, and neither of its filters turns one away | Working out what to look up, and finding the pair's bases |
-| Tails | The table has every tail, in its class and on its level. The levels that are chosen for a largest base take in every tail that the window needs | Listing those levels, and going from a match back to its bases |
-| Merging | A stored way reads back unchanged, and a larger sum in the window never has a smaller key | That every two ways of a sum make a line. With `--ways`, that a sum with enough ways gets a line, and that it has them all. With `--records`, that no record is passed over |
+| Windows | Each window begins where the finished range ended, and the range grows by just that window | The range after a stop partway through a window's lines |
+| Listing a window's sums | The bounds on each base cut off no sum | That every base within them is tried, and its sums are kept |
+| Remainder classes | Every equality's class is on the list to search, or is a class of copies, however the modulus changes | That each class on the list is searched |
+| Classes of copies | They hold only scaled copies. A copy is filled in if the smaller equalities that it comes from were kept. Before a window is relied on for those, all its finds that are small enough to have copies are kept | That those were found in the first place, and that the copies are always asked for |
+| Matching fingerprints | Every fingerprint that has a match is kept | Listing a class's fingerprints, and going from a match back to its bases |
+| Looking up two terms, against a single power | The two smallest terms of every sum in the range are in the table of pairs, and a look-up never misses them | Which classes are searched, what is looked up, and finding the two bases |
+| The table for three terms a side | Every two terms are filed under the right class and size. The sizes that are chosen for a window take in all that it needs | Listing those entries, and going from a match back to its bases |
+| Merging | A way that a window found reads back unchanged, and the key that it's sorted by never falls as the sum rises | Gathering each sum's ways, and making its lines from them |
 
 ### Only tested
 - The whole answer, whatever the range, the budget and the number of cores. It's compared with a plain model, brute force in Python, known results and the answers from before the program was tuned.
 - A signal stops a search at once, whatever it's busy with. The search has missed nothing in its range, and going on with its `--from` makes up the whole search (test/interrupt.py).
 - With `--ways` or `--records`, a stopped search ends a partly printed line after a whole way, and going on gives just the finished lines of an unbroken run (src/output.tests and test/interrupt.py).
-- A sum whose ways overflow a window loses none of them, whether they're stored or not (src/crowd.tests).
+- A sum with more ways than a window holds loses none of them, whether the budget can store them or they're listed the slow way (src/crowd.tests).
 - A sum is never taken the slow way if its ways would fit four times over, in small drawn searches on up to six cores. One with 300,000 equalities takes seconds, if the budget holds its ways and the table of pairs (test/many_ways.py).
 - The warning comes once, before the first slow sum's lines, and changes nothing else (test/many_ways.py).
 - The whole process's peak memory is within `--memory`, on 33 searches with budgets from 7M to about 90M. Some have ways that only just fit, and only just don't, and one has a line of 98M in a budget of 7M (test/memory.py, which needs GNU time on Linux). The budget is kept by estimates of what each part takes, and of what the allocator keeps. Nothing measures it as the program runs.
