@@ -18,3 +18,41 @@ README.md or NOTES.md allows each of these, but they could hurt a user. The wors
 3. **Without `--ways`, going on after a stop can repeat any number of lines.** `1 6 1000 --from 200`, stopped after a second, printed 2,680,076 equalities and said to go on with `--from 200`. Joining the two outputs gives each of those twice, and the closing lines don't say so.
 4. **A record outside the "Complete" range looks like any other.** `2 2 73 --records` ends with 5525 and `(5 ways)`, though 5525 has 6, one of them with the base 74. Only the last closing line shows that it's in doubt.
 5. **An equality that only pads a shorter one has no mark.** 4,500 of the 22,529 lines of `3 3 100` have a term on both sides, as in `1730 = 1^3 + 1^3 + 12^3 = 1^3 + 9^3 + 10^3`.
+
+## 2027-01-07, a second review of the same code (f0dc606)
+**I found one bug: a search can go over `--memory`.** I found no wrong or missing line.
+
+### The bug
+**With a high exponent and a small budget, the process takes up to 10% more than its budget.**
+- **Input:** `60 4 700 --memory 13M`, on four cores. This measures it:
+
+      /usr/bin/time -f %M timeout -s INT 60 tmp/main 60 4 700 --memory 13M
+
+- **The right answer:** a peak of at most 13,312K. The spec has the search work "within a memory budget", and rule 6 in NOTES.md says that the whole process stays within it.
+- **What it did:** five of seven runs on an idle machine went over, with no warning, and peaked at 13,940K to 14,624K. The three that I timed were over after 6 to 12 s. The peak varies, so one run within the budget doesn't show that it's mended.
+
+These went over too. The last three shared the cores with other searches.
+
+| Arguments | Budget | Highest peak | Runs that went over |
+|-|-:|-:|-:|
+| `60 4 500 --memory 13M`, which ends in 12 s | 13,312K | 14,556K | 1 of 3 |
+| `60 4 700 --memory 10M` | 10,240K | 10,652K | 2 of 3 |
+| `36 4 600 --memory 9M` | 9,216K | 9,416K | 1 of 3 |
+| `30 4 800 --memory 10M` | 10,240K | 10,884K | 1 of 1 |
+| `40 10 33 --memory 9M` | 9,216K | 9,488K | 1 of 1 |
+| `60 4 1200 --memory 16M` | 16,384K | 17,564K | 1 of 1 |
+
+I only saw it with exponents from 30 to 60 and budgets from 9M to 16M. On one core, `60 4 700 --memory 13M` peaked at 7,496K. In the default budget, `100 8 100` crept from 80% after 95 s to 91% after six minutes, and was still there when I stopped it at nine and a half.
+
+### What I tried
+- Peak memory over longer runs than the last review's: about 200 searches of up to 15 s to 10 minutes each, most with high exponents. That found the bug.
+- About 1,200 drawn searches against a separate brute force, of which about 660 had lines. Most were narrow ranges under large limits, up to about 20 million, some around 2^62, 2^63 and 2^64, and some around a scaled known equality. The rest were wide ranges, in searches of up to 60 million sums. None differed. One was cut off at 40 s (see 2 below), and matched in the default budget.
+- Speed, for exponents from 5 to 500 with up to 12 terms, and for 19 kinds of search as the limit goes from 1,000 to 3 million, in 256M and 3G. The only cliff was the last review's first gap.
+- Its surroundings: `nohup`, `timeout`, suspending and continuing, a non-blocking pipe, a reader that paused for 15 minutes, a closed or full standard error, and limits on file size, stack and open files. Each gave the right lines or the right error.
+- Other spellings of sizes and sums, and budgets far above the machine's memory.
+
+### For the owner to decide
+The last review's five still stand. These are new, and the worst is first.
+1. **Ctrl-C loses the range if the output goes through a pipe.** With `3 2 1000000 --records | tee log`, Ctrl-C ends `tee` too. The log then has the records but no closing lines, and standard error is empty, so nothing says where to go on from. `tee -i` and `> log` keep them. Should the range go to standard error when it can't be printed, or README.md mention `tee -i`?
+2. **A budget that's near a large table's size is very slow, with no warning.** `2 2 12945205 --from 144863608726127 --to 144863641822517 --records` takes 14 s in the default budget. With `--memory 146M` it had covered a tenth of that range after 60 s. README.md allows this.
+3. **A budget that the machine can't supply ends in a stack trace.** `3 2 1000000000000 --memory 1000T` prints "The program ran out of memory" and exits with 102, a code that README.md doesn't list. Without `--memory`, such a search is refused with the size that it needs, however far that's beyond the machine.
