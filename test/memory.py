@@ -2,35 +2,8 @@
 """Measures the whole process's peak memory, and checks it against --memory."""
 import os
 import re
-import subprocess
-import sys
 
-PROGRAM = os.environ["PROGRAM"]
-
-# A child of Python's would inherit Python's own peak, which is above the smallest budgets.
-TIME = "/usr/bin/time"
-
-if sys.platform != "linux" or not os.path.exists(TIME):
-    with open(os.environ["SKIP_FILE"], "w") as reason:
-        reason.write("it needs GNU time, on Linux")
-    sys.exit(0)
-
-
-def run(arguments, mebibytes, exit_code):
-    """Returns the standard error of a run that kept within its budget."""
-    command = [PROGRAM, *arguments.split(), "--memory", f"{mebibytes}M"]
-    outcome = subprocess.run(
-        [TIME, "-q", "-o", "peak", "-f", "%M", *command],
-        stdout=subprocess.DEVNULL,
-        stderr=subprocess.PIPE,
-        text=True,
-    )
-    assert outcome.returncode == exit_code, (command, outcome.returncode, outcome.stderr)
-    with open("peak") as peak:
-        kibibytes = int(peak.read())
-    assert 0 < kibibytes <= mebibytes * 1024, (command, kibibytes)
-    return outcome.stderr
-
+from peak import run
 
 # Each of these is refused before it takes much memory, and then fits in just what it asked for.
 for arguments in [
