@@ -9,7 +9,7 @@
 3. I see each equality once, and never again with its terms reordered or its sides swapped.
 4. An equality is marked as scaled if it's a smaller one with every base multiplied by the same number, and only then. With `--ways`, that goes by all the bases of all of a line's ways.
 5. Equalities come in increasing order of their sums.
-6. The whole process stays within my memory budget, even on a sum whose ways only just fit or only just don't, and however long a line is. The budget never changes the answer.
+6. The whole process stays within my memory budget, whatever the exponent and however long it runs, even on a sum whose ways only just fit or only just don't, and however long a line is. The budget never changes the answer.
 7. With `--ways` and no `--records`, a sum in the searched range has a line just when it has the ways that I asked for. That line has every one of its ways, once each and exactly true, and their right number.
 8. With `--ways` or `--records`, stopping and going on as I'm told gives just the finished lines of an unbroken run, with none lost, added or repeated.
 9. With `--records`, a sum in the searched range has a line just when `--ways N` would give it one, and it has more ways than every lower such sum in that range. The line is just as `--ways` prints it.

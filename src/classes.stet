@@ -13,6 +13,9 @@ import ./wide
 pub const max_modulus = 65_535
 pub type Modulus = Int where 1 <= it <= max_modulus
 
+// Each takes a kilobyte, out of what the budget sets aside for the program.
+pub const max_groups = 1024
+
 pub const lanes = 16
 const top_level = 255
 const runs_per_job = 1024
@@ -47,6 +50,10 @@ type Place { group: u16, rank: u16 }
 
 pub fn BaseGroups.new(powers: Powers, modulus: Modulus) -> BaseGroups {
   var bases = BaseGroups { fingerprints: List.filled(powers.limit + lanes, 0) }
+
+  // These take no memory until they're used, while each block that they outgrew would stay behind.
+  bases.groups.reserve_exact(min(powers.limit, max_groups))
+  bases.places.reserve_exact(min(powers.limit, max_modulus))
   bases.regroup(powers, modulus)
   bases
 }
@@ -173,8 +180,13 @@ pub type Side {
   occupied: List<u64> = [],  // a bit for each remainder that has runs
 }
 
-pub fn Side.new(terms: Positive, limit: Positive, most_runs: Positive) -> Side {
-  Side { runs: Runs(terms, limit, most_runs) }
+pub fn Side.new(
+  terms: Positive,
+  limit: Positive,
+  most_runs: Positive,
+  cores: Positive = 1,
+) -> Side {
+  Side { runs: Runs(terms, limit, most_runs, cores) }
 }
 
 // Call this after the runs have changed. It's a counting sort. The offset is added to every sum's
@@ -188,7 +200,7 @@ pub fn Side.group(edit self, bases: BaseGroups, offset: Fingerprint = 0) {
   })
 
   @starts.clear()
-  @starts.grow_to(bases.modulus + 3, 0)
+  room.grow(edit @starts, bases.modulus + 3, max_modulus + 3, 0)
   for class in @classes { @starts[Int(class) + 2] += 1 }
 
   @occupied.clear()

@@ -14,7 +14,7 @@ fn expect_listed(
   cores: Positive,
 ) -> List<Fingerprint> {
   groups = BaseGroups(powers, modulus)
-  var side = Side(terms, powers.limit, 100_000)
+  var side = Side(terms, powers.limit, 100_000, 4)
   side.runs.fill(powers, window, cores)
   side.group(groups)
 

@@ -80,7 +80,7 @@ pub fn Crew.new(
       none
     },
     originals: Originals(question, last, capacity.originals),
-    shorter: Side(question.fewest_terms(), question.limit, capacity.runs),
+    shorter: Side(question.fewest_terms(), question.limit, capacity.runs, capacity.workers),
     workers: new_workers(question, capacity),
   }
 }
@@ -93,7 +93,7 @@ fn new_workers(question: Question, capacity: Capacity) -> List<Worker> {
 // Frees the lists that windows fill, and has them leave room for crowds. The tables stay.
 pub fn Crew.shrink(edit self) {
   @capacity = @capacity.beside_crowds()
-  @shorter = Side(@question.fewest_terms(), @question.limit, @capacity.runs)
+  @shorter = Side(@question.fewest_terms(), @question.limit, @capacity.runs, @capacity.workers)
   @workers = new_workers(@question, @capacity)
 }
 

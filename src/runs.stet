@@ -13,26 +13,36 @@ pub type Runs {
   pub readonly terms: Positive,
   pub readonly most: Positive,
   limit: Positive,
+
+  // There's one for each core, for as long as the search lasts. If they were made again for another
+  // number of cores, the allocator would keep the old ones.
   parts: List<Part>,
+  parts_in_use: Positive = 1,
 }
 
 // What one core listed. Each row has a run's `low`, its `high` and then its larger bases.
 type Part { rows: Packed, extent: Extent = Extent {} }
 
-pub fn Runs.new(terms: Positive, limit: Positive, most: Positive) -> Runs {
-  Runs { terms, most, limit, parts: [Part { rows: Packed(limit, most * (terms + 1)) }] }
+pub fn Runs.new(terms: Positive, limit: Positive, most: Positive, most_cores: Positive) -> Runs {
+  share = most.ceil_div(most_cores)
+  parts = List.filled(most_cores, Part { rows: Packed(limit, share * (terms + 1)) })
+  Runs { terms, most: share * most_cores, limit, parts }
 }
 
-// Replaces the runs with the window's, leaving out the empty ones. It fails if a core finds more
-// than its share of `most`.
+// Replaces the runs with the window's, leaving out the empty ones. It uses all of the cores if
+// `cores` of them haven't room, and fails if one still finds more than its share of `most`.
 pub fn Runs.fill(edit self, powers: Powers, window: Window, cores: Positive) {
-  (terms, limit, share) = (@terms, @limit, @most.ceil_div(cores))
-  @clear()
-  if @parts.size != cores {
-    @parts = List.filled(cores, Part { rows: Packed(limit, share * (terms + 1)) })
+  @fill_parts(powers, window, cores) catch Full {} {
+    if cores == @parts.size { fail Full {} }
+    @fill_parts(powers, window, @parts.size)
   }
+}
 
-  @parts.parallel_each((number, edit part) => {
+fn Runs.fill_parts(edit self, powers: Powers, window: Window, cores: Positive) {
+  (terms, limit, share) = (@terms, @limit, @most / @parts.size)
+  @clear()
+  @parts_in_use = cores
+  @parts[..cores].parallel_each((number, edit part) => {
     // The parts share cache lines, so this one is filled elsewhere.
     var filled = replace(edit part, Part { rows: Packed(limit, 0) })
     Walk { terms, top: limit, parts: cores, part: number }.each_run(powers, window, run => {
@@ -73,11 +83,11 @@ pub fn Runs.extent(self) -> Extent {
 
 // Every id is below this. If the parts are uneven, some numbers below it have no run.
 pub fn Runs.id_limit(self) -> Int {
-  @parts.size * (@parts.map(part => part.extent.runs).max() else panic("there's always a part"))
+  @parts_in_use * (@parts.map(part => part.extent.runs).max() else panic("there's always a part"))
 }
 
 pub inline fn Runs.get(self, id: RunId) -> StoredRun? {
-  parts = u32(@parts.size)
+  parts = u32(@parts_in_use)
   part = @parts[id % parts]
   row = Int(id / parts)
   if row >= part.extent.runs { return none }
@@ -97,4 +107,16 @@ pub fn StoredRun.put_bases(self, smallest: Positive, edit bases: List<Positive>)
   bases.clear()
   bases.push(smallest)
   for term in 1..@terms { bases.push(@base(term)) }
+}
+
+test "runs that don't fit one core's share are dealt to all of the cores" {
+  (powers, window) = (Powers(1, 12, 1), Window { after: [0], last: [24] })
+  var runs = Runs(2, 12, 12, 4)
+  for cores in [1, 4, 2, 3] {
+    runs.fill(powers, window, cores)
+    expect runs.extent().runs == 12 and runs.id_limit() == 12
+  }
+
+  runs = Runs(2, 12, 8, 4)
+  expect runs.fill(powers, window, each(1, 4)) fails Full {}
 }

@@ -12,9 +12,6 @@ import ./copies { Scaling }
 import ./question { Exponent, Positive, Question, power_sum }
 import ./remainders
 
-// Each takes a kilobyte, out of what the budget sets aside for the program.
-const max_base_groups = 1024.0
-
 // Smaller lists would take more memory than the budget allows for each tail.
 const least_class_tails = 512.0
 
@@ -352,7 +349,7 @@ fn best_multiple(
     product = modulus * factor.modulus
     if product > top { break }
     if modulus.gcd(factor.modulus) > 1 { continue }
-    if shape.base_groups * factor.shape.base_groups > max_base_groups { continue }
+    if shape.base_groups * factor.shape.base_groups > F64(classes.max_groups) { continue }
 
     (time, rest) = best_multiple(product, shape.times(factor.shape), factors[at + 1..], top, work)
     if time < least { (least, best) = (time, factor.times(rest)) }
