@@ -1,14 +1,17 @@
 #!/usr/bin/env python3
 """Checks that a stopped search says where to go on from, once a paused reader has had its minute."""
 import os
+import random
 import signal
 import sys
 import time
 
 sys.path.insert(0, os.path.join(os.path.dirname(__file__), "..", "test"))
-from stopped import check_rescue, start
+from stopped import SIGNALS, check_rescue, draw_search, start
 
+rng = random.Random(60)
 searches = [(start("3 2 100000"), signal.SIGINT)]
+searches += [(start(draw_search(rng)), rng.choice(SIGNALS)) for _ in range(20)]
 
 time.sleep(5)  # Every pipe is full by now.
 for search, stop_signal in searches:

@@ -15,6 +15,20 @@ for number in SIGNALS:
     signal.signal(number, signal.SIG_DFL)
 
 
+def draw_search(rng):
+    """Returns the arguments of a search that has far more to print than a pipe holds."""
+    question, kinds = rng.choice(
+        [
+            ("3 2 100000", ["", "--ways 2"]),
+            ("2 2 5000", ["", "--ways 2"]),
+            ("2 1 3000 --against 3", ["", "--ways 2"]),
+            ("2 5 300", ["", "--ways 2", "--records"]),
+            ("1 12 1000", ["", "--ways 2", "--records"]),  # with very long lines
+        ]
+    )
+    return f"{question} {rng.choice(kinds)} --memory {rng.choice([7, 9, 256])}M"
+
+
 def start(arguments, **options):
     command = [os.environ["PROGRAM"], *arguments.split()]
     search = subprocess.Popen(command, bufsize=0, stdout=subprocess.PIPE, stderr=subprocess.PIPE, **options)
