@@ -5,9 +5,9 @@ import io
 import ./lines
 import ./piece { Piece }
 import ./question { Question }
-import ./report
 import ./search { previous }
 import ./sum_lines { Selection }
+import ./summary { Summary }
 
 pub locked port Output = Printer { add, reach, is_over, close }
 
@@ -16,13 +16,11 @@ pub locked type Printer {
   first: Nat,
   last: Nat,
   transcript: Transcript,
-
-  // Every line whose sum is in the range, and is no greater than this, has been printed.
-  searched_to: Nat,
+  written: Summary,
   is_closed: Bool = false,
   loss: io.Error? = none,
 }
-  claim if @transcript is :sums(transcript) { @searched_to == transcript.searched_to }
+  claim if @transcript is :sums(transcript) { @written.searched_to == transcript.searched_to }
 
 type Transcript = equalities(lines.Transcript) | sums(sum_lines.Transcript)
 
@@ -39,12 +37,14 @@ pub fn Printer.new(
   selection: Selection? = none,
 ) -> Printer {
   searched_to = previous(first)
-  transcript: Transcript = match selection {
-    some(sums) => :sums(sum_lines.Transcript(searched, sums, searched_to))
-    none => :equalities(lines.Transcript(searched))
+  if selection is some(sums) {
+    transcript = sum_lines.Transcript(searched, sums, searched_to)
+    written = Summary.of_sums(transcript)
+    return Printer { asked, first, last, transcript: :sums(transcript), written }
   }
 
-  Printer { asked, first, last, transcript, searched_to }
+  written = Summary { counts: :equalities(lines.Tally {}), searched_to }
+  Printer { asked, first, last, transcript: :equalities(lines.Transcript(searched)), written }
 }
 
 // Prints the search's next lines.
@@ -61,11 +61,13 @@ pub fn Printer.add(edit self, piece: Piece) fails Closed {
     :equalities(transcript) => {
       last = piece.as_equalities().last else return
       transcript.add(piece.as_equalities())
-      @searched_to = previous(last.sum)  // That sum may have more lines to come.
+
+      // The last sum may have more lines to come.
+      @written = Summary { counts: :equalities(transcript.tally), searched_to: previous(last.sum) }
     }
     :sums(transcript) => {
       transcript.add(piece.as_sums())
-      @searched_to = transcript.searched_to
+      @written = Summary.of_sums(transcript)
     }
   }
 
@@ -78,31 +80,23 @@ pub fn Printer.add(edit self, piece: Piece) fails Closed {
 
 // Records that every line up to this sum has been added.
 pub fn Printer.reach(edit self, sum: Nat) fails Closed {
-  claim if succeeds { @searched_to == sum }
+  claim if succeeds { @written.searched_to == sum }
 
   if @is_closed { fail Closed {} }
   if edit @transcript is :sums(transcript) { transcript.reach(sum) }
-  @searched_to = sum
+  @written.searched_to = sum
 }
 
-pub fn Printer.is_over(self) -> Bool { @loss is not none or @searched_to.compare(@last) >= 0 }
+pub fn Printer.is_over(self) -> Bool {
+  @loss is not none or @written.searched_to.compare(@last) >= 0
+}
 
 // Prints what has been searched. It fails if any output was lost.
 pub fn Printer.close(edit self) fails io.Error {
   @is_closed = true
   if @loss is some(loss) { fail loss }
   io.with_stdout(print => {
-    match @transcript {
-      :equalities(transcript) => print(report.equality_counts(transcript.tally))
-      :sums(transcript) => {
-        if transcript.is_within_line() { print(" ...\n") }
-        print(report.sum_counts(transcript.selection, transcript.tally))
-      }
-    }
-
-    print(report.coverage(@asked, @first, @searched_to))
-    if @is_over() { return }
-    new_ways = if @transcript is :sums(transcript) { transcript.ways_to_go_on() } else { none }
-    print(report.resumption(@searched_to, new_ways))
+    if @written.is_within_line { print(" ...\n") }
+    print(@written.closing_lines(@asked, @first, @last))
   })
 }

@@ -26,7 +26,7 @@ spec fn Selection.goes_on_as(self, rest: Selection, earlier: [Draft]) -> Bool {
 }
 
 // Returns the selection for the sums after the lines that the tally counts.
-fn Selection.after(self, tally: Tally) -> Selection {
+pub fn Selection.after(self, tally: Tally) -> Selection {
   if @only_records and tally.most is some(most) {
     Selection { ..self, least_ways: Nat.from_u64(u64(most.ways) + 1) }
   } else {
@@ -70,7 +70,7 @@ spec fn Record.is_best_of(self, lines: [Draft]) -> Bool {
 fn Tally.is_beaten_by(self, ways: Int) -> Bool { ways > (@most?.ways else 0) }
 
 // Adds the counts of lines with larger sums.
-fn Tally.add(edit self, later: Tally) {
+pub fn Tally.add(edit self, later: Tally) {
   @found += later.found
   @scaled += later.scaled
   if later.most is some(record) and @is_beaten_by(record.ways) { @most = record }

@@ -1,0 +1,104 @@
+// What the closing lines say of some output.
+import big { Nat }
+import ./lines
+import ./question { Positive, Question }
+import ./report
+import ./search { previous }
+import ./sum_lines { Record, Selection }
+
+pub data Summary {
+  counts: Counts,
+
+  // It has the whole of every line whose sum is in the range, and is no greater than this.
+  searched_to: Nat,
+  is_within_line: Bool = false,  // of the next sum
+  new_ways: Nat? = none,         // the --ways to go on with, if that has to change
+}
+
+pub type Counts = equalities(lines.Tally) | sums(Selection, sum_lines.Tally)
+
+pub fn Summary.of_sums(transcript: sum_lines.Transcript) -> Summary {
+  Summary {
+    counts: :sums(transcript.selection, transcript.tally),
+    searched_to: transcript.searched_to,
+    is_within_line: transcript.is_within_line(),
+    new_ways: transcript.ways_to_go_on(),
+  }
+}
+
+// Adds the start of a piece that was cut off. A piece only has its totals, so the lines are read
+// back from its text.
+pub fn Summary.add_whole_lines(edit self, text: Str) {
+  (whole, some(_)) = text.cut_last('\n') else return
+  for line in whole.split('\n') { @add_line(line) }
+}
+
+fn Summary.add_line(edit self, line: Str) {
+  sum = if replace(edit @is_within_line, false) {
+    @searched_to.add(Nat.from_u64(1))
+  } else {
+    Nat.parse_decimal(line.cut(' ').0, line.size) else panic("a line begins with its sum")
+  }
+
+  scaled = Int(line.contains("scaled by"))
+  match edit @counts {
+    :equalities(tally) => {
+      tally.found += 1
+      tally.scaled += scaled
+      @searched_to = previous(sum)  // That sum may have more lines to come.
+    }
+    :sums(selection, tally) => {
+      ways = way_count(line) else panic("a sum's line ends with its number of ways")
+      tally.add(sum_lines.Tally { found: 1, scaled, most: Record { ways, sum } })
+      if selection.only_records { @new_ways = selection.after(tally).least_ways }
+      @searched_to = sum
+    }
+  }
+}
+
+fn way_count(line: Str) -> Positive? {
+  ending = try line.cut_last('(').1
+  Positive.of(try ending.cut(' ').0.to_int())
+}
+
+// The search was for the sums from `first` to `last`.
+pub fn Summary.closing_lines(self, asked: Question, first: Nat, last: Nat) -> Text {
+  var text = match @counts {
+    :equalities(tally) => report.equality_counts(tally)
+    :sums(selection, tally) => report.sum_counts(selection, tally)
+  }
+
+  text.add(report.coverage(asked, first, @searched_to))
+  if @searched_to.compare(last) < 0 { text.add(report.resumption(@searched_to, @new_ways)) }
+  text
+}
+
+test "an equality only counts once its line has ended" {
+  var summary = Summary { counts: :equalities(lines.Tally {}), searched_to: Nat.zero() }
+  summary.add_whole_lines("1729 = 1^3 + 12^3 = 9^3 + 10^3")
+  expect summary.counts == :equalities(lines.Tally {}) and summary.searched_to.is_zero()
+
+  summary.add_whole_lines("13832 = 2^3 + 24^3 = 18^3 + 20^3 (scaled by 2)\n206")
+  expect summary.counts == :equalities(lines.Tally { found: 1, scaled: 1 })
+  expect summary.searched_to == Nat.from_u64(13_831)
+}
+
+test "a record counts even if its line began in an earlier piece" {
+  records = Selection { least_ways: Nat.from_u64(2), only_records: true }
+  var summary = Summary {
+    counts: :sums(records, sum_lines.Tally {}),
+    searched_to: Nat.from_u64(324),
+    is_within_line: true,
+  }
+
+  summary.add_whole_lines(" = 10^2 + 15^2 (3 ways)\n1105 = 4^2 + 33^2")
+  squares = Question { exponent: 2, left_terms: 2, right_terms: 2, limit: 100 }
+  expect summary.closing_lines(squares, Nat.from_u64(320), squares.largest_sum()) == """
+    # Records with 2 ways or more: 1, of which scaled copies: 0
+    # Most ways: 3, first at 325
+    # Fully searched: sums from 320 to 325, with bases up to 100
+    # Complete for bases of any size: sums from 320 to 325
+    # Stopped early. To go on, run it again with --from 326 --ways 4
+
+    """
+}
