@@ -1,7 +1,7 @@
 # Notes
 
 ## Open questions about the spec
-- Is it right that a stopped `--records` names a new `--ways` as well as a `--from`? The ticket doesn't mention stopping. But sums below `--from` set no record, so `--from` alone would print lines that an unbroken run doesn't, against rule 8.
+None.
 
 ## Rules that must always hold
 1. Every equality that I'm shown is exactly true, however large its numbers are.
@@ -13,6 +13,7 @@
 7. With `--ways` and no `--records`, a sum in the searched range has a line just when it has the ways that I asked for. That line has every one of its ways, once each and exactly true, and their right number.
 8. With `--ways` or `--records`, stopping and going on as I'm told gives just the finished lines of an unbroken run, with none lost, added or repeated.
 9. With `--records`, a sum in the searched range has a line just when `--ways N` would give it one, and it has more ways than every lower such sum in that range. The line is just as `--ways` prints it.
+10. If I'm told that a range was searched, even on standard error, all of its lines were written whole.
 
 ## Other rules that a user would notice
 - The sides have the same number of terms, unless `--against` gives the right side its own.
@@ -37,4 +38,7 @@
 - Without `--ways`, a stopped search may have printed some equalities of the sum just after its finished range. Going on with `--from` prints those again.
 - With `--ways`, a line that ends in ` ...` has the sum just after the finished range. Output that was already on its way at a signal is still printed, so a line with less than about 64K to go is usually finished and counted.
 - SIGTERM and SIGHUP stop a search as Ctrl-C does. The work on an unfinished window is lost, and going on does it again.
-- After a signal, a slow reader gets a minute to take the last lines. If it doesn't, or at a second Ctrl-C, the search ends with no range.
+- After a signal, a slow reader gets a minute to take the last lines. A second Ctrl-C ends the search at once, with no range.
+- The closing lines wait a tenth of a second after a signal, in case it has ended the reader too. A closed pipe waits as long for a signal, before the search ends in silence.
+- Closing lines on standard error go by the lines that were written whole. If a write to a file fails partway, as on a full disk, they leave out all of that write's lines.
+- A signal that comes while a finished search is waiting to write its closing lines is treated the same way, and then they have no `--from`.

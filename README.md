@@ -35,6 +35,15 @@ No other slowness gets a warning, though a small budget can slow any search.
 
 Ctrl-C stops a search at once, and prints the range that it finished and the `--from` that goes on from there. The exit code is 2 for a wrong argument or a budget that's too small, and 3 if the output couldn't be written.
 
+If a signal stops a search and standard output won't take the closing lines, they go to standard error. That happens when Ctrl-C ends the reader too, as it does `tee`, or when a reader has paused and a minute has passed.
+
+    equal-sums: the output may lack its last lines, or end partway through one
+    # Records with 2 ways or more: 3, of which scaled copies: 0
+    ...
+    # Stopped early. To go on, run it again with --from 269358239895734 --ways 5
+
+Their counts and range go only by lines that were written whole. But the program can't know what the reader kept, and one that's killed loses whatever was still in the pipe. So for a log that you can rely on, use `| tee -i log` or `> log`.
+
 ## Numbers with many ways
     $ tmp/equal-sums 3 2 450 --ways 3
     87539319 = 167^3 + 436^3 = 228^3 + 423^3 = 255^3 + 414^3 (3 ways)

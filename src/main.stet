@@ -19,8 +19,9 @@ import ./sum_lines { Selection }
 
 const stop_signals: List<unix.SignalKind> = [:int, :term, :hup]
 
-// How long a slow reader gets to take the last lines after a signal. A second Ctrl-C doesn't wait.
-const stop_grace = 1m
+// After a signal, the program is killed if even standard error is stuck for this long. A second
+// Ctrl-C doesn't wait.
+const stop_limit = output.grace + 5s
 
 // Finds equal sums of TERMS powers, whose bases go from 1 to LIMIT. "3 2 12" finds 1729.
 data Options {
@@ -121,20 +122,27 @@ fn run(options: Options) {
   (first, last) = range(options, asked)
   selection = selection_for(options)
   job = Job { asked, question, selection, first, last, capacity, verbose: options.verbose }
-  (_, received) = sockets.until_signal(stop_signals, stop_grace, () => {
+  printer = Printer(asked, question, first, last, selection, is_output_a_file())
+  (_, received) = sockets.until_signal(stop_signals, stop_limit, () => {
     sockets.receive_signals(stop_signals, signals => {
-      with Output = Printer(asked, question, first, last, selection),
-          Searcher = cores.Crew<Job>.new(1) {
-        cores.with_threads(
-          Searcher,
-          () => watch(job, signals),
-          (take started) => run_search(started),
-        )
+      with Output = copy printer, Searcher = cores.Crew<Job>.new(1) {
+        output.with_grace(() => {
+          cores.with_threads(
+            Searcher,
+            () => watch(job, signals),
+            (take started) => run_search(started),
+          )
+        })
       }
     })
   })
 
   if received is some(signal) { Signals.exit_with_signal(signal) }
+}
+
+fn is_output_a_file() -> Bool {
+  stat = io.stat("/dev/stdout") catch _ { return false }  // This only affects speed.
+  stat is some(found) and found.kind is :file
 }
 
 type Job {
@@ -152,20 +160,16 @@ type Job {
 // The search has a thread of its own, so that this one is always free to notice a signal.
 locked port Searcher = cores.Crew<Job>
 
-const search_ended = tasks.Notify.new()
-
 // Starts the search, and closes the output once that has ended or a signal has come.
 fn watch(job: Job, signals: sockets.SignalQueue) {
   // If the system refuses a thread, the search still runs, and only a signal's range is lost.
   if not Searcher.start(job) { run_search(job) }
-  if not search_ended.wait_until(() => Output.is_over()) and latest(signals) is some(signal) {
-    // Returning or failing would wait for the search's window.
-    Output.close() catch lost { _ = report_loss(lost) }
+  output.close()
+  if Output.is_stopped() and latest(signals) is some(signal) {
+    // Returning would wait for the search's window.
     Signals.exit_with_signal(signal)
     tasks.quit(signal.exit_code())
   }
-
-  Output.close()
 }
 
 // The queue may begin with signals that a background job was told to ignore.
@@ -179,7 +183,6 @@ fn latest(signals: sockets.SignalQueue) -> unix.SignalKind? {
 
 fn run_search(job: Job) {
   print_equalities(job) catch output.Closed {} {}
-  search_ended.wake_all()
 }
 
 fn print_equalities(job: Job) {
@@ -190,7 +193,7 @@ fn print_equalities(job: Job) {
     Search(question, job.first, last, Planner(question, split), job.capacity, job.selection)
   var shown_modulus: Int? = none, has_warned = false
   while not search.is_done() {
-    search.advance(sum => warn_once(sum, edit has_warned), piece => Output.add(piece))
+    search.advance(sum => warn_once(sum, edit has_warned), piece => output.add(piece))
     Output.reach(search.searched_to)
 
     // Every search begins with a few windows that are too narrow to split.

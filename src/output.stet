@@ -2,6 +2,8 @@
 // with one window for hours, so that the output can be closed at any moment.
 import big { Nat }
 import io
+import system
+import tasks
 import ./lines
 import ./piece { Piece }
 import ./question { Question }
@@ -9,18 +11,50 @@ import ./search { previous }
 import ./sum_lines { Selection }
 import ./summary { Summary }
 
-pub locked port Output = Printer { add, reach, is_over, close }
+// How long a slow reader gets to take the last lines after a signal.
+pub const grace = 1m
+
+// A signal that ends the reader too may be noticed a little before the reader goes, or after.
+const settling_time = 100ms
+
+// A pipe takes all of a write this small, or none of it. So what it took is known even if it
+// closes.
+const atomic_bytes = 4096
+
+const changed = tasks.Notify.new()
+
+pub locked port Output = Printer {
+  begin,
+  finish,
+  lose,
+  reach,
+  stop,
+  close,
+  is_file,
+  is_stopped,
+  is_over,
+}
 
 pub locked type Printer {
   asked: Question,
   first: Nat,
   last: Nat,
   transcript: Transcript,
+  goes_to_file: Bool,
+
+  // A line only counts here once all of it has been written.
   written: Summary,
+  pending: Summary? = none,  // what that will be, if a piece is on its way
+
+  has_signal: Bool = false,
   is_closed: Bool = false,
   loss: io.Error? = none,
 }
-  claim if @transcript is :sums(transcript) { @written.searched_to == transcript.searched_to }
+  claim if @transcript is :sums(transcript) and @loss is none {
+    (@pending else @written).searched_to == transcript.searched_to
+  }
+
+  claim @is_closed or @loss is none
 
 type Transcript = equalities(lines.Transcript) | sums(sum_lines.Transcript)
 
@@ -35,68 +69,174 @@ pub fn Printer.new(
   first: Nat,
   last: Nat,
   selection: Selection? = none,
+  goes_to_file: Bool = false,
 ) -> Printer {
   searched_to = previous(first)
   if selection is some(sums) {
     transcript = sum_lines.Transcript(searched, sums, searched_to)
     written = Summary.of_sums(transcript)
-    return Printer { asked, first, last, transcript: :sums(transcript), written }
+    return Printer { asked, first, last, transcript: :sums(transcript), goes_to_file, written }
   }
 
-  written = Summary { counts: :equalities(lines.Tally {}), searched_to }
-  Printer { asked, first, last, transcript: :equalities(lines.Transcript(searched)), written }
+  transcript = lines.Transcript(searched)
+  written = Summary { counts: :equalities(transcript.tally), searched_to }
+  Printer { asked, first, last, transcript: :equalities(transcript), goes_to_file, written }
 }
 
-// Prints the search's next lines.
-pub fn Printer.add(edit self, piece: Piece) fails Closed {
-  // No line is printed unchecked, or after the closing lines.
-  claim before io.with_stdout(_) {
+// Checks a piece that's about to be written.
+pub fn Printer.begin(edit self, piece: Piece) fails Closed {
+  claim fails == old @is_closed and identical(@written, old @written)
+  claim if succeeds {
     lines.Transcript.add returned _ or sum_lines.Transcript.add returned _
   }
-
-  claim if old @is_closed { io.with_stdout never called }
 
   if @is_closed { fail Closed {} }
   match edit @transcript {
     :equalities(transcript) => {
-      last = piece.as_equalities().last else return
       transcript.add(piece.as_equalities())
 
       // The last sum may have more lines to come.
-      @written = Summary { counts: :equalities(transcript.tally), searched_to: previous(last.sum) }
+      before_last = piece.as_equalities().last.map(last => previous(last.sum))
+      searched_to = before_last else @written.searched_to
+      @pending = Summary { counts: :equalities(transcript.tally), searched_to }
     }
     :sums(transcript) => {
       transcript.add(piece.as_sums())
-      @written = Summary.of_sums(transcript)
+      @pending = Summary.of_sums(transcript)
     }
   }
+}
 
-  // After a loss, no range is printed.
-  io.with_stdout(print => print(piece.text())) catch e {
-    @loss = e
-    fail Closed {}
-  }
+// Records that all of that piece has been written.
+pub fn Printer.finish(edit self) {
+  @written = @pending.take() else panic("a piece has been begun")
+  if @is_over() { changed.wake_all() }
+}
+
+// Records that only its `start` could be written.
+pub fn Printer.lose(edit self, start: Str, error: io.Error) {
+  @written.add_whole_lines(start)
+  (@pending, @loss, @is_closed) = (none, error, true)
+  changed.wake_all()
 }
 
 // Records that every line up to this sum has been added.
 pub fn Printer.reach(edit self, sum: Nat) fails Closed {
+  require @pending is none
   claim if succeeds { @written.searched_to == sum }
+
+  // The range never passes a line that was lost.
+  claim if old @loss is not none { identical(@written, old @written) }
 
   if @is_closed { fail Closed {} }
   if edit @transcript is :sums(transcript) { transcript.reach(sum) }
   @written.searched_to = sum
+  if @is_over() { changed.wake_all() }
 }
+
+// Records that a signal has come. A piece that's on its way may still be finished.
+pub fn Printer.stop(edit self) {
+  (@has_signal, @is_closed) = (true, true)
+  changed.wake_all()
+}
+
+pub fn Printer.is_file(self) -> Bool { @goes_to_file }
+pub fn Printer.is_stopped(self) -> Bool { @has_signal }
 
 pub fn Printer.is_over(self) -> Bool {
-  @loss is not none or @written.searched_to.compare(@last) >= 0
+  @pending is none and (@is_closed or @written.searched_to.compare(@last) >= 0)
 }
 
-// Prints what has been searched. It fails if any output was lost.
-pub fn Printer.close(edit self) fails io.Error {
+pub data Ending { closing_lines: Text, is_within_line: Bool, loss: io.Error? }
+
+pub fn Printer.close(edit self) -> Ending {
+  claim @is_closed
+
   @is_closed = true
-  if @loss is some(loss) { fail loss }
-  io.with_stdout(print => {
-    if @written.is_within_line { print(" ...\n") }
-    print(@written.closing_lines(@asked, @first, @last))
-  })
+  Ending {
+    closing_lines: @written.closing_lines(@asked, @first, @last),
+    is_within_line: @written.is_within_line,
+    loss: if @pending is none { @loss } else { output_error(:busy) },
+  }
+}
+
+// Prints the search's next lines.
+pub fn add(piece: Piece) {
+  // No line is printed unchecked, or after the closing lines.
+  claim before write(_) { Output.begin returned _ }
+
+  // A piece isn't counted until it has been written.
+  claim before Output.finish() { write(piece.text()) returned _ }
+
+  Output.begin(piece)
+  write(piece.text()) catch cut {
+    Output.lose(piece.text()[..cut.written_bytes], cut.error)
+    fail Closed {}
+  }
+
+  Output.finish()
+}
+
+data CutOff { written_bytes: Size, error: io.Error }
+
+fn write(text: Str) {
+  is_file = Output.is_file()
+  var done: Size = 0
+  while done < text.size {
+    // Small writes to a file are far slower, and it has no reader that could pause or go away.
+    part = if is_file { text[done..] } else { atomic_start(text[done..]) }
+    match Stdout.write_unbuffered(part, 0) {
+      :done => done += part.size
+      :torn(bytes) => fail CutOff { written_bytes: done + bytes, error: output_error(:canceled) }
+      :failed(reason) => fail CutOff { written_bytes: done, error: output_error(reason) }
+      else => fail CutOff { written_bytes: done, error: output_error(:canceled) }
+    }
+  }
+}
+
+// It ends with a line if it can, so that a paused reader is seldom left with part of one.
+fn atomic_start(text: Str) -> Str {
+  start = text.first_bytes(atomic_bytes)
+  if start.find_last('\n') is some(end) { start[..end + 1] } else { start }
+}
+
+fn output_error(reason: system.FsError) -> io.Error { io.Error { path: "standard output", reason } }
+
+// Runs `work`. If this task is canceled, as it is by a signal, that only stops the output. The
+// work's waits are canceled once the reader has had its grace.
+pub fn with_grace<E>(work: fn() fails E) {
+  tasks.cancel_when(
+    () => tasks.uncanceled(forever, () => tasks.cancel_when(work, wait_out_grace)),
+    () => {
+      _ = tasks.sleep(forever)
+      Output.stop()
+    },
+  )
+}
+
+fn wait_out_grace() {
+  if changed.wait_until(() => Output.is_stopped()) { _ = tasks.sleep(grace) }
+}
+
+// Waits until the search has ended or been stopped, and prints what has been searched. If output
+// was lost, a stopped search says that on standard error, and any other fails.
+pub fn close() {
+  if not changed.wait_until(() => Output.is_over()) {
+    // The grace is over. The canceled write is about to say how far it got, unless it's stuck.
+    _ = tasks.uncanceled(2s, () => changed.wait_until(() => Output.is_over()))
+  }
+
+  if Output.is_stopped() { _ = tasks.sleep(settling_time) }
+  ending = Output.close()
+  ending.print() catch error {
+    if not changed.wait_until(settling_time, () => Output.is_stopped()) { fail error }
+    io.print_error("equal-sums: the output may lack its last lines, or end partway through one")
+    io.print_error(ending.closing_lines.trim_end())
+  }
+}
+
+fn Ending.print(self) {
+  if @loss is some(error) { fail error }
+  text = if @is_within_line { " ...\n{@closing_lines}" } else { @closing_lines }
+  write(text) catch cut { fail cut.error }
 }

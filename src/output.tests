@@ -1,5 +1,6 @@
 import system { FakeStdout }
 import tasks
+import unix { Stderr }
 import ./budget { Capacity }
 import ./model
 import ./search { Search }
@@ -7,7 +8,7 @@ import ./split { Planner }
 
 type Room = Int where 1 <= it <= 40
 
-with Stdout, Console = FakeStdout.new()
+with Stdout = FakeStdout.new(), Stderr = unix.FakeStderr.new()
 
 const squares = Question { exponent: 2, left_terms: 3, right_terms: 3, limit: 8 }
 
@@ -25,7 +26,7 @@ fn search_squares(ways: Room, text_bytes: Int, selection: Selection? = none) {
       _ => {},
       piece => {
         _ = tasks.yield_now()
-        Output.add(piece)
+        add(piece)
       },
     )
 
@@ -42,7 +43,8 @@ fn close_after(turns: Int, ways: Room, text_bytes: Int, selection: Selection?) {
       },
       () => {
         for _ in 0..turns { _ = tasks.yield_now() }
-        Output.close()
+        Output.stop()
+        close()
       },
     )
   }
@@ -121,14 +123,115 @@ test "with --records, whenever it's closed, going on as it says gives the rest o
   expect finished + model.records(later) == all
 }
 
-test "once a line is lost, the search stops, and no range is printed" {
+test "once a line is lost with no signal, the search stops, and no range is printed" {
   with Output = new_printer() {
     Stdout.lost = true
     expect search_squares(40, 40) fails Closed {}
     expect Output.is_over()
     Stdout.lost = false
-    expect Output.close() fails io.Error { .. }
+    expect close() fails io.Error { .. }
   }
 
-  expect not Stdout.out.contains("#")
+  expect not Stdout.out.contains("#") and Stderr.bytes.is_empty()
+}
+
+// A pipe that takes `room` bytes. Its reader then pauses.
+shared type PipeState { bytes: List<u8> = [], room: Size }
+shared port Pipe = PipeState { put, resume, text }
+
+fn PipeState.put(edit self, data: [u8]) -> Size {
+  taken = data.first_items(@room - @bytes.size)
+  @bytes.extend(taken)
+  taken.size
+}
+
+fn PipeState.resume(edit self) { @room = Size.largest() }
+fn PipeState.text(self) -> Text { @bytes.utf8_lossy() }
+
+type SlowReader { pause: Duration }
+
+SlowReader is Stdout {
+  fn write(self, _data: [u8]) { panic("nothing is buffered") }
+  fn flush(self) -> Stdout.flush { :done }
+
+  fn write_unbuffered(self, data: [u8], _more_ms: Int) -> Stdout.write_unbuffered {
+    taken = Pipe.put(data)
+    if taken == data.size { return :done }
+    if tasks.sleep(@pause) is not :woke {
+      return if taken == 0 { :canceled } else { :torn(taken) }
+    }
+
+    Pipe.resume()
+    _ = Pipe.put(data[taken..])
+    :done
+  }
+}
+
+// Returns what a reader gets if it pauses after `room` bytes, and a signal comes after an hour.
+fn stop_while_paused(
+  room: Size,
+  pause: Duration,
+  ways: Room,
+  text_bytes: Int,
+  selection: Selection?,
+) -> Text {
+  with Pipe = PipeState { room } {
+    with Stdout = SlowReader { pause }, Output = new_printer(selection) {
+      tasks.cancel_when(
+        () => with_grace(() => {
+          _ = tasks.all(close, () => {
+            search_squares(ways, text_bytes, selection) catch Closed {} {}
+          })
+        }),
+        () => { _ = tasks.sleep(1h) },
+      )
+    }
+
+    Pipe.text()
+  }
+}
+
+type Kind = equalities | ways | records
+
+test "wherever a reader pauses, standard error goes by just the lines that were written whole" (
+  kind: Kind,
+  cut: u16,
+  ways: Room,
+  text_bytes: Room,
+) {
+  sums = Selection { least_ways: Nat.from_u64(2), only_records: kind is :records }
+  selection: Selection? = if kind is :equalities { none } else { sums }
+  all = match kind {
+    :equalities => model.lines(2, 3, 3, 8)
+    :ways => model.sum_lines(2, 3, 3, 8, 2)
+    :records => model.records(model.sum_lines(2, 3, 3, 8, 2))
+  }
+
+  // It may pause within the closing lines.
+  (room, start) = (Int(cut) % (all.sum(line => line.size + 1) + 30), Clock.monotonic())
+  text = stop_while_paused(room, forever, ways, 20 * text_bytes, selection)
+  expect 1h + 1m <= Clock.monotonic() - start < 1h + 1m + 1s
+
+  whole = all[..text.count("\n")]
+  errors = Stderr.bytes.utf8() else panic("it's ASCII")
+  scaled = whole.count(line => line.contains("scaled"))
+  expect errors.starts_with("equal-sums: the output may lack its last lines, or end partway")
+  expect errors.lines()[1].ends_with(": {whole.size}, of which scaled copies: {scaled}")
+
+  end = 3 * 8 * 8 + 1
+  next = errors.cut_text("--from ").1.map(rest => first_number(rest.trim())) else end
+  expect all[whole.size..].all(line => first_number(line) >= next)
+  expect whole.all(line => first_number(line) < next + Int(kind is :equalities))
+  if kind is :records and next < end {
+    new_ways = errors.cut_text(" --ways ").1.map(rest => first_number(rest.trim()))
+    expect new_ways == whole.last().map(line => way_count(line) + 1)
+  }
+}
+
+test "a reader that resumes within a minute of a signal gets the closing lines" (cut: u8) {
+  selection = Selection { least_ways: Nat.from_u64(2) }
+  text = stop_while_paused(cut, 1h + 59s, 40, 50, selection)
+  Stdout.out = text.into_bytes()
+  _ = expect_start_of(model.sum_lines(2, 3, 3, 8, 2), "Sums")
+  expect Stderr.bytes.is_empty()
 }

@@ -19,7 +19,7 @@ def draw_search(rng):
     """Returns the arguments of a search that has far more to print than a pipe holds."""
     question, kinds = rng.choice(
         [
-            ("3 2 100000", ["", "--ways 2"]),
+            ("3 2 20000", ["", "--ways 2"]),
             ("2 2 5000", ["", "--ways 2"]),
             ("2 1 3000 --against 3", ["", "--ways 2"]),
             ("2 5 300", ["", "--ways 2", "--records"]),
