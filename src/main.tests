@@ -484,6 +484,17 @@ test "a question that can't fit in the budget is refused, with the memory that i
   })
 }
 
+test "a search that's beyond the machine is refused, and a huge budget isn't" with scenarios {
+  with_tool(() => {
+    expect run_command("3 2 1000000000000 --memory {each("19073493M", "1000T")}") == CommandResult {
+      exit_code: 2,
+      stderr: "equal-sums: this machine can't supply the memory that this search needs\n",
+    }
+
+    expect run_command("3 2 24 --memory 1000T") == run_command("3 2 24")
+  })
+}
+
 test "a reader that goes away ends the tool with 141" with scenarios {
   with_tool(() => {
     process = start_command("3 2 12")
