@@ -26,7 +26,8 @@ None.
 - A stopped `--records` says to go on with `--from S --ways K`, where K is one more than the ways on its last finished line. If it finished none, it only names `--from`.
 - Every line that isn't an equality begins with `#`.
 - A scaled copy is marked even if the smaller equality is below `--from`.
-- The budget covers the whole process, so the least is about 7M. If the tables that it can't do without don't fit, the search is refused before it starts, with the size that it needs. Once started, it never stops for lack of room.
+- The budget covers the whole process, so the least is about 7M. If the tables that it can't do without don't fit, the search is refused before it starts, with the size that it needs. Once started, it never stops for lack of room in the budget.
+- A search is refused as beyond the machine if the tables that it can't do without are larger than the machine's memory and swap, or than `ulimit -v` or `ulimit -d`. What other programs are using doesn't count, and swap only counts on Linux. A budget that's too small is refused first.
 - A sum with more ways than the budget can store is listed on one core, with its right sides listed again for each left side. That can take hundreds of times as long. The number of its lines doesn't matter. With `--ways` it's listed at most twice, once to see that it has enough ways and once to print them.
 - One sum's ways can have from about a third to two thirds of what the program and its tables leave of the budget. A base takes as many bytes as the limit does.
 - Once a sum has needed that room, the rest of the run has a quarter of its memory for other work, which may slow it.

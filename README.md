@@ -44,6 +44,12 @@ If a signal stops a search and standard output won't take the closing lines, the
 
 Their counts and range go only by lines that were written whole. But the program can't know what the reader kept, and one that's killed loses whatever was still in the pipe. So for a log that you can rely on, use `| tee -i log` or `> log`.
 
+A budget may be more than the machine has, since a search only takes what it needs. If the tables that it has to have are beyond the machine, it prints nothing on standard output, exits with 2, and says:
+
+    equal-sums: this machine can't supply the memory that this search needs
+
+If the machine runs out later, the search ends with no closing lines. Either the system kills it, or it prints a stack trace and exits with 102. The whole lines that it printed are right, and none is missing below the last one's sum, so you can go on from that sum with a smaller `--memory`.
+
 ## Numbers with many ways
     $ tmp/equal-sums 3 2 450 --ways 3
     87539319 = 167^3 + 436^3 = 228^3 + 423^3 = 255^3 + 414^3 (3 ways)

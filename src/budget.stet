@@ -128,7 +128,8 @@ fn count_within(bytes: F64, item_bytes: F64) -> Positive {
   (bytes / item_bytes).to_int_clamped(1, most_items)
 }
 
-fn shared_bytes(question: Question) -> F64 {
+// What a search takes before its first window, however much more its budget allows.
+pub fn shared_bytes(question: Question) -> F64 {
   tables = (F64(question.limit) + 1.0) * (number_bytes(question) + 4.0)
   differences =
     (F64(min(question.exponent, question.limit)) + 1.0) * list_bytes(number_bytes(question))

@@ -11,6 +11,7 @@ import sockets
 import tasks
 import unix
 import ./budget { Capacity }
+import ./machine
 import ./output { Output, Printer }
 import ./question { Exponent, Positive, Question }
 import ./search { Search }
@@ -104,6 +105,8 @@ fn selection_for(options: Options) -> Selection? {
   Selection { least_ways, only_records: options.records }
 }
 
+data BeyondMachine {}
+
 fn run(options: Options) {
   asked = Question {
     exponent: options.exponent,
@@ -117,6 +120,7 @@ fn run(options: Options) {
   // This comes before the largest sum is worked out, since even that might be too large to hold.
   budget_bytes = parse_size(options.memory) else panic("the option's type has checked it")
   capacity = budget.divide(question, budget_bytes, cores.count())
+  if not machine.can_supply(budget.shared_bytes(question)) { fail BeyondMachine {} }
   cores.at_most(capacity.workers)
 
   (first, last) = range(options, asked)
@@ -231,6 +235,9 @@ fn main() -> u8 {
       budget.TooSmall(small) => {
         needed = (small.needed_bytes / budget.mebibyte).ceil().to_fixed(0)
         io.report(2, "equal-sums: this search needs --memory {needed}M or more")
+      }
+      BeyondMachine(_) => {
+        io.report(2, "equal-sums: this machine can't supply the memory that this search needs")
       }
       EmptyRange(empty) => io.report(2, "equal-sums: --from is above the last sum, {empty.last}")
       io.Error(lost) => report_loss(lost)

@@ -15,7 +15,8 @@ pub const unkept_bytes = 64 << 20
 
 // Grows a list that will never need more than `most` items. Once it isn't small, it reserves far
 // ahead. That takes no memory until it's used, while each small block that it outgrew would stay
-// behind.
+// behind. But `most` may be more than the machine has, so it stops at a block that needs no
+// copying.
 pub fn grow<T: Plain>(edit items: List<T>, size: Int, most: Int, item: T) {
   claim items.size == max(size, (old items).size)
     and identical(items[..(old items).size], old items)
@@ -23,7 +24,8 @@ pub fn grow<T: Plain>(edit items: List<T>, size: Int, most: Int, item: T) {
 
   if size > max(items.size, small_size) {
     is_medium = size <= medium_size and far_larger * medium_size <= most
-    items.reserve_exact((if is_medium { medium_size } else { most }) - items.size)
+    ahead = if is_medium { medium_size } else { min(most, unkept_bytes) }
+    items.reserve_exact(ahead - items.size)
   }
 
   items.grow_to(size, item)
