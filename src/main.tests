@@ -193,6 +193,39 @@ test "a sum with a few ways gets no warning, even with the least budget" with sc
   })
 }
 
+// Returns the first slow sum and the budget that a search's warning names, if it gives one.
+fn slow_warning(arguments: Str) -> (Int, Int)? {
+  outcome = run_command(arguments)
+  expect outcome.exit_code == 0
+  if outcome.stderr == "" { return none }
+
+  words = outcome.stderr.words().list()
+  sum = words[3].to_int() else panic("it names a sum")
+  size = words[10].trim_suffix("M").to_int() else panic("it names a size")
+  expect outcome.stderr
+    == "equal-sums: sums from {sum} up will be slow without --memory {size}M or more\n"
+  (sum, size)
+}
+
+test "the warning names the first sum that has no shortcut, and the least budget that has it" (
+  extra_limit: Limit,
+  extra_room: Limit,
+  is_swapped: Bool,
+) with scenarios {
+  set_time_limit(120s)
+  with_tool(() => {
+    (left, right) = if is_swapped { (3, 1) } else { (1, 3) }
+    asked = "5 {left} {60 + extra_limit} --against {right}"
+    tight = "{asked} --memory {6740 + extra_room}K"
+    (sum, size) = slow_warning(tight) else panic("there's no room for all of the pairs")
+    expect slow_warning("{asked} --memory {size}M") is none
+    expect run_command("{asked} --memory {size - 1}M").stderr != ""
+    expect slow_warning("{tight} --to {sum - 1}") is none
+    expect slow_warning("{tight} --to {sum}") == (sum, size)
+    expect slow_warning("{tight} --from {sum + 1}") == (sum + 1, size)
+  })
+}
+
 test "--ways gives each sum one line, and counts those" with scenarios {
   with_tool(() => {
     expect_output(
