@@ -123,6 +123,18 @@ pub fn Originals.remember(edit self, powers: Powers, window: Window, found: [Way
   @complete_to = window.last
 }
 
+// Takes in those of an earlier stage of the search, whose numbers may be narrower.
+pub fn Originals.take_over(edit self, powers: Powers, earlier: Originals) {
+  require earlier.question == @question, earlier.complete_to.size <= powers.width
+
+  searched = Window {
+    after: List.filled(powers.width, 0),
+    last: Nat.from_limbs(earlier.complete_to).low_limbs(powers.width),
+  }
+
+  @remember(powers, searched, [earlier.ways])
+}
+
 spec fn Originals.has_small(self, listed: [List<Positive>]) -> Bool {
   every bases in listed {
     if @is_small(bases) { @ways.listed.has(bases) }

@@ -53,13 +53,15 @@ fn of_pairs(question: Question) -> Question {
   Question { ..question, left_terms: 2, right_terms: 2 }
 }
 
-// No window will go beyond `last`.
+// No window will go beyond `last`. Originals are kept for the `whole` question, whose limit may be
+// higher.
 pub fn Crew.new(
   question: Question,
   powers: Powers,
   last: [u64],
   take planner: Planner,
   capacity: Capacity,
+  whole: Question,
 ) -> Crew {
   require not capacity.stores_pairs
     or (pairs.are_useful(question) and planner.split.scalings.is_empty())
@@ -79,10 +81,16 @@ pub fn Crew.new(
     } else {
       none
     },
-    originals: Originals(question, last, capacity.originals),
+    originals: Originals(whole, last, capacity.originals),
     shorter: Side(question.fewest_terms(), question.limit, capacity.runs, capacity.workers),
     workers: new_workers(question, capacity),
   }
+}
+
+pub fn Crew.into_originals(take self) -> Originals { take @originals }
+
+pub fn Crew.take_over(edit self, powers: Powers, earlier: Originals) {
+  @originals.take_over(powers, earlier)
 }
 
 fn new_workers(question: Question, capacity: Capacity) -> List<Worker> {

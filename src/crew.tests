@@ -16,7 +16,7 @@ const roomy = Capacity {
 fn search(question: Question, last: u64, capacity: Capacity) -> List<Text> {
   powers = Powers(question.exponent, question.limit, 1)
   planner = Planner.starting_at(question, Split(question, 9), F64.infinity())
-  var crew = Crew(question, powers, [last], planner, capacity)
+  var crew = Crew(question, powers, [last], planner, capacity, question)
   var found = [Ways(question, capacity.ways)]
   _ = crew.search(powers, Window { after: [0], last: [last] }, edit found)
   described(found[0])
@@ -47,7 +47,8 @@ test "copies are filled in, even if the window is nearly empty and no class find
   capacity = Capacity { ..roomy, originals: 100, runs: 1 << 20, sums: 1 << 30 }
   (powers, first) = (Powers(2, 30, 1), Window { after: [0], last: [120] })
   planner = Planner.starting_at(question, Split(question, 3), F64.infinity())
-  var crew = Crew(question, powers, [1800], planner, capacity), found = [Ways(question, 100)]
+  var crew = Crew(question, powers, [1800], planner, capacity, question)
+  var found = [Ways(question, 100)]
   _ = crew.search(powers, first, edit found)
   crew.remember(powers, first, found)
 
@@ -81,7 +82,7 @@ test "a sum's ways are stored if the budget has room, however few a window aims 
   }
 
   powers = Powers(1, 500, 1)
-  var crew = Crew(question, powers, [500], Planner(question), capacity)
+  var crew = Crew(question, powers, [500], Planner(question), capacity, question)
   var found = [Ways(question, room)]
   _ = crew.search(powers, Window { after: [499], last: [500] }, edit found)
   expect found[0].keys.size >= 20_833

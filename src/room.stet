@@ -13,6 +13,12 @@ const far_larger = 8
 // Reserving one makes it give back those that it has kept, and one grows without being copied.
 pub const unkept_bytes = 64 << 20
 
+// Has the allocator give back what has been freed.
+pub fn give_back() {
+  var block = List<u8>()
+  block.reserve_exact(unkept_bytes)
+}
+
 // Grows a list that will never need more than `most` items. Once it isn't small, it reserves far
 // ahead. That takes no memory until it's used, while each small block that it outgrew would stay
 // behind. But `most` may be more than the machine has, so it stops at a block that needs no

@@ -2,13 +2,14 @@
 // stream of equalities.
 import big { Nat }
 import ./budget { Capacity }
+import ./copies { Originals }
 import ./crew { Crew }
 import ./crowd
 import ./merge
 import ./pace { Pace }
 import ./piece { Piece }
 import ./powers { Powers }
-import ./question { Question }
+import ./question { Positive, Question }
 import ./room { Full }
 import ./split { Planner }
 import ./sum_lines { Selection }
@@ -28,6 +29,7 @@ pub type Search {
   pub readonly crew: Crew,
   last: Nat,
   question: Question,
+  whole: Question,        // that the lines are for, whose limit may be higher
   selection: Selection?,  // for the next line
   capacity: Capacity,
   powers: Powers,
@@ -41,7 +43,8 @@ pub type Search {
   claim @powers.exponent == @question.exponent and @powers.limit == @question.limit
 
 // Prepares to search the sums from `first`, which is at least 1, to `last`. With a `selection`, a
-// line is for a sum that it picks, and not for one equality.
+// line is for a sum that it picks, and not for one equality. If it will `go_on`, it needs the
+// `final_limit`.
 pub fn Search.new(
   question: Question,
   first: Nat,
@@ -49,6 +52,7 @@ pub fn Search.new(
   take planner: Planner,
   capacity: Capacity,
   selection: Selection? = none,
+  final_limit: Positive? = none,
 ) -> Search {
   proved require last.value() <= question.fewest_terms() * question.limit.power(question.exponent)
   claim result.searched_to.value() == first.value() - 1 and result.last == last
@@ -56,12 +60,14 @@ pub fn Search.new(
   largest = question.largest_sum()
   proof big.value_upper_bound(largest.limbs)
   powers = Powers(question.exponent, question.limit, largest.limbs.size)
-  (found, pieces) = empty_lists(question, selection, capacity)
+  whole = Question { ..question, limit: final_limit else question.limit }
+  (found, pieces) = empty_lists(whole, selection, capacity)
   Search {
     searched_to: previous(first),
-    crew: Crew(question, powers, last.low_limbs(powers.width), planner, capacity),
+    crew: Crew(question, powers, last.low_limbs(powers.width), planner, capacity, whole),
     last,
     question,
+    whole,
     selection,
     capacity,
     powers,
@@ -69,6 +75,36 @@ pub fn Search.new(
     pieces,
     pace: Pace(),
   }
+}
+
+// Goes on up to `last`, with a higher limit. The new tables take the place of the old.
+pub fn Search.go_on(
+  take self,
+  question: Question,
+  take last: Nat,
+  take planner: Planner,
+  capacity: Capacity,
+) -> Search {
+  proved require last.value() <= question.fewest_terms() * question.limit.power(question.exponent)
+
+  // No sum falls between the two.
+  claim result.searched_to.value() == (old @searched_to).value() and result.last == last
+
+  first = @searched_to.add(Nat.from_u64(1))
+  kept = @into_handover()
+  room.give_back()
+  var next = Search(question, first, last, planner, capacity, kept.selection, kept.final_limit)
+  next.pace = kept.pace
+  next.crew.take_over(next.powers, kept.originals)
+  next
+}
+
+type Handover { final_limit: Positive, selection: Selection?, pace: Pace, originals: Originals }
+
+// Frees everything else.
+fn Search.into_handover(take self) -> Handover {
+  Search { whole, selection, pace, crew, .. } = take self
+  Handover { final_limit: whole.limit, selection, pace, originals: crew.into_originals() }
 }
 
 fn empty_lists(
@@ -183,7 +219,7 @@ fn Search.emit_crowded<E>(
   if not replace(edit @has_room_for_crowds, true) {
     @crew.shrink()
     @capacity = @capacity.beside_crowds()
-    (@found, @pieces) = empty_lists(@question, @selection, @capacity)
+    (@found, @pieces) = empty_lists(@whole, @selection, @capacity)
   }
 
   crowds = crowd.stored(@question, @powers, @crew.pairs, window, @capacity) catch Full {} {
@@ -191,7 +227,7 @@ fn Search.emit_crowded<E>(
     crowd.unstored(@question)
   }
 
-  var piece = Piece(@question, @selection)
+  var piece = Piece(@whole, @selection)
   most_bytes = min(@capacity.text_bytes, crowded_bytes)
   match @selection {
     none => crowds[0].each_way(@powers, @crew.pairs, window, left => {

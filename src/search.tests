@@ -172,6 +172,58 @@ test "matches the model when it looks up pairs" (
   expect finish(start(question, fixed(question, modulus), capacity)) == expected(question)
 }
 
+test "a search that goes on with a higher limit has the same lines as one that began with it" (
+  exponent: Small,
+  extra_terms: Small,
+  is_swapped: Bool,
+  limit: Limit,
+  extra_limit: Small,
+  only_records: Bool,
+  modulus: SmallModulus,
+  originals: Room,
+) {
+  (left_terms, right_terms) = if is_swapped { (2 + extra_terms, 1) } else { (1, 2 + extra_terms) }
+  lower = Question { exponent, left_terms, right_terms, limit }
+  whole = Question { ..lower, limit: limit + extra_limit }
+  records = Selection { least_ways: Nat.from_u64(2), only_records }
+  selection: Selection? = if only_records { records } else { none }
+  (first, early) = (Nat.from_u64(1), Capacity { ..roomy, stores_pairs: true })
+  var search =
+    Search(lower, first, lower.largest_sum(), Planner(lower), early, selection, whole.limit)
+  var lines = List<Text>()
+  while not search.is_done() {
+    search.advance(_ => {}, more => lines.extend(more.list()))
+  }
+
+  late = Capacity { ..roomy, originals }
+  lines.extend(finish(search.go_on(whole, whole.largest_sum(), fixed(whole, modulus), late)))
+  expect lines
+    == if only_records {
+      model.records(model.sum_lines(exponent, left_terms, right_terms, whole.limit, 2))
+    } else {
+      expected(whole)
+    }
+}
+
+test "going on keeps the originals, so their copies are still filled in" {
+  // If three squares add up to a multiple of 4, their bases are even.
+  whole = Question { exponent: 2, left_terms: 1, right_terms: 3, limit: 30 }
+  lower = Question { ..whole, limit: 15 }
+  (first, last) = (Nat.from_u64(1), lower.largest_sum())
+  var search = Search(lower, first, last, Planner(lower), roomy, none, whole.limit)
+  var lines = List<Text>()
+  while not search.is_done() {
+    search.advance(_ => {}, more => lines.extend(more.list()))
+  }
+
+  search = search.go_on(whole, whole.largest_sum(), fixed(whole, 4), roomy)
+  while not search.is_done() {
+    search.advance(_ => {}, more => lines.extend(more.list()))
+  }
+
+  expect lines == expected(whole) and search.crew.split().scalings.size == 1
+}
+
 test "matches the model on larger questions" {
   (exponent, left_terms, right_terms, limit) = each(
     (2, 2, 2, 60),
