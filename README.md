@@ -31,6 +31,10 @@ If one sum has more ways than the budget can hold, it's listed slowly, and more 
 
     equal-sums: the sum 160 has more ways than --memory can hold, so it will be slow
 
+Against a single power, low sums have a shortcut however high the limit is, but its table grows with the sums. If the budget can't hold it for all of the range, a run says so before it starts, and carries on:
+
+    equal-sums: sums from 78319322445266383843 up will be slow without --memory 282M or more
+
 No other slowness gets a warning, though a small budget can slow any search.
 
 Ctrl-C stops a search at once, and prints the range that it finished and the `--from` that goes on from there. The exit code is 2 for a wrong argument or a budget that's too small, and 3 if the output couldn't be written.
@@ -91,7 +95,7 @@ If one sum has more ways than a window's lists hold, they give up most of their 
 
 There are three shortcuts, which are taken if the budget has room for them:
 - A class that holds only scaled copies is filled in from earlier equalities (src/copies.stet).
-- Against a single power, and with an exponent above 1, the two smallest terms are looked up and not listed (src/pairs.stet).
+- Against a single power, and with an exponent above 1, the two smallest terms are looked up and not listed (src/pairs.stet). Such a search goes in stages, whose limits double for as long as the table fits, and a last stage does the rest without it (src/stages.stet).
 - With three terms a side, sums are listed from a table of their two smallest terms (src/triples.stet).
 
 The time grows with the number of sums, which is about LIMIT^TERMS / TERMS!. These times are for four cores with AVX-512, and the output sent to a file. With only AVX2 they're about half as long again.

@@ -36,6 +36,10 @@ const crowd_share = 0.7
 const window_shrinkage = 4
 const huge_page_bytes = 2.0 * mebibyte
 
+// The estimates are generous enough that these shares of them may be in use from the start.
+const inherited_program_share = 0.7
+const inherited_work_share = 0.1
+
 // More than these would make windows take longer, and the search no faster.
 const most_items = 1 << 26
 const most_originals = 1 << 16
@@ -51,6 +55,10 @@ pub data Capacity {
 
   // These are for a sum whose ways overflow a window, and only fit with `beside_crowds`.
   crowd_bases: Size = 0,
+
+  // The process may already take this much when the search begins, as it may after an earlier
+  // stage.
+  inherited_bytes: Size = 0,
 
   // These are for all of the workers together.
   runs: Positive,  // of each side
@@ -73,22 +81,22 @@ pub data TooSmall { needed_bytes: F64 }
 
 pub fn divide(question: Question, budget_bytes: Int, cores: Positive) -> Capacity {
   spare = F64(budget_bytes) - shared_bytes(question)
-  least_work = max(least_work_bytes, 8.0 * max(run_bytes(question), way_bytes(question)))
+  least_work = least_work_for(question)
   least_worker = worker_overhead(question) + least_work
   if spare < least_worker {
     fail TooSmall { needed_bytes: shared_bytes(question) + least_worker }
   }
 
   // Another worker is no help if it leaves the others with little room.
-  workers = (spare / least_worker / 1.5).to_int_clamped(1, cores)
+  var workers = (spare / least_worker / 1.5).to_int_clamped(1, cores), stores_pairs = false
+  if with_pairs(question, cores) is some(needed) and needed <= F64(budget_bytes) {
+    stores_pairs = true
+    beside_pairs = spare - least_work - pair_room(question)
+    workers = (beside_pairs / worker_overhead(question)).to_int_clamped(1, workers)
+  }
+
   var work_bytes = spare - F64(workers) * worker_overhead(question)
-
   table_room = work_bytes - least_work
-
-  // With an exponent of 1, every look-up would be a hit, and the ways have more need of the room.
-  stores_pairs = question.exponent > 1
-    and pairs.are_useful(question)
-    and pairs.most_bytes(question) <= pair_share * table_room
   if stores_pairs { work_bytes -= pairs.most_bytes(question) }
   tail_bytes = F64(question.limit) * (F64(question.limit) + 1.0) / 2.0 * tails.bytes_per_tail
   stores_tails = triples.are_useful(question) and tail_bytes <= tail_share * table_room
@@ -96,7 +104,8 @@ pub fn divide(question: Question, budget_bytes: Int, cores: Positive) -> Capacit
   work_bytes = room.usable(work_bytes)
 
   // A question with few terms has few runs. Room for just those would make every window look full.
-  run_count = F64(question.limit).pow(F64(question.most_terms() - 1)) / 2.0 + 256.0
+  listed_terms = question.most_terms() - if stores_pairs { 2 } else { 0 }
+  run_count = F64(question.limit).pow(F64(listed_terms - 1)) / 2.0 + 256.0
   runs = min(run_count, work_bytes * run_share / run_bytes(question)).to_int_clamped(1, most_items)
   rest = work_bytes - F64(runs) * run_bytes(question)
 
@@ -104,6 +113,9 @@ pub fn divide(question: Question, budget_bytes: Int, cores: Positive) -> Capacit
   has_copy_classes = question.exponent % 2 == 0
   originals = count_within(rest * original_share, stored_way_bytes(question))
   crowd_bases = crowd_bytes(work_bytes, workers) / base_bytes(question)
+  inherited_bytes = inherited_program_share * (program_bytes + F64(workers) * thread_bytes)
+    + inherited_work_share * work_bytes
+    + if stores_pairs { pairs.most_bytes(question) - pairs.rounded_bytes(question) } else { 0.0 }
   Capacity {
     workers,
     stores_pairs,
@@ -111,11 +123,31 @@ pub fn divide(question: Question, budget_bytes: Int, cores: Positive) -> Capacit
     originals: if has_copy_classes { min(originals, most_originals) } else { 0 },
     class_sums: count_within(rest * class_share / F64(workers), sum_bytes(question)),
     crowd_bases: crowd_bases.to_int_clamped(0, 1 << 56),
+    inherited_bytes: inherited_bytes.to_int_clamped(0, 1 << 56),
     runs,
     ways: count_within(rest * way_share, way_bytes(question)),
     text_bytes: count_within(rest * text_share, growth),
     sums: most_sums,
   }
+}
+
+// Returns the least budget that stores pairs, or none if they'd be no use.
+pub fn with_pairs(question: Question, cores: Positive) -> F64? {
+  claim (result is not none) == (question.exponent > 1 and pairs.are_useful(question))
+
+  // With an exponent of 1, every look-up would be a hit, and the ways have more need of the room.
+  if question.exponent == 1 or not pairs.are_useful(question) { return none }
+
+  // A slightly larger table isn't worth the loss of a worker.
+  overhead = worker_overhead(question)
+  workers = (pair_room(question) / 2.0 / overhead).to_int_clamped(1, cores)
+  shared_bytes(question) + F64(workers) * overhead + least_work_for(question) + pair_room(question)
+}
+
+fn pair_room(question: Question) -> F64 { pairs.most_bytes(question) / pair_share }
+
+fn least_work_for(question: Question) -> F64 {
+  max(least_work_bytes, 8.0 * max(run_bytes(question), way_bytes(question)))
 }
 
 // Once a worker's part of a crowd is as large as a huge page, it may take most of another.
@@ -128,7 +160,7 @@ fn count_within(bytes: F64, item_bytes: F64) -> Positive {
   (bytes / item_bytes).to_int_clamped(1, most_items)
 }
 
-// What a search takes before its first window, however much more its budget allows.
+// What a search has to have, however little else it needs.
 pub fn shared_bytes(question: Question) -> F64 {
   tables = (F64(question.limit) + 1.0) * (number_bytes(question) + 4.0)
   differences =

@@ -25,6 +25,9 @@ pub fn Filter.reset(edit self, words: Positive) {
 
 pub fn Filter.byte_count(self) -> Int { 4 * @words.size }
 
+// Returns what `byte_count` would be after a reset to this many words.
+pub fn bytes_for(words: Positive) -> Int { 4 * rounded(words) }
+
 fn rounded(words: Positive) -> Int { min(1 << u64(words - 1).bit_width(), max_words) }
 
 inline fn marks_of(item: Fingerprint) -> u32 {

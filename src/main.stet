@@ -10,12 +10,13 @@ import settings
 import sockets
 import tasks
 import unix
-import ./budget { Capacity }
+import ./budget
 import ./machine
 import ./output { Output, Printer }
 import ./question { Exponent, Positive, Question }
 import ./search { Search }
 import ./split { Planner, Split }
+import ./stages { Plan, Stage }
 import ./sum_lines { Selection }
 
 const stop_signals: List<unix.SignalKind> = [:int, :term, :hup]
@@ -74,6 +75,8 @@ type MemorySize = Text where parse_size(it) is not none, "has to be a size, such
 
 fn parse_size(text: Str) -> Int? { settings.SizeBase.binary.parse_size(text) }
 
+fn size_text(bytes: F64) -> Text { "{(bytes / budget.mebibyte).ceil().to_fixed(0)}M" }
+
 data EmptyRange { last: Nat }
 
 // Returns the first and the last sum to search.
@@ -119,13 +122,22 @@ fn run(options: Options) {
 
   // This comes before the largest sum is worked out, since even that might be too large to hold.
   budget_bytes = parse_size(options.memory) else panic("the option's type has checked it")
-  capacity = budget.divide(question, budget_bytes, cores.count())
+  _ = budget.divide(question, budget_bytes, cores.count())
   if not machine.can_supply(budget.shared_bytes(question)) { fail BeyondMachine {} }
-  cores.at_most(capacity.workers)
 
   (first, last) = range(options, asked)
+  plan = Plan(question, first, budget_bytes, cores.count())
+  if not machine.can_supply(plan.starting_bytes()) { fail BeyondMachine {} }
+  cores.at_most(plan.most_workers())
+  if plan.slowness is some(slow) {
+    size = size_text(slow.needed_bytes)
+    io.print_error(
+      "equal-sums: sums from {slow.first} up will be slow without --memory {size} or more"
+    )
+  }
+
   selection = selection_for(options)
-  job = Job { asked, question, selection, first, last, capacity, verbose: options.verbose }
+  job = Job { asked, plan, selection, first, last, verbose: options.verbose }
   printer = Printer(asked, question, first, last, selection, is_output_a_file())
   (_, received) = sockets.until_signal(stop_signals, stop_limit, () => {
     sockets.receive_signals(stop_signals, signals => {
@@ -151,15 +163,14 @@ fn is_output_a_file() -> Bool {
 
 type Job {
   asked: Question,
-  question: Question,  // the one that's searched, whose limit may be lower
+  plan: Plan,  // whose limit may be lower
   selection: Selection?,
   first: Nat,
   last: Nat,
-  capacity: Capacity,
   verbose: Bool,
 }
   // Lowering the limit loses no equality in the range.
-  claim @asked.is_answered_by(@question, @last.value())
+  claim @asked.is_answered_by(@plan.question, @last.value())
 
 // The search has a thread of its own, so that this one is always free to notice a signal.
 locked port Searcher = cores.Crew<Job>
@@ -190,27 +201,53 @@ fn run_search(job: Job) {
 }
 
 fn print_equalities(job: Job) {
-  question = job.question
-  split = if job.capacity.stores_pairs { Split.for_pairs(question) } else { Split(question, 1) }
-  last = question.last_sum_up_to(job.last)
-  var search =
-    Search(question, job.first, last, Planner(question, split), job.capacity, job.selection)
-  var shown_modulus: Int? = none, has_warned = false
-  while not search.is_done() {
-    search.advance(sum => warn_once(sum, edit has_warned), piece => output.add(piece))
-    Output.reach(search.searched_to)
-
-    // Every search begins with a few windows that are too narrow to split.
-    modulus = search.crew.split().modulus
-    is_starting = shown_modulus is none and modulus == 1 and not search.is_done()
-    if job.verbose and not is_starting and shown_modulus != modulus {
-      shown_modulus = modulus
-      Log.line("searching {search.crew.class_count()} of the {modulus} remainder classes")
-    }
+  (start, final_limit) = (job.plan.stages[0], job.plan.question.limit)
+  end = start.question.last_sum_up_to(job.last)
+  var search = Search(
+    start.question,
+    job.first,
+    end,
+    planner_for(start),
+    start.capacity,
+    job.selection,
+    final_limit,
+  )
+  var notices = Notices { verbose: job.verbose }
+  finish_stage(edit search, edit notices)
+  for stage in job.plan.stages[1..] {
+    last = stage.question.last_sum_up_to(job.last)
+    search = search.go_on(stage.question, last, planner_for(stage), stage.capacity)
+    finish_stage(edit search, edit notices)
   }
 
   // The range may go on beyond a lowered limit's largest sum, and has no equalities there.
   Output.reach(job.last)
+}
+
+fn planner_for(stage: Stage) -> Planner {
+  question = stage.question
+  split = if stage.capacity.stores_pairs { Split.for_pairs(question) } else { Split(question, 1) }
+  Planner(question, split)
+}
+
+// What a search has said on standard error.
+type Notices { verbose: Bool, shown_modulus: Int? = none, has_warned: Bool = false }
+
+fn finish_stage(edit search: Search, edit notices: Notices) {
+  while not search.is_done() {
+    search.advance(sum => warn_once(sum, edit notices.has_warned), piece => output.add(piece))
+
+    // Every search begins with a few windows that are too narrow to split.
+    modulus = search.crew.split().modulus
+    is_ending = search.is_done() and search.is_last_stage()
+    is_starting = notices.shown_modulus is none and modulus == 1 and not is_ending
+    if notices.verbose and not is_starting and notices.shown_modulus != modulus {
+      notices.shown_modulus = modulus
+      Log.line("searching {search.crew.class_count()} of the {modulus} remainder classes")
+    }
+
+    Output.reach(search.searched_to)
+  }
 }
 
 // A log line would cut a long sum short.
@@ -233,8 +270,10 @@ fn main() -> u8 {
   run(options) catch e {
     return match e {
       budget.TooSmall(small) => {
-        needed = (small.needed_bytes / budget.mebibyte).ceil().to_fixed(0)
-        io.report(2, "equal-sums: this search needs --memory {needed}M or more")
+        io.report(
+          2,
+          "equal-sums: this search needs --memory {size_text(small.needed_bytes)} or more",
+        )
       }
       BeyondMachine(_) => {
         io.report(2, "equal-sums: this machine can't supply the memory that this search needs")

@@ -193,6 +193,50 @@ test "a sum with a few ways gets no warning, even with the least budget" with sc
   })
 }
 
+test "a search that has the shortcut throughout gives no warning" with scenarios {
+  with_tool(() => {
+    lines = """
+      61917364224 = 144^5 = 27^5 + 84^5 + 110^5 + 133^5
+      1981355655168 = 288^5 = 54^5 + 168^5 + 220^5 + 266^5 (scaled by 2)
+      15045919506432 = 432^5 = 81^5 + 252^5 + 330^5 + 399^5 (scaled by 3)
+      63403380965376 = 576^5 = 108^5 + 336^5 + 440^5 + 532^5 (scaled by 4)
+      193491763200000 = 720^5 = 135^5 + 420^5 + 550^5 + 665^5 (scaled by 5)
+
+      """
+    expect_output(
+      "5 1 10000 --against 4 --to 193491763200000",
+      lines + closing(5, 4, 1, 193_491_763_200_000, 10_000),
+    )
+    expect_output(
+      "3 1 30 --against 3 --ways 3 --memory 7M",
+      """
+        5832 = 18^3 = 2^3 + 12^3 + 16^3 = 9^3 + 12^3 + 15^3 (3 ways)
+        # Sums with 3 ways or more: 1, of which scaled copies: 0
+        # Most ways: 3, first at 5832
+        # Fully searched: sums from 1 to 27000, with bases up to 30
+        # Complete for bases of any size: sums from 1 to 27000
+
+        """,
+    )
+  })
+}
+
+test "a high exponent isn't refused in a small budget" with scenarios {
+  with_tool(() => {
+    largest = Nat.from_u64(70).pow(60).mul(Nat.from_u64(4))
+    complete = Nat.from_u64(71).pow(60).add(Nat.from_u64(2))
+    expect_output(
+      "60 4 70 --memory 10M",
+      """
+        # Equalities: 0, of which scaled copies: 0
+        # Fully searched: sums from 1 to {largest}, with bases up to 70
+        # Complete for bases of any size: sums from 1 to {complete}
+
+        """,
+    )
+  })
+}
+
 // Returns the first slow sum and the budget that a search's warning names, if it gives one.
 fn slow_warning(arguments: Str) -> (Int, Int)? {
   outcome = run_command(arguments)

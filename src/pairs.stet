@@ -15,12 +15,25 @@ pub fn are_useful(question: Question) -> Bool {
   question.fewest_terms() == 1 and question.most_terms() >= 3
 }
 
-// Returns the most that the two filters take, once their sizes are rounded up.
+// Returns a bound on what the two filters take, however their sizes are rounded up.
 pub fn most_bytes(question: Question) -> F64 {
-  // A way's other terms are no smaller than its pair's, so those are well below the limit.
-  top = F64(question.limit) / F64(question.most_terms() - 1).pow(1.0 / F64(question.exponent))
-  4.0 * (top + 1.0) * (top + 1.0) + 24.0
+  top = top_bound(question)
+  4.0 * top * top + 24.0
 }
+
+// Returns a closer one, which allows for just the rounding that this question has.
+pub fn rounded_bytes(question: Question) -> F64 {
+  // The filters stop growing long before this top.
+  words = words_for(top_bound(question).to_int_clamped(0, 1 << 24))
+  F64(filter.bytes_for(2 * words) + filter.bytes_for(words))
+}
+
+// A way's other terms are no smaller than its pair's, so those are well below the limit.
+fn top_bound(question: Question) -> F64 {
+  F64(question.limit) / F64(question.most_terms() - 1).pow(1.0 / F64(question.exponent)) + 1.0
+}
+
+fn words_for(top: Int) -> Positive { top * top / 6 + 1 }
 
 // The first filter has each pair's fingerprint, negated. The second has another hash, and only sees
 // what gets through the first.
@@ -72,7 +85,7 @@ pub fn Pairs.new(powers: Powers, terms: Positive, last: [u64]) -> Pairs {
     if bases[1] > top { power_grows_with_base(top + 1, bases[1], powers.exponent) }
   }
 
-  words = top * top / 6 + 1
+  words = words_for(top)
   var first = Filter(2 * words), second = Filter(words)
   first.reset(2 * words)
   second.reset(words)
@@ -214,5 +227,6 @@ test "the size of the table is never underestimated" {
   question = Question { exponent, left_terms: 1, right_terms: terms, limit }
   powers = Powers(exponent, limit, 1)
   pairs = Pairs(powers, terms, powers.of(limit))
-  expect F64(pairs.first.byte_count() + pairs.second.byte_count()) <= most_bytes(question)
+  bytes = F64(pairs.first.byte_count() + pairs.second.byte_count())
+  expect bytes <= most_bytes(question) and bytes <= rounded_bytes(question)
 }

@@ -75,6 +75,11 @@ pub spec fn Question.is_answered_by(self, lower: Question, last: Int) -> Bool {
     }
 }
 
+// Whether the lower question has every one of this one's equalities, up to its own largest sum.
+pub spec fn Question.is_begun_by(self, lower: Question) -> Bool {
+  @is_answered_by(lower, lower.fewest_terms() * lower.limit.power(lower.exponent))
+}
+
 // Leaves out the bases whose powers are above `last`, though 1 always stays. It works out no number
 // that's much wider than `last`, since the limit's own power may be too large to hold.
 pub fn Question.lowered_for(self, last: Nat) -> Question {

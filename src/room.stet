@@ -1,4 +1,7 @@
 // The lists that a window fills are kept for the next, and each has a limit from the budget.
+import net
+import runtime
+import tasks
 
 // There was no room for something. The search then tries a narrower range of sums.
 pub data Full {}
@@ -12,11 +15,28 @@ const far_larger = 8
 // The allocator keeps freed blocks for the thread that freed them, but never one this large.
 // Reserving one makes it give back those that it has kept, and one grows without being copied.
 pub const unkept_bytes = 64 << 20
+const largest_kept_bytes = 30 << 20
 
-// Has the allocator give back what has been freed.
-pub fn give_back() {
-  var block = List<u8>()
-  block.reserve_exact(unkept_bytes)
+// Has the allocator give back what has been freed, if the process takes more than `most_bytes`.
+pub fn give_back(most_bytes: Size) {
+  if not is_above(:resident, most_bytes) { return }
+
+  // It ignores a few megabytes, unless they're joined by the first of these blocks.
+  for bytes in [largest_kept_bytes, unkept_bytes] {
+    var block = List<u8>()
+    block.reserve_exact(bytes)
+  }
+
+  // That's usually enough. If not, it gives back the rest in a second or two.
+  tasks.limit_waits(5s, () => {
+    while is_above(:resident, most_bytes) and is_above(:memory_idle, 1 << 20) {
+      if tasks.sleep(5ms) is not :woke { break }
+    }
+  })
+}
+
+fn is_above(metric: net.Metric, bytes: Int) -> Bool {
+  runtime.read(metric) is some(measured) and measured > bytes
 }
 
 // Grows a list that will never need more than `most` items. Once it isn't small, it reserves far

@@ -92,7 +92,7 @@ pub fn Search.go_on(
 
   first = @searched_to.add(Nat.from_u64(1))
   kept = @into_handover()
-  room.give_back()
+  room.give_back(capacity.inherited_bytes)
   var next = Search(question, first, last, planner, capacity, kept.selection, kept.final_limit)
   next.pace = kept.pace
   next.crew.take_over(next.powers, kept.originals)
@@ -121,6 +121,8 @@ pub fn Search.is_done(self) -> Bool {
 
   @searched_to.compare(@last) >= 0
 }
+
+pub fn Search.is_last_stage(self) -> Bool { @question == @whole }
 
 // Tries one more window, and passes on its equalities. If it's a sum that has too many ways to
 // store, `warn` is told first.

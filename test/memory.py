@@ -3,7 +3,7 @@
 import os
 import re
 
-from peak import run
+from peak import run, run_for
 
 # Each of these is refused before it takes much memory, and then fits in just what it asked for.
 for arguments in [
@@ -40,6 +40,8 @@ for arguments, mebibytes in [
     ("4 1 2400 --against 3", 26),  # with barely room for them
     ("3 1 2000 --against 5 --from 8000000000", 16),
     ("4 1 2400 --against 3", 12),
+    ("2 1 2515 --against 3", 22),  # pairs that take the place of an earlier stage's lists
+    ("2 1 5030 --against 3", 62),
     ("2 4 100 --to 10000 --ways 2", 8),  # the lines of --ways
     ("1 5 70 --ways 1000000000000", 12),  # windows that no text keeps narrow
     ("1 5 70 --records", 12),  # and that are merged twice
@@ -66,3 +68,7 @@ for arguments, low, high in [
 
 # This has hundreds of sums that overflow a window, which mustn't leave more and more memory behind.
 run("1 1 800 --against 3", 8, exit_code=0)
+
+# These searches' powers fill their budgets, and so have to take the place of their pairs.
+run_for(3, "12 3 1000000 --against 1", 41)
+run_for(3, "2 3 1650000 --against 1", 26)
