@@ -34,6 +34,7 @@ None.
 - Before a run starts on the first sum whose ways it can't store, it writes `equal-sums: the sum S has more ways than --memory can hold, so it will be slow` to standard error. It does so at most once, with or without `--verbose`, and for no other kind of slowness. With `--ways`, it does so even if that sum turns out to get no line. Standard output and the exit code aren't affected.
 - The shortcut against a single power is for three terms or more, and an exponent above 1. No budget gives it to any other search, so no other gets `sums from S up will be slow`.
 - A sum has the shortcut if the budget would hold it with `--to` at that sum. So S is a power, or else `--from`. N is the least whole number of M that has it for all of the range, even if that's beyond the machine. Both depend a little on the number of cores.
+- Against a single power, a search that needs all of its budget may pause for a second or two between stages, until freed memory has gone back to the system.
 - The table for the shortcut may take nine tenths of the spare memory, which leaves less for one sum's ways. So a sum with the shortcut may get the warning about its ways, though they'd fit without it.
 - With `--to`, a search takes about the time and memory that it would if its limit were the largest base whose power is at most `--to`, where that's lower. A refusal asks for that much. The closing lines, and the refusal of a `--from`, still go by the limit that was typed.
 - In a size, K, M and G are powers of 1,024.

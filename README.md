@@ -106,13 +106,13 @@ The time grows with the number of sums, which is about LIMIT^TERMS / TERMS!. The
 | `3 2 100000 --ways 4` | 5 billion | 27 | 3.6 s | 15M |
 | `4 2 100000` | 5 billion | 2,868 | 2.1 s | 7M |
 | `6 3 3000` | 4.5 billion | 732 | 2.7 s | 44M |
-| `5 1 800 --against 4` | 17 billion | 5 | 0.01 s | 4M |
+| `5 1 800 --against 4` | 17 billion | 5 | 0.01 s | 6M |
 | `3 2 50000 --memory 16M` | 1.3 billion | 362,724 | 1.0 s | 7M |
 
 ## What's proved, checked and tested
 Each equality is checked before it's printed. That none is missed is proved only in parts, and tested as a whole.
 
-Reading the arguments, and handing the checked lines, the counts and the finished range to the output, are only tested (src/main.stet and src/output.stet). The proofs assume the claims of Stet's libraries, and that work on several cores has a plain loop's result.
+Reading the arguments, and handing the checked lines, the counts and the finished range to the output, are only tested (src/main.stet, src/output.stet and src/summary.stet). The proofs assume the claims of Stet's libraries, and that work on several cores has a plain loop's result.
 
 ### Checked on every line, by checks that are proved
 The program stops with an error rather than print an equality that fails one of these. That it never has to stop is only tested.
@@ -129,7 +129,8 @@ With `--ways` or `--records`, these are checked in their place:
 ### Proved
 - A line's text shows the equality that was checked. It's marked as scaled just when its bases have a common factor, and the mark gives the greatest.
 - With `--ways` or `--records`, a line's text shows the ways that were checked, their number, and the greatest common factor of all their bases if that's above 1.
-- The counts at the end are those of the lines that were checked. With `--ways` or `--records`, they and "Most ways" go by just the finished lines.
+- The counts at the end are those of the lines that were checked. With `--ways` or `--records`, they and "Most ways" go by just the finished lines. Counting the lines of a piece whose write was cut off is only tested.
+- A piece of output only counts in full once its write has succeeded, and after lost output, finishing a window doesn't move the range. That a write which succeeds has passed on every byte is only tested.
 - The range to search is the one that was asked for, up to the largest sum. No equality within the limit has a larger one.
 - With `--to`, just the bases whose powers are above it are left out, and that loses no equality in the range.
 - A sum is only listed the slow way after storing its ways has failed. That this fails just when they don't fit is only tested.
@@ -146,6 +147,7 @@ The steps under "How it works" are proved in part, as below. What joins them up 
 | Step | Proved | Only tested |
 |-|-|-|
 | Windows | Each window begins where the finished range ended, and the range grows by just that window | The range after a stop partway through a window's lines |
+| Stages, against a single power | A stage's limit loses no equality up to its largest sum, each stage begins where the one before it ended, and the last has the full limit | That every stage is run, and takes over the records and the originals of copies |
 | Listing a window's sums | The bounds on each base cut off no sum | That every base within them is tried, and its sums are kept |
 | Remainder classes | Every equality's class is on the list to search, or is a class of copies, however the modulus changes | That each class on the list is searched |
 | Classes of copies | They hold only scaled copies. A copy is filled in if the smaller equalities that it comes from were kept. Before a window is relied on for those, all its finds that are small enough to have copies are kept | That those were found in the first place, and that the copies are always asked for |
@@ -158,7 +160,12 @@ The steps under "How it works" are proved in part, as below. What joins them up 
 - The whole answer, whatever the range, the budget and the number of cores. It's compared with a plain model, brute force in Python, known results and the answers from before the program was tuned.
 - A signal stops a search at once, whatever it's busy with. The search has missed nothing in its range, and going on with its `--from` makes up the whole search (test/interrupt.py).
 - With `--ways` or `--records`, a stopped search ends a partly printed line after a whole way, and going on gives just the finished lines of an unbroken run (src/output.tests and test/interrupt.py).
+- If the reader has gone or paused at a signal, standard error counts just the lines that were written whole, and its range has all of its lines among them (src/output.tests, test/lost_place.py and slow/paused_reader.py).
+- Against a single power, a sum has the shortcut whenever the lowest limit for it would, and comes soon under any limit. The warning's sum and size are exact (src/stages.tests, src/main.tests and test/shortcut.py).
+- A budget beyond the machine gives the usual answer or the refusal (test/huge_budget.py).
 - A sum with more ways than a window holds loses none of them, whether the budget can store them or they're listed the slow way (src/crowd.tests).
 - A sum is never taken the slow way if its ways would fit four times over, in small drawn searches on up to six cores. One with 300,000 equalities takes seconds, if the budget holds its ways and the table of pairs (test/many_ways.py).
-- The warning comes once, before the first slow sum's lines, and changes nothing else (test/many_ways.py).
-- The whole process's peak memory is within `--memory`, on 33 searches with budgets from 7M to about 90M. Some have ways that only just fit, and only just don't, and one has a line of 98M in a budget of 7M (test/memory.py, which needs GNU time on Linux). The budget is kept by estimates of what each part takes, and of what the allocator keeps. Nothing measures it as the program runs.
+- The warning about a sum's ways comes once, before the first slow sum's lines, and changes nothing else (test/many_ways.py).
+- The whole process's peak memory is within `--memory`, on about 50 searches with budgets from 7M to about 90M. Some have ways that only just fit, and only just don't, and one has a line of 98M in a budget of 7M (test/memory.py, which needs GNU time on Linux). Others have high exponents (test/high_powers.py and slow/long_runs.py). The budget is kept by estimates of what each part takes, and of what the allocator keeps. The program only measures itself between stages.
+
+The scripts in slow/ take over a minute each, so `stet test --scripts` leaves them out. To run one, set PROGRAM to the built program's path.

@@ -77,7 +77,30 @@ pub spec fn Question.is_answered_by(self, lower: Question, last: Int) -> Bool {
 
 // Whether the lower question has every one of this one's equalities, up to its own largest sum.
 pub spec fn Question.is_begun_by(self, lower: Question) -> Bool {
+  opaque
+
   @is_answered_by(lower, lower.fewest_terms() * lower.limit.power(lower.exponent))
+}
+
+// Against a single power, a larger base would be above that largest sum by itself.
+pub proof fn Question.lower_limit_begins_it(self, lower: Question) {
+  require @fewest_terms() == 1, lower == Question { ..self, limit: lower.limit }
+  require lower.limit <= @limit
+  claim @is_begun_by(lower)
+
+  prove every bases: List<Positive> {
+    if power_sum(bases, @exponent) <= lower.limit.power(@exponent) { lower.allows(bases) }
+  } by {
+    sum_is_at_least(bases, @exponent, lower.limit + 1)
+    next_power_is_larger(lower.limit, @exponent)
+  }
+}
+
+proof fn next_power_is_larger(base: Int, exponent: Int) {
+  require base >= 1, exponent >= 1
+  claim base.power(exponent) < (base + 1).power(exponent)
+
+  if exponent > 1 { next_power_is_larger(base, exponent - 1) }
 }
 
 // Leaves out the bases whose powers are above `last`, though 1 always stays. It works out no number

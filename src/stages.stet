@@ -33,6 +33,8 @@ pub type Plan {
 
 // Plans a search that begins at the sum `first`.
 pub fn Plan.new(question: Question, first: Nat, budget_bytes: Int, cores: Positive) -> Plan {
+  claim if succeeds { result.question == question }
+
   whole = Stage { question, capacity: budget.divide(question, budget_bytes, cores) }
   var stages: List<Stage> = [whole], slowness: Slowness? = none
   needed_bytes = budget.with_pairs(question, cores) else return Plan { question, stages, slowness }
@@ -50,7 +52,12 @@ pub fn Plan.new(question: Question, first: Nat, budget_bytes: Int, cores: Positi
 
   early_cores = min(cores, whole.capacity.workers + spare_workers)
   while limit > 0 {
+    invariant limit <= question.limit
+    invariant stages.last() is some(stage) and stage.question == question
+    invariant every stage in stages { question.is_begun_by(stage.question) }
+
     lower = Question { ..question, limit }
+    proof question.lower_limit_begins_it(lower)
     if lower.largest_sum().compare(first) < 0 { break }
     stages.insert(0, Stage {
       question: lower,

@@ -30,5 +30,5 @@ def run(arguments, mebibytes, exit_code, wrapper=""):
 
 
 def run_for(seconds, arguments, mebibytes):
-    """Checks the start of a long search, and then stops it as Ctrl-C would."""
+    """Checks the start of a long search, and then stops it with a signal."""
     run(arguments, mebibytes, exit_code=124, wrapper=f"timeout {seconds}")
