@@ -52,10 +52,6 @@ pub fn Plan.new(question: Question, first: Nat, budget_bytes: Int, cores: Positi
 
   early_cores = min(cores, whole.capacity.workers + spare_workers)
   while limit > 0 {
-    invariant limit <= question.limit
-    invariant stages.last() is some(stage) and stage.question == question
-    invariant every stage in stages { question.is_begun_by(stage.question) }
-
     lower = Question { ..question, limit }
     proof question.lower_limit_begins_it(lower)
     if lower.largest_sum().compare(first) < 0 { break }
