@@ -46,4 +46,5 @@ None.
 - After a signal, a slow reader gets a minute to take the last lines. A second Ctrl-C ends the search at once, with no range.
 - The closing lines wait a tenth of a second after a signal, in case it has ended the reader too. A closed pipe waits as long for a signal, before the search ends in silence.
 - Closing lines on standard error go by the lines that were written whole. If a write to a file fails partway, as on a full disk, they leave out all of that write's lines.
+- If the minute runs out partway through a write to a terminal or a socket, the runtime adds `The program couldn't write its standard output.` after them.
 - A signal that comes while a finished search is waiting to write its closing lines is treated the same way, and then they have no `--from`.
