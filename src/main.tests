@@ -579,3 +579,108 @@ test "a reader that goes away ends the tool with 141" with scenarios {
     expect process.wait_for_exit(1m) == 141
   })
 }
+
+test "an equality with a term on both sides is printed, with no mark" with scenarios {
+  with_tool(() => {
+    expect_output(
+      "3 3 12 --from 1730 --to 1860",
+      """
+        1730 = 1^3 + 1^3 + 12^3 = 1^3 + 9^3 + 10^3
+        1737 = 1^3 + 2^3 + 12^3 = 2^3 + 9^3 + 10^3
+        1756 = 1^3 + 3^3 + 12^3 = 3^3 + 9^3 + 10^3
+        1763 = 2^3 + 3^3 + 12^3 = 6^3 + 6^3 + 11^3
+        1793 = 1^3 + 4^3 + 12^3 = 4^3 + 9^3 + 10^3
+        1854 = 1^3 + 5^3 + 12^3 = 5^3 + 9^3 + 10^3
+        # Equalities: 6, of which scaled copies: 0
+        # Fully searched: sums from 1730 to 1860, with bases up to 12
+        # Complete for bases of any size: sums from 1730 to 1860
+
+        """,
+    )
+  })
+}
+
+test "a sum with three ways gets three lines, and each is marked by its own bases" with scenarios {
+  with_tool(() => {
+    expect_output(
+      "2 2 40 --from 1250 --to 1250",
+      """
+        1250 = 5^2 + 35^2 = 17^2 + 31^2
+        1250 = 5^2 + 35^2 = 25^2 + 25^2 (scaled by 5)
+        1250 = 17^2 + 31^2 = 25^2 + 25^2
+        # Equalities: 3, of which scaled copies: 1
+        # Fully searched: sums from 1250 to 1250, with bases up to 40
+        # Complete for bases of any size: sums from 1250 to 1250
+
+        """,
+    )
+  })
+}
+
+test "with --from, the first record needn't beat a lower sum" with scenarios {
+  with_tool(() => {
+    expect_output(
+      "2 2 100 --records --from 1106",
+      """
+        1125 = 6^2 + 33^2 = 15^2 + 30^2 (2 ways, scaled by 3)
+        1250 = 5^2 + 35^2 = 17^2 + 31^2 = 25^2 + 25^2 (3 ways)
+        1625 = 5^2 + 40^2 = 16^2 + 37^2 = 20^2 + 35^2 = 28^2 + 29^2 (4 ways)
+        5525 = 7^2 + 74^2 = 14^2 + 73^2 = 22^2 + 71^2 = 25^2 + 70^2 = 41^2 + 62^2 = 50^2 + 55^2 (6 ways)
+        # Records with 2 ways or more: 4, of which scaled copies: 1
+        # Most ways: 6, first at 5525
+        # Fully searched: sums from 1106 to 20000, with bases up to 100
+        # Complete for bases of any size: sums from 1106 to 10201
+
+        """,
+    )
+  })
+}
+
+test "records carry on from one stage to the next" with scenarios {
+  with_tool(() => {
+    expect_output(
+      "3 3 130 --against 1 --records",
+      """
+        216 = 3^3 + 4^3 + 5^3 = 6^3 (2 ways)
+        5832 = 2^3 + 12^3 + 16^3 = 9^3 + 12^3 + 15^3 = 18^3 (3 ways)
+        157464 = 12^3 + 19^3 + 53^3 = 6^3 + 36^3 + 48^3 = 27^3 + 36^3 + 45^3 = 54^3 (4 ways)
+        658503 = 33^3 + 45^3 + 81^3 = 20^3 + 54^3 + 79^3 = 38^3 + 48^3 + 79^3 = 26^3 + 55^3 + 78^3 = 87^3 (5 ways)
+        1259712 = 24^3 + 38^3 + 106^3 = 13^3 + 51^3 + 104^3 = 12^3 + 72^3 + 96^3 = 54^3 + 72^3 + 90^3 = 15^3 + 82^3 + 89^3 = 108^3 (6 ways)
+        # Records with 2 ways or more: 5, of which scaled copies: 0
+        # Most ways: 6, first at 1259712
+        # Fully searched: sums from 1 to 2197000, with bases up to 130
+        # Complete for bases of any size: sums from 1 to 2197000
+
+        """,
+    )
+  })
+}
+
+test "the closing lines show a --ways that's wider than a word" with scenarios {
+  with_tool(() => {
+    expect_output(
+      "3 2 24 --ways 18446744073709551618",
+      """
+        # Sums with 18446744073709551618 ways or more: 0, of which scaled copies: 0
+        # Fully searched: sums from 1 to 27648, with bases up to 24
+        # Complete for bases of any size: sums from 1 to 15625
+
+        """,
+    )
+  })
+}
+
+test "a sum that's wider than a word is found and marked" with scenarios {
+  with_tool(() => {
+    expect_output(
+      "4 2 80000 --from 39707416062500000000 --to 39707416062500000000",
+      """
+        39707416062500000000 = 29500^4 + 79000^4 = 66500^4 + 67000^4 (scaled by 500)
+        # Equalities: 1, of which scaled copies: 1
+        # Fully searched: sums from 39707416062500000000 to 39707416062500000000, with bases up to 80000
+        # Complete for bases of any size: sums from 39707416062500000000 to 39707416062500000000
+
+        """,
+    )
+  })
+}
