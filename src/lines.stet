@@ -4,8 +4,7 @@ import big { Nat }
 import ./equality { Equality }
 import ./order { Place, are_in_order, is_above }
 import ./question { Positive, Question }
-
-pub data Tally { found: Int = 0, scaled: Int = 0 }
+import ./tally { Tally }
 
 // What a line says.
 pub data Statement { place: Place, scale: Int }

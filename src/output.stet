@@ -79,7 +79,7 @@ pub fn Printer.new(
   }
 
   transcript = lines.Transcript(searched)
-  written = Summary { counts: :equalities(transcript.tally), searched_to }
+  written = Summary { tally: transcript.tally, searched_to }
   Printer { asked, first, last, transcript: :equalities(transcript), goes_to_file, written }
 }
 
@@ -98,7 +98,7 @@ pub fn Printer.begin(edit self, piece: Piece) fails Closed {
       // The last sum may have more lines to come.
       before_last = piece.as_equalities().last.map(last => previous(last.sum))
       searched_to = before_last else @written.searched_to
-      @pending = Summary { counts: :equalities(transcript.tally), searched_to }
+      @pending = Summary { tally: transcript.tally, searched_to }
     }
     :sums(transcript) => {
       transcript.add(piece.as_sums())

@@ -1,17 +1,17 @@
 // The lines after the equalities, which say what has been searched.
 import big { Nat }
-import ./lines
 import ./question { Question }
 import ./sum_lines { Selection }
+import ./tally { Tally }
 
-pub fn equality_counts(tally: lines.Tally) -> Text {
+pub fn equality_counts(tally: Tally) -> Text {
   claim result == "# Equalities: {tally.found}, of which scaled copies: {tally.scaled}\n"
 
   "# Equalities: {tally.found}, of which scaled copies: {tally.scaled}\n"
 }
 
 // These take its place with --ways or --records.
-pub fn sum_counts(selection: Selection, tally: sum_lines.Tally) -> Text {
+pub fn sum_counts(selection: Selection, tally: Tally) -> Text {
   claim result
     == (if selection.only_records { "# Records with " } else { "# Sums with " })
       + decimal(selection.least_ways.value())
@@ -89,6 +89,6 @@ pub fn resumption(last: Nat, new_ways: Nat?) -> Text {
 
 test "a search that's stopped at once claims no range" {
   question = Question { exponent: 3, left_terms: 2, right_terms: 2, limit: 12 }
-  expect equality_counts(lines.Tally {}) + coverage(question, Nat.from_u64(5), Nat.from_u64(4))
+  expect equality_counts(Tally {}) + coverage(question, Nat.from_u64(5), Nat.from_u64(4))
     == "# Equalities: 0, of which scaled copies: 0\n# Fully searched: nothing\n"
 }

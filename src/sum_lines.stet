@@ -3,6 +3,7 @@
 import big { Nat }
 import ./draft { Draft }
 import ./question { Positive, Question }
+import ./tally { Record, Tally }
 
 // A piece takes about this much of one line, so that a signal needn't wait for all of a long one.
 const most_line_bytes = 65_536
@@ -34,12 +35,6 @@ pub fn Selection.after(self, tally: Tally) -> Selection {
   }
 }
 
-// This only counts finished lines.
-pub data Tally { found: Int = 0, scaled: Int = 0, most: Record? = none }
-
-// The most ways on any line, and the least sum with that many.
-pub data Record { ways: Positive, sum: Nat }
-
 // A point in the output, after this many ways of this sum's line.
 data Position { sum: Nat, ways: Size }
 
@@ -55,25 +50,16 @@ spec fn is_listing(lines: [Draft], question: Question, selection: Selection) -> 
     }
 }
 
-spec fn Tally.counts(self, lines: [Draft]) -> Bool {
-  @found == lines.size
-    and @scaled == lines.count(line => line.scale > 1)
-    and if @most is some(most) { most.is_best_of(lines) } else { lines.size == 0 }
+spec fn are_counted_by(lines: [Draft], tally: Tally) -> Bool {
+  tally.found == lines.size
+    and tally.scaled == lines.count(line => line.scale > 1)
+    and if tally.most is some(most) { is_best_of(most, lines) } else { lines.size == 0 }
 }
 
-spec fn Record.is_best_of(self, lines: [Draft]) -> Bool {
-  (any line in lines { line.count == @ways and line.sum == @sum }) and every line in lines {
-    line.count < @ways or (line.count == @ways and line.sum.value() >= @sum.value())
+spec fn is_best_of(best: Record, lines: [Draft]) -> Bool {
+  (any line in lines { line.count == best.ways and line.sum == best.sum }) and every line in lines {
+    line.count < best.ways or (line.count == best.ways and line.sum.value() >= best.sum.value())
   }
-}
-
-fn Tally.is_beaten_by(self, ways: Int) -> Bool { ways > (@most?.ways else 0) }
-
-// Adds the counts of lines with larger sums.
-pub fn Tally.add(edit self, later: Tally) {
-  @found += later.found
-  @scaled += later.scaled
-  if later.most is some(record) and @is_beaten_by(record.ways) { @most = record }
 }
 
 // A piece that's ready to print.
@@ -93,7 +79,7 @@ pub type SumLines {
 }
   claim @earlier_text + @text
     == @finished.flat_map(line => line.text() + line.ending()) + text_so_far(@unfinished)
-  claim is_listing(@finished, @question, @selection) and @tally.counts(@finished)
+  claim is_listing(@finished, @question, @selection) and are_counted_by(@finished, @tally)
   claim every line in @finished {
     @start is some(start)
       and @last_sum is some(last)
@@ -204,7 +190,7 @@ pub type Transcript {
   unfinished: Position? = none,
   pub readonly finished: ProofOnly<List<Draft>> = proof_only([]),
 }
-  claim is_listing(@finished, @question, @selection) and @tally.counts(@finished)
+  claim is_listing(@finished, @question, @selection) and are_counted_by(@finished, @tally)
 
   // So going on from the next sum repeats no finished line, and doesn't skip an unfinished one.
   claim every line in @finished { line.sum.value() <= @searched_to.value() }

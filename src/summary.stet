@@ -1,13 +1,14 @@
 // What the closing lines say of some output.
 import big { Nat }
-import ./lines
 import ./question { Positive, Question }
 import ./report
 import ./search { previous }
-import ./sum_lines { Record, Selection }
+import ./sum_lines { Selection }
+import ./tally { Record, Tally }
 
 pub data Summary {
-  counts: Counts,
+  selection: Selection? = none,  // if its lines are for sums
+  tally: Tally = Tally {},
 
   // It has the whole of every line whose sum is in the range, and is no greater than this.
   searched_to: Nat,
@@ -15,11 +16,10 @@ pub data Summary {
   new_ways: Nat? = none,         // the --ways to go on with, if that has to change
 }
 
-pub type Counts = equalities(lines.Tally) | sums(Selection, sum_lines.Tally)
-
 pub fn Summary.of_sums(transcript: sum_lines.Transcript) -> Summary {
   Summary {
-    counts: :sums(transcript.selection, transcript.tally),
+    selection: transcript.selection,
+    tally: transcript.tally,
     searched_to: transcript.searched_to,
     is_within_line: transcript.is_within_line(),
     new_ways: transcript.ways_to_go_on(),
@@ -41,16 +41,15 @@ fn Summary.add_line(edit self, line: Str) {
   }
 
   scaled = Int(line.contains("scaled by"))
-  match edit @counts {
-    :equalities(tally) => {
-      tally.found += 1
-      tally.scaled += scaled
+  match @selection {
+    none => {
+      @tally.add(Tally { found: 1, scaled })
       @searched_to = previous(sum)  // That sum may have more lines to come.
     }
-    :sums(selection, tally) => {
+    some(selection) => {
       ways = way_count(line) else panic("a sum's line ends with its number of ways")
-      tally.add(sum_lines.Tally { found: 1, scaled, most: Record { ways, sum } })
-      if selection.only_records { @new_ways = selection.after(tally).least_ways }
+      @tally.add(Tally { found: 1, scaled, most: Record { ways, sum } })
+      if selection.only_records { @new_ways = selection.after(@tally).least_ways }
       @searched_to = sum
     }
   }
@@ -63,9 +62,9 @@ fn way_count(line: Str) -> Positive? {
 
 // The search was for the sums from `first` to `last`.
 pub fn Summary.closing_lines(self, asked: Question, first: Nat, last: Nat) -> Text {
-  var text = match @counts {
-    :equalities(tally) => report.equality_counts(tally)
-    :sums(selection, tally) => report.sum_counts(selection, tally)
+  var text = match @selection {
+    none => report.equality_counts(@tally)
+    some(selection) => report.sum_counts(selection, @tally)
   }
 
   text.add(report.coverage(asked, first, @searched_to))
@@ -74,22 +73,18 @@ pub fn Summary.closing_lines(self, asked: Question, first: Nat, last: Nat) -> Te
 }
 
 test "an equality only counts once its line has ended" {
-  var summary = Summary { counts: :equalities(lines.Tally {}), searched_to: Nat.zero() }
+  var summary = Summary { searched_to: Nat.zero() }
   summary.add_whole_lines("1729 = 1^3 + 12^3 = 9^3 + 10^3")
-  expect summary.counts == :equalities(lines.Tally {}) and summary.searched_to.is_zero()
+  expect summary.tally == Tally {} and summary.searched_to.is_zero()
 
   summary.add_whole_lines("13832 = 2^3 + 24^3 = 18^3 + 20^3 (scaled by 2)\n206")
-  expect summary.counts == :equalities(lines.Tally { found: 1, scaled: 1 })
+  expect summary.tally == Tally { found: 1, scaled: 1 }
   expect summary.searched_to == Nat.from_u64(13_831)
 }
 
 test "a record counts even if its line began in an earlier piece" {
   records = Selection { least_ways: Nat.from_u64(2), only_records: true }
-  var summary = Summary {
-    counts: :sums(records, sum_lines.Tally {}),
-    searched_to: Nat.from_u64(324),
-    is_within_line: true,
-  }
+  var summary = Summary { selection: records, searched_to: Nat.from_u64(324), is_within_line: true }
 
   summary.add_whole_lines(" = 10^2 + 15^2 (3 ways)\n1105 = 4^2 + 33^2")
   squares = Question { exponent: 2, left_terms: 2, right_terms: 2, limit: 100 }
