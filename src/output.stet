@@ -5,9 +5,9 @@ import io
 import system
 import tasks
 import ./lines
+import ./neighbors { sum_before }
 import ./piece { Piece }
 import ./question { Question }
-import ./search { previous }
 import ./sum_lines { Selection }
 import ./summary { Summary }
 
@@ -71,7 +71,7 @@ pub fn Printer.new(
   selection: Selection? = none,
   goes_to_file: Bool = false,
 ) -> Printer {
-  searched_to = previous(first)
+  searched_to = sum_before(first)
   if selection is some(sums) {
     transcript = sum_lines.Transcript(searched, sums, searched_to)
     written = Summary.of_sums(transcript)
@@ -96,7 +96,7 @@ pub fn Printer.begin(edit self, piece: Piece) fails Closed {
       transcript.add(piece.as_equalities())
 
       // The last sum may have more lines to come.
-      before_last = piece.as_equalities().last.map(last => previous(last.sum))
+      before_last = piece.as_equalities().last.map(last => sum_before(last.sum))
       searched_to = before_last else @written.searched_to
       @pending = Summary { tally: transcript.tally, searched_to }
     }

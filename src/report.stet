@@ -1,5 +1,6 @@
 // The lines after the equalities, which say what has been searched.
 import big { Nat }
+import ./neighbors { sum_after }
 import ./question { Question }
 import ./sum_lines { Selection }
 import ./tally { Tally }
@@ -83,7 +84,7 @@ pub fn resumption(last: Nat, new_ways: Nat?) -> Text {
       + decimal(last.value() + 1)
       + if new_ways is some(ways) { " --ways " + decimal(ways.value()) + "\n" } else { "\n" }
 
-  text = "# Stopped early. To go on, run it again with --from {last.add(Nat.from_u64(1))}"
+  text = "# Stopped early. To go on, run it again with --from {sum_after(last)}"
   if new_ways is some(ways) { "{text} --ways {ways}\n" } else { "{text}\n" }
 }
 

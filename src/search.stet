@@ -6,6 +6,7 @@ import ./copies { Originals }
 import ./crew { Crew }
 import ./crowd
 import ./merge
+import ./neighbors { sum_after, sum_before }
 import ./pace { Pace }
 import ./piece { Piece }
 import ./powers { Powers }
@@ -63,7 +64,7 @@ pub fn Search.new(
   whole = Question { ..question, limit: final_limit else question.limit }
   (found, pieces) = empty_lists(whole, selection, capacity)
   Search {
-    searched_to: previous(first),
+    searched_to: sum_before(first),
     crew: Crew(question, powers, last.low_limbs(powers.width), planner, capacity, whole),
     last,
     question,
@@ -90,7 +91,7 @@ pub fn Search.go_on(
   // No sum falls between the two.
   claim result.searched_to.value() == (old @searched_to).value() and result.last == last
 
-  first = @searched_to.add(Nat.from_u64(1))
+  first = sum_after(@searched_to)
   kept = @into_handover()
   room.give_back(capacity.inherited_bytes)
   var next = Search(question, first, last, planner, capacity, kept.selection, kept.final_limit)
@@ -180,10 +181,6 @@ pub fn Search.advance<E>(edit self, warn: fn(Nat), emit: fn(Piece) fails E) {
 
 spec fn spans(window: Window, after: Int, last: Int) -> Bool {
   wide.value(window.after) == after and wide.value(window.last) == last
-}
-
-pub fn previous(sum: Nat) -> Nat {
-  sum.checked_sub(Nat.from_u64(1)) else panic("sums are positive")
 }
 
 // Passes on the lines for the ways that were found, and returns how many bytes they took.

@@ -2,6 +2,7 @@
 // whole way. Each line is checked against the one before it, and each piece against the last.
 import big { Nat }
 import ./draft { Draft }
+import ./neighbors { sum_before }
 import ./question { Positive, Question }
 import ./tally { Record, Tally }
 
@@ -248,9 +249,7 @@ pub fn Transcript.add(edit self, lines: SumLines) {
 
   if lines.last_sum is some(last) { @searched_to = last }
   @unfinished = lines.unfinished.map(line => Position { sum: line.sum, ways: line.count })
-  if @unfinished is some(position) {
-    @searched_to = position.sum.checked_sub(Nat.from_u64(1)) else panic("sums are positive")
-  }
+  if @unfinished is some(position) { @searched_to = sum_before(position.sum) }
 
   @tally.add(lines.tally)
   @finished = proof_only(@finished + lines.finished)

@@ -1,8 +1,8 @@
 // What the closing lines say of some output.
 import big { Nat }
+import ./neighbors { sum_after, sum_before }
 import ./question { Positive, Question }
 import ./report
-import ./search { previous }
 import ./sum_lines { Selection }
 import ./tally { Record, Tally }
 
@@ -35,7 +35,7 @@ pub fn Summary.add_whole_lines(edit self, text: Str) {
 
 fn Summary.add_line(edit self, line: Str) {
   sum = if replace(edit @is_within_line, false) {
-    @searched_to.add(Nat.from_u64(1))
+    sum_after(@searched_to)
   } else {
     Nat.parse_decimal(line.cut(' ').0, line.size) else panic("a line begins with its sum")
   }
@@ -44,7 +44,7 @@ fn Summary.add_line(edit self, line: Str) {
   match @selection {
     none => {
       @tally.add(Tally { found: 1, scaled })
-      @searched_to = previous(sum)  // That sum may have more lines to come.
+      @searched_to = sum_before(sum)  // That sum may have more lines to come.
     }
     some(selection) => {
       ways = way_count(line) else panic("a sum's line ends with its number of ways")
