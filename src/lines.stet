@@ -33,23 +33,23 @@ spec fn Statement.line(self, exponent: Int) -> [u8] {
   equality.line(@place.sum.value(), exponent, @place.left, @place.right, @scale)
 }
 
-spec fn is_listing(statements: [Statement], question: Question, tally: Tally) -> Bool {
+pub spec fn is_listing(statements: [Statement], question: Question, tally: Tally) -> Bool {
   (every statement in statements { statement.is_right(question) })
     and are_in_order(statements.map(statement => statement.place))
     and tally.found == statements.size
     and tally.scaled == statements.count(statement => statement.scale > 1)
 }
 
-spec fn is_place_of(place: Place?, statement: Statement?) -> Bool {
+pub spec fn is_place_of(place: Place?, statement: Statement?) -> Bool {
   if statement is some(s) { place is some(p) and p == s.place } else { place is none }
 }
 
 // Equalities that are ready to print.
 pub type Lines {
-  question: Question,
+  pub readonly question: Question,
   pub readonly text: Text = "",
-  tally: Tally = Tally {},
-  first: Place? = none,
+  pub readonly tally: Tally = Tally {},
+  pub readonly first: Place? = none,
   pub readonly last: Place? = none,
   pub readonly statements: ProofOnly<List<Statement>> = proof_only([]),
 }
@@ -107,58 +107,6 @@ fn fits(question: Question, left: [Positive], right: [Positive]) -> Bool {
     and (left.size != right.size or order.has_larger_bases(left, right))
 }
 
-// All of the lines that a search has printed.
-pub type Transcript {
-  question: Question,
-  pub readonly tally: Tally = Tally {},
-  last: Place? = none,
-  pub readonly statements: ProofOnly<List<Statement>> = proof_only([]),
-}
-  claim is_listing(@statements, @question, @tally)
-  claim is_place_of(@last, @statements.last())
-
-pub fn Transcript.new(question: Question) -> Transcript { Transcript { question } }
-
-// Call this before printing them.
-pub fn Transcript.add(edit self, lines: Lines) {
-  require lines.question == @question
-  claim identical(@statements, old @statements + lines.statements)
-
-  first = lines.first else return
-  if @last is some(place) and not place.comes_before(first.sum, first.left, first.right) {
-    panic("the search finds each equality once, in order")
-  }
-
-  @last = lines.last
-  @tally.found += lines.tally.found
-  @tally.scaled += lines.tally.scaled
-  proof join_listings(@statements, lines.statements)
-  @statements = proof_only(@statements + lines.statements)
-}
-
-// The sums never fall, and no equality comes again, even with its terms reordered or its sides
-// swapped.
-pub proof fn nothing_is_repeated(transcript: Transcript, earlier: Int, later: Int) {
-  require 0 <= earlier < later < transcript.statements.size
-
-  spec (a, b) = (transcript.statements[earlier].place, transcript.statements[later].place)
-  claim a.sum.value() <= b.sum.value()
-  claim not (is_permutation(a.left, b.left) and is_permutation(a.right, b.right))
-  claim not (is_permutation(a.left, b.right) and is_permutation(a.right, b.left))
-
-  places = transcript.statements.map(statement => statement.place)
-  prove order.precedes(places[earlier], places[later])
-  prove transcript.statements[earlier].is_right(transcript.question)
-  prove transcript.statements[later].is_right(transcript.question)
-  order.is_above_is_an_order(a.left, a.right, a.left)
-  order.is_above_is_an_order(a.left, a.left, a.left)
-  order.is_above_is_an_order(a.right, b.right, b.right)
-  sorted_once(a.left, b.left)
-  sorted_once(a.right, b.right)
-  sorted_once(a.left, b.right)
-  sorted_once(a.right, b.left)
-}
-
 pub proof fn sorted_once(a: [Positive], b: [Positive]) {
   require a.is_sorted(), b.is_sorted()
   claim if is_permutation(a, b) { a == b }
@@ -166,7 +114,7 @@ pub proof fn sorted_once(a: [Positive], b: [Positive]) {
   if is_permutation(a, b) { permutation_sorted(a, b, (x, y) => x < y) }
 }
 
-proof fn join_listings(earlier: [Statement], later: [Statement]) {
+pub proof fn join_listings(earlier: [Statement], later: [Statement]) {
   require are_in_order(earlier.map(statement => statement.place))
   require are_in_order(later.map(statement => statement.place))
   require earlier.size == 0

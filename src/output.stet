@@ -4,12 +4,11 @@ import big { Nat }
 import io
 import system
 import tasks
-import ./lines
-import ./neighbors { sum_before }
 import ./piece { Piece }
 import ./question { Question }
 import ./sum_lines { Selection }
 import ./summary { Summary }
+import ./transcript { Transcript }
 
 // How long a slow reader gets to take the last lines after a signal.
 pub const grace = 1m
@@ -39,24 +38,24 @@ pub locked type Printer {
   asked: Question,
   first: Nat,
   last: Nat,
-  transcript: Transcript,
   goes_to_file: Bool,
-
-  // A line only counts here once all of it has been written.
-  written: Summary,
-  pending: Summary? = none,  // what that will be, if a piece is on its way
-
+  transcript: Transcript,
+  delivery: Delivery = :done,
   has_signal: Bool = false,
   is_closed: Bool = false,
-  loss: io.Error? = none,
 }
-  claim if @transcript is :sums(transcript) and @loss is none {
-    (@pending else @written).searched_to == transcript.searched_to
+  claim @is_closed or @delivery is not :lost(_, _)
+
+// What has become of the transcript's last piece. Unless that's all written, the transcript is
+// ahead of the output, so this has the summary of the lines that were written whole.
+type Delivery = done | pending(Summary) | lost(Summary, io.Error)
+
+fn Printer.written(self) -> Summary {
+  match @delivery {
+    :done => @transcript.summary
+    :pending(written) | :lost(written, _) => written
   }
-
-  claim @is_closed or @loss is none
-
-type Transcript = equalities(lines.Transcript) | sums(sum_lines.Transcript)
+}
 
 // Nothing more can be printed.
 pub data Closed {}
@@ -71,66 +70,46 @@ pub fn Printer.new(
   selection: Selection? = none,
   goes_to_file: Bool = false,
 ) -> Printer {
-  searched_to = sum_before(first)
-  if selection is some(sums) {
-    transcript = sum_lines.Transcript(searched, sums, searched_to)
-    written = Summary.of_sums(transcript)
-    return Printer { asked, first, last, transcript: :sums(transcript), goes_to_file, written }
-  }
-
-  transcript = lines.Transcript(searched)
-  written = Summary { tally: transcript.tally, searched_to }
-  Printer { asked, first, last, transcript: :equalities(transcript), goes_to_file, written }
+  Printer { asked, first, last, goes_to_file, transcript: Transcript(searched, selection, first) }
 }
 
 // Checks a piece that's about to be written.
 pub fn Printer.begin(edit self, piece: Piece) fails Closed {
-  claim fails == old @is_closed and identical(@written, old @written)
-  claim if succeeds {
-    lines.Transcript.add returned _ or sum_lines.Transcript.add returned _
-  }
+  claim fails == old @is_closed and identical(@written(), (old self).written())
+  claim if succeeds { Transcript.add returned _ }
 
   if @is_closed { fail Closed {} }
-  match edit @transcript {
-    :equalities(transcript) => {
-      transcript.add(piece.as_equalities())
-
-      // The last sum may have more lines to come.
-      before_last = piece.as_equalities().last.map(last => sum_before(last.sum))
-      searched_to = before_last else @written.searched_to
-      @pending = Summary { tally: transcript.tally, searched_to }
-    }
-    :sums(transcript) => {
-      transcript.add(piece.as_sums())
-      @pending = Summary.of_sums(transcript)
-    }
-  }
+  @delivery = :pending(@written())
+  @transcript.add(piece)
 }
 
 // Records that all of that piece has been written.
 pub fn Printer.finish(edit self) {
-  @written = @pending.take() else panic("a piece has been begun")
+  require @delivery is :pending(_)
+  claim identical(@written(), @transcript.summary)
+
+  @delivery = :done
   if @is_over() { changed.wake_all() }
 }
 
 // Records that only its `start` could be written.
 pub fn Printer.lose(edit self, start: Str, error: io.Error) {
-  @written.add_whole_lines(start)
-  (@pending, @loss, @is_closed) = (none, error, true)
+  var written = @written()
+  written.add_whole_lines(start)
+  (@delivery, @is_closed) = (:lost(written, error), true)
   changed.wake_all()
 }
 
 // Records that every line up to this sum has been added.
 pub fn Printer.reach(edit self, sum: Nat) fails Closed {
-  require @pending is none
-  claim if succeeds { @written.searched_to == sum }
+  require @delivery is not :pending(_)
+  claim if succeeds { @written().searched_to == sum }
 
   // The range never passes a line that was lost.
-  claim if old @loss is not none { identical(@written, old @written) }
+  claim if old @delivery is :lost(_, _) { identical(@written(), (old self).written()) }
 
   if @is_closed { fail Closed {} }
-  if edit @transcript is :sums(transcript) { transcript.reach(sum) }
-  @written.searched_to = sum
+  @transcript.reach(sum)
   if @is_over() { changed.wake_all() }
 }
 
@@ -144,7 +123,8 @@ pub fn Printer.is_file(self) -> Bool { @goes_to_file }
 pub fn Printer.is_stopped(self) -> Bool { @has_signal }
 
 pub fn Printer.is_over(self) -> Bool {
-  @pending is none and (@is_closed or @written.searched_to.compare(@last) >= 0)
+  @delivery is not :pending(_)
+    and (@is_closed or @transcript.summary.searched_to.compare(@last) >= 0)
 }
 
 pub data Ending { closing_lines: Text, is_within_line: Bool, loss: io.Error? }
@@ -153,10 +133,15 @@ pub fn Printer.close(edit self) -> Ending {
   claim @is_closed
 
   @is_closed = true
+  written = @written()
   Ending {
-    closing_lines: @written.closing_lines(@asked, @first, @last),
-    is_within_line: @written.is_within_line,
-    loss: if @pending is none { @loss } else { output_error(:busy) },
+    closing_lines: written.closing_lines(@asked, @first, @last),
+    is_within_line: written.is_within_line(),
+    loss: match @delivery {
+      :done => none
+      :pending(_) => output_error(:busy)
+      :lost(_, error) => error
+    },
   }
 }
 

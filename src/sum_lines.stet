@@ -1,8 +1,7 @@
 // The lines of --ways and --records, on their way out. They go in pieces, which may end after any
-// whole way. Each line is checked against the one before it, and each piece against the last.
+// whole way. Each line is checked against the one before it.
 import big { Nat }
 import ./draft { Draft }
-import ./neighbors { sum_before }
 import ./question { Positive, Question }
 import ./tally { Record, Tally }
 
@@ -22,7 +21,7 @@ spec fn Selection.picks(self, ways: Int, earlier: [Draft]) -> Bool {
 
 // Whether `rest` picks just the lines that this one would after the earlier ones, with no need to
 // know of those.
-spec fn Selection.goes_on_as(self, rest: Selection, earlier: [Draft]) -> Bool {
+pub spec fn Selection.goes_on_as(self, rest: Selection, earlier: [Draft]) -> Bool {
   rest.only_records == @only_records
     and every ways: Int { (ways >= rest.least_ways.value()) == @picks(ways, earlier) }
 }
@@ -37,9 +36,9 @@ pub fn Selection.after(self, tally: Tally) -> Selection {
 }
 
 // A point in the output, after this many ways of this sum's line.
-data Position { sum: Nat, ways: Size }
+pub data Position { sum: Nat, ways: Size }
 
-spec fn is_listing(lines: [Draft], question: Question, selection: Selection) -> Bool {
+pub spec fn is_listing(lines: [Draft], question: Question, selection: Selection) -> Bool {
   (every line in lines {
     line.question == question and line.qualifies(selection.least_ways)
   })
@@ -51,7 +50,7 @@ spec fn is_listing(lines: [Draft], question: Question, selection: Selection) -> 
     }
 }
 
-spec fn are_counted_by(lines: [Draft], tally: Tally) -> Bool {
+pub spec fn are_counted_by(lines: [Draft], tally: Tally) -> Bool {
   tally.found == lines.size
     and tally.scaled == lines.count(line => line.scale > 1)
     and if tally.most is some(most) { is_best_of(most, lines) } else { lines.size == 0 }
@@ -65,12 +64,12 @@ spec fn is_best_of(best: Record, lines: [Draft]) -> Bool {
 
 // A piece that's ready to print.
 pub type SumLines {
-  question: Question,
+  pub readonly question: Question,
   pub readonly selection: Selection,  // which allows for any record in an earlier piece
   pub readonly text: Text = "",
-  tally: Tally = Tally {},
-  start: Position? = none,
-  last_sum: Nat? = none,  // of the lines that this piece finishes
+  pub readonly tally: Tally = Tally {},
+  pub readonly start: Position? = none,
+  pub readonly last_sum: Nat? = none,  // of the lines that this piece finishes
   pub readonly unfinished: Draft? = none,
   finished_bytes: Size = 0,
   pub readonly finished: ProofOnly<List<Draft>> = proof_only([]),
@@ -180,88 +179,4 @@ pub fn SumLines.finish_line(edit self) {
   @tally.add(Tally { found: 1, scaled: Int(line.scale > 1), most: record })
   @last_sum = line.sum
   @finished_bytes = @text.size
-}
-
-// All that a search has printed, and how far that goes.
-pub type Transcript {
-  question: Question,
-  pub readonly selection: Selection,
-  pub readonly tally: Tally = Tally {},
-  pub readonly searched_to: Nat,
-  unfinished: Position? = none,
-  pub readonly finished: ProofOnly<List<Draft>> = proof_only([]),
-}
-  claim is_listing(@finished, @question, @selection) and are_counted_by(@finished, @tally)
-
-  // So going on from the next sum repeats no finished line, and doesn't skip an unfinished one.
-  claim every line in @finished { line.sum.value() <= @searched_to.value() }
-  claim if @unfinished is some(position) { position.sum.value() == @searched_to.value() + 1 }
-
-pub fn Transcript.new(question: Question, selection: Selection, searched_to: Nat) -> Transcript {
-  Transcript { question, selection, searched_to }
-}
-
-pub fn Transcript.is_within_line(self) -> Bool { @unfinished is not none }
-
-// Returns the selection for the next piece.
-pub fn Transcript.next_selection(self) -> Selection {
-  claim @selection.goes_on_as(result, @finished)
-
-  @selection.after(@tally)
-}
-
-// Returns the --ways for a search that goes on from this one, if that has to change. A new search
-// wouldn't otherwise know of the records so far.
-pub fn Transcript.ways_to_go_on(self) -> Nat? {
-  claim (result is not none) == (@selection.only_records and @finished.size > 0)
-  spec rest = Selection { ..@selection, least_ways: result else @selection.least_ways }
-  claim @selection.goes_on_as(rest, @finished)
-
-  next = @next_selection()
-  if next == @selection { none } else { next.least_ways }
-}
-
-// Call this before printing the piece.
-pub fn Transcript.add(edit self, lines: SumLines) {
-  require lines.question == @question, lines.selection == @next_selection()
-  claim identical(@finished, old @finished + lines.finished)
-
-  // No line is for a sum that had been searched, or that's below the range.
-  claim every line in lines.finished { line.sum.value() > (old @searched_to).value() }
-
-  // The range ends just before an unfinished line, or else with the last finished one.
-  claim if lines.unfinished is some(line) {
-    @is_within_line() and @searched_to.value() == line.sum.value() - 1
-  } else if lines.finished.last() is some(line) {
-    not @is_within_line() and @searched_to == line.sum
-  } else {
-    @searched_to == old @searched_to
-  }
-
-  start = lines.start else return
-  follows = if @unfinished is some(position) {
-    start == position
-  } else {
-    start.ways == 0 and start.sum.compare(@searched_to) > 0
-  }
-
-  if not follows { panic("each piece begins where the last one ended") }
-
-  if lines.last_sum is some(last) { @searched_to = last }
-  @unfinished = lines.unfinished.map(line => Position { sum: line.sum, ways: line.count })
-  if @unfinished is some(position) { @searched_to = sum_before(position.sum) }
-
-  @tally.add(lines.tally)
-  @finished = proof_only(@finished + lines.finished)
-}
-
-// Records that no other sum up to this one gets a line.
-pub fn Transcript.reach(edit self, sum: Nat) {
-  claim @searched_to == sum and identical(@finished, old @finished)
-
-  if @is_within_line() or sum.compare(@searched_to) < 0 {
-    panic("a window ends after all of its lines")
-  }
-
-  @searched_to = sum
 }

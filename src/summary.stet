@@ -12,18 +12,17 @@ pub data Summary {
 
   // It has the whole of every line whose sum is in the range, and is no greater than this.
   searched_to: Nat,
-  is_within_line: Bool = false,  // of the next sum
-  new_ways: Nat? = none,         // the --ways to go on with, if that has to change
+  unfinished_ways: Size = 0,  // that it has of the next sum's line
 }
 
-pub fn Summary.of_sums(transcript: sum_lines.Transcript) -> Summary {
-  Summary {
-    selection: transcript.selection,
-    tally: transcript.tally,
-    searched_to: transcript.searched_to,
-    is_within_line: transcript.is_within_line(),
-    new_ways: transcript.ways_to_go_on(),
-  }
+pub fn Summary.is_within_line(self) -> Bool { @unfinished_ways > 0 }
+
+// Returns the --ways for a search that goes on from here, if that has to change. A new search
+// wouldn't otherwise know of the records so far.
+pub fn Summary.ways_to_go_on(self) -> Nat? {
+  selection = try @selection
+  next = selection.after(@tally)
+  if next == selection { none } else { next.least_ways }
 }
 
 // Adds the start of a piece that was cut off. A piece only has its totals, so the lines are read
@@ -34,7 +33,7 @@ pub fn Summary.add_whole_lines(edit self, text: Str) {
 }
 
 fn Summary.add_line(edit self, line: Str) {
-  sum = if replace(edit @is_within_line, false) {
+  sum = if replace(edit @unfinished_ways, 0) > 0 {
     sum_after(@searched_to)
   } else {
     Nat.parse_decimal(line.cut(' ').0, line.size) else panic("a line begins with its sum")
@@ -46,10 +45,9 @@ fn Summary.add_line(edit self, line: Str) {
       @tally.add(Tally { found: 1, scaled })
       @searched_to = sum_before(sum)  // That sum may have more lines to come.
     }
-    some(selection) => {
+    some(_) => {
       ways = way_count(line) else panic("a sum's line ends with its number of ways")
       @tally.add(Tally { found: 1, scaled, most: Record { ways, sum } })
-      if selection.only_records { @new_ways = selection.after(@tally).least_ways }
       @searched_to = sum
     }
   }
@@ -68,7 +66,7 @@ pub fn Summary.closing_lines(self, asked: Question, first: Nat, last: Nat) -> Te
   }
 
   text.add(report.coverage(asked, first, @searched_to))
-  if @searched_to.compare(last) < 0 { text.add(report.resumption(@searched_to, @new_ways)) }
+  if @searched_to.compare(last) < 0 { text.add(report.resumption(@searched_to, @ways_to_go_on())) }
   text
 }
 
@@ -84,7 +82,7 @@ test "an equality only counts once its line has ended" {
 
 test "a record counts even if its line began in an earlier piece" {
   records = Selection { least_ways: Nat.from_u64(2), only_records: true }
-  var summary = Summary { selection: records, searched_to: Nat.from_u64(324), is_within_line: true }
+  var summary = Summary { selection: records, searched_to: Nat.from_u64(324), unfinished_ways: 2 }
 
   summary.add_whole_lines(" = 10^2 + 15^2 (3 ways)\n1105 = 4^2 + 33^2")
   squares = Question { exponent: 2, left_terms: 2, right_terms: 2, limit: 100 }
