@@ -7,6 +7,7 @@ import ./equality { divides_all }
 import ./lines
 import ./order { is_above }
 import ./question { Positive, Question }
+import ./tally { Record, Tally }
 
 // What a line has so far.
 pub type Draft {
@@ -112,6 +113,14 @@ pub fn Draft.finish(self, least_ways: Nat, edit text: Text) {
   text.add(" ({@count} ways")
   if @scale > 1 { text.add(", scaled by {@scale}") }
   text.add(")\n")
+}
+
+// Reads back the ending that `finish` wrote, for output that was cut off, so it has to follow its
+// wording. The line's start may have been in an earlier piece.
+pub fn read_tally(sum: Nat, text: Str) -> Tally {
+  ending = text.cut_last('(').1 else panic("a finished line has an ending")
+  count = ending.cut(' ').0.to_int() else panic("an ending begins with the number of ways")
+  Tally { found: 1, scaled: Int(ending.contains("scaled by")), most: Record { ways: count, sum } }
 }
 
 fn check_way(question: Question, sum: Nat, bases: [Positive]) {

@@ -4,6 +4,7 @@
 // search can't put a false line in the output.
 import big { Nat }
 import ./question { Exponent, Positive }
+import ./tally { Tally }
 
 pub spec fn power_sum(bases: [Positive], exponent: Int) -> Int {
   bases.sum(base => big.power(base, exponent))
@@ -143,6 +144,16 @@ pub fn Equality.add_line(self, edit text: Text) -> Int {
   if scale > 1 { text.add(" (scaled by {scale})") }
   text.push('\n')
   scale
+}
+
+// These two read back what `add_line` wrote, for output that was cut off, so they have to follow
+// its wording. A line of --ways begins the same way.
+pub fn read_sum(text: Str) -> Nat {
+  Nat.parse_decimal(text.cut(' ').0, text.size) else panic("a line begins with its sum")
+}
+
+pub fn read_tally(text: Str) -> Tally {
+  Tally { found: 1, scaled: Int(text.contains("scaled by")) }
 }
 
 pub fn add_side(edit text: Text, bases: [Positive], exponent: Exponent) {

@@ -1,5 +1,7 @@
-// What the closing lines say of some output.
+// The counts and the range of some output, which the closing lines give.
 import big { Nat }
+import ./draft
+import ./equality
 import ./neighbors { sum_after, sum_before }
 import ./question { Positive, Question }
 import ./report
@@ -25,37 +27,22 @@ pub fn Summary.ways_to_go_on(self) -> Nat? {
   if next == selection { none } else { next.least_ways }
 }
 
-// Adds the start of a piece that was cut off. A piece only has its totals, so the lines are read
-// back from its text.
+// Adds the start of a piece that was cut off. A piece only keeps its totals, since more would take
+// memory and time for every line. So the modules that worded its lines read them back.
 pub fn Summary.add_whole_lines(edit self, text: Str) {
   (whole, some(_)) = text.cut_last('\n') else return
   for line in whole.split('\n') { @add_line(line) }
 }
 
 fn Summary.add_line(edit self, line: Str) {
-  sum = if replace(edit @unfinished_ways, 0) > 0 {
-    sum_after(@searched_to)
+  sum = if @is_within_line() { sum_after(@searched_to) } else { equality.read_sum(line) }
+  if @selection is none {
+    @tally.add(equality.read_tally(line))
+    @searched_to = sum_before(sum)  // That sum may have more lines to come.
   } else {
-    Nat.parse_decimal(line.cut(' ').0, line.size) else panic("a line begins with its sum")
+    @tally.add(draft.read_tally(sum, line))
+    (@searched_to, @unfinished_ways) = (sum, 0)
   }
-
-  scaled = Int(line.contains("scaled by"))
-  match @selection {
-    none => {
-      @tally.add(Tally { found: 1, scaled })
-      @searched_to = sum_before(sum)  // That sum may have more lines to come.
-    }
-    some(_) => {
-      ways = way_count(line) else panic("a sum's line ends with its number of ways")
-      @tally.add(Tally { found: 1, scaled, most: Record { ways, sum } })
-      @searched_to = sum
-    }
-  }
-}
-
-fn way_count(line: Str) -> Positive? {
-  ending = try line.cut_last('(').1
-  Positive.of(try ending.cut(' ').0.to_int())
 }
 
 // The search was for the sums from `first` to `last`.
