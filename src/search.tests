@@ -33,16 +33,40 @@ fn start(question: Question, take planner: Planner, capacity: Capacity) -> Searc
   Search(question, Nat.from_u64(1), question.largest_sum(), planner, capacity)
 }
 
-fn Piece.list(self) -> List<Text> { @text().lines().map(line => "{line}") }
+// What a search has passed on.
+type Outcome {
+  pieces: List<Text> = [],
+  warnings: List<Text> = [],
+  scalings: List<Int> = [],  // how many each window's split had
+}
 
-fn finish(take search: Search) -> List<Text> {
-  var lines = List<Text>()
-  while not search.is_done() {
-    search.advance(_ => {}, more => lines.extend(more.list()))
+fn Outcome.lines(self) -> List<Text> {
+  @pieces.flat_map(piece => piece.lines().map(line => "{line}"))
+}
+
+// Runs a search to its end, unless `watch` fails. That sees each piece.
+fn Search.run_with<E>(edit self, watch: fn(Piece) fails E) -> Outcome {
+  var outcome = Outcome {}
+  while not @is_done() {
+    @advance(
+      sum => outcome.warnings.push("{sum}"),
+      piece => {
+        watch(piece)
+        outcome.pieces.push(piece.text())
+      },
+    )
+
+    outcome.scalings.push(@crew.split().scalings.size)
   }
 
-  lines
+  outcome
 }
+
+fn Search.run(edit self) -> Outcome {
+  @run_with(_ => {})
+}
+
+fn finish(take search: Search) -> List<Text> { search.run().lines() }
 
 fn expected(question: Question) -> List<Text> {
   model.lines(question.exponent, question.left_terms, question.right_terms, question.limit)
@@ -85,13 +109,9 @@ fn expect_sum_lines(question: Question, planner: Planner, capacity: Capacity, le
   (first, last) = (Nat.from_u64(1), question.largest_sum())
   for only_records in [false, true] {
     selection = Selection { least_ways: Nat.from_u64(u64(least)), only_records }
-    var search = Search(question, first, last, planner, capacity, selection), text = ""
-    while not search.is_done() {
-      search.advance(_ => {}, piece => text.add(piece.text()))
-    }
-
+    var search = Search(question, first, last, planner, capacity, selection)
     lines = if only_records { model.records(all) } else { all }
-    expect text == lines.map(line => "{line}\n").join("")
+    expect search.run().pieces.join("") == lines.map(line => "{line}\n").join("")
   }
 }
 
@@ -190,11 +210,7 @@ test "a search that goes on with a higher limit has the same lines as one that b
   (first, early) = (Nat.from_u64(1), Capacity { ..roomy, stores_pairs: true })
   var search =
     Search(lower, first, lower.largest_sum(), Planner(lower), early, selection, whole.limit)
-  var lines = List<Text>()
-  while not search.is_done() {
-    search.advance(_ => {}, more => lines.extend(more.list()))
-  }
-
+  var lines = search.run().lines()
   late = Capacity { ..roomy, originals }
   lines.extend(finish(search.go_on(whole, whole.largest_sum(), fixed(whole, modulus), late)))
   expect lines
@@ -211,16 +227,9 @@ test "going on keeps the originals, so their copies are still filled in" {
   lower = Question { ..whole, limit: 15 }
   (first, last) = (Nat.from_u64(1), lower.largest_sum())
   var search = Search(lower, first, last, Planner(lower), roomy, none, whole.limit)
-  var lines = List<Text>()
-  while not search.is_done() {
-    search.advance(_ => {}, more => lines.extend(more.list()))
-  }
-
+  var lines = search.run().lines()
   search = search.go_on(whole, whole.largest_sum(), fixed(whole, 4), roomy)
-  while not search.is_done() {
-    search.advance(_ => {}, more => lines.extend(more.list()))
-  }
-
+  lines.extend(search.run().lines())
   expect lines == expected(whole) and search.crew.split().scalings.size == 1
 }
 
@@ -255,14 +264,9 @@ test "classes of copies are filled in, and are searched again once the originals
   originals = each(10, 2000)
   planner = Planner.starting_at(question, split, F64.infinity())
   var search = start(question, planner, Capacity { ..roomy, originals, sums: 400 })
-  var lines = List<Text>(), skipped = List<Int>()
-  while not search.is_done() {
-    search.advance(_ => {}, more => lines.extend(more.list()))
-    skipped.push(search.crew.split().scalings.size)
-  }
-
-  expect lines == expected(question)
-  expect skipped.has(3) and skipped.last() == if originals == 10 { 0 } else { 3 }
+  outcome = search.run()
+  expect outcome.lines() == expected(question)
+  expect outcome.scalings.has(3) and outcome.scalings.last() == if originals == 10 { 0 } else { 3 }
 }
 
 test "sums of several words are searched, even though they come in clumps" {
@@ -286,17 +290,12 @@ test "wherever a search stops, it has missed nothing up to the sum that it repor
 ) {
   question = Question { exponent: 2, left_terms: 3, right_terms: 3, limit: 11 }
   var search = start(question, fixed(question, 5), Capacity { ..roomy, ways }), lines = List<Text>()
-  while not search.is_done() {
-    search.advance(
-      _ => {},
-      more => for line in more.list() {
-        if lines.size == stop_after { fail Stop {} }
-        lines.push(line)
-      },
-    ) catch Stop {} {
-      break
+  _ = search.run_with(
+    piece => for line in piece.text().lines() {
+      if lines.size == stop_after { fail Stop {} }
+      lines.push(line)
     }
-  }
+  ) catch Stop {} {}
 
   all = expected(question)
   reported = search.searched_to.to_u64() else panic("it's small")
@@ -314,23 +313,14 @@ test "there's a warning for each sum whose ways don't fit, and for no other" {
   question = Question { exponent: 1, left_terms: 1, right_terms: 3, limit: 12 }
   capacity = Capacity { ..roomy, workers: each(1, 3), ways: each(1, 9), crowd_bases: each(25, 30) }
   var search = start(question, fixed(question, 1), capacity)
-  var warnings = List<Text>(), lines = List<Text>()
-  while not search.is_done() {
-    search.advance(sum => warnings.push("{sum}"), more => lines.extend(more.list()))
-  }
-
-  expect warnings == ["11", "12"] and lines == expected(question)
+  outcome = search.run()
+  expect outcome.warnings == ["11", "12"] and outcome.lines() == expected(question)
 
   // It's the same with a line for each sum, even if these sums get none.
   selection = Selection { least_ways: Nat.from_u64(each(2, 99)) }
   search =
     Search(question, Nat.from_u64(1), Nat.from_u64(12), fixed(question, 1), capacity, selection)
-  warnings.clear()
-  while not search.is_done() {
-    search.advance(sum => warnings.push("{sum}"), _ => {})
-  }
-
-  expect warnings == ["11", "12"]
+  expect search.run().warnings == ["11", "12"]
 }
 
 // Counts the ways to write `sum`, without listing them.
