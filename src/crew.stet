@@ -53,15 +53,15 @@ fn of_pairs(question: Question) -> Question {
   Question { ..question, left_terms: 2, right_terms: 2 }
 }
 
-// No window will go beyond `last`. Originals are kept for the `whole` question, whose limit may be
-// higher.
+// No window will go beyond `last`. The `question` is one stage's. Originals are kept for the
+// `searched` one, since a later stage may have their copies.
 pub fn Crew.new(
   question: Question,
   powers: Powers,
   last: [u64],
   take planner: Planner,
   capacity: Capacity,
-  whole: Question,
+  searched: Question,
 ) -> Crew {
   require not capacity.stores_pairs
     or (pairs.are_useful(question) and planner.split.scalings.is_empty())
@@ -81,7 +81,7 @@ pub fn Crew.new(
     } else {
       none
     },
-    originals: Originals(whole, last, capacity.originals),
+    originals: Originals(searched, last, capacity.originals),
     shorter: Side(question.fewest_terms(), question.limit, capacity.runs, capacity.workers),
     workers: new_workers(question, capacity),
   }

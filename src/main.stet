@@ -14,7 +14,7 @@ import ./budget
 import ./machine
 import ./output { Output, Printer }
 import ./question { Exponent, Positive, Question }
-import ./search { Search }
+import ./search { Progress, Search }
 import ./split { Planner, Split }
 import ./stages { Plan, Stage }
 import ./sum_lines { Selection }
@@ -201,23 +201,12 @@ fn run_search(job: Job) {
 }
 
 fn print_equalities(job: Job) {
-  (start, final_limit) = (job.plan.stages[0], job.plan.question.limit)
-  end = start.question.last_sum_up_to(job.last)
-  var search = Search(
-    start.question,
-    job.first,
-    end,
-    planner_for(start),
-    start.capacity,
-    job.selection,
-    final_limit,
-  )
+  var progress = Progress(job.plan.question, job.first, job.selection)
   var notices = Notices { verbose: job.verbose }
-  finish_stage(edit search, edit notices)
-  for stage in job.plan.stages[1..] {
-    last = stage.question.last_sum_up_to(job.last)
-    search = search.go_on(stage.question, last, planner_for(stage), stage.capacity)
+  for stage in job.plan.stages {
+    var search = Search(progress, stage, job.last, planner_for(stage))
     finish_stage(edit search, edit notices)
+    progress = search.into_progress()
   }
 
   // The range may go on beyond a lowered limit's largest sum, and has no equalities there.

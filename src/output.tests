@@ -3,8 +3,9 @@ import tasks
 import unix { Stderr }
 import ./budget { Capacity }
 import ./model
-import ./search { Search }
+import ./search { Progress, Search }
 import ./split { Planner }
+import ./stages { Stage }
 
 type Room = Int where 1 <= it <= 40
 
@@ -19,8 +20,9 @@ fn new_printer(selection: Selection? = none) -> Printer {
 // Other tasks can run before each call of the output. With little room, a sum takes several.
 fn search_squares(ways: Room, text_bytes: Int, selection: Selection? = none) {
   capacity = Capacity { workers: 2, class_sums: 200, runs: 200, ways, text_bytes, sums: 200 }
-  var search =
-    Search(squares, Nat.from_u64(1), squares.largest_sum(), Planner(squares), capacity, selection)
+  progress = Progress(squares, Nat.from_u64(1), selection)
+  stage = Stage { question: squares, capacity }
+  var search = Search(progress, stage, squares.largest_sum(), Planner(squares))
   while not search.is_done() {
     search.advance(
       _ => {},

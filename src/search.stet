@@ -13,6 +13,7 @@ import ./powers { Powers }
 import ./question { Positive, Question }
 import ./room { Full }
 import ./split { Planner }
+import ./stages { Stage }
 import ./sum_lines { Selection }
 import ./sums { Window }
 import ./ways { Ways }
@@ -24,15 +25,32 @@ const ways_per_core = 64
 // A sum whose ways overflow a window's lists passes on its lines in batches of this size.
 const crowded_bytes = 65_536
 
+// How far a search has got. It's all that one stage leaves for the next.
+pub type Progress {
+  searched: Question,
+  searched_to: Nat,
+  selection: Selection?,
+  pace: Pace,
+  originals: Originals? = none,  // until there has been a stage
+}
+
+// Begins at the sum `first`, which is at least 1. With a `selection`, a line is for a sum that it
+// picks, and not for one equality.
+pub fn Progress.new(searched: Question, first: Nat, selection: Selection?) -> Progress {
+  claim result.searched_to.value() == first.value() - 1
+
+  Progress { searched, searched_to: sum_before(first), selection, pace: Pace() }
+}
+
+// The search of one stage.
 pub type Search {
   // Every equality whose sum is in the range, and is no greater than this, has been passed on.
   pub readonly searched_to: Nat,
   pub readonly crew: Crew,
-  last: Nat,
-  question: Question,
-  whole: Question,        // that the lines are for, whose limit may be higher
+  last: Nat,           // of this stage
+  searched: Question,  // that the lines are for, whichever stage finds them
+  stage: Stage,
   selection: Selection?,  // for the next line
-  capacity: Capacity,
   powers: Powers,
   found: List<Ways>,
   pieces: List<Piece>,
@@ -41,80 +59,49 @@ pub type Search {
 }
   // So no window's ends are cut short to fit the table's width.
   claim @last.value() < wide.weight(@powers.width)
-  claim @powers.exponent == @question.exponent and @powers.limit == @question.limit
+  claim @powers.exponent == @stage.question.exponent and @powers.limit == @stage.question.limit
 
-// Prepares to search the sums from `first`, which is at least 1, to `last`. With a `selection`, a
-// line is for a sum that it picks, and not for one equality. If it will `go_on`, it needs the
-// `final_limit`.
+// Prepares to go on up to `range_last`, or to the stage's largest sum if that's lower.
 pub fn Search.new(
-  question: Question,
-  first: Nat,
-  take last: Nat,
+  take progress: Progress,
+  stage: Stage,
+  range_last: Nat,
   take planner: Planner,
-  capacity: Capacity,
-  selection: Selection? = none,
-  final_limit: Positive? = none,
 ) -> Search {
-  proved require last.value() <= question.fewest_terms() * question.limit.power(question.exponent)
-  claim result.searched_to.value() == first.value() - 1 and result.last == last
+  // No sum falls between two stages.
+  claim result.searched_to == (old progress).searched_to
+  claim result.last == stage.question.last_sum_up_to(range_last)
 
-  largest = question.largest_sum()
+  Progress { searched, searched_to, selection, pace, originals } = take progress
+  Stage { question, capacity } = stage
+
+  // This stage's tables take the place of the last one's.
+  if originals is not none { room.give_back(capacity.inherited_bytes) }
+
+  (last, largest) = (question.last_sum_up_to(range_last), question.largest_sum())
   proof big.value_upper_bound(largest.limbs)
   powers = Powers(question.exponent, question.limit, largest.limbs.size)
-  whole = Question { ..question, limit: final_limit else question.limit }
-  (found, pieces) = empty_lists(whole, selection, capacity)
-  Search {
-    searched_to: sum_before(first),
-    crew: Crew(question, powers, last.low_limbs(powers.width), planner, capacity, whole),
-    last,
-    question,
-    whole,
-    selection,
-    capacity,
-    powers,
-    found,
-    pieces,
-    pace: Pace(),
-  }
+  (found, pieces) = empty_lists(searched, selection, capacity)
+  var crew = Crew(question, powers, last.low_limbs(powers.width), planner, capacity, searched)
+  if originals is some(earlier) { crew.take_over(powers, earlier) }
+  Search { searched_to, crew, last, searched, stage, selection, powers, found, pieces, pace }
 }
-
-// Goes on up to `last`, with a higher limit. The new tables take the place of the old.
-pub fn Search.go_on(
-  take self,
-  question: Question,
-  take last: Nat,
-  take planner: Planner,
-  capacity: Capacity,
-) -> Search {
-  proved require last.value() <= question.fewest_terms() * question.limit.power(question.exponent)
-
-  // No sum falls between the two.
-  claim result.searched_to.value() == (old @searched_to).value() and result.last == last
-
-  first = sum_after(@searched_to)
-  kept = @into_handover()
-  room.give_back(capacity.inherited_bytes)
-  var next = Search(question, first, last, planner, capacity, kept.selection, kept.final_limit)
-  next.pace = kept.pace
-  next.crew.take_over(next.powers, kept.originals)
-  next
-}
-
-type Handover { final_limit: Positive, selection: Selection?, pace: Pace, originals: Originals }
 
 // Frees everything else.
-fn Search.into_handover(take self) -> Handover {
-  Search { whole, selection, pace, crew, .. } = take self
-  Handover { final_limit: whole.limit, selection, pace, originals: crew.into_originals() }
+pub fn Search.into_progress(take self) -> Progress {
+  claim result.searched_to == old @searched_to
+
+  Search { searched, searched_to, selection, pace, crew, .. } = take self
+  Progress { searched, searched_to, selection, pace, originals: crew.into_originals() }
 }
 
 fn empty_lists(
-  question: Question,
+  searched: Question,
   selection: Selection?,
   capacity: Capacity,
 ) -> (List<Ways>, List<Piece>) {
-  ways = Ways(question, capacity.ways.ceil_div(capacity.workers))
-  (List.filled(capacity.workers, ways), List.filled(capacity.workers, Piece(question, selection)))
+  ways = Ways(searched, capacity.ways.ceil_div(capacity.workers))
+  (List.filled(capacity.workers, ways), List.filled(capacity.workers, Piece(searched, selection)))
 }
 
 pub fn Search.is_done(self) -> Bool {
@@ -123,7 +110,7 @@ pub fn Search.is_done(self) -> Bool {
   @searched_to.compare(@last) >= 0
 }
 
-pub fn Search.is_last_stage(self) -> Bool { @question == @whole }
+pub fn Search.is_last_stage(self) -> Bool { @stage.question == @searched }
 
 // Tries one more window, and passes on its equalities. If it's a sum that has too many ways to
 // store, `warn` is told first.
@@ -186,13 +173,13 @@ spec fn spans(window: Window, after: Int, last: Int) -> Bool {
 // Passes on the lines for the ways that were found, and returns how many bytes they took.
 fn Search.emit_found<E>(edit self, emit: fn(Piece) fails E) -> Int {
   var bytes = 0
-  parts = (@found.sum(ways => ways.keys.size) / ways_per_core).clamp(1, @capacity.workers)
-  piece_bytes = @crew.aim.text_bytes.most / @capacity.workers
+  parts = (@found.sum(ways => ways.keys.size) / ways_per_core).clamp(1, @stage.capacity.workers)
+  piece_bytes = @crew.aim.text_bytes.most / @stage.capacity.workers
   if @selection is some(selection) {
     for edit piece in @pieces { piece.as_sums().restart(selection) }
   }
 
-  merge.each_batch(@question, @powers, @found, edit @pieces[..parts], piece_bytes, piece => {
+  merge.each_batch(@stage.question, @powers, @found, edit @pieces[..parts], piece_bytes, piece => {
     if piece.text().is_empty() { return }
     emit(piece)
     @selection = piece.next_selection()
@@ -217,20 +204,22 @@ fn Search.emit_crowded<E>(
   // would keep more of what the other cores had used.
   if not replace(edit @has_room_for_crowds, true) {
     @crew.shrink()
-    @capacity = @capacity.beside_crowds()
-    (@found, @pieces) = empty_lists(@whole, @selection, @capacity)
+    @stage.capacity = @stage.capacity.beside_crowds()
+    (@found, @pieces) = empty_lists(@searched, @selection, @stage.capacity)
   }
 
-  crowds = crowd.stored(@question, @powers, @crew.pairs, window, @capacity) catch Full {} {
+  crowds = crowd.stored(
+    @stage.question, @powers, @crew.pairs, window, @stage.capacity,
+  ) catch Full {} {
     warn(sum)
-    crowd.unstored(@question)
+    crowd.unstored(@stage.question)
   }
 
-  var piece = Piece(@whole, @selection)
-  most_bytes = min(@capacity.text_bytes, crowded_bytes)
+  var piece = Piece(@searched, @selection)
+  most_bytes = min(@stage.capacity.text_bytes, crowded_bytes)
   match @selection {
     none => crowds[0].each_way(@powers, @crew.pairs, window, left => {
-      var is_past_left = not @question.is_balanced()
+      var is_past_left = not @stage.question.is_balanced()
       crowds[crowds.size - 1].each_way(@powers, @crew.pairs, window, right => {
         if is_past_left { piece.as_equalities().add(sum, left, right) }
         if right == left { is_past_left = true }

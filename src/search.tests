@@ -29,8 +29,25 @@ fn fixed(question: Question, modulus: Modulus) -> Planner {
   Planner.starting_at(question, Split(question, modulus), F64.infinity())
 }
 
-fn start(question: Question, take planner: Planner, capacity: Capacity) -> Search {
-  Search(question, Nat.from_u64(1), question.largest_sum(), planner, capacity)
+// These two begin a search that has one stage.
+fn start_between(
+  question: Question,
+  first: Nat,
+  last: Nat,
+  take planner: Planner,
+  capacity: Capacity,
+  selection: Selection? = none,
+) -> Search {
+  Search(Progress(question, first, selection), Stage { question, capacity }, last, planner)
+}
+
+fn start(
+  question: Question,
+  take planner: Planner,
+  capacity: Capacity,
+  selection: Selection? = none,
+) -> Search {
+  start_between(question, Nat.from_u64(1), question.largest_sum(), planner, capacity, selection)
 }
 
 // What a search has passed on.
@@ -106,10 +123,9 @@ test "matches the model, however the work is split and however little room there
 fn expect_sum_lines(question: Question, planner: Planner, capacity: Capacity, least: Int) {
   Question { exponent, left_terms, right_terms, limit } = question
   all = model.sum_lines(exponent, left_terms, right_terms, limit, least)
-  (first, last) = (Nat.from_u64(1), question.largest_sum())
   for only_records in [false, true] {
     selection = Selection { least_ways: Nat.from_u64(u64(least)), only_records }
-    var search = Search(question, first, last, planner, capacity, selection)
+    var search = start(question, planner, capacity, selection)
     lines = if only_records { model.records(all) } else { all }
     expect search.run().pieces.join("") == lines.map(line => "{line}\n").join("")
   }
@@ -203,34 +219,38 @@ test "a search that goes on with a higher limit has the same lines as one that b
   originals: Room,
 ) {
   (left_terms, right_terms) = if is_swapped { (2 + extra_terms, 1) } else { (1, 2 + extra_terms) }
-  lower = Question { exponent, left_terms, right_terms, limit }
-  whole = Question { ..lower, limit: limit + extra_limit }
+  searched = Question { exponent, left_terms, right_terms, limit: limit + extra_limit }
+  early = Stage {
+    question: Question { ..searched, limit },
+    capacity: Capacity { ..roomy, stores_pairs: true },
+  }
+
+  late = Stage { question: searched, capacity: Capacity { ..roomy, originals } }
   records = Selection { least_ways: Nat.from_u64(2), only_records }
   selection: Selection? = if only_records { records } else { none }
-  (first, early) = (Nat.from_u64(1), Capacity { ..roomy, stores_pairs: true })
-  var search =
-    Search(lower, first, lower.largest_sum(), Planner(lower), early, selection, whole.limit)
+  (progress, last) = (Progress(searched, Nat.from_u64(1), selection), searched.largest_sum())
+  var search = Search(progress, early, last, Planner(early.question))
   var lines = search.run().lines()
-  late = Capacity { ..roomy, originals }
-  lines.extend(finish(search.go_on(whole, whole.largest_sum(), fixed(whole, modulus), late)))
+  lines.extend(finish(Search(search.into_progress(), late, last, fixed(searched, modulus))))
   expect lines
     == if only_records {
-      model.records(model.sum_lines(exponent, left_terms, right_terms, whole.limit, 2))
+      model.records(model.sum_lines(exponent, left_terms, right_terms, searched.limit, 2))
     } else {
-      expected(whole)
+      expected(searched)
     }
 }
 
 test "going on keeps the originals, so their copies are still filled in" {
   // If three squares add up to a multiple of 4, their bases are even.
-  whole = Question { exponent: 2, left_terms: 1, right_terms: 3, limit: 30 }
-  lower = Question { ..whole, limit: 15 }
-  (first, last) = (Nat.from_u64(1), lower.largest_sum())
-  var search = Search(lower, first, last, Planner(lower), roomy, none, whole.limit)
+  searched = Question { exponent: 2, left_terms: 1, right_terms: 3, limit: 30 }
+  early = Stage { question: Question { ..searched, limit: 15 }, capacity: roomy }
+  late = Stage { question: searched, capacity: roomy }
+  (progress, last) = (Progress(searched, Nat.from_u64(1), none), searched.largest_sum())
+  var search = Search(progress, early, last, Planner(early.question))
   var lines = search.run().lines()
-  search = search.go_on(whole, whole.largest_sum(), fixed(whole, 4), roomy)
+  search = Search(search.into_progress(), late, last, fixed(searched, 4))
   lines.extend(search.run().lines())
-  expect lines == expected(whole) and search.crew.split().scalings.size == 1
+  expect lines == expected(searched) and search.crew.split().scalings.size == 1
 }
 
 test "matches the model on larger questions" {
@@ -280,7 +300,7 @@ test "an equality is found in sums of two words" {
   question = Question { exponent: 6, left_terms: 3, right_terms: 3, limit: 2300 }
   sum = Nat.from_u64(160_426_514).mul(Nat.from_u64(100).pow(6))
   expect sum.limbs.size == 2
-  expect finish(Search(question, sum, sum, fixed(question, 11), roomy))
+  expect finish(start_between(question, sum, sum, fixed(question, 11), roomy))
     == ["{sum} = 1000^6 + 1500^6 + 2300^6 = 300^6 + 1900^6 + 2200^6 (scaled by 100)"]
 }
 
@@ -304,7 +324,7 @@ test "wherever a search stops, it has missed nothing up to the sum that it repor
 
   // Starting again from there gives the rest.
   next = Nat.from_u64(reported + 1)
-  rest = Search(question, next, question.largest_sum(), fixed(question, 1), roomy)
+  rest = start_between(question, next, question.largest_sum(), fixed(question, 1), roomy)
   expect finish(rest) == all[covered..]
 }
 
@@ -318,8 +338,7 @@ test "there's a warning for each sum whose ways don't fit, and for no other" {
 
   // It's the same with a line for each sum, even if these sums get none.
   selection = Selection { least_ways: Nat.from_u64(each(2, 99)) }
-  search =
-    Search(question, Nat.from_u64(1), Nat.from_u64(12), fixed(question, 1), capacity, selection)
+  search = start(question, fixed(question, 1), capacity, selection)
   expect search.run().warnings == ["11", "12"]
 }
 
@@ -360,7 +379,7 @@ test "a sum is never slow if its ways would fit four times over, whatever the si
   budget_bytes = least_budget(question) + 4 * way_bytes + extra * 65_536
   capacity = budget.divide(question, budget_bytes, cores)
   only = Nat.from_u64(u64(sum))
-  var search = Search(question, only, only, Planner(question), capacity)
+  var search = start_between(question, only, only, Planner(question), capacity)
   search.advance(_ => panic("its ways take {way_bytes} bytes"), _ => fail Stop {}) catch Stop {} {}
 }
 
