@@ -14,6 +14,7 @@ import ./budget
 import ./machine
 import ./output { Output, Printer }
 import ./question { Exponent, Positive, Question }
+import ./request { Request }
 import ./search { Progress, Search }
 import ./split { Planner, Split }
 import ./stages { Plan, Stage }
@@ -80,8 +81,8 @@ fn size_text(bytes: F64) -> Text { "{(bytes / budget.mebibyte).ceil().to_fixed(0
 data EmptyRange { last: Nat }
 
 // Returns the first and the last sum to search.
-fn range(options: Options, question: Question) -> (Nat, Nat) {
-  spec largest = question.fewest_terms() * question.limit.power(question.exponent)
+fn range(options: Options, asked: Question) -> (Nat, Nat) {
+  spec largest = asked.fewest_terms() * asked.limit.power(asked.exponent)
   spec from = if options.from is some(text) { value_of_digits(text, 10) } else { 1 }
   spec to = if options.to is some(text) { min(value_of_digits(text, 10), largest) } else { largest }
   claim if from <= to {
@@ -92,9 +93,9 @@ fn range(options: Options, question: Question) -> (Nat, Nat) {
 
   first = value_of(options.from else "1")
   last = if options.to is some(text) {
-    question.last_sum_up_to(value_of(text))
+    asked.last_sum_up_to(value_of(text))
   } else {
-    question.largest_sum()
+    asked.largest_sum()
   }
 
   if first.compare(last) > 0 { fail EmptyRange { last } }
@@ -118,15 +119,15 @@ fn run(options: Options) {
     limit: options.limit,
   }
 
-  question = if options.to is some(text) { asked.lowered_for(value_of(text)) } else { asked }
+  searched = if options.to is some(text) { asked.lowered_for(value_of(text)) } else { asked }
 
   // This comes before the largest sum is worked out, since even that might be too large to hold.
   budget_bytes = parse_size(options.memory) else panic("the option's type has checked it")
-  _ = budget.divide(question, budget_bytes, cores.count())
-  if not machine.can_supply(budget.shared_bytes(question)) { fail BeyondMachine {} }
+  _ = budget.divide(searched, budget_bytes, cores.count())
+  if not machine.can_supply(budget.shared_bytes(searched)) { fail BeyondMachine {} }
 
   (first, last) = range(options, asked)
-  plan = Plan(question, first, budget_bytes, cores.count())
+  plan = Plan(searched, first, budget_bytes, cores.count())
   if not machine.can_supply(plan.starting_bytes()) { fail BeyondMachine {} }
   cores.at_most(plan.most_workers())
   if plan.slowness is some(slow) {
@@ -136,9 +137,9 @@ fn run(options: Options) {
     )
   }
 
-  selection = selection_for(options)
-  job = Job { asked, plan, selection, first, last, verbose: options.verbose }
-  printer = Printer(asked, question, first, last, selection, is_output_a_file())
+  request = Request(asked, searched, first, last, selection_for(options))
+  job = Job { request, plan, verbose: options.verbose }
+  printer = Printer(request, is_output_a_file())
   (_, received) = sockets.until_signal(stop_signals, stop_limit, () => {
     sockets.receive_signals(stop_signals, signals => {
       with Output = copy printer, Searcher = cores.Crew<Job>.new(1) {
@@ -161,16 +162,8 @@ fn is_output_a_file() -> Bool {
   stat is some(found) and found.kind is :file
 }
 
-type Job {
-  asked: Question,
-  plan: Plan,  // whose limit may be lower
-  selection: Selection?,
-  first: Nat,
-  last: Nat,
-  verbose: Bool,
-}
-  // Lowering the limit loses no equality in the range.
-  claim @asked.is_answered_by(@plan.question, @last.value())
+type Job { request: Request, plan: Plan, verbose: Bool }
+  claim @plan.searched == @request.searched
 
 // The search has a thread of its own, so that this one is always free to notice a signal.
 locked port Searcher = cores.Crew<Job>
@@ -201,16 +194,16 @@ fn run_search(job: Job) {
 }
 
 fn print_equalities(job: Job) {
-  var progress = Progress(job.plan.question, job.first, job.selection)
+  var progress = Progress(job.request.searched, job.request.first, job.request.selection)
   var notices = Notices { verbose: job.verbose }
   for stage in job.plan.stages {
-    var search = Search(progress, stage, job.last, planner_for(stage))
+    var search = Search(progress, stage, job.request.last, planner_for(stage))
     finish_stage(edit search, edit notices)
     progress = search.into_progress()
   }
 
   // The range may go on beyond a lowered limit's largest sum, and has no equalities there.
-  Output.reach(job.last)
+  Output.reach(job.request.last)
 }
 
 fn planner_for(stage: Stage) -> Planner {

@@ -5,8 +5,7 @@ import io
 import system
 import tasks
 import ./piece { Piece }
-import ./question { Question }
-import ./sum_lines { Selection }
+import ./request { Request }
 import ./summary { Summary }
 import ./transcript { Transcript }
 
@@ -35,9 +34,7 @@ pub locked port Output = Printer {
 }
 
 pub locked type Printer {
-  asked: Question,
-  first: Nat,
-  last: Nat,
+  request: Request,
   goes_to_file: Bool,
   transcript: Transcript,
   delivery: Delivery = :done,
@@ -60,17 +57,9 @@ fn Printer.written(self) -> Summary {
 // Nothing more can be printed.
 pub data Closed {}
 
-// Prepares for a search of the sums from `first`, which is at least 1, to `last`. Its lines are for
-// the `searched` question, whose limit may be lower than the one that was asked for.
-pub fn Printer.new(
-  asked: Question,
-  searched: Question,
-  first: Nat,
-  last: Nat,
-  selection: Selection? = none,
-  goes_to_file: Bool = false,
-) -> Printer {
-  Printer { asked, first, last, goes_to_file, transcript: Transcript(searched, selection, first) }
+pub fn Printer.new(request: Request, goes_to_file: Bool = false) -> Printer {
+  transcript = Transcript(request.searched, request.selection, request.first)
+  Printer { request, goes_to_file, transcript }
 }
 
 // Checks a piece that's about to be written.
@@ -124,7 +113,7 @@ pub fn Printer.is_stopped(self) -> Bool { @has_signal }
 
 pub fn Printer.is_over(self) -> Bool {
   @delivery is not :pending(_)
-    and (@is_closed or @transcript.summary.searched_to.compare(@last) >= 0)
+    and (@is_closed or @transcript.summary.searched_to.compare(@request.last) >= 0)
 }
 
 pub data Ending { closing_lines: Text, is_within_line: Bool, loss: io.Error? }
@@ -135,7 +124,7 @@ pub fn Printer.close(edit self) -> Ending {
   @is_closed = true
   written = @written()
   Ending {
-    closing_lines: written.closing_lines(@asked, @first, @last),
+    closing_lines: written.closing_lines(@request.asked, @request.first, @request.last),
     is_within_line: written.is_within_line(),
     loss: match @delivery {
       :done => none

@@ -3,9 +3,11 @@ import tasks
 import unix { Stderr }
 import ./budget { Capacity }
 import ./model
+import ./question { Question }
 import ./search { Progress, Search }
 import ./split { Planner }
 import ./stages { Stage }
+import ./sum_lines { Selection }
 
 type Room = Int where 1 <= it <= 40
 
@@ -14,7 +16,7 @@ with Stdout = FakeStdout.new(), Stderr = unix.FakeStderr.new()
 const squares = Question { exponent: 2, left_terms: 3, right_terms: 3, limit: 8 }
 
 fn new_printer(selection: Selection? = none) -> Printer {
-  Printer(squares, squares, Nat.from_u64(1), squares.largest_sum(), selection)
+  Printer(Request(squares, squares, Nat.from_u64(1), squares.largest_sum(), selection))
 }
 
 // Other tasks can run before each call of the output. With little room, a sum takes several.

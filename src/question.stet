@@ -1,4 +1,4 @@
-// What the user wants to know.
+// What to search for. request.stet names the kinds of question that a run has.
 import big { Nat }
 import ./wide
 

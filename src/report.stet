@@ -31,15 +31,15 @@ pub fn sum_counts(selection: Selection, tally: Tally) -> Text {
 }
 
 // Describes a search that has covered the sums from `first` to `last`.
-pub fn coverage(question: Question, first: Nat, last: Nat) -> Text {
+pub fn coverage(asked: Question, first: Nat, last: Nat) -> Text {
   claim result
     == if last.value() < first.value() {
       "# Fully searched: nothing\n"
     } else {
       "# Fully searched: "
         + range_text(first, last)
-        + ", with bases up to {question.limit}\n"
-        + if end_of_complete_range(question, first, last) is some(end) {
+        + ", with bases up to {asked.limit}\n"
+        + if end_of_complete_range(asked, first, last) is some(end) {
           "# Complete for bases of any size: " + range_text(first, end) + "\n"
         } else {
           ""
@@ -47,8 +47,8 @@ pub fn coverage(question: Question, first: Nat, last: Nat) -> Text {
     }
 
   if last.compare(first) < 0 { return "# Fully searched: nothing\n" }
-  var text = "# Fully searched: sums from {first} to {last}, with bases up to {question.limit}\n"
-  if end_of_complete_range(question, first, last) is some(end) {
+  var text = "# Fully searched: sums from {first} to {last}, with bases up to {asked.limit}\n"
+  if end_of_complete_range(asked, first, last) is some(end) {
     text.add("# Complete for bases of any size: sums from {first} to {end}\n")
   }
 
@@ -60,20 +60,20 @@ spec fn range_text(first: Nat, last: Nat) -> [u8] {
 }
 
 // Returns where the part of a searched range ends that a higher limit would add nothing to.
-fn end_of_complete_range(question: Question, first: Nat, last: Nat) -> Nat? {
+fn end_of_complete_range(asked: Question, first: Nat, last: Nat) -> Nat? {
   claim if result is some(end) {
-    first.value() <= end.value() <= last.value() and question.is_unaffected_by_limit(end.value())
+    first.value() <= end.value() <= last.value() and asked.is_unaffected_by_limit(end.value())
   }
 
   // It's cut short only where a larger base could first be used.
-  spec first_affected = (question.limit + 1).power(question.exponent) + question.fewest_terms() - 1
+  spec first_affected = (asked.limit + 1).power(asked.exponent) + asked.fewest_terms() - 1
   spec reach = min(last.value(), first_affected - 1)
   claim if result is some(end) { end.value() == reach } else { reach < first.value() }
 
   // A limit that's far above the range may have a power that's too large to work out.
-  lower = question.lowered_for(last)
-  proof power_grows_with_base(lower.limit + 1, question.limit + 1, question.exponent)
-  unaffected = lower.largest_sum_unaffected_by_limit()
+  within_range = asked.lowered_for(last)
+  proof power_grows_with_base(within_range.limit + 1, asked.limit + 1, asked.exponent)
+  unaffected = within_range.largest_sum_unaffected_by_limit()
   end = if last.compare(unaffected) < 0 { last } else { unaffected }
   if first.compare(end) <= 0 { end } else { none }
 }

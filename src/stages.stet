@@ -22,48 +22,45 @@ pub data Stage { question: Question, capacity: Capacity }
 pub data Slowness { first: Nat, needed_bytes: F64 }
 
 pub type Plan {
-  pub readonly question: Question,
+  pub readonly searched: Question,
   pub readonly stages: List<Stage>,
   pub readonly slowness: Slowness?,
 }
-  claim @stages.last() is some(stage) and stage.question == @question
+  claim @stages.last() is some(stage) and stage.question == @searched
 
   // A stage's limit loses none of its equalities.
-  claim every stage in @stages { @question.is_begun_by(stage.question) }
+  claim every stage in @stages { @searched.is_begun_by(stage.question) }
 
 // Plans a search that begins at the sum `first`.
-pub fn Plan.new(question: Question, first: Nat, budget_bytes: Int, cores: Positive) -> Plan {
-  claim if succeeds { result.question == question }
+pub fn Plan.new(searched: Question, first: Nat, budget_bytes: Int, cores: Positive) -> Plan {
+  claim if succeeds { result.searched == searched }
 
-  whole = Stage { question, capacity: budget.divide(question, budget_bytes, cores) }
-  var stages: List<Stage> = [whole], slowness: Slowness? = none
-  needed_bytes = budget.with_pairs(question, cores) else return Plan { question, stages, slowness }
+  last_stage = Stage { question: searched, capacity: budget.divide(searched, budget_bytes, cores) }
+  var stages: List<Stage> = [last_stage], slowness: Slowness? = none
+  needed_bytes = budget.with_pairs(searched, cores) else return Plan { searched, stages, slowness }
 
-  var limit = highest_with_pairs(question, budget_bytes, cores)
-  if limit == question.limit {
+  var limit = highest_with_pairs(searched, budget_bytes, cores)
+  if limit == searched.limit {
     limit = halved(limit)
   } else {
-    beyond = Question { ..question, limit: limit + 1 }.largest_sum()
+    beyond = Question { ..searched, limit: limit + 1 }.largest_sum()
     slowness = Slowness {
       first: if first.compare(beyond) > 0 { first } else { beyond },
       needed_bytes,
     }
   }
 
-  early_cores = min(cores, whole.capacity.workers + spare_workers)
+  early_cores = min(cores, last_stage.capacity.workers + spare_workers)
   while limit > 0 {
-    lower = Question { ..question, limit }
-    proof question.lower_limit_begins_it(lower)
-    if lower.largest_sum().compare(first) < 0 { break }
-    stages.insert(0, Stage {
-      question: lower,
-      capacity: budget.divide(lower, budget_bytes, early_cores),
-    })
-
+    question = Question { ..searched, limit }
+    proof searched.lower_limit_begins_it(question)
+    if question.largest_sum().compare(first) < 0 { break }
+    capacity = budget.divide(question, budget_bytes, early_cores)
+    stages.insert(0, Stage { question, capacity })
     limit = halved(limit)
   }
 
-  Plan { question, stages, slowness }
+  Plan { searched, stages, slowness }
 }
 
 // Returns the limit of the stage before, or 0 if there's none.
@@ -71,14 +68,14 @@ fn halved(limit: Int) -> Int {
   if limit < least_limit { 0 } else { limit / 2 }
 }
 
-// Returns the highest limit, up to the question's, whose pairs fit in the budget. It may be 0.
-fn highest_with_pairs(question: Question, budget_bytes: Int, cores: Positive) -> Int {
-  claim 0 <= result <= question.limit
+// Returns the highest limit, up to the searched one, whose pairs fit in the budget. It may be 0.
+fn highest_with_pairs(searched: Question, budget_bytes: Int, cores: Positive) -> Int {
+  claim 0 <= result <= searched.limit
 
-  var low = 0, high: Int = question.limit
+  var low = 0, high: Int = searched.limit
   while low < high {
     limit = high - (high - low) / 2
-    needed = budget.with_pairs(Question { ..question, limit }, cores)
+    needed = budget.with_pairs(Question { ..searched, limit }, cores)
     if needed is some(bytes) and bytes <= F64(budget_bytes) {
       low = limit
     } else {
