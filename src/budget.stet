@@ -8,7 +8,7 @@ import ./room
 import ./tails
 import ./triples
 
-pub const mebibyte = 1_048_576.0
+const mebibyte = 1_048_576.0
 
 // The program's code, its buffers and the tables that don't grow with the question.
 const program_bytes = 6.0 * mebibyte
@@ -78,6 +78,9 @@ pub fn Capacity.beside_crowds(self) -> Capacity {
 }
 
 pub data TooSmall { needed_bytes: F64 }
+
+// Returns the least --memory, in whole M, that has this many bytes.
+pub fn size_text(bytes: F64) -> Text { "{(bytes / mebibyte).ceil().to_fixed(0)}M" }
 
 pub fn divide(question: Question, budget_bytes: Int, cores: Positive) -> Capacity {
   spare = F64(budget_bytes) - shared_bytes(question)

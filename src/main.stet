@@ -1,30 +1,21 @@
 // equal-sums EXPONENT TERMS LIMIT
 //
-// Reads the question from the command line, and prints each equality and the range that was
-// searched.
+// Reads the request from the command line, refuses it or starts its search, and chooses the exit
+// code.
 import big { Nat }
 import cli
 import cores
 import io
 import settings
-import sockets
-import tasks
-import unix
 import ./budget
+import ./driver { Driver }
 import ./machine
-import ./output { Output, Printer }
+import ./notices
 import ./question { Exponent, Positive, Question }
 import ./request { Request }
-import ./search { Progress, Search }
-import ./split { Planner, Split }
-import ./stages { Plan, Stage }
+import ./stages { Plan }
+import ./stopping
 import ./sum_lines { Selection }
-
-const stop_signals: List<unix.SignalKind> = [:int, :term, :hup]
-
-// After a signal, the program is killed if even standard error is stuck for this long. A second
-// Ctrl-C doesn't wait.
-const stop_limit = output.grace + 5s
 
 // Finds equal sums of TERMS powers, whose bases go from 1 to LIMIT. "3 2 12" finds 1729.
 data Options {
@@ -75,8 +66,6 @@ fn parse_way_count(text: Str) -> Nat? {
 type MemorySize = Text where parse_size(it) is not none, "has to be a size, such as 64M or 2G"
 
 fn parse_size(text: Str) -> Int? { settings.SizeBase.binary.parse_size(text) }
-
-fn size_text(bytes: F64) -> Text { "{(bytes / budget.mebibyte).ceil().to_fixed(0)}M" }
 
 data EmptyRange { last: Nat }
 
@@ -130,116 +119,10 @@ fn run(options: Options) {
   plan = Plan(searched, first, budget_bytes, cores.count())
   if not machine.can_supply(plan.starting_bytes()) { fail BeyondMachine {} }
   cores.at_most(plan.most_workers())
-  if plan.slowness is some(slow) {
-    size = size_text(slow.needed_bytes)
-    io.print_error(
-      "equal-sums: sums from {slow.first} up will be slow without --memory {size} or more"
-    )
-  }
+  if plan.slowness is some(slowness) { notices.warn_of_no_shortcut(slowness) }
 
   request = Request(asked, searched, first, last, selection_for(options))
-  job = Job { request, plan, verbose: options.verbose }
-  printer = Printer(request, is_output_a_file())
-  (_, received) = sockets.until_signal(stop_signals, stop_limit, () => {
-    sockets.receive_signals(stop_signals, signals => {
-      with Output = copy printer, Searcher = cores.Crew<Job>.new(1) {
-        output.with_grace(() => {
-          cores.with_threads(
-            Searcher,
-            () => watch(job, signals),
-            (take started) => run_search(started),
-          )
-        })
-      }
-    })
-  })
-
-  if received is some(signal) { Signals.exit_with_signal(signal) }
-}
-
-fn is_output_a_file() -> Bool {
-  stat = io.stat("/dev/stdout") catch _ { return false }  // This only affects speed.
-  stat is some(found) and found.kind is :file
-}
-
-type Job { request: Request, plan: Plan, verbose: Bool }
-  claim @plan.searched == @request.searched
-
-// The search has a thread of its own, so that this one is always free to notice a signal.
-locked port Searcher = cores.Crew<Job>
-
-// Starts the search, and closes the output once that has ended or a signal has come.
-fn watch(job: Job, signals: sockets.SignalQueue) {
-  // If the system refuses a thread, the search still runs, and only a signal's range is lost.
-  if not Searcher.start(job) { run_search(job) }
-  output.close()
-  if Output.is_stopped() and latest(signals) is some(signal) {
-    // Returning would wait for the search's window.
-    Signals.exit_with_signal(signal)
-    tasks.quit(signal.exit_code())
-  }
-}
-
-// The queue may begin with signals that a background job was told to ignore.
-fn latest(signals: sockets.SignalQueue) -> unix.SignalKind? {
-  as_cleanup(() => {
-    var last: unix.SignalKind? = none
-    while signals.next(wait: 0s) is some(signal) { last = signal }
-    last
-  })
-}
-
-fn run_search(job: Job) {
-  print_equalities(job) catch output.Closed {} {}
-}
-
-fn print_equalities(job: Job) {
-  var progress = Progress(job.request.searched, job.request.first, job.request.selection)
-  var notices = Notices { verbose: job.verbose }
-  for stage in job.plan.stages {
-    var search = Search(progress, stage, job.request.last, planner_for(stage))
-    finish_stage(edit search, edit notices)
-    progress = search.into_progress()
-  }
-
-  // The range may go on beyond a lowered limit's largest sum, and has no equalities there.
-  Output.reach(job.request.last)
-}
-
-fn planner_for(stage: Stage) -> Planner {
-  question = stage.question
-  split = if stage.capacity.stores_pairs { Split.for_pairs(question) } else { Split(question, 1) }
-  Planner(question, split)
-}
-
-// What a search has said on standard error.
-type Notices { verbose: Bool, shown_modulus: Int? = none, has_warned: Bool = false }
-
-fn finish_stage(edit search: Search, edit notices: Notices) {
-  while not search.is_done() {
-    search.advance(sum => warn_once(sum, edit notices.has_warned), piece => output.add(piece))
-
-    // Every search begins with a few windows that are too narrow to split.
-    modulus = search.crew.split().modulus
-    is_ending = search.is_done() and search.is_last_stage()
-    is_starting = notices.shown_modulus is none and modulus == 1 and not is_ending
-    if notices.verbose and not is_starting and notices.shown_modulus != modulus {
-      notices.shown_modulus = modulus
-      Log.line("searching {search.crew.class_count()} of the {modulus} remainder classes")
-    }
-
-    Output.reach(search.searched_to)
-  }
-}
-
-// A log line would cut a long sum short.
-fn warn_once(sum: Nat, edit has_warned: Bool) {
-  claim has_warned and io.print_error.calls.size == Int(not old has_warned)
-
-  if replace(edit has_warned, true) { return }
-  io.print_error(
-    "equal-sums: the sum {sum} has more ways than --memory can hold, so it will be slow"
-  )
+  stopping.run_until_signal(Driver(request, plan, options.verbose))
 }
 
 fn report_loss(lost: io.Error) -> u8 {
@@ -254,7 +137,7 @@ fn main() -> u8 {
       budget.TooSmall(small) => {
         io.report(
           2,
-          "equal-sums: this search needs --memory {size_text(small.needed_bytes)} or more",
+          "equal-sums: this search needs --memory {budget.size_text(small.needed_bytes)} or more",
         )
       }
       BeyondMachine(_) => {

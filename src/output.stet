@@ -151,6 +151,11 @@ pub fn add(piece: Piece) {
   Output.finish()
 }
 
+pub fn is_stdout_a_file() -> Bool {
+  stat = io.stat("/dev/stdout") catch _ { return false }  // This only affects speed.
+  stat is some(found) and found.kind is :file
+}
+
 data CutOff { written_bytes: Size, error: io.Error }
 
 fn write(text: Str) {

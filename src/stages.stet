@@ -7,6 +7,7 @@ import big { Nat }
 import ./budget { Capacity }
 import ./pairs
 import ./question { Positive, Question }
+import ./split { Planner, Split }
 
 // A table for a lower limit than this takes no time or room to speak of.
 const least_limit = 32
@@ -17,6 +18,12 @@ const spare_workers = 8
 
 // It goes up to its question's largest sum, or to the end of the range.
 pub data Stage { question: Question, capacity: Capacity }
+
+// Returns a planner with the split that the stage begins with.
+pub fn Stage.planner(self) -> Planner {
+  split = if @capacity.stores_pairs { Split.for_pairs(@question) } else { Split(@question, 1) }
+  Planner(@question, split)
+}
 
 // Sums from `first` up won't have the shortcut, though a budget of `needed_bytes` would hold it.
 pub data Slowness { first: Nat, needed_bytes: F64 }
