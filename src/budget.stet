@@ -23,7 +23,7 @@ const growth = 1.5
 const pair_share = 0.9
 const tail_share = 0.5
 
-// Runs get up to this share of what's left, and the others divide the rest.
+// Runs get up to this share of what's left for windows, and the others divide the rest.
 const run_share = 0.6
 const class_share = 0.45
 const way_share = 0.38
@@ -38,7 +38,7 @@ const huge_page_bytes = 2.0 * mebibyte
 
 // The estimates are generous enough that these shares of them may be in use from the start.
 const inherited_program_share = 0.7
-const inherited_work_share = 0.1
+const inherited_window_share = 0.1
 
 // More than these would make windows take longer, and the search no faster.
 const most_items = 1 << 26
@@ -82,56 +82,91 @@ pub data TooSmall { needed_bytes: F64 }
 // Returns the least --memory, in whole M, that has this many bytes.
 pub fn size_text(bytes: F64) -> Text { "{(bytes / mebibyte).ceil().to_fixed(0)}M" }
 
+// The program and its powers come first, then the workers, and then a shortcut's table. The lists
+// that windows fill get the rest.
 pub fn divide(question: Question, budget_bytes: Int, cores: Positive) -> Capacity {
-  spare = F64(budget_bytes) - shared_bytes(question)
-  least_work = least_work_for(question)
-  least_worker = worker_overhead(question) + least_work
-  if spare < least_worker {
-    fail TooSmall { needed_bytes: shared_bytes(question) + least_worker }
+  spare_bytes = F64(budget_bytes) - shared_bytes(question)
+  if spare_bytes < least_worker_bytes(question) {
+    fail TooSmall { needed_bytes: shared_bytes(question) + least_worker_bytes(question) }
   }
 
-  // Another worker is no help if it leaves the others with little room.
-  var workers = (spare / least_worker / 1.5).to_int_clamped(1, cores), stores_pairs = false
-  if with_pairs(question, cores) is some(needed) and needed <= F64(budget_bytes) {
-    stores_pairs = true
-    beside_pairs = spare - least_work - pair_room(question)
-    workers = (beside_pairs / worker_overhead(question)).to_int_clamped(1, workers)
-  }
-
-  var work_bytes = spare - F64(workers) * worker_overhead(question)
-  table_room = work_bytes - least_work
-  if stores_pairs { work_bytes -= pairs.most_bytes(question) }
-  tail_bytes = F64(question.limit) * (F64(question.limit) + 1.0) / 2.0 * tails.bytes_per_tail
-  stores_tails = triples.are_useful(question) and tail_bytes <= tail_share * table_room
-  if stores_tails { work_bytes -= tail_bytes }
-  work_bytes = room.usable(work_bytes)
-
-  // A question with few terms has few runs. Room for just those would make every window look full.
-  listed_terms = question.most_terms() - if stores_pairs { 2 } else { 0 }
-  run_count = F64(question.limit).pow(F64(listed_terms - 1)) / 2.0 + 256.0
-  runs = min(run_count, work_bytes * run_share / run_bytes(question)).to_int_clamped(1, most_items)
-  rest = work_bytes - F64(runs) * run_bytes(question)
-
-  // Odd powers can cancel each other, so none of their classes has only copies.
-  has_copy_classes = question.exponent % 2 == 0
-  originals = count_within(rest * original_share, stored_way_bytes(question))
-  crowd_bases = crowd_bytes(work_bytes, workers) / base_bytes(question)
-  inherited_bytes = inherited_program_share * (program_bytes + F64(workers) * thread_bytes)
-    + inherited_work_share * work_bytes
-    + if stores_pairs { pairs.most_bytes(question) - pairs.rounded_bytes(question) } else { 0.0 }
+  stores_pairs = holds_pairs(question, budget_bytes, cores)
+  workers = worker_count(question, spare_bytes, stores_pairs, cores)
+  work_bytes = spare_bytes - F64(workers) * worker_overhead(question)
+  stores_tails = holds_tails(question, work_bytes)
+  window_bytes = room.usable(work_bytes - table_bytes(question, stores_pairs, stores_tails))
+  runs = run_count(question, window_bytes, stores_pairs)
+  beside_runs = window_bytes - F64(runs) * run_bytes(question)
   Capacity {
     workers,
     stores_pairs,
     stores_tails,
-    originals: if has_copy_classes { min(originals, most_originals) } else { 0 },
-    class_sums: count_within(rest * class_share / F64(workers), sum_bytes(question)),
-    crowd_bases: crowd_bases.to_int_clamped(0, 1 << 56),
-    inherited_bytes: inherited_bytes.to_int_clamped(0, 1 << 56),
+    originals: original_count(question, beside_runs * original_share),
+    class_sums: count_within(beside_runs * class_share / F64(workers), sum_bytes(question)),
+    crowd_bases: to_size(crowd_bytes(window_bytes, workers) / base_bytes(question)),
+    inherited_bytes: to_size(inherited_bytes(question, window_bytes, stores_pairs, workers)),
     runs,
-    ways: count_within(rest * way_share, way_bytes(question)),
-    text_bytes: count_within(rest * text_share, growth),
+    ways: count_within(beside_runs * way_share, way_bytes(question)),
+    text_bytes: count_within(beside_runs * text_share, growth),
     sums: most_sums,
   }
+}
+
+fn worker_count(
+  question: Question,
+  spare_bytes: F64,
+  stores_pairs: Bool,
+  cores: Positive,
+) -> Positive {
+  // Another worker is no help if it leaves the others with little room.
+  useful = (spare_bytes / least_worker_bytes(question) / 1.5).to_int_clamped(1, cores)
+  if not stores_pairs { return useful }
+
+  beside_pairs = spare_bytes - least_work_for(question) - pair_room(question)
+  (beside_pairs / worker_overhead(question)).to_int_clamped(1, useful)
+}
+
+pub fn holds_pairs(question: Question, budget_bytes: Int, cores: Positive) -> Bool {
+  with_pairs(question, cores) is some(needed) and needed <= F64(budget_bytes)
+}
+
+fn holds_tails(question: Question, work_bytes: F64) -> Bool {
+  triples.are_useful(question)
+    and tail_bytes(question) <= tail_share * (work_bytes - least_work_for(question))
+}
+
+// No question has a use for both tables.
+fn table_bytes(question: Question, stores_pairs: Bool, stores_tails: Bool) -> F64 {
+  if stores_pairs { return pairs.most_bytes(question) }
+  if stores_tails { tail_bytes(question) } else { 0.0 }
+}
+
+fn tail_bytes(question: Question) -> F64 {
+  F64(question.limit) * (F64(question.limit) + 1.0) / 2.0 * tails.bytes_per_tail
+}
+
+fn run_count(question: Question, window_bytes: F64, stores_pairs: Bool) -> Positive {
+  // A question with few terms has few runs. Room for just those would make every window look full.
+  larger_terms = pairs.listed_terms(question, stores_pairs) - 1
+  ample = F64(question.limit).pow(F64(larger_terms)) / 2.0 + 256.0
+  min(ample, window_bytes * run_share / run_bytes(question)).to_int_clamped(1, most_items)
+}
+
+fn original_count(question: Question, bytes: F64) -> Size {
+  // Odd powers can cancel each other, so none of their classes has only copies.
+  if question.exponent % 2 == 1 { return 0 }
+  min(count_within(bytes, stored_way_bytes(question)), most_originals)
+}
+
+fn inherited_bytes(
+  question: Question,
+  window_bytes: F64,
+  stores_pairs: Bool,
+  workers: Positive,
+) -> F64 {
+  inherited_program_share * (program_bytes + F64(workers) * thread_bytes)
+    + inherited_window_share * window_bytes
+    + if stores_pairs { pairs.most_bytes(question) - pairs.rounded_bytes(question) } else { 0.0 }
 }
 
 // Returns the least budget that stores pairs, or none if they'd be no use.
@@ -153,11 +188,17 @@ fn least_work_for(question: Question) -> F64 {
   max(least_work_bytes, 8.0 * max(run_bytes(question), way_bytes(question)))
 }
 
+fn least_worker_bytes(question: Question) -> F64 {
+  worker_overhead(question) + least_work_for(question)
+}
+
 // Once a worker's part of a crowd is as large as a huge page, it may take most of another.
-fn crowd_bytes(work_bytes: F64, workers: Positive) -> F64 {
-  bytes = work_bytes * crowd_share
+fn crowd_bytes(window_bytes: F64, workers: Positive) -> F64 {
+  bytes = window_bytes * crowd_share
   max(min(bytes, max(bytes / 2.0, huge_page_bytes)), bytes - F64(workers) * huge_page_bytes)
 }
+
+fn to_size(amount: F64) -> Size { amount.to_int_clamped(0, 1 << 56) }
 
 fn count_within(bytes: F64, item_bytes: F64) -> Positive {
   (bytes / item_bytes).to_int_clamped(1, most_items)

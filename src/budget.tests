@@ -10,6 +10,12 @@ fn bare_work(question: Question, capacity: Capacity) -> Int {
     + capacity.text_bytes
 }
 
+// The size of the table of tails or of pairs, if there is one.
+fn shortcut_bytes(question: Question, capacity: Capacity) -> Int {
+  if capacity.stores_tails { return 4 * question.limit * question.limit }
+  if capacity.stores_pairs { pairs.most_bytes(question).to_int() else panic("they fit") } else { 0 }
+}
+
 test "any question is given room within the budget, or told how much it needs" (
   question: Question,
   mebibytes: u16,
@@ -22,15 +28,7 @@ test "any question is given room within the budget, or told how much it needs" (
     return
   }
 
-  pair_bytes = if capacity.stores_tails {
-    4 * question.limit * question.limit
-  } else if capacity.stores_pairs {
-    pairs.most_bytes(question).to_int() else panic("they fit")
-  } else {
-    0
-  }
-
-  tables = 12 * question.limit + pair_bytes
+  tables = 12 * question.limit + shortcut_bytes(question, capacity)
   crowd = packed.item_bytes(question.limit) * capacity.crowd_bases
   expect tables + bare_work(question, capacity) <= budget
   expect tables + bare_work(question, capacity.beside_crowds()) + crowd <= budget

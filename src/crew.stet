@@ -94,8 +94,7 @@ pub fn Crew.take_over(edit self, powers: Powers, earlier: Originals) {
 }
 
 fn new_workers(question: Question, capacity: Capacity) -> List<Worker> {
-  listed_terms = question.most_terms() - if capacity.stores_pairs { 2 } else { 0 }
-  List.filled(capacity.workers, Worker(question, listed_terms, capacity))
+  List.filled(capacity.workers, Worker(question, capacity))
 }
 
 // Frees the lists that windows fill, and has them leave room for crowds. The tables stay.

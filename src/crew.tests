@@ -89,7 +89,7 @@ test "a sum's ways are stored if the budget has room, however few a window aims 
 }
 
 test "each class goes to exactly one turn" (class_count: u8, workers: Small) {
-  var agenda = Agenda { idle: [Worker(cubes, 2, roomy)], count: class_count }, next = 0
+  var agenda = Agenda { idle: [Worker(cubes, roomy)], count: class_count }, next = 0
   while agenda.take_turn(workers) is some(turn) {
     expect next == turn.from and turn.from < turn.to
     expect agenda.take_turn(workers) is none  // The one worker is busy.
@@ -101,7 +101,7 @@ test "each class goes to exactly one turn" (class_count: u8, workers: Small) {
 }
 
 test "a turn that ran out of room is remembered, whichever of two ends last" {
-  var agenda = Agenda { idle: List.filled(2, Worker(cubes, 2, roomy)), count: 100 }
+  var agenda = Agenda { idle: List.filled(2, Worker(cubes, roomy)), count: 100 }
   var turns = [try agenda.take_turn(2), try agenda.take_turn(2)]
   turns[each(0, 1)].is_full = true
   for turn in turns { agenda.end_turn(turn) }

@@ -15,6 +15,11 @@ pub fn are_useful(question: Question) -> Bool {
   question.fewest_terms() == 1 and question.most_terms() >= 3
 }
 
+// Returns how many of the longer side's terms a walk chooses.
+pub fn listed_terms(question: Question, stores_pairs: Bool) -> Positive {
+  question.most_terms() - if stores_pairs { 2 } else { 0 }
+}
+
 // Returns a bound on what the two filters take, however their sizes are rounded up.
 pub fn most_bytes(question: Question) -> F64 {
   top = top_bound(question)

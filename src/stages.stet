@@ -82,8 +82,7 @@ fn highest_with_pairs(searched: Question, budget_bytes: Int, cores: Positive) ->
   var low = 0, high: Int = searched.limit
   while low < high {
     limit = high - (high - low) / 2
-    needed = budget.with_pairs(Question { ..searched, limit }, cores)
-    if needed is some(bytes) and bytes <= F64(budget_bytes) {
+    if budget.holds_pairs(Question { ..searched, limit }, budget_bytes, cores) {
       low = limit
     } else {
       high = limit - 1

@@ -33,8 +33,8 @@ pub type Worker {
   sieve: Sieve,
 }
 
-// `listed_terms` is how many of the longer side's terms its walks choose.
-pub fn Worker.new(question: Question, listed_terms: Positive, capacity: Capacity) -> Worker {
+pub fn Worker.new(question: Question, capacity: Capacity) -> Worker {
+  listed_terms = pairs.listed_terms(question, capacity.stores_pairs)
   Worker {
     ways: Ways(question, 0),
     listings: [Listing(), Listing()],
