@@ -5,7 +5,7 @@ import ./budget { Capacity }
 import ./classes { BaseGroups, Side }
 import ./copies { Originals }
 import ./pace { Aim }
-import ./pairs { Pairs }
+import ./pairs { Pairs, listed_terms }
 import ./powers { Powers }
 import ./question { Positive, Question }
 import ./room { Full }
@@ -34,11 +34,10 @@ pub type Crew {
 
   question: Question,
   capacity: Capacity,
-  bases: BaseGroups,
   pub readonly pairs: Pairs?,
   triples: Triples?,
   originals: Originals,
-  shorter: Side,
+  job: Job,
   workers: List<Worker>,
 }
   // The split keeps changing, and the classes and the groups of bases are never out of date.
@@ -46,7 +45,7 @@ pub type Crew {
     if @pairs is none { @question } else { of_pairs(@question) },
     @classes,
   )
-  claim @bases.modulus == @planner.split.modulus
+  claim @job.bases.modulus == @planner.split.modulus
   claim @pairs is none or (not @question.is_balanced() and @planner.split.scalings.is_empty())
 
 fn of_pairs(question: Question) -> Question {
@@ -69,7 +68,11 @@ pub fn Crew.new(
   has_pairs = capacity.stores_pairs
   Crew {
     classes: planner.split.classes(if has_pairs { of_pairs(question) } else { question }),
-    bases: BaseGroups(powers, planner.split.modulus),
+    job: Job {
+      bases: BaseGroups(powers, planner.split.modulus),
+      shorter: new_shorter(question, capacity),
+      class_room: capacity.class_sums,
+    },
     planner,
     aim: Aim(capacity, question.limit, 0),
     question,
@@ -82,7 +85,6 @@ pub fn Crew.new(
       none
     },
     originals: Originals(searched, last, capacity.originals),
-    shorter: Side(question.fewest_terms(), question.limit, capacity.runs, capacity.workers),
     workers: new_workers(question, capacity),
   }
 }
@@ -93,6 +95,10 @@ pub fn Crew.take_over(edit self, powers: Powers, earlier: Originals) {
   @originals.take_over(powers, earlier)
 }
 
+fn new_shorter(question: Question, capacity: Capacity) -> Side {
+  Side(question.fewest_terms(), question.limit, capacity.runs, capacity.workers)
+}
+
 fn new_workers(question: Question, capacity: Capacity) -> List<Worker> {
   List.filled(capacity.workers, Worker(question, capacity))
 }
@@ -100,7 +106,8 @@ fn new_workers(question: Question, capacity: Capacity) -> List<Worker> {
 // Frees the lists that windows fill, and has them leave room for crowds. The tables stay.
 pub fn Crew.shrink(edit self) {
   @capacity = @capacity.beside_crowds()
-  @shorter = Side(@question.fewest_terms(), @question.limit, @capacity.runs, @capacity.workers)
+  @job.shorter = new_shorter(@question, @capacity)
+  @job.class_room = @capacity.class_sums
   @workers = new_workers(@question, @capacity)
 }
 
@@ -166,18 +173,17 @@ fn Crew.search_triples(edit self, powers: Powers, window: Window) -> F64 {
   @begin(Aim.for_sums(@capacity, triples.wanted_sums(@question)), window, sums)
 
   source = @triples else panic("the caller has checked")
-  job = Job { powers, bases: @bases, shorter: @shorter, class_room: @capacity.class_sums }
   share_out(edit @workers, source.classes.size, (edit worker, at) => {
-    worker.search_triples(job, source, window, source.classes[at])
+    worker.search_triples(powers, @job, source, window, source.classes[at])
   })
 
   @aim.sums.load(sums)
 }
 
 fn Crew.search_runs(edit self, powers: Powers, window: Window) -> F64 {
-  cores = (@shorter.runs.extent().steps / steps_per_core).clamp(1, @capacity.workers)
-  @shorter.runs.fill(powers, window, cores)
-  shorter = @shorter.runs.extent()
+  cores = (@job.shorter.runs.extent().steps / steps_per_core).clamp(1, @capacity.workers)
+  @job.shorter.runs.fill(powers, window, cores)
+  shorter = @job.shorter.runs.extent()
   @begin(Aim(@capacity, @question.limit, shorter.steps + @longer.steps), window, shorter.sums)
   if shorter.sums == 0 { return 0.0 }
 
@@ -213,18 +219,21 @@ fn Crew.regroup(
   if @planner.update(work, times, @originals.cover(window)) {
     @classes = @planner.split.classes(@question)
     modulus = @planner.split.modulus
-    if modulus != @bases.modulus { @bases.regroup(powers, modulus) }
+    if modulus != @job.bases.modulus { @job.bases.regroup(powers, modulus) }
   }
 
-  @shorter.group(@bases)
+  @job.shorter.group(@job.bases)
 }
 
 fn Crew.search_classes(edit self, powers: Powers, window: Window, extent: Extent) {
   proved require @pairs is none
 
   @regroup(powers, window, extent, @capacity.workers, 1.0)
-  job = Job { powers, bases: @bases, shorter: @shorter, class_room: @capacity.class_sums }
-  share_out(edit @workers, @classes.size, (edit worker, at) => worker.search(job, @classes[at]))
+  share_out(
+    edit @workers,
+    @classes.size,
+    (edit worker, at) => worker.search(powers, @job, @classes[at]),
+  )
 }
 
 fn Crew.search_longer(edit self, powers: Powers, window: Window, shorter: Extent) {
@@ -247,17 +256,16 @@ fn Crew.search_longer(edit self, powers: Powers, window: Window, shorter: Extent
     total_sums: @aim.sums.most.ceil_div(parts),
   }
 
-  job = Job { powers, bases: @bases, shorter: @shorter, class_room: @capacity.class_sums }
   @workers.parallel_each((part, edit worker) => {
     walk = Walk { terms: @question.most_terms(), top: @question.limit, parts, part }
-    worker.search_longer(job, @classes, walk, window, limits)
+    worker.search_longer(powers, @job, @classes, walk, window, limits)
   })
 }
 
 // The shorter side has one term, so its one run has the targets.
 fn Crew.search_targets(edit self, powers: Powers) {
   pairs = @pairs else panic("the caller has checked")
-  targets = @shorter.runs.get(0) else panic("the shorter side has sums")
+  targets = @job.shorter.runs.get(0) else panic("the shorter side has sums")
   count = targets.high() - targets.low()
   parts = @capacity.workers.ceil_div(count)
   limits = BatchLimits {
@@ -271,11 +279,15 @@ fn Crew.search_targets(edit self, powers: Powers) {
     },
   }
 
-  job = Job { powers, bases: @bases, shorter: @shorter, class_room: @capacity.class_sums }
-  whole = Walk { terms: @question.most_terms() - 2, top: @question.limit, unlisted: 2 }
+  whole = Walk {
+    terms: listed_terms(@question, stores_pairs: true),
+    top: @question.limit,
+    unlisted: 2,
+  }
+
   share_out(edit @workers, count * parts, (edit worker, at) => {
     walk = Walk { ..whole, parts, part: at % parts }
-    worker.search_target(job, pairs, @classes, walk, targets.high() - at / parts, limits)
+    worker.search_target(powers, @job, pairs, @classes, walk, targets.high() - at / parts, limits)
   })
 }
 

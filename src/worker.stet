@@ -15,9 +15,8 @@ import ./wide
 
 // What the workers share while they search a window.
 pub data Job {
-  powers: read Powers,
-  bases: read BaseGroups,
-  shorter: read Side,  // or both sides, if they have the same number of terms
+  bases: BaseGroups,
+  shorter: Side,  // or both sides, if they have the same number of terms
   class_room: Positive,
 }
 
@@ -53,28 +52,36 @@ pub fn Worker.begin(edit self, window: Window, most_ways: Positive) {
 pub fn Worker.room_in_use(self) -> Int { @listings.sum(listing => listing.room_in_use()) }
 
 // Searches one class, if the sides have the same number of terms.
-pub fn Worker.search(edit self, job: Job, class: Int) {
+pub fn Worker.search(edit self, powers: Powers, job: Job, class: Int) {
   @listings[0].fill(job.bases, job.shorter, class, job.class_room)
   @largest_class = max(@largest_class, @listings[0].fingerprints().size)
   @sieve.find_repeats(@listings[0].fingerprints(), @ways.most)
   @listings[0].each_way(@sieve.matches[0], job.bases, job.shorter, way => {
-    @ways.add(job.powers, way)
+    @ways.add(powers, way)
   })
 }
 
 // Does the same from a table of tails.
-pub fn Worker.search_triples(edit self, job: Job, source: Triples, window: Window, class: Int) {
+pub fn Worker.search_triples(
+  edit self,
+  powers: Powers,
+  job: Job,
+  source: Triples,
+  window: Window,
+  class: Int,
+) {
   @triples.fill(source, class, job.class_room)
   @largest_class = max(@largest_class, @triples.fingerprints().size)
   @sieve.find_repeats(@triples.fingerprints(), @ways.most)
-  for way in @triples.ways(@sieve.matches[0], source, class, job.powers, window) {
-    @ways.add(job.powers, way)
+  for way in @triples.ways(@sieve.matches[0], source, class, powers, window) {
+    @ways.add(powers, way)
   }
 }
 
 // Looks up a part of the longer side's sums among the shorter side's.
 pub fn Worker.search_longer(
   edit self,
+  powers: Powers,
   job: Job,
   classes: [u16],
   walk: Walk,
@@ -82,7 +89,7 @@ pub fn Worker.search_longer(
   limits: BatchLimits,
 ) {
   @longer.each(
-    job.powers,
+    powers,
     job.bases,
     walk,
     window,
@@ -96,10 +103,10 @@ pub fn Worker.search_longer(
       @listings[1].fill(job.bases, batch, class, job.class_room)
       @sieve.find_common(@listings[0].fingerprints(), @listings[1].fingerprints(), @ways.most)
       @listings[0].each_way(@sieve.matches[0], job.bases, job.shorter, way => {
-        @ways.add(job.powers, way)
+        @ways.add(powers, way)
       })
 
-      @listings[1].each_way(@sieve.matches[1], job.bases, batch, way => @ways.add(job.powers, way))
+      @listings[1].each_way(@sieve.matches[1], job.bases, batch, way => @ways.add(powers, way))
     },
   )
 }
@@ -108,6 +115,7 @@ pub fn Worker.search_longer(
 // the classes that leave one of `pair_classes` for it are searched.
 pub fn Worker.search_target(
   edit self,
+  powers: Powers,
   job: Job,
   pairs: Pairs,
   pair_classes: [u16],
@@ -115,22 +123,22 @@ pub fn Worker.search_target(
   target: Positive,
   limits: BatchLimits,
 ) {
-  sum = job.powers.of(target)
-  window = Window.only(job.powers, sum)
+  sum = powers.of(target)
+  window = Window.only(powers, sum)
   offset = fingerprint.negate(fingerprint.of(sum))
   target_class = Int(wide.remainder(sum, u64(job.bases.modulus)))
   found_before = @ways.keys.size
   var hits = List<u32>()
-  @longer.each(job.powers, job.bases, walk, window, offset, limits, batch => {
+  @longer.each(powers, job.bases, walk, window, offset, limits, batch => {
     for pair_class in pair_classes {
       class = (target_class - pair_class).floor_mod(job.bases.modulus)
       @listings[1].fill(job.bases, batch, class, job.class_room)
       pairs.look_up(@listings[1].fingerprints(), edit hits)
       @listings[1].each_way(hits, job.bases, batch, larger => {
-        pairs.each_completion(job.powers, sum, larger, way => @ways.add(job.powers, way))
+        pairs.each_completion(powers, sum, larger, way => @ways.add(powers, way))
       })
     }
   })
 
-  if @ways.keys.size > found_before { @ways.add(job.powers, [target]) }
+  if @ways.keys.size > found_before { @ways.add(powers, [target]) }
 }
