@@ -5,15 +5,10 @@ fn with_room(workers: Positive, crowd_bases: Size) -> Capacity {
   Capacity { workers, crowd_bases, class_sums: 1, runs: 1, ways: 1, text_bytes: 1, sums: 1 }
 }
 
-fn listed(
-  crowds: [Crowd],
-  powers: Powers,
-  pairs: Pairs?,
-  window: Window,
-) -> List<List<List<Positive>>> {
+fn listed(crowds: [Crowd]) -> List<List<List<Positive>>> {
   crowds.map(crowd => {
     var ways = List<List<Positive>>()
-    crowd.each_way(powers, pairs, window, way => ways.push(way.list()))
+    crowd.each_way(way => ways.push(way.list()))
     ways
   })
 }
@@ -27,14 +22,15 @@ fn check_room(question: Question, base: Int, workers: Positive, uses_pairs: Bool
     none
   }
 
-  sides = listed(unstored(question), powers, none, window)
-  expect listed(unstored(question), powers, table, window) == sides
+  source = Source { powers, pairs: table, window }
+  sides = listed(unstored(question, Source { ..source, pairs: none }))
+  expect listed(unstored(question, source)) == sides
 
   bases = sides.sum(ways => ways.sum(way => way.size))
-  crowds = stored(question, powers, table, window, with_room(workers, bases))
-  expect listed(crowds, powers, table, window) == sides
+  crowds = stored(question, source, with_room(workers, bases))
+  expect listed(crowds) == sides
   if bases > 0 {
-    expect stored(question, powers, table, window, with_room(workers, bases - 1)) fails Full {}
+    expect stored(question, source, with_room(workers, bases - 1)) fails Full {}
   }
 }
 

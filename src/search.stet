@@ -198,46 +198,26 @@ fn Search.emit_crowded<E>(
   emit: fn(Piece) fails E,
 ) {
   // The slow way is only for ways that the budget can't hold.
-  claim before crowd.unstored(_) { crowd.stored failed Full {} }
+  claim before crowd.unstored(_, _) { crowd.stored failed Full {} }
 
-  // The lists only give way once. Each time that they were freed and filled again, the allocator
-  // would keep more of what the other cores had used.
-  if not replace(edit @has_room_for_crowds, true) {
-    @crew.shrink()
-    @stage.capacity = @stage.capacity.beside_crowds()
-    (@found, @pieces) = empty_lists(@searched, @selection, @stage.capacity)
-  }
-
-  crowds = crowd.stored(
-    @stage.question, @powers, @crew.pairs, window, @stage.capacity,
-  ) catch Full {} {
+  @make_room_for_crowds()
+  source = crowd.Source { powers: @powers, pairs: @crew.pairs, window }
+  crowds = crowd.stored(@stage.question, source, @stage.capacity) catch Full {} {
     warn(sum)
-    crowd.unstored(@stage.question)
+    crowd.unstored(@stage.question, source)
   }
 
   var piece = Piece(@searched, @selection)
-  most_bytes = min(@stage.capacity.text_bytes, crowded_bytes)
-  match @selection {
-    none => crowds[0].each_way(@powers, @crew.pairs, window, left => {
-      var is_past_left = not @stage.question.is_balanced()
-      crowds[crowds.size - 1].each_way(@powers, @crew.pairs, window, right => {
-        if is_past_left { piece.as_equalities().add(sum, left, right) }
-        if right == left { is_past_left = true }
-        piece.spill_if_full(most_bytes, emit)
-      })
-    })
-    some(sums) => if crowd.have_enough_ways(crowds, @powers, @crew.pairs, window, sums.least_ways) {
-      for side in crowds {
-        side.each_way(@powers, @crew.pairs, window, way => {
-          piece.spill_if_full(most_bytes, emit)
-          piece.as_sums().add_way(sum, way)
-        })
-      }
-
-      piece.as_sums().finish_line()
-    }
-  }
-
+  crowd.add_lines(crowds, sum, edit piece, min(@stage.capacity.text_bytes, crowded_bytes), emit)
   emit(piece)
   @selection = piece.next_selection()
+}
+
+// The lists only give way once. Each time that they were freed and filled again, the allocator
+// would keep more of what the other cores had used.
+fn Search.make_room_for_crowds(edit self) {
+  if replace(edit @has_room_for_crowds, true) { return }
+  @crew.shrink()
+  @stage.capacity = @stage.capacity.beside_crowds()
+  (@found, @pieces) = empty_lists(@searched, @selection, @stage.capacity)
 }
