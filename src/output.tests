@@ -56,6 +56,16 @@ fn close_after(turns: Int, ways: Room, text_bytes: Int, selection: Selection?) {
 
 fn first_number(text: Str) -> Int { text.cut(' ').0.to_int() else panic("it starts with one") }
 
+// Returns the value that the closing lines give an option, to go on with.
+fn advised(closing: Str, option: Str) -> Int? {
+  closing.cut_text(" {option} ").1.map(rest => first_number(rest.trim()))
+}
+
+const beyond_largest_sum = squares.left_terms * squares.limit.pow(squares.exponent) + 1
+
+// Returns the first sum that wasn't searched. A finished search names no --from.
+fn next_sum(closing: Str) -> Int { advised(closing, "--from") else beyond_largest_sum }
+
 test "whenever it's closed, nothing follows, and only the next sum's lines are beyond its range" (
   turns: u8,
   ways: Room,
@@ -69,8 +79,7 @@ test "whenever it's closed, nothing follows, and only the next sum's lines are b
   expect all.starts_with(printed) and closing.starts_with("{printed.size},")
   expect closing.lines()[1..].all(line => line.starts_with("#"))
 
-  end = 3 * 8 * 8 + 1
-  next = closing.cut_text("--from ").1.map(rest => first_number(rest.trim())) else end
+  next = next_sum(closing)
   expect printed.all(line => first_number(line) <= next)
   expect all[printed.size..].all(line => first_number(line) >= next)
 }
@@ -82,8 +91,7 @@ fn expect_start_of(all: [Text], noun: Str) -> List<Text> {
   text = Stdout.out.utf8() else panic("it's ASCII")
   (before, some(closing)) =
     text.cut_text("# {noun} with 2 ways or more: ") else panic("it was closed")
-  end = 3 * 8 * 8 + 1
-  next = closing.cut_text("--from ").1.map(rest => first_number(rest.trim())) else end
+  next = next_sum(closing)
   finished = all.filter(line => first_number(line) < next)
   rest = before.strip_prefix(finished.map(line => "{line}\n").join("")) else panic("it has them")
   if not rest.is_empty() {
@@ -120,7 +128,7 @@ test "with --records, whenever it's closed, going on as it says gives the rest o
 
   text = Stdout.out.utf8() else panic("it's ASCII")
   some(advice) = text.cut_text("run it again with --from ").1 else return
-  new_ways = advice.cut_text(" --ways ").1.map(rest => first_number(rest.trim()))
+  new_ways = advised(advice, "--ways")
   expect new_ways == finished.last().map(line => way_count(line) + 1)
   later = model.sum_lines(2, 3, 3, 8, new_ways else 2)
     .filter(line => first_number(line) >= first_number(advice.trim()))
@@ -222,12 +230,11 @@ test "wherever a reader pauses, standard error goes by just the lines that were 
   expect errors.starts_with("equal-sums: the output may lack its last lines, or end partway")
   expect errors.lines()[1].ends_with(": {whole.size}, of which scaled copies: {scaled}")
 
-  end = 3 * 8 * 8 + 1
-  next = errors.cut_text("--from ").1.map(rest => first_number(rest.trim())) else end
+  next = next_sum(errors)
   expect all[whole.size..].all(line => first_number(line) >= next)
   expect whole.all(line => first_number(line) < next + Int(kind is :equalities))
-  if kind is :records and next < end {
-    new_ways = errors.cut_text(" --ways ").1.map(rest => first_number(rest.trim()))
+  if kind is :records and next < beyond_largest_sum {
+    new_ways = advised(errors, "--ways")
     expect new_ways == whole.last().map(line => way_count(line) + 1)
   }
 }
