@@ -11,6 +11,11 @@ import ./question { Exponent, Positive, Question, power_sum }
 import ./sums { Walk, Window }
 import ./wide { value }
 
+// The second filter asks for a word for this many pairs. Sizes are rounded up to a power of two, so
+// the first then has about a word for each pair, and lets few others through. `most_bytes` relies
+// on this number.
+const pairs_per_word = 3
+
 pub fn are_useful(question: Question) -> Bool {
   question.fewest_terms() == 1 and question.most_terms() >= 3
 }
@@ -38,7 +43,8 @@ fn top_bound(question: Question) -> F64 {
   F64(question.limit) / F64(question.most_terms() - 1).pow(1.0 / F64(question.exponent)) + 1.0
 }
 
-fn words_for(top: Int) -> Positive { top * top / 6 + 1 }
+// Returns the size of the second filter, for the top^2 / 2 pairs or so. The first is twice that.
+fn words_for(top: Int) -> Positive { top * top / (2 * pairs_per_word) + 1 }
 
 // The first filter has each pair's fingerprint, negated. The second has another hash, and only sees
 // what gets through the first.

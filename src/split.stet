@@ -15,6 +15,11 @@ import ./remainders
 // Smaller lists would take more memory than the budget allows for each tail.
 const least_class_tails = 512.0
 
+// A factor is only tried if its powers leave about this many remainders or fewer, since each one
+// cuts a run into another piece. The exact number only affects speed. It admits every prime power
+// up to 23, whatever the exponent, and their products go beyond the largest modulus.
+const most_remainders = 24
+
 // These times are in nanoseconds.
 const sum_time = 0.8
 const piece_time = 2.5   // for the part of a run that's in one class
@@ -331,8 +336,9 @@ fn is_useful(question: Question, factor: remainders.Modulus) -> Bool {
   while factor % prime != 0 { prime += 1 }
   while power < factor { power *= prime }
 
+  // Of the bases that the prime doesn't divide, this many have powers with each remainder.
   merged = question.exponent.gcd(factor - factor / prime)
-  power == factor and factor <= min(24 * merged, question.limit)
+  power == factor and factor <= min(most_remainders * merged, question.limit)
 }
 
 // Returns the least time that any multiple of `modulus` up to `top` would take, and what to

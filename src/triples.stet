@@ -21,6 +21,13 @@ const tails_per_level = 5  // in each class
 // A piece is rounded outward to whole levels, which only pays if it has at least this many.
 const least_levels = 4
 
+// The sums whose largest base is up to b grow as b^3, so on average it's this share of the limit.
+const typical_top_share = 0.75
+
+// Roughly how much of its wanted sums a window has. The pace aims a little higher, but by an
+// estimate that's rounded up to whole levels. This only affects speed.
+const typical_load = 0.6
+
 pub fn are_useful(question: Question) -> Bool {
   question.is_balanced() and question.left_terms == 3 and question.limit <= tails.max_limit
 }
@@ -57,11 +64,13 @@ pub fn wanted_sums(question: Question) -> Positive { sums_per_tail * tail_count(
 
 fn tail_count(question: Question) -> Positive { question.limit * (question.limit + 1) / 2 }
 
-// Describes an average window, to choose a split for.
+// Describes an average window, to choose a split for. It has a run for each largest base, whose
+// power is from a third of the sum to all of it.
 pub fn typical_work(question: Question, workers: Positive, class_room: Positive) -> Work {
   Work {
-    runs: 0.75 * F64(question.limit) * (1.0 - F64(3).pow(-1.0 / F64(question.exponent))),
-    sums: 0.6 * F64(wanted_sums(question)),
+    runs: typical_top_share * F64(question.limit)
+      * (1.0 - F64(3).pow(-1.0 / F64(question.exponent))),
+    sums: typical_load * F64(wanted_sums(question)),
     workers: F64(workers),
     class_room: F64(class_room),
     tails: F64(tail_count(question)),
