@@ -22,13 +22,6 @@ proof fn column_adds_up(a: [u64], b: [u64], total: [u64], at: Int, carried: Bool
   big.limb_place_value(at)
 }
 
-// One step of finding a remainder, from the top word down.
-pub proof fn remainder_of_one_more(number: [u64], at: Int, modulus: Int) {
-  require 0 <= at < number.size, modulus > 0
-  claim value(number[at..]) % modulus
-    == (value(number[at + 1..]) % modulus * (1 << 64) + number[at]) % modulus
-}
-
 pub proof fn weight_is_shift(at: Int) {
   require at >= 0
   claim weight(at) == 1 << (64 * at) and weight(at) == pow256(8 * at)
@@ -95,14 +88,4 @@ pub proof fn keeps_value(number: Int, width: Int) {
   claim number % pow256(8 * width) == number
 
   weight_is_shift(width)
-}
-
-pub proof fn shift_grows(low: Int, high: Int) {
-  require 0 <= low <= high
-  claim 1 << low <= 1 << high
-}
-
-pub proof fn lowest_word(number: [u64]) {
-  require number.size > 0
-  claim number[0] == value(number) % (1 << 64)
 }
