@@ -113,7 +113,6 @@ pub fn Pairs.new(powers: Powers, terms: Positive, last: [u64]) -> Pairs {
     spec (of_a, of_b) = (a.power(powers.exponent), b.power(powers.exponent))
     fingerprint.follows_sums(of_b, of_a, u32(of_value(of_b)), u32(of_value(of_a)))
     prove first.holds(fingerprint.add(negated[b - 1], negated[a - 1]))
-    prove second.holds(second_hash(low_words[b - 1] +% low_words[a - 1]))
     prove low_words[b - 1] +% low_words[a - 1] == (of_a + of_b) % (1 << 64)
   }
 

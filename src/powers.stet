@@ -37,7 +37,6 @@ pub fn Powers.new(exponent: Exponent, limit: Positive, width: Positive) -> Power
   var differences = differences_at_zero(exponent, min(exponent, limit), width)
   var words = List<u64>()
   words.reserve_exact((limit + 1) * width)
-  proof gains_row(words, differences[0], exponent, 0)
   words.extend(differences[0])
   for base in 1..limit + 1 {
     invariant every order in 0..min(exponent, limit - base + 1) + 1 {

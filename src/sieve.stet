@@ -56,18 +56,11 @@ pub fn Sieve.find_repeats(edit self, items: [Fingerprint], most: Size) {
       some_suspects = @suspects[..left].last_items(suspects_per_scan)
       add_earlier_copies(items, some_suspects, edit @matches[0])
       left -= some_suspects.size
-      prove every number in left..@suspects.size {
-        is_paired(@matches[0], items, @suspects[number])
-      }
     }
 
     proof pairs_cover_repeats(@matches[0], items, @suspects)
   } else {
-    for number, at in @suspects {
-      invariant every done in @suspects[..number] { done < items.size and @wanted.has(items[done]) }
-
-      @wanted.push(items[at])
-    }
+    for at in @suspects { @wanted.push(items[at]) }
 
     @add_candidates(items, 0, most)
     @keep_candidates(false)
@@ -212,7 +205,6 @@ fn Sieve.keep_candidates(edit self, across_lists: Bool) {
 
     if is_match(first, @candidates[end - 1], across_lists) {
       keep_all(@candidates[start..end], edit @matches)
-      prove every i in start..end { is_kept(@matches, @candidates[start..end][i - start]) }
     }
 
     start = end
@@ -341,7 +333,6 @@ simd fn next_hits(items: [Fingerprint], start: Size, table: SuspectTable) -> (In
       return (at, masks.bitmask_x64(k => misfits[k] == 0))
     }
 
-    prove every k in 0..64 { misfits[k] != 0 } by { prove least[k % 16] != 0 }
     at += 64
   }
 

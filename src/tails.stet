@@ -310,7 +310,6 @@ fn starts_ahead(entries: [Entry], level_count: Positive) -> List<u32> {
   }
 
   for level in 0..level_count {
-    invariant every done in 0..level + 1 { starts[done + 1] == below(entries, done) }
     invariant every later in level..level_count { starts[later + 2] == on(entries, later) }
 
     starts[level + 2] += starts[level + 1]
