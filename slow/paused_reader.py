@@ -7,11 +7,11 @@ import sys
 import time
 
 sys.path.insert(0, os.path.join(os.path.dirname(__file__), "..", "test"))
-from stopped import SIGNALS, check_rescue, draw_search, start
+from stopped import SIGNALS, check_rescue, draw_search, start_piped
 
 rng = random.Random(60)
-searches = [(start("3 2 100000"), signal.SIGINT)]
-searches += [(start(draw_search(rng)), rng.choice(SIGNALS)) for _ in range(20)]
+searches = [(start_piped("3 2 100000"), signal.SIGINT)]
+searches += [(start_piped(draw_search(rng)), rng.choice(SIGNALS)) for _ in range(20)]
 
 time.sleep(5)  # Every pipe is full by now.
 for search, stop_signal in searches:

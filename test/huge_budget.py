@@ -2,16 +2,10 @@
 """Checks that a budget beyond the machine gives the usual answer or a plain refusal, and no crash."""
 import os
 import random
-import subprocess
+
+from program import run
 
 REFUSAL = "equal-sums: this machine can't supply the memory that this search needs\n"
-
-
-def run(arguments):
-    command = [os.environ["PROGRAM"], *arguments.split()]
-    outcome = subprocess.run(command, capture_output=True, text=True, timeout=60)
-    return outcome.returncode, outcome.stdout, outcome.stderr
-
 
 # Any one of the four numbers can make a search need terabytes.
 rng = random.Random(102)
@@ -19,7 +13,8 @@ for huge in [2, 0, 1, 3] * 5:
     numbers = [rng.randint(2, 6) for _ in range(4)]
     numbers[huge] = rng.randint(10**13, 10**14)
     arguments = "{} {} {} --against {} --memory 1000000T".format(*numbers)
-    assert run(arguments) == (2, "", REFUSAL), arguments
+    refused = run(arguments, exit_code=2)
+    assert (refused.stdout, refused.stderr) == ("", REFUSAL), arguments
 
 # These need little, however much of the budget their lists are allowed. On one core, one list is
 # allowed all of a share.
@@ -28,5 +23,5 @@ if hasattr(os, "sched_setaffinity"):
 
 for terms, limit in [(2, 3000), (3, 200), (4, 60), (12, 9), (60, 4), (450, 3)]:
     arguments = f"{rng.randint(20, 40)} {terms} {limit}"
-    usual = run(arguments)
-    assert usual[0] == 0 and run(f"{arguments} --memory 1000T") == usual, arguments
+    usual, roomy = run(arguments), run(f"{arguments} --memory 1000T")
+    assert (roomy.stdout, roomy.stderr) == (usual.stdout, usual.stderr), arguments

@@ -1,14 +1,13 @@
 #!/usr/bin/env python3
 """Stops searches with signals, checks what they then say that they searched, and goes on."""
-import os
 import random
 import signal
 import subprocess
 import time
 
+from program import search, split_output, start, sum_of
 from reference import sum_counts
 
-PROGRAM = os.environ["PROGRAM"]
 SIGNALS = [signal.SIGINT, signal.SIGTERM, signal.SIGHUP]
 
 # A background job or nohup ignores some of these, and a search would inherit that.
@@ -16,36 +15,22 @@ for number in SIGNALS:
     signal.signal(number, signal.SIG_DFL)
 
 
-def equalities(lines):
-    return [line for line in lines if not line.startswith("#")]
-
-
-def sum_of(line):
-    return int(line.split()[0])
-
-
-def run(arguments):
-    command = [PROGRAM, *arguments.split()]
-    return subprocess.run(command, capture_output=True, text=True, check=True).stdout.splitlines()
-
-
 def stop(arguments, first, stop_signal, lines_before_signal):
     """Returns the equalities that a stopped search printed, and the last sum that it finished."""
-    search = subprocess.Popen([PROGRAM, *arguments.split()], stdout=subprocess.PIPE, text=True)
-    lines = [search.stdout.readline().rstrip("\n") for _ in range(lines_before_signal)]
-    search.send_signal(stop_signal)
-    lines += search.stdout.read().splitlines()
-    assert search.wait() == -stop_signal, search.returncode
+    process = start(arguments, text=True)
+    text = "".join(process.stdout.readline() for _ in range(lines_before_signal))
+    process.send_signal(stop_signal)
+    printed, closing = split_output(text + process.stdout.read())
+    assert process.wait() == -stop_signal, process.returncode
 
-    assert lines[-1].startswith("# Stopped early"), lines[-1]
-    last = int(lines[-1].split()[-1]) - 1
-    printed = equalities(lines)
+    assert closing[-1].startswith("# Stopped early"), closing[-1]
+    last = int(closing[-1].split()[-1]) - 1
     scaled = sum("scaled" in line for line in printed)
-    assert lines[len(printed)] == f"# Equalities: {len(printed)}, of which scaled copies: {scaled}"
+    assert closing[0] == f"# Equalities: {len(printed)}, of which scaled copies: {scaled}"
 
     # A search may be stopped among the lines of its very first sum.
     searched = "nothing" if last == first - 1 else f"sums from {first} to {last},"
-    assert lines[len(printed) + 1].startswith(f"# Fully searched: {searched}"), lines[-4:]
+    assert closing[1].startswith(f"# Fully searched: {searched}"), closing
     return printed, last
 
 
@@ -54,7 +39,7 @@ def check(arguments, stop_signal, lines_before_signal):
 
     # A search of just that range, which nothing stops, has to give the same equalities.
     covered = [line for line in printed if sum_of(line) <= last]
-    assert covered and covered == equalities(run(f"{arguments} --to {last}"))
+    assert covered and covered == search(f"{arguments} --to {last}")
 
 
 def check_parts(arguments, lines_before_signal):
@@ -62,7 +47,7 @@ def check_parts(arguments, lines_before_signal):
 
     Each part has far more to print than a pipe holds, so it can't end before its signal.
     """
-    rest, first = equalities(run(arguments)), 1
+    rest, first = search(arguments), 1
     for stop_signal in SIGNALS:
         printed, last = stop(f"{arguments} --from {first}", first, stop_signal, lines_before_signal)
         assert printed == rest[: len(printed)], (arguments, first)
@@ -71,44 +56,39 @@ def check_parts(arguments, lines_before_signal):
         assert sum_of(printed[-1]) <= last + 1 and sum_of(rest[len(printed)]) > last
         rest, first = [line for line in rest if sum_of(line) > last], last + 1
 
-    assert equalities(run(f"{arguments} --from {first}")) == rest, (arguments, first)
+    assert search(f"{arguments} --from {first}") == rest, (arguments, first)
 
 
 def check_prompt(arguments, stop_signal, counts="Equalities"):
     """Stops a search that would take hours, which has to say at once how far it got."""
     with open("out", "w") as out:
-        search = subprocess.Popen([PROGRAM, *arguments.split()], stdout=out)
-    try:
-        time.sleep(1)
-        search.send_signal(stop_signal)
-        assert search.wait(timeout=10) == -stop_signal, arguments
-    finally:
-        search.kill()
+        process = start(arguments, stdout=out)
+    time.sleep(1)
+    process.send_signal(stop_signal)
+    assert process.wait(timeout=10) == -stop_signal, arguments
 
     with open("out") as out:
-        lines = out.read().splitlines()
-    count = len(equalities(lines))
-    assert lines[count].startswith(f"# {counts}: {count},"), arguments
-    assert lines[-1].startswith("# Stopped early"), arguments
+        printed, closing = split_output(out.read())
+    assert closing[0].startswith(f"# {counts}: {len(printed)},"), arguments
+    assert closing[-1].startswith("# Stopped early"), arguments
 
 
 def stop_ways(arguments, first, least_ways, stop_signal, bytes_before_signal):
     """Returns a stopped search's finished lines, any unfinished one, and the next --from and --ways."""
-    command = [PROGRAM, *arguments.split(), "--ways", str(least_ways), "--from", str(first)]
-    search = subprocess.Popen(command, stdout=subprocess.PIPE, stderr=subprocess.DEVNULL, text=True)
-    text = search.stdout.read(bytes_before_signal)
-    search.send_signal(stop_signal)
+    arguments += f" --ways {least_ways} --from {first}"
+    process = start(arguments, stderr=subprocess.DEVNULL, text=True)
+    text = process.stdout.read(bytes_before_signal)
+    process.send_signal(stop_signal)
 
     # A slow reader holds the search back until the signal is noticed, even on a busy machine.
-    while more := search.stdout.read(65_536):
+    while more := process.stdout.read(65_536):
         text += more
         time.sleep(0.05)
 
-    lines = text.splitlines()
-    assert search.wait() == -stop_signal and lines[-1].startswith("# Stopped early"), arguments
+    finished, closing = split_output(text)
+    assert process.wait() == -stop_signal and closing[-1].startswith("# Stopped early"), arguments
 
-    resume_at = int(lines[-1].split("--from ")[1].split()[0])
-    finished, closing = equalities(lines), lines[len(equalities(lines)) :]
+    resume_at = int(closing[-1].split("--from ")[1].split()[0])
     unfinished = finished.pop()[: -len(" ...")] if finished[-1].endswith(" ...") else None
     counts = sum_counts(finished, least_ways, "Records" if "--records" in arguments else "Sums")
     searched = "nothing" if resume_at == first else f"sums from {first} to {resume_at - 1},"
@@ -119,13 +99,13 @@ def stop_ways(arguments, first, least_ways, stop_signal, bytes_before_signal):
     if "--records" in arguments and finished:
         least_ways = finished[-1].count("=") + 1
         advice += f" --ways {least_ways}"
-    assert lines[-1] == f"# Stopped early. To go on, run it again with {advice}", lines[-1]
+    assert closing[-1] == f"# Stopped early. To go on, run it again with {advice}", closing[-1]
     return finished, unfinished, resume_at, least_ways
 
 
 def check_ways_parts(arguments, first, bytes_before_signal):
     """Stops --ways or --records three times and goes on. Returns how many lines were left unfinished."""
-    whole, joined, cuts = equalities(run(f"{arguments} --ways 2 --from {first}")), [], 0
+    whole, joined, cuts = search(f"{arguments} --ways 2 --from {first}"), [], 0
     least_ways = 2
     for stop_signal in SIGNALS:
         finished, unfinished, first, least_ways = stop_ways(
@@ -136,7 +116,7 @@ def check_ways_parts(arguments, first, bytes_before_signal):
             assert sum_of(unfinished) == first and whole[len(joined)].startswith(f"{unfinished} = ")
             cuts += 1
 
-    assert joined + equalities(run(f"{arguments} --ways {least_ways} --from {first}")) == whole, arguments
+    assert joined + search(f"{arguments} --ways {least_ways} --from {first}") == whole, arguments
     return cuts
 
 
@@ -193,17 +173,14 @@ finished, unfinished, resume_at, _ = stop_ways("1 9 1000 --memory 7M", 1000, 2, 
 assert not finished and unfinished.startswith("1000 = ") and resume_at == 1000
 
 # A reader that leaves partway ends the search, with no message.
-search = subprocess.Popen([PROGRAM, "3", "2", "1000000"], stdout=subprocess.PIPE, stderr=subprocess.PIPE)
-search.stdout.readline()
-search.stdout.close()
-assert search.stderr.read() == b"" and search.wait() in (141, -signal.SIGPIPE)
+process = start("3 2 1000000", stderr=subprocess.PIPE)
+process.stdout.readline()
+process.stdout.close()
+assert process.stderr.read() == b"" and process.wait() in (141, -signal.SIGPIPE)
 
 # Ctrl-C ends a pipeline's reader too, and the search still stops at once.
-search = subprocess.Popen([PROGRAM, *ONE_SLOW_SUM.split()], stdout=subprocess.PIPE)
-try:
-    time.sleep(1)
-    search.stdout.close()
-    search.send_signal(signal.SIGINT)
-    assert search.wait(timeout=10) == -signal.SIGINT
-finally:
-    search.kill()
+process = start(ONE_SLOW_SUM)
+time.sleep(1)
+process.stdout.close()
+process.send_signal(signal.SIGINT)
+assert process.wait(timeout=10) == -signal.SIGINT

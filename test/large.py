@@ -1,9 +1,9 @@
 #!/usr/bin/env python3
 """Checks large searches against Python's own integers."""
-import hashlib
 import itertools
 
-from reference import brute_force, line_for, search, ways_by_sum
+from program import check_digest, search, sum_of
+from reference import brute_force, line_for, ways_by_sum
 
 for exponent, left, right, limit in [
     (3, 2, 2, 1200),
@@ -46,8 +46,8 @@ for line in lines:
         for scale in range(1, LIMIT // b + 1):
             multiples.append(line_for(4, (a * scale, b * scale), (c * scale, d * scale)))
 
-assert lines == sorted(multiples, key=lambda line: int(line.split()[0]))
-assert int(lines[-1].split()[0]) > 2**64
+assert lines == sorted(multiples, key=sum_of)
+assert sum_of(lines[-1]) > 2**64
 
 # These are the answers of the program before it was tuned, when it listed every sum of every
 # possible class.
@@ -57,6 +57,4 @@ for arguments, count, digest in [
     ("5 1 800 --against 4", 5, "ad66338a5b69a83f"),
     ("3 2 50000 --memory 16M", 362_724, "0ba3afbedc6b59b5"),
 ]:
-    lines = search(arguments)
-    assert len(lines) == count, arguments
-    assert hashlib.sha256("\n".join(lines).encode()).hexdigest().startswith(digest), arguments
+    check_digest(arguments, count, digest)

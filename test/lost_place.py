@@ -6,10 +6,10 @@ import signal
 import subprocess
 import time
 
-from stopped import SIGNALS, check_rescue, draw_search, start
+from stopped import SIGNALS, check_rescue, draw_search, start_piped
 
 # This is Ctrl-C on `3 2 1000000 --records | tee log`.
-search = start("3 2 1000000 --records", preexec_fn=os.setpgrp)
+search = start_piped("3 2 1000000 --records", preexec_fn=os.setpgrp)
 tee = subprocess.Popen(
     ["tee", "log"], stdin=search.stdout, stdout=subprocess.PIPE, preexec_fn=lambda: os.setpgid(0, search.pid)
 )
@@ -22,7 +22,7 @@ check_rescue(search, signal.SIGINT, records)
 # the signal and the closed pipe at the same time.
 rng = random.Random(141)
 for _ in range(40):
-    search, stop_signal, written = start(draw_search(rng)), rng.choice(SIGNALS), b""
+    search, stop_signal, written = start_piped(draw_search(rng)), rng.choice(SIGNALS), b""
     size = rng.randint(1000, 1_500_000)
     while len(written) < size and (more := search.stdout.read(size - len(written))):
         written += more
@@ -37,7 +37,7 @@ for _ in range(40):
     check_rescue(search, stop_signal, written)
 
 # A second Ctrl-C doesn't wait for a paused reader.
-search = start("3 2 100000")
+search = start_piped("3 2 100000")
 search.stdout.read(1)
 for _ in range(2):
     time.sleep(2)

@@ -1,18 +1,20 @@
 #!/usr/bin/env python3
 """Checks that a sum with many equalities is quick if its ways fit in the budget, or else warns."""
-import hashlib
-import os
 import subprocess
 
-from reference import search
-
-
-def start(arguments, **streams):
-    return subprocess.Popen([os.environ["PROGRAM"], *arguments.split()], text=True, **streams)
+from program import check_digest, run, start
 
 
 def warning(total):
     return f"equal-sums: the sum {total} has more ways than --memory can hold, so it will be slow\n"
+
+
+def first_line(arguments):
+    """Returns the first line that a long search writes, on either stream."""
+    process = start(arguments, stderr=subprocess.STDOUT, text=True)
+    line = process.stdout.readline()
+    process.kill()
+    return line
 
 
 # Each takes seconds, and the slow way takes minutes. The answers came from that, or from a far
@@ -24,37 +26,25 @@ for arguments, count, digest in [
     ("3 1 2000 --against 5 --from 8000000000 --memory 20M", 77_320, "45491d84149a8597"),
     ("3 5 400 --from 30000000 --to 30000000", 49_770, "172c72d4b0cc550f"),
 ]:
-    lines = search(arguments, timeout=30)
-    assert len(lines) == count, arguments
-    assert hashlib.sha256("\n".join(lines).encode()).hexdigest().startswith(digest), arguments
+    check_digest(arguments, count, digest, timeout=30)
 
 # Each of these three sums has over 200,000 ways. The warning comes once, and changes nothing else,
 # even if it can't be written.
 THREE_SUMS = "1 1 162 --against 5 --from 160"
-PIPES = {"stdout": subprocess.PIPE, "stderr": subprocess.PIPE}
-output, errors = start(THREE_SUMS, **PIPES).communicate()
-assert errors == ""
+roomy = run(THREE_SUMS, timeout=None)
+assert roomy.stderr == ""
 for option in ["", "--verbose"]:
-    run = start(f"{THREE_SUMS} --memory 7M {option}", **PIPES)
-    lines, errors = run.communicate()
-    others = [line for line in errors.splitlines(True) if not (option and "searching" in line)]
-    assert run.returncode == 0 and lines == output and others == [warning(160)], errors
+    tight = run(f"{THREE_SUMS} --memory 7M {option}", timeout=None)
+    others = [line for line in tight.stderr.splitlines(True) if not (option and "searching" in line)]
+    assert tight.stdout == roomy.stdout and others == [warning(160)], tight.stderr
 
-run = start(f"{THREE_SUMS} --memory 7M", **PIPES)
-run.stderr.close()
-assert run.stdout.read() == output and run.wait() == 0
+process = start(f"{THREE_SUMS} --memory 7M", stderr=subprocess.PIPE, text=True)
+process.stderr.close()
+assert process.stdout.read() == roomy.stdout and process.wait() == 0
 
 # It comes before the sum's first line.
-run = start("1 1 1000 --against 9 --from 1000 --memory 7M", stdout=subprocess.PIPE, stderr=subprocess.STDOUT)
-try:
-    assert run.stdout.readline() == warning(1000)
-finally:
-    run.kill()
+assert first_line("1 1 1000 --against 9 --from 1000 --memory 7M") == warning(1000)
 
 # This sum's ways overflow a window whatever the budget is, and this one is more than the machine has.
 HUGE_BUDGET = "1 2 1500 --against 4 --from 1500 --to 1500 --memory 100000G"
-run = start(HUGE_BUDGET, stdout=subprocess.PIPE, stderr=subprocess.STDOUT)
-try:
-    assert run.stdout.readline() == "1500 = 1^1 + 1499^1 = 1^1 + 1^1 + 1^1 + 1497^1\n"
-finally:
-    run.kill()
+assert first_line(HUGE_BUDGET) == "1500 = 1^1 + 1499^1 = 1^1 + 1^1 + 1^1 + 1497^1\n"

@@ -3,6 +3,8 @@ import os
 import subprocess
 import sys
 
+import program
+
 # A child of Python's would inherit Python's own peak, which is above the smallest budgets.
 TIME = "/usr/bin/time"
 
@@ -14,7 +16,7 @@ if sys.platform != "linux" or not os.path.exists(TIME):
 
 def run(arguments, mebibytes, exit_code, wrapper=""):
     """Returns the standard error of a run that kept within its budget."""
-    command = [*wrapper.split(), os.environ["PROGRAM"], *arguments.split(), "--memory", f"{mebibytes}M"]
+    command = [*wrapper.split(), *program.command(f"{arguments} --memory {mebibytes}M")]
     outcome = subprocess.run(
         [TIME, "-q", "-o", "peak", "-f", "%M", *command],
         stdout=subprocess.DEVNULL,

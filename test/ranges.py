@@ -2,7 +2,8 @@
 """Checks random questions, ranges and budgets against brute force."""
 import random
 
-from reference import brute_force, search
+from program import search, sum_of
+from reference import brute_force
 
 # A search that starts or ends partway takes other shortcuts. The ends of these ranges are at or
 # beside an equality's sum, and the budgets decide which tables there's room for.
@@ -14,7 +15,7 @@ for _ in range(150):
     exponent = rng.randint(2 if longer == 2 or left != right else 3, 6)
     limit = rng.randint(LIMITS[longer] // 3, LIMITS[longer])
     whole = brute_force(exponent, left, right, limit)
-    sums = [int(line.split()[0]) for line in whole]
+    sums = [sum_of(line) for line in whole]
     if not sums:
         continue
 

@@ -1,15 +1,7 @@
-"""Runs the program, and works out its answers with Python's own integers."""
+"""Works out the right answers with Python's own integers."""
 import collections
 import itertools
 import math
-import os
-import subprocess
-
-
-def search(arguments, timeout=None):
-    command = [os.environ["PROGRAM"], *arguments.split()]
-    outcome = subprocess.run(command, capture_output=True, text=True, check=True, timeout=timeout)
-    return [line for line in outcome.stdout.splitlines() if not line.startswith("#")]
 
 
 def line_for(exponent, left, right):

@@ -1,24 +1,22 @@
 #!/usr/bin/env python3
 """Checks that a high limit doesn't cost low sums the shortcut against a single power."""
-import os
 import random
 import subprocess
 import threading
 
-from reference import search
+from program import run, search, start
 
 
 def expect_soon(arguments, wanted):
     """The line takes about a second with the shortcut, and minutes without."""
-    command = [os.environ["PROGRAM"], *arguments.split()]
-    run = subprocess.Popen(command, stdout=subprocess.PIPE, stderr=subprocess.DEVNULL, text=True)
-    timer = threading.Timer(30, run.kill)
+    process = start(arguments, stderr=subprocess.DEVNULL, text=True)
+    timer = threading.Timer(30, process.kill)
     timer.start()
     try:
-        assert any(wanted in line for line in run.stdout), arguments
+        assert any(wanted in line for line in process.stdout), arguments
     finally:
         timer.cancel()
-        run.kill()
+        process.kill()
 
 
 expect_soon("5 1 10000 --against 4", " = 1872^5")
@@ -34,8 +32,7 @@ for mebibytes, most in [(20, 20_000), (32, 1_300_000), (256, 13_000_000), (100_0
 
 # A search that's all beyond the shortcut says so, and carries on.
 SUM = 2880**5
-command = [os.environ["PROGRAM"], *f"5 1 3000 --against 4 --from {SUM} --to {SUM} --memory 7M".split()]
-outcome = subprocess.run(command, capture_output=True, text=True, check=True)
+outcome = run(f"5 1 3000 --against 4 --from {SUM} --to {SUM} --memory 7M", timeout=None)
 assert outcome.stderr.startswith(f"equal-sums: sums from {SUM} up will be slow without --memory ")
 assert outcome.stdout.splitlines() == [
     f"{SUM} = 2880^5 = 540^5 + 1680^5 + 2200^5 + 2660^5 (scaled by 20)",

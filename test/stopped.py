@@ -1,10 +1,9 @@
 """Checks what a stopped search says when standard output won't take its closing lines."""
-import atexit
-import os
 import re
 import signal
 import subprocess
 
+import program
 import reference
 
 SIGNALS = [signal.SIGINT, signal.SIGTERM, signal.SIGHUP]
@@ -29,11 +28,9 @@ def draw_search(rng):
     return f"{question} {rng.choice(kinds)} --memory {rng.choice([7, 9, 256])}M"
 
 
-def start(arguments, **options):
-    command = [os.environ["PROGRAM"], *arguments.split()]
-    search = subprocess.Popen(command, bufsize=0, stdout=subprocess.PIPE, stderr=subprocess.PIPE, **options)
-    atexit.register(search.kill)
-    return search
+def start_piped(arguments, **options):
+    """Starts a search for `check_rescue`. Nothing is read from it but what's asked for."""
+    return program.start(arguments, bufsize=0, stderr=subprocess.PIPE, **options)
 
 
 def check_rescue(search, stop_signal, written):
@@ -46,7 +43,7 @@ def check_rescue(search, stop_signal, written):
     whole = written.decode().split("\n")[:-1]
     last = int(re.search(r"--from (\d+)", errors[-1])[1]) - 1
     advice = f"# Stopped early. To go on, run it again with --from {last + 1}"
-    covered = [line for line in whole if int(line.split()[0]) <= last]
+    covered = [line for line in whole if program.sum_of(line) <= last]
     if "--records" in arguments or "--ways" in arguments:
         counts = reference.sum_counts(whole, 2, "Records" if "--records" in arguments else "Sums")
         assert covered == whole, arguments
@@ -59,4 +56,4 @@ def check_rescue(search, stop_signal, written):
 
     assert errors[1 : 1 + len(counts)] == counts and errors[-1] == advice, (arguments, errors, counts)
     assert errors[1 + len(counts)].startswith(f"# Fully searched: sums from 1 to {last},"), errors
-    assert covered == reference.search(f"{arguments} --to {last}"), arguments
+    assert covered == program.search(f"{arguments} --to {last}"), arguments

@@ -1,16 +1,10 @@
 #!/usr/bin/env python3
 """Checks --ways and --records against brute force, against the plain search, and on very long lines."""
 import collections
-import os
 import random
-import subprocess
 
-from reference import records, search, sum_counts, sum_lines
-
-
-def run(arguments):
-    command = [os.environ["PROGRAM"], *arguments.split()]
-    return subprocess.run(command, capture_output=True, text=True, check=True, timeout=60)
+from program import run, search, sum_of
+from reference import records, sum_counts, sum_lines
 
 
 def check(arguments, least_ways, every_line):
@@ -51,7 +45,7 @@ for _ in range(120):
     exponent, limit = rng.randint(1, 4), rng.randint(LIMITS[longer] // 3, LIMITS[longer])
     least_ways = rng.choice([2, 2, 3, 4, 9, 40])
     whole = sum_lines(exponent, left, right, limit, least_ways)
-    sums = [int(line.split()[0]) for line in whole]
+    sums = [sum_of(line) for line in whole]
     arguments = f"{exponent} {left} {limit} --against {right} --memory {rng.choice([7, 8, 12, 256])}M"
     check(arguments, least_ways, whole)
     if sums:
@@ -67,8 +61,8 @@ for exponent, left, right, limit in [(2, 2, 2, 700), (4, 3, 3, 130), (3, 3, 1, 1
 
 # A sum with n ways has n(n - 1)/2 equalities. Some of these sums are wider than a word.
 for arguments in ["3 2 30000", "4 2 70000"]:
-    equalities = collections.Counter(line.split()[0] for line in search(arguments))
-    ways = [(line.split()[0], line.count("=")) for line in search(f"{arguments} --ways 2")]
+    equalities = collections.Counter(sum_of(line) for line in search(arguments))
+    ways = [(sum_of(line), line.count("=")) for line in search(f"{arguments} --ways 2")]
     assert [(total, n * (n - 1) // 2) for total, n in ways] == list(equalities.items()), arguments
 
 # Each of these has over a hundred million equalities. With the least budget, the first
