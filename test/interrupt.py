@@ -6,16 +6,10 @@ import subprocess
 import time
 
 from program import search, split_output, start, sum_of
-from reference import sum_counts
-
-SIGNALS = [signal.SIGINT, signal.SIGTERM, signal.SIGHUP]
-
-# A background job or nohup ignores some of these, and a search would inherit that.
-for number in SIGNALS:
-    signal.signal(number, signal.SIG_DFL)
+from stopped import SIGNALS, check_closing
 
 
-def stop(arguments, first, stop_signal, lines_before_signal):
+def stop(arguments, stop_signal, lines_before_signal):
     """Returns the equalities that a stopped search printed, and the last sum that it finished."""
     process = start(arguments, text=True)
     text = "".join(process.stdout.readline() for _ in range(lines_before_signal))
@@ -23,19 +17,12 @@ def stop(arguments, first, stop_signal, lines_before_signal):
     printed, closing = split_output(text + process.stdout.read())
     assert process.wait() == -stop_signal, process.returncode
 
-    assert closing[-1].startswith("# Stopped early"), closing[-1]
-    last = int(closing[-1].split()[-1]) - 1
-    scaled = sum("scaled" in line for line in printed)
-    assert closing[0] == f"# Equalities: {len(printed)}, of which scaled copies: {scaled}"
-
-    # A search may be stopped among the lines of its very first sum.
-    searched = "nothing" if last == first - 1 else f"sums from {first} to {last},"
-    assert closing[1].startswith(f"# Fully searched: {searched}"), closing
-    return printed, last
+    resume_at, _ = check_closing(arguments, printed, closing)
+    return printed, resume_at - 1
 
 
 def check(arguments, stop_signal, lines_before_signal):
-    printed, last = stop(arguments, 1, stop_signal, lines_before_signal)
+    printed, last = stop(arguments, stop_signal, lines_before_signal)
 
     # A search of just that range, which nothing stops, has to give the same equalities.
     covered = [line for line in printed if sum_of(line) <= last]
@@ -49,7 +36,7 @@ def check_parts(arguments, lines_before_signal):
     """
     rest, first = search(arguments), 1
     for stop_signal in SIGNALS:
-        printed, last = stop(f"{arguments} --from {first}", first, stop_signal, lines_before_signal)
+        printed, last = stop(f"{arguments} --from {first}", stop_signal, lines_before_signal)
         assert printed == rest[: len(printed)], (arguments, first)
 
         # Only the next sum's lines can have been printed beyond the range, and they come again.
@@ -59,7 +46,7 @@ def check_parts(arguments, lines_before_signal):
     assert search(f"{arguments} --from {first}") == rest, (arguments, first)
 
 
-def check_prompt(arguments, stop_signal, counts="Equalities"):
+def check_prompt(arguments, stop_signal):
     """Stops a search that would take hours, which has to say at once how far it got."""
     with open("out", "w") as out:
         process = start(arguments, stdout=out)
@@ -68,9 +55,7 @@ def check_prompt(arguments, stop_signal, counts="Equalities"):
     assert process.wait(timeout=10) == -stop_signal, arguments
 
     with open("out") as out:
-        printed, closing = split_output(out.read())
-    assert closing[0].startswith(f"# {counts}: {len(printed)},"), arguments
-    assert closing[-1].startswith("# Stopped early"), arguments
+        check_closing(arguments, *split_output(out.read()))
 
 
 def stop_ways(arguments, first, least_ways, stop_signal, bytes_before_signal):
@@ -85,22 +70,11 @@ def stop_ways(arguments, first, least_ways, stop_signal, bytes_before_signal):
         text += more
         time.sleep(0.05)
 
+    assert process.wait() == -stop_signal, arguments
+
     finished, closing = split_output(text)
-    assert process.wait() == -stop_signal and closing[-1].startswith("# Stopped early"), arguments
-
-    resume_at = int(closing[-1].split("--from ")[1].split()[0])
     unfinished = finished.pop()[: -len(" ...")] if finished[-1].endswith(" ...") else None
-    counts = sum_counts(finished, least_ways, "Records" if "--records" in arguments else "Sums")
-    searched = "nothing" if resume_at == first else f"sums from {first} to {resume_at - 1},"
-    assert closing[: len(counts)] == counts, closing
-    assert closing[len(counts)].startswith(f"# Fully searched: {searched}"), closing
-
-    advice = f"--from {resume_at}"
-    if "--records" in arguments and finished:
-        least_ways = finished[-1].count("=") + 1
-        advice += f" --ways {least_ways}"
-    assert closing[-1] == f"# Stopped early. To go on, run it again with {advice}", closing[-1]
-    return finished, unfinished, resume_at, least_ways
+    return finished, unfinished, *check_closing(arguments, finished, closing)
 
 
 def check_ways_parts(arguments, first, bytes_before_signal):
@@ -134,9 +108,7 @@ for left, right in [(1, 7), (9, 1), (2, 6), (7, 3), (6, 6), (200, 3), (40, 40)]:
     check_prompt(f"{arguments} --memory {rng.choice([8, 256])}M", rng.choice(SIGNALS))
 
 # This one is counting a sum's ways, and will never have enough.
-check_prompt(
-    f"1 9 1000 --from 1000 --memory 7M --ways {10**30}", signal.SIGHUP, f"Sums with {10**30} ways or more"
-)
+check_prompt(f"1 9 1000 --from 1000 --memory 7M --ways {10**30}", signal.SIGHUP)
 
 # This one is still building its table.
 check_prompt("5000 2 5000", signal.SIGTERM)

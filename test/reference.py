@@ -53,6 +53,12 @@ def records(lines):
     return kept
 
 
+def equality_counts(lines):
+    """Returns the closing lines that count these equalities."""
+    scaled = sum("scaled" in line for line in lines)
+    return [f"# Equalities: {len(lines)}, of which scaled copies: {scaled}"]
+
+
 def sum_counts(lines, least_ways, noun="Sums"):
     """Returns the closing lines that count these finished lines of --ways or --records."""
     scaled = sum("scaled" in line for line in lines)
