@@ -3,6 +3,7 @@
 import collections
 import random
 
+from drawn import draw_limit, draw_memory, draw_terms
 from program import run, search, sum_of
 from reference import records, sum_counts, sum_lines
 
@@ -38,15 +39,13 @@ assert len(lines) == 1_192_102 and len(records(lines)) == 12
 assert search("2 2 3000 --records") == records(lines)
 
 rng = random.Random(87539319)
-LIMITS = {2: 300, 3: 60, 4: 26, 5: 16, 6: 12}  # by the number of terms on the longer side
 for _ in range(120):
-    longer = rng.choice([2, 2, 3, 3, 3, 4, 5, 6])
-    left, right = rng.sample([longer, rng.choice([longer, rng.randint(1, longer)])], 2)
-    exponent, limit = rng.randint(1, 4), rng.randint(LIMITS[longer] // 3, LIMITS[longer])
+    left, right = draw_terms(rng)
+    exponent, limit = rng.randint(1, 4), draw_limit(rng, left, right)
     least_ways = rng.choice([2, 2, 3, 4, 9, 40])
     whole = sum_lines(exponent, left, right, limit, least_ways)
     sums = [sum_of(line) for line in whole]
-    arguments = f"{exponent} {left} {limit} --against {right} --memory {rng.choice([7, 8, 12, 256])}M"
+    arguments = f"{exponent} {left} {limit} --against {right} --memory {draw_memory(rng)}"
     check(arguments, least_ways, whole)
     if sums:
         first, last = sorted(rng.choices(sums, k=2))
