@@ -1,5 +1,5 @@
 #!/usr/bin/env python3
-"""Checks that searches whose sums come in clumps keep to their budgets for half a minute each."""
+"""Checks that searches whose sums come in clumps keep to their budgets for up to half a minute each."""
 import os
 import sys
 

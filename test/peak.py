@@ -7,6 +7,7 @@ import program
 
 # A child of Python's would inherit Python's own peak, which is above the smallest budgets.
 TIME = "/usr/bin/time"
+TIMED_OUT = 124  # the exit code of `timeout`
 
 if sys.platform != "linux" or not os.path.exists(TIME):
     with open(os.environ["SKIP_FILE"], "w") as reason:
@@ -14,7 +15,7 @@ if sys.platform != "linux" or not os.path.exists(TIME):
     sys.exit(0)
 
 
-def run(arguments, mebibytes, exit_code, wrapper=""):
+def measure(arguments, mebibytes, exit_codes, wrapper=""):
     """Returns the standard error of a run that kept within its budget."""
     command = [*wrapper.split(), *program.command(f"{arguments} --memory {mebibytes}M")]
     outcome = subprocess.run(
@@ -23,7 +24,7 @@ def run(arguments, mebibytes, exit_code, wrapper=""):
         stderr=subprocess.PIPE,
         text=True,
     )
-    assert outcome.returncode == exit_code, (command, outcome.returncode, outcome.stderr)
+    assert outcome.returncode in exit_codes, (command, outcome.returncode, outcome.stderr)
     with open("peak") as peak:
         kibibytes = int(peak.read())
     os.remove("peak")
@@ -31,6 +32,11 @@ def run(arguments, mebibytes, exit_code, wrapper=""):
     return outcome.stderr
 
 
+def run(arguments, mebibytes, exit_code):
+    """Checks a whole run, and returns its standard error."""
+    return measure(arguments, mebibytes, [exit_code])
+
+
 def run_for(seconds, arguments, mebibytes):
-    """Checks the start of a long search, and then stops it with a signal."""
-    run(arguments, mebibytes, exit_code=124, wrapper=f"timeout {seconds}")
+    """Checks a long search until a signal stops it. A quick machine may finish it first."""
+    measure(arguments, mebibytes, [TIMED_OUT, 0], wrapper=f"timeout {seconds}")
