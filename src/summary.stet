@@ -3,10 +3,10 @@ import big { Nat }
 import ./draft
 import ./equality
 import ./neighbors { sum_after, sum_before }
-import ./question { Positive, Question }
+import ./question { Question }
 import ./report
 import ./sum_lines { Selection }
-import ./tally { Record, Tally }
+import ./tally { Tally }
 
 pub data Summary {
   selection: Selection? = none,  // if its lines are for sums
