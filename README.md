@@ -110,13 +110,19 @@ The proofs assume that Stet's libraries do what they claim, and that work on sev
 
 **These things are proved.**
 - A line's text shows the ways that were checked, and any count of them is right. It's marked as scaled just when its bases have a common factor, and the mark gives the greatest.
-- The closing counts and "Most ways" are those of the finished lines that were checked. Lines aren't counted before they're written, and the searched range doesn't move on once output has been lost. Counting the lines of a write that was cut off partway is only tested.
+- The closing counts and "Most ways" are those of the finished lines that were checked. Lines only count once their write has succeeded, and the searched range doesn't move on once output has been lost. It's only tested that such a write passes on every byte, and that the lines of one that was cut off partway are counted correctly.
 - The range to search is the one that you asked for, up to the largest possible sum. Leaving out the bases whose powers are above `--to` loses no equality.
 - In the range that's called "complete for bases of any size", no equality has a base above the limit.
 - After a stop, the `--from` to go on with is the first sum after the finished range, and any `--ways` is the fewest that the next record could have.
 - The arithmetic on large numbers is exact, and so is the table of powers.
 
-**That none is missed isn't proved from end to end.** Nor is it proved that `--ways` shows every sum with enough ways, and all of its ways, or that `--records` passes over no record. Parts of the search are proved: it leaves no gap as it moves through the range, and its reasons for ruling out a base, a remainder or a sum never rule out an equality. But it's only tested that it then tries all that's left, tries again when it runs out of room, and turns all that it finds into lines. The tests compare whole answers with a plain model, brute force in Python, known results and the answers from before the program was tuned. They vary the range, the budget and the number of cores.
+**That none is missed isn't proved from end to end.** Nor is it proved that `--ways` shows every sum with enough ways, and all of its ways, or that `--records` passes over no record. Only parts of the search are proved.
+- It's proved that each stretch of the range begins where the one before it ended. That it runs them all, and that the range is right after a stop partway through one, are only tested.
+- It's proved that the rules for discarding bases, remainders and unmatched sums lose no equality, and that the shortcut's table has every pair that's needed. That the search then tries all that's left, and that the shortcut looks up the right sums, are only tested.
+- Some scaled copies are made from smaller equalities, and not searched for. It's proved that they're all made, when they're asked for, if the smaller ones were found. That both of those happen is only tested.
+- It's only tested that the search tries again when it runs out of room, and that it turns all that it finds into lines.
+
+The tests compare whole answers with a plain model, brute force in Python, known results and the answers from before the program was tuned. They vary the range, the budget and the number of cores.
 
 **These things are only tested, too.**
 - The arguments are read correctly, and the checked lines, their counts and their range reach the output intact.
