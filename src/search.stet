@@ -6,11 +6,11 @@ import ./copies { Originals }
 import ./crew { Crew }
 import ./crowd
 import ./merge
-import ./neighbors { sum_after, sum_before }
+import ./neighbors { sum_before }
 import ./pace { Pace }
 import ./piece { Piece }
 import ./powers { Powers }
-import ./question { Positive, Question }
+import ./question { Question }
 import ./room { Full }
 import ./split { Planner }
 import ./stages { Stage }
